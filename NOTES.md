@@ -1,0 +1,24 @@
+# Notes
+
+## Open questions about the spec
+- **Is a container that's moved only to make room a restow?** The spec speaks of lifting one "to
+  reach one beneath it". Some voyages also need a container moved to free a plug, to spread weight
+  or to get twenties under a forty. We allow those moves, and count each as a restow, since it
+  costs the same lifts. Forbidding them would make some of those voyages impossible.
+- **May a level hold a single twenty?** We take it that it may, since "a forty can rest on two
+  twenties, never on just one" implies so. The fore and aft ends of a stack can then rise to
+  different heights, as long as each twenty has one beneath it.
+- **Which plug does a refrigerated forty need?** We let it use a plug at either end of its level. A
+  twenty needs one at its own end.
+
+## Rules that must always hold
+1. Every container is aboard at each departure from its origin until its destination, and at no
+   other, in a slot that it shares with nothing.
+2. No stack leaves a port higher or heavier than its limit.
+3. No refrigerated container sails without a plug.
+4. Nothing hangs unsupported: a twenty stands on the floor or a twenty, and a forty on the floor, a
+   forty or two twenties.
+5. A crane can make the moves in the order given, they lead to the slots that the plan shows, and
+   the restow count is what they add up to.
+6. A plan is called optimal only if no plan has fewer restows.
+7. A voyage is called impossible only if it has no plan.
