@@ -1,0 +1,73 @@
+// Holds the bay's contents, and lets a crane change them one container at a time. It refuses any
+// move that a crane couldn't make, or that would leave a container unsupported.
+import ./rules { Stowage, collide, is_stable, is_supported }
+import ./voyage { Slot, Span }
+
+pub type Bay { pub readonly stowage: Stowage, occupants: Map<Slot, Size> }
+  claim is_stable(@stowage)
+  claim every container, entry in @stowage {
+    if entry is some(slot) { @occupants.get(slot) == container }
+  }
+  claim every slot, container in @occupants {
+    container < @stowage.size and @stowage[container] == slot
+  }
+
+pub table Refusal | message: Str {
+  not_there       | "it isn't in that slot"
+  covered         | "another container is on top of it"
+  already_aboard  | "it's already aboard"
+  slot_taken      | "the slot is taken"
+  unsupported     | "it would hang unsupported"
+}
+
+pub fn Bay.empty(container_count: Size) -> Bay {
+  claim result.stowage.size == container_count
+  claim every entry in result.stowage { entry is none }
+
+  Bay { stowage: List.filled(container_count, none), occupants: Map() }
+}
+
+// Says whether any container takes up a part of this slot.
+fn Bay.is_taken(self, slot: Slot) -> Bool {
+  claim result == any entry in @stowage { entry is some(other) and collide(slot, other) }
+
+  @occupants.has(Slot { ..slot, span: :both })
+    or (slot.span != :aft and @occupants.has(Slot { ..slot, span: :fore }))
+    or (slot.span != :fore and @occupants.has(Slot { ..slot, span: :aft }))
+}
+
+fn Bay.supports(self, slot: Slot) -> Bool {
+  claim result == is_supported(@stowage, slot)
+
+  if slot.tier == 0 { return true }
+  below = Slot { ..slot, tier: slot.tier - 1 }
+  @occupants.has(below)
+    or (slot.span == :both
+      and @occupants.has(Slot { ..below, span: :fore })
+      and @occupants.has(Slot { ..below, span: :aft }))
+}
+
+pub fn Bay.lift(edit self, container: Size, slot: Slot) fails Refusal {
+  require container < @stowage.size
+  claim succeeds == rules.can_lift(old @stowage, container, slot)
+  claim @stowage
+    == if succeeds { (old @stowage).with_item_at(container, none) } else { old @stowage }
+
+  if @stowage[container] != slot { fail :not_there }
+  if Size.of(slot.tier + 1) is some(tier) and @is_taken(Slot { ..slot, tier }) { fail :covered }
+  @stowage[container] = none
+  _ = @occupants.swap_remove(slot)
+}
+
+pub fn Bay.place(edit self, container: Size, slot: Slot) fails Refusal {
+  require container < @stowage.size
+  claim succeeds == rules.can_place(old @stowage, container, slot)
+  claim @stowage
+    == if succeeds { (old @stowage).with_item_at(container, slot) } else { old @stowage }
+
+  if @stowage[container] is not none { fail :already_aboard }
+  if @is_taken(slot) { fail :slot_taken }
+  if not @supports(slot) { fail :unsupported }
+  @stowage[container] = slot
+  @occupants[slot] = container
+}
