@@ -1,6 +1,6 @@
 // States the spec's rules, for claims to use. Nothing here runs, and nothing here calls the code
 // that it judges.
-import ./voyage { Container, Slot, Span, Stack, Voyage }
+import ./voyage { Container, Move, Slot, Span, Stack, Voyage }
 
 // The slot of each of the voyage's containers, in their order, or none for one that's ashore.
 pub type Stowage = List<Slot?>
@@ -77,3 +77,56 @@ pub spec fn can_place(stowage: [Slot?], container: Int, slot: Slot) -> Bool {
       if entry is some(other) { not collide(slot, other) }
     }
 }
+
+pub spec fn can_make(stowage: [Slot?], move: Move) -> Bool {
+  match move.action {
+    :lift => can_lift(stowage, move.container, move.slot)
+    :place => can_place(stowage, move.container, move.slot)
+  }
+}
+
+// The stowage that some moves lead to.
+pub spec fn after(start: [Slot?], moves: [Move]) -> [Slot?] {
+  claim result.size == start.size
+
+  move = moves.last() else return start
+  before = after(start, moves[..moves.size - 1])
+  if move.container >= before.size { return before }
+  before.with_item_at(move.container, if move.action == :place { move.slot } else { none })
+}
+
+// A crane can make each of the moves in turn.
+pub spec fn can_make_all(start: [Slot?], moves: [Move]) -> Bool {
+  move = moves.last() else return true
+  earlier = moves[..moves.size - 1]
+  can_make_all(start, earlier) and can_make(after(start, earlier), move)
+}
+
+pub spec fn stack_weight(containers: [Container], stowage: [Slot?], stack: Int) -> Int {
+  range_list(0, min(containers.size, stowage.size)).sum(i => {
+    if stowage[i] is some(slot) and slot.stack == stack { containers[i].weight } else { 0 }
+  })
+}
+
+// The ship may leave this port with this stowage.
+pub spec fn may_depart(voyage: Voyage, port: Int, stowage: [Slot?]) -> Bool {
+  all_suit(voyage, stowage)
+    and is_stable(stowage)
+    and (every i, container in voyage.containers {
+      (stowage[i] is not none) == (container.origin <= port < container.destination)
+    })
+    and every s, stack in voyage.stacks {
+      stack_weight(voyage.containers, stowage, s) <= stack.max_weight
+    }
+}
+
+// A restow is a lift of a container at any port but its destination.
+pub spec fn restows_in(containers: [Container], port: Int, moves: [Move]) -> Int {
+  moves.count(move => {
+    move.action == :lift
+      and move.container < containers.size
+      and containers[move.container].destination != port
+  })
+}
+
+pub spec fn all_ashore(voyage: Voyage) -> [Slot?] { voyage.containers.map(_ => none) }

@@ -32,6 +32,11 @@ pub data Container {
 pub data Voyage { ports: List<Text>, stacks: List<Stack>, containers: List<Container> }
   where every container in containers { container.destination < ports.size }
 
+// A crane lifts a container from its slot to the quay, or places one from the quay in a slot.
+pub type Action = lift | place
+
+pub data Move { action: Action, container: Size, slot: Slot }
+
 pub fn Span.overlaps(self, other: Span) -> Bool { self == other or self == :both or other == :both }
 
 // Says whether a container in this part of the tier can reach a plug.
