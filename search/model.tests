@@ -1,0 +1,146 @@
+// A slow planner for tests to compare with. It's written from the spec's words, tries every single
+// move that a crane could make, and calls none of the library's functions.
+import random
+import /core/samples
+import /core/voyage { Container, Plug, Slot, Span, Stack, Voyage }
+
+type Slots = List<Slot?>
+
+fn has(slots: Slots, stack: Size, tier: Size, span: Span) -> Bool {
+  slots.has(Slot { stack, tier, span })
+}
+
+// Says whether anything is in this slot's part of the given tier.
+fn is_used(slots: Slots, slot: Slot, tier: Size) -> Bool {
+  has(slots, slot.stack, tier, :both)
+    or (slot.span != :aft and has(slots, slot.stack, tier, :fore))
+    or (slot.span != :fore and has(slots, slot.stack, tier, :aft))
+}
+
+fn is_held_up(slots: Slots, slot: Slot) -> Bool {
+  if slot.tier == 0 { return true }
+  below = slot.tier - 1
+  if slot.span != :both { return has(slots, slot.stack, below, slot.span) }
+  has(slots, slot.stack, below, :both)
+    or (has(slots, slot.stack, below, :fore) and has(slots, slot.stack, below, :aft))
+}
+
+fn may_sail(voyage: Voyage, port: Size, slots: Slots) -> Bool {
+  var weights = List.filled(voyage.stacks.size, 0)
+  for i, container in voyage.containers {
+    if (slots[i] is none) == (container.origin <= port < container.destination) { return false }
+    slot = slots[i] else continue
+    weights[slot.stack] += container.weight
+    has_power = voyage.stacks[slot.stack].plugs.any(plug => {
+      plug.tier == slot.tier
+        and (slot.span == :both or plug.span is :both or plug.span == slot.span)
+    })
+
+    if container.is_reefer and not has_power { return false }
+    if weights[slot.stack] > voyage.stacks[slot.stack].max_weight { return false }
+  }
+
+  true
+}
+
+// Lists each state that's one move away, with 1 if the move is a restow and 0 if it isn't.
+fn next_states(voyage: Voyage, port: Size, slots: Slots) -> List<(Slots, Int)> {
+  var found = List<(Slots, Int)>()
+  for i, container in voyage.containers {
+    var next = copy slots
+    if slots[i] is some(slot) {
+      next[i] = none
+      if not is_used(slots, slot, slot.tier + 1) {
+        found.push((next, Int(container.destination != port)))
+      }
+    } else if container.origin <= port < container.destination {
+      for s, stack in voyage.stacks {
+        for tier in 0..stack.height {
+          for span in Span.all {
+            if (span == :both) != (container.length == :forty) { continue }
+            slot = Slot { stack: s, tier, span }
+            next[i] = slot
+            if not is_used(slots, slot, tier) and is_held_up(slots, slot) { found.push((next, 0)) }
+          }
+        }
+      }
+    }
+  }
+
+  found
+}
+
+// Returns the fewest restows, or none if the voyage is impossible. Free moves go to the front of
+// the queue and restows to the back, so states are visited in order of cost.
+pub fn fewest_restows(voyage: Voyage) -> Int? {
+  var queue = Deque<(Size, Slots, Int)>(), seen = Set<(Size, Slots)>()
+  queue.push_back((0, List.filled(voyage.containers.size, none), 0))
+  while queue.pop_front() is some((port, slots, restows)) {
+    if port == voyage.ports.size { return restows }
+    if seen.has((port, slots)) { continue }
+    seen.add((port, slots))
+    for (next, cost) in next_states(voyage, port, slots) {
+      if cost == 0 {
+        queue.push_front((port, next, restows))
+      } else {
+        queue.push_back((port, next, restows + 1))
+      }
+    }
+
+    if may_sail(voyage, port, slots) { queue.push_front((port + 1, slots, restows)) }
+  }
+
+  none
+}
+
+// Makes a voyage that's small enough for the model, and crowded enough to need restows. Stacks are
+// often alike, and so are containers, since that's where a search takes short cuts.
+pub fn small_voyage(seed: Int) -> Voyage {
+  var rng = random.new(seed)
+  port_count = rng.between(2, 6)
+  var stacks = List<Stack>()
+  for _ in 0..rng.between(1, 3) {
+    var stack = Stack { height: rng.between(1, 4), max_weight: rng.between(3, 12) }
+    for tier in 0..=stack.height {
+      if rng.chance(0.5) {
+        stack.plugs.push(Plug { tier, span: Span.all[rng.below(3)] })
+      }
+    }
+
+    stacks.push(if stacks.last() is some(last) and rng.chance(0.5) { last } else { stack })
+  }
+
+  room = stacks.sum(stack => 2 * stack.height) + Int(rng.chance(0.1))
+  share_of_twenties = rng.float()
+  share_of_reefers = rng.float() * 0.4
+  var containers = List<Container>()
+  for _ in 0..12 {
+    origin = rng.below(port_count - 1)
+    container = Container {
+      id: "",
+      length: if rng.chance(share_of_twenties) { :twenty } else { :forty },
+      weight: rng.below(4),
+      origin,
+      destination: rng.between(origin + 1, port_count - 1),
+      is_reefer: rng.chance(share_of_reefers),
+    }
+
+    containers.push(container)
+    for leg in origin..container.destination {
+      aboard = containers.filter(other => other.origin <= leg < other.destination)
+      if aboard.size > 4 or aboard.sum(other => 1 + Int(other.length == :forty)) > room {
+        _ = containers.pop()
+        break
+      }
+    }
+  }
+
+  Voyage { ports: List.filled_by(port_count, port => "P{port}"), stacks, containers }
+}
+
+test "the model finds the restow that two crossing journeys force on one stack" {
+  cargo = [samples.forty(0, 2), samples.forty(1, 3)]
+  expect fewest_restows(samples.voyage_of([samples.stack(2)], cargo)) == 1
+  expect fewest_restows(samples.voyage_of([samples.stack(1), samples.stack(1)], cargo)) == 0
+  expect fewest_restows(samples.voyage_of([samples.stack(1)], cargo)) is none
+}
