@@ -80,6 +80,7 @@ pub fn fewest_restows(voyage: Voyage) -> Int? {
     if seen.has((port, slots)) { continue }
     seen.add((port, slots))
     for (next, cost) in next_states(voyage, port, slots) {
+      if seen.has((port, next)) { continue }
       if cost == 0 {
         queue.push_front((port, next, restows))
       } else {
@@ -93,14 +94,23 @@ pub fn fewest_restows(voyage: Voyage) -> Int? {
   none
 }
 
+fn can_stow(stacks: [Stack], containers: [Container], leg: Size) -> Bool {
+  aboard = containers
+    .filter(container => container.origin <= leg < container.destination)
+    .map(container => Container { ..container, origin: 0, destination: 1 })
+  fewest_restows(Voyage { ports: ["from", "to"], stacks, containers: aboard }) is not none
+}
+
 // Makes a voyage that's small enough for the model, and crowded enough to need restows. Stacks are
-// often alike, and so are containers, since that's where a search takes short cuts.
-pub fn small_voyage(seed: Int) -> Voyage {
+// often alike, and so are containers, since that's where a search takes short cuts. Most of the
+// containers that would make it impossible are left out, or few voyages would have a plan.
+pub fn small_voyage(seed: Int, most_aboard: Int = 4) -> Voyage {
   var rng = random.new(seed)
-  port_count = rng.between(2, 6)
+  port_count = rng.between(4, 7)
+  stack_count = [1, 2, 2, 2, 3][rng.below(5)]
   var stacks = List<Stack>()
-  for _ in 0..rng.between(1, 3) {
-    var stack = Stack { height: rng.between(1, 4), max_weight: rng.between(3, 12) }
+  for _ in 0..stack_count {
+    var stack = Stack { height: rng.between(1, 5 - stack_count), max_weight: rng.between(3, 9) }
     for tier in 0..=stack.height {
       if rng.chance(0.5) {
         stack.plugs.push(Plug { tier, span: Span.all[rng.below(3)] })
@@ -110,25 +120,25 @@ pub fn small_voyage(seed: Int) -> Voyage {
     stacks.push(if stacks.last() is some(last) and rng.chance(0.5) { last } else { stack })
   }
 
-  room = stacks.sum(stack => 2 * stack.height) + Int(rng.chance(0.1))
   share_of_twenties = rng.float()
-  share_of_reefers = rng.float() * 0.4
+  share_of_reefers = rng.float() * 0.5
   var containers = List<Container>()
-  for _ in 0..12 {
+  for _ in 0..14 {
     origin = rng.below(port_count - 1)
-    container = Container {
+    destination = min(origin + [1, 2, 2, 2, 3, 4][rng.below(6)], port_count - 1)
+    containers.push(Container {
       id: "",
       length: if rng.chance(share_of_twenties) { :twenty } else { :forty },
       weight: rng.below(4),
       origin,
-      destination: rng.between(origin + 1, port_count - 1),
+      destination,
       is_reefer: rng.chance(share_of_reefers),
-    }
+    })
 
-    containers.push(container)
-    for leg in origin..container.destination {
-      aboard = containers.filter(other => other.origin <= leg < other.destination)
-      if aboard.size > 4 or aboard.sum(other => 1 + Int(other.length == :forty)) > room {
+    may_be_impossible = rng.chance(0.05)
+    for leg in origin..destination {
+      is_crowded = containers.count(other => other.origin <= leg < other.destination) > most_aboard
+      if is_crowded or not (may_be_impossible or can_stow(stacks, containers, leg)) {
         _ = containers.pop()
         break
       }

@@ -1,0 +1,461 @@
+// Decides whether a voyage has a plan within a number of restows, by trying every plan.
+//
+// At each port it discharges, then chooses what else to lift, and then fills the stacks one at a
+// time. A restow is paid for as soon as it's certain, which is when a container is placed above one
+// that leaves before it. Lifting any other container is paid for when it's lifted.
+//
+// "Optimal" and "impossible" rest on this search skipping no plan that matters. So each short cut
+// here has to say why it's safe.
+import /core/rules { Stowage }
+import /core/voyage { Container, Slot, Span, Voyage }
+import ./crane { Draft }
+import ./frame { Budget, Frame, pile_of }
+
+pub type Verdict = found(Draft) | refuted | gave_up
+
+// Containers of one kind can trade places in any plan, so the search doesn't tell them apart.
+data Kind { destination: Size, is_forty: Bool, is_reefer: Bool, weight: Int }
+
+Kind is Ordered
+
+// A container that's aboard. `soonest` is the first port at which it, or anything beneath it, is
+// discharged. `since` is the port where it was placed.
+data Entry { kind: Size, soonest: Size, since: Size }
+
+data Column { piles: [List<Entry>; 3], spare_weight: Int }
+
+// What stays fixed while the stacks are filled at one port. `kinds` are those on the quay, with the
+// farthest bound first. A stack's twin is an earlier one that's just like it, contents included.
+data Round { port: Size, kinds: List<Size>, twins: List<Size?>, is_symmetric: List<Bool> }
+
+type Stage = arriving | filling
+
+data OutOfSteps {}
+
+pub type Search {
+  kinds: List<Kind>,
+  kind_of: List<Size>,      // for each container
+  loads: List<List<Size>>,  // for each leg, the containers that start their journey on it
+  frames: List<Frame>,
+  shapes: List<Size>,  // for each stack, the first one that has the same frame
+  budget: Budget = Budget { steps: 0 },
+  columns: List<Column> = [],
+  quay: List<Size> = [],                   // how many of each kind are waiting to be placed
+  dead_ends: Map<List<u32>, Int> = Map(),  // the most restows that were too few, for each state
+  words_remembered: Int = 0,
+  layouts: List<List<Column>> = [],  // a plan that was found, from its last leg to its first
+}
+
+// The search recurses for each container that it moves. It gives up before it could overflow the
+// call stack, on voyages far larger than it could finish.
+const max_recursion = 8000
+
+// Past this size, about 100 MB, the dead ends are forgotten. That costs only time.
+const max_words_remembered = 16_000_000
+
+fn kind_of(container: Container) -> Kind {
+  Kind {
+    destination: container.destination,
+    is_forty: container.length == :forty,
+    is_reefer: container.is_reefer,
+    weight: container.weight,
+  }
+}
+
+pub fn Search.new(voyage: Voyage) -> Search {
+  var kinds = voyage.containers.map(kind_of).sorted()
+  kinds.dedup()
+  var loads = List.filled(voyage.leg_count(), List<Size>())
+  for i, container in voyage.containers { loads[container.origin].push(i) }
+  frames = frame.frames_of(voyage)
+  var first_stacks = Map<Frame, Size>()
+  Search {
+    kind_of: voyage.containers.map(container => {
+      kinds.partition_point(kind => kind < kind_of(container))
+    }),
+    shapes: List.filled_by(frames.size, s => first_stacks.get_or_insert(frames[s], s)),
+    kinds,
+    loads,
+    frames,
+  }
+}
+
+// Looks for a plan with at most this many restows. A later call reuses what this one ruled out.
+pub fn Search.decide(edit self, restows: Size, edit budget: Budget) -> Verdict {
+  @columns = @frames.map(frame => Column { piles: [[], [], []], spare_weight: frame.max_weight })
+  @quay = List.filled(@kinds.size, 0)
+  @layouts.clear()
+  @budget = budget
+  verdict = (if @arrive(0, restows, 0) {
+    Verdict.found(@draft())
+  } else {
+    Verdict.refuted
+  }) catch OutOfSteps(_) {
+    Verdict.gave_up
+  }
+
+  budget = @budget
+  verdict
+}
+
+fn Search.spend(edit self, steps: Int, depth: Int) {
+  if not @budget.spend(steps) or depth > max_recursion { fail OutOfSteps {} }
+}
+
+// This and the steps that it calls each return true if the voyage can be finished with `allowed`
+// more restows. When a step returns false, it leaves the columns and the quay as it found them,
+// except that this one leaves the columns for its caller to restore.
+fn Search.arrive(edit self, port: Size, allowed: Int, depth: Int) -> Bool fails OutOfSteps {
+  if port == @loads.size { return true }
+
+  for s in 0..@columns.size {
+    for span in Span.all {
+      while @columns[s].piles[pile_of(span)].last()?.soonest == port {
+        kind = @pop(s, span).kind
+        if @kinds[kind].destination == port { @quay[kind] -= 1 }
+      }
+    }
+  }
+
+  for container in @loads[port] { @quay[@kind_of[container]] += 1 }
+  state = @state(:arriving, port, 0)
+  @spend(@quay.size + 8 * state.size, depth)
+  if not @is_dead_end(state, allowed) {
+    if @lift(port, 0, :both, allowed, depth + 1) { return true }
+    @remember(state, allowed)
+  }
+
+  @quay.fill(0)
+  false
+}
+
+// Tries each choice of further containers to lift, from this pile on. Lifting none comes first.
+fn Search.lift(edit self, port: Size, s: Size, span: Span, allowed: Int, depth: Int) -> Bool
+    fails OutOfSteps {
+  @spend(1, depth)
+  if s == @columns.size { return @start_stack(@round(port), 0, allowed, depth + 1) }
+
+  is_covered = not @columns[s].piles[pile_of(:both)].is_empty()
+  is_found = match span {
+    :both if not is_covered => @lift(port, s, :fore, allowed, depth + 1)
+    :fore => @lift(port, s, :aft, allowed, depth + 1)
+    :both | :aft => @lift(port, s + 1, :both, allowed, depth + 1)
+  }
+
+  if is_found { return true }
+  top = copy (@columns[s].piles[pile_of(span)].last() else return false)
+  cost = Int(top.soonest == @kinds[top.kind].destination)
+  if cost > allowed { return false }
+  _ = @pop(s, span)
+  if @lift(port, s, span, allowed - cost, depth + 1) { return true }
+  @push(s, span, top)
+  false
+}
+
+fn Search.round(edit self, port: Size) -> Round {
+  var kinds = List<Size>(), twins = List<Size?>(), latest = Map<List<u32>, Size>()
+  for kind in reverse 0..@quay.size {
+    if @quay[kind] > 0 { kinds.push(kind) }
+  }
+
+  _ = @budget.spend(@quay.size)
+  for s in 0..@columns.size {
+    contents = @describe(s, [:fore, :aft, :both])
+    _ = @budget.spend(8 * contents.size)
+
+    // On the last leg, `start_stack` remembers dead ends instead. The two don't mix, since a twin
+    // makes a stack's choices depend on the stacks that are already filled.
+    twins.push(if @is_last_leg(port) { none } else { latest.get(contents) })
+    latest[contents] = s
+  }
+
+  is_symmetric = List.filled_by(@columns.size, s => {
+    @frames[s].has_even_plugs() and @columns[s].compare_ends() == 0
+  })
+
+  Round { port, kinds, twins, is_symmetric }
+}
+
+fn Search.is_last_leg(self, port: Size) -> Bool { port + 1 == @loads.size }
+
+// Fills stack s and those after it with all that's on the quay.
+fn Search.start_stack(edit self, round: Round, s: Size, allowed: Int, depth: Int) -> Bool
+    fails OutOfSteps {
+  @spend(round.kinds.size + 4 * (@columns.size - s), depth)
+  if not @may_fit(round, s, allowed) { return false }
+  if s == @columns.size {
+    departure = copy @columns
+    if @arrive(round.port + 1, allowed, depth + 1) {
+      @layouts.push(departure)
+      return true
+    }
+
+    @columns = departure
+    return false
+  }
+
+  if not @is_last_leg(round.port) { return @fill(round, s, :fore, allowed, depth + 1) }
+
+  // Nothing blocks on the last leg, so the filled stacks and the restows left no longer matter.
+  state = @state(:filling, round.port, s)
+  @spend(@quay.size + 8 * state.size, depth)
+  if @is_dead_end(state, 0) { return false }
+  if @fill(round, s, :fore, allowed, depth + 1) { return true }
+  @remember(state, 0)
+  false
+}
+
+// Tries each way to go on from this pile. The free ones come first: a container that blocks
+// nothing, or leaving the pile as it is.
+fn Search.fill(edit self, round: Round, s: Size, span: Span, allowed: Int, depth: Int) -> Bool
+    fails OutOfSteps {
+  @spend(4 + round.kinds.size, depth)
+  can_grow = @columns[s].can_take(span) and @columns[s].level(span) < @frames[s].height
+  soonest = @columns[s].soonest(span)
+  blocking = round.kinds.partition_point(kind => @kinds[kind].destination > soonest)
+  if can_grow and @add_one(round, s, span, round.kinds[blocking..], allowed, depth) { return true }
+
+  is_found = match span {
+    :fore => @fill(round, s, :aft, allowed, depth + 1)
+    :aft => @is_first_mirror_image(round, s) and @fill(round, s, :both, allowed, depth + 1)
+    :both => @follows_its_twin(round, s) and @start_stack(round, s + 1, allowed, depth + 1)
+  }
+
+  if is_found { return true }
+  can_grow and allowed > 0 and @add_one(round, s, span, round.kinds[..blocking], allowed - 1, depth)
+}
+
+// Tries each of these kinds as the pile's next container.
+fn Search.add_one(
+  edit self,
+  round: Round,
+  s: Size,
+  span: Span,
+  kinds: [Size],
+  allowed: Int,
+  depth: Int,
+) -> Bool fails OutOfSteps {
+  has_plug = @frames[s].has_plug(@columns[s].level(span), span)
+  for index in kinds {
+    kind = copy @kinds[index]
+    if @quay[index] == 0 or kind.is_forty != (span == :both) { continue }
+    if kind.weight > @columns[s].spare_weight or (kind.is_reefer and not has_plug) { continue }
+    if @is_needless_order(round.port, s, span, index) { continue }
+
+    soonest = min(kind.destination, @columns[s].soonest(span))
+    @push(s, span, Entry { kind: index, soonest, since: round.port })
+    if @fill(round, s, span, allowed, depth + 1) { return true }
+    _ = @pop(s, span)
+  }
+
+  false
+}
+
+// Two containers that are placed one on the other for a single leg could trade places, unless only
+// one needs a plug. So we try just one order.
+fn Search.is_needless_order(self, port: Size, s: Size, span: Span, kind: Size) -> Bool {
+  top = @columns[s].piles[pile_of(span)].last() else return false
+  top.since == port
+    and kind > top.kind
+    and @kinds[kind].destination == port + 1
+    and @kinds[top.kind].destination == port + 1
+    and @kinds[kind].is_reefer == @kinds[top.kind].is_reefer
+}
+
+// If a stack's ends began alike, they could trade all that's added to them, so we try one order.
+fn Search.is_first_mirror_image(self, round: Round, s: Size) -> Bool {
+  not round.is_symmetric[s] or @columns[s].compare_ends() >= 0
+}
+
+// The same goes for two stacks that began alike.
+fn Search.follows_its_twin(self, round: Round, s: Size) -> Bool {
+  twin = round.twins[s] else return true
+  for pile in 0..3 {
+    order = compare(@columns[twin].piles[pile], @columns[s].piles[pile])
+    if order != 0 { return order > 0 }
+  }
+
+  true
+}
+
+// Returns false if counting shows that the quay can't be cleared into the stacks from `first` on.
+// Space is counted in cells. A twenty takes one and a forty two.
+fn Search.may_fit(self, round: Round, first: Size, allowed: Int) -> Bool {
+  var cells = 0, twenties = 0, reefers = 0, weight = i128(0)
+  for at, index in round.kinds {
+    kind = @kinds[index]
+    count = @quay[index]
+    cells += if kind.is_forty { 2 * count } else { count }
+    if not kind.is_forty { twenties += count }
+    if kind.is_reefer { reefers += count }
+    weight += i128(kind.weight) * i128(count)
+
+    // `cells` now covers all that go at least this far. Those that don't find a cell above
+    // containers going as far will block, and each restow accounts for two cells at most.
+    next = round.kinds.get(at + 1)
+    if next is some(later) and @kinds[later].destination == kind.destination { continue }
+    blocked_cells = cells - @free_cells(first, kind.destination)
+    if blocked_cells > allowed * if twenties == cells { 1 } else { 2 } { return false }
+  }
+
+  for s in first..@columns.size {
+    column = @columns[s]
+    var has_room = false
+    for end in [Span.fore, Span.aft] {
+      free = @frames[s].height - column.level(end)
+      cells -= free
+      has_room = has_room or free > 0
+      if column.can_take(end) { twenties -= free }
+      if reefers > 0 {
+        reefers -= @frames[s].plugs_between(column.level(end), Int.max_value(), end)
+      }
+    }
+
+    if has_room { weight -= column.spare_weight }
+  }
+
+  cells <= 0 and twenties <= 0 and reefers <= 0 and weight <= 0
+}
+
+// Counts the free cells from stack `first` on that have nothing beneath them bound for a port
+// before this one.
+fn Search.free_cells(self, first: Size, port: Size) -> Int {
+  var cells = 0
+  for s in first..@columns.size {
+    for end in [Span.fore, Span.aft] {
+      if @columns[s].soonest(end) >= port { cells += @frames[s].height - @columns[s].level(end) }
+    }
+  }
+
+  cells
+}
+
+// Moves a container from the quay to the top of a pile.
+fn Search.push(edit self, s: Size, span: Span, entry: Entry) {
+  @columns[s].piles[pile_of(span)].push(entry)
+  @columns[s].spare_weight -= @kinds[entry.kind].weight
+  @quay[entry.kind] -= 1
+}
+
+// Moves a container from the top of a pile to the quay.
+fn Search.pop(edit self, s: Size, span: Span) -> Entry {
+  entry = @columns[s].piles[pile_of(span)].pop() else panic("the pile isn't empty")
+  @columns[s].spare_weight += @kinds[entry.kind].weight
+  @quay[entry.kind] += 1
+  entry
+}
+
+fn Search.remember(edit self, take state: List<u32>, too_few: Int) {
+  if @words_remembered > max_words_remembered {
+    @dead_ends.clear()
+    @words_remembered = 0
+  }
+
+  @words_remembered += state.size + 16
+  @dead_ends[state] = too_few
+}
+
+fn Search.is_dead_end(self, state: [u32], allowed: Int) -> Bool {
+  @dead_ends.get(state) is some(too_few) and allowed <= too_few
+}
+
+// Describes the quay and the stacks from `first` on. Two states get the same description only if
+// they differ by trading stacks of the same shape, or ends that have the same plugs. It's the whole
+// state and not a hash, since a collision would cut off a plan.
+fn Search.state(self, stage: Stage, port: Size, first: Size) -> List<u32> {
+  var state: List<u32> = [u32(Int(stage)), u32(port), u32(@columns.size - first)]
+  var stacks = List<List<u32>>()
+  for s in first..@columns.size {
+    is_flipped = @columns[s].compare_ends() < 0 and @frames[s].has_even_plugs()
+    stacks.push(@describe(s, if is_flipped { [:aft, :fore, :both] } else { [:fore, :aft, :both] }))
+  }
+
+  stacks.sort()
+  for stack in stacks { state.extend(stack) }
+  for kind, count in @quay {
+    if count > 0 { state.extend([u32(kind), u32(count)]) }
+  }
+
+  state
+}
+
+fn Search.describe(self, s: Size, spans: [Span; 3]) -> List<u32> {
+  var words: List<u32> = [u32(@shapes[s])]
+  for span in spans {
+    pile = @columns[s].piles[pile_of(span)]
+    words.push(u32(pile.size))
+    for entry in pile { words.push(u32(entry.kind)) }
+  }
+
+  words
+}
+
+// Gives each entry of the plan that was found a real container of its kind.
+fn Search.draft(self) -> Draft {
+  var draft = List<Stowage>(), stowage: Stowage = List.filled(@kind_of.size, none)
+  var ashore = List.filled(@kinds.size, List<Size>())
+  for port, columns in @layouts.reversed() {
+    var untouched = Set<Slot>(), placed = List<(Slot, Size)>()
+    for s, column in columns {
+      for span in Span.all {
+        floor = if span == :both { column.piles[pile_of(:fore)].size } else { 0 }
+        for at, entry in column.piles[pile_of(span)] {
+          slot = Slot { stack: s, tier: floor + at, span }
+          if entry.since < port { untouched.add(slot) } else { placed.push((slot, entry.kind)) }
+        }
+      }
+    }
+
+    for container, kind in @kind_of {
+      if stowage[container] is some(slot) and not untouched.has(slot) {
+        stowage[container] = none
+        ashore[kind].push(container)
+      }
+    }
+
+    for container in reverse @loads[port] { ashore[@kind_of[container]].push(container) }
+    for (slot, kind) in placed {
+      stowage[ashore[kind].pop() else panic("each entry came from the quay")] = slot
+    }
+
+    draft.push(stowage)
+  }
+
+  draft
+}
+
+// Says whether what's in the stack would support another container on this pile.
+fn Column.can_take(self, span: Span) -> Bool {
+  [fore, aft, forties] = @piles
+  if span == :both { fore.size == aft.size } else { forties.is_empty() }
+}
+
+// The number of levels in use at this end. With `both`, the ends have to be even for it to matter.
+fn Column.level(self, span: Span) -> Int {
+  end = if span == :both { Span.fore } else { span }
+  @piles[pile_of(end)].size + @piles[pile_of(:both)].size
+}
+
+// The first port at which anything beneath a new container on this span would be discharged.
+fn Column.soonest(self, span: Span) -> Int {
+  var soonest = Int.max_value()
+  for other in Span.all {
+    if span.overlaps(other) and @piles[pile_of(other)].last() is some(top) {
+      soonest = min(soonest, top.soonest)
+    }
+  }
+
+  soonest
+}
+
+fn Column.compare_ends(self) -> Int { compare(@piles[pile_of(:fore)], @piles[pile_of(:aft)]) }
+
+// Compares two piles by their kinds from the bottom up, and returns a number with the sign of a -
+// b.
+fn compare(a: [Entry], b: [Entry]) -> Int {
+  for at in 0..min(a.size, b.size) {
+    if a[at].kind != b[at].kind { return a[at].kind - b[at].kind }
+  }
+
+  a.size - b.size
+}
