@@ -48,7 +48,7 @@ pub type Search {
 
 // The search recurses for each container that it moves. It gives up before it could overflow the
 // call stack, on voyages far larger than it could finish.
-const max_recursion = 8000
+const max_recursion = 30_000
 
 // Past this size, about 100 MB, the dead ends are forgotten. That costs only time.
 const max_words_remembered = 16_000_000
@@ -105,6 +105,7 @@ fn Search.spend(edit self, steps: Int, depth: Int) {
 // This and the steps that it calls each return true if the voyage can be finished with `allowed`
 // more restows. When a step returns false, it leaves the columns and the quay as it found them,
 // except that this one leaves the columns for its caller to restore.
+// allow(may-not-terminate): every cycle of calls goes through `spend`, which limits steps and depth.
 fn Search.arrive(edit self, port: Size, allowed: Int, depth: Int) -> Bool fails OutOfSteps {
   if port == @loads.size { return true }
 

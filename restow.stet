@@ -1,0 +1,60 @@
+// Plans where containers go in one bay of a ship, over a voyage, with as few restows as it can.
+//
+// Describe the voyage, and call `plan`. Ports, stacks, tiers and containers are numbered from 0, in
+// the order of the voyage's lists.
+
+pub module
+
+import ./core/bay
+import ./core/replay
+import ./core/rules
+import ./core/voyage
+import ./search/planner
+import ./search/shortage
+
+pub type Voyage = voyage.Voyage
+pub type Stack = voyage.Stack
+pub type Plug = voyage.Plug
+pub type Container = voyage.Container
+pub type Length = voyage.Length
+pub type Weight = voyage.Weight
+pub type Slot = voyage.Slot
+pub type Span = voyage.Span
+pub type Move = voyage.Move
+pub type Action = voyage.Action
+
+pub type Outcome = planner.Outcome
+pub type Solution = planner.Solution
+pub type Plan = replay.Plan
+pub type Call = replay.Call
+pub type Stowage = rules.Stowage
+pub type Obstacle = planner.Obstacle
+pub type Shortage = shortage.Shortage
+
+pub type Violation = replay.Violation
+pub type Fault = replay.Fault
+pub type Refusal = bay.Refusal
+
+// How long to search, in millions of steps. 100 is very roughly a second.
+pub type Effort = Int where 1 <= it <= Int.max_value() / 1_000_000
+
+pub const default_effort: Effort = 1000
+
+// Returns the best plan that it finds, or why there's none. It stops early once it has proved a
+// plan optimal or the voyage impossible. The same arguments always give the same outcome.
+pub fn plan(voyage: Voyage, effort: Effort = default_effort) -> Outcome {
+  claim if result is :planned(solution) { replay.is_sound(voyage, solution.plan) }
+
+  planner.plan(voyage, effort * 1_000_000)
+}
+
+// Replays a list of moves for each port, such as a plan that was edited by hand. Returns the plan
+// that they make, with its restow count, or fails with the first rule that they break.
+pub fn check(voyage: Voyage, moves: [List<Move>]) -> Plan fails Violation {
+  claim if succeeds { replay.is_sound(voyage, result) }
+  claim if succeeds {
+    every port, call in result.calls { call.moves == moves[port] }
+  }
+
+  replay.replay(voyage, moves)
+}

@@ -1,0 +1,38 @@
+import ./core/samples { forty, stack, twenty, voyage_of }
+import ./search/model
+
+test "a small voyage gets the model's answer, and a proof of it" (seed: Int) {
+  voyage = model.small_voyage(seed)
+  fewest = model.fewest_restows(voyage)
+  match plan(voyage) {
+    :planned(solution) => {
+      expect solution.is_optimal()
+      expect solution.plan.restows == fewest
+      expect check(voyage, solution.plan.calls.map(call => call.moves)) == solution.plan
+    }
+    :impossible(_, _) => expect fewest is none
+    :undecided(_) => panic("the effort is ample")
+  }
+}
+
+test "an impossible voyage names the port and the reason" {
+  expect plan(voyage_of([stack(1)], [forty(0, 2), forty(1, 2)]))
+    == :impossible(1, :shortage(:levels(2, 1)))
+  expect plan(voyage_of([stack(3)], [forty(0, 2), twenty(1, 2)])) == :impossible(1, :no_arrangement)
+}
+
+test "a voyage with no cargo needs no moves" {
+  ports = List.filled_by(each(0..3), port => "P{port}")
+  stacks = List.filled(each(0..2), stack(each(0..2)))
+  :planned(solution) = plan(Voyage { ports, stacks, containers: [] }) else panic("there's a plan")
+  expect solution.is_optimal()
+  expect solution.plan.calls.map(call => call.moves.size) == List.filled(ports.size, 0)
+}
+
+test "the largest weights and heights don't overflow" {
+  most = Int.max_value()
+  tall = Stack { height: 1 << 56, max_weight: most, plugs: [Plug { tier: (1 << 56) - 1 }] }
+  heavy = Container { ..forty(0, 1), weight: most }
+  expect plan(voyage_of([tall, tall], [heavy, heavy])) is :planned(_)
+  expect plan(voyage_of([tall], [heavy, heavy])) is :impossible(0, :shortage(:weight(_, _)))
+}
