@@ -30,7 +30,10 @@ pub fn parse(bytes: [u8]) -> Voyage fails Invalid {
 
   var ports = Map<Text, Size>()
   for index, name in file.ports {
-    if ports.has(name) { fail Invalid { message: "port {json.quote(name)} is listed twice" } }
+    if ports.has(name) {
+      fail Invalid { message: "port {json.quote(name)} is listed twice" }
+    }
+
     ports[name] = index
   }
 
@@ -52,7 +55,12 @@ fn to_stack(entry: StackEntry, number: Int) -> Stack fails Invalid {
       fail Invalid { message: "stack {number} has a plug at tier {plug.tier}, above its height" }
     }
 
-    span: Span = match plug.end { :fore => :fore; :aft => :aft; :both => :both }
+    span: Span = match plug.end {
+      :fore => :fore
+      :aft => :aft
+      :both => :both
+    }
+
     plugs.push(Plug { tier: plug.tier - 1, span })
   }
 
@@ -62,9 +70,19 @@ fn to_stack(entry: StackEntry, number: Int) -> Stack fails Invalid {
 fn to_container(entry: ContainerEntry, ports: Map<Text, Size>) -> Container fails Invalid {
   origin = entry.find_port(ports, entry.origin)
   destination = entry.find_port(ports, entry.destination)
-  if destination <= origin { fail entry.invalid("has a destination that isn't after its origin") }
+  if destination <= origin {
+    fail entry.invalid("has a destination that isn't after its origin")
+  }
+
   length: Length = if entry.length == 20 { :twenty } else { :forty }
-  Container { id: entry.id, length, weight: entry.weight, origin, destination, is_reefer: entry.reefer }
+  Container {
+    id: entry.id,
+    length,
+    weight: entry.weight,
+    origin,
+    destination,
+    is_reefer: entry.reefer,
+  }
 }
 
 fn ContainerEntry.find_port(self, ports: Map<Text, Size>, name: Str) -> Size fails Invalid {

@@ -14,7 +14,12 @@ fn problem_with(from: Str, to: Str) -> Text {
 test "a file becomes a voyage, with ports and tiers counted from 0" {
   x = Container { id: "X", length: :twenty, weight: 3, origin: 0, destination: 1, is_reefer: true }
   y = Container { id: "Y", length: :forty, weight: 4, origin: 0, destination: 1 }
-  stack = Stack { height: 2, max_weight: 9, plugs: [Plug { tier: 0 }, Plug { tier: 1, span: :aft }] }
+  stack = Stack {
+    height: 2,
+    max_weight: 9,
+    plugs: [Plug { tier: 0 }, Plug { tier: 1, span: :aft }],
+  }
+
   expect parse(sample) == Voyage { ports: ["A", "B"], stacks: [stack], containers: [x, y] }
 }
 
