@@ -3,6 +3,7 @@ import cli
 import io
 import system
 import /restow { Effort, Outcome }
+import ./json_report
 import ./input
 import ./report
 
@@ -10,6 +11,7 @@ import ./report
 data Options {
   voyage: cli.FileOrDash,                  // a JSON file, or - for standard input
   effort: Effort = restow.default_effort,  // how long to search; 100 is roughly a second
+  json: Bool,                              // print JSON
 }
 
 Options is cli.Cli { voyage as "VOYAGE" }
@@ -36,7 +38,13 @@ fn main() -> u8 {
   }
 
   outcome = restow.plan(voyage, options.effort)
-  io.with_stdout(add => add(report.text(voyage, outcome))) catch e {
+  output = if options.json {
+    json_report.encode(voyage, outcome)
+  } else {
+    report.text(voyage, outcome)
+  }
+
+  io.with_stdout(add => add(output)) catch e {
     return io.report(lost_output, "restow: the output is incomplete: {e}")
   }
 

@@ -12,6 +12,7 @@ test "the example is planned from a file or from standard input" with scenarios 
   with_tool(() => {
     expect run_command("feeder.json") == CommandResult { stdout: feeder_plan }
     expect run_command("-", input: feeder) == CommandResult { stdout: feeder_plan }
+    expect run_command("feeder.json --json").stdout.starts_with(`{"status":"planned","restows":1,`)
   })
 }
 

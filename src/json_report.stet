@@ -1,0 +1,53 @@
+// Writes an outcome as JSON, for other programs. Stacks and tiers are counted from 1.
+import json { Json }
+import /restow { Call, Outcome, Slot, Span, Voyage }
+import ./report { Step }
+
+type Export = planned(Planned) | impossible(Impossible) | undecided(Undecided)
+
+data Planned { restows: Int, lower_bound: Int, optimal: Bool, ports: List<Port> }
+data Impossible { port: Text, reason: Text }
+data Undecided { port: Text }
+data Port { name: Text, restows: Int, moves: List<Entry>, departure: List<Entry> }
+
+// A forty has no `end`, and an entry of a departure has no `action`.
+data Entry { action: Step?, container: Text, stack: Int, tier: Int, end: Span? }
+
+Export is Json { tag = :member("status") }
+
+pub fn encode(voyage: Voyage, outcome: Outcome) -> Text {
+  exported: Export = match outcome {
+    :planned(solution) => :planned(Planned {
+      restows: solution.plan.restows,
+      lower_bound: solution.lower_bound,
+      optimal: solution.is_optimal(),
+      ports: List.filled_by(
+        voyage.ports.size,
+        port => to_port(voyage, port, solution.plan.calls[port]),
+      ),
+    })
+    :impossible(port, obstacle) =>
+      :impossible(Impossible { port: voyage.ports[port], reason: report.reason_for(obstacle) })
+    :undecided(port) => :undecided(Undecided { port: voyage.ports[port] })
+  }
+
+  "{json.encode(exported)}\n"
+}
+
+fn to_port(voyage: Voyage, port: Size, call: Call) -> Port {
+  moves = call.moves.map(move => {
+    to_entry(report.step_of(voyage, port, move), voyage.containers[move.container].id, move.slot)
+  })
+
+  var departure = List<Entry>()
+  for i, container in voyage.containers {
+    if call.departure[i] is some(slot) { departure.push(to_entry(none, container.id, slot)) }
+  }
+
+  Port { name: voyage.ports[port], restows: call.restows, moves, departure }
+}
+
+fn to_entry(action: Step?, container: Str, slot: Slot) -> Entry {
+  end: Span? = if slot.span == :both { none } else { slot.span }
+  Entry { action, container, stack: slot.stack + 1, tier: slot.tier + 1, end }
+}
