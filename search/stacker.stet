@@ -20,16 +20,28 @@ pub fn Ride.loads_before(self, other: Ride) -> Bool {
   @from < other.from or (@from == other.from and @to > other.to)
 }
 
-// What to move to mend a score: one ride, by its index, or any ride or any twenty on a leg.
-pub type Suspect = ride(Size) | cargo(leg: Size) | twenties(leg: Size)
+pub fn Ride.has_same_ports(self, other: Ride) -> Bool { @from == other.from and @to == other.to }
 
-// `faults` is about how many containers break a rule, added up over the legs.
-pub data Score {
-  restows: Int = 0,
-  faults: Int = 0,
-  restow_suspects: List<Suspect> = [],
-  fault_suspects: List<Suspect> = [],
+pub fn Ride.legs_shared(self, other: Ride) -> Int {
+  max(min(@to, other.to) - max(@from, other.from), 0)
 }
+
+// Says whether these are one container's rides, and one begins where the other ends.
+pub fn Ride.meets(self, other: Ride) -> Bool {
+  @container == other.container and (@to == other.from or @from == other.to)
+}
+
+// A ride, by its index, that's lifted at this port or that makes another be lifted there.
+pub data Lift { ride: Size, port: Size }
+
+// What could be moved to mend a fault: one ride, by its index, or any that's aboard, or any twenty.
+pub type Suspect = ride(Size) | cargo | twenties
+
+// A rule that's broken from leg `first` until leg `end`, by about `amount` containers.
+pub data Fault { first: Size, end: Size, amount: F64, suspect: Suspect }
+
+// `lifts` only covers the ports that have a restow.
+pub data Score { restows: Int = 0, lifts: List<Lift> = [], faults: List<Fault> = [] }
 
 // `soonest` is the first port at which this ride, or any beneath it, ends.
 pub data Entry { ride: Size, soonest: Size }
@@ -55,33 +67,34 @@ pub fn Stacker.play(
   on_legs: fn(Size, Size, [List<Entry>; 3]),
 ) {
   score.restows = 0
-  score.faults = 0
-  score.restow_suspects.clear()
-  score.fault_suspects.clear()
+  score.lifts.clear()
+  score.faults.clear()
 
   var next: Size = 0, port = rides.first()?.from else never_ends
   while port != never_ends {
     restows_before = score.restows
-    suspects_before = score.restow_suspects.size
-    for span in [Span.both, Span.fore, Span.aft] { @lift(rides, span, port, edit score) }
+    lifts_before = score.lifts.size
+    for span in [Span.both, Span.fore, Span.aft] {
+      while @piles[pile_of(span)].last()?.soonest == port { @lift(rides, span, port, edit score) }
+    }
 
     while next < rides.size and rides[next].from == port {
       // A twenty can't go on a forty, so the forties all come off.
       if rides[next].span != :both and not @piles[pile_of(:both)].is_empty() {
-        score.restow_suspects.push(:ride(next))
-        @lift(rides, :both, never_ends, edit score)
+        score.lifts.push(Lift { ride: next, port })
+        while not @piles[pile_of(:both)].is_empty() { @lift(rides, :both, port, edit score) }
       }
 
       @add_to_quay(rides, next)
       next += 1
     }
 
-    if score.restows == restows_before { score.restow_suspects.truncate(suspects_before) }
-    for span in [Span.fore, Span.aft, Span.both] { @load(frame, rides, span, edit score) }
+    for span in [Span.fore, Span.aft, Span.both] { @load(frame, rides, span, port, edit score) }
+    if score.restows == restows_before { score.lifts.truncate(lifts_before) }
 
     next_port = min(@soonest(:both), if next < rides.size { rides[next].from } else { never_ends })
     if next_port != never_ends {
-      score.faults += @count_faults(frame, port, edit score) * (next_port - port)
+      @find_faults(frame, port, next_port, edit score.faults)
       on_legs(port, next_port, @piles)
     }
 
@@ -89,21 +102,43 @@ pub fn Stacker.play(
   }
 }
 
-// Takes off each container of the pile that has to be off by this port. With `never_ends`, that's
-// all of them.
+// Takes the top container off a pile. It waits on the quay unless its ride ends here.
 fn Stacker.lift(edit self, rides: [Ride], span: Span, port: Size, edit score: Score) {
-  while @piles[pile_of(span)].last() is some(top) and top.soonest <= port {
-    index = top.ride
-    _ = @piles[pile_of(span)].pop()
-    @weight -= rides[index].weight
-    score.restow_suspects.push(:ride(index))
-    if rides[index].to == port {
-      score.restows += Int(rides[index].is_cut_short)
-    } else {
-      score.restows += 1
-      @add_to_quay(rides, index)
-    }
+  index = (@piles[pile_of(span)].pop() else panic("the pile isn't empty")).ride
+  @weight -= rides[index].weight
+  score.lifts.push(Lift { ride: index, port })
+  if rides[index].to == port {
+    score.restows += Int(rides[index].is_cut_short)
+  } else {
+    score.restows += 1
+    @add_to_quay(rides, index)
   }
+}
+
+// Lifts containers off a pile until its reefers on the quay can reach plugs, if that's possible.
+fn Stacker.uncover_plugs(
+  edit self,
+  frame: Frame,
+  rides: [Ride],
+  span: Span,
+  port: Size,
+  edit score: Score,
+) {
+  pile = pile_of(span)
+  waiting = @quay[pile].find_where(index => rides[index].is_reefer) else return
+  floor = @level(span)
+  var missing = @quay[pile].count(index => rides[index].is_reefer)
+    - frame.plugs_between(floor, floor + @quay[pile].size, span)
+  var lifts = 0
+  for entry in reverse @piles[pile] {
+    if missing <= 0 { break }
+    lifts += 1
+    missing += Int(rides[entry.ride].is_reefer) - Int(frame.has_plug(floor - lifts, span))
+  }
+
+  if missing > 0 or lifts == 0 { return }
+  score.lifts.push(Lift { ride: @quay[pile][waiting], port })
+  for _ in 0..lifts { @lift(rides, span, port, edit score) }
 }
 
 fn Stacker.add_to_quay(edit self, rides: [Ride], index: Size) {
@@ -117,12 +152,13 @@ fn Stacker.add_to_quay(edit self, rides: [Ride], index: Size) {
 }
 
 // Loads a pile with the farthest bound lowest, except where that would leave a reefer unplugged.
-fn Stacker.load(edit self, frame: Frame, rides: [Ride], span: Span, edit score: Score) {
+fn Stacker.load(edit self, frame: Frame, rides: [Ride], span: Span, port: Size, edit score: Score) {
   pile = pile_of(span)
-  count = @quay[pile].size
-  if count == 0 { return }
+  if @quay[pile].is_empty() { return }
+  @uncover_plugs(frame, rides, span, port, edit score)
 
-  floor = @piles[pile].size + if span == :both { @twenties_height() } else { 0 }
+  count = @quay[pile].size
+  floor = @level(span)
   var soonest = @soonest(span), reefers = @quay[pile].count(index => rides[index].is_reefer)
   var plugs = if reefers > 0 { frame.plugs_between(floor, floor + count, span) } else { 0 }
   for at in 0..count {
@@ -133,8 +169,7 @@ fn Stacker.load(edit self, frame: Frame, rides: [Ride], span: Span, edit score: 
       if rides[@quay[pile][at]].is_reefer {
         reefers -= 1
         if not has_plug {
-          score.faults += 1
-          score.fault_suspects.push(:ride(@quay[pile][at]))
+          score.faults.push(@plug_fault(frame, rides, @quay[pile][at], port))
         }
       }
     }
@@ -154,20 +189,47 @@ fn bring_forward(edit waiting: [Size], rides: [Ride], is_reefer: Bool) {
   for at in reverse 0..found { waiting.swap(at, at + 1) }
 }
 
-fn Stacker.count_faults(self, frame: Frame, leg: Size, edit score: Score) -> Int {
-  [fore, aft, forties] = @piles
-  too_high = max(@twenties_height() + forties.size - frame.height, 0)
-  uneven = if forties.is_empty() { 0 } else { (fore.size - aft.size).abs() }
-  var too_heavy = 0
-  if @weight > frame.max_weight {
-    // The excess, in containers of the average weight.
-    count = fore.size + aft.size + forties.size
-    too_heavy = 1 + Int((@weight - frame.max_weight) * i128(count) / @weight)
+// Twenties under a forty can keep it above all the plugs. Its fault then shrinks with each twenty
+// that's taken away, so that a search can tell that it's getting closer.
+fn Stacker.plug_fault(self, frame: Frame, rides: [Ride], index: Size, port: Size) -> Fault {
+  twenties = @piles[pile_of(:fore)].size + @piles[pile_of(:aft)].size
+  surplus = if rides[index].span == :both {
+    max(twenties - 2 * (frame.plugs.size - 1), 0)
+  } else {
+    0
   }
 
-  if too_high + too_heavy > 0 { score.fault_suspects.push(:cargo(leg)) }
-  if uneven > 0 { score.fault_suspects.push(:twenties(leg)) }
-  too_high + uneven + too_heavy
+  Fault {
+    first: port,
+    end: rides[index].to,
+    amount: 1.0 + 0.2 * F64(surplus),
+    suspect: :ride(index),
+  }
+}
+
+fn Stacker.find_faults(self, frame: Frame, first: Size, end: Size, edit faults: List<Fault>) {
+  [fore, aft, forties] = @piles
+  room = frame.height - forties.size
+  cells_over = max(fore.size - room, 0) + max(aft.size - room, 0)
+  if cells_over > 0 {
+    faults.push(Fault { first, end, amount: 0.7 * F64(cells_over), suspect: :cargo })
+  }
+
+  if @weight > frame.max_weight {
+    // The excess is measured in containers of the average weight. Even a small one has to count.
+    average = F64(@weight) / F64(fore.size + aft.size + forties.size)
+    amount = 0.3 + F64(@weight - frame.max_weight) / average
+    faults.push(Fault { first, end, amount, suspect: :cargo })
+  }
+
+  if not forties.is_empty() and fore.size != aft.size {
+    faults.push(Fault { first, end, amount: F64((fore.size - aft.size).abs()), suspect: :twenties })
+  }
+}
+
+// The tier that the pile's next container would have.
+fn Stacker.level(self, span: Span) -> Int {
+  @piles[pile_of(span)].size + if span == :both { @twenties_height() } else { 0 }
 }
 
 fn Stacker.twenties_height(self) -> Int {

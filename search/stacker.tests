@@ -5,12 +5,12 @@ fn ride(from: Size, to: Size, span: Span = :both, is_reefer: Bool = false) -> Ri
   Ride { container: 0, from, to, span, weight: 10, is_reefer }
 }
 
-// Returns the restows and the faults.
+// Returns the restows and the faults counted once for each leg.
 fn score_of(stack: Stack, rides: [Ride]) -> (Int, Int) {
   frames = frame.frames_of(voyage_of([stack], List.filled(9, twenty(0, 1))))
   var stacker = Stacker.new(), score = Score {}
   stacker.play(frames[0], rides, edit score, (_, _, _) => {})
-  (score.restows, score.faults)
+  (score.restows, score.faults.sum(fault => fault.end - fault.first))
 }
 
 test "rides that nest cost nothing, and rides that cross cost a restow" {
@@ -35,4 +35,9 @@ test "a reefer is loaded out of turn to reach a plug" {
   expect score_of(stack(2, plugs: [Plug { tier: 1 }]), rides) == (0, 0)
   expect score_of(stack(2, plugs: [Plug { tier: 0 }]), rides) == (1, 0)
   expect score_of(stack(2), rides) == (0, 1)
+}
+
+test "a container is lifted off a plug that a reefer needs" {
+  rides = [ride(0, 2), ride(1, 2, is_reefer: true)]
+  expect score_of(stack(2, plugs: [Plug { tier: 0 }]), rides) == (1, 0)
 }

@@ -1,0 +1,246 @@
+// Finds good plans for voyages of any size, by simulated annealing. It proves nothing.
+//
+// Its state says which stack each container rides in, and a change passes some rides between two
+// stacks. The state may break rules on the way, at a price that rises for as long as it does.
+import random
+import /core/rules { Stowage }
+import /core/voyage { Slot, Span, Voyage }
+import ./crane { Draft }
+import ./frame { Budget, Frame, pile_of }
+import ./lane { Lane }
+import ./stacker { Ride, Score, Stacker }
+import ./trial { Trial }
+
+// Temperatures and prices are in restows.
+const hottest = 0.22
+const coldest = 0.08
+const first_price = 4.0
+const lowest_price = 0.5
+const price_rise = 0.3
+const price_decay = 0.001
+const changes_per_stack = 10  // between adjustments of the prices
+const longest_chain = 3
+
+pub type Annealer {
+  frames: List<Frame>,
+  leg_count: Size,
+  container_count: Size,
+  unplaced: List<Ride>,  // from last to first
+  lanes: List<Lane>,
+  prices: List<List<F64>>,  // of a fault, in each stack on each leg
+  trial: Trial,
+  stacker: Stacker = Stacker.new(),
+  rng: random.Rng = random.new(1),
+  budget: Budget = Budget { steps: 0 },
+  restows: Int = 0,
+  faults: Int = 0,
+  best: List<Lane> = [],  // the best state so far that had no faults
+  best_restows: Int? = none,
+}
+
+pub fn Annealer.new(voyage: Voyage) -> Annealer {
+  require voyage.containers.is_empty() or not voyage.stacks.is_empty()
+
+  var unplaced = List<Ride>()
+  for i, container in voyage.containers {
+    unplaced.push(Ride {
+      container: i,
+      from: container.origin,
+      to: container.destination,
+      span: if container.length == :forty { :both } else { :fore },
+      weight: container.weight,
+      is_reefer: container.is_reefer,
+    })
+  }
+
+  unplaced.sort_by(ride => (-ride.from, ride.to, ride.span != :both, ride.is_reefer))
+  Annealer {
+    frames: frame.frames_of(voyage),
+    leg_count: voyage.leg_count(),
+    container_count: voyage.containers.size,
+    unplaced,
+    lanes: List.filled(voyage.stacks.size, Lane {}),
+    prices: List.filled(voyage.stacks.size, List.filled(voyage.leg_count(), first_price)),
+    trial: Trial { leg_count: voyage.leg_count() },
+  }
+}
+
+// Heats the state and cools it again over this many steps. It stops early at `target` restows.
+pub fn Annealer.run(edit self, steps: Int, target: Size) {
+  @budget = Budget { steps }
+  while not @unplaced.is_empty() {
+    if not @budget.spend(1) { return }
+    @place_next()
+  }
+
+  @note_if_best()
+  while not @has_reached(target) and @budget.spend(1) {
+    temperature = coldest * (hottest / coldest).pow(F64(@budget.steps) / F64(steps))
+    for _ in 0..changes_per_stack * @lanes.size { @try_change(temperature) }
+    @adjust_prices()
+  }
+}
+
+fn Annealer.has_reached(self, target: Size) -> Bool {
+  @best_restows is some(restows) and restows <= target
+}
+
+// Puts the next container, or pair of twenties, in the stack where it costs least.
+fn Annealer.place_next(edit self) {
+  first = @unplaced.pop() else return
+  var group: List<Ride> = [first]
+  if first.span != :both and @unplaced.last() is some(next) {
+    if next.span != :both and next.has_same_ports(first) {
+      group.push(Ride { ..next, span: :aft })
+      _ = @unplaced.pop()
+    }
+  }
+
+  var cheapest = F64.infinity(), chosen = 0
+  for s in 0..@lanes.size {
+    cost = @try_adding(s, group)
+    if cost < cheapest { (cheapest, chosen) = (cost, s) }
+    if cost <= 0.0 { break }
+  }
+
+  _ = @try_adding(chosen, group)
+  @keep(0, chosen)
+}
+
+fn Annealer.try_adding(edit self, s: Size, rides: [Ride]) -> F64 {
+  @trial.begin(0, @lanes[s].rides)
+  for ride in rides { @trial.lanes[0].add_at_emptier_end(ride) }
+  @rescore(0, s)
+}
+
+// Makes a random change. While that costs too much, it passes across whatever seems to be in the
+// way, since in a full bay nothing can move unless something else makes room.
+fn Annealer.try_change(edit self, temperature: F64) {
+  _ = @budget.spend(20)
+  a = @pick_stack()
+  if @lanes[a].rides.is_empty() { return }
+  suspect = if @rng.chance(0.5) { @lanes[a].pick_suspect(edit @rng) } else { none }
+  pick = suspect else @lanes[a].pick_any(edit @rng)
+  b = @pick_target(@lanes[a].rides[pick.index].is_reefer)
+  allowance = -temperature * (1.0 - @rng.float()).ln()
+
+  @trial.begin(0, @lanes[a].rides)
+  if a == b {
+    @trial.change_one_stack(pick, edit @rng)
+    if @rescore(0, a) > allowance { return }
+    @keep(0, a)
+    return @note_if_best()
+  }
+
+  @trial.begin(1, @lanes[b].rides)
+  @trial.change_two_stacks(pick, edit @rng)
+  for link in 1..=longest_chain {
+    costs = [@rescore(0, a), @rescore(1, b)]
+    if costs[0] + costs[1] <= allowance {
+      @keep(0, a)
+      @keep(1, b)
+      return @note_if_best()
+    }
+
+    if link == longest_chain or not @trial.make_room(Int(costs[1] > costs[0]), edit @rng) { return }
+  }
+}
+
+// Favors the stacks that have faults, and then those that have restows.
+fn Annealer.pick_stack(edit self) -> Size {
+  start = @rng.below(@lanes.size)
+  if @faults > 0 and @rng.chance(0.5) {
+    for offset in 0..@lanes.size {
+      s = (start + offset) % @lanes.size
+      if not @lanes[s].score.faults.is_empty() { return s }
+    }
+  }
+
+  if @lanes[start].score.restows > 0 { start } else { @rng.below(@lanes.size) }
+}
+
+// Favors the stacks that have plugs, if they're wanted.
+fn Annealer.pick_target(edit self, wants_plugs: Bool) -> Size {
+  for _ in 0..4 {
+    s = @rng.below(@lanes.size)
+    if not wants_plugs or not @frames[s].plugs.is_empty() { return s }
+  }
+
+  @rng.below(@lanes.size)
+}
+
+// Scores one side of the trial, and returns how much more it costs than stack s does now.
+fn Annealer.rescore(edit self, side: Size, s: Size) -> F64 {
+  edit lane = @trial.lanes[side]
+  @stacker.play(@frames[s], lane.rides, edit lane.score, (_, _, _) => {})
+  _ = @budget.spend(10 + 3 * (lane.rides.size + lane.score.restows))
+  cost_of(lane.score, @prices[s]) - cost_of(@lanes[s].score, @prices[s])
+}
+
+fn cost_of(score: Score, prices: [F64]) -> F64 {
+  var cost = F64(score.restows)
+  for fault in score.faults {
+    for leg in fault.first..fault.end { cost += fault.amount * prices[leg] }
+  }
+
+  cost
+}
+
+// A fault that lasts grows dearer, until it's worth mending or passing on to another stack.
+fn Annealer.adjust_prices(edit self) {
+  for s, lane in @lanes {
+    for edit price in @prices[s] { price -= (price - lowest_price) * price_decay }
+    for fault in lane.score.faults {
+      for leg in fault.first..fault.end { @prices[s][leg] += price_rise }
+    }
+  }
+
+  _ = @budget.spend(@lanes.size * @leg_count / 4)
+}
+
+fn Annealer.keep(edit self, side: Size, s: Size) {
+  @restows += @trial.lanes[side].score.restows - @lanes[s].score.restows
+  @faults += @trial.lanes[side].score.faults.size - @lanes[s].score.faults.size
+  swap(edit @lanes[s], edit @trial.lanes[side])
+}
+
+fn Annealer.note_if_best(edit self) {
+  if @faults > 0 or @has_reached(@restows) { return }
+  @best = @lanes
+  @best_restows = @restows
+  _ = @budget.spend(@container_count)
+}
+
+// Returns the best plan so far, if any has kept the rules.
+pub fn Annealer.best_draft(self) -> Draft? {
+  if @best_restows is none { none } else { @draft_of(@best) }
+}
+
+// Returns the present stowage for each leg on which it keeps the rules.
+pub fn Annealer.sound_legs(self) -> List<Stowage?> {
+  if not @unplaced.is_empty() { return List.filled(@leg_count, none) }
+  var legs: List<Stowage?> = @draft_of(@lanes).map(stowage => some(stowage))
+  for lane in @lanes {
+    for fault in lane.score.faults { legs[fault.first..fault.end].fill(none) }
+  }
+
+  legs
+}
+
+fn Annealer.draft_of(self, lanes: [Lane]) -> Draft {
+  empty: Stowage = List.filled(@container_count, none)
+  var draft = List.filled(@leg_count, empty), stacker = Stacker.new(), score = Score {}
+  for s, lane in lanes {
+    stacker.play(@frames[s], lane.rides, edit score, (first, end, piles) => {
+      for span in Span.all {
+        floor = if span == :both { piles[pile_of(:fore)].size } else { 0 }
+        for at, entry in piles[pile_of(span)] {
+          slot = Slot { stack: s, tier: floor + at, span }
+          for leg in first..end { draft[leg][lane.rides[entry.ride].container] = slot }
+        }
+      }
+    })
+  }
+
+  draft
+}

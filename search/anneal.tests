@@ -1,0 +1,39 @@
+import ./model
+import ./planted
+
+test "a draft keeps the rules, and has no more restows than the annealer counted" (seed: Int) {
+  voyage = model.small_voyage(seed)
+  var annealer = Annealer.new(voyage)
+  annealer.run(100_000, 0)
+  draft = annealer.best_draft() else return
+  expect annealer.best_restows is some(counted)
+    and crane.plan_from(voyage, draft).restows <= counted
+}
+
+test "no change loses or repeats a leg of any journey" (seed: Int) {
+  voyage = planted.planted_voyage(seed, 3, 3, 6)
+  var annealer = Annealer.new(voyage)
+  annealer.run(1000, 0)
+  while not annealer.unplaced.is_empty() { annealer.place_next() }
+  for _ in 0..200 { annealer.try_change(100.0) }
+
+  rides = annealer.lanes.flat_map(lane => lane.rides)
+  for i, container in voyage.containers {
+    var port = container.origin
+    for ride in rides.filter(ride => ride.container == i).sorted_by(ride => ride.from) {
+      expect ride.from == port
+      expect ride.is_cut_short == (ride.to != container.destination)
+      port = ride.to
+    }
+
+    expect port == container.destination
+  }
+}
+
+test "it finds the plan with no restows that's hidden in a full bay" {
+  voyage = planted.planted_voyage(each(1..=3), 6, 5, 6)
+  var annealer = Annealer.new(voyage)
+  annealer.run(30_000_000, 0)
+  draft = annealer.best_draft() else panic("there's a plan")
+  expect crane.plan_from(voyage, draft).restows == 0
+}

@@ -1,0 +1,111 @@
+// One stack's rides, and the ways that the annealer picks and edits them.
+import random { Rng }
+import ./stacker { Ride, Score }
+
+// The rides are in their order of loading. An edit leaves the score for the caller to redo.
+pub data Lane { rides: List<Ride> = [], score: Score = Score {} }
+
+// A ride to change, and a port where it would make sense to split it.
+pub data Pick { index: Size, port: Size }
+
+pub fn Lane.insert(edit self, ride: Ride) {
+  @rides.insert(@rides.partition_point(other => not ride.loads_before(other)), ride)
+}
+
+// Adds a ride, joined to any ride of the same container that it meets here.
+pub fn Lane.add(edit self, ride: Ride) {
+  var whole = ride
+  while @rides.find_where(other => other.meets(whole)) is some(index) {
+    other = @rides.remove(index)
+    whole = if other.to == whole.from {
+      Ride { ..whole, from: other.from, span: other.span }
+    } else {
+      Ride { ..other, from: whole.from }
+    }
+  }
+
+  @insert(whole)
+}
+
+// Adds a ride. A twenty goes to the end that's less used during its journey.
+pub fn Lane.add_at_emptier_end(edit self, ride: Ride) {
+  if ride.span == :both { return @add(ride) }
+  var lean = 0
+  for other in @rides {
+    if other.span == :both { continue }
+    lean += if other.span == :fore { ride.legs_shared(other) } else { -ride.legs_shared(other) }
+  }
+
+  @add(Ride { ..ride, span: if lean > 0 { :aft } else if lean < 0 { :fore } else { ride.span } })
+}
+
+// Removes and returns the part of a ride that's between two ports, or all of it if neither is
+// on its way.
+pub fn Lane.cut_out(edit self, index: Size, from: Size, to: Size) -> Ride {
+  var ride = @rides.remove(index)
+  if ride.from < from < ride.to {
+    @insert(Ride { ..ride, to: from, is_cut_short: true })
+    ride.from = from
+  }
+
+  if ride.from < to < ride.to {
+    @insert(Ride { ..ride, from: to })
+    ride = Ride { ..ride, to, is_cut_short: true }
+  }
+
+  ride
+}
+
+pub fn Lane.pick_any(self, edit rng: Rng) -> Pick {
+  index = rng.below(@rides.size)
+  Pick { index, port: rng.between(@rides[index].from, @rides[index].to) }
+}
+
+// Picks a ride that has a part in a fault or, failing that, in a restow.
+pub fn Lane.pick_suspect(self, edit rng: Rng) -> Pick? {
+  if @score.faults.is_empty() or rng.chance(0.1) {
+    lift = try rng.choice(@score.lifts)
+    return Pick { index: lift.ride, port: lift.port }
+  }
+
+  fault = try rng.choice(@score.faults)
+  port = if rng.chance(0.5) { fault.first } else { fault.end }
+  if fault.suspect is :ride(index) and rng.chance(0.7) { return Pick { index, port } }
+
+  var seen = 0, chosen: Pick? = none
+  for index, ride in @rides {
+    if ride.from > fault.first { break }
+    if ride.to <= fault.first or (fault.suspect == :twenties and ride.span == :both) { continue }
+    seen += 1
+    if rng.below(seen) == 0 { chosen = Pick { index, port } }
+  }
+
+  chosen
+}
+
+// Picks a twenty at the other end from this one, and most likely one with the same ports.
+pub fn Lane.pick_mate(self, ride: Ride, edit rng: Rng) -> Size? {
+  var chosen: Size? = none, nearest = F64.infinity()
+  for index, other in @rides {
+    if other.span.overlaps(ride.span) or ride.legs_shared(other) == 0 { continue }
+    distance = rng.float() + if other.has_same_ports(ride) { 0.0 } else { 0.7 }
+    if distance < nearest { (chosen, nearest) = (index, distance) }
+  }
+
+  chosen
+}
+
+// Picks a ride that shares a leg with this one, and most likely one with its ports and length.
+pub fn Lane.pick_similar(self, ride: Ride, edit rng: Rng) -> Size? {
+  var chosen: Size? = none, nearest = F64.infinity()
+  for index, other in @rides {
+    if ride.legs_shared(other) == 0 { continue }
+    differences = (other.from - ride.from).abs()
+      + (other.to - ride.to).abs()
+      + Int((other.span == :both) != (ride.span == :both))
+    distance = F64(differences) + 2.5 * rng.float()
+    if distance < nearest { (chosen, nearest) = (index, distance) }
+  }
+
+  chosen
+}
