@@ -2,8 +2,9 @@
 import /core/replay { Plan }
 import /core/rules { Stowage }
 import /core/voyage { Voyage }
-import ./crane
-import ./exact
+import ./anneal { Annealer }
+import ./crane { Draft }
+import ./exact { Verdict }
 import ./excerpt
 import ./frame { Budget }
 import ./shortage { Shortage }
@@ -20,6 +21,8 @@ pub type Obstacle = shortage(Shortage) | no_arrangement
 // `port` is a port that the ship can't leave, or the first that no stowage was found for.
 pub type Outcome = planned(Solution) | impossible(port: Size, Obstacle) | undecided(port: Size)
 
+// The searches take turns in rounds, so that an easy voyage is settled early whichever one suits
+// it.
 pub fn plan(voyage: Voyage, steps: Int) -> Outcome {
   claim if result is :planned(solution) { replay.is_sound(voyage, solution.plan) }
 
@@ -27,28 +30,86 @@ pub fn plan(voyage: Voyage, steps: Int) -> Outcome {
     if shortage.find(voyage, leg) is some(found) { return :impossible(leg, :shortage(found)) }
   }
 
-  // With enough restows any stowage can follow any other, so each leg can be stowed by itself.
-  var budget = Budget { steps }, draft = List<Stowage>()
-  for leg in 0..voyage.leg_count() {
-    var search = exact.Search.new(excerpt.of(voyage, leg, leg))
-    match search.decide(0, edit budget) {
-      :found(stowages) => draft.push(excerpt.widen(voyage, leg, stowages[0]))
-      :refuted => return :impossible(leg, :no_arrangement)
-      :gave_up => return :undecided(leg)
+  var annealer = Annealer.new(voyage), search = exact.Search.new(voyage)
+  var spares: List<Stowage?> = List.filled(voyage.leg_count(), none)
+  var best: Plan? = none, lower_bound: Size = 0
+  for round in rounds(steps) {
+    invariant if best is some(plan) { replay.is_sound(voyage, plan) }
+
+    annealer.run(round - round / 4, lower_bound)
+    var draft = annealer.best_draft()
+    if draft is none {
+      draft = patch(voyage, annealer.sound_legs(), edit spares, round / 4) catch e {
+        return :impossible(e.leg, :no_arrangement)
+      }
+    }
+
+    var plan = crane.plan_from(voyage, draft else continue)
+    if best is some(earlier) and earlier.restows <= plan.restows { plan = earlier }
+    var budget = Budget { steps: round / 4 }
+    while lower_bound < plan.restows {
+      invariant replay.is_sound(voyage, plan)
+
+      match search.decide(lower_bound, edit budget) {
+        :found(better) => plan = crane.plan_from(voyage, better)
+        :refuted => lower_bound += 1
+        :gave_up => break
+      }
+    }
+
+    best = plan
+    if plan.restows == lower_bound { break }
+  }
+
+  if best is some(plan) { return :planned(Solution { plan, lower_bound }) }
+  :undecided(spares.find(none) else panic("some leg has no stowage"))
+}
+
+// Splits the steps into rounds that grow fourfold, so that the last has most of them.
+fn rounds(steps: Int) -> List<Int> {
+  var sizes = List<Int>(), left = steps
+  while left > 100_000 {
+    sizes.push(left - left / 4)
+    left /= 4
+  }
+
+  sizes.push(left)
+  sizes.reversed()
+}
+
+data Unstowable { leg: Size }
+
+// Makes a draft from the annealer's sound legs, and stows each other leg by itself. With enough
+// restows any stowage can follow any other, so a voyage has a plan if each of its legs has one.
+// `spares` keeps a stowage for each leg that has ever had one.
+fn patch(
+  voyage: Voyage,
+  sound_legs: [Stowage?],
+  edit spares: List<Stowage?>,
+  steps: Int,
+) -> Draft? {
+  for leg, stowage in sound_legs {
+    if stowage is not none { spares[leg] = stowage }
+  }
+
+  missing = spares.count(spare => spare is none)
+  for leg in 0..spares.size {
+    if spares[leg] is not none { continue }
+    match stow(excerpt.of(voyage, leg, leg), steps / missing) {
+      :found(draft) => spares[leg] = excerpt.widen(voyage, leg, draft[0])
+      :refuted => fail Unstowable { leg }
+      :gave_up => {}
     }
   }
 
-  var plan = crane.plan_from(voyage, draft), lower_bound: Size = 0
-  var search = exact.Search.new(voyage)
-  while lower_bound < plan.restows {
-    invariant replay.is_sound(voyage, plan)
+  if spares.has(none) { none } else { spares.filter_map(spare => spare) }
+}
 
-    match search.decide(lower_bound, edit budget) {
-      :found(better) => plan = crane.plan_from(voyage, better)
-      :refuted => lower_bound += 1
-      :gave_up => break
-    }
-  }
-
-  :planned(Solution { plan, lower_bound })
+// Looks for a stowage for a voyage of one leg.
+fn stow(leg: Voyage, steps: Int) -> Verdict {
+  var annealer = Annealer.new(leg)
+  annealer.run(steps / 2, 0)
+  if annealer.best_draft() is some(draft) { return :found(draft) }
+  var search = exact.Search.new(leg), budget = Budget { steps: steps / 2 }
+  search.decide(0, edit budget)
 }

@@ -11,3 +11,16 @@ test "however few steps it has, it says nothing false" (seed: Int, doublings: u8
     :undecided(_) => {}
   }
 }
+
+test "the rounds use all the steps" (steps: Size) { expect rounds(steps).sum() == steps }
+
+test "legs that the annealer hasn't stowed are stowed one by one" (seed: Int) {
+  voyage = model.small_voyage(seed)
+  var spares: List<Stowage?> = List.filled(voyage.leg_count(), none)
+  patched = patch(voyage, copy spares, edit spares, 1_000_000) catch _ {
+    expect model.fewest_restows(voyage) is none
+    return
+  }
+
+  _ = crane.plan_from(voyage, patched else panic("the steps are ample"))
+}
