@@ -3,6 +3,7 @@ import /core/replay { Plan }
 import /core/rules { Stowage }
 import /core/voyage { Voyage }
 import ./anneal { Annealer }
+import ./bounds { Bounds }
 import ./crane { Draft }
 import ./exact { Verdict }
 import ./excerpt
@@ -30,7 +31,7 @@ pub fn plan(voyage: Voyage, steps: Int) -> Outcome {
     if shortage.find(voyage, leg) is some(found) { return :impossible(leg, :shortage(found)) }
   }
 
-  var annealer = Annealer.new(voyage), search = exact.Search.new(voyage)
+  var annealer = Annealer.new(voyage), bounds = Bounds.new()
   var spares: List<Stowage?> = List.filled(voyage.leg_count(), none)
   var best: Plan? = none, lower_bound: Size = 0
   for round in rounds(steps) {
@@ -46,17 +47,11 @@ pub fn plan(voyage: Voyage, steps: Int) -> Outcome {
 
     var plan = crane.plan_from(voyage, draft else continue)
     if best is some(earlier) and earlier.restows <= plan.restows { plan = earlier }
-    var budget = Budget { steps: round / 4 }
-    while lower_bound < plan.restows {
-      invariant replay.is_sound(voyage, plan)
-
-      match search.decide(lower_bound, edit budget) {
-        :found(better) => plan = crane.plan_from(voyage, better)
-        :refuted => lower_bound += 1
-        :gave_up => break
-      }
+    if plan.restows > lower_bound and bounds.tighten(voyage, plan, round / 4) is some(better) {
+      plan = crane.plan_from(voyage, better)
     }
 
+    lower_bound = bounds.total(voyage)
     best = plan
     if plan.restows == lower_bound { break }
   }

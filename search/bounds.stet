@@ -1,0 +1,124 @@
+// Proves lower bounds on a voyage's restows, by searching easier voyages in full.
+//
+// An easier voyage covers only a run of ports, and may leave out weights and plugs. Every real plan
+// is also a plan for it, so the real voyage needs at least as many restows at those ports. Bounds
+// for runs that share no port add up.
+import /core/replay { Plan }
+import /core/voyage { Container, Stack, Voyage }
+import ./crane { Draft }
+import ./exact
+import ./excerpt
+import ./frame { Budget }
+
+// The ports from `first` up to, but not including, `end`. Nothing is restowed at a voyage's first
+// or last port, so those are in no run.
+data Run { first: Size, end: Size } where 1 <= first < end
+
+// From the easiest to the real thing. Without weights, many containers are alike, and without plugs
+// many stacks are too, which makes a search far smaller.
+type Rules = shape_only | with_plugs | all_rules
+
+pub type Bounds {
+  proved: Map<Run, Size> = Map(),    // the restows that every plan has at these ports
+  spent: Set<(Run, Rules)> = Set(),  // the searches that found a plan, and so can prove no more
+}
+
+pub fn Bounds.new() -> Bounds { Bounds {} }
+
+// No plan for the voyage has fewer restows than this.
+pub fn Bounds.total(self, voyage: Voyage) -> Size {
+  if voyage.leg_count() < 2 { 0 } else { @within(Run { first: 1, end: voyage.leg_count() }) }
+}
+
+// Returns the largest sum of bounds that share no port and lie within this run.
+fn Bounds.within(self, run: Run) -> Size {
+  var parts = @proved.keys().filter(part => run.first <= part.first and part.end <= run.end)
+  parts.sort_by(part => part.end)
+
+  // `before[n]` is the best sum for the first n ports of the run.
+  var before: List<Size> = [0]
+  for part in parts {
+    before.grow_to(part.end - run.first + 1, before[before.size - 1])
+    with_part = before[part.first - run.first] + @proved[part]
+    before[before.size - 1] = max(before[before.size - 1], with_part)
+  }
+
+  before[before.size - 1]
+}
+
+// Tries to raise the bounds to meet this plan, from the shortest runs to the whole voyage. If it
+// comes upon an optimal plan that's better, it returns that.
+pub fn Bounds.tighten(edit self, voyage: Voyage, plan: Plan, steps: Int) -> Draft? {
+  end = voyage.leg_count()
+  if end < 2 { return none }
+
+  // A third of the steps is kept for the whole voyage, and so is any that a run doesn't need.
+  var left = steps - steps / 3, runs_left = end * (end - 1) / 2 - 1
+  for width in 1..end - 1 {
+    for first in 1..=end - width {
+      if left <= 0 { break }
+      share = max(left / runs_left, min(left, smallest_share))
+      var budget = Budget { steps: share }
+      _ = @tighten_run(voyage, plan, Run { first, end: first + width }, edit budget)
+      left -= share - budget.steps
+      runs_left -= 1
+    }
+  }
+
+  var budget = Budget { steps: left + steps / 3 }
+  @tighten_run(voyage, plan, Run { first: 1, end }, edit budget)
+}
+
+// A search with fewer steps than this would seldom finish.
+const smallest_share = 20_000
+
+// Returns a draft for the run's own excerpt, if it finds one that beats the plan under all the
+// rules.
+fn Bounds.tighten_run(
+  edit self,
+  voyage: Voyage,
+  plan: Plan,
+  run: Run,
+  edit budget: Budget,
+) -> Draft? {
+  _ = budget.spend(run.end - run.first + 4 * @proved.size)
+  planned = plan.calls[run.first..run.end].sum(call => call.restows)
+  var bound = @within(run)
+  for rules in Rules.all {
+    if bound == planned { break }
+    if @spent.has((run, rules)) { continue }
+    if not budget.spend(30 * (voyage.containers.size + voyage.stacks.size)) { break }
+
+    var search = exact.Search.new(relax(excerpt.of(voyage, run.first - 1, run.end - 1), rules))
+    while bound < planned {
+      match search.decide(bound, edit budget) {
+        :refuted => {
+          bound += 1
+          @proved[run] = bound
+        }
+        :found(draft) => {
+          @spent.add((run, rules))
+          if rules == :all_rules { return draft }
+          break
+        }
+        :gave_up => return none
+      }
+    }
+  }
+
+  none
+}
+
+fn relax(take voyage: Voyage, rules: Rules) -> Voyage {
+  if rules == :all_rules { return voyage }
+  keeps_plugs = rules == :with_plugs
+  stacks = voyage.stacks.map(stack => {
+    Stack { height: stack.height, max_weight: 0, plugs: if keeps_plugs { stack.plugs } else { [] } }
+  })
+
+  containers = voyage.containers.map(container => {
+    Container { ..container, weight: 0, is_reefer: keeps_plugs and container.is_reefer }
+  })
+
+  Voyage { ..voyage, stacks, containers }
+}
