@@ -1,4 +1,4 @@
-import ./core/samples { forty, stack, twenty, voyage_of }
+import ./core/samples { forty, reefer, stack, twenty, voyage_of }
 import ./search/model
 
 test "a small voyage gets the model's answer, and a proof of it" (seed: Int) {
@@ -35,4 +35,18 @@ test "the largest weights and heights don't overflow" {
   heavy = Container { ..forty(0, 1), weight: most }
   expect plan(voyage_of([tall, tall], [heavy, heavy])) is :planned(_)
   expect plan(voyage_of([tall], [heavy, heavy])) is :impossible(0, :shortage(:weight(_, _)))
+}
+
+// The weights all differ, so a search that kept them would never finish.
+fn forties(count: Size) -> List<Container> { List.filled_by(count, i => forty(0, 1, 10 + i)) }
+
+test "a full-size bay is impossible if a lone twenty would have to share a stack with forties" {
+  voyage = voyage_of(List.filled(20, stack(10, 9000)), forties(199) + [twenty(0, 1)])
+  expect plan(voyage, 100) == :impossible(0, :no_arrangement)
+}
+
+test "a full-size bay is impossible if reefer forties take every floor that twenties could use" {
+  stacks = List.filled(20, stack(10, 9000, [Plug { tier: 0 }]))
+  cargo = forties(20).map(reefer) + forties(170) + [twenty(0, 1), twenty(0, 1)]
+  expect plan(voyage_of(stacks, cargo), 100) == :impossible(0, :no_arrangement)
 }

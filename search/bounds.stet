@@ -4,19 +4,15 @@
 // is also a plan for it, so the real voyage needs at least as many restows at those ports. Bounds
 // for runs that share no port add up.
 import /core/replay { Plan }
-import /core/voyage { Container, Stack, Voyage }
+import /core/voyage { Voyage }
 import ./crane { Draft }
 import ./exact
-import ./excerpt
+import ./excerpt { Rules }
 import ./frame { Budget }
 
 // The ports from `first` up to, but not including, `end`. Nothing is restowed at a voyage's first
 // or last port, so those are in no run.
 data Run { first: Size, end: Size } where 1 <= first < end
-
-// From the easiest to the real thing. Without weights, many containers are alike, and without plugs
-// many stacks are too, which makes a search far smaller.
-type Rules = shape_only | with_plugs | all_rules
 
 pub type Bounds {
   proved: Map<Run, Size> = Map(),    // the restows that every plan has at these ports
@@ -89,7 +85,8 @@ fn Bounds.tighten_run(
     if @spent.has((run, rules)) { continue }
     if not budget.spend(30 * (voyage.containers.size + voyage.stacks.size)) { break }
 
-    var search = exact.Search.new(relax(excerpt.of(voyage, run.first - 1, run.end - 1), rules))
+    easier = excerpt.relax(excerpt.of(voyage, run.first - 1, run.end - 1), rules)
+    var search = exact.Search.new(easier)
     while bound < planned {
       match search.decide(bound, edit budget) {
         :refuted => {
@@ -107,18 +104,4 @@ fn Bounds.tighten_run(
   }
 
   none
-}
-
-fn relax(take voyage: Voyage, rules: Rules) -> Voyage {
-  if rules == :all_rules { return voyage }
-  keeps_plugs = rules == :with_plugs
-  stacks = voyage.stacks.map(stack => {
-    Stack { height: stack.height, max_weight: 0, plugs: if keeps_plugs { stack.plugs } else { [] } }
-  })
-
-  containers = voyage.containers.map(container => {
-    Container { ..container, weight: 0, is_reefer: keeps_plugs and container.is_reefer }
-  })
-
-  Voyage { ..voyage, stacks, containers }
 }

@@ -282,13 +282,14 @@ fn Search.follows_its_twin(self, round: Round, s: Size) -> Bool {
 // Returns false if counting shows that the quay can't be cleared into the stacks from `first` on.
 // Space is counted in cells. A twenty takes one and a forty two.
 fn Search.may_fit(self, round: Round, first: Size, allowed: Int) -> Bool {
-  var cells = 0, twenties = 0, reefers = 0, weight = i128(0)
+  var cells = 0, twenties = 0, reefers = 0, reefer_forties = 0, weight = i128(0)
   for at, index in round.kinds {
     kind = @kinds[index]
     count = @quay[index]
     cells += if kind.is_forty { 2 * count } else { count }
     if not kind.is_forty { twenties += count }
     if kind.is_reefer { reefers += count }
+    if kind.is_reefer and kind.is_forty { reefer_forties += count }
     weight += i128(kind.weight) * i128(count)
 
     // `cells` now covers all that go at least this far. Those that don't find a cell above
@@ -301,21 +302,25 @@ fn Search.may_fit(self, round: Round, first: Size, allowed: Int) -> Bool {
 
   for s in first..@columns.size {
     column = @columns[s]
+    frame = @frames[s]
     var has_room = false
     for end in [Span.fore, Span.aft] {
-      free = @frames[s].height - column.level(end)
+      free = frame.height - column.level(end)
       cells -= free
       has_room = has_room or free > 0
       if column.can_take(end) { twenties -= free }
       if reefers > 0 {
-        reefers -= @frames[s].plugs_between(column.level(end), Int.max_value(), end)
+        reefers -= frame.plugs_between(column.level(end), frame.height, end)
       }
     }
 
     if has_room { weight -= column.spare_weight }
+    if reefer_forties > 0 {
+      reefer_forties -= frame.plugs_between(column.level(:both), frame.height, :both)
+    }
   }
 
-  cells <= 0 and twenties <= 0 and reefers <= 0 and weight <= 0
+  cells <= 0 and twenties <= 0 and reefers <= 0 and reefer_forties <= 0 and weight <= 0
 }
 
 // Counts the free cells from stack `first` on that have nothing beneath them bound for a port
@@ -431,7 +436,8 @@ fn Column.can_take(self, span: Span) -> Bool {
   if span == :both { fore.size == aft.size } else { forties.is_empty() }
 }
 
-// The number of levels in use at this end. With `both`, the ends have to be even for it to matter.
+// The number of levels in use at this end. With `both` it's the fore end's, and no forty could go
+// lower.
 fn Column.level(self, span: Span) -> Int {
   end = if span == :both { Span.fore } else { span }
   @piles[pile_of(end)].size + @piles[pile_of(:both)].size

@@ -1,6 +1,6 @@
-// Cuts some legs out of a voyage, as a smaller voyage to search.
+// Makes an easier voyage to search, by cutting out some legs or leaving out some rules.
 import /core/rules { Stowage }
-import /core/voyage { Container, Voyage }
+import /core/voyage { Container, Stack, Voyage }
 
 // Any plan for the whole voyage is also a plan for these legs, with the same restows at the ports
 // between them. So if the excerpt has no plan, or needs restows, the same goes for the whole.
@@ -29,4 +29,23 @@ pub fn widen(voyage: Voyage, leg: Size, stowage: Stowage) -> Stowage {
   }
 
   whole
+}
+
+// From the easiest to the real thing. Without weights, many containers are alike, and without plugs
+// many stacks are too, which makes a search far smaller.
+pub type Rules = shape_only | with_plugs | all_rules
+
+// Any plan for the voyage is also a plan for the result.
+pub fn relax(voyage: Voyage, rules: Rules) -> Voyage {
+  if rules == :all_rules { return voyage }
+  keeps_plugs = rules == :with_plugs
+  stacks = voyage.stacks.map(stack => {
+    Stack { height: stack.height, max_weight: 0, plugs: if keeps_plugs { stack.plugs } else { [] } }
+  })
+
+  containers = voyage.containers.map(container => {
+    Container { ..container, weight: 0, is_reefer: keeps_plugs and container.is_reefer }
+  })
+
+  Voyage { ..voyage, stacks, containers }
 }

@@ -6,7 +6,7 @@ import ./anneal { Annealer }
 import ./bounds { Bounds }
 import ./crane { Draft }
 import ./exact { Verdict }
-import ./excerpt
+import ./excerpt { Rules }
 import ./frame { Budget }
 import ./shortage { Shortage }
 
@@ -105,6 +105,12 @@ fn stow(leg: Voyage, steps: Int) -> Verdict {
   var annealer = Annealer.new(leg)
   annealer.run(steps / 2, 0)
   if annealer.best_draft() is some(draft) { return :found(draft) }
-  var search = exact.Search.new(leg), budget = Budget { steps: steps / 2 }
-  search.decide(0, edit budget)
+
+  for rules in Rules.all {
+    var search = exact.Search.new(excerpt.relax(leg, rules)), budget = Budget { steps: steps / 6 }
+    verdict = search.decide(0, edit budget)
+    if verdict == :refuted or rules == :all_rules { return verdict }
+  }
+
+  :gave_up
 }
