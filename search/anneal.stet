@@ -25,7 +25,8 @@ pub type Annealer {
   frames: List<Frame>,
   leg_count: Size,
   container_count: Size,
-  unplaced: List<Ride>,  // from last to first
+  unplaced: List<Ride>,               // from last to first
+  last_placed: (Ride, Size)? = none,  // with its stack
   lanes: List<Lane>,
   prices: List<List<F64>>,  // of a fault, in each stack on each leg
   trial: Trial,
@@ -96,8 +97,11 @@ fn Annealer.place_next(edit self) {
     }
   }
 
+  // The stacks that were passed over for the last container are unlikely to suit one just like it.
+  start = if @last_placed is some((ride, s)) and ride.is_like(first) { s } else { 0 }
   var cheapest = F64.infinity(), chosen = 0
-  for s in 0..@lanes.size {
+  for offset in 0..@lanes.size {
+    s = (start + offset) % @lanes.size
     cost = @try_adding(s, group)
     if cost < cheapest { (cheapest, chosen) = (cost, s) }
     if cost <= 0.0 { break }
@@ -105,6 +109,7 @@ fn Annealer.place_next(edit self) {
 
   _ = @try_adding(chosen, group)
   @keep(0, chosen)
+  @last_placed = (first, chosen)
 }
 
 fn Annealer.try_adding(edit self, s: Size, rides: [Ride]) -> F64 {

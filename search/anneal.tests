@@ -1,3 +1,4 @@
+import /core/samples
 import ./model
 import ./planted
 
@@ -36,4 +37,12 @@ test "it finds the plan with no restows that's hidden in a full bay" {
   annealer.run(30_000_000, 0)
   draft = annealer.best_draft() else panic("there's a plan")
   expect crane.plan_from(voyage, draft).restows == 0
+}
+
+test "a very wide bay is filled without trying every stack for every container" {
+  voyage =
+    samples.voyage_of(List.filled(1000, samples.stack(2)), List.filled(2000, samples.forty(0, 1)))
+  var annealer = Annealer.new(voyage)
+  annealer.run(200_000, 0)
+  expect annealer.best_restows == 0
 }

@@ -22,6 +22,11 @@ pub fn Ride.loads_before(self, other: Ride) -> Bool {
 
 pub fn Ride.has_same_ports(self, other: Ride) -> Bool { @from == other.from and @to == other.to }
 
+// Says whether two rides have the same ports, span and need for a plug.
+pub fn Ride.is_like(self, other: Ride) -> Bool {
+  @has_same_ports(other) and @span == other.span and @is_reefer == other.is_reefer
+}
+
 pub fn Ride.legs_shared(self, other: Ride) -> Int {
   max(min(@to, other.to) - max(@from, other.from), 0)
 }
