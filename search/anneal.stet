@@ -17,6 +17,7 @@ const coldest = 0.08
 const first_price = 4.0
 const lowest_price = 0.5
 const price_rise = 0.3
+const hurried_price_rise = 3.0
 const price_decay = 0.001
 const changes_per_stack = 10  // between adjustments of the prices
 const longest_chain = 3
@@ -33,6 +34,7 @@ pub type Annealer {
   stacker: Stacker = Stacker.new(),
   rng: random.Rng = random.new(1),
   budget: Budget = Budget { steps: 0 },
+  is_hurried: Bool = false,
   restows: Int = 0,
   faults: Int = 0,
   best: List<Lane> = [],  // the best state so far that had no faults
@@ -80,6 +82,14 @@ pub fn Annealer.run(edit self, steps: Int, target: Size) {
     for _ in 0..changes_per_stack * @lanes.size { @try_change(temperature) }
     @adjust_prices()
   }
+}
+
+// Returns a copy that has spent these steps on mending faults, whatever that cost in restows. This
+// one is left alone, since it will find better plans if it's given time.
+pub fn Annealer.hurried(self, steps: Int) -> Annealer {
+  var hurried = Annealer { ..self, is_hurried: true }
+  hurried.run(steps, 0)
+  hurried
 }
 
 fn Annealer.has_reached(self, target: Size) -> Bool {
@@ -154,7 +164,7 @@ fn Annealer.try_change(edit self, temperature: F64) {
 // Favors the stacks that have faults, and then those that have restows.
 fn Annealer.pick_stack(edit self) -> Size {
   start = @rng.below(@lanes.size)
-  if @faults > 0 and @rng.chance(0.5) {
+  if @faults > 0 and (@is_hurried or @rng.chance(0.5)) {
     for offset in 0..@lanes.size {
       s = (start + offset) % @lanes.size
       if not @lanes[s].score.faults.is_empty() { return s }
@@ -193,10 +203,11 @@ fn cost_of(score: Score, prices: [F64]) -> F64 {
 
 // A fault that lasts grows dearer, until it's worth mending or passing on to another stack.
 fn Annealer.adjust_prices(edit self) {
+  rise = if @is_hurried { hurried_price_rise } else { price_rise }
   for s, lane in @lanes {
     for edit price in @prices[s] { price -= (price - lowest_price) * price_decay }
     for fault in lane.score.faults {
-      for leg in fault.first..fault.end { @prices[s][leg] += price_rise }
+      for leg in fault.first..fault.end { @prices[s][leg] += rise }
     }
   }
 

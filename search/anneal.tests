@@ -46,3 +46,11 @@ test "a very wide bay is filled without trying every stack for every container" 
   annealer.run(200_000, 0)
   expect annealer.best_restows == 0
 }
+
+test "a hurried copy mends the faults that the first placing left" {
+  voyage = planted.planted_voyage(1, 12, 8, 8)
+  var annealer = Annealer.new(voyage)
+  while not annealer.unplaced.is_empty() { annealer.place_next() }
+  expect annealer.faults > 0
+  expect annealer.hurried(2_000_000).best_draft() is not none
+}

@@ -38,11 +38,8 @@ pub fn plan(voyage: Voyage, steps: Int) -> Outcome {
     invariant if best is some(plan) { replay.is_sound(voyage, plan) }
 
     annealer.run(round - round / 4, lower_bound)
-    var draft = annealer.best_draft()
-    if draft is none {
-      draft = patch(voyage, annealer.sound_legs(), edit spares, round / 4) catch e {
-        return :impossible(e.leg, :no_arrangement)
-      }
+    draft = get_draft(voyage, annealer, edit spares, round / 4) catch e {
+      return :impossible(e.leg, :no_arrangement)
     }
 
     var plan = crane.plan_from(voyage, draft else continue)
@@ -73,6 +70,18 @@ fn rounds(steps: Int) -> List<Int> {
 }
 
 data Unstowable { leg: Size }
+
+// Returns the annealer's best draft. If it has none yet, this settles for a worse one.
+fn get_draft(
+  voyage: Voyage,
+  annealer: Annealer,
+  edit spares: List<Stowage?>,
+  steps: Int,
+) -> Draft? {
+  if annealer.best_draft() is some(draft) { return draft }
+  hurried = annealer.hurried(steps)
+  hurried.best_draft() else patch(voyage, hurried.sound_legs(), edit spares, steps)
+}
 
 // Makes a draft from the annealer's sound legs, and stows each other leg by itself. With enough
 // restows any stowage can follow any other, so a voyage has a plan if each of its legs has one.
