@@ -1,6 +1,8 @@
 import /core/samples { forty, reefer, stack, twenty, voyage_of }
 import /core/voyage { Plug }
+import ./excerpt
 import ./model
+import ./planted
 
 // Returns the fewest restows that the search finds a plan with, or none if 12 aren't enough.
 fn fewest_restows(voyage: Voyage) -> Int? {
@@ -48,4 +50,27 @@ test "a search that runs out of steps decides nothing" {
 test "the search finds what the model does" (seed: Int) {
   voyage = model.small_voyage(seed)
   expect fewest_restows(voyage) == model.fewest_restows(voyage)
+}
+
+// These are too large for the model, and have many stacks and containers that are alike.
+test "a plan that's known to exist is never ruled out" (seed: Int, rules: excerpt.Rules) {
+  voyage = excerpt.relax(planted.planted_voyage(seed, 4, 3, 4), rules)
+  var search = Search.new(voyage), budget = Budget { steps: 300_000 }
+  verdict = search.decide(0, edit budget)
+  expect verdict != :refuted
+  if verdict is :found(draft) { expect crane.plan_from(voyage, draft).restows == 0 }
+}
+
+test "the search agrees with the model on a thousand voyages, with and without weights and plugs" {
+  set_time_limit(120s)
+  for seed in 0..1000 {
+    voyage = excerpt.relax(model.small_voyage(seed), excerpt.Rules.all[seed % 3])
+    expect fewest_restows(voyage) == model.fewest_restows(voyage)
+  }
+}
+
+test "a search too deep for the call stack gives up" {
+  voyage = voyage_of([stack(40_000)], List.filled(40_000, forty(0, 1, 0)))
+  var search = Search.new(voyage), budget = Budget { steps: 1 << 40 }
+  expect search.decide(0, edit budget) == :gave_up
 }

@@ -1,0 +1,93 @@
+#!/usr/bin/env python3
+# Plans full-size bays with the built program, $PROGRAM, and replays the JSON that it prints. The
+# replay here knows only the spec and the README, so it also covers reading and writing the files.
+import json
+import os
+import random
+import subprocess
+
+
+def make_voyage(seed, stack_count, height, port_count, fill):
+    """Tops the bay up to `fill` at each port, with cargo for random later ports."""
+    rng = random.Random(seed)
+    stacks = [{"height": height, "max_weight": 26000 * height} for _ in range(stack_count)]
+    for stack in stacks[::3]:
+        stack["plugs"] = [{"tier": 1}, {"tier": 2, "end": "aft"}]
+    containers, destinations = [], []
+    for port in range(port_count - 1):
+        destinations = [destination for destination in destinations if destination > port]
+        while len(destinations) < fill * stack_count * height:
+            destinations.append(rng.randint(port + 1, port_count - 1))
+            for length in rng.choice([[40], [40], [20, 20]]):
+                containers.append({
+                    "id": f"C{len(containers)}",
+                    "length": length,
+                    "weight": rng.randint(3000, 25000),
+                    "origin": f"P{port}",
+                    "destination": f"P{destinations[-1]}",
+                    "reefer": rng.random() < 0.03,
+                })
+    ports = [f"P{port}" for port in range(port_count)]
+    return {"ports": ports, "stacks": stacks, "containers": containers}
+
+
+def ends_of(entry):
+    return [entry["end"]] if "end" in entry else ["fore", "aft"]
+
+
+def replay(voyage, plan):
+    """Checks every rule, and returns the number of restows."""
+    containers = {container["id"]: container for container in voyage["containers"]}
+    number = voyage["ports"].index
+    columns = [{"fore": [], "aft": []} for _ in voyage["stacks"]]
+    restows = 0
+    assert [call["name"] for call in plan["ports"]] == voyage["ports"]
+    for port, call in enumerate(plan["ports"]):
+        for move in call["moves"]:
+            container = containers[move["container"]]
+            assert len(ends_of(move)) == container["length"] // 20
+            for end in ends_of(move):
+                column = columns[move["stack"] - 1][end]
+                if move["action"] in ("load", "put_back"):
+                    assert not column or column[-1]["length"] <= container["length"]
+                    column.append(container)
+                    assert len(column) == move["tier"]
+                else:
+                    assert len(column) == move["tier"] and column.pop() is container
+            assert (move["action"] == "load") == (container["origin"] == call["name"])
+            assert (move["action"] == "discharge") == (container["destination"] == call["name"])
+            restows += move["action"] == "lift_off"
+
+        cells = set()
+        for s, stack in enumerate(voyage["stacks"]):
+            weights = {}
+            for end, column in columns[s].items():
+                assert len(column) <= stack["height"]
+                for tier, container in enumerate(column, 1):
+                    cells.add((container["id"], s + 1, tier, end))
+                    weights[container["id"]] = container["weight"]
+                    assert not container["reefer"] or any(
+                        plug["tier"] == tier and (container["length"] == 40 or end in ends_of(plug))
+                        for plug in stack.get("plugs", []))
+            assert sum(weights.values()) <= stack["max_weight"]
+
+        shown = call["departure"]
+        assert cells == {(e["container"], e["stack"], e["tier"], end) for e in shown for end in ends_of(e)}
+        assert sorted(entry["container"] for entry in shown) == sorted(
+            id for id, c in containers.items() if number(c["origin"]) <= port < number(c["destination"]))
+    return restows
+
+
+def check(voyage, effort, most_restows):
+    command = [os.environ["PROGRAM"], "-", "--json", "--effort", str(effort)]
+    printed = subprocess.run(command, input=json.dumps(voyage), stdout=subprocess.PIPE, text=True, check=True)
+    plan = json.loads(printed.stdout)
+    print(len(voyage["containers"]), "containers:", plan["restows"], "restows")
+    assert plan["lower_bound"] <= plan["restows"] == replay(voyage, plan) <= most_restows
+    assert plan["optimal"] == (plan["lower_bound"] == plan["restows"])
+
+
+# Nobody knows the best plans for the last two. Their limits are a little above what's found today.
+check(make_voyage(1, stack_count=20, height=10, port_count=10, fill=0.8), effort=500, most_restows=0)
+check(make_voyage(2, stack_count=20, height=10, port_count=10, fill=1.0), effort=500, most_restows=120)
+check(make_voyage(3, stack_count=24, height=20, port_count=20, fill=0.9), effort=500, most_restows=1800)
