@@ -3,8 +3,8 @@
 // Its state says which stack each container rides in, and a change passes some rides between two
 // stacks. The state may break rules on the way, at a price that rises for as long as it does.
 import random
-import /core/rules { Stowage }
-import /core/voyage { Slot, Span, Voyage }
+import ../core/rules { Stowage }
+import ../core/voyage { Slot, Span, Voyage }
 import ./crane { Draft }
 import ./frame { Budget, Frame, pile_of }
 import ./lane { Lane }

@@ -1,4 +1,4 @@
-import /core/samples
+import ../core/samples
 import ./model
 import ./planted
 

@@ -3,8 +3,8 @@
 // An easier voyage covers only a run of ports, and may leave out weights and plugs. Every real plan
 // is also a plan for it, so the real voyage needs at least as many restows at those ports. Bounds
 // for runs that share no port add up.
-import /core/replay { Plan }
-import /core/voyage { Voyage }
+import ../core/replay { Plan }
+import ../core/voyage { Voyage }
 import ./crane { Draft }
 import ./exact
 import ./excerpt { Rules }

@@ -1,4 +1,4 @@
-import /core/samples { forty, stack, voyage_of }
+import ../core/samples { forty, stack, voyage_of }
 import ./model
 
 // Stows each leg with no thought for the others, which gives the bounds something to rise to.

@@ -1,7 +1,7 @@
 // Works out the crane's moves, so that a search only has to say where things are on each leg.
-import /core/replay { Plan }
-import /core/rules { Stowage }
-import /core/voyage { Move, Slot, Voyage }
+import ../core/replay { Plan }
+import ../core/rules { Stowage }
+import ../core/voyage { Move, Slot, Voyage }
 
 // A stowage for each leg, as a search proposes it.
 pub type Draft = List<Stowage>

@@ -1,5 +1,5 @@
-import /core/samples { forty, stack, twenty, voyage_of }
-import /core/voyage { Span }
+import ../core/samples { forty, stack, twenty, voyage_of }
+import ../core/voyage { Span }
 
 fn at(stack: Size, tier: Size, span: Span = :both) -> Slot? { Slot { stack, tier, span } }
 

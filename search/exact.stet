@@ -6,8 +6,8 @@
 //
 // "Optimal" and "impossible" rest on this search skipping no plan that matters. So each short cut
 // here has to say why it's safe.
-import /core/rules { Stowage }
-import /core/voyage { Container, Slot, Span, Voyage }
+import ../core/rules { Stowage }
+import ../core/voyage { Container, Slot, Span, Voyage }
 import ./crane { Draft }
 import ./frame { Budget, Frame, pile_of }
 

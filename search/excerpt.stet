@@ -1,6 +1,6 @@
 // Makes an easier voyage to search, by cutting out some legs or leaving out some rules.
-import /core/rules { Stowage }
-import /core/voyage { Container, Stack, Voyage }
+import ../core/rules { Stowage }
+import ../core/voyage { Container, Stack, Voyage }
 
 // Any plan for the whole voyage is also a plan for these legs, with the same restows at the ports
 // between them. So if the excerpt has no plan, or needs restows, the same goes for the whole.

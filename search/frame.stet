@@ -1,5 +1,5 @@
 // What the searches share: stacks in a form that's quick to read, and a budget of steps.
-import /core/voyage { Span, Voyage }
+import ../core/voyage { Span, Voyage }
 
 // The searches see a stack as three piles: the twenties at each end, and the forties above them.
 // A pile is named by its span, and this is where it's kept in an array.

@@ -1,8 +1,8 @@
 // A slow planner for tests to compare with. It's written from the spec's words, tries every single
 // move that a crane could make, and calls none of the library's functions.
 import random
-import /core/samples
-import /core/voyage { Container, Plug, Slot, Span, Stack, Voyage }
+import ../core/samples
+import ../core/voyage { Container, Plug, Slot, Span, Stack, Voyage }
 
 type Slots = List<Slot?>
 

@@ -1,7 +1,7 @@
 // Runs the searches, and decides what may be said of the result.
-import /core/replay { Plan }
-import /core/rules { Stowage }
-import /core/voyage { Voyage }
+import ../core/replay { Plan }
+import ../core/rules { Stowage }
+import ../core/voyage { Voyage }
 import ./anneal { Annealer }
 import ./bounds { Bounds }
 import ./crane { Draft }

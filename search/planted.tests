@@ -1,7 +1,7 @@
 // Makes voyages of any size that are known to have a plan with no restows.
 import random
-import /core/samples { voyage_of }
-import /core/voyage { Container, Length, Plug, Stack, Voyage }
+import ../core/samples { voyage_of }
+import ../core/voyage { Container, Length, Plug, Stack, Voyage }
 
 data Level { length: Length, destination: Size, weight: Int }
 

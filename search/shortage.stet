@@ -1,6 +1,6 @@
 // Shows by counting that a leg's cargo can't be stowed. These tests are quick at any size, and give
 // the planner a reason. A leg that passes them all may still be impossible.
-import /core/voyage { Container, Stack, Voyage }
+import ../core/voyage { Container, Stack, Voyage }
 
 pub type Shortage =
   | levels(needed: i128, available: i128)

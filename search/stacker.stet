@@ -1,6 +1,6 @@
 // Plays out one stack's voyage, given which containers ride in it and when. It chooses the order
 // of loading, counts the restows, and measures how far the stack is from keeping the rules.
-import /core/voyage { Span }
+import ../core/voyage { Span }
 import ./frame { Frame, pile_of }
 
 // A container's stay in one stack, from one port to a later one. A container that has several

@@ -1,5 +1,5 @@
-import /core/samples { stack, twenty, voyage_of }
-import /core/voyage { Plug, Stack }
+import ../core/samples { stack, twenty, voyage_of }
+import ../core/voyage { Plug, Stack }
 
 fn ride(from: Size, to: Size, span: Span = :both, is_reefer: Bool = false) -> Ride {
   Ride { container: 0, from, to, span, weight: 10, is_reefer }
