@@ -22,3 +22,16 @@
    the restow count is what they add up to.
 6. A plan is called optimal only if no plan has fewer restows.
 7. A voyage is called impossible only if it has no plan.
+
+## Other rules that a user would notice
+- The bay is empty before the first port and after the last.
+- A container that's lifted off is put back at the same port, in any stack, and that's one restow.
+  The quay has room for any number meanwhile.
+- A stack's weight limit covers both of its ends together, and a stack may be exactly at it. There's
+  no rule about heavy on light, or about the ship's balance.
+- Only a refrigerated container needs a plug, but any container may take a slot that has one.
+- In a file, port names and container ids must be unique, so a second call at a port needs a name
+  of its own. A destination must come after its origin.
+- A file with an unknown field is refused, so that a misspelled `reefer` can't go unnoticed. So is
+  a plug above its stack's height, which the library just never uses.
+- Effort is approximate. While the annealer has no plan, finding one may use half as much again.
