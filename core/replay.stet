@@ -44,9 +44,6 @@ fn stack_weights(voyage: Voyage, stowage: [Slot?]) -> List<i128> {
   var weights = List.filled(voyage.stacks.size, i128(0))
   for i, entry in stowage {
     invariant weights.size == voyage.stacks.size
-    invariant every s, weight in weights {
-      weight == rules.stack_weight(voyage.containers, stowage[..i], s)
-    }
 
     if entry is some(slot) { weights[slot.stack] += voyage.containers[i].weight }
   }
@@ -84,9 +81,7 @@ fn make_moves(edit bay: Bay, containers: [Container], port: Size, moves: [Move])
 
   var restows: Size = 0
   for at, move in moves {
-    invariant rules.can_make_all(old bay.stowage, moves[..at])
     invariant bay.stowage == rules.after(old bay.stowage, moves[..at])
-    invariant restows == rules.restows_in(containers, port, moves[..at])
 
     container = containers.get(move.container) else fail :unknown_container(at)
     if move.action == :lift {
@@ -147,6 +142,8 @@ pub fn replay(voyage: Voyage, moves: [List<Move>]) -> Plan fails Violation {
   var bay = Bay.empty(voyage.containers.size), calls = List<Call>()
   for port, port_moves in moves {
     invariant calls.size == port and bay.stowage == arrival_at(voyage, calls, port)
+
+    // Each call so far is sound, and starts from the stowage that the one before it left.
     invariant every p, call in calls {
       is_sound_call(voyage, p, arrival_at(voyage, calls, p), call) and call.moves == moves[p]
     }

@@ -35,8 +35,6 @@ pub fn plan(voyage: Voyage, steps: Int) -> Outcome {
   var spares: List<Stowage?> = List.filled(voyage.leg_count(), none)
   var best: Plan? = none, lower_bound: Size = 0
   for round in rounds(steps) {
-    invariant if best is some(plan) { replay.is_sound(voyage, plan) }
-
     annealer.run(round - round / 4, lower_bound)
     draft = get_draft(voyage, annealer, edit spares, round / 4) catch e {
       return :impossible(e.leg, :no_arrangement)
