@@ -10,6 +10,10 @@
   different heights, as long as each twenty has one beneath it.
 - **Which plug does a refrigerated forty need?** We let it use a plug at either end of its level. A
   twenty needs one at its own end.
+- **May a crane put a container down above a stack's height, if it lifts it again before the ship
+  leaves?** The spec only sets limits "at every departure". We take it that the bay has no such slot,
+  so `check` refuses the move. Weight and plugs are only looked at on departure. No best plan depends
+  on this, since such a move only adds a restow.
 
 ## Rules that must always hold
 1. Every container is aboard at each departure from its origin until its destination, and at no
@@ -19,7 +23,8 @@
 4. Nothing hangs unsupported: a twenty stands on the floor or a twenty, and a forty on the floor, a
    forty or two twenties.
 5. A crane can make the moves in the order given, they lead to the slots that the plan shows, and
-   the restow count is what they add up to.
+   the restow count is what they add up to. Each move uses a slot that the bay has, and that's as
+   long as the container.
 6. A plan is called optimal only if no plan has fewer restows.
 7. A voyage is called impossible only if it has no plan.
 

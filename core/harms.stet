@@ -2,7 +2,7 @@
 // worded apart from the rules, so that a slip in stating one would show up here.
 import ./replay { Plan }
 import ./rules
-import ./voyage { Container, Move, Slot, Voyage }
+import ./voyage { Move, Slot, Voyage }
 
 // Both ends of every container have something directly beneath them.
 pub proof fn nothing_overhangs(stowage: [Slot?], i: Size, slot: Slot) {
@@ -40,19 +40,38 @@ pub proof fn nothing_is_left_aboard(voyage: Voyage, plan: Plan) {
 }
 
 // A container can't leave its slot before its destination without a restow being counted.
-pub proof fn no_move_is_free(
-  containers: [Container],
+pub proof fn no_move_is_free(voyage: Voyage, port: Size, arrival: [Slot?], moves: [Move], i: Size) {
+  require arrival.size == voyage.containers.size, i < arrival.size
+  require rules.can_make_all(voyage, port, arrival, moves)
+  require arrival[i] is not none, voyage.containers[i].destination != port
+  claim rules.after(arrival, moves)[i] == arrival[i]
+    or rules.restows_in(voyage.containers, port, moves) > 0
+
+  if moves.size > 0 {
+    no_move_is_free(voyage, port, arrival, moves[..moves.size - 1], i)
+  }
+}
+
+// After any of a port's moves, and not only the last, each container that's aboard is in a slot
+// that the bay has, and takes up a whole level if and only if it's a forty.
+pub proof fn no_move_leaves_the_bay(
+  voyage: Voyage,
   port: Size,
   arrival: [Slot?],
   moves: [Move],
+  done: Size,
   i: Size,
 ) {
-  require arrival.size == containers.size, i < arrival.size, rules.can_make_all(arrival, moves)
-  require arrival[i] is not none, containers[i].destination != port
-  claim rules.after(arrival, moves)[i] == arrival[i]
-    or rules.restows_in(containers, port, moves) > 0
+  require rules.all_suit(voyage, arrival), rules.can_make_all(voyage, port, arrival, moves)
+  require done <= moves.size, i < arrival.size
+  claim if rules.after(arrival, moves[..done])[i] is some(slot) {
+    slot.stack < voyage.stacks.size
+      and slot.tier < voyage.stacks[slot.stack].height
+      and (slot.span != :both) == (voyage.containers[i].length == :twenty)
+  }
 
   if moves.size > 0 {
-    no_move_is_free(containers, port, arrival, moves[..moves.size - 1], i)
+    earlier = moves[..moves.size - 1]
+    no_move_leaves_the_bay(voyage, port, arrival, earlier, min(done, earlier.size), i)
   }
 }

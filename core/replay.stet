@@ -26,13 +26,20 @@ pub type Fault =
 
 pub data Violation { port: Size, fault: Fault }
 
-fn check_slot(stacks: [Stack], index: Size, container: Container, slot: Slot) fails Fault {
-  claim succeeds == rules.suits(stacks, container, slot)
+fn check_fit(stacks: [Stack], index: Size, container: Container, slot: Slot) fails Fault {
+  claim succeeds == rules.fits(stacks, container, slot)
 
   stack = stacks.get(slot.stack) else fail :outside_the_bay(index)
   if slot.tier >= stack.height { fail :outside_the_bay(index) }
   if (slot.span == :both) != (container.length == :forty) { fail :wrong_length(index) }
-  if container.is_reefer and not stack.has_plug(slot.tier, slot.span) { fail :no_plug(index) }
+}
+
+fn check_slot(stacks: [Stack], index: Size, container: Container, slot: Slot) fails Fault {
+  claim succeeds == rules.suits(stacks, container, slot)
+
+  check_fit(stacks, index, container, slot)
+  has_plug = stacks[slot.stack].has_plug(slot.tier, slot.span)
+  if container.is_reefer and not has_plug { fail :no_plug(index) }
 }
 
 // Returns the weight in each stack.
@@ -70,25 +77,25 @@ fn check_departure(voyage: Voyage, port: Size, bay: Bay) fails Fault {
 }
 
 // Makes one port's moves, and returns how many of them were restows.
-fn make_moves(edit bay: Bay, containers: [Container], port: Size, moves: [Move]) -> Size
-    fails Fault {
-  require bay.stowage.size == containers.size
+fn make_moves(edit bay: Bay, voyage: Voyage, port: Size, moves: [Move]) -> Size fails Fault {
+  require bay.stowage.size == voyage.containers.size
   claim if succeeds {
-    rules.can_make_all(old bay.stowage, moves)
+    rules.can_make_all(voyage, port, old bay.stowage, moves)
       and bay.stowage == rules.after(old bay.stowage, moves)
-      and result == rules.restows_in(containers, port, moves)
+      and result == rules.restows_in(voyage.containers, port, moves)
   }
 
   var restows: Size = 0
   for at, move in moves {
     invariant bay.stowage == rules.after(old bay.stowage, moves[..at])
 
-    container = containers.get(move.container) else fail :unknown_container(at)
+    container = voyage.containers.get(move.container) else fail :unknown_container(at)
     if move.action == :lift {
       bay.lift(move.container, move.slot) catch reason { fail :impossible_move(at, reason) }
       if container.destination != port { restows += 1 }
     } else {
       if not container.is_aboard(port) { fail :not_at_this_port(at) }
+      check_fit(voyage.stacks, move.container, container, move.slot)
       bay.place(move.container, move.slot) catch reason { fail :impossible_move(at, reason) }
     }
   }
@@ -98,7 +105,7 @@ fn make_moves(edit bay: Bay, containers: [Container], port: Size, moves: [Move])
 
 // The call takes the ship from this arrival to a lawful departure, and counts its restows truly.
 spec fn is_sound_call(voyage: Voyage, port: Int, arrival: [Slot?], call: Call) -> Bool {
-  rules.can_make_all(arrival, call.moves)
+  rules.can_make_all(voyage, port, arrival, call.moves)
     and call.departure == rules.after(arrival, call.moves)
     and rules.may_depart(voyage, port, call.departure)
     and call.restows == rules.restows_in(voyage.containers, port, call.moves)
@@ -123,7 +130,7 @@ fn make_call(edit bay: Bay, voyage: Voyage, port: Size, moves: [Move]) -> Call f
       and result.moves == moves
   }
 
-  restows = make_moves(edit bay, voyage.containers, port, moves)
+  restows = make_moves(edit bay, voyage, port, moves)
   check_departure(voyage, port, bay)
   Call { moves, departure: bay.stowage, restows }
 }

@@ -71,3 +71,46 @@ test "a twenty needs a plug at its own end, and a forty at either" {
   expect replay(voyage_of(stacks, [reefer(forty(0, 1))]), [[place(0, 0)], [lift(0, 0)]]).restows
     == 0
 }
+
+// Places container 0 in a slot and lifts it again, and then carries it properly.
+fn by_way_of(slot: Slot, span: Span) -> List<List<Move>> {
+  detour = Move { action: :place, container: 0, slot }
+  [[detour, Move { ..detour, action: :lift }, place(0, 0, span)], [lift(0, 0, span)]]
+}
+
+test "a container can't be put down outside the bay, even for a moment" {
+  voyage = voyage_of([stack(1)], [forty(0, 1)])
+  expect replay(
+    voyage,
+    by_way_of(Slot { stack: each(1, 7), tier: 0, span: :both }, :both),
+  ) fails Violation { port: 0, fault: :outside_the_bay(0) }
+
+  pair = voyage_of([stack(1), stack(1)], [forty(0, 1), forty(0, 1)])
+  beside = Move { action: :place, container: 1, slot: Slot { stack: 1, tier: 0, span: :both } }
+  loading: List<Move> = [place(0, 0), place(1, 1), lift(1, 1), beside]
+  expect replay(pair, [loading, [lift(0, 0), Move { ..beside, action: :lift }]]) fails Violation {
+    port: 0,
+    fault: :outside_the_bay(1),
+  }
+}
+
+test "a container can't be put down in a slot of the wrong length, even for a moment" {
+  end = each(Span.fore, Span.aft)
+  long = voyage_of([stack(1)], [forty(0, 1)])
+  expect replay(long, by_way_of(Slot { stack: 0, tier: 0, span: end }, :both)) fails Violation {
+    port: 0,
+    fault: :wrong_length(0),
+  }
+
+  short = voyage_of([stack(1)], [twenty(0, 1)])
+  expect replay(short, by_way_of(Slot { stack: 0, tier: 0, span: :both }, end)) fails Violation {
+    port: 0,
+    fault: :wrong_length(0),
+  }
+}
+
+test "weight and plugs only matter when the ship leaves" {
+  stacks = [stack(1, 10, [Plug { tier: 0 }]), stack(1, 0)]
+  voyage = voyage_of(stacks, [reefer(forty(0, 1, 10))])
+  expect replay(voyage, by_way_of(Slot { stack: 1, tier: 0, span: :both }, :both)).restows == 1
+}

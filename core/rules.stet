@@ -29,11 +29,22 @@ pub spec fn is_supported(stowage: [Slot?], slot: Slot) -> Bool {
       and is_filled(stowage, slot.stack, below, :aft))
 }
 
-// The slot is within its stack's height, is as long as the container, and has power if need be.
+pub spec fn is_in_the_bay(stacks: [Stack], slot: Slot) -> Bool {
+  slot.stack < stacks.size and slot.tier < stacks[slot.stack].height
+}
+
+pub spec fn is_as_long_as(container: Container, slot: Slot) -> Bool {
+  (slot.span == :both) == (container.length == :forty)
+}
+
+// The bay has this slot, and it's as long as the container.
+pub spec fn fits(stacks: [Stack], container: Container, slot: Slot) -> Bool {
+  is_in_the_bay(stacks, slot) and is_as_long_as(container, slot)
+}
+
+// The container fits the slot, and has power there if need be.
 pub spec fn suits(stacks: [Stack], container: Container, slot: Slot) -> Bool {
-  slot.stack < stacks.size
-    and slot.tier < stacks[slot.stack].height
-    and (slot.span == :both) == (container.length == :forty)
+  fits(stacks, container, slot)
     and (not container.is_reefer or any plug in stacks[slot.stack].plugs {
       plug.tier == slot.tier and share_an_end(plug.span, slot.span)
     })
@@ -78,10 +89,19 @@ pub spec fn can_place(stowage: [Slot?], container: Int, slot: Slot) -> Bool {
     }
 }
 
-pub spec fn can_make(stowage: [Slot?], move: Move) -> Bool {
+// The container has to be aboard when the ship leaves this port.
+pub spec fn is_due(container: Container, port: Int) -> Bool {
+  container.origin <= port < container.destination
+}
+
+// A crane can only place a container that's due to sail from this port, in a slot that it fits.
+pub spec fn can_make(voyage: Voyage, port: Int, stowage: [Slot?], move: Move) -> Bool {
+  container = voyage.containers.get(move.container) else return false
   match move.action {
     :lift => can_lift(stowage, move.container, move.slot)
-    :place => can_place(stowage, move.container, move.slot)
+    :place => is_due(container, port)
+      and fits(voyage.stacks, container, move.slot)
+      and can_place(stowage, move.container, move.slot)
   }
 }
 
@@ -96,10 +116,10 @@ pub spec fn after(start: [Slot?], moves: [Move]) -> [Slot?] {
 }
 
 // A crane can make each of the moves in turn.
-pub spec fn can_make_all(start: [Slot?], moves: [Move]) -> Bool {
+pub spec fn can_make_all(voyage: Voyage, port: Int, start: [Slot?], moves: [Move]) -> Bool {
   move = moves.last() else return true
   earlier = moves[..moves.size - 1]
-  can_make_all(start, earlier) and can_make(after(start, earlier), move)
+  can_make_all(voyage, port, start, earlier) and can_make(voyage, port, after(start, earlier), move)
 }
 
 pub spec fn stack_weight(containers: [Container], stowage: [Slot?], stack: Int) -> Int {
@@ -113,7 +133,7 @@ pub spec fn may_depart(voyage: Voyage, port: Int, stowage: [Slot?]) -> Bool {
   all_suit(voyage, stowage)
     and is_stable(stowage)
     and (every i, container in voyage.containers {
-      (stowage[i] is not none) == (container.origin <= port < container.destination)
+      (stowage[i] is not none) == is_due(container, port)
     })
     and every s, stack in voyage.stacks {
       stack_weight(voyage.containers, stowage, s) <= stack.max_weight
