@@ -6,6 +6,7 @@
 pub module
 
 import ./core/bay
+import ./core/faults
 import ./core/replay
 import ./core/rules
 import ./core/voyage
@@ -31,8 +32,8 @@ pub type Stowage = rules.Stowage
 pub type Obstacle = planner.Obstacle
 pub type Shortage = shortage.Shortage
 
-pub type Violation = replay.Violation
-pub type Fault = replay.Fault
+pub type Violation = faults.Violation
+pub type Fault = faults.Fault
 pub type Refusal = bay.Refusal
 
 // How long to search, in millions of steps. 100 is very roughly a second.
@@ -51,6 +52,8 @@ pub fn plan(voyage: Voyage, effort: Effort = default_effort) -> Outcome {
 // Replays a list of moves for each port, such as a plan that was edited by hand. Returns the plan
 // that they make, with its restow count, or fails with the first rule that they break.
 pub fn check(voyage: Voyage, moves: [List<Move>]) -> Plan fails Violation {
+  claim succeeds == rules.is_lawful(voyage, moves)
+  claim if fails violation { faults.is_true(voyage, moves, violation) }
   claim if succeeds { replay.is_sound(voyage, result) }
   claim if succeeds {
     every port, call in result.calls { call.moves == moves[port] }

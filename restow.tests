@@ -1,3 +1,4 @@
+import random
 import ./core/samples { forty, reefer, stack, twenty, voyage_of }
 import ./search/model
 
@@ -12,6 +13,38 @@ test "a small voyage gets the model's answer, and a proof of it" (seed: Int) {
     }
     :impossible(_, _) => expect fewest is none
     :undecided(_) => panic("the effort is ample")
+  }
+}
+
+// Makes one change such as a planner might make by hand, which may or may not be lawful.
+fn edit_by_hand(edit moves: List<Move>, voyage: Voyage, edit rng: random.Rng) {
+  if moves.is_empty() { return }
+  at = rng.below(moves.size)
+  slot = Slot { stack: rng.below(3), tier: rng.below(3), span: Span.all[rng.below(3)] }
+  container = rng.below(voyage.containers.size + 1)
+  match rng.below(6) {
+    0 => moves.swap(at, rng.below(moves.size))
+    1 => _ = moves.remove(at)
+    2 => moves[at].slot = slot
+    3 => moves[at].container = container
+    else => {
+      moves.insert(at, Move { action: :lift, container: moves[at].container, slot })
+      moves.insert(at, Move { ..moves[at], action: :place })
+    }
+  }
+}
+
+// The proofs go by core/rules.stet, so this would show a rule that's too strict or too loose there.
+test "check accepts just the edited plans that the model does" (seed: Int) {
+  voyage = model.small_voyage(seed)
+  :planned(solution) = plan(voyage, 1) else return
+  var rng = random.new(seed)
+  for _ in 0..200 {
+    var moves = solution.plan.calls.map(call => call.moves)
+    port = rng.below(moves.size)
+    edit_by_hand(edit moves[port], voyage, edit rng)
+    restows: Int? = some(check(voyage, moves).restows) catch _ { none }
+    expect restows == model.restows_of(voyage, moves)
   }
 }
 

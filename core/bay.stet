@@ -1,7 +1,7 @@
 // Holds the bay's contents, and lets a crane change them one container at a time. It refuses any
 // move that a crane couldn't make, or that would leave a container unsupported.
-import ./rules { Stowage, collide, is_stable, is_supported }
-import ./voyage { Slot, Span }
+import ./rules { Stowage, is_stable, is_supported }
+import ./voyage { Action, Slot, Span }
 
 pub type Bay { pub readonly stowage: Stowage, occupants: Map<Slot, Size> }
   claim is_stable(@stowage)
@@ -20,6 +20,23 @@ pub table Refusal | message: Str {
   unsupported     | "it would hang unsupported"
 }
 
+// The reason is true of this move.
+pub spec fn is_true(
+  reason: Refusal,
+  stowage: [Slot?],
+  action: Action,
+  container: Int,
+  slot: Slot,
+) -> Bool {
+  0 <= container < stowage.size and match reason {
+    :not_there => action == :lift and stowage[container] != slot
+    :covered => action == :lift and stowage[container] == slot and rules.is_covered(stowage, slot)
+    :already_aboard => action == :place and stowage[container] is not none
+    :slot_taken => action == :place and rules.is_taken(stowage, slot)
+    :unsupported => action == :place and not is_supported(stowage, slot)
+  }
+}
+
 pub fn Bay.empty(container_count: Size) -> Bay {
   claim result.stowage.size == container_count
   claim every entry in result.stowage { entry is none }
@@ -29,7 +46,7 @@ pub fn Bay.empty(container_count: Size) -> Bay {
 
 // Says whether any container takes up a part of this slot.
 fn Bay.is_taken(self, slot: Slot) -> Bool {
-  claim result == any entry in @stowage { entry is some(other) and collide(slot, other) }
+  claim result == rules.is_taken(@stowage, slot)
 
   @occupants.has(Slot { ..slot, span: :both })
     or (slot.span != :aft and @occupants.has(Slot { ..slot, span: :fore }))
@@ -50,6 +67,7 @@ fn Bay.supports(self, slot: Slot) -> Bool {
 pub fn Bay.lift(edit self, container: Size, slot: Slot) fails Refusal {
   require container < @stowage.size
   claim succeeds == rules.can_lift(old @stowage, container, slot)
+  claim if fails reason { is_true(reason, old @stowage, :lift, container, slot) }
   claim @stowage
     == if succeeds { (old @stowage).with_item_at(container, none) } else { old @stowage }
 
@@ -62,6 +80,7 @@ pub fn Bay.lift(edit self, container: Size, slot: Slot) fails Refusal {
 pub fn Bay.place(edit self, container: Size, slot: Slot) fails Refusal {
   require container < @stowage.size
   claim succeeds == rules.can_place(old @stowage, container, slot)
+  claim if fails reason { is_true(reason, old @stowage, :place, container, slot) }
   claim @stowage
     == if succeeds { (old @stowage).with_item_at(container, slot) } else { old @stowage }
 

@@ -1,6 +1,7 @@
 // Replays a crane's moves from an empty bay, and checks every rule. This is the only way to get a
 // Plan, so no mistake in a search can lead to one that breaks a rule or miscounts its restows.
 import ./bay { Bay }
+import ./faults { Fault, Violation }
 import ./rules { Stowage }
 import ./voyage { Container, Move, Slot, Stack, Voyage }
 
@@ -11,21 +12,6 @@ pub data Call { moves: List<Move>, departure: Stowage, restows: Size }
 pub type Plan { pub readonly calls: List<Call>, pub readonly restows: Size }
   claim @restows == @calls.sum(call => call.restows)
 
-// The rule that was broken. `move` counts from 0 at each port.
-pub type Fault =
-  | wrong_port_count
-  | unknown_container(move: Size)
-  | not_at_this_port(move: Size)
-  | impossible_move(move: Size, reason: bay.Refusal)
-  | outside_the_bay(container: Size)
-  | wrong_length(container: Size)
-  | no_plug(container: Size)
-  | left_ashore(container: Size)
-  | left_aboard(container: Size)
-  | overweight(stack: Size)
-
-pub data Violation { port: Size, fault: Fault }
-
 fn check_fit(stacks: [Stack], index: Size, container: Container, slot: Slot) fails Fault {
   claim succeeds == rules.fits(stacks, container, slot)
 
@@ -34,17 +20,9 @@ fn check_fit(stacks: [Stack], index: Size, container: Container, slot: Slot) fai
   if (slot.span == :both) != (container.length == :forty) { fail :wrong_length(index) }
 }
 
-fn check_slot(stacks: [Stack], index: Size, container: Container, slot: Slot) fails Fault {
-  claim succeeds == rules.suits(stacks, container, slot)
-
-  check_fit(stacks, index, container, slot)
-  has_plug = stacks[slot.stack].has_plug(slot.tier, slot.span)
-  if container.is_reefer and not has_plug { fail :no_plug(index) }
-}
-
 // Returns the weight in each stack.
 fn stack_weights(voyage: Voyage, stowage: [Slot?]) -> List<i128> {
-  proved require rules.all_suit(voyage, stowage)
+  proved require rules.all_fit(voyage, stowage)
   claim result.size == voyage.stacks.size
   claim every s, weight in result { weight == rules.stack_weight(voyage.containers, stowage, s) }
 
@@ -59,13 +37,18 @@ fn stack_weights(voyage: Voyage, stowage: [Slot?]) -> List<i128> {
 }
 
 fn check_departure(voyage: Voyage, port: Size, bay: Bay) fails Fault {
-  require bay.stowage.size == voyage.containers.size
+  proved require rules.all_fit(voyage, bay.stowage)
   claim succeeds == rules.may_depart(voyage, port, bay.stowage)
+  claim if fails fault {
+    faults.is_true_of_departure(voyage, port, bay.stowage, fault)
+  }
 
   for i, container in voyage.containers {
     if bay.stowage[i] is some(slot) {
       if not container.is_aboard(port) { fail :left_aboard(i) }
-      check_slot(voyage.stacks, i, container, slot)
+      if container.is_reefer and not voyage.stacks[slot.stack].has_plug(slot.tier, slot.span) {
+        fail :no_plug(i)
+      }
     } else if container.is_aboard(port) {
       fail :left_ashore(i)
     }
@@ -76,27 +59,51 @@ fn check_departure(voyage: Voyage, port: Size, bay: Bay) fails Fault {
   }
 }
 
+fn make_move(edit bay: Bay, voyage: Voyage, port: Size, at: Size, move: Move) fails Fault {
+  proved require rules.all_fit(voyage, bay.stowage)
+  claim succeeds == rules.can_make(voyage, port, old bay.stowage, move)
+  claim if succeeds {
+    rules.all_fit(voyage, bay.stowage) and bay.stowage == rules.after(old bay.stowage, [move])
+  }
+
+  claim if fails fault {
+    faults.is_true_of_move(voyage, port, old bay.stowage, at, move, fault)
+  }
+
+  container = voyage.containers.get(move.container) else fail :unknown_container(at)
+  if move.action == :lift {
+    bay.lift(move.container, move.slot) catch reason { fail :impossible_move(at, reason) }
+  } else {
+    if not container.is_aboard(port) { fail :not_at_this_port(at) }
+    check_fit(voyage.stacks, move.container, container, move.slot)
+    bay.place(move.container, move.slot) catch reason { fail :impossible_move(at, reason) }
+  }
+}
+
 // Makes one port's moves, and returns how many of them were restows.
 fn make_moves(edit bay: Bay, voyage: Voyage, port: Size, moves: [Move]) -> Size fails Fault {
-  require bay.stowage.size == voyage.containers.size
+  proved require rules.all_fit(voyage, bay.stowage)
+  claim succeeds == rules.can_make_all(voyage, port, old bay.stowage, moves)
   claim if succeeds {
-    rules.can_make_all(voyage, port, old bay.stowage, moves)
-      and bay.stowage == rules.after(old bay.stowage, moves)
+    bay.stowage == rules.after(old bay.stowage, moves)
+      and rules.all_fit(voyage, bay.stowage)
       and result == rules.restows_in(voyage.containers, port, moves)
+  }
+
+  claim if fails fault {
+    faults.is_true_of_moves(voyage, port, old bay.stowage, moves, fault)
   }
 
   var restows: Size = 0
   for at, move in moves {
     invariant bay.stowage == rules.after(old bay.stowage, moves[..at])
+    invariant rules.all_fit(voyage, bay.stowage)
+    invariant rules.can_make_all(voyage, port, old bay.stowage, moves[..at])
 
-    container = voyage.containers.get(move.container) else fail :unknown_container(at)
-    if move.action == :lift {
-      bay.lift(move.container, move.slot) catch reason { fail :impossible_move(at, reason) }
-      if container.destination != port { restows += 1 }
-    } else {
-      if not container.is_aboard(port) { fail :not_at_this_port(at) }
-      check_fit(voyage.stacks, move.container, container, move.slot)
-      bay.place(move.container, move.slot) catch reason { fail :impossible_move(at, reason) }
+    proof rules.stops_at_a_bad_move(voyage, port, old bay.stowage, moves, at)
+    make_move(edit bay, voyage, port, at, move)
+    if move.action == :lift and voyage.containers[move.container].destination != port {
+      restows += 1
     }
   }
 
@@ -123,7 +130,14 @@ pub spec fn is_sound(voyage: Voyage, plan: Plan) -> Bool {
 }
 
 fn make_call(edit bay: Bay, voyage: Voyage, port: Size, moves: [Move]) -> Call fails Fault {
-  require bay.stowage.size == voyage.containers.size
+  proved require rules.all_fit(voyage, bay.stowage)
+  claim succeeds
+    == (rules.can_make_all(voyage, port, old bay.stowage, moves)
+      and rules.may_depart(voyage, port, rules.after(old bay.stowage, moves)))
+  claim if fails fault {
+    faults.is_true_of_call(voyage, port, old bay.stowage, moves, fault)
+  }
+
   claim if succeeds {
     is_sound_call(voyage, port, old bay.stowage, result)
       and result.departure == bay.stowage
@@ -137,6 +151,8 @@ fn make_call(edit bay: Bay, voyage: Voyage, port: Size, moves: [Move]) -> Call f
 
 // Takes a list of moves for each port, and returns the plan that they make.
 pub fn replay(voyage: Voyage, moves: [List<Move>]) -> Plan fails Violation {
+  claim succeeds == rules.is_lawful(voyage, moves)
+  claim if fails violation { faults.is_true(voyage, moves, violation) }
   claim if succeeds { is_sound(voyage, result) }
   claim if succeeds {
     every port, call in result.calls { call.moves == moves[port] }
@@ -149,6 +165,9 @@ pub fn replay(voyage: Voyage, moves: [List<Move>]) -> Plan fails Violation {
   var bay = Bay.empty(voyage.containers.size), calls = List<Call>()
   for port, port_moves in moves {
     invariant calls.size == port and bay.stowage == arrival_at(voyage, calls, port)
+    invariant bay.stowage == rules.arrival(voyage, moves, port)
+      and rules.all_fit(voyage, bay.stowage)
+    invariant every earlier in 0..port { rules.is_lawful_at(voyage, moves, earlier) }
 
     // Each call so far is sound, and starts from the stowage that the one before it left.
     invariant every p, call in calls {

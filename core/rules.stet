@@ -42,12 +42,15 @@ pub spec fn fits(stacks: [Stack], container: Container, slot: Slot) -> Bool {
   is_in_the_bay(stacks, slot) and is_as_long_as(container, slot)
 }
 
+pub spec fn has_power(stacks: [Stack], slot: Slot) -> Bool {
+  slot.stack < stacks.size and any plug in stacks[slot.stack].plugs {
+    plug.tier == slot.tier and share_an_end(plug.span, slot.span)
+  }
+}
+
 // The container fits the slot, and has power there if need be.
 pub spec fn suits(stacks: [Stack], container: Container, slot: Slot) -> Bool {
-  fits(stacks, container, slot)
-    and (not container.is_reefer or any plug in stacks[slot.stack].plugs {
-      plug.tier == slot.tier and share_an_end(plug.span, slot.span)
-    })
+  fits(stacks, container, slot) and (not container.is_reefer or has_power(stacks, slot))
 }
 
 // Nothing hangs unsupported, and no two containers share any space.
@@ -61,6 +64,13 @@ pub spec fn is_stable(stowage: [Slot?]) -> Bool {
   }
 }
 
+// Every container that's aboard is in a slot that it fits.
+pub spec fn all_fit(voyage: Voyage, stowage: [Slot?]) -> Bool {
+  stowage.size == voyage.containers.size and every i, entry in stowage {
+    if entry is some(slot) { fits(voyage.stacks, voyage.containers[i], slot) }
+  }
+}
+
 // Every container that's aboard is in a slot that suits it.
 pub spec fn all_suit(voyage: Voyage, stowage: [Slot?]) -> Bool {
   stowage.size == voyage.containers.size and every i, entry in stowage {
@@ -68,15 +78,24 @@ pub spec fn all_suit(voyage: Voyage, stowage: [Slot?]) -> Bool {
   }
 }
 
+// Something rests on a part of this slot.
+pub spec fn is_covered(stowage: [Slot?], slot: Slot) -> Bool {
+  any entry in stowage {
+    entry is some(other)
+      and other.stack == slot.stack
+      and other.tier == slot.tier + 1
+      and share_an_end(other.span, slot.span)
+  }
+}
+
+// Something takes up a part of this slot.
+pub spec fn is_taken(stowage: [Slot?], slot: Slot) -> Bool {
+  any entry in stowage { entry is some(other) and collide(slot, other) }
+}
+
 // The container is in that slot, and nothing rests on it.
 pub spec fn can_lift(stowage: [Slot?], container: Int, slot: Slot) -> Bool {
-  0 <= container < stowage.size and stowage[container] == slot and every entry in stowage {
-    if entry is some(other) {
-      not (other.stack == slot.stack
-        and other.tier == slot.tier + 1
-        and share_an_end(other.span, slot.span))
-    }
-  }
+  0 <= container < stowage.size and stowage[container] == slot and not is_covered(stowage, slot)
 }
 
 // The container is ashore, and the slot is free and supported.
@@ -84,9 +103,7 @@ pub spec fn can_place(stowage: [Slot?], container: Int, slot: Slot) -> Bool {
   0 <= container < stowage.size
     and stowage[container] is none
     and is_supported(stowage, slot)
-    and every entry in stowage {
-      if entry is some(other) { not collide(slot, other) }
-    }
+    and not is_taken(stowage, slot)
 }
 
 // The container has to be aboard when the ship leaves this port.
@@ -122,6 +139,23 @@ pub spec fn can_make_all(voyage: Voyage, port: Int, start: [Slot?], moves: [Move
   can_make_all(voyage, port, start, earlier) and can_make(voyage, port, after(start, earlier), move)
 }
 
+pub proof fn stops_at_a_bad_move(
+  voyage: Voyage,
+  port: Int,
+  start: [Slot?],
+  moves: [Move],
+  at: Int,
+) {
+  require 0 <= at < moves.size
+  claim if can_make_all(voyage, port, start, moves) {
+    can_make(voyage, port, after(start, moves[..at]), moves[at])
+  }
+
+  if at < moves.size - 1 {
+    stops_at_a_bad_move(voyage, port, start, moves[..moves.size - 1], at)
+  }
+}
+
 pub spec fn stack_weight(containers: [Container], stowage: [Slot?], stack: Int) -> Int {
   range_list(0, min(containers.size, stowage.size)).sum(i => {
     if stowage[i] is some(slot) and slot.stack == stack { containers[i].weight } else { 0 }
@@ -150,3 +184,25 @@ pub spec fn restows_in(containers: [Container], port: Int, moves: [Move]) -> Int
 }
 
 pub spec fn all_ashore(voyage: Voyage) -> [Slot?] { voyage.containers.map(_ => none) }
+
+// The stowage that the ship reaches a port with, given a list of moves for each port.
+pub spec fn arrival(voyage: Voyage, moves: [List<Move>], port: Int) -> [Slot?] {
+  claim result.size == voyage.containers.size
+
+  if not (0 < port <= moves.size) { return all_ashore(voyage) }
+  after(arrival(voyage, moves, port - 1), moves[port - 1])
+}
+
+// A crane can make the moves at this port, and the ship may then leave.
+pub spec fn is_lawful_at(voyage: Voyage, moves: [List<Move>], port: Int) -> Bool {
+  start = arrival(voyage, moves, port)
+  0 <= port < moves.size
+    and can_make_all(voyage, port, start, moves[port])
+    and may_depart(voyage, port, after(start, moves[port]))
+}
+
+// There's a list of moves for each port, and they keep every rule.
+pub spec fn is_lawful(voyage: Voyage, moves: [List<Move>]) -> Bool {
+  moves.size == voyage.ports.size
+    and every port in 0..moves.size { is_lawful_at(voyage, moves, port) }
+}

@@ -2,7 +2,7 @@
 // move that a crane could make, and calls none of the library's functions.
 import random
 import ../core/samples
-import ../core/voyage { Container, Plug, Slot, Span, Stack, Voyage }
+import ../core/voyage { Container, Move, Plug, Slot, Span, Stack, Voyage }
 
 type Slots = List<Slot?>
 
@@ -92,6 +92,25 @@ pub fn fewest_restows(voyage: Voyage) -> Int? {
   }
 
   none
+}
+
+// Returns the restows that these moves add up to, or none if they break a rule.
+pub fn restows_of(voyage: Voyage, moves: [List<Move>]) -> Int? {
+  if moves.size != voyage.ports.size { return none }
+  var slots: Slots = List.filled(voyage.containers.size, none), restows = 0
+  for port, port_moves in moves {
+    for move in port_moves {
+      from = try slots.get(move.container)
+      if from != (if move.action == :lift { move.slot } else { none }) { return none }
+      options = next_states(voyage, port, slots)
+      slots[move.container] = if move.action == :place { move.slot } else { none }
+      restows += (try options.first_where(option => option.0 == slots)).1
+    }
+
+    if not may_sail(voyage, port, slots) { return none }
+  }
+
+  restows
 }
 
 fn can_stow(stacks: [Stack], containers: [Container], leg: Size) -> Bool {
