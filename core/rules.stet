@@ -174,6 +174,11 @@ pub spec fn may_depart(voyage: Voyage, port: Int, stowage: [Slot?]) -> Bool {
     }
 }
 
+// No stowage lets the ship leave this port.
+pub spec fn is_stuck(voyage: Voyage, port: Int) -> Bool {
+  every stowage: Stowage { not may_depart(voyage, port, stowage) }
+}
+
 // A restow is a lift of a container at any port but its destination.
 pub spec fn restows_in(containers: [Container], port: Int, moves: [Move]) -> Int {
   moves.count(move => {
