@@ -1,0 +1,140 @@
+// Proves that a crane has to lift each container that a route counts as restowed.
+part of routes
+
+// A container at any depth beneath another has something directly on top of it.
+proof fn buried_is_covered(stowage: [Slot?], i: Int, upper: Slot, j: Int, lower: Slot) {
+  require rules.is_stable(stowage), 0 <= i < stowage.size, 0 <= j < stowage.size
+  require stowage[i] == upper, stowage[j] == lower
+  require is_at_or_beneath(lower, upper), lower.tier < upper.tier
+  claim rules.is_covered(stowage, lower)
+  decreases upper.tier
+
+  if lower.tier + 1 < upper.tier {
+    prove rules.is_supported(stowage, upper)
+    prove every k, entry in stowage {
+      if entry is some(support)
+          and support.stack == upper.stack
+          and support.tier + 1 == upper.tier
+          and rules.share_an_end(support.span, lower.span) {
+        rules.is_covered(stowage, lower)
+      }
+    } by {
+      if entry is some(support) { buried_is_covered(stowage, k, support, j, lower) }
+    }
+  }
+}
+
+proof fn a_move_keeps_the_bay_stable(voyage: Voyage, port: Int, stowage: [Slot?], move: Move) {
+  require rules.is_stable(stowage), rules.can_make(voyage, port, stowage, move)
+  claim rules.is_stable(
+    stowage.with_item_at(move.container, if move.action == :place { move.slot } else { none })
+  )
+}
+
+proof fn moves_keep_the_bay_stable(voyage: Voyage, port: Int, arrival: [Slot?], moves: [Move]) {
+  require rules.is_stable(arrival), rules.can_make_all(voyage, port, arrival, moves)
+  claim rules.is_stable(rules.after(arrival, moves))
+
+  if moves.last() is some(move) {
+    earlier = moves[..moves.size - 1]
+    moves_keep_the_bay_stable(voyage, port, arrival, earlier)
+    a_move_keeps_the_bay_stable(voyage, port, rules.after(arrival, earlier), move)
+  }
+}
+
+spec fn lifts(moves: [Move], i: Int) -> Bool {
+  any move in moves { move.action == :lift and move.container == i }
+}
+
+// If container i is never lifted, then container j, at or beneath it, stays where it is.
+proof fn stays_beneath(
+  voyage: Voyage,
+  port: Int,
+  arrival: [Slot?],
+  moves: [Move],
+  i: Int,
+  upper: Slot,
+  j: Int,
+  lower: Slot,
+) {
+  require rules.is_stable(arrival), rules.can_make_all(voyage, port, arrival, moves)
+  require 0 <= i < arrival.size, 0 <= j < arrival.size, arrival[i] == upper, arrival[j] == lower
+  require is_at_or_beneath(lower, upper), not lifts(moves, i)
+  claim rules.after(arrival, moves)[i] == upper and rules.after(arrival, moves)[j] == lower
+
+  if moves.size > 0 {
+    earlier = moves[..moves.size - 1]
+    stays_beneath(voyage, port, arrival, earlier, i, upper, j, lower)
+    moves_keep_the_bay_stable(voyage, port, arrival, earlier)
+    if lower.tier < upper.tier {
+      buried_is_covered(rules.after(arrival, earlier), i, upper, j, lower)
+    }
+  }
+}
+
+spec fn is_lifted_early(voyage: Voyage, port: Int, moves: [Move], i: Int) -> Bool {
+  0 <= i < voyage.containers.size and voyage.containers[i].destination != port and lifts(moves, i)
+}
+
+proof fn each_lifted_container_counts(voyage: Voyage, port: Int, moves: [Move]) {
+  claim range_list(0, voyage.containers.size).count(i => is_lifted_early(voyage, port, moves, i))
+    <= rules.restows_in(voyage.containers, port, moves)
+
+  if moves.last() is some(move) {
+    earlier = moves[..moves.size - 1]
+    each_lifted_container_counts(voyage, port, earlier)
+    prove every i in 0..voyage.containers.size {
+      lifts(moves, i) == (lifts(earlier, i) or (move.action == :lift and move.container == i))
+    }
+
+    if move.container < voyage.containers.size {
+      count_differs_at(
+        range_list(0, voyage.containers.size),
+        move.container,
+        i => is_lifted_early(voyage, port, moves, i),
+        i => is_lifted_early(voyage, port, earlier, i),
+      )
+    }
+  }
+}
+
+proof fn moves_cover_their_restows(voyage: Voyage, port: Int, arrival: [Slot?], moves: [Move]) {
+  spec departure = rules.after(arrival, moves)
+
+  require rules.is_stable(arrival), rules.can_make_all(voyage, port, arrival, moves)
+  require rules.may_depart(voyage, port, departure)
+
+  claim restows_between(arrival, departure) <= rules.restows_in(voyage.containers, port, moves)
+
+  prove every i in 0..arrival.size {
+    if is_restowed(arrival, departure, i) { is_lifted_early(voyage, port, moves, i) }
+  } by {
+    if arrival[i] is some(upper) and not lifts(moves, i) {
+      prove every j, entry in arrival {
+        if entry is some(lower) and is_at_or_beneath(lower, upper) { departure[j] == entry }
+      } by {
+        if entry is some(lower) {
+          stays_beneath(voyage, port, arrival, moves, i, upper, j, lower)
+        }
+      }
+    }
+  }
+
+  each_lifted_container_counts(voyage, port, moves)
+}
+
+proof fn calls_cover_their_route(voyage: Voyage, plan: Plan, route: Route, port: Int) {
+  require replay.is_sound(voyage, plan), 0 <= port <= route.legs.size <= plan.calls.size
+  require every leg, stowage in route.legs { stowage == plan.calls[leg].departure }
+  claim restows_before(route, port) <= plan.calls[..port].sum(call => call.restows)
+
+  if port > 1 {
+    calls_cover_their_route(voyage, plan, route, port - 1)
+    moves_cover_their_restows(
+      voyage,
+      port - 1,
+      plan.calls[port - 2].departure,
+      plan.calls[port - 1].moves,
+    )
+  }
+}

@@ -1,0 +1,90 @@
+// Counts restows from the stowages alone, which is how the searches see a voyage, and proves that
+// no crane can do with fewer. A lower bound on routes is therefore a lower bound on plans.
+part proofs/routes
+
+import ./replay { Plan }
+import ./rules
+import ./voyage { Move, Slot, Voyage }
+
+// A stowage for each leg.
+pub spec data Route { legs: List<List<Slot?>> }
+
+pub spec fn is_lawful(voyage: Voyage, route: Route) -> Bool {
+  route.legs.size == voyage.leg_count()
+    and every leg, stowage in route.legs { rules.may_depart(voyage, leg, stowage) }
+}
+
+pub spec fn is_at_or_beneath(lower: Slot, upper: Slot) -> Bool {
+  lower.stack == upper.stack
+    and lower.tier <= upper.tier
+    and rules.share_an_end(lower.span, upper.span)
+}
+
+// Container i arrives and sails on, but it or something beneath it doesn't keep its slot.
+pub spec fn is_restowed(arrival: [Slot?], departure: [Slot?], i: Int) -> Bool {
+  0 <= i < arrival.size
+    and departure.size == arrival.size
+    and departure[i] is not none
+    and arrival[i] is some(slot)
+    and any j, entry in arrival {
+      entry is some(other) and is_at_or_beneath(other, slot) and departure[j] != entry
+    }
+}
+
+pub spec fn restows_between(arrival: [Slot?], departure: [Slot?]) -> Int {
+  claim result >= 0
+
+  range_list(0, arrival.size).count(i => is_restowed(arrival, departure, i))
+}
+
+// The restows at all the ports before this one.
+pub spec fn restows_before(route: Route, port: Int) -> Int {
+  claim result >= 0
+  decreases port
+
+  if port <= 1 { return 0 }
+  earlier = restows_before(route, port - 1)
+  if port > route.legs.size { return earlier }
+  earlier + restows_between(route.legs[port - 2], route.legs[port - 1])
+}
+
+// Every lawful route has at least this many restows at the ports from `first` up to `end`.
+pub spec fn needs_within(voyage: Voyage, first: Int, end: Int, restows: Int) -> Bool {
+  every route: Route {
+    if is_lawful(voyage, route) {
+      restows <= restows_before(route, end) - restows_before(route, first)
+    }
+  }
+}
+
+// Every lawful route has at least this many restows.
+pub spec fn needs(voyage: Voyage, restows: Int) -> Bool {
+  needs_within(voyage, 1, voyage.leg_count(), restows)
+}
+
+pub proof fn no_plan_beats_a_bound(voyage: Voyage, restows: Int, plan: Plan) {
+  require needs(voyage, restows), replay.is_sound(voyage, plan)
+  claim restows <= plan.restows
+
+  route = Route { legs: plan.calls[..voyage.leg_count()].map(call => call.departure) }
+  prove is_lawful(voyage, route)
+  calls_cover_their_route(voyage, plan, route, voyage.leg_count())
+}
+
+// One leg has no port to restow at, so if it needs a restow, that's because it can't be stowed.
+pub proof fn one_leg_needs_no_restow(voyage: Voyage) {
+  require voyage.leg_count() == 1, needs(voyage, 1)
+  claim rules.is_stuck(voyage, 0)
+
+  prove every stowage: rules.Stowage { not rules.may_depart(voyage, 0, stowage) } by {
+    prove not is_lawful(voyage, Route { legs: [stowage] })
+  }
+}
+
+pub proof fn restows_only_add_up(route: Route, first: Int, end: Int) {
+  require first <= end
+  claim restows_before(route, first) <= restows_before(route, end)
+  decreases end - first
+
+  if first < end { restows_only_add_up(route, first, end - 1) }
+}
