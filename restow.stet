@@ -10,6 +10,7 @@ import ./core/faults
 import ./core/replay
 import ./core/rules
 import ./core/voyage
+import ./search/exact
 import ./search/planner
 import ./search/shortage
 
@@ -45,6 +46,24 @@ pub const default_effort: Effort = 1000
 // plan optimal or the voyage impossible. The same arguments always give the same outcome.
 pub fn plan(voyage: Voyage, effort: Effort = default_effort) -> Outcome {
   claim if result is :planned(solution) { replay.is_sound(voyage, solution.plan) }
+
+  // A shortage is real, and so the ship can't leave that port.
+  claim if result is :impossible(port, :shortage(found)) {
+    shortage.is_true(voyage, port, found) and rules.is_stuck(voyage, port)
+  }
+
+  // A voyage is impossible only if it has no plan, and no plan beats the lower bound, or a plan
+  // that's called optimal. That the exhaustive search is right is only tested.
+  claim if exact.has_been_right() {
+    planner.is_true(voyage, result) and every rival: Plan {
+      if replay.is_sound(voyage, rival) {
+        result is not :impossible(_, _)
+          and if result is :planned(solution) and solution.is_optimal() {
+            solution.plan.restows <= rival.restows
+          }
+      }
+    }
+  }
 
   planner.plan(voyage, effort * 1_000_000)
 }

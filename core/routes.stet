@@ -82,8 +82,12 @@ pub proof fn one_leg_needs_no_restow(voyage: Voyage) {
 }
 
 pub proof fn restows_only_add_up(route: Route, first: Int, end: Int) {
+  about restows_before(route, first), restows_before(route, end)
+
   require first <= end
+
   claim restows_before(route, first) <= restows_before(route, end)
+
   decreases end - first
 
   if first < end { restows_only_add_up(route, first, end - 1) }

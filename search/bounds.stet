@@ -4,6 +4,7 @@
 // is also a plan for it, so the real voyage needs at least as many restows at those ports. Bounds
 // for runs that share no port add up.
 import ../core/replay { Plan }
+import ../core/routes
 import ../core/voyage { Voyage }
 import ./crane { Draft }
 import ./exact
@@ -19,21 +20,43 @@ pub type Bounds {
   spent: Set<(Run, Rules)> = Set(),  // the searches that found a plan, and so can prove no more
 }
 
-pub fn Bounds.new() -> Bounds { Bounds {} }
+// Every route has at least the restows that are recorded for each run.
+pub spec fn Bounds.are_true(self, voyage: Voyage) -> Bool {
+  every run, restows in @proved { routes.needs_within(voyage, run.first, run.end, restows) }
+}
+
+pub fn Bounds.new() -> Bounds {
+  claim every voyage: Voyage { result.are_true(voyage) }
+
+  Bounds {}
+}
 
 // No plan for the voyage has fewer restows than this.
 pub fn Bounds.total(self, voyage: Voyage) -> Size {
+  claim if @are_true(voyage) { routes.needs(voyage, result) }
+
   if voyage.leg_count() < 2 { 0 } else { @within(Run { first: 1, end: voyage.leg_count() }) }
 }
 
 // Returns the largest sum of bounds that share no port and lie within this run.
 fn Bounds.within(self, run: Run) -> Size {
+  claim every voyage: Voyage {
+    if @are_true(voyage) { routes.needs_within(voyage, run.first, run.end, result) }
+  }
+
   var parts = @proved.keys().filter(part => run.first <= part.first and part.end <= run.end)
   parts.sort_by(part => part.end)
 
   // `before[n]` is the best sum for the first n ports of the run.
   var before: List<Size> = [0]
   for part in parts {
+    invariant 1 <= before.size <= run.end - run.first + 1
+    invariant every voyage: Voyage {
+      if @are_true(voyage) {
+        every n, sum in before { routes.needs_within(voyage, run.first, run.first + n, sum) }
+      }
+    }
+
     before.grow_to(part.end - run.first + 1, before[before.size - 1])
     with_part = before[part.first - run.first] + @proved[part]
     before[before.size - 1] = max(before[before.size - 1], with_part)
@@ -45,13 +68,19 @@ fn Bounds.within(self, run: Run) -> Size {
 // Tries to raise the bounds to meet this plan, from the shortest runs to the whole voyage. If it
 // comes upon an optimal plan that's better, it returns that.
 pub fn Bounds.tighten(edit self, voyage: Voyage, plan: Plan, steps: Int) -> Draft? {
+  claim if exact.has_been_right() and (old self).are_true(voyage) { @are_true(voyage) }
+
   end = voyage.leg_count()
   if end < 2 { return none }
 
   // A third of the steps is kept for the whole voyage, and so is any that a run doesn't need.
   var left = steps - steps / 3, runs_left = end * (end - 1) / 2 - 1
   for width in 1..end - 1 {
+    invariant if exact.has_been_right() and (old self).are_true(voyage) { @are_true(voyage) }
+
     for first in 1..=end - width {
+      invariant if exact.has_been_right() and (old self).are_true(voyage) { @are_true(voyage) }
+
       if left <= 0 { break }
       share = max(left / runs_left, min(left, smallest_share))
       var budget = Budget { steps: share }
@@ -77,10 +106,16 @@ fn Bounds.tighten_run(
   run: Run,
   edit budget: Budget,
 ) -> Draft? {
+  claim if exact.has_been_right() and (old self).are_true(voyage) { @are_true(voyage) }
+
   _ = budget.spend(run.end - run.first + 4 * @proved.size)
   planned = plan.calls[run.first..run.end].sum(call => call.restows)
   var bound = @within(run)
   for rules in Rules.all {
+    invariant if exact.has_been_right() and (old self).are_true(voyage) {
+      @are_true(voyage) and routes.needs_within(voyage, run.first, run.end, bound)
+    }
+
     if bound == planned { break }
     if @spent.has((run, rules)) { continue }
     if not budget.spend(30 * (voyage.containers.size + voyage.stacks.size)) { break }
@@ -88,6 +123,11 @@ fn Bounds.tighten_run(
     easier = excerpt.relax(excerpt.of(voyage, run.first - 1, run.end - 1), rules)
     var search = exact.Search.new(easier)
     while bound < planned {
+      invariant identical(search.voyage, easier)
+      invariant if exact.has_been_right() and (old self).are_true(voyage) {
+        @are_true(voyage) and routes.needs_within(voyage, run.first, run.end, bound)
+      }
+
       match search.decide(bound, edit budget) {
         :refuted => {
           bound += 1

@@ -6,6 +6,7 @@
 //
 // "Optimal" and "impossible" rest on this search skipping no plan that matters. So each short cut
 // here has to say why it's safe.
+import ../core/routes
 import ../core/rules { Stowage }
 import ../core/voyage { Container, Slot, Span, Voyage }
 import ./crane { Draft }
@@ -33,6 +34,7 @@ type Stage = arriving | filling
 data OutOfSteps {}
 
 pub type Search {
+  pub readonly voyage: ProofOnly<Voyage>,
   kinds: List<Kind>,
   kind_of: List<Size>,      // for each container
   loads: List<List<Size>>,  // for each leg, the containers that start their journey on it
@@ -62,7 +64,17 @@ fn kind_of(container: Container) -> Kind {
   }
 }
 
+// Each search that has answered `refuted` so far was right. This isn't proved, so it's the
+// condition of each claim that relies on it.
+pub spec fn has_been_right() -> Bool {
+  every Search.decide(search, restows, _) returned verdict {
+    verdict is not :refuted or routes.needs(search.voyage, restows + 1)
+  }
+}
+
 pub fn Search.new(voyage: Voyage) -> Search {
+  claim identical(result.voyage, voyage)
+
   var kinds = voyage.containers.map(kind_of).sorted()
   kinds.dedup()
   var loads = List.filled(voyage.leg_count(), List<Size>())
@@ -70,6 +82,7 @@ pub fn Search.new(voyage: Voyage) -> Search {
   frames = frame.frames_of(voyage)
   var first_stacks = Map<Frame, Size>()
   Search {
+    voyage: proof_only(voyage),
     kind_of: voyage.containers.map(container => {
       kinds.partition_point(kind => kind < kind_of(container))
     }),
@@ -82,6 +95,8 @@ pub fn Search.new(voyage: Voyage) -> Search {
 
 // Looks for a plan with at most this many restows. A later call reuses what this one ruled out.
 pub fn Search.decide(edit self, restows: Size, edit budget: Budget) -> Verdict {
+  claim identical(@voyage, old @voyage)
+
   @columns = @frames.map(frame => Column { piles: [[], [], []], spare_weight: frame.max_weight })
   @quay = List.filled(@kinds.size, 0)
   @layouts.clear()

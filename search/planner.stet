@@ -1,5 +1,6 @@
 // Runs the searches, and decides what may be said of the result.
 import ../core/replay { Plan }
+import ../core/routes
 import ../core/rules { Stowage }
 import ../core/voyage { Voyage }
 import ./anneal { Annealer }
@@ -14,7 +15,11 @@ import ./shortage { Shortage }
 pub type Solution { pub readonly plan: Plan, pub readonly lower_bound: Size }
   where lower_bound <= plan.restows
 
-pub fn Solution.is_optimal(self) -> Bool { @plan.restows == @lower_bound }
+pub fn Solution.is_optimal(self) -> Bool {
+  claim result == (@plan.restows <= @lower_bound)
+
+  @plan.restows == @lower_bound
+}
 
 // Why the cargo can't be stowed: a count that shows it, or a search of every arrangement.
 pub type Obstacle = shortage(Shortage) | no_arrangement
@@ -22,10 +27,25 @@ pub type Obstacle = shortage(Shortage) | no_arrangement
 // `port` is a port that the ship can't leave, or the first that no stowage was found for.
 pub type Outcome = planned(Solution) | impossible(port: Size, Obstacle) | undecided(port: Size)
 
+// What the outcome says about plans that weren't found is true.
+pub spec fn is_true(voyage: Voyage, outcome: Outcome) -> Bool {
+  match outcome {
+    :planned(solution) => every rival: Plan {
+      if replay.is_sound(voyage, rival) { solution.lower_bound <= rival.restows }
+    }
+    :impossible(port, _) => port < voyage.leg_count() and rules.is_stuck(voyage, port)
+    :undecided(_) => true
+  }
+}
+
 // The searches take turns in rounds, so that an easy voyage is settled early whichever one suits
 // it.
 pub fn plan(voyage: Voyage, steps: Int) -> Outcome {
   claim if result is :planned(solution) { replay.is_sound(voyage, solution.plan) }
+  claim if exact.has_been_right() { is_true(voyage, result) }
+  claim if result is :impossible(port, :shortage(found)) {
+    shortage.is_true(voyage, port, found) and is_true(voyage, result)
+  }
 
   for leg in 0..voyage.leg_count() {
     if shortage.find(voyage, leg) is some(found) { return :impossible(leg, :shortage(found)) }
@@ -35,6 +55,11 @@ pub fn plan(voyage: Voyage, steps: Int) -> Outcome {
   var spares: List<Stowage?> = List.filled(voyage.leg_count(), none)
   var best: Plan? = none, lower_bound: Size = 0
   for round in rounds(steps) {
+    invariant spares.size == voyage.leg_count()
+    invariant if exact.has_been_right() {
+      bounds.are_true(voyage) and routes.needs(voyage, lower_bound)
+    }
+
     annealer.run(round - round / 4, lower_bound)
     draft = get_draft(voyage, annealer, edit spares, round / 4) catch e {
       return :impossible(e.leg, :no_arrangement)
@@ -49,6 +74,14 @@ pub fn plan(voyage: Voyage, steps: Int) -> Outcome {
     lower_bound = bounds.total(voyage)
     best = plan
     if plan.restows == lower_bound { break }
+  }
+
+  prove every rival: Plan {
+    if routes.needs(voyage, lower_bound) and replay.is_sound(voyage, rival) {
+      lower_bound <= rival.restows
+    }
+  } by {
+    routes.no_plan_beats_a_bound(voyage, lower_bound, rival)
   }
 
   if best is some(plan) { return :planned(Solution { plan, lower_bound }) }
@@ -76,6 +109,11 @@ fn get_draft(
   edit spares: List<Stowage?>,
   steps: Int,
 ) -> Draft? {
+  claim spares.size == old spares.size
+  claim if exact.has_been_right() {
+    if fails e { e.leg < voyage.leg_count() and rules.is_stuck(voyage, e.leg) }
+  }
+
   if annealer.best_draft() is some(draft) { return draft }
   hurried = annealer.hurried(steps)
   hurried.best_draft() else patch(voyage, hurried.sound_legs(), edit spares, steps)
@@ -90,6 +128,11 @@ fn patch(
   edit spares: List<Stowage?>,
   steps: Int,
 ) -> Draft? {
+  claim spares.size == old spares.size
+  claim if exact.has_been_right() {
+    if fails e { e.leg < voyage.leg_count() and rules.is_stuck(voyage, e.leg) }
+  }
+
   for leg, stowage in sound_legs {
     if stowage is not none { spares[leg] = stowage }
   }
@@ -109,14 +152,19 @@ fn patch(
 
 // Looks for a stowage for a voyage of one leg.
 fn stow(leg: Voyage, steps: Int) -> Verdict {
+  require leg.leg_count() == 1
+  claim if exact.has_been_right() and result is :refuted { rules.is_stuck(leg, 0) }
+
   var annealer = Annealer.new(leg)
   annealer.run(steps / 2, 0)
   if annealer.best_draft() is some(draft) { return :found(draft) }
 
-  for rules in Rules.all {
-    var search = exact.Search.new(excerpt.relax(leg, rules)), budget = Budget { steps: steps / 6 }
+  for kept in Rules.all {
+    easier = excerpt.relax(leg, kept)
+    proof if routes.needs(easier, 1) { routes.one_leg_needs_no_restow(easier) }
+    var search = exact.Search.new(easier), budget = Budget { steps: steps / 6 }
     verdict = search.decide(0, edit budget)
-    if verdict == :refuted or rules == :all_rules { return verdict }
+    if verdict == :refuted or kept == :all_rules { return verdict }
   }
 
   :gave_up
