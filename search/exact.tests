@@ -2,6 +2,7 @@ import ../core/samples { forty, reefer, stack, twenty, voyage_of }
 import ../core/voyage { Plug }
 import ./excerpt
 import ./model
+import ./piles_model
 import ./planted
 
 // Returns the fewest restows that the search finds a plan with, or none if 12 aren't enough.
@@ -67,6 +68,71 @@ test "the search agrees with the model on a thousand voyages, with and without w
     voyage = excerpt.relax(model.small_voyage(seed), excerpt.Rules.all[seed % 3])
     expect fewest_restows(voyage) == model.fewest_restows(voyage)
   }
+}
+
+test "the search agrees with the second model on crowded voyages" {
+  set_time_limit(120s)
+  for seed in 0..60 {
+    voyage = excerpt.relax(piles_model.crowded_voyage(seed), excerpt.Rules.all[min(seed % 5, 2)])
+    expect fewest_restows(voyage) == piles_model.fewest_restows(voyage)
+  }
+}
+
+// Every weight is scaled and then nudged, which changes no plan but leaves no two containers or
+// stacks alike. The search then takes few short cuts, and takes the others in new places.
+fn told_apart(voyage: Voyage) -> Voyage {
+  var changed = copy voyage
+  for i in 0..changed.containers.size {
+    changed.containers[i].weight = 1000 * voyage.containers[i].weight + i
+  }
+
+  for s in 0..changed.stacks.size {
+    changed.stacks[s].max_weight = 1000 * voyage.stacks[s].max_weight + 999 - s
+  }
+
+  changed
+}
+
+// A plan that's played backward is a plan for this voyage, with as many restows.
+fn backward(voyage: Voyage) -> Voyage {
+  last = voyage.leg_count()
+  containers = voyage.containers.map(container => {
+    Container {
+      ..container,
+      origin: last - container.destination,
+      destination: last - container.origin,
+    }
+  })
+
+  Voyage { ports: voyage.ports.reversed(), stacks: voyage.stacks.reversed(), containers }
+}
+
+fn verdict_on(voyage: Voyage, restows: Size) -> Verdict {
+  var search = Search.new(voyage), budget = Budget { steps: 300_000 }
+  search.decide(restows, edit budget)
+}
+
+// A search may give up here, since one with nothing alike can take billions of steps.
+test "a crowded voyage needs as many restows backward, and with nothing in it alike" (seed: Int) {
+  set_time_limit(120s)
+  voyage = piles_model.crowded_voyage(seed, 5)
+  fewest = piles_model.fewest_restows(voyage) else return
+  for same in [voyage, backward(voyage), told_apart(voyage)] {
+    expect verdict_on(same, fewest) != :refuted
+    if fewest > 0 { expect verdict_on(same, fewest - 1) is not :found(_) }
+  }
+}
+
+// Today's order of trying hides a twin on the last leg from every whole search, since the stack
+// with the heavier container is always tried first. So this starts from the other order.
+test "a dead end on the last leg doesn't depend on how the earlier stacks were filled" {
+  var search = Search.new(voyage_of([stack(1), stack(1)], [forty(0, 1, 1), forty(0, 1, 2)]))
+  var budget = Budget { steps: 0 }
+  expect search.decide(0, edit budget) == :gave_up  // That leaves both containers on the quay.
+  search.budget.steps = 100_000
+  round = search.round(0)
+  search.push(0, :both, Entry { kind: 0, soonest: 1, since: 0 })
+  expect search.start_stack(round, 1, 0, 0)
 }
 
 test "a search too deep for the call stack gives up" {

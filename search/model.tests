@@ -3,6 +3,7 @@
 import random
 import ../core/samples
 import ../core/voyage { Container, Move, Plug, Slot, Span, Stack, Voyage }
+import ./piles_model
 
 type Slots = List<Slot?>
 
@@ -172,4 +173,9 @@ test "the model finds the restow that two crossing journeys force on one stack" 
   expect fewest_restows(samples.voyage_of([samples.stack(2)], cargo)) == 1
   expect fewest_restows(samples.voyage_of([samples.stack(1), samples.stack(1)], cargo)) == 0
   expect fewest_restows(samples.voyage_of([samples.stack(1)], cargo)) is none
+}
+
+test "the two models agree" (seed: Int) {
+  voyage = small_voyage(seed)
+  expect piles_model.fewest_restows(voyage) == fewest_restows(voyage)
 }
