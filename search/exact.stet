@@ -8,16 +8,12 @@
 // here has to say why it's safe.
 import ../core/routes
 import ../core/rules { Stowage }
-import ../core/voyage { Container, Slot, Span, Voyage }
+import ../core/voyage { Slot, Span, Voyage }
 import ./crane { Draft }
-import ./frame { Budget, Frame, pile_of }
+import ./frame { Budget, pile_of }
+import ./problem { Problem }
 
 pub type Verdict = found(Draft) | refuted | gave_up
-
-// Containers of one kind can trade places in any plan, so the search doesn't tell them apart.
-data Kind { destination: Size, is_forty: Bool, is_reefer: Bool, weight: Int }
-
-Kind is Ordered
 
 // A container that's aboard. `soonest` is the first port at which it, or anything beneath it, is
 // discharged. `since` is the port where it was placed.
@@ -35,11 +31,7 @@ data OutOfSteps {}
 
 pub type Search {
   pub readonly voyage: ProofOnly<Voyage>,
-  kinds: List<Kind>,
-  kind_of: List<Size>,      // for each container
-  loads: List<List<Size>>,  // for each leg, the containers that start their journey on it
-  frames: List<Frame>,
-  shapes: List<Size>,  // for each stack, the first one that has the same frame
+  problem: Problem,
   budget: Budget = Budget { steps: 0 },
   columns: List<Column> = [],
   quay: List<Size> = [],                   // how many of each kind are waiting to be placed
@@ -55,15 +47,6 @@ const max_recursion = 30_000
 // Past this size, about 100 MB, the dead ends are forgotten. That costs only time.
 const max_words_remembered = 16_000_000
 
-fn kind_of(container: Container) -> Kind {
-  Kind {
-    destination: container.destination,
-    is_forty: container.length == :forty,
-    is_reefer: container.is_reefer,
-    weight: container.weight,
-  }
-}
-
 // Each search that has answered `refuted` so far was right. This isn't proved, so it's the
 // condition of each claim that relies on it.
 pub spec fn has_been_right() -> Bool {
@@ -75,30 +58,16 @@ pub spec fn has_been_right() -> Bool {
 pub fn Search.new(voyage: Voyage) -> Search {
   claim identical(result.voyage, voyage)
 
-  var kinds = voyage.containers.map(kind_of).sorted()
-  kinds.dedup()
-  var loads = List.filled(voyage.leg_count(), List<Size>())
-  for i, container in voyage.containers { loads[container.origin].push(i) }
-  frames = frame.frames_of(voyage)
-  var first_stacks = Map<Frame, Size>()
-  Search {
-    voyage: proof_only(voyage),
-    kind_of: voyage.containers.map(container => {
-      kinds.partition_point(kind => kind < kind_of(container))
-    }),
-    shapes: List.filled_by(frames.size, s => first_stacks.get_or_insert(frames[s], s)),
-    kinds,
-    loads,
-    frames,
-  }
+  Search { voyage: proof_only(voyage), problem: Problem.of(voyage) }
 }
 
 // Looks for a plan with at most this many restows. A later call reuses what this one ruled out.
 pub fn Search.decide(edit self, restows: Size, edit budget: Budget) -> Verdict {
   claim identical(@voyage, old @voyage)
 
-  @columns = @frames.map(frame => Column { piles: [[], [], []], spare_weight: frame.max_weight })
-  @quay = List.filled(@kinds.size, 0)
+  @columns =
+    @problem.frames.map(frame => Column { piles: [[], [], []], spare_weight: frame.max_weight })
+  @quay = List.filled(@problem.kinds.size, 0)
   @layouts.clear()
   @budget = budget
   verdict = (if @arrive(0, restows, 0) {
@@ -122,18 +91,18 @@ fn Search.spend(edit self, steps: Int, depth: Int) {
 // except that this one leaves the columns for its caller to restore.
 // allow(may-not-terminate): every cycle of calls goes through `spend`, which limits steps and depth.
 fn Search.arrive(edit self, port: Size, allowed: Int, depth: Int) -> Bool fails OutOfSteps {
-  if port == @loads.size { return true }
+  if port == @problem.loads.size { return true }
 
   for s in 0..@columns.size {
     for span in Span.all {
       while @columns[s].piles[pile_of(span)].last()?.soonest == port {
         kind = @pop(s, span).kind
-        if @kinds[kind].destination == port { @quay[kind] -= 1 }
+        if @problem.kinds[kind].destination == port { @quay[kind] -= 1 }
       }
     }
   }
 
-  for container in @loads[port] { @quay[@kind_of[container]] += 1 }
+  for container in @problem.loads[port] { @quay[@problem.kind_of[container]] += 1 }
   state = @state(:arriving, port, 0)
   @spend(@quay.size + 8 * state.size, depth)
   if not @is_dead_end(state, allowed) {
@@ -160,7 +129,7 @@ fn Search.lift(edit self, port: Size, s: Size, span: Span, allowed: Int, depth: 
 
   if is_found { return true }
   top = copy (@columns[s].piles[pile_of(span)].last() else return false)
-  cost = Int(top.soonest == @kinds[top.kind].destination)
+  cost = Int(top.soonest == @problem.kinds[top.kind].destination)
   if cost > allowed { return false }
   _ = @pop(s, span)
   if @lift(port, s, span, allowed - cost, depth + 1) { return true }
@@ -186,13 +155,13 @@ fn Search.round(edit self, port: Size) -> Round {
   }
 
   is_symmetric = List.filled_by(@columns.size, s => {
-    @frames[s].has_even_plugs() and @columns[s].compare_ends() == 0
+    @problem.frames[s].has_even_plugs() and @columns[s].compare_ends() == 0
   })
 
   Round { port, kinds, twins, is_symmetric }
 }
 
-fn Search.is_last_leg(self, port: Size) -> Bool { port + 1 == @loads.size }
+fn Search.is_last_leg(self, port: Size) -> Bool { port + 1 == @problem.loads.size }
 
 // Fills stack s and those after it with all that's on the quay.
 fn Search.start_stack(edit self, round: Round, s: Size, allowed: Int, depth: Int) -> Bool
@@ -226,9 +195,9 @@ fn Search.start_stack(edit self, round: Round, s: Size, allowed: Int, depth: Int
 fn Search.fill(edit self, round: Round, s: Size, span: Span, allowed: Int, depth: Int) -> Bool
     fails OutOfSteps {
   @spend(4 + round.kinds.size, depth)
-  can_grow = @columns[s].can_take(span) and @columns[s].level(span) < @frames[s].height
+  can_grow = @columns[s].can_take(span) and @columns[s].level(span) < @problem.frames[s].height
   soonest = @columns[s].soonest(span)
-  blocking = round.kinds.partition_point(kind => @kinds[kind].destination > soonest)
+  blocking = round.kinds.partition_point(kind => @problem.kinds[kind].destination > soonest)
   if can_grow and @add_one(round, s, span, round.kinds[blocking..], allowed, depth) { return true }
 
   is_found = match span {
@@ -251,9 +220,9 @@ fn Search.add_one(
   allowed: Int,
   depth: Int,
 ) -> Bool fails OutOfSteps {
-  has_plug = @frames[s].has_plug(@columns[s].level(span), span)
+  has_plug = @problem.frames[s].has_plug(@columns[s].level(span), span)
   for index in kinds {
-    kind = copy @kinds[index]
+    kind = copy @problem.kinds[index]
     if @quay[index] == 0 or kind.is_forty != (span == :both) { continue }
     if kind.weight > @columns[s].spare_weight or (kind.is_reefer and not has_plug) { continue }
     if @is_needless_order(round.port, s, span, index) { continue }
@@ -273,9 +242,9 @@ fn Search.is_needless_order(self, port: Size, s: Size, span: Span, kind: Size) -
   top = @columns[s].piles[pile_of(span)].last() else return false
   top.since == port
     and kind > top.kind
-    and @kinds[kind].destination == port + 1
-    and @kinds[top.kind].destination == port + 1
-    and @kinds[kind].is_reefer == @kinds[top.kind].is_reefer
+    and @problem.kinds[kind].destination == port + 1
+    and @problem.kinds[top.kind].destination == port + 1
+    and @problem.kinds[kind].is_reefer == @problem.kinds[top.kind].is_reefer
 }
 
 // If a stack's ends began alike, they could trade all that's added to them, so we try one order.
@@ -299,7 +268,7 @@ fn Search.follows_its_twin(self, round: Round, s: Size) -> Bool {
 fn Search.may_fit(self, round: Round, first: Size, allowed: Int) -> Bool {
   var cells = 0, twenties = 0, reefers = 0, reefer_forties = 0, weight = i128(0)
   for at, index in round.kinds {
-    kind = @kinds[index]
+    kind = @problem.kinds[index]
     count = @quay[index]
     cells += if kind.is_forty { 2 * count } else { count }
     if not kind.is_forty { twenties += count }
@@ -310,14 +279,14 @@ fn Search.may_fit(self, round: Round, first: Size, allowed: Int) -> Bool {
     // `cells` now covers all that go at least this far. Those that don't find a cell above
     // containers going as far will block, and each restow accounts for two cells at most.
     next = round.kinds.get(at + 1)
-    if next is some(later) and @kinds[later].destination == kind.destination { continue }
+    if next is some(later) and @problem.kinds[later].destination == kind.destination { continue }
     blocked_cells = cells - @free_cells(first, kind.destination)
     if blocked_cells > allowed * if twenties == cells { 1 } else { 2 } { return false }
   }
 
   for s in first..@columns.size {
     column = @columns[s]
-    frame = @frames[s]
+    frame = @problem.frames[s]
     var has_room = false
     for end in [Span.fore, Span.aft] {
       free = frame.height - column.level(end)
@@ -344,7 +313,9 @@ fn Search.free_cells(self, first: Size, port: Size) -> Int {
   var cells = 0
   for s in first..@columns.size {
     for end in [Span.fore, Span.aft] {
-      if @columns[s].soonest(end) >= port { cells += @frames[s].height - @columns[s].level(end) }
+      if @columns[s].soonest(end) >= port {
+        cells += @problem.frames[s].height - @columns[s].level(end)
+      }
     }
   }
 
@@ -354,14 +325,14 @@ fn Search.free_cells(self, first: Size, port: Size) -> Int {
 // Moves a container from the quay to the top of a pile.
 fn Search.push(edit self, s: Size, span: Span, entry: Entry) {
   @columns[s].piles[pile_of(span)].push(entry)
-  @columns[s].spare_weight -= @kinds[entry.kind].weight
+  @columns[s].spare_weight -= @problem.kinds[entry.kind].weight
   @quay[entry.kind] -= 1
 }
 
 // Moves a container from the top of a pile to the quay.
 fn Search.pop(edit self, s: Size, span: Span) -> Entry {
   entry = @columns[s].piles[pile_of(span)].pop() else panic("the pile isn't empty")
-  @columns[s].spare_weight += @kinds[entry.kind].weight
+  @columns[s].spare_weight += @problem.kinds[entry.kind].weight
   @quay[entry.kind] += 1
   entry
 }
@@ -387,7 +358,7 @@ fn Search.state(self, stage: Stage, port: Size, first: Size) -> List<u32> {
   var state: List<u32> = [u32(Int(stage)), u32(port), u32(@columns.size - first)]
   var stacks = List<List<u32>>()
   for s in first..@columns.size {
-    is_flipped = @columns[s].compare_ends() < 0 and @frames[s].has_even_plugs()
+    is_flipped = @columns[s].compare_ends() < 0 and @problem.frames[s].has_even_plugs()
     stacks.push(@describe(s, if is_flipped { [:aft, :fore, :both] } else { [:fore, :aft, :both] }))
   }
 
@@ -401,7 +372,7 @@ fn Search.state(self, stage: Stage, port: Size, first: Size) -> List<u32> {
 }
 
 fn Search.describe(self, s: Size, spans: [Span; 3]) -> List<u32> {
-  var words: List<u32> = [u32(@shapes[s])]
+  var words: List<u32> = [u32(@problem.shapes[s])]
   for span in spans {
     pile = @columns[s].piles[pile_of(span)]
     words.push(u32(pile.size))
@@ -413,8 +384,8 @@ fn Search.describe(self, s: Size, spans: [Span; 3]) -> List<u32> {
 
 // Gives each entry of the plan that was found a real container of its kind.
 fn Search.draft(self) -> Draft {
-  var draft = List<Stowage>(), stowage: Stowage = List.filled(@kind_of.size, none)
-  var ashore = List.filled(@kinds.size, List<Size>())
+  var draft = List<Stowage>(), stowage: Stowage = List.filled(@problem.kind_of.size, none)
+  var ashore = List.filled(@problem.kinds.size, List<Size>())
   for port, columns in @layouts.reversed() {
     var untouched = Set<Slot>(), placed = List<(Slot, Size)>()
     for s, column in columns {
@@ -427,14 +398,17 @@ fn Search.draft(self) -> Draft {
       }
     }
 
-    for container, kind in @kind_of {
+    for container, kind in @problem.kind_of {
       if stowage[container] is some(slot) and not untouched.has(slot) {
         stowage[container] = none
         ashore[kind].push(container)
       }
     }
 
-    for container in reverse @loads[port] { ashore[@kind_of[container]].push(container) }
+    for container in reverse @problem.loads[port] {
+      ashore[@problem.kind_of[container]].push(container)
+    }
+
     for (slot, kind) in placed {
       stowage[ashore[kind].pop() else panic("each entry came from the quay")] = slot
     }

@@ -1,5 +1,5 @@
 import ../core/samples { forty, reefer, stack, twenty, voyage_of }
-import ../core/voyage { Plug }
+import ../core/voyage { Container, Plug }
 import ./excerpt
 import ./model
 import ./piles_model
