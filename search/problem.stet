@@ -27,6 +27,23 @@ pub type Problem {
   claim @shapes.size == @frames.size
     and every s, shape in @shapes { shape < @frames.size and @frames[shape] == @frames[s] }
 
+// Proofs name a kind by any number, so these have an answer for one that's out of range too.
+pub spec fn Problem.has_kind(self, kind: Int) -> Bool { 0 <= kind < @kinds.size }
+
+pub spec fn Problem.destination(self, kind: Int) -> Int {
+  if @has_kind(kind) { @kinds[kind].destination } else { 0 }
+}
+
+pub spec fn Problem.weight(self, kind: Int) -> Int {
+  if @has_kind(kind) { @kinds[kind].weight } else { 0 }
+}
+
+pub spec fn Problem.is_forty(self, kind: Int) -> Bool { @has_kind(kind) and @kinds[kind].is_forty }
+
+pub spec fn Problem.is_reefer(self, kind: Int) -> Bool {
+  @has_kind(kind) and @kinds[kind].is_reefer
+}
+
 // The number of containers of this kind that start their journey at this port.
 pub spec fn Problem.loaded(self, port: Int, kind: Int) -> Int {
   if 0 <= port < @loads.size {
