@@ -1,0 +1,331 @@
+// Reads a stowage as piles of kinds, and proves that nothing is lost or gained by that.
+import ../../core/capacity { is_in_stack, only_if }
+import ../../core/rules
+import ../../core/voyage { Slot, Span, Voyage }
+import ../problem { Problem }
+import ./piles { Piles }
+import ./schedule
+
+pub spec fn kind_at(problem: Problem, i: Int) -> Int {
+  if 0 <= i < problem.kind_of.size { problem.kind_of[i] } else { -1 }
+}
+
+spec fn is_at(stowage: [Slot?], i: Int, s: Int, tier: Int, span: Span) -> Bool {
+  0 <= i < stowage.size
+    and stowage[i] is some(slot)
+    and slot.stack == s
+    and slot.tier == tier
+    and slot.span == span
+}
+
+// The container that's in this slot, or -1.
+spec fn holder(stowage: [Slot?], s: Int, tier: Int, span: Span) -> Int {
+  opaque
+
+  claim if result < 0 {
+    not rules.is_filled(stowage, s, tier, span)
+  } else {
+    is_at(stowage, result, s, tier, span)
+  }
+
+  stowage.find_where(
+    entry => entry is some(slot) and slot.stack == s and slot.tier == tier and slot.span == span
+  ) else -1
+}
+
+// The kinds in one pile of stack s, below this height.
+spec fn pile(problem: Problem, stowage: [Slot?], s: Int, span: Span, height: Int) -> [Int] {
+  claim result.size <= max(height, 0)
+  decreases height
+
+  if height <= 0 { return [] }
+  lower = pile(problem, stowage, s, span, height - 1)
+  i = holder(stowage, s, height - 1, span)
+  if i < 0 { lower } else { lower + [kind_at(problem, i)] }
+}
+
+pub spec fn piles_below(problem: Problem, stowage: [Slot?], s: Int, height: Int) -> Piles {
+  Piles {
+    fore: pile(problem, stowage, s, :fore, height),
+    aft: pile(problem, stowage, s, :aft, height),
+    forties: pile(problem, stowage, s, :both, height),
+  }
+}
+
+pub spec fn piles_of(problem: Problem, voyage: Voyage, stowage: [Slot?], s: Int) -> Piles {
+  piles_below(
+    problem,
+    stowage,
+    s,
+    if 0 <= s < voyage.stacks.size { voyage.stacks[s].height } else { 0 },
+  )
+}
+
+// Each item of the pile is the kind that's at its tier.
+spec fn shows(
+  problem: Problem,
+  stowage: [Slot?],
+  s: Int,
+  span: Span,
+  floor: Int,
+  kinds: [Int],
+) -> Bool {
+  every at, kind in kinds {
+    holder(stowage, s, floor + at, span) >= 0
+      and kind == kind_at(problem, holder(stowage, s, floor + at, span))
+  }
+}
+
+// What a filled slot says about its own tier and the one beneath.
+proof fn tiers_are_stable(stowage: [Slot?], s: Int, tier: Int) {
+  require rules.is_stable(stowage), tier >= 0
+
+  spec fore = holder(stowage, s, tier, :fore) >= 0
+  spec aft = holder(stowage, s, tier, :aft) >= 0
+  spec forty = holder(stowage, s, tier, :both) >= 0
+  spec is_on_fore = holder(stowage, s, tier - 1, :fore) >= 0
+  spec is_on_aft = holder(stowage, s, tier - 1, :aft) >= 0
+  claim not (forty and (fore or aft))
+  claim if tier > 0 and fore { is_on_fore }
+  claim if tier > 0 and aft { is_on_aft }
+  claim if tier > 0 and forty {
+    holder(stowage, s, tier - 1, :both) >= 0 or (is_on_fore and is_on_aft)
+  }
+}
+
+// No pile has a gap, and the forties start where both the others end.
+proof fn piles_have_no_gaps(problem: Problem, stowage: [Slot?], s: Int, height: Int) {
+  require rules.is_stable(stowage), height >= 0
+
+  spec stack = piles_below(problem, stowage, s, height)
+  claim stack.forties.size == 0 or stack.fore.size == stack.aft.size
+  claim if height > 0 and holder(stowage, s, height - 1, :fore) >= 0 {
+    stack.fore.size == height and stack.forties.size == 0
+  }
+
+  claim if height > 0 and holder(stowage, s, height - 1, :aft) >= 0 {
+    stack.aft.size == height and stack.forties.size == 0
+  }
+
+  claim if height > 0 and holder(stowage, s, height - 1, :both) >= 0 {
+    stack.level(:both) == height and stack.forties.size > 0
+  }
+
+  claim stack.level(:both) <= height
+
+  decreases height
+
+  if height > 0 {
+    piles_have_no_gaps(problem, stowage, s, height - 1)
+    tiers_are_stable(stowage, s, height - 1)
+  }
+}
+
+proof fn piles_show_their_tiers(problem: Problem, stowage: [Slot?], s: Int, height: Int) {
+  require rules.is_stable(stowage), height >= 0
+
+  spec stack = piles_below(problem, stowage, s, height)
+  claim shows(problem, stowage, s, :fore, 0, stack.fore)
+  claim shows(problem, stowage, s, :aft, 0, stack.aft)
+  claim shows(problem, stowage, s, :both, stack.fore.size, stack.forties)
+
+  decreases height
+
+  if height > 0 {
+    piles_show_their_tiers(problem, stowage, s, height - 1)
+    piles_have_no_gaps(problem, stowage, s, height)
+  }
+}
+
+spec fn is_below(stowage: [Slot?], i: Int, s: Int, span: Span, height: Int) -> Bool {
+  0 <= i < stowage.size
+    and stowage[i] is some(slot)
+    and slot.stack == s
+    and slot.span == span
+    and slot.tier < height
+}
+
+proof fn a_pile_adds_up(
+  problem: Problem,
+  stowage: [Slot?],
+  s: Int,
+  span: Span,
+  height: Int,
+  measure: fn(Int) -> Int,
+) {
+  require rules.is_stable(stowage), height >= 0
+  claim pile(problem, stowage, s, span, height).sum(measure) == range_list(0, stowage.size)
+    .sum(i => only_if(is_below(stowage, i, s, span, height), measure(kind_at(problem, i))))
+  decreases height
+
+  if height > 0 {
+    a_pile_adds_up(problem, stowage, s, span, height - 1, measure)
+    top = holder(stowage, s, height - 1, span)
+    prove every i in 0..stowage.size {
+      i == top or is_below(stowage, i, s, span, height) == is_below(stowage, i, s, span, height - 1)
+    }
+
+    if top >= 0 {
+      sum_differs_at(
+        range_list(0, stowage.size),
+        top,
+        i => only_if(is_below(stowage, i, s, span, height), measure(kind_at(problem, i))),
+        i => only_if(is_below(stowage, i, s, span, height - 1), measure(kind_at(problem, i))),
+      )
+    }
+  }
+}
+
+proof fn a_stack_adds_up(
+  problem: Problem,
+  voyage: Voyage,
+  stowage: [Slot?],
+  s: Int,
+  measure: fn(Int) -> Int,
+) {
+  require rules.is_stable(stowage), rules.all_fit(voyage, stowage), 0 <= s < voyage.stacks.size
+  claim piles_of(problem, voyage, stowage, s).total(measure) == range_list(0, stowage.size)
+    .sum(i => only_if(is_in_stack(stowage, i, s), measure(kind_at(problem, i))))
+
+  height = voyage.stacks[s].height
+  a_pile_adds_up(problem, stowage, s, :fore, height, measure)
+  a_pile_adds_up(problem, stowage, s, :aft, height, measure)
+  a_pile_adds_up(problem, stowage, s, :both, height, measure)
+}
+
+pub spec fn is_aboard(stowage: [Slot?], i: Int) -> Bool {
+  0 <= i < stowage.size and stowage[i] is not none
+}
+
+spec fn is_before(stowage: [Slot?], i: Int, end: Int) -> Bool {
+  0 <= i < stowage.size and stowage[i] is some(slot) and slot.stack < end
+}
+
+proof fn stacks_add_up(
+  problem: Problem,
+  voyage: Voyage,
+  stowage: [Slot?],
+  end: Int,
+  measure: fn(Int) -> Int,
+) {
+  require rules.is_stable(stowage), rules.all_fit(voyage, stowage), 0 <= end <= voyage.stacks.size
+  claim range_list(0, end).sum(s => piles_of(problem, voyage, stowage, s).total(measure))
+    == range_list(0, stowage.size)
+      .sum(i => only_if(is_before(stowage, i, end), measure(kind_at(problem, i))))
+  decreases end
+
+  if end > 0 {
+    stacks_add_up(problem, voyage, stowage, end - 1, measure)
+    a_stack_adds_up(problem, voyage, stowage, end - 1, measure)
+    capacity.sum_of_two(
+      range_list(0, stowage.size),
+      i => only_if(is_before(stowage, i, end), measure(kind_at(problem, i))),
+      i => only_if(is_before(stowage, i, end - 1), measure(kind_at(problem, i))),
+      i => only_if(is_in_stack(stowage, i, end - 1), measure(kind_at(problem, i))),
+    )
+  }
+}
+
+// A sum over all the piles is a sum over the containers that are aboard.
+pub proof fn the_bay_adds_up(
+  problem: Problem,
+  voyage: Voyage,
+  stowage: [Slot?],
+  measure: fn(Int) -> Int,
+) {
+  require rules.is_stable(stowage), rules.all_fit(voyage, stowage)
+  claim range_list(0, voyage.stacks.size)
+      .sum(s => piles_of(problem, voyage, stowage, s).total(measure))
+    == range_list(0, stowage.size)
+      .sum(i => only_if(is_aboard(stowage, i), measure(kind_at(problem, i))))
+
+  stacks_add_up(problem, voyage, stowage, voyage.stacks.size, measure)
+}
+
+proof fn a_holder_suits(
+  problem: Problem,
+  voyage: Voyage,
+  port: Int,
+  stowage: [Slot?],
+  s: Int,
+  tier: Int,
+  span: Span,
+) {
+  require problem.is_for(voyage),
+    rules.may_depart(voyage, port, stowage),
+    0 <= s < voyage.stacks.size
+  require holder(stowage, s, tier, span) >= 0, tier < stowage.size
+
+  spec kind = kind_at(problem, holder(stowage, s, tier, span))
+  claim piles.suits(problem, problem.frames[s], kind, tier, span)
+    and problem.destination(kind) > port
+}
+
+pub proof fn piles_may_sail(problem: Problem, voyage: Voyage, port: Int, stowage: [Slot?], s: Int) {
+  require problem.is_for(voyage),
+    rules.may_depart(voyage, port, stowage),
+    0 <= s < voyage.stacks.size
+
+  spec stack = piles_of(problem, voyage, stowage, s)
+  claim schedule.may_sail(problem, problem.frames[s], port, stack)
+
+  frame = problem.frames[s]
+  piles_have_no_gaps(problem, stowage, s, voyage.stacks[s].height)
+  piles_show_their_tiers(problem, stowage, s, voyage.stacks[s].height)
+  prove stack.size() <= stowage.size by { a_stack_adds_up(problem, voyage, stowage, s, _ => 1) }
+  prove stack.weight(problem) == rules.stack_weight(voyage.containers, stowage, s) by {
+    a_stack_adds_up(problem, voyage, stowage, s, kind => problem.weight(kind))
+  }
+
+  prove every at, kind in stack.fore {
+    piles.suits(problem, frame, kind, at, :fore) and problem.destination(kind) > port
+  } by {
+    a_holder_suits(problem, voyage, port, stowage, s, at, :fore)
+  }
+
+  prove every at, kind in stack.aft {
+    piles.suits(problem, frame, kind, at, :aft) and problem.destination(kind) > port
+  } by {
+    a_holder_suits(problem, voyage, port, stowage, s, at, :aft)
+  }
+
+  prove every at, kind in stack.forties {
+    piles.suits(problem, frame, kind, stack.fore.size + at, :both)
+      and problem.destination(kind) > port
+  } by {
+    a_holder_suits(problem, voyage, port, stowage, s, stack.fore.size + at, :both)
+  }
+}
+
+pub spec fn is_part_of(some_of: [Slot?], stowage: [Slot?]) -> Bool {
+  some_of.size == stowage.size
+    and every i, entry in some_of { entry is none or entry == stowage[i] }
+}
+
+proof fn holders_agree(base: [Slot?], stowage: [Slot?], s: Int, tier: Int, span: Span) {
+  require rules.is_stable(stowage), is_part_of(base, stowage)
+  claim holder(base, s, tier, span) < 0
+    or holder(base, s, tier, span) == holder(stowage, s, tier, span)
+}
+
+// A part of a stowage that stands by itself is a base of each stack.
+pub proof fn a_part_is_a_base(
+  problem: Problem,
+  base: [Slot?],
+  stowage: [Slot?],
+  s: Int,
+  height: Int,
+) {
+  require rules.is_stable(base), rules.is_stable(stowage), is_part_of(base, stowage), height >= 0
+  claim piles_below(problem, base, s, height).is_base_of(piles_below(problem, stowage, s, height))
+  decreases height
+
+  if height > 0 {
+    a_part_is_a_base(problem, base, stowage, s, height - 1)
+    piles_have_no_gaps(problem, base, s, height)
+    piles_have_no_gaps(problem, stowage, s, height)
+    holders_agree(base, stowage, s, height - 1, :fore)
+    holders_agree(base, stowage, s, height - 1, :aft)
+    holders_agree(base, stowage, s, height - 1, :both)
+  }
+}
