@@ -184,3 +184,13 @@ pub proof fn no_cost_is_negative(problem: Problem, state: State, allowed: Int, s
     history => history.debt(problem, state.stage, port),
   )
 }
+
+// The ship has reached this port, and what starts its journey there is on the quay.
+pub spec fn arrival(problem: Problem, port: Int, bins: [Bin]) -> State {
+  quay = range_list(0, problem.kinds.size).map(kind => problem.loaded(port, kind))
+  State { stage: :lifting, port, bins, quay }
+}
+
+pub spec fn start(problem: Problem) -> State {
+  arrival(problem, 0, problem.shapes.map(shape => Bin { shape, piles: Piles {} }))
+}

@@ -176,6 +176,19 @@ proof fn a_pile_adds_up(
   }
 }
 
+proof fn sum_of_three(
+  items: [Int],
+  whole: fn(Int) -> Int,
+  a: fn(Int) -> Int,
+  b: fn(Int) -> Int,
+  c: fn(Int) -> Int,
+) {
+  require every item in items { whole(item) == a(item) + b(item) + c(item) }
+  claim items.sum(whole) == items.sum(a) + items.sum(b) + items.sum(c)
+
+  if items.size > 0 { sum_of_three(items[..items.size - 1], whole, a, b, c) }
+}
+
 proof fn a_stack_adds_up(
   problem: Problem,
   voyage: Voyage,
@@ -191,6 +204,13 @@ proof fn a_stack_adds_up(
   a_pile_adds_up(problem, stowage, s, :fore, height, measure)
   a_pile_adds_up(problem, stowage, s, :aft, height, measure)
   a_pile_adds_up(problem, stowage, s, :both, height, measure)
+  sum_of_three(
+    range_list(0, stowage.size),
+    i => only_if(is_in_stack(stowage, i, s), measure(kind_at(problem, i))),
+    i => only_if(is_below(stowage, i, s, :fore, height), measure(kind_at(problem, i))),
+    i => only_if(is_below(stowage, i, s, :aft, height), measure(kind_at(problem, i))),
+    i => only_if(is_below(stowage, i, s, :both, height), measure(kind_at(problem, i))),
+  )
 }
 
 pub spec fn is_aboard(stowage: [Slot?], i: Int) -> Bool {
