@@ -26,6 +26,24 @@ pub spec fn History.at(self, port: Int) -> Stay {
   if 0 <= port < @stays.size { @stays[port] } else { Stay {} }
 }
 
+pub spec fn Schedule.stay(self, s: Int, port: Int) -> Stay {
+  if 0 <= s < @histories.size { @histories[s].at(port) } else { Stay {} }
+}
+
+pub spec fn State.piles(self, s: Int) -> Piles {
+  if 0 <= s < @bins.size { @bins[s].piles } else { Piles {} }
+}
+
+// Gives stack s new contents, and adds some containers of one kind to the quay.
+pub spec fn State.changed(self, s: Int, stack: Piles, kind: Int, added: Int) -> State {
+  if not (0 <= s < @bins.size and 0 <= kind < @quay.size) { return self }
+  State {
+    ..self,
+    bins: @bins.with_item_at(s, Bin { ..@bins[s], piles: stack }),
+    quay: @quay.with_item_at(kind, @quay[kind] + added),
+  }
+}
+
 pub spec fn frame_of(problem: Problem, shape: Int) -> Frame {
   if 0 <= shape < problem.frames.size {
     problem.frames[shape]
@@ -116,7 +134,16 @@ pub spec fn Schedule.works(self, problem: Problem, state: State, allowed: Int) -
 }
 
 pub spec fn State.is_dead(self, problem: Problem, allowed: Int) -> Bool {
+  opaque
+
   every schedule: Schedule { not schedule.works(problem, self, allowed) }
+}
+
+// Nothing is lost by going on from the other state in place of this one.
+pub spec fn State.leads_to(self, problem: Problem, other: State) -> Bool {
+  every allowed: Int {
+    if other.is_dead(problem, allowed) { @is_dead(problem, allowed) }
+  }
 }
 
 // Every stack keeps the rules, and has nothing for this port or an earlier one.
@@ -124,6 +151,57 @@ pub spec fn are_sound(problem: Problem, port: Int, bins: [Bin]) -> Bool {
   every bin in bins {
     may_sail(problem, frame_of(problem, bin.shape), port, bin.piles)
   }
+}
+
+// The stacks could have sailed from `port`, and all that's on the quay has yet to arrive.
+pub spec fn State.is_sound_after(self, problem: Problem, port: Int) -> Bool {
+  opaque
+
+  0 <= @port < problem.loads.size
+    and are_sound(problem, port, @bins)
+    and @quay.size == problem.kinds.size
+    and every kind, count in @quay {
+      count == 0 or (count > 0 and problem.destination(kind) > @port)
+    }
+}
+
+pub spec fn State.is_sound(self, problem: Problem) -> Bool { @is_sound_after(problem, @port) }
+
+// Moving a container between a stack and the quay changes only that stack's credit.
+pub proof fn changing_a_bin(
+  problem: Problem,
+  state: State,
+  allowed: Int,
+  schedule: Schedule,
+  s: Int,
+  stack: Piles,
+  moved: Int,
+  added: Int,
+) {
+  require schedule.works(problem, state, allowed), 0 <= s < state.bins.size
+  require 0 <= moved < state.quay.size
+
+  spec before = state.bins[s]
+  spec after = Bin { ..before, piles: stack }
+
+  require schedule.histories[s].follows(problem, state.stage, state.port, after)
+  require every kind in 0..problem.kinds.size {
+    problem.destination(kind) <= state.port
+      or before.piles.count(kind) == stack.count(kind) + if kind == moved { added } else { 0 }
+  }
+
+  spec paid =
+    after.credit(problem, state.stage, state.port) - before.credit(problem, state.stage, state.port)
+  claim schedule.works(problem, state.changed(s, stack, moved, added), allowed - paid)
+
+  next = state.changed(s, stack, moved, added)
+  prove every kind in 0..problem.kinds.size {
+    problem.destination(kind) <= state.port or next.stock(kind) == state.stock(kind)
+  } by {
+    sum_with(state.bins, s, after, bin => bin.piles.count(kind))
+  }
+
+  sum_with(state.bins, s, after, bin => bin.credit(problem, state.stage, state.port))
 }
 
 // Each blocker has to be restowed at some later port.
