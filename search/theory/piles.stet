@@ -107,6 +107,8 @@ pub spec fn Piles.soonest(self, problem: Problem, span: Span) -> Int {
 
 // `beneath` is the first destination of anything that the whole pile stands on.
 pub spec fn blockers_in(problem: Problem, pile: [Int], beneath: Int) -> Int {
+  claim result >= 0
+
   kind = pile.last() else return 0
   lower = pile[..pile.size - 1]
   blockers_in(problem, lower, beneath)
@@ -132,6 +134,23 @@ pub proof fn pushing(problem: Problem, frame: Frame, piles: Piles, span: Span, k
     == (piles.is_lawful(problem, frame)
       and suits(problem, frame, kind, piles.level(span), span)
       and piles.weight(problem) + problem.weight(kind) <= frame.max_weight)
+}
+
+pub proof fn a_base_has_no_more(base: Piles, piles: Piles, measure: fn(Int) -> Int) {
+  require base.is_base_of(piles)
+  require every kind in piles.fore + piles.aft + piles.forties { measure(kind) >= 0 }
+  claim base.total(measure) <= piles.total(measure)
+
+  a_prefix_has_no_more(base.fore, piles.fore, measure)
+  a_prefix_has_no_more(base.aft, piles.aft, measure)
+  a_prefix_has_no_more(base.forties, piles.forties, measure)
+}
+
+proof fn a_prefix_has_no_more(prefix: [Int], pile: [Int], measure: fn(Int) -> Int) {
+  require prefix.is_prefix_of(pile), every kind in pile { measure(kind) >= 0 }
+  claim prefix.sum(measure) <= pile.sum(measure)
+
+  prove pile == prefix + pile[prefix.size..]
 }
 
 // A pile whose top container isn't in the base, and has nothing on it.
