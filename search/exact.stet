@@ -9,17 +9,12 @@
 import ../core/routes
 import ../core/rules { Stowage }
 import ../core/voyage { Slot, Span, Voyage }
+import ./column { Column, Entry }
 import ./crane { Draft }
 import ./frame { Budget, pile_of }
 import ./problem { Problem }
 
 pub type Verdict = found(Draft) | refuted | gave_up
-
-// A container that's aboard. `soonest` is the first port at which it, or anything beneath it, is
-// discharged. `since` is the port where it was placed.
-data Entry { kind: Size, soonest: Size, since: Size }
-
-data Column { piles: [List<Entry>; 3], spare_weight: Int }
 
 // What stays fixed while the stacks are filled at one port. `kinds` are those on the quay, with the
 // farthest bound first. A stack's twin is an earlier one that's just like it, contents included.
@@ -65,8 +60,7 @@ pub fn Search.new(voyage: Voyage) -> Search {
 pub fn Search.decide(edit self, restows: Size, edit budget: Budget) -> Verdict {
   claim identical(@voyage, old @voyage)
 
-  @columns =
-    @problem.frames.map(frame => Column { piles: [[], [], []], spare_weight: frame.max_weight })
+  @columns = @problem.shapes.map(shape => Column.empty(@problem, shape))
   @quay = List.filled(@problem.kinds.size, 0)
   @layouts.clear()
   @budget = budget
@@ -94,11 +88,9 @@ fn Search.arrive(edit self, port: Size, allowed: Int, depth: Int) -> Bool fails 
   if port == @problem.loads.size { return true }
 
   for s in 0..@columns.size {
-    for span in Span.all {
-      while @columns[s].piles[pile_of(span)].last()?.soonest == port {
-        kind = @pop(s, span).kind
-        if @problem.kinds[kind].destination == port { @quay[kind] -= 1 }
-      }
+    while @columns[s].pile_to_discharge(port) is some(span) {
+      kind = @pop(s, span).kind
+      if @problem.kinds[kind].destination == port { @quay[kind] -= 1 }
     }
   }
 
@@ -145,7 +137,7 @@ fn Search.round(edit self, port: Size) -> Round {
 
   _ = @budget.spend(@quay.size)
   for s in 0..@columns.size {
-    contents = @describe(s, [:fore, :aft, :both])
+    contents = @columns[s].describe(false)
     _ = @budget.spend(8 * contents.size)
 
     // On the last leg, `start_stack` remembers dead ends instead. The two don't mix, since a twin
@@ -255,12 +247,7 @@ fn Search.is_first_mirror_image(self, round: Round, s: Size) -> Bool {
 // The same goes for two stacks that began alike.
 fn Search.follows_its_twin(self, round: Round, s: Size) -> Bool {
   twin = round.twins[s] else return true
-  for pile in 0..3 {
-    order = compare(@columns[twin].piles[pile], @columns[s].piles[pile])
-    if order != 0 { return order > 0 }
-  }
-
-  true
+  @columns[twin].is_at_least(@columns[s])
 }
 
 // Returns false if counting shows that the quay can't be cleared into the stacks from `first` on.
@@ -359,7 +346,7 @@ fn Search.state(self, stage: Stage, port: Size, first: Size) -> List<u32> {
   var stacks = List<List<u32>>()
   for s in first..@columns.size {
     is_flipped = @columns[s].compare_ends() < 0 and @problem.frames[s].has_even_plugs()
-    stacks.push(@describe(s, if is_flipped { [:aft, :fore, :both] } else { [:fore, :aft, :both] }))
+    stacks.push(@columns[s].describe(is_flipped))
   }
 
   stacks.sort()
@@ -369,17 +356,6 @@ fn Search.state(self, stage: Stage, port: Size, first: Size) -> List<u32> {
   }
 
   state
-}
-
-fn Search.describe(self, s: Size, spans: [Span; 3]) -> List<u32> {
-  var words: List<u32> = [u32(@problem.shapes[s])]
-  for span in spans {
-    pile = @columns[s].piles[pile_of(span)]
-    words.push(u32(pile.size))
-    for entry in pile { words.push(u32(entry.kind)) }
-  }
-
-  words
 }
 
 // Gives each entry of the plan that was found a real container of its kind.
@@ -417,41 +393,4 @@ fn Search.draft(self) -> Draft {
   }
 
   draft
-}
-
-// Says whether what's in the stack would support another container on this pile.
-fn Column.can_take(self, span: Span) -> Bool {
-  [fore, aft, forties] = @piles
-  if span == :both { fore.size == aft.size } else { forties.is_empty() }
-}
-
-// The number of levels in use at this end. With `both` it's the fore end's, and no forty could go
-// lower.
-fn Column.level(self, span: Span) -> Int {
-  end = if span == :both { Span.fore } else { span }
-  @piles[pile_of(end)].size + @piles[pile_of(:both)].size
-}
-
-// The first port at which anything beneath a new container on this span would be discharged.
-fn Column.soonest(self, span: Span) -> Int {
-  var soonest = Int.max_value()
-  for other in Span.all {
-    if span.overlaps(other) and @piles[pile_of(other)].last() is some(top) {
-      soonest = min(soonest, top.soonest)
-    }
-  }
-
-  soonest
-}
-
-fn Column.compare_ends(self) -> Int { compare(@piles[pile_of(:fore)], @piles[pile_of(:aft)]) }
-
-// Compares two piles by their kinds from the bottom up, and returns a number with the sign of a -
-// b.
-fn compare(a: [Entry], b: [Entry]) -> Int {
-  for at in 0..min(a.size, b.size) {
-    if a[at].kind != b[at].kind { return a[at].kind - b[at].kind }
-  }
-
-  a.size - b.size
 }

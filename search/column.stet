@@ -1,0 +1,213 @@
+// One stack as the exact search holds it. The claims tie it to the piles that the proofs are about.
+import ../core/voyage { Span }
+import ./frame { pile_of }
+import ./problem { Problem }
+import ./theory/keys
+import ./theory/lifting
+import ./theory/piles { Piles, soonest_in }
+import ./theory/schedule { Bin }
+import ./theory/tidying
+
+// A container that's aboard. `soonest` is the first port at which it, or anything beneath it, is
+// discharged. `since` is the port where it was placed.
+pub data Entry { kind: Size, soonest: Size, since: Size }
+
+// `shape` is the index of the stack's frame.
+pub data Column { shape: Size, piles: [List<Entry>; 3], spare_weight: Int }
+
+spec fn kinds_in(pile: [Entry]) -> [Int] { pile.map(entry => Int(entry.kind)) }
+
+pub spec fn Column.contents(self) -> Piles {
+  Piles { fore: kinds_in(@piles[0]), aft: kinds_in(@piles[1]), forties: kinds_in(@piles[2]) }
+}
+
+pub spec fn Column.bin(self) -> Bin { Bin { shape: @shape, piles: @contents() } }
+
+// Each entry's `soonest` is right, for a pile that stands on something bound for port `beneath`.
+spec fn is_marked(problem: Problem, pile: [Entry], beneath: Int) -> Bool {
+  top = pile.last() else return true
+  top.soonest == min(beneath, soonest_in(problem, kinds_in(pile)))
+    and is_marked(problem, pile[..pile.size - 1], beneath)
+}
+
+// What the column keeps to save time agrees with its contents.
+pub spec fn Column.is_valid(self, problem: Problem) -> Bool {
+  opaque
+
+  stack = @contents()
+  @shape < problem.frames.size
+    and @spare_weight == problem.frames[@shape].max_weight - stack.weight(problem)
+    and is_marked(problem, @piles[0], Int.max_value())
+    and is_marked(problem, @piles[1], Int.max_value())
+    and is_marked(
+      problem,
+      @piles[2],
+      min(soonest_in(problem, stack.fore), soonest_in(problem, stack.aft)),
+    )
+}
+
+// Everything in the column was placed before this port.
+pub spec fn Column.predates(self, port: Int) -> Bool {
+  every span: Span {
+    every entry in @piles[pile_of(span)] { entry.since < port }
+  }
+}
+
+// Only what's above the base can have been placed at this port, and nothing was placed later.
+pub spec fn Column.has_grown_from(self, port: Int, base: Piles) -> Bool {
+  every span: Span {
+    floor = base.at(span).size
+    floor <= @piles[pile_of(span)].size and every at, entry in @piles[pile_of(span)] {
+      entry.since < port or (entry.since == port and at >= floor)
+    }
+  }
+}
+
+// This column is the other, with one more entry on that pile.
+pub spec fn Column.is_one_above(
+  self,
+  problem: Problem,
+  other: Column,
+  span: Span,
+  entry: Entry,
+) -> Bool {
+  @shape == other.shape
+    and @spare_weight == other.spare_weight - problem.weight(entry.kind)
+    and @piles[0] == (if span == :fore { other.piles[0] + [entry] } else { other.piles[0] })
+    and @piles[1] == (if span == :aft { other.piles[1] + [entry] } else { other.piles[1] })
+    and @piles[2] == (if span == :both { other.piles[2] + [entry] } else { other.piles[2] })
+}
+
+pub proof fn one_more_entry(
+  problem: Problem,
+  less: Column,
+  more: Column,
+  span: Span,
+  entry: Entry,
+) {
+  require more.is_one_above(problem, less, span, entry), span == :both or less.piles[2].size == 0
+  claim more.contents() == less.contents().pushed(span, entry.kind)
+  claim more.is_valid(problem)
+    == (less.is_valid(problem)
+      and entry.soonest
+        == min(less.contents().soonest(problem, span), problem.destination(entry.kind)))
+
+  prove more.contents() == less.contents().pushed(span, entry.kind)
+  prove more.piles[pile_of(span)][..less.piles[pile_of(span)].size] == less.piles[pile_of(span)]
+}
+
+pub fn Column.empty(problem: Problem, shape: Size) -> Column {
+  claim result.is_valid(problem) and result.predates(0)
+  claim result.bin() == Bin { shape, piles: Piles {} }
+
+  Column { shape, piles: [[], [], []], spare_weight: problem.frames[shape].max_weight }
+}
+
+// Says whether what's in the stack would support another container on this pile.
+pub fn Column.can_take(self, span: Span) -> Bool {
+  claim result == @contents().can_take(span)
+
+  [fore, aft, forties] = @piles
+  if span == :both { fore.size == aft.size } else { forties.is_empty() }
+}
+
+// The number of levels in use at this end. With `both` it's the fore end's, and no forty could go
+// lower.
+pub fn Column.level(self, span: Span) -> Int {
+  claim result == @contents().level(span)
+
+  end = if span == :both { Span.fore } else { span }
+  @piles[pile_of(end)].size + @piles[pile_of(:both)].size
+}
+
+// The first port at which anything beneath a new container on this span would be discharged.
+pub fn Column.soonest(self, span: Span) -> Int {
+  claim every problem: Problem {
+    if @is_valid(problem) { result == @contents().soonest(problem, span) }
+  }
+
+  var soonest = Int.max_value()
+  for other in Span.all {
+    if span.overlaps(other) and @piles[pile_of(other)].last() is some(top) {
+      soonest = min(soonest, top.soonest)
+    }
+  }
+
+  soonest
+}
+
+// Finds a pile whose top container is bound for this port, or is above one that is.
+pub fn Column.pile_to_discharge(self, port: Size) -> Span? {
+  claim every problem: Problem {
+    stack = @contents()
+    if @is_valid(problem) and stack.is_beyond(problem, port - 1) {
+      if result is some(span) {
+        lifting.can_lift(stack, span) and stack.soonest(problem, span) == port
+      } else {
+        stack.is_beyond(problem, port)
+      }
+    }
+  }
+
+  for span in [Span.both, :fore, :aft] {
+    if @piles[pile_of(span)].last()?.soonest == port { return span }
+  }
+
+  none
+}
+
+pub fn Column.compare_ends(self) -> Int {
+  claim result == tidying.compare(@contents().fore, @contents().aft)
+
+  compare(@piles[pile_of(:fore)], @piles[pile_of(:aft)])
+}
+
+pub fn Column.is_at_least(self, other: Column) -> Bool {
+  claim result == tidying.is_at_least(@contents(), other.contents())
+
+  for pile in 0..3 {
+    order = compare(@piles[pile], other.piles[pile])
+    if order != 0 { return order > 0 }
+  }
+
+  true
+}
+
+// Compares two piles by their kinds from the bottom up, and returns a number with the sign of a -
+// b.
+fn compare(a: [Entry], b: [Entry]) -> Int {
+  claim result == tidying.compare(kinds_in(a), kinds_in(b))
+
+  for at in 0..min(a.size, b.size) {
+    invariant tidying.compare(kinds_in(a), kinds_in(b))
+      == tidying.compare(kinds_in(a)[at..], kinds_in(b)[at..])
+
+    if a[at].kind != b[at].kind { return a[at].kind - b[at].kind }
+  }
+
+  a.size - b.size
+}
+
+// Describes the stack's shape and contents, or those of its mirror image.
+pub fn Column.describe(self, is_flipped: Bool) -> List<u32> {
+  spec shown = if is_flipped { Bin { ..@bin(), piles: @contents().flipped() } } else { @bin() }
+  claim keys.numbers(result) == keys.of_bin(shown) and keys.bin_of(result) == shown
+
+  var words: List<u32> = [u32(@shape)]
+  describe_pile(edit words, @piles[pile_of(if is_flipped { :aft } else { :fore })])
+  describe_pile(edit words, @piles[pile_of(if is_flipped { :fore } else { :aft })])
+  describe_pile(edit words, @piles[pile_of(:both)])
+  proof keys.words_have_one_bin(words, shown)
+  words
+}
+
+fn describe_pile(edit words: List<u32>, pile: [Entry]) {
+  claim keys.numbers(words) == keys.numbers(old words) + keys.of_pile(kinds_in(pile))
+
+  words.push(u32(pile.size))
+  for at, entry in pile {
+    invariant keys.numbers(words) == keys.numbers(old words) + [pile.size] + kinds_in(pile[..at])
+
+    words.push(u32(entry.kind))
+  }
+}
