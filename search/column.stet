@@ -96,6 +96,15 @@ pub proof fn one_more_entry(
   prove more.piles[pile_of(span)][..less.piles[pile_of(span)].size] == less.piles[pile_of(span)]
 }
 
+pub proof fn a_top_is_marked(problem: Problem, column: Column, span: Span) {
+  spec stack = column.contents()
+
+  require column.is_valid(problem), lifting.can_lift(stack, span)
+
+  claim column.piles[pile_of(span)].last() is some(top)
+    and lifting.top_blocks(problem, stack, span) == (top.soonest != problem.destination(top.kind))
+}
+
 pub fn Column.empty(problem: Problem, shape: Size) -> Column {
   claim result.is_valid(problem) and result.predates(0)
   claim result.bin() == Bin { shape, piles: Piles {} }

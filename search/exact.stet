@@ -9,6 +9,7 @@
 import ../core/routes
 import ../core/rules { Stowage }
 import ../core/voyage { Slot, Span, Voyage }
+import ./berth { Berth }
 import ./column { Column, Entry }
 import ./crane { Draft }
 import ./frame { Budget, pile_of }
@@ -20,16 +21,13 @@ pub type Verdict = found(Draft) | refuted | gave_up
 // farthest bound first. A stack's twin is an earlier one that's just like it, contents included.
 data Round { port: Size, kinds: List<Size>, twins: List<Size?>, is_symmetric: List<Bool> }
 
-type Stage = arriving | filling
-
 data OutOfSteps {}
 
 pub type Search {
   pub readonly voyage: ProofOnly<Voyage>,
   problem: Problem,
   budget: Budget = Budget { steps: 0 },
-  columns: List<Column> = [],
-  quay: List<Size> = [],                   // how many of each kind are waiting to be placed
+  berth: Berth = Berth {},
   dead_ends: Map<List<u32>, Int> = Map(),  // the most restows that were too few, for each state
   words_remembered: Int = 0,
   layouts: List<List<Column>> = [],  // a plan that was found, from its last leg to its first
@@ -60,8 +58,8 @@ pub fn Search.new(voyage: Voyage) -> Search {
 pub fn Search.decide(edit self, restows: Size, edit budget: Budget) -> Verdict {
   claim identical(@voyage, old @voyage)
 
-  @columns = @problem.shapes.map(shape => Column.empty(@problem, shape))
-  @quay = List.filled(@problem.kinds.size, 0)
+  @berth.columns = @problem.shapes.map(shape => Column.empty(@problem, shape))
+  @berth.quay = List.filled(@problem.kinds.size, 0)
   @layouts.clear()
   @budget = budget
   verdict = (if @arrive(0, restows, 0) {
@@ -87,22 +85,15 @@ fn Search.spend(edit self, steps: Int, depth: Int) {
 fn Search.arrive(edit self, port: Size, allowed: Int, depth: Int) -> Bool fails OutOfSteps {
   if port == @problem.loads.size { return true }
 
-  for s in 0..@columns.size {
-    while @columns[s].pile_to_discharge(port) is some(span) {
-      kind = @pop(s, span).kind
-      if @problem.kinds[kind].destination == port { @quay[kind] -= 1 }
-    }
-  }
-
-  for container in @problem.loads[port] { @quay[@problem.kind_of[container]] += 1 }
-  state = @state(:arriving, port, 0)
-  @spend(@quay.size + 8 * state.size, depth)
+  @berth.call_at(@problem, port)
+  state = @berth.key(@problem, :lifting, port, 0)
+  @spend(@berth.quay.size + 8 * state.size, depth)
   if not @is_dead_end(state, allowed) {
     if @lift(port, 0, :both, allowed, depth + 1) { return true }
     @remember(state, allowed)
   }
 
-  @quay.fill(0)
+  @berth.quay.fill(0)
   false
 }
 
@@ -110,9 +101,9 @@ fn Search.arrive(edit self, port: Size, allowed: Int, depth: Int) -> Bool fails 
 fn Search.lift(edit self, port: Size, s: Size, span: Span, allowed: Int, depth: Int) -> Bool
     fails OutOfSteps {
   @spend(1, depth)
-  if s == @columns.size { return @start_stack(@round(port), 0, allowed, depth + 1) }
+  if s == @berth.columns.size { return @start_stack(@round(port), 0, allowed, depth + 1) }
 
-  is_covered = not @columns[s].piles[pile_of(:both)].is_empty()
+  is_covered = not @berth.columns[s].piles[pile_of(:both)].is_empty()
   is_found = match span {
     :both if not is_covered => @lift(port, s, :fore, allowed, depth + 1)
     :fore => @lift(port, s, :aft, allowed, depth + 1)
@@ -120,24 +111,24 @@ fn Search.lift(edit self, port: Size, s: Size, span: Span, allowed: Int, depth: 
   }
 
   if is_found { return true }
-  top = copy (@columns[s].piles[pile_of(span)].last() else return false)
+  top = copy (@berth.columns[s].piles[pile_of(span)].last() else return false)
   cost = Int(top.soonest == @problem.kinds[top.kind].destination)
   if cost > allowed { return false }
-  _ = @pop(s, span)
+  _ = @berth.pop(@problem, s, span)
   if @lift(port, s, span, allowed - cost, depth + 1) { return true }
-  @push(s, span, top)
+  @berth.push(@problem, s, span, top)
   false
 }
 
 fn Search.round(edit self, port: Size) -> Round {
   var kinds = List<Size>(), twins = List<Size?>(), latest = Map<List<u32>, Size>()
-  for kind in reverse 0..@quay.size {
-    if @quay[kind] > 0 { kinds.push(kind) }
+  for kind in reverse 0..@berth.quay.size {
+    if @berth.quay[kind] > 0 { kinds.push(kind) }
   }
 
-  _ = @budget.spend(@quay.size)
-  for s in 0..@columns.size {
-    contents = @columns[s].describe(false)
+  _ = @budget.spend(@berth.quay.size)
+  for s in 0..@berth.columns.size {
+    contents = @berth.columns[s].describe(false)
     _ = @budget.spend(8 * contents.size)
 
     // On the last leg, `start_stack` remembers dead ends instead. The two don't mix, since a twin
@@ -146,8 +137,8 @@ fn Search.round(edit self, port: Size) -> Round {
     latest[contents] = s
   }
 
-  is_symmetric = List.filled_by(@columns.size, s => {
-    @problem.frames[s].has_even_plugs() and @columns[s].compare_ends() == 0
+  is_symmetric = List.filled_by(@berth.columns.size, s => {
+    @problem.frames[s].has_even_plugs() and @berth.columns[s].compare_ends() == 0
   })
 
   Round { port, kinds, twins, is_symmetric }
@@ -158,24 +149,24 @@ fn Search.is_last_leg(self, port: Size) -> Bool { port + 1 == @problem.loads.siz
 // Fills stack s and those after it with all that's on the quay.
 fn Search.start_stack(edit self, round: Round, s: Size, allowed: Int, depth: Int) -> Bool
     fails OutOfSteps {
-  @spend(round.kinds.size + 4 * (@columns.size - s), depth)
+  @spend(round.kinds.size + 4 * (@berth.columns.size - s), depth)
   if not @may_fit(round, s, allowed) { return false }
-  if s == @columns.size {
-    departure = copy @columns
+  if s == @berth.columns.size {
+    departure = copy @berth.columns
     if @arrive(round.port + 1, allowed, depth + 1) {
       @layouts.push(departure)
       return true
     }
 
-    @columns = departure
+    @berth.columns = departure
     return false
   }
 
   if not @is_last_leg(round.port) { return @fill(round, s, :fore, allowed, depth + 1) }
 
   // Nothing blocks on the last leg, so the filled stacks and the restows left no longer matter.
-  state = @state(:filling, round.port, s)
-  @spend(@quay.size + 8 * state.size, depth)
+  state = @berth.key(@problem, :filling, round.port, s)
+  @spend(@berth.quay.size + 8 * state.size, depth)
   if @is_dead_end(state, 0) { return false }
   if @fill(round, s, :fore, allowed, depth + 1) { return true }
   @remember(state, 0)
@@ -187,8 +178,9 @@ fn Search.start_stack(edit self, round: Round, s: Size, allowed: Int, depth: Int
 fn Search.fill(edit self, round: Round, s: Size, span: Span, allowed: Int, depth: Int) -> Bool
     fails OutOfSteps {
   @spend(4 + round.kinds.size, depth)
-  can_grow = @columns[s].can_take(span) and @columns[s].level(span) < @problem.frames[s].height
-  soonest = @columns[s].soonest(span)
+  can_grow =
+    @berth.columns[s].can_take(span) and @berth.columns[s].level(span) < @problem.frames[s].height
+  soonest = @berth.columns[s].soonest(span)
   blocking = round.kinds.partition_point(kind => @problem.kinds[kind].destination > soonest)
   if can_grow and @add_one(round, s, span, round.kinds[blocking..], allowed, depth) { return true }
 
@@ -212,17 +204,20 @@ fn Search.add_one(
   allowed: Int,
   depth: Int,
 ) -> Bool fails OutOfSteps {
-  has_plug = @problem.frames[s].has_plug(@columns[s].level(span), span)
+  has_plug = @problem.frames[s].has_plug(@berth.columns[s].level(span), span)
   for index in kinds {
     kind = copy @problem.kinds[index]
-    if @quay[index] == 0 or kind.is_forty != (span == :both) { continue }
-    if kind.weight > @columns[s].spare_weight or (kind.is_reefer and not has_plug) { continue }
+    if @berth.quay[index] == 0 or kind.is_forty != (span == :both) { continue }
+    if kind.weight > @berth.columns[s].spare_weight or (kind.is_reefer and not has_plug) {
+      continue
+    }
+
     if @is_needless_order(round.port, s, span, index) { continue }
 
-    soonest = min(kind.destination, @columns[s].soonest(span))
-    @push(s, span, Entry { kind: index, soonest, since: round.port })
+    soonest = min(kind.destination, @berth.columns[s].soonest(span))
+    @berth.push(@problem, s, span, Entry { kind: index, soonest, since: round.port })
     if @fill(round, s, span, allowed, depth + 1) { return true }
-    _ = @pop(s, span)
+    _ = @berth.pop(@problem, s, span)
   }
 
   false
@@ -231,7 +226,7 @@ fn Search.add_one(
 // Two containers that are placed one on the other for a single leg could trade places, unless only
 // one needs a plug. So we try just one order.
 fn Search.is_needless_order(self, port: Size, s: Size, span: Span, kind: Size) -> Bool {
-  top = @columns[s].piles[pile_of(span)].last() else return false
+  top = @berth.columns[s].piles[pile_of(span)].last() else return false
   top.since == port
     and kind > top.kind
     and @problem.kinds[kind].destination == port + 1
@@ -241,13 +236,13 @@ fn Search.is_needless_order(self, port: Size, s: Size, span: Span, kind: Size) -
 
 // If a stack's ends began alike, they could trade all that's added to them, so we try one order.
 fn Search.is_first_mirror_image(self, round: Round, s: Size) -> Bool {
-  not round.is_symmetric[s] or @columns[s].compare_ends() >= 0
+  not round.is_symmetric[s] or @berth.columns[s].compare_ends() >= 0
 }
 
 // The same goes for two stacks that began alike.
 fn Search.follows_its_twin(self, round: Round, s: Size) -> Bool {
   twin = round.twins[s] else return true
-  @columns[twin].is_at_least(@columns[s])
+  @berth.columns[twin].is_at_least(@berth.columns[s])
 }
 
 // Returns false if counting shows that the quay can't be cleared into the stacks from `first` on.
@@ -256,7 +251,7 @@ fn Search.may_fit(self, round: Round, first: Size, allowed: Int) -> Bool {
   var cells = 0, twenties = 0, reefers = 0, reefer_forties = 0, weight = i128(0)
   for at, index in round.kinds {
     kind = @problem.kinds[index]
-    count = @quay[index]
+    count = @berth.quay[index]
     cells += if kind.is_forty { 2 * count } else { count }
     if not kind.is_forty { twenties += count }
     if kind.is_reefer { reefers += count }
@@ -271,8 +266,8 @@ fn Search.may_fit(self, round: Round, first: Size, allowed: Int) -> Bool {
     if blocked_cells > allowed * if twenties == cells { 1 } else { 2 } { return false }
   }
 
-  for s in first..@columns.size {
-    column = @columns[s]
+  for s in first..@berth.columns.size {
+    column = @berth.columns[s]
     frame = @problem.frames[s]
     var has_room = false
     for end in [Span.fore, Span.aft] {
@@ -298,30 +293,15 @@ fn Search.may_fit(self, round: Round, first: Size, allowed: Int) -> Bool {
 // before this one.
 fn Search.free_cells(self, first: Size, port: Size) -> Int {
   var cells = 0
-  for s in first..@columns.size {
+  for s in first..@berth.columns.size {
     for end in [Span.fore, Span.aft] {
-      if @columns[s].soonest(end) >= port {
-        cells += @problem.frames[s].height - @columns[s].level(end)
+      if @berth.columns[s].soonest(end) >= port {
+        cells += @problem.frames[s].height - @berth.columns[s].level(end)
       }
     }
   }
 
   cells
-}
-
-// Moves a container from the quay to the top of a pile.
-fn Search.push(edit self, s: Size, span: Span, entry: Entry) {
-  @columns[s].piles[pile_of(span)].push(entry)
-  @columns[s].spare_weight -= @problem.kinds[entry.kind].weight
-  @quay[entry.kind] -= 1
-}
-
-// Moves a container from the top of a pile to the quay.
-fn Search.pop(edit self, s: Size, span: Span) -> Entry {
-  entry = @columns[s].piles[pile_of(span)].pop() else panic("the pile isn't empty")
-  @columns[s].spare_weight += @problem.kinds[entry.kind].weight
-  @quay[entry.kind] += 1
-  entry
 }
 
 fn Search.remember(edit self, take state: List<u32>, too_few: Int) {
@@ -336,26 +316,6 @@ fn Search.remember(edit self, take state: List<u32>, too_few: Int) {
 
 fn Search.is_dead_end(self, state: [u32], allowed: Int) -> Bool {
   @dead_ends.get(state) is some(too_few) and allowed <= too_few
-}
-
-// Describes the quay and the stacks from `first` on. Two states get the same description only if
-// they differ by trading stacks of the same shape, or ends that have the same plugs. It's the whole
-// state and not a hash, since a collision would cut off a plan.
-fn Search.state(self, stage: Stage, port: Size, first: Size) -> List<u32> {
-  var state: List<u32> = [u32(Int(stage)), u32(port), u32(@columns.size - first)]
-  var stacks = List<List<u32>>()
-  for s in first..@columns.size {
-    is_flipped = @columns[s].compare_ends() < 0 and @problem.frames[s].has_even_plugs()
-    stacks.push(@columns[s].describe(is_flipped))
-  }
-
-  stacks.sort()
-  for stack in stacks { state.extend(stack) }
-  for kind, count in @quay {
-    if count > 0 { state.extend([u32(kind), u32(count)]) }
-  }
-
-  state
 }
 
 // Gives each entry of the plan that was found a real container of its kind.

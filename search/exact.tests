@@ -131,7 +131,7 @@ test "a dead end on the last leg doesn't depend on how the earlier stacks were f
   expect search.decide(0, edit budget) == :gave_up  // That leaves both containers on the quay.
   search.budget.steps = 100_000
   round = search.round(0)
-  search.push(0, :both, Entry { kind: 0, soonest: 1, since: 0 })
+  search.berth.push(search.problem, 0, :both, Entry { kind: 0, soonest: 1, since: 0 })
   expect search.start_stack(round, 1, 0, 0)
 }
 

@@ -77,6 +77,9 @@ pub spec fn bin_of(words: [u32]) -> Bin {
   read_bin(numbers(words)).0
 }
 
+pub spec fn describes_a_bin(words: [u32]) -> Bool { numbers(words) == of_bin(bin_of(words)) }
+pub spec fn bins_of(stacks: [List<u32>]) -> [Bin] { stacks.map(words => bin_of(words)) }
+
 // The state that this key describes.
 pub spec fn state_of(problem: Problem, words: [u32]) -> State {
   opaque
