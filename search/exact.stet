@@ -14,12 +14,9 @@ import ./column { Column, Entry }
 import ./crane { Draft }
 import ./frame { Budget, pile_of }
 import ./problem { Problem }
+import ./round { Round }
 
 pub type Verdict = found(Draft) | refuted | gave_up
-
-// What stays fixed while the stacks are filled at one port. `kinds` are those on the quay, with the
-// farthest bound first. A stack's twin is an earlier one that's just like it, contents included.
-data Round { port: Size, kinds: List<Size>, twins: List<Size?>, is_symmetric: List<Bool> }
 
 data OutOfSteps {}
 
@@ -101,7 +98,10 @@ fn Search.arrive(edit self, port: Size, allowed: Int, depth: Int) -> Bool fails 
 fn Search.lift(edit self, port: Size, s: Size, span: Span, allowed: Int, depth: Int) -> Bool
     fails OutOfSteps {
   @spend(1, depth)
-  if s == @berth.columns.size { return @start_stack(@round(port), 0, allowed, depth + 1) }
+  if s == @berth.columns.size {
+    round = Round.of(@problem, @berth, port, edit @budget)
+    return @start_stack(round, 0, allowed, depth + 1)
+  }
 
   is_covered = not @berth.columns[s].piles[pile_of(:both)].is_empty()
   is_found = match span {
@@ -120,32 +120,6 @@ fn Search.lift(edit self, port: Size, s: Size, span: Span, allowed: Int, depth: 
   false
 }
 
-fn Search.round(edit self, port: Size) -> Round {
-  var kinds = List<Size>(), twins = List<Size?>(), latest = Map<List<u32>, Size>()
-  for kind in reverse 0..@berth.quay.size {
-    if @berth.quay[kind] > 0 { kinds.push(kind) }
-  }
-
-  _ = @budget.spend(@berth.quay.size)
-  for s in 0..@berth.columns.size {
-    contents = @berth.columns[s].describe(false)
-    _ = @budget.spend(8 * contents.size)
-
-    // On the last leg, `start_stack` remembers dead ends instead. The two don't mix, since a twin
-    // makes a stack's choices depend on the stacks that are already filled.
-    twins.push(if @is_last_leg(port) { none } else { latest.get(contents) })
-    latest[contents] = s
-  }
-
-  is_symmetric = List.filled_by(@berth.columns.size, s => {
-    @problem.frames[s].has_even_plugs() and @berth.columns[s].compare_ends() == 0
-  })
-
-  Round { port, kinds, twins, is_symmetric }
-}
-
-fn Search.is_last_leg(self, port: Size) -> Bool { port + 1 == @problem.loads.size }
-
 // Fills stack s and those after it with all that's on the quay.
 fn Search.start_stack(edit self, round: Round, s: Size, allowed: Int, depth: Int) -> Bool
     fails OutOfSteps {
@@ -162,7 +136,7 @@ fn Search.start_stack(edit self, round: Round, s: Size, allowed: Int, depth: Int
     return false
   }
 
-  if not @is_last_leg(round.port) { return @fill(round, s, :fore, allowed, depth + 1) }
+  if round.port + 1 < @problem.loads.size { return @fill(round, s, :fore, allowed, depth + 1) }
 
   // Nothing blocks on the last leg, so the filled stacks and the restows left no longer matter.
   state = @berth.key(@problem, :filling, round.port, s)
@@ -186,8 +160,8 @@ fn Search.fill(edit self, round: Round, s: Size, span: Span, allowed: Int, depth
 
   is_found = match span {
     :fore => @fill(round, s, :aft, allowed, depth + 1)
-    :aft => @is_first_mirror_image(round, s) and @fill(round, s, :both, allowed, depth + 1)
-    :both => @follows_its_twin(round, s) and @start_stack(round, s + 1, allowed, depth + 1)
+    :aft => round.is_first_mirror_image(@berth, s) and @fill(round, s, :both, allowed, depth + 1)
+    :both => round.follows_its_twin(@berth, s) and @start_stack(round, s + 1, allowed, depth + 1)
   }
 
   if is_found { return true }
@@ -212,7 +186,7 @@ fn Search.add_one(
       continue
     }
 
-    if @is_needless_order(round.port, s, span, index) { continue }
+    if round.is_needless_order(@problem, @berth, s, span, index) { continue }
 
     soonest = min(kind.destination, @berth.columns[s].soonest(span))
     @berth.push(@problem, s, span, Entry { kind: index, soonest, since: round.port })
@@ -221,28 +195,6 @@ fn Search.add_one(
   }
 
   false
-}
-
-// Two containers that are placed one on the other for a single leg could trade places, unless only
-// one needs a plug. So we try just one order.
-fn Search.is_needless_order(self, port: Size, s: Size, span: Span, kind: Size) -> Bool {
-  top = @berth.columns[s].piles[pile_of(span)].last() else return false
-  top.since == port
-    and kind > top.kind
-    and @problem.kinds[kind].destination == port + 1
-    and @problem.kinds[top.kind].destination == port + 1
-    and @problem.kinds[kind].is_reefer == @problem.kinds[top.kind].is_reefer
-}
-
-// If a stack's ends began alike, they could trade all that's added to them, so we try one order.
-fn Search.is_first_mirror_image(self, round: Round, s: Size) -> Bool {
-  not round.is_symmetric[s] or @berth.columns[s].compare_ends() >= 0
-}
-
-// The same goes for two stacks that began alike.
-fn Search.follows_its_twin(self, round: Round, s: Size) -> Bool {
-  twin = round.twins[s] else return true
-  @berth.columns[twin].is_at_least(@berth.columns[s])
 }
 
 // Returns false if counting shows that the quay can't be cleared into the stacks from `first` on.

@@ -130,7 +130,7 @@ test "a dead end on the last leg doesn't depend on how the earlier stacks were f
   var budget = Budget { steps: 0 }
   expect search.decide(0, edit budget) == :gave_up  // That leaves both containers on the quay.
   search.budget.steps = 100_000
-  round = search.round(0)
+  round = Round.of(search.problem, search.berth, 0, edit budget)
   search.berth.push(search.problem, 0, :both, Entry { kind: 0, soonest: 1, since: 0 })
   expect search.start_stack(round, 1, 0, 0)
 }

@@ -44,6 +44,8 @@ pub spec fn Problem.is_reefer(self, kind: Int) -> Bool {
   @has_kind(kind) and @kinds[kind].is_reefer
 }
 
+pub spec fn Problem.is_last_leg(self, port: Int) -> Bool { port + 1 == @loads.size }
+
 // The number of containers of this kind that start their journey at this port.
 pub spec fn Problem.loaded(self, port: Int, kind: Int) -> Int {
   if 0 <= port < @loads.size {

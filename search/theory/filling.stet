@@ -6,8 +6,6 @@ import ./piles { Piles }
 import ./schedule { Bin, History, Schedule, State, Stay }
 import ./tidying { is_tidy }
 
-pub spec fn is_last_leg(problem: Problem, port: Int) -> Bool { port + 1 == problem.loads.size }
-
 // The schedule adds nothing to the stacks before this one.
 pub spec fn is_closed_before(plan: Schedule, state: State, s: Int) -> Bool {
   every t in 0..s { plan.stay(t, state.port).sails == state.piles(t) }
@@ -29,7 +27,7 @@ spec fn is_ahead(
     and (every t, base in bases {
       t < s or is_tidy(problem, state.port, base, plan.stay(t, state.port).sails)
     })
-    and (is_last_leg(problem, state.port)
+    and (problem.is_last_leg(state.port)
       or tidying.is_in_twin_order(state.port, bases, plan.histories))
 }
 
@@ -207,20 +205,25 @@ pub spec fn is_dead_after(
   span: Span,
   allowed: Int,
 ) -> Bool {
-  if not (0 <= s < bases.size) { return false }
-  stack = state.piles(s)
   match span {
     :fore => is_dead_from(problem, state, bases, s, :aft, allowed)
-    :aft => (tidying.is_symmetric(problem, bases[s]) and tidying.compare(stack.fore, stack.aft) < 0)
+    :aft => is_second_mirror_image(problem, state, bases, s)
       or is_dead_from(problem, state, bases, s, :both, allowed)
     :both => passes_a_twin(problem, state, bases, s)
       or is_dead_from(problem, state, bases, s + 1, :fore, allowed)
   }
 }
 
+// The ends of stack s began alike, and the aft one is now ahead.
+pub spec fn is_second_mirror_image(problem: Problem, state: State, bases: [Bin], s: Int) -> Bool {
+  0 <= s < bases.size
+    and tidying.is_symmetric(problem, bases[s])
+    and tidying.compare(state.piles(s).fore, state.piles(s).aft) < 0
+}
+
 // Stack s is ahead of an earlier one that began like it.
 pub spec fn passes_a_twin(problem: Problem, state: State, bases: [Bin], s: Int) -> Bool {
-  s < bases.size and not is_last_leg(problem, state.port) and any twin in 0..s {
+  s < bases.size and not problem.is_last_leg(state.port) and any twin in 0..s {
     bases[twin] == bases[s] and not tidying.is_at_least(state.piles(twin), state.piles(s))
   }
 }
@@ -237,7 +240,7 @@ pub proof fn a_pile_ends_or_grows(
   spec stack = state.piles(s)
 
   require state.stage == :filling, state.is_sound(problem), 0 <= s < state.bins.size
-  require is_dead_after(problem, state, bases, s, span, allowed)
+  require bases.size == state.bins.size, is_dead_after(problem, state, bases, s, span, allowed)
   require every kind in 0..problem.kinds.size {
     left = allowed - Int(would_block(problem, stack, span, kind))
     is_ruled_out(problem, state, bases, s, span, kind, left)
@@ -326,7 +329,7 @@ pub spec fn rest(state: State, s: Int) -> State {
 }
 
 proof fn the_last_leg_is_free(problem: Problem, state: State, plan: Schedule) {
-  require state.stage == :filling, is_last_leg(problem, state.port)
+  require state.stage == :filling, problem.is_last_leg(state.port)
   claim plan.cost(problem, state) <= 0
 
   prove plan.histories.sum(history => history.debt(problem, :filling, state.port)) == 0
@@ -355,7 +358,7 @@ pub proof fn a_dead_rest_is_enough(
   s: Int,
   allowed: Int,
 ) {
-  require state.stage == :filling, is_last_leg(problem, state.port), 0 <= s <= state.bins.size
+  require state.stage == :filling, problem.is_last_leg(state.port), 0 <= s <= state.bins.size
   require rest(state, s).is_dead(problem, 0)
   claim is_dead_from(problem, state, bases, s, :fore, allowed)
 
@@ -388,7 +391,7 @@ spec fn as_it_is(port: Int, bin: Bin) -> History {
 pub proof fn the_rest_is_dead(problem: Problem, state: State, bases: [Bin], s: Int, allowed: Int) {
   spec port = state.port
 
-  require state.stage == :filling, state.is_sound(problem), is_last_leg(problem, port)
+  require state.stage == :filling, state.is_sound(problem), problem.is_last_leg(port)
   require 0 <= s <= state.bins.size, bases.size == state.bins.size, allowed >= 0
   require every t in s..bases.size { bases[t] == state.bins[t] }
   require is_dead_from(problem, state, bases, s, :fore, allowed)
