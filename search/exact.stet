@@ -12,6 +12,7 @@ import ../core/voyage { Slot, Span, Voyage }
 import ./berth { Berth }
 import ./column { Column, Entry }
 import ./crane { Draft }
+import ./fit
 import ./frame { Budget, pile_of }
 import ./problem { Problem }
 import ./round { Round }
@@ -79,7 +80,7 @@ fn Search.spend(edit self, steps: Int, depth: Int) {
 // more restows. When a step returns false, it leaves the columns and the quay as it found them,
 // except that this one leaves the columns for its caller to restore.
 // allow(may-not-terminate): every cycle of calls goes through `spend`, which limits steps and depth.
-fn Search.arrive(edit self, port: Size, allowed: Int, depth: Int) -> Bool fails OutOfSteps {
+fn Search.arrive(edit self, port: Size, allowed: Size, depth: Int) -> Bool fails OutOfSteps {
   if port == @problem.loads.size { return true }
 
   @berth.call_at(@problem, port)
@@ -95,7 +96,7 @@ fn Search.arrive(edit self, port: Size, allowed: Int, depth: Int) -> Bool fails 
 }
 
 // Tries each choice of further containers to lift, from this pile on. Lifting none comes first.
-fn Search.lift(edit self, port: Size, s: Size, span: Span, allowed: Int, depth: Int) -> Bool
+fn Search.lift(edit self, port: Size, s: Size, span: Span, allowed: Size, depth: Int) -> Bool
     fails OutOfSteps {
   @spend(1, depth)
   if s == @berth.columns.size {
@@ -121,10 +122,10 @@ fn Search.lift(edit self, port: Size, s: Size, span: Span, allowed: Int, depth: 
 }
 
 // Fills stack s and those after it with all that's on the quay.
-fn Search.start_stack(edit self, round: Round, s: Size, allowed: Int, depth: Int) -> Bool
+fn Search.start_stack(edit self, round: Round, s: Size, allowed: Size, depth: Int) -> Bool
     fails OutOfSteps {
   @spend(round.kinds.size + 4 * (@berth.columns.size - s), depth)
-  if not @may_fit(round, s, allowed) { return false }
+  if not fit.may_fit(@problem, @berth, round, s, allowed) { return false }
   if s == @berth.columns.size {
     departure = copy @berth.columns
     if @arrive(round.port + 1, allowed, depth + 1) {
@@ -149,7 +150,7 @@ fn Search.start_stack(edit self, round: Round, s: Size, allowed: Int, depth: Int
 
 // Tries each way to go on from this pile. The free ones come first: a container that blocks
 // nothing, or leaving the pile as it is.
-fn Search.fill(edit self, round: Round, s: Size, span: Span, allowed: Int, depth: Int) -> Bool
+fn Search.fill(edit self, round: Round, s: Size, span: Span, allowed: Size, depth: Int) -> Bool
     fails OutOfSteps {
   @spend(4 + round.kinds.size, depth)
   can_grow =
@@ -175,7 +176,7 @@ fn Search.add_one(
   s: Size,
   span: Span,
   kinds: [Size],
-  allowed: Int,
+  allowed: Size,
   depth: Int,
 ) -> Bool fails OutOfSteps {
   has_plug = @problem.frames[s].has_plug(@berth.columns[s].level(span), span)
@@ -197,65 +198,6 @@ fn Search.add_one(
   false
 }
 
-// Returns false if counting shows that the quay can't be cleared into the stacks from `first` on.
-// Space is counted in cells. A twenty takes one and a forty two.
-fn Search.may_fit(self, round: Round, first: Size, allowed: Int) -> Bool {
-  var cells = 0, twenties = 0, reefers = 0, reefer_forties = 0, weight = i128(0)
-  for at, index in round.kinds {
-    kind = @problem.kinds[index]
-    count = @berth.quay[index]
-    cells += if kind.is_forty { 2 * count } else { count }
-    if not kind.is_forty { twenties += count }
-    if kind.is_reefer { reefers += count }
-    if kind.is_reefer and kind.is_forty { reefer_forties += count }
-    weight += i128(kind.weight) * i128(count)
-
-    // `cells` now covers all that go at least this far. Those that don't find a cell above
-    // containers going as far will block, and each restow accounts for two cells at most.
-    next = round.kinds.get(at + 1)
-    if next is some(later) and @problem.kinds[later].destination == kind.destination { continue }
-    blocked_cells = cells - @free_cells(first, kind.destination)
-    if blocked_cells > allowed * if twenties == cells { 1 } else { 2 } { return false }
-  }
-
-  for s in first..@berth.columns.size {
-    column = @berth.columns[s]
-    frame = @problem.frames[s]
-    var has_room = false
-    for end in [Span.fore, Span.aft] {
-      free = frame.height - column.level(end)
-      cells -= free
-      has_room = has_room or free > 0
-      if column.can_take(end) { twenties -= free }
-      if reefers > 0 {
-        reefers -= frame.plugs_between(column.level(end), frame.height, end)
-      }
-    }
-
-    if has_room { weight -= column.spare_weight }
-    if reefer_forties > 0 {
-      reefer_forties -= frame.plugs_between(column.level(:both), frame.height, :both)
-    }
-  }
-
-  cells <= 0 and twenties <= 0 and reefers <= 0 and reefer_forties <= 0 and weight <= 0
-}
-
-// Counts the free cells from stack `first` on that have nothing beneath them bound for a port
-// before this one.
-fn Search.free_cells(self, first: Size, port: Size) -> Int {
-  var cells = 0
-  for s in first..@berth.columns.size {
-    for end in [Span.fore, Span.aft] {
-      if @berth.columns[s].soonest(end) >= port {
-        cells += @problem.frames[s].height - @berth.columns[s].level(end)
-      }
-    }
-  }
-
-  cells
-}
-
 fn Search.remember(edit self, take state: List<u32>, too_few: Int) {
   if @words_remembered > max_words_remembered {
     @dead_ends.clear()
@@ -266,7 +208,7 @@ fn Search.remember(edit self, take state: List<u32>, too_few: Int) {
   @dead_ends[state] = too_few
 }
 
-fn Search.is_dead_end(self, state: [u32], allowed: Int) -> Bool {
+fn Search.is_dead_end(self, state: [u32], allowed: Size) -> Bool {
   @dead_ends.get(state) is some(too_few) and allowed <= too_few
 }
 

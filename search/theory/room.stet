@@ -28,6 +28,17 @@ pub spec fn waiting(problem: Problem, quay: [Int], kinds: [Int], need: Need) -> 
     + (quay.get(kind) else 0) * amount(problem, need, kind)
 }
 
+pub proof fn no_cells_means_no_cargo(problem: Problem, quay: [Int], kinds: [Int]) {
+  require every count in quay { count >= 0 }
+
+  spec cells = waiting(problem, quay, kinds, :cells)
+  claim cells >= 0 and every kind in kinds { (quay.get(kind) else 0) <= cells }
+
+  if kinds.size > 0 {
+    no_cells_means_no_cargo(problem, quay, kinds[..kinds.size - 1])
+  }
+}
+
 spec fn room_at(
   problem: Problem,
   frame: Frame,
