@@ -64,6 +64,16 @@ pub spec fn Berth.is_one_above(
     and every kind, count in @quay { count == other.quay[kind] - Int(kind == entry.kind) }
 }
 
+// The berth at the first port, before anything is loaded.
+pub fn Berth.empty(problem: Problem) -> Berth {
+  claim result.has_arrived(problem, 0) and result.bins() == schedule.start(problem).bins
+
+  Berth {
+    columns: problem.shapes.map(shape => Column.empty(problem, shape)),
+    quay: List.filled(problem.kinds.size, 0),
+  }
+}
+
 // Moves a container from the quay to the top of a pile.
 pub fn Berth.push(edit self, problem: Problem, s: Size, span: Span, entry: Entry) {
   claim @is_one_above(problem, old self, s, span, entry)

@@ -4,18 +4,27 @@
 // time. A restow is paid for as soon as it's certain, which is when a container is placed above one
 // that leaves before it. Lifting any other container is paid for when it's lifted.
 //
-// "Optimal" and "impossible" rest on this search skipping no plan that matters. So each short cut
-// here has to say why it's safe.
+// "Optimal" and "impossible" rest on this search skipping no plan that matters. So each step claims
+// that it only turns back where no schedule works, in the terms of theory/schedule.stet.
+part proofs/exact
+
 import ../core/routes
 import ../core/rules { Stowage }
 import ../core/voyage { Slot, Span, Voyage }
 import ./berth { Berth }
 import ./column { Column, Entry }
 import ./crane { Draft }
+import ./dead_ends { DeadEnds }
 import ./fit
 import ./frame { Budget, pile_of }
 import ./problem { Problem }
-import ./round { Round }
+import ./round { Round, a_cleared_quay_ends_it, a_push_is_a_placing }
+import ./theory/coverage
+import ./theory/filling
+import ./theory/lifting
+import ./theory/piles { Piles }
+import ./theory/room
+import ./theory/schedule
 
 pub type Verdict = found(Draft) | refuted | gave_up
 
@@ -26,17 +35,15 @@ pub type Search {
   problem: Problem,
   budget: Budget = Budget { steps: 0 },
   berth: Berth = Berth {},
-  dead_ends: Map<List<u32>, Int> = Map(),  // the most restows that were too few, for each state
-  words_remembered: Int = 0,
+  dead_ends: DeadEnds,
   layouts: List<List<Column>> = [],  // a plan that was found, from its last leg to its first
 }
+  claim @problem.is_for(@voyage)
+  claim @dead_ends.are_true(@problem)
 
 // The search recurses for each container that it moves. It gives up before it could overflow the
 // call stack, on voyages far larger than it could finish.
 const max_recursion = 30_000
-
-// Past this size, about 100 MB, the dead ends are forgotten. That costs only time.
-const max_words_remembered = 16_000_000
 
 // Each search that has answered `refuted` so far was right. This isn't proved, so it's the
 // condition of each claim that relies on it.
@@ -49,27 +56,26 @@ pub spec fn has_been_right() -> Bool {
 pub fn Search.new(voyage: Voyage) -> Search {
   claim identical(result.voyage, voyage)
 
-  Search { voyage: proof_only(voyage), problem: Problem.of(voyage) }
+  Search { voyage: proof_only(voyage), problem: Problem.of(voyage), dead_ends: DeadEnds.new() }
 }
 
 // Looks for a plan with at most this many restows. A later call reuses what this one ruled out.
 pub fn Search.decide(edit self, restows: Size, edit budget: Budget) -> Verdict {
   claim identical(@voyage, old @voyage)
+  claim if result is :refuted { routes.needs(@voyage, restows + 1) }
 
-  @berth.columns = @problem.shapes.map(shape => Column.empty(@problem, shape))
-  @berth.quay = List.filled(@problem.kinds.size, 0)
+  @berth = Berth.empty(@problem)
   @layouts.clear()
   @budget = budget
-  verdict = (if @arrive(0, restows, 0) {
-    Verdict.found(@draft())
-  } else {
-    Verdict.refuted
-  }) catch OutOfSteps(_) {
-    Verdict.gave_up
+  is_found = @arrive(0, restows, 0) catch OutOfSteps(_) {
+    budget = @budget
+    return :gave_up
   }
 
   budget = @budget
-  verdict
+  if is_found { return :found(@draft()) }
+  proof coverage.a_dead_start_needs_more(@problem, @voyage, restows)
+  :refuted
 }
 
 fn Search.spend(edit self, steps: Int, depth: Int) {
@@ -77,20 +83,31 @@ fn Search.spend(edit self, steps: Int, depth: Int) {
 }
 
 // This and the steps that it calls each return true if the voyage can be finished with `allowed`
-// more restows. When a step returns false, it leaves the columns and the quay as it found them,
-// except that this one leaves the columns for its caller to restore.
+// more restows. When a step returns false, it leaves the berth as it found it, except that this one
+// leaves the columns for its caller to restore.
 // allow(may-not-terminate): every cycle of calls goes through `spend`, which limits steps and depth.
 fn Search.arrive(edit self, port: Size, allowed: Size, depth: Int) -> Bool fails OutOfSteps {
+  proved require @berth.has_arrived(@problem, port)
+  claim if succeeds and not result {
+    port < @problem.loads.size
+      and @berth.quay == old @berth.quay
+      and schedule.arrival(@problem, port, (old @berth).bins()).is_dead(@problem, allowed)
+  }
+
   if port == @problem.loads.size { return true }
 
   @berth.call_at(@problem, port)
-  state = @berth.key(@problem, :lifting, port, 0)
-  @spend(@berth.quay.size + 8 * state.size, depth)
-  if not @is_dead_end(state, allowed) {
+  spec state = @berth.state(:lifting, port)
+  prove filling.rest(state, 0) == state
+  key = @berth.key(@problem, :lifting, port, 0)
+  @spend(@berth.quay.size + 8 * key.size, depth)
+  if not @dead_ends.rule_out(key, allowed) {
     if @lift(port, 0, :both, allowed, depth + 1) { return true }
-    @remember(state, allowed)
+    proof lifting.all_piles_are_tried(@problem, state, allowed)
+    @dead_ends.remember(key, allowed)
   }
 
+  prove state.is_dead(@problem, allowed)
   @berth.quay.fill(0)
   false
 }
@@ -98,10 +115,22 @@ fn Search.arrive(edit self, port: Size, allowed: Size, depth: Int) -> Bool fails
 // Tries each choice of further containers to lift, from this pile on. Lifting none comes first.
 fn Search.lift(edit self, port: Size, s: Size, span: Span, allowed: Size, depth: Int) -> Bool
     fails OutOfSteps {
+  proved require @berth.is_lifting(@problem, port), s <= @berth.columns.size
+  proved require span == :both
+    or (s < @berth.columns.size and @berth.columns[s].piles[2].is_empty())
+  claim if succeeds and not result {
+    @berth == old @berth and no_lift_helps(@problem, old @berth, port, s, span, allowed)
+  }
+
+  spec before = @berth
+  spec state = @berth.state(:lifting, port)
   @spend(1, depth)
   if s == @berth.columns.size {
     round = Round.of(@problem, @berth, port, edit @budget)
-    return @start_stack(round, 0, allowed, depth + 1)
+    if @start_stack(round, 0, allowed, depth + 1) { return true }
+    proof filling.all_piles_are_tried(@problem, round.state(before), allowed)
+    proof lifting.filling_comes_next(@problem, state, span, allowed)
+    return false
   }
 
   is_covered = not @berth.columns[s].piles[pile_of(:both)].is_empty()
@@ -112,39 +141,66 @@ fn Search.lift(edit self, port: Size, s: Size, span: Span, allowed: Size, depth:
   }
 
   if is_found { return true }
-  top = copy (@berth.columns[s].piles[pile_of(span)].last() else return false)
-  cost = Int(top.soonest == @problem.kinds[top.kind].destination)
-  if cost > allowed { return false }
-  _ = @berth.pop(@problem, s, span)
-  if @lift(port, s, span, allowed - cost, depth + 1) { return true }
-  @berth.push(@problem, s, span, top)
+  prove lifting.is_dead_after(@problem, state, s, span, allowed)
+  if @berth.columns[s].piles[pile_of(span)].last() is some(top) {
+    proof berth.the_top_shows_if_it_blocks(@problem, port, before, s, span)
+    cost = Int(top.soonest == @problem.kinds[top.kind].destination)
+    if cost <= allowed {
+      entry = @berth.pop(@problem, s, span)
+      spec popped = @berth
+      proof berth.a_pop_is_a_lift(@problem, port, before, popped, s, span, entry)
+      if @lift(port, s, span, allowed - cost, depth + 1) { return true }
+      @berth.push(@problem, s, span, entry)
+      proof berth.a_push_undoes_a_pop(@problem, before, popped, @berth, s, span, entry)
+    }
+  }
+
+  proof lifting.a_pile_is_kept_or_lifted(@problem, state, s, span, allowed)
   false
 }
 
 // Fills stack s and those after it with all that's on the quay.
 fn Search.start_stack(edit self, round: Round, s: Size, allowed: Size, depth: Int) -> Bool
     fails OutOfSteps {
+  proved require round.has_reached(@problem, @berth, s)
+  claim if succeeds and not result {
+    @berth == old @berth and no_fill_helps(@problem, old @berth, round, s, :fore, allowed)
+  }
+
+  spec state = round.state(@berth)
   @spend(round.kinds.size + 4 * (@berth.columns.size - s), depth)
-  if not fit.may_fit(@problem, @berth, round, s, allowed) { return false }
+  if not fit.may_fit(@problem, @berth, round, s, allowed) {
+    proof room.too_full_is_dead(@problem, state, round.bases, s, allowed)
+    return false
+  }
+
   if s == @berth.columns.size {
     departure = copy @berth.columns
+    proof a_cleared_quay_ends_it(@problem, round, @berth)
     if @arrive(round.port + 1, allowed, depth + 1) {
       @layouts.push(departure)
       return true
     }
 
+    proof filling.sailing_comes_next(@problem, state, round.bases, allowed)
     @berth.columns = departure
     return false
   }
 
+  prove round.has_reached(@problem, @berth, s + 1)
   if round.port + 1 < @problem.loads.size { return @fill(round, s, :fore, allowed, depth + 1) }
 
   // Nothing blocks on the last leg, so the filled stacks and the restows left no longer matter.
-  state = @berth.key(@problem, :filling, round.port, s)
-  @spend(@berth.quay.size + 8 * state.size, depth)
-  if @is_dead_end(state, 0) { return false }
+  key = @berth.key(@problem, :filling, round.port, s)
+  @spend(@berth.quay.size + 8 * key.size, depth)
+  if @dead_ends.rule_out(key, 0) {
+    proof filling.a_dead_rest_is_enough(@problem, state, round.bases, s, allowed)
+    return false
+  }
+
   if @fill(round, s, :fore, allowed, depth + 1) { return true }
-  @remember(state, 0)
+  proof filling.the_rest_is_dead(@problem, state, round.bases, s, allowed)
+  @dead_ends.remember(key, 0)
   false
 }
 
@@ -152,11 +208,23 @@ fn Search.start_stack(edit self, round: Round, s: Size, allowed: Size, depth: In
 // nothing, or leaving the pile as it is.
 fn Search.fill(edit self, round: Round, s: Size, span: Span, allowed: Size, depth: Int) -> Bool
     fails OutOfSteps {
+  proved require round.has_reached(@problem, @berth, s + 1)
+  claim if succeeds and not result {
+    @berth == old @berth and no_fill_helps(@problem, old @berth, round, s, span, allowed)
+  }
+
+  spec state = round.state(@berth)
   @spend(4 + round.kinds.size, depth)
-  can_grow =
-    @berth.columns[s].can_take(span) and @berth.columns[s].level(span) < @problem.frames[s].height
-  soonest = @berth.columns[s].soonest(span)
+  column = @berth.columns[s]
+  can_grow = column.can_take(span) and column.level(span) < @problem.frames[column.shape].height
+  soonest = column.soonest(span)
   blocking = round.kinds.partition_point(kind => @problem.kinds[kind].destination > soonest)
+  prove can_grow == has_room(@problem, @berth, s, span)
+  prove is_split(@problem, state.piles(s), span, round.kinds, blocking) by {
+    the_farthest_come_first(@problem, @berth, round, s + 1)
+    prove soonest == state.piles(s).soonest(@problem, span)
+  }
+
   if can_grow and @add_one(round, s, span, round.kinds[blocking..], allowed, depth) { return true }
 
   is_found = match span {
@@ -166,7 +234,15 @@ fn Search.fill(edit self, round: Round, s: Size, span: Span, allowed: Size, dept
   }
 
   if is_found { return true }
-  can_grow and allowed > 0 and @add_one(round, s, span, round.kinds[..blocking], allowed - 1, depth)
+  prove filling.is_dead_after(@problem, state, round.bases, s, span, allowed)
+  if can_grow
+      and allowed > 0
+      and @add_one(round, s, span, round.kinds[..blocking], allowed - 1, depth) {
+    return true
+  }
+
+  proof every_kind_was_tried(@problem, old @berth, round, s, span, blocking, allowed)
+  false
 }
 
 // Tries each of these kinds as the pile's next container.
@@ -179,37 +255,41 @@ fn Search.add_one(
   allowed: Size,
   depth: Int,
 ) -> Bool fails OutOfSteps {
-  has_plug = @problem.frames[s].has_plug(@berth.columns[s].level(span), span)
-  for index in kinds {
+  proved require round.has_reached(@problem, @berth, s + 1), has_room(@problem, @berth, s, span)
+  claim if succeeds and not result {
+    @berth == old @berth and no_kind_helps(@problem, old @berth, round, s, span, kinds, allowed)
+  }
+
+  spec before = @berth
+  spec state = round.state(@berth)
+  prove @berth.columns[s].is_valid(@problem) and state.bins[s] == @berth.columns[s].bin()
+  column = @berth.columns[s]
+  has_plug = @problem.frames[column.shape].has_plug(column.level(span), span)
+  for at, index in kinds {
+    invariant @berth == before
+      and no_kind_helps(@problem, before, round, s, span, kinds[..at], allowed)
+
     kind = copy @problem.kinds[index]
-    if @berth.quay[index] == 0 or kind.is_forty != (span == :both) { continue }
-    if kind.weight > @berth.columns[s].spare_weight or (kind.is_reefer and not has_plug) {
-      continue
+    suits = @berth.quay[index] > 0
+      and kind.is_forty == (span == :both)
+      and kind.weight <= @berth.columns[s].spare_weight
+      and (has_plug or not kind.is_reefer)
+    prove suits == filling.can_place(@problem, state, s, span, index)
+    if suits and not round.is_needless_order(@problem, @berth, s, span, index) {
+      soonest = min(kind.destination, @berth.columns[s].soonest(span))
+      entry = Entry { kind: index, soonest, since: round.port }
+      @berth.push(@problem, s, span, entry)
+      spec pushed = @berth
+      proof a_push_is_a_placing(@problem, round, before, pushed, s, span, entry)
+      if @fill(round, s, span, allowed, depth + 1) { return true }
+      _popped = @berth.pop(@problem, s, span)
+      proof berth.a_pop_undoes_a_push(@problem, before, pushed, @berth, s, span, entry, _popped)
     }
 
-    if round.is_needless_order(@problem, @berth, s, span, index) { continue }
-
-    soonest = min(kind.destination, @berth.columns[s].soonest(span))
-    @berth.push(@problem, s, span, Entry { kind: index, soonest, since: round.port })
-    if @fill(round, s, span, allowed, depth + 1) { return true }
-    _ = @berth.pop(@problem, s, span)
+    prove filling.is_ruled_out(@problem, state, round.bases, s, span, index, allowed)
   }
 
   false
-}
-
-fn Search.remember(edit self, take state: List<u32>, too_few: Int) {
-  if @words_remembered > max_words_remembered {
-    @dead_ends.clear()
-    @words_remembered = 0
-  }
-
-  @words_remembered += state.size + 16
-  @dead_ends[state] = too_few
-}
-
-fn Search.is_dead_end(self, state: [u32], allowed: Size) -> Bool {
-  @dead_ends.get(state) is some(too_few) and allowed <= too_few
 }
 
 // Gives each entry of the plan that was found a real container of its kind.
