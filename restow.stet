@@ -10,7 +10,6 @@ import ./core/faults
 import ./core/replay
 import ./core/rules
 import ./core/voyage
-import ./search/exact
 import ./search/planner
 import ./search/shortage
 
@@ -47,23 +46,26 @@ pub const default_effort: Effort = 1000
 pub fn plan(voyage: Voyage, effort: Effort = default_effort) -> Outcome {
   claim if result is :planned(solution) { replay.is_sound(voyage, solution.plan) }
 
-  // A shortage is real, and so the ship can't leave that port.
-  claim if result is :impossible(port, :shortage(found)) {
-    shortage.is_true(voyage, port, found) and rules.is_stuck(voyage, port)
-  }
-
-  // A voyage is impossible only if it has no plan, and no plan beats the lower bound, or a plan
-  // that's called optimal. That the exhaustive search is right is only tested.
-  claim if exact.has_been_right() {
-    planner.is_true(voyage, result) and every rival: Plan {
+  // No plan beats the lower bound, or a plan that's called optimal.
+  claim if result is :planned(solution) {
+    every rival: Plan {
       if replay.is_sound(voyage, rival) {
-        result is not :impossible(_, _)
-          and if result is :planned(solution) and solution.is_optimal() {
-            solution.plan.restows <= rival.restows
-          }
+        solution.lower_bound <= rival.restows
+          and (not solution.is_optimal() or solution.plan.restows <= rival.restows)
       }
     }
   }
+
+  // A voyage is impossible only if it has no plan, and no stowage could leave the port that's
+  // named.
+  claim if result is :impossible(port, _) {
+    port < voyage.leg_count()
+      and rules.is_stuck(voyage, port)
+      and every rival: Plan { not replay.is_sound(voyage, rival) }
+  }
+
+  // A shortage's numbers are true.
+  claim if result is :impossible(port, :shortage(found)) { shortage.is_true(voyage, port, found) }
 
   planner.plan(voyage, effort * 1_000_000)
 }

@@ -68,7 +68,7 @@ fn Bounds.within(self, run: Run) -> Size {
 // Tries to raise the bounds to meet this plan, from the shortest runs to the whole voyage. If it
 // comes upon an optimal plan that's better, it returns that.
 pub fn Bounds.tighten(edit self, voyage: Voyage, plan: Plan, steps: Int) -> Draft? {
-  claim if exact.has_been_right() and (old self).are_true(voyage) { @are_true(voyage) }
+  claim if (old self).are_true(voyage) { @are_true(voyage) }
 
   end = voyage.leg_count()
   if end < 2 { return none }
@@ -76,10 +76,10 @@ pub fn Bounds.tighten(edit self, voyage: Voyage, plan: Plan, steps: Int) -> Draf
   // A third of the steps is kept for the whole voyage, and so is any that a run doesn't need.
   var left = steps - steps / 3, runs_left = end * (end - 1) / 2 - 1
   for width in 1..end - 1 {
-    invariant if exact.has_been_right() and (old self).are_true(voyage) { @are_true(voyage) }
+    invariant if (old self).are_true(voyage) { @are_true(voyage) }
 
     for first in 1..=end - width {
-      invariant if exact.has_been_right() and (old self).are_true(voyage) { @are_true(voyage) }
+      invariant if (old self).are_true(voyage) { @are_true(voyage) }
 
       if left <= 0 { break }
       share = max(left / runs_left, min(left, smallest_share))
@@ -106,13 +106,13 @@ fn Bounds.tighten_run(
   run: Run,
   edit budget: Budget,
 ) -> Draft? {
-  claim if exact.has_been_right() and (old self).are_true(voyage) { @are_true(voyage) }
+  claim if (old self).are_true(voyage) { @are_true(voyage) }
 
   _ = budget.spend(run.end - run.first + 4 * @proved.size)
   planned = plan.calls[run.first..run.end].sum(call => call.restows)
   var bound = @within(run)
   for rules in Rules.all {
-    invariant if exact.has_been_right() and (old self).are_true(voyage) {
+    invariant if (old self).are_true(voyage) {
       @are_true(voyage) and routes.needs_within(voyage, run.first, run.end, bound)
     }
 
@@ -124,7 +124,7 @@ fn Bounds.tighten_run(
     var search = exact.Search.new(easier)
     while bound < planned {
       invariant identical(search.voyage, easier)
-      invariant if exact.has_been_right() and (old self).are_true(voyage) {
+      invariant if (old self).are_true(voyage) {
         @are_true(voyage) and routes.needs_within(voyage, run.first, run.end, bound)
       }
 

@@ -45,14 +45,6 @@ pub type Search {
 // call stack, on voyages far larger than it could finish.
 const max_recursion = 30_000
 
-// Each search that has answered `refuted` so far was right. This isn't proved, so it's the
-// condition of each claim that relies on it.
-pub spec fn has_been_right() -> Bool {
-  every Search.decide(search, restows, _) returned verdict {
-    verdict is not :refuted or routes.needs(search.voyage, restows + 1)
-  }
-}
-
 pub fn Search.new(voyage: Voyage) -> Search {
   claim identical(result.voyage, voyage)
 

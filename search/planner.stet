@@ -42,10 +42,8 @@ pub spec fn is_true(voyage: Voyage, outcome: Outcome) -> Bool {
 // it.
 pub fn plan(voyage: Voyage, steps: Int) -> Outcome {
   claim if result is :planned(solution) { replay.is_sound(voyage, solution.plan) }
-  claim if exact.has_been_right() { is_true(voyage, result) }
-  claim if result is :impossible(port, :shortage(found)) {
-    shortage.is_true(voyage, port, found) and is_true(voyage, result)
-  }
+  claim is_true(voyage, result)
+  claim if result is :impossible(port, :shortage(found)) { shortage.is_true(voyage, port, found) }
 
   for leg in 0..voyage.leg_count() {
     if shortage.find(voyage, leg) is some(found) { return :impossible(leg, :shortage(found)) }
@@ -56,9 +54,7 @@ pub fn plan(voyage: Voyage, steps: Int) -> Outcome {
   var best: Plan? = none, lower_bound: Size = 0
   for round in rounds(steps) {
     invariant spares.size == voyage.leg_count()
-    invariant if exact.has_been_right() {
-      bounds.are_true(voyage) and routes.needs(voyage, lower_bound)
-    }
+    invariant bounds.are_true(voyage) and routes.needs(voyage, lower_bound)
 
     annealer.run(round - round / 4, lower_bound)
     draft = get_draft(voyage, annealer, edit spares, round / 4) catch e {
@@ -110,9 +106,7 @@ fn get_draft(
   steps: Int,
 ) -> Draft? {
   claim spares.size == old spares.size
-  claim if exact.has_been_right() {
-    if fails e { e.leg < voyage.leg_count() and rules.is_stuck(voyage, e.leg) }
-  }
+  claim if fails e { e.leg < voyage.leg_count() and rules.is_stuck(voyage, e.leg) }
 
   if annealer.best_draft() is some(draft) { return draft }
   hurried = annealer.hurried(steps)
@@ -129,9 +123,7 @@ fn patch(
   steps: Int,
 ) -> Draft? {
   claim spares.size == old spares.size
-  claim if exact.has_been_right() {
-    if fails e { e.leg < voyage.leg_count() and rules.is_stuck(voyage, e.leg) }
-  }
+  claim if fails e { e.leg < voyage.leg_count() and rules.is_stuck(voyage, e.leg) }
 
   for leg, stowage in sound_legs {
     if stowage is not none { spares[leg] = stowage }
@@ -153,7 +145,7 @@ fn patch(
 // Looks for a stowage for a voyage of one leg.
 fn stow(leg: Voyage, steps: Int) -> Verdict {
   require leg.leg_count() == 1
-  claim if exact.has_been_right() and result is :refuted { rules.is_stuck(leg, 0) }
+  claim if result is :refuted { rules.is_stuck(leg, 0) }
 
   var annealer = Annealer.new(leg)
   annealer.run(steps / 2, 0)
