@@ -1,3 +1,5 @@
+import /search/model
+
 const sample = """
   \{"ports": ["A", "B"],
    "stacks": [\{"height": 2, "max_weight": 9, "plugs": [\{"tier": 1}, \{"tier": 2, "end": "aft"}]}],
@@ -21,6 +23,46 @@ test "a file becomes a voyage, with ports and tiers counted from 0" {
   }
 
   expect parse(sample) == Voyage { ports: ["A", "B"], stacks: [stack], containers: [x, y] }
+}
+
+// Writes a voyage as the README describes it.
+fn file_for(voyage: Voyage) -> Text {
+  ports = voyage.ports.map(port => json.quote(port))
+  stacks = voyage.stacks.map(stack => {
+    plugs = stack.plugs.map(plug => "\{\"tier\": {plug.tier + 1}, \"end\": \"{plug.span.name}\"}")
+    "\{\"height\": {stack.height}, \"max_weight\": {stack.max_weight}, \"plugs\": [{plugs.join(", ")}]}"
+  })
+
+  containers = voyage.containers.map(container => {
+    """
+      \{"id": "{container.id}", "length": {if container.length == :forty { 40 } else { 20 }},
+        "weight": {container.weight}, "reefer": {container.is_reefer},
+        "origin": {ports[container.origin]}, "destination": {ports[container.destination]}}
+      """
+  })
+
+  """
+    \{"ports": [{ports.join(", ")}], "stacks": [{stacks.join(", ")}],
+      "containers": [{containers.join(", ")}]}
+    """
+}
+
+// The proofs are about the voyage that's read, so a slip here would make them about another ship.
+test "a voyage that's written out reads back the same" (seed: Int) {
+  var voyage = model.small_voyage(seed)
+  voyage.ports.reverse()  // Their order is the file's, and not the alphabet's.
+  for i in 0..voyage.containers.size { voyage.containers[i].id = "C{i}" }
+
+  // A library's caller may have a plug above its stack, but a file may not.
+  if voyage.stacks.any(stack => stack.plugs.any(plug => plug.tier >= stack.height)) {
+    expect parse(file_for(voyage)) fails Invalid { .. }
+    for edit stack in voyage.stacks {
+      height = stack.height
+      stack.plugs.retain(plug => plug.tier < height)
+    }
+  }
+
+  expect parse(file_for(voyage)) == voyage
 }
 
 test "a mistake is refused, and the message says where it is" {

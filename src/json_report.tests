@@ -1,6 +1,7 @@
 import /core/samples { forty, stack, twenty, voyage_of }
 import /core/voyage { Container }
 import /restow
+import /search/planner
 
 test "a plan lists each port's moves and departure" {
   voyage = voyage_of([stack(1)], [Container { ..twenty(0, 1), id: "X" }])
@@ -22,4 +23,20 @@ test "an outcome with no plan names its port" {
   expect encode(voyage, :undecided(1)).trim() == `{"status":"undecided","port":"P1"}`
   expect encode(voyage, :impossible(1, :no_arrangement)).trim()
     == `{"status":"impossible","port":"P1","reason":"no arrangement of the cargo keeps the rules"}`
+}
+
+test "a plan is only marked optimal once it meets its lower bound" {
+  voyage = voyage_of([stack(2)], [forty(0, 2), forty(1, 3)])
+  var starts = List<Text>()
+  for steps in 0..20_000 by 10 {
+    outcome = planner.plan(voyage, steps)
+    if outcome is :planned(_) {
+      starts.push_unique(encode(voyage, outcome).cut_text(`,"ports"`).0)
+    }
+  }
+
+  expect starts.sorted() == [
+    `{"status":"planned","restows":1,"lower_bound":0,"optimal":false`,
+    `{"status":"planned","restows":1,"lower_bound":1,"optimal":true`,
+  ]
 }

@@ -26,6 +26,25 @@ test "an impossible voyage exits with 1, and says why" with scenarios {
   })
 }
 
+// No plan exists, since the weights are even and each limit is odd. But no count shows that, and
+// there are far too many arrangements to try.
+test "a voyage that's neither planned nor ruled out exits with 3, and isn't called impossible"
+    with scenarios {
+  stacks = List.filled(4, `{"height": 20, "max_weight": 411}`)
+  weights = List.filled_by(39, i => 2 * (i + 1)) + [84]
+  containers = weights.map(weight => {
+    "\{\"id\": \"C{weight}\", \"weight\": {weight}, "
+      + `"length": 40, "origin": "A", "destination": "B"}`
+  })
+
+  file = `{"ports": ["A", "B"], `
+    + "\"stacks\": [{stacks.join(",")}], \"containers\": [{containers.join(",")}]}"
+  with_tool(() => {
+    expect run_command("- --json --effort 1", input: file)
+      == CommandResult { exit_code: 3, stdout: `{"status":"undecided","port":"A"}` + "\n" }
+  })
+}
+
 test "bad input exits with 2" with scenarios {
   with_tool(() => {
     expect run_command("x")

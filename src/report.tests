@@ -1,4 +1,5 @@
-import /core/samples { forty, stack, voyage_of }
+import /core/samples { forty, reefer, stack, twenty, voyage_of }
+import /core/voyage { Container }
 import /search/planner
 
 test "only a proof earns the words optimal and impossible" {
@@ -14,4 +15,35 @@ test "only a proof earns the words optimal and impossible" {
   )
   expect headlines.last() == "Optimal plan: 1 restow."
   expect not headlines.any(line => line.starts_with("Impossible"))
+}
+
+fn printed(voyage: Voyage) -> Text { text(voyage, restow.plan(voyage)) }
+
+test "a shortage says what's needed, and then what's available" {
+  expect printed(voyage_of([stack(1)], [forty(0, 2), forty(1, 2)]))
+    == "Impossible: leaving P1, the cargo needs more levels than the bay has (2 against 1).\n"
+  expect printed(voyage_of([stack(1)], [reefer(forty(0, 1))]))
+    == "Impossible: leaving P0, there are more refrigerated containers than usable plugs "
+      + "(1 against 0).\n"
+  expect printed(voyage_of([stack(2, 9), stack(2, 9)], List.filled(3, forty(0, 1, 5))))
+    == "Impossible: leaving P0, more containers weigh 5 or more than the stacks can bear "
+      + "(3 against 2).\n"
+}
+
+test "the drawing shows each end, and tells an empty slot from one that the bay lacks" {
+  cargo = [twenty(0, 1, 1), twenty(0, 1, 2), twenty(0, 1, 4), forty(0, 1, 8)]
+  named = List.filled_by(cargo.size, i => Container { ..cargo[i], id: "C{i}" })
+  stowage: List<Slot?> = [
+    Slot { stack: 0, tier: 0, span: :fore },
+    Slot { stack: 0, tier: 0, span: :aft },
+    Slot { stack: 0, tier: 1, span: :aft },
+    Slot { stack: 2, tier: 0, span: :both },
+  ]
+
+  expect draw(voyage_of([stack(3), stack(1), stack(2)], named), stowage).lines() == [
+    "  tier 2  ./C2      .",
+    "  tier 1  C0/C1  .  C3",
+    "  stack   1      2  3",
+    "  weight  7      0  8",
+  ]
 }
