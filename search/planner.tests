@@ -1,4 +1,5 @@
 import ./model
+import ./piles_model
 
 test "however few steps it has, it says nothing false" (seed: Int, doublings: u8) {
   voyage = model.small_voyage(seed)
@@ -23,4 +24,12 @@ test "legs that the annealer hasn't stowed are stowed one by one" (seed: Int) {
   }
 
   _ = crane.plan_from(voyage, patched else panic("the steps are ample"))
+}
+
+// With these steps, the annealer's best plan for this voyage has a restow that isn't needed.
+test "a better plan that the exact search comes upon is the one that's returned" {
+  voyage = piles_model.crowded_voyage(16, 5)
+  :planned(solution) = plan(voyage, 100_000) else panic("there's a plan")
+  expect solution.is_optimal()
+  expect solution.plan.restows == piles_model.fewest_restows(voyage)
 }
