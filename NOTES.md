@@ -25,8 +25,12 @@
 5. A crane can make the moves in the order given, they lead to the slots that the plan shows, and
    the restow count is what they add up to. Each move uses a slot that the bay has, and that's as
    long as the container.
-6. A plan is called optimal only if no plan has fewer restows.
-7. A voyage is called impossible only if it has no plan.
+6. A plan is called optimal only if no plan has fewer restows, and none has fewer than its lower
+   bound.
+7. A voyage is called impossible only if it has no plan, and no stowage could leave the port that's
+   named.
+8. `check` accepts every list of moves that keeps rules 1 to 5. For any other, it names the first
+   port where one is broken, and a fault that's true there.
 
 ## Other rules that a user would notice
 - The bay is empty before the first port and after the last.

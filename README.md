@@ -62,6 +62,8 @@ Add it to a project with `stet add PATH ship/restow`, and write `import ship/res
 Counting rules out a leg that lacks levels, weight or plugs. Simulated annealing then finds plans.
 It takes turns with an exhaustive search, which proves lower bounds on runs of ports and on the
 whole voyage. core/ has the rules and the replay, search/ the searches, and src/ the command.
+search/theory/ has the argument that the exhaustive search misses nothing, and none of it runs. It
+starts in schedule.stet, which says what it takes to finish a voyage from a state of that search.
 
 On generated voyages, the default effort usually proves the optimum for a full bay of 3 stacks, 3
 tiers and 5 ports. A bay of 20 stacks, 10 tiers and 10 ports (600 to 800 containers) gets about 0
@@ -70,19 +72,40 @@ the lower bound is nearly always 0, so only a plan with no restows is called opt
 
 ## What's proved, and what isn't
 
-**Proved** of every plan that `plan` or `check` returns:
+The claims are on `plan` and `check`, in [restow.stet](restow.stet). They go by the rules as
+[core/rules.stet](core/rules.stet) states them, and cover every voyage and effort.
+
+**Checked on every call,** by a replay that's proved to let no broken plan through. In every plan
+that `plan` or `check` returns:
 - At each departure, exactly the right containers are aboard, each in a slot of its own.
 - No stack is over its height or weight, and every refrigerated container has a plug.
 - Nothing hangs unsupported, no forty rests on a single twenty, and no twenty rests on a forty.
-- Each move can be made in its turn, the moves lead to the slots that are shown, and the restow
-  count is the number of lifts at ports other than the container's destination.
+- Each move can be made in its turn, in a slot that the bay has and that's as long as the container.
+- The moves lead to the slots that are shown, and the restow count is the number of lifts at ports
+  other than the container's destination.
 
-These hold because the rules are **checked on every call,** by a replay that's proved to let no
-broken plan through. If a search ever proposed one, `plan` would panic and not return it.
+If a search ever proposed a broken plan, `plan` would panic and not return it.
+
+**Proved** of `plan`:
+- No lawful plan has fewer restows than the lower bound, or than a plan that's called optimal.
+- A voyage is called impossible only if it has no plan, and no stowage could leave the port that's
+  named.
+- In a shortage, more is needed than is available, and both numbers are what `is_true` in
+  search/shortage.stet says they are.
+
+That covers the counts, the easier voyages, the adding up of bounds, and the exhaustive search with
+all its short cuts and remembered dead ends.
+
+**Proved** of `check`:
+- It accepts every lawful list of moves and no other, and returns those same moves.
+- If it refuses, it names the first port where a rule is broken, and a fault that's true there. The
+  wrong number of lists is reported before anything else.
 
 **Only tested:**
-- That "optimal", the lower bound and "impossible" are right. The program says so only after a
-  count or an exhaustive search, but that code has no formal proof. It's compared with a slow model
-  that tries every crane move on small voyages, and tried on larger ones with a known optimum.
-- That a plan is found when there is one, how good it is, and that `check` accepts lawful moves.
-- Reading the voyage and printing the plan. A separate script replays the JSON for full-size bays.
+- That core/rules.stet says what the spec does. core/harms.stet proves some of its consequences in
+  other words, and a slow model that was written from the spec checks `plan` and `check` on small
+  voyages.
+- That `plan` finds a plan when there is one, how good it is, and how high the lower bound gets. The
+  proofs would allow "undecided" every time. They also don't say that a call ends, or never panics.
+- Reading the voyage, printing the answer and the exit codes. A separate script replays the JSON for
+  full-size bays.
