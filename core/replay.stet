@@ -97,7 +97,6 @@ fn make_moves(edit bay: Bay, voyage: Voyage, port: Size, moves: [Move]) -> Size 
   var restows: Size = 0
   for at, move in moves {
     invariant bay.stowage == rules.after(old bay.stowage, moves[..at])
-    invariant rules.all_fit(voyage, bay.stowage)
     invariant rules.can_make_all(voyage, port, old bay.stowage, moves[..at])
 
     proof rules.stops_at_a_bad_move(voyage, port, old bay.stowage, moves, at)
@@ -167,7 +166,6 @@ pub fn replay(voyage: Voyage, moves: [List<Move>]) -> Plan fails Violation {
     invariant calls.size == port and bay.stowage == arrival_at(voyage, calls, port)
     invariant bay.stowage == rules.arrival(voyage, moves, port)
       and rules.all_fit(voyage, bay.stowage)
-    invariant every earlier in 0..port { rules.is_lawful_at(voyage, moves, earlier) }
 
     // Each call so far is sound, and starts from the stowage that the one before it left.
     invariant every p, call in calls {

@@ -67,7 +67,6 @@ pub proof fn no_plan_beats_a_bound(voyage: Voyage, restows: Int, plan: Plan) {
   claim restows <= plan.restows
 
   route = Route { legs: plan.calls[..voyage.leg_count()].map(call => call.departure) }
-  prove is_lawful(voyage, route)
   calls_cover_their_route(voyage, plan, route, voyage.leg_count())
 }
 

@@ -105,8 +105,6 @@ pub proof fn a_push_undoes_a_pop(
   require before.is_one_above(problem, popped, s, span, entry)
   require after.is_one_above(problem, popped, s, span, entry)
   claim after == before
-
-  prove after.columns[s] == before.columns[s]
 }
 
 pub proof fn a_pop_undoes_a_push(
@@ -122,10 +120,6 @@ pub proof fn a_pop_undoes_a_push(
   require pushed.is_one_above(problem, before, s, span, entry)
   require pushed.is_one_above(problem, after, s, span, popped)
   claim after == before
-
-  prove pushed.columns[s].piles[pile_of(span)].last() == entry
-  prove popped == entry
-  prove after.columns[s] == before.columns[s]
 }
 
 // What a pop does to the state, apart from the quay.
@@ -152,7 +146,6 @@ proof fn popping(
     == (entry.soonest != problem.destination(entry.kind))
 
   column.one_more_entry(problem, after.columns[s], before.columns[s], span, entry)
-  prove after.columns[s].contents() == stack.popped(span)
   prove after.columns[s].predates(port)
 }
 
@@ -175,7 +168,6 @@ pub proof fn a_pop_is_a_lift(
 
   popping(problem, port, before, after, s, span, entry)
   lifting.a_lift_keeps_it_sound(problem, state, port, s, span)
-  prove after.state(:lifting, port) == lifting.lifted(problem, state, s, span)
 }
 
 // A pile's top container blocks unless it's the first to leave of all that's at or beneath it.
@@ -225,16 +217,7 @@ fn Berth.receive(edit self, problem: Problem, port: Size) {
   claim port < problem.loads.size and @columns == old @columns and @quay.size == old @quay.size
   claim every kind, count in @quay { count == old @quay[kind] + problem.loaded(port, kind) }
 
-  loads = problem.loads[port]
-  for at, container in loads {
-    invariant @quay.size == old @quay.size and every kind, count in @quay {
-      count
-        == old @quay[kind]
-          + loads[..at].count(i => i < problem.kind_of.size and problem.kind_of[i] == kind)
-    }
-
-    @quay[problem.kind_of[container]] += 1
-  }
+  for container in problem.loads[port] { @quay[problem.kind_of[container]] += 1 }
 }
 
 // The stacks before s have nothing more for this port.
@@ -290,7 +273,6 @@ pub fn Berth.key(self, problem: Problem, stage: Stage, port: Size, first: Size) 
   spec unsorted = stacks
   stacks.sort()
   var key: List<u32> = [u32(Int(stage == :filling)), u32(port), u32(@columns.size - first)]
-  proof permutation_all(stacks, unsorted, words => keys.describes_a_bin(words))
   add_stacks(edit key, stacks)
   add_quay(edit key, @quay)
   proof {
@@ -311,11 +293,7 @@ fn add_stacks(edit key: List<u32>, stacks: [List<u32>]) {
   proved require every words in stacks { keys.describes_a_bin(words) }
   claim keys.numbers(key) == keys.numbers(old key) + keys.of_bins(keys.bins_of(stacks))
 
-  for at, words in stacks {
-    invariant keys.numbers(key) == keys.numbers(old key) + keys.of_bins(keys.bins_of(stacks[..at]))
-
-    key.extend(words)
-  }
+  for words in stacks { key.extend(words) }
 }
 
 fn add_quay(edit key: List<u32>, quay: [Size]) {

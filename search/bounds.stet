@@ -50,7 +50,6 @@ fn Bounds.within(self, run: Run) -> Size {
   // `before[n]` is the best sum for the first n ports of the run.
   var before: List<Size> = [0]
   for part in parts {
-    invariant 1 <= before.size <= run.end - run.first + 1
     invariant every voyage: Voyage {
       if @are_true(voyage) {
         every n, sum in before { routes.needs_within(voyage, run.first, run.first + n, sum) }
@@ -79,8 +78,6 @@ pub fn Bounds.tighten(edit self, voyage: Voyage, plan: Plan, steps: Int) -> Draf
     invariant if (old self).are_true(voyage) { @are_true(voyage) }
 
     for first in 1..=end - width {
-      invariant if (old self).are_true(voyage) { @are_true(voyage) }
-
       if left <= 0 { break }
       share = max(left / runs_left, min(left, smallest_share))
       var budget = Budget { steps: share }
@@ -123,7 +120,6 @@ fn Bounds.tighten_run(
     easier = excerpt.relax(excerpt.of(voyage, run.first - 1, run.end - 1), rules)
     var search = exact.Search.new(easier)
     while bound < planned {
-      invariant identical(search.voyage, easier)
       invariant if (old self).are_true(voyage) {
         @are_true(voyage) and routes.needs_within(voyage, run.first, run.end, bound)
       }

@@ -188,9 +188,6 @@ fn compare(a: [Entry], b: [Entry]) -> Int {
   claim result == tidying.compare(kinds_in(a), kinds_in(b))
 
   for at in 0..min(a.size, b.size) {
-    invariant tidying.compare(kinds_in(a), kinds_in(b))
-      == tidying.compare(kinds_in(a)[at..], kinds_in(b)[at..])
-
     if a[at].kind != b[at].kind { return a[at].kind - b[at].kind }
   }
 
@@ -214,9 +211,5 @@ fn describe_pile(edit words: List<u32>, pile: [Entry]) {
   claim keys.numbers(words) == keys.numbers(old words) + keys.of_pile(kinds_in(pile))
 
   words.push(u32(pile.size))
-  for at, entry in pile {
-    invariant keys.numbers(words) == keys.numbers(old words) + [pile.size] + kinds_in(pile[..at])
-
-    words.push(u32(entry.kind))
-  }
+  for entry in pile { words.push(u32(entry.kind)) }
 }

@@ -90,7 +90,6 @@ fn Search.arrive(edit self, port: Size, allowed: Size, depth: Int) -> Bool fails
 
   @berth.call_at(@problem, port)
   spec state = @berth.state(:lifting, port)
-  prove filling.rest(state, 0) == state
   key = @berth.key(@problem, :lifting, port, 0)
   @spend(@berth.quay.size + 8 * key.size, depth)
   if not @dead_ends.rule_out(key, allowed) {
@@ -99,7 +98,6 @@ fn Search.arrive(edit self, port: Size, allowed: Size, depth: Int) -> Bool fails
     @dead_ends.remember(key, allowed)
   }
 
-  prove state.is_dead(@problem, allowed)
   @berth.quay.fill(0)
   false
 }
@@ -133,7 +131,6 @@ fn Search.lift(edit self, port: Size, s: Size, span: Span, allowed: Size, depth:
   }
 
   if is_found { return true }
-  prove lifting.is_dead_after(@problem, state, s, span, allowed)
   if @berth.columns[s].piles[pile_of(span)].last() is some(top) {
     proof berth.the_top_shows_if_it_blocks(@problem, port, before, s, span)
     cost = Int(top.soonest == @problem.kinds[top.kind].destination)
@@ -162,13 +159,15 @@ fn Search.start_stack(edit self, round: Round, s: Size, allowed: Size, depth: In
   spec state = round.state(@berth)
   @spend(round.kinds.size + 4 * (@berth.columns.size - s), depth)
   if not fit.may_fit(@problem, @berth, round, s, allowed) {
+    // What rules out every schedule rules out the tidy ones.
     proof room.too_full_is_dead(@problem, state, round.bases, s, allowed)
     return false
   }
 
   if s == @berth.columns.size {
-    departure = copy @berth.columns
+    // With no stack left, `may_fit` only passes an empty quay.
     proof a_cleared_quay_ends_it(@problem, round, @berth)
+    departure = copy @berth.columns
     if @arrive(round.port + 1, allowed, depth + 1) {
       @layouts.push(departure)
       return true
@@ -179,7 +178,6 @@ fn Search.start_stack(edit self, round: Round, s: Size, allowed: Size, depth: In
     return false
   }
 
-  prove round.has_reached(@problem, @berth, s + 1)
   if round.port + 1 < @problem.loads.size { return @fill(round, s, :fore, allowed, depth + 1) }
 
   // Nothing blocks on the last leg, so the filled stacks and the restows left no longer matter.
@@ -205,17 +203,11 @@ fn Search.fill(edit self, round: Round, s: Size, span: Span, allowed: Size, dept
     @berth == old @berth and no_fill_helps(@problem, old @berth, round, s, span, allowed)
   }
 
-  spec state = round.state(@berth)
   @spend(4 + round.kinds.size, depth)
   column = @berth.columns[s]
   can_grow = column.can_take(span) and column.level(span) < @problem.frames[column.shape].height
   soonest = column.soonest(span)
   blocking = round.kinds.partition_point(kind => @problem.kinds[kind].destination > soonest)
-  prove can_grow == has_room(@problem, @berth, s, span)
-  prove is_split(@problem, state.piles(s), span, round.kinds, blocking) by {
-    the_farthest_come_first(@problem, @berth, round, s + 1)
-    prove soonest == state.piles(s).soonest(@problem, span)
-  }
 
   if can_grow and @add_one(round, s, span, round.kinds[blocking..], allowed, depth) { return true }
 
@@ -226,7 +218,6 @@ fn Search.fill(edit self, round: Round, s: Size, span: Span, allowed: Size, dept
   }
 
   if is_found { return true }
-  prove filling.is_dead_after(@problem, state, round.bases, s, span, allowed)
   if can_grow
       and allowed > 0
       and @add_one(round, s, span, round.kinds[..blocking], allowed - 1, depth) {
@@ -277,8 +268,6 @@ fn Search.add_one(
       _popped = @berth.pop(@problem, s, span)
       proof berth.a_pop_undoes_a_push(@problem, before, pushed, @berth, s, span, entry, _popped)
     }
-
-    prove filling.is_ruled_out(@problem, state, round.bases, s, span, index, allowed)
   }
 
   false

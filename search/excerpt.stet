@@ -22,9 +22,7 @@ pub fn of(voyage: Voyage, first_leg: Size, last_leg: Size) -> Voyage {
   claim result.leg_count() == last_leg - first_leg + 1 and is_easier(result, voyage, first_leg)
 
   var containers = List<Container>()
-  for i, container in voyage.containers {
-    invariant are_clipped(containers, voyage, first_leg, last_leg, i)
-
+  for container in voyage.containers {
     origin = max(container.origin, first_leg) - first_leg
     destination = min(container.destination, last_leg + 1) - first_leg
     if origin < destination {

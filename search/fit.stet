@@ -88,17 +88,14 @@ pub fn may_fit(problem: Problem, berth: Berth, round: Round, first: Size, allowe
   }
 
   spec kinds = round.listed()
-  prove room.are_listed(problem, state.port, kinds) and berth.is_valid(problem)
   var needs = Needs {}
   for at, index in round.kinds {
+    // `needs` adds up the kinds so far.
     invariant every need: Need {
       needs.of(need) == room.waiting(problem, state.quay, kinds[..at], need)
     }
 
     needs.add(problem, index, berth.quay[index])
-    prove every need: Need {
-      needs.of(need) == room.waiting(problem, state.quay, kinds[..at + 1], need)
-    }
 
     // `needs` now covers all that go at least this far. Those that don't find a cell above
     // containers going as far will block, and each restow accounts for two cells at most.
@@ -193,7 +190,6 @@ proof fn too_many_would_block(
 
   claim room.is_too_full(problem, state, first, allowed)
 
-  prove every kind in kinds[..at + 1] { problem.destination(kind) >= far }
   room.a_lack_of_room_is_final(problem, state, first, allowed, kinds[..at + 1], far_need, far)
 }
 
@@ -207,9 +203,6 @@ fn free_cells(problem: Problem, berth: Berth, first: Size, port: Size) -> Int {
 
   var cells = 0
   for s in first..berth.columns.size {
-    invariant cells == room.room_in(problem, berth.bins(), first, s, :far_cells, port)
-    invariant cells == room.room_in(problem, berth.bins(), first, s, :far_twenties, port)
-
     column = berth.columns[s]
     for end in [Span.fore, Span.aft] {
       if column.soonest(end) >= port {

@@ -51,9 +51,7 @@ fn frame_of(stack: Stack, container_count: Size) -> Frame {
   // No pile can be higher than there are containers.
   height = min(stack.height, container_count)
   var plugs = List<[Bool; 3]>()
-  for at, plug in stack.plugs {
-    invariant shows_plugs(plugs, height, stack.plugs[..at])
-
+  for plug in stack.plugs {
     if plug.tier >= height { continue }
     plugs.grow_to(max(plugs.size, plug.tier + 1), [false; 3])
     for span in Span.all {
@@ -88,11 +86,7 @@ pub fn Frame.plugs_between(self, low: Int, high: Int, span: Span) -> Int {
   claim result == @powered_between(low, high, span)
 
   var count = 0
-  for tier in low..min(high, @plugs.size) {
-    invariant count == @powered_between(low, tier, span)
-
-    count += Int(@plugs[tier][pile_of(span)])
-  }
+  for tier in low..min(high, @plugs.size) { count += Int(@plugs[tier][pile_of(span)]) }
 
   count
 }

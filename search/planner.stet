@@ -53,7 +53,6 @@ pub fn plan(voyage: Voyage, steps: Int) -> Outcome {
   var spares: List<Stowage?> = List.filled(voyage.leg_count(), none)
   var best: Plan? = none, lower_bound: Size = 0
   for round in rounds(steps) {
-    invariant spares.size == voyage.leg_count()
     invariant bounds.are_true(voyage) and routes.needs(voyage, lower_bound)
 
     annealer.run(round - round / 4, lower_bound)

@@ -75,10 +75,7 @@ pub fn Round.of(problem: Problem, berth: Berth, port: Size, edit budget: Budget)
     bases: proof_only(berth.bins()),
   }
 
-  prove round.state(berth).is_sound(problem)
   prove room.are_listed(problem, port, round.listed())
-  prove round.is_valid(problem)
-  prove every column in berth.columns { column.has_grown_from(port, column.contents()) }
   round
 }
 
@@ -91,12 +88,6 @@ fn kinds_on(quay: [Size]) -> List<Size> {
 
   var kinds = List<Size>()
   for kind in reverse 0..quay.size {
-    invariant every listed in kinds { kind <= listed < quay.size and quay[listed] > 0 }
-    invariant every seen in kind..quay.size { quay[seen] == 0 or kinds.has(seen) }
-    invariant every j in 0..kinds.size {
-      every i in 0..j { kinds[i] > kinds[j] }
-    }
-
     if quay[kind] > 0 { kinds.push(kind) }
   }
 
@@ -144,15 +135,12 @@ pub fn Round.is_needless_order(
   }
 
   top = berth.columns[s].piles[pile_of(span)].last() else return false
-  prove top.kind == state.piles(s).top(span)
   prove schedule.may_sail(
     problem,
     schedule.frame_of(problem, state.bins[s].shape),
     @port,
     state.piles(s),
   )
-  prove problem.is_forty(top.kind) == (span == :both)
-  prove berth.columns[s].has_grown_from(@port, @bases[s].piles)
   top.since == @port
     and kind > top.kind
     and problem.kinds[kind].destination == @port + 1
@@ -208,15 +196,10 @@ pub proof fn a_push_is_a_placing(
   prove round.state(after) == filling.placed(state, s, span, entry.kind)
   prove after.is_valid(problem)
   prove before.columns[s].has_grown_from(round.port, round.bases[s].piles)
-  prove after.columns[s].has_grown_from(round.port, round.bases[s].piles)
 }
 
 pub proof fn a_cleared_quay_ends_it(problem: Problem, round: Round, berth: Berth) {
   require round.has_reached(problem, berth, berth.columns.size)
   require every count in berth.quay { count == 0 }
   claim berth.has_arrived(problem, round.port + 1)
-
-  prove every t, column in berth.columns { column.predates(round.port + 1) } by {
-    prove column.has_grown_from(round.port, round.bases[t].piles)
-  }
 }

@@ -69,7 +69,6 @@ pub fn find(voyage: Voyage, leg: Size) -> Shortage? {
 
   cargo = voyage.containers.filter(container => container.is_aboard(leg))
   stacks = voyage.stacks.filter(stack => stack.height > 0)
-  prove identical(cargo, capacity.cargo(voyage, leg))
   found = of_levels(stacks, cargo)
     else of_weight(stacks, cargo)
     else of_plugs(stacks, cargo)

@@ -10,7 +10,6 @@ proof fn buried_is_covered(stowage: [Slot?], i: Int, upper: Slot, j: Int, lower:
   decreases upper.tier
 
   if lower.tier + 1 < upper.tier {
-    prove rules.is_supported(stowage, upper)
     prove every k, entry in stowage {
       if entry is some(support)
           and support.stack == upper.stack
@@ -24,13 +23,6 @@ proof fn buried_is_covered(stowage: [Slot?], i: Int, upper: Slot, j: Int, lower:
   }
 }
 
-proof fn a_move_keeps_the_bay_stable(voyage: Voyage, port: Int, stowage: [Slot?], move: Move) {
-  require rules.is_stable(stowage), rules.can_make(voyage, port, stowage, move)
-  claim rules.is_stable(
-    stowage.with_item_at(move.container, if move.action == :place { move.slot } else { none })
-  )
-}
-
 proof fn moves_keep_the_bay_stable(voyage: Voyage, port: Int, arrival: [Slot?], moves: [Move]) {
   require rules.is_stable(arrival), rules.can_make_all(voyage, port, arrival, moves)
   claim rules.is_stable(rules.after(arrival, moves))
@@ -38,7 +30,6 @@ proof fn moves_keep_the_bay_stable(voyage: Voyage, port: Int, arrival: [Slot?], 
   if moves.last() is some(move) {
     earlier = moves[..moves.size - 1]
     moves_keep_the_bay_stable(voyage, port, arrival, earlier)
-    a_move_keeps_the_bay_stable(voyage, port, rules.after(arrival, earlier), move)
   }
 }
 
@@ -83,9 +74,6 @@ proof fn each_lifted_container_counts(voyage: Voyage, port: Int, moves: [Move]) 
   if moves.last() is some(move) {
     earlier = moves[..moves.size - 1]
     each_lifted_container_counts(voyage, port, earlier)
-    prove every i in 0..voyage.containers.size {
-      lifts(moves, i) == (lifts(earlier, i) or (move.action == :lift and move.container == i))
-    }
 
     if move.container < voyage.containers.size {
       count_differs_at(

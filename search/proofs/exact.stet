@@ -55,19 +55,6 @@ spec fn is_split(problem: Problem, stack: Piles, span: Span, kinds: [Size], bloc
   }
 }
 
-proof fn the_farthest_come_first(problem: Problem, berth: Berth, round: Round, s: Int) {
-  require round.has_reached(problem, berth, s)
-  claim every kind in round.kinds { problem.has_kind(kind) }
-  claim every j in 0..round.kinds.size {
-    every i in 0..j {
-      problem.destination(round.kinds[i]) >= problem.destination(round.kinds[j])
-    }
-  }
-
-  prove room.are_listed(problem, round.port, round.listed())
-  prove every at, kind in round.kinds { round.listed()[at] == kind }
-}
-
 proof fn every_kind_was_tried(
   problem: Problem,
   berth: Berth,
@@ -93,18 +80,6 @@ proof fn every_kind_was_tried(
   prove every kind in 0..problem.kinds.size {
     left = allowed - Int(filling.would_block(problem, state.piles(s), span, kind))
     filling.is_ruled_out(problem, state, round.bases, s, span, kind, left)
-  } by {
-    if filling.can_place(problem, state, s, span, kind) {
-      prove has_room(problem, berth, s, span) and round.listed().has(kind)
-      if round.listed().find(kind) is some(at) {
-        prove round.kinds[at] == kind
-        if at < blocking {
-          prove round.kinds[..blocking][at] == kind
-        } else {
-          prove round.kinds[blocking..][at - blocking] == kind
-        }
-      }
-    }
   }
 
   filling.a_pile_ends_or_grows(problem, state, round.bases, s, span, allowed)

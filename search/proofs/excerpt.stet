@@ -85,8 +85,6 @@ proof fn narrowing_keeps_it_stable(stowage: [Slot?], picked: [Int]) {
     every i in picked { 0 <= i < stowage.size }
   require every i, entry in stowage { entry is none or picked.has(i) }
   claim rules.is_stable(narrow(stowage, picked))
-
-  prove every entry in stowage { entry is none or narrow(stowage, picked).has(entry) }
 }
 
 spec fn weight_in(voyage: Voyage, stowage: [Slot?], s: Int, i: Int) -> Int {
@@ -234,7 +232,6 @@ proof fn an_excerpt_is_easier(short: Voyage, voyage: Voyage, first_leg: Int, las
         )
       }
 
-      prove routes.is_lawful(short, narrowed)
       ports_add_up(narrowed, route, first_leg, narrowed.legs.size)
     }
   }
@@ -258,26 +255,7 @@ spec fn is_relaxed(easier: Voyage, voyage: Voyage) -> Bool {
     }
 }
 
-proof fn relaxing_keeps_it_lawful(easier: Voyage, voyage: Voyage, leg: Int, stowage: [Slot?]) {
-  require is_relaxed(easier, voyage), rules.may_depart(voyage, leg, stowage)
-  claim rules.may_depart(easier, leg, stowage)
-}
-
 proof fn a_relaxed_voyage_is_easier(easier: Voyage, voyage: Voyage) {
   require is_relaxed(easier, voyage)
   claim is_easier(easier, voyage, 0)
-
-  prove every stowage: Stowage {
-    if rules.may_depart(voyage, 0, stowage) { rules.may_depart(easier, 0, stowage) }
-  } by {
-    relaxing_keeps_it_lawful(easier, voyage, 0, stowage)
-  }
-
-  prove every route: Route {
-    if routes.is_lawful(voyage, route) { routes.is_lawful(easier, route) }
-  } by {
-    prove every leg, stowage in route.legs { rules.may_depart(easier, leg, stowage) } by {
-      relaxing_keeps_it_lawful(easier, voyage, leg, stowage)
-    }
-  }
 }

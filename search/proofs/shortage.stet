@@ -69,11 +69,6 @@ proof fn weight_suffices(voyage: Voyage, leg: Int, stowage: [Slot?]) {
   claim capacity.cargo(voyage, leg).sum(container => container.weight)
     <= usable_stacks(voyage).sum(stack => stack.max_weight)
 
-  prove every s in 0..voyage.stacks.size {
-    capacity.stack_load(voyage, stowage, s, container => container.weight)
-      == rules.stack_weight(voyage.containers, stowage, s)
-  }
-
   bound_cargo(voyage, leg, stowage, container => container.weight, stack => stack.max_weight)
 }
 
@@ -249,8 +244,6 @@ proof fn count_from(weights: [Weight], at: Int) {
   require 0 <= at < weights.size
   require every i, weight in weights { (weight >= weights[at]) == (i >= at) }
   claim weights.count(weight => weight >= weights[at]) == weights.size - at
-
-  count_join(weights[..at], weights[at..], weight => weight >= weights[at])
 }
 
 // Counts the levels among these tiers that have this many plugs.

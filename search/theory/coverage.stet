@@ -28,23 +28,6 @@ proof fn the_untouched_stand(voyage: Voyage, arrival: [Slot?], departure: [Slot?
   spec kept = untouched(arrival, departure)
   claim is_part_of(kept, arrival) and is_part_of(kept, departure)
   claim rules.is_stable(kept) and rules.all_fit(voyage, kept)
-
-  prove is_part_of(kept, arrival) and is_part_of(kept, departure)
-  prove every entry in kept {
-    if entry is some(slot) { rules.is_supported(kept, slot) }
-  } by {
-    if entry is some(slot) {
-      prove rules.is_supported(arrival, slot)
-      prove every j, other in arrival {
-        if other is some(lower)
-            and lower.stack == slot.stack
-            and lower.tier < slot.tier
-            and (lower.span == slot.span or slot.span == :both) {
-          kept[j] == other
-        }
-      }
-    }
-  }
 }
 
 spec fn stay_of(problem: Problem, voyage: Voyage, route: Route, s: Int, port: Int) -> Stay {
@@ -96,6 +79,8 @@ proof fn a_history_is_lawful(problem: Problem, voyage: Voyage, route: Route, s: 
   } by {
     kept = untouched(route.legs[port - 1], route.legs[port])
     the_untouched_stand(voyage, route.legs[port - 1], route.legs[port])
+
+    // What's untouched is a base of both the arrival and the departure.
     stowages.a_part_is_a_base(problem, kept, route.legs[port - 1], s, voyage.stacks[s].height)
     stowages.a_part_is_a_base(problem, kept, route.legs[port], s, voyage.stacks[s].height)
   }
@@ -167,7 +152,6 @@ proof fn a_leg_carries_all(problem: Problem, voyage: Voyage, route: Route, leg: 
   prove problem.loaded(leg, kind)
     == starting(voyage, leg, n).count(i => kind_at(problem, i) == kind)
   if leg > 0 {
-    a_leg_has_its_stowage(problem, voyage, route, leg - 1, kind)
     cargo_is_brought_or_loaded(problem, voyage, leg, route.legs[leg - 1], route.legs[leg], kind, n)
   } else {
     cargo_is_brought_or_loaded(problem, voyage, leg, [], route.legs[leg], kind, n)
@@ -317,6 +301,5 @@ pub proof fn a_dead_start_needs_more(problem: Problem, voyage: Voyage, restows: 
     if routes.is_lawful(voyage, route) { routes.restows_before(route, route.legs.size) > restows }
   } by {
     a_route_gives_a_schedule(problem, voyage, route)
-    prove not schedule_of(problem, voyage, route).works(problem, schedule.start(problem), restows)
   }
 }

@@ -55,14 +55,6 @@ pub proof fn all_piles_are_tried(problem: Problem, state: State, allowed: Int) {
   prove every plan: Schedule { not plan.works(problem, state, allowed) } by {
     if plan.works(problem, state, allowed) {
       tidying.a_tidy_schedule_works(problem, state, allowed, plan)
-      prove is_ahead(
-        problem,
-        tidying.tidy_schedule(problem, state, plan),
-        state,
-        state.bins,
-        0,
-        :fore,
-      )
     }
   }
 }
@@ -128,7 +120,6 @@ proof fn the_next_can_be_placed(
   frame = schedule.frame_of(problem, state.bins[s].shape)
   more = stack.pushed(span, kind)
   prove stack.is_base_of(sails) and schedule.may_sail(problem, frame, port, sails)
-  prove stack.can_take(span) and more.is_base_of(sails)
   prove piles.suits(problem, frame, kind, stack.level(span), span)
   prove problem.destination(kind) > port
   piles.a_base_has_no_more(more, sails, other => problem.weight(other))
@@ -155,13 +146,6 @@ proof fn the_quay_has_what_is_added(
   } by {
     piles.a_base_has_no_more(bin.piles, plan.stay(s, state.port).sails, other => Int(other == kind))
   }
-
-  schedule.pairwise(
-    state.bins,
-    plan.histories,
-    bin => bin.piles.count(kind),
-    history => history.at(state.port).sails.count(kind),
-  )
 }
 
 // This kind would be in a needless order with one that was placed at this port.
@@ -254,7 +238,6 @@ pub proof fn a_pile_ends_or_grows(
     sails = plan.stay(s, state.port).sails
     prove stack.is_base_of(sails)
     if is_ahead(problem, plan, state, bases, s, span) {
-      prove is_tidy(problem, state.port, bases[s], sails)
       if stack.at(span).size < sails.at(span).size {
         kind = sails.at(span)[stack.at(span).size]
         left = allowed - Int(would_block(problem, stack, span, kind))
@@ -264,15 +247,6 @@ pub proof fn a_pile_ends_or_grows(
         schedule.no_cost_is_negative(problem, next, left, plan)
         prove not is_needless_on(problem, state.port, bases[s].piles, stack, span, kind)
         prove is_ahead(problem, plan, next, bases, s, span)
-        prove is_ruled_out(problem, state, bases, s, span, kind, left)
-      } else if span == :fore {
-        prove is_ahead(problem, plan, state, bases, s, :aft)
-      } else if span == :aft {
-        prove is_ahead(problem, plan, state, bases, s, :both)
-      } else {
-        prove sails == stack
-        prove is_ahead(problem, plan, state, bases, s + 1, :fore)
-        prove not passes_a_twin(problem, state, bases, s)
       }
     }
   }
@@ -292,12 +266,9 @@ pub proof fn sailing_comes_next(problem: Problem, state: State, bases: [Bin], al
       plan.works(problem, next, allowed)
     }
   } by {
-    prove every s, bin in state.bins { plan.histories[s].at(port).sails == bin.piles }
-    prove every s, bin in state.bins { plan.histories[s].follows(problem, :lifting, port + 1, bin) }
     prove every kind in 0..problem.kinds.size {
       problem.destination(kind) <= port + 1 or plan.aboard(port + 1, kind) == next.stock(kind)
     } by {
-      of_history = plan.aboard(port, kind)
       schedule.pairwise(
         plan.histories,
         state.bins,
@@ -310,7 +281,6 @@ pub proof fn sailing_comes_next(problem: Problem, state: State, bases: [Bin], al
         bin => bin.piles.count(kind),
         history => history.at(port).sails.count(kind),
       )
-      prove of_history == state.bins.sum(bin => bin.piles.count(kind))
     }
 
     schedule.pairwise(
@@ -331,9 +301,6 @@ pub spec fn rest(state: State, s: Int) -> State {
 proof fn the_last_leg_is_free(problem: Problem, state: State, plan: Schedule) {
   require state.stage == :filling, problem.is_last_leg(state.port)
   claim plan.cost(problem, state) <= 0
-
-  prove plan.histories.sum(history => history.debt(problem, :filling, state.port)) == 0
-  prove state.bins.sum(bin => bin.credit(problem, :filling, state.port)) >= 0
 }
 
 proof fn closed_stacks_add_nothing(plan: Schedule, state: State, s: Int, kind: Int) {
@@ -344,10 +311,7 @@ proof fn closed_stacks_add_nothing(plan: Schedule, state: State, s: Int, kind: I
       - rest(state, s).stock(kind)
   decreases s
 
-  if s > 0 {
-    closed_stacks_add_nothing(plan, state, s - 1, kind)
-    prove plan.histories[s - 1].at(state.port).sails == state.bins[s - 1].piles
-  }
+  if s > 0 { closed_stacks_add_nothing(plan, state, s - 1, kind) }
 }
 
 // On the last leg, it's enough that the stacks from s on can't take what's on the quay.
@@ -367,15 +331,12 @@ pub proof fn a_dead_rest_is_enough(
   } by {
     if plan.works(problem, state, allowed) and is_closed_before(plan, state, s) {
       part = Schedule { histories: plan.histories[s..] }
-      the_last_leg_is_free(problem, rest(state, s), part)
       prove every kind in 0..problem.kinds.size {
         problem.destination(kind) <= state.port
           or part.aboard(state.port, kind) == rest(state, s).stock(kind)
       } by {
         closed_stacks_add_nothing(plan, state, s, kind)
       }
-
-      prove part.works(problem, rest(state, s), 0)
     }
   }
 }
@@ -408,11 +369,7 @@ pub proof fn the_rest_is_dead(problem: Problem, state: State, bases: [Bin], s: I
 
       prove plan.histories.size == state.bins.size and plan.histories[s..] == tidy.histories
       prove is_closed_before(plan, state, s)
-      prove every t, bin in state.bins {
-        plan.histories[t].follows(problem, :filling, port, bin)
-      } by {
-        if t >= s { prove bin == rest(state, s).bins[t - s] }
-      }
+      prove every t, bin in state.bins { plan.histories[t].follows(problem, :filling, port, bin) }
 
       prove every kind in 0..problem.kinds.size {
         problem.destination(kind) <= port or plan.aboard(port, kind) == state.stock(kind)
@@ -421,14 +378,7 @@ pub proof fn the_rest_is_dead(problem: Problem, state: State, bases: [Bin], s: I
       }
 
       the_last_leg_is_free(problem, state, plan)
-      prove plan.works(problem, state, allowed)
-      prove every t in s..bases.size {
-        is_tidy(problem, port, bases[t], plan.stay(t, port).sails)
-      } by {
-        prove bases[t] == rest(state, s).bins[t - s]
-      }
-
-      prove is_ahead(problem, plan, state, bases, s, :fore)
+      prove every t in s..bases.size { is_tidy(problem, port, bases[t], plan.stay(t, port).sails) }
     }
   }
 }

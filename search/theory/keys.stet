@@ -91,26 +91,9 @@ pub spec fn state_of(problem: Problem, words: [u32]) -> State {
   State { stage: if key[0] == 1 { :filling } else { :lifting }, port: key[1], bins, quay }
 }
 
-proof fn a_pile_reads_back(pile: [Int], rest: [Int]) {
-  claim read_pile(of_pile(pile) + rest) == (pile, rest)
-}
-
-proof fn a_bin_reads_back(bin: Bin, rest: [Int]) {
-  claim read_bin(of_bin(bin) + rest) == (bin, rest)
-
-  after_aft = of_pile(bin.piles.forties) + rest
-  after_fore = of_pile(bin.piles.aft) + after_aft
-  prove (of_bin(bin) + rest)[1..] == of_pile(bin.piles.fore) + after_fore
-  a_pile_reads_back(bin.piles.fore, after_fore)
-  a_pile_reads_back(bin.piles.aft, after_aft)
-  a_pile_reads_back(bin.piles.forties, rest)
-}
-
 pub proof fn words_have_one_bin(words: [u32], bin: Bin) {
   require numbers(words) == of_bin(bin)
   claim bin_of(words) == bin
-
-  a_bin_reads_back(bin, [])
 }
 
 proof fn bins_read_back(bins: [Bin], rest: [Int]) {
@@ -120,7 +103,6 @@ proof fn bins_read_back(bins: [Bin], rest: [Int]) {
     earlier = bins[..bins.size - 1]
     prove of_bins(bins) + rest == of_bins(earlier) + (of_bin(bin) + rest)
     bins_read_back(earlier, of_bin(bin) + rest)
-    a_bin_reads_back(bin, rest)
   }
 }
 
@@ -135,8 +117,6 @@ proof fn a_state_reads_back(problem: Problem, words: [u32], state: State) {
   require numbers(words) == of_state(state)
   require state.quay.size == problem.kinds.size, every count in state.quay { count >= 0 }
   claim state_of(problem, words) == state
-
-  prove numbers(words)[3..] == of_bins(state.bins) + of_quay(state.quay)
 
   bins_read_back(state.bins, of_quay(state.quay))
   prove every kind, count in state.quay { read_count(of_quay(state.quay), kind) == count } by {
@@ -167,7 +147,6 @@ pub proof fn a_key_stands_for_its_state(
 
   mirrored = State { ..state, bins: images }
   described = State { ..state, bins: listed }
-  permutation_size(listed, images)
   a_state_reads_back(problem, words, described)
   symmetry.ends_can_trade_places(problem, state, images)
   symmetry.stacks_can_trade_places(problem, mirrored, listed)

@@ -35,9 +35,6 @@ proof fn popping(problem: Problem, port: Int, bin: Bin, span: Span) {
   claim if bin.piles.is_beyond(problem, port) {
     less.is_beyond(problem, port) and problem.destination(bin.piles.top(span)) > port
   }
-
-  prove less.pushed(span, bin.piles.top(span)) == bin.piles
-  piles.pushing(problem, frame, less, span, bin.piles.top(span))
 }
 
 // A schedule that doesn't keep a container still works once that's lifted.
@@ -78,8 +75,6 @@ pub proof fn a_lift_keeps_it_sound(problem: Problem, state: State, port: Int, s:
   require can_lift(state.piles(s), span)
   claim lifted(problem, state, s, span).is_sound_after(problem, port)
   claim problem.destination(state.piles(s).top(span)) > port
-
-  popping(problem, port, state.bins[s], span)
 }
 
 // No schedule keeps a container that's bound for this port, or one that's above such a container.
@@ -92,8 +87,6 @@ pub proof fn a_discharge_is_forced(problem: Problem, state: State, s: Int, span:
 
   claim state.leads_to(problem, lifted(problem, state, s, span))
 
-  popping(problem, state.port - 1, state.bins[s], span)
-  prove stack.popped(span).soonest(problem, span) >= state.port
   prove every allowed: Int {
     every plan: Schedule {
       if plan.works(problem, state, allowed) {
@@ -104,7 +97,8 @@ pub proof fn a_discharge_is_forced(problem: Problem, state: State, s: Int, span:
     stay = plan.stay(s, state.port)
     prove stay.kept.is_base_of(stack) and stay.kept.is_base_of(stay.sails)
     prove stay.kept.is_beyond(problem, state.port)
-    prove stay.kept.soonest(problem, span) > state.port
+
+    // What's kept sails on, so it stops short of this container.
     prove stay.kept.at(span).size < stack.at(span).size
     a_lift_is_paid_for(problem, state, allowed, plan, s, span)
   }
@@ -169,20 +163,12 @@ pub proof fn a_pile_is_kept_or_lifted(
     if plan.works(problem, state, allowed) { not is_done_before(plan, state, s, span) }
   } by {
     kept = plan.stay(s, state.port).kept
-    prove kept.is_base_of(stack)
     if is_done_before(plan, state, s, span) {
       if kept.at(span).size < stack.at(span).size {
         a_lift_keeps_it_sound(problem, state, state.port, s, span)
         a_lift_is_paid_for(problem, state, allowed, plan, s, span)
         schedule.no_cost_is_negative(problem, next, left, plan)
         prove is_done_before(plan, next, s, span)
-      } else if span == :fore {
-        prove is_done_before(plan, state, s, :aft)
-      } else if span == :both and stack.forties.size == 0 {
-        prove is_done_before(plan, state, s, :fore)
-      } else {
-        prove kept == stack
-        prove is_done_before(plan, state, s + 1, :both)
       }
     }
   }
@@ -203,12 +189,5 @@ pub proof fn filling_comes_next(problem: Problem, state: State, span: Span, allo
     }
   } by {
     prove every s, bin in state.bins { plan.histories[s].at(port).kept == bin.piles }
-    schedule.pairwise(
-      plan.histories,
-      state.bins,
-      history => history.debt(problem, :filling, port) - history.debt(problem, :lifting, port),
-      bin => bin.credit(problem, :filling, port) - bin.credit(problem, :lifting, port),
-    )
-    prove plan.cost(problem, next) <= plan.cost(problem, state)
   }
 }

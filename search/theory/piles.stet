@@ -140,17 +140,6 @@ pub proof fn a_base_has_no_more(base: Piles, piles: Piles, measure: fn(Int) -> I
   require base.is_base_of(piles)
   require every kind in piles.fore + piles.aft + piles.forties { measure(kind) >= 0 }
   claim base.total(measure) <= piles.total(measure)
-
-  a_prefix_has_no_more(base.fore, piles.fore, measure)
-  a_prefix_has_no_more(base.aft, piles.aft, measure)
-  a_prefix_has_no_more(base.forties, piles.forties, measure)
-}
-
-proof fn a_prefix_has_no_more(prefix: [Int], pile: [Int], measure: fn(Int) -> Int) {
-  require prefix.is_prefix_of(pile), every kind in pile { measure(kind) >= 0 }
-  claim prefix.sum(measure) <= pile.sum(measure)
-
-  prove pile == prefix + pile[prefix.size..]
 }
 
 // A pile whose top container isn't in the base, and has nothing on it.
@@ -174,8 +163,6 @@ pub proof fn peeling(problem: Problem, frame: Frame, base: Piles, piles: Piles) 
   claim less.can_take(span) and less.pushed(span, piles.top(span)) == piles
   claim less.is_lawful(problem, frame)
 
-  prove piles.at(span).size > 0
-  prove less.pushed(span, piles.top(span)) == piles
   pushing(problem, frame, less, span, piles.top(span))
 }
 
@@ -198,7 +185,6 @@ pub proof fn blockers_stay_aboard(
   if base != piles {
     span = piles.last_added(base)
     peeling(problem, frame, base, piles)
-    pushing(problem, frame, piles.popped(span), span, piles.top(span))
     blockers_stay_aboard(problem, frame, port, base, piles.popped(span))
   }
 }

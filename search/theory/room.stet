@@ -101,15 +101,6 @@ proof fn no_room_is_negative(problem: Problem, bin: Bin, need: Need, far: Int) {
   require stack.is_lawful(problem, frame)
 
   claim room(problem, bin, need, far) >= 0
-
-  if stack.forties.size > 0 {
-    prove piles.suits(problem, frame, stack.top(:both), stack.level(:both) - 1, :both)
-  } else {
-    prove stack.fore.size == 0
-      or piles.suits(problem, frame, stack.top(:fore), stack.fore.size - 1, :fore)
-    prove stack.aft.size == 0
-      or piles.suits(problem, frame, stack.top(:aft), stack.aft.size - 1, :aft)
-  }
 }
 
 proof fn one_tier_less(frame: Frame, tier: Int, span: Span) {
@@ -117,11 +108,6 @@ proof fn one_tier_less(frame: Frame, tier: Int, span: Span) {
   claim frame.powered_between(tier, frame.height, span)
     == frame.powered_between(tier + 1, frame.height, span)
       + Int(tier < frame.height and frame.is_powered(tier, span))
-
-  top = min(frame.height, frame.plugs.size)
-  if tier < top {
-    prove range_list(tier, top) == [tier] + range_list(tier + 1, top)
-  }
 }
 
 // A container uses up what it needs, unless it blocks.
@@ -190,7 +176,6 @@ proof fn a_stack_is_limited(
     a_container_takes_room(problem, Bin { ..bin, piles: less }, span, kind, need, far)
     prove load(problem, sails, kinds, need)
       == load(problem, less, kinds, need) + only_if(kinds.has(kind), amount(problem, need, kind))
-    prove amount(problem, need, kind) >= 0
   }
 }
 
@@ -202,16 +187,6 @@ spec fn added(plan: Schedule, state: State, end: Int, measure: fn(Piles) -> Int)
   added(plan, state, end - 1, measure)
     + measure(plan.stay(end - 1, state.port).sails)
     - measure(state.piles(end - 1))
-}
-
-proof fn adding_up(plan: Schedule, state: State, end: Int, measure: fn(Piles) -> Int) {
-  require plan.histories.size == state.bins.size, 0 <= end <= state.bins.size
-  claim added(plan, state, end, measure)
-    == plan.histories[..end].sum(history => measure(history.at(state.port).sails))
-      - state.bins[..end].sum(bin => measure(bin.piles))
-  decreases end
-
-  if end > 0 { adding_up(plan, state, end - 1, measure) }
 }
 
 proof fn the_stacks_are_limited(
@@ -238,11 +213,8 @@ proof fn the_stacks_are_limited(
     bin = state.bins[end - 1]
     sails = plan.stay(end - 1, state.port).sails
     if end > first {
-      prove plan.histories[end - 1].follows(problem, :filling, state.port, bin)
       a_stack_is_limited(problem, bin, sails, kinds, need, far)
       no_room_is_negative(problem, Bin { ..bin, piles: sails }, need, far)
-    } else {
-      prove sails == bin.piles
     }
   }
 }
@@ -252,7 +224,6 @@ proof fn new_blockers_are_paid_for(problem: Problem, state: State, allowed: Int,
   claim added(plan, state, state.bins.size, stack => stack.blockers(problem)) <= allowed
 
   port = state.port
-  adding_up(plan, state, state.bins.size, stack => stack.blockers(problem))
   prove every s, history in plan.histories {
     history.at(port).sails.blockers(problem) <= history.debt(problem, :filling, port)
   } by {
@@ -263,9 +234,6 @@ proof fn new_blockers_are_paid_for(problem: Problem, state: State, allowed: Int,
       history,
     )
   }
-
-  prove plan.histories.sum(history => history.at(port).sails.blockers(problem))
-    <= plan.histories.sum(history => history.debt(problem, :filling, port))
 }
 
 proof fn a_pile_has_one_more_kind(
@@ -319,7 +287,6 @@ proof fn one_more_kind_is_added(
   if end > 0 {
     one_more_kind_is_added(problem, state, plan, end - 1, kinds, last, need)
     a_stack_has_one_more_kind(problem, plan.stay(end - 1, state.port).sails, kinds, last, need)
-    a_stack_has_one_more_kind(problem, state.piles(end - 1), kinds, last, need)
   }
 }
 
@@ -367,7 +334,6 @@ proof fn the_quay_is_cleared(
     prove kinds == earlier + [last]
     the_quay_is_cleared(problem, state, allowed, plan, earlier, need)
     one_more_kind_is_added(problem, state, plan, end, earlier, last, need)
-    adding_up(plan, state, end, stack => stack.count(last))
     prove added(plan, state, end, stack => stack.count(last)) == (state.quay.get(last) else 0)
   } else {
     no_kinds_add_nothing(problem, state, plan, end, kinds, need)

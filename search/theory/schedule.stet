@@ -193,15 +193,6 @@ pub proof fn changing_a_bin(
   spec paid =
     after.credit(problem, state.stage, state.port) - before.credit(problem, state.stage, state.port)
   claim schedule.works(problem, state.changed(s, stack, moved, added), allowed - paid)
-
-  next = state.changed(s, stack, moved, added)
-  prove every kind in 0..problem.kinds.size {
-    problem.destination(kind) <= state.port or next.stock(kind) == state.stock(kind)
-  } by {
-    sum_with(state.bins, s, after, bin => bin.piles.count(kind))
-  }
-
-  sum_with(state.bins, s, after, bin => bin.credit(problem, state.stage, state.port))
 }
 
 // Each blocker has to be restowed at some later port.
@@ -250,17 +241,8 @@ pub proof fn no_cost_is_negative(problem: Problem, state: State, allowed: Int, s
     if state.stage == :lifting {
       piles.blockers_stay_aboard(problem, frame, port, stay.kept, bin.piles)
       piles.blockers_stay_aboard(problem, frame, port, stay.kept, stay.sails)
-    } else {
-      piles.blockers_stay_aboard(problem, frame, port, bin.piles, stay.sails)
     }
   }
-
-  pairwise(
-    state.bins,
-    schedule.histories,
-    bin => bin.credit(problem, state.stage, port),
-    history => history.debt(problem, state.stage, port),
-  )
 }
 
 // The ship has reached this port, and what starts its journey there is on the quay.

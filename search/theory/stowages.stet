@@ -76,23 +76,6 @@ spec fn shows(
   }
 }
 
-// What a filled slot says about its own tier and the one beneath.
-proof fn tiers_are_stable(stowage: [Slot?], s: Int, tier: Int) {
-  require rules.is_stable(stowage), tier >= 0
-
-  spec fore = holder(stowage, s, tier, :fore) >= 0
-  spec aft = holder(stowage, s, tier, :aft) >= 0
-  spec forty = holder(stowage, s, tier, :both) >= 0
-  spec is_on_fore = holder(stowage, s, tier - 1, :fore) >= 0
-  spec is_on_aft = holder(stowage, s, tier - 1, :aft) >= 0
-  claim not (forty and (fore or aft))
-  claim if tier > 0 and fore { is_on_fore }
-  claim if tier > 0 and aft { is_on_aft }
-  claim if tier > 0 and forty {
-    holder(stowage, s, tier - 1, :both) >= 0 or (is_on_fore and is_on_aft)
-  }
-}
-
 // No pile has a gap, and the forties start where both the others end.
 proof fn piles_have_no_gaps(problem: Problem, stowage: [Slot?], s: Int, height: Int) {
   require rules.is_stable(stowage), height >= 0
@@ -115,10 +98,7 @@ proof fn piles_have_no_gaps(problem: Problem, stowage: [Slot?], s: Int, height: 
 
   decreases height
 
-  if height > 0 {
-    piles_have_no_gaps(problem, stowage, s, height - 1)
-    tiers_are_stable(stowage, s, height - 1)
-  }
+  if height > 0 { piles_have_no_gaps(problem, stowage, s, height - 1) }
 }
 
 proof fn piles_show_their_tiers(problem: Problem, stowage: [Slot?], s: Int, height: Int) {
@@ -237,12 +217,6 @@ proof fn stacks_add_up(
   if end > 0 {
     stacks_add_up(problem, voyage, stowage, end - 1, measure)
     a_stack_adds_up(problem, voyage, stowage, end - 1, measure)
-    capacity.sum_of_two(
-      range_list(0, stowage.size),
-      i => only_if(is_before(stowage, i, end), measure(kind_at(problem, i))),
-      i => only_if(is_before(stowage, i, end - 1), measure(kind_at(problem, i))),
-      i => only_if(is_in_stack(stowage, i, end - 1), measure(kind_at(problem, i))),
-    )
   }
 }
 
@@ -322,12 +296,6 @@ pub spec fn is_part_of(some_of: [Slot?], stowage: [Slot?]) -> Bool {
     and every i, entry in some_of { entry is none or entry == stowage[i] }
 }
 
-proof fn holders_agree(base: [Slot?], stowage: [Slot?], s: Int, tier: Int, span: Span) {
-  require rules.is_stable(stowage), is_part_of(base, stowage)
-  claim holder(base, s, tier, span) < 0
-    or holder(base, s, tier, span) == holder(stowage, s, tier, span)
-}
-
 // A part of a stowage that stands by itself is a base of each stack.
 pub proof fn a_part_is_a_base(
   problem: Problem,
@@ -344,8 +312,5 @@ pub proof fn a_part_is_a_base(
     a_part_is_a_base(problem, base, stowage, s, height - 1)
     piles_have_no_gaps(problem, base, s, height)
     piles_have_no_gaps(problem, stowage, s, height)
-    holders_agree(base, stowage, s, height - 1, :fore)
-    holders_agree(base, stowage, s, height - 1, :aft)
-    holders_agree(base, stowage, s, height - 1, :both)
   }
 }

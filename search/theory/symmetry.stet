@@ -19,9 +19,6 @@ pub spec fn is_like(problem: Problem, port: Int, a: History, b: History) -> Bool
 proof fn pairwise_equal<T: Exact>(xs: [T], ys: [T], f: fn(T) -> Int) {
   require xs.size == ys.size, every i, x in xs { f(x) == f(ys[i]) }
   claim xs.sum(f) == ys.sum(f)
-
-  schedule.pairwise(xs, ys, f, f)
-  schedule.pairwise(ys, xs, f, f)
 }
 
 // A schedule still works if each history is replaced with one that's like it.
@@ -60,11 +57,6 @@ pub proof fn like_histories_work(
     pairwise_equal(bins, state.bins, bin => bin.piles.count(kind))
   }
 
-  pairwise_equal(
-    other.histories,
-    plan.histories,
-    history => history.debt(problem, state.stage, port),
-  )
   pairwise_equal(bins, state.bins, bin => bin.credit(problem, state.stage, port))
 }
 
@@ -85,25 +77,6 @@ pub proof fn reordered_histories_work(
   require all_follow(problem, state.stage, port, other.histories, bins)
 
   claim other.works(problem, State { ..state, bins }, allowed)
-
-  prove every leg in port..problem.loads.size {
-    every kind in 0..problem.kinds.size { other.aboard(leg, kind) == plan.aboard(leg, kind) }
-  } by {
-    permutation_sum(other.histories, plan.histories, history => history.at(leg).sails.count(kind))
-  }
-
-  prove every kind in 0..problem.kinds.size {
-    State { ..state, bins }.stock(kind) == state.stock(kind)
-  } by {
-    permutation_sum(bins, state.bins, bin => bin.piles.count(kind))
-  }
-
-  permutation_sum(
-    other.histories,
-    plan.histories,
-    history => history.debt(problem, state.stage, port),
-  )
-  permutation_sum(bins, state.bins, bin => bin.credit(problem, state.stage, port))
 }
 
 pub spec fn all_follow(
@@ -219,11 +192,7 @@ pub proof fn a_mirror_follows(
   a_flipped_stack_may_sail(problem, frame, port, history.at(port).sails)
   prove every later in port + 1..problem.loads.size {
     schedule.may_sail(problem, frame, later, mirrored(history).at(later).sails)
-  } by {
-    a_flipped_stack_may_sail(problem, frame, later, history.at(later).sails)
   }
-
-  prove mirrored(history).is_lawful(problem, frame, port)
 }
 
 // The other bin is this one, or its mirror image in a frame whose ends have the same plugs.

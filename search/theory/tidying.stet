@@ -37,6 +37,7 @@ proof fn stacks_have_an_order(a: Piles, b: Piles, c: Piles) {
   claim is_at_least(a, b) or is_at_least(b, a)
   claim if is_at_least(a, b) and is_at_least(b, c) { is_at_least(a, c) }
 
+  // The order is that of the first pile that differs.
   comparing_is_antisymmetric(a.fore, b.fore)
   comparing_is_antisymmetric(a.aft, b.aft)
   comparing_is_antisymmetric(a.forties, b.forties)
@@ -111,6 +112,7 @@ proof fn settling_keeps_totals(
   spec after = settled_on(problem, port, base, stack)
   claim after.total(measure) == stack.total(measure)
 
+  // Each pile is only reordered.
   permutation_sum(after.fore, stack.fore, measure)
   permutation_sum(after.aft, stack.aft, measure)
   permutation_sum(after.forties, stack.forties, measure)
@@ -302,9 +304,6 @@ proof fn sorting(port: Int, bases: [Bin], histories: [History]) {
     swapped = histories.swapped(least, last)
     sorting(port, bases[..last], swapped[..last])
     permutation_swapped(histories, least, last)
-    prove swapped == swapped[..last] + [histories[least]]
-    prove is_permutation(after, swapped)
-    permutation_transitive(after, swapped, histories)
     prove every twin in 0..last {
       if bases[twin] == bases[last] {
         is_at_least(after[twin].at(port).sails, histories[least].at(port).sails)
