@@ -1,3 +1,4 @@
+import ../core/samples { forty, stack, voyage_of }
 import ./model
 import ./piles_model
 
@@ -32,4 +33,13 @@ test "a better plan that the exact search comes upon is the one that's returned"
   :planned(solution) = plan(voyage, 100_000) else panic("there's a plan")
   expect solution.is_optimal()
   expect solution.plan.restows == piles_model.fewest_restows(voyage)
+}
+
+// The weights are even and add up to just what the stacks bear, but each limit is odd. No count
+// shows that, and there are far too many arrangements to try.
+test "an undecided voyage names the port that it found no stowage for" {
+  port = each(0..3)
+  weights = List.filled_by(39, i => 2 * (i + 1)) + [84]
+  cargo = weights.map(weight => forty(port, port + 1, weight)) + [forty(0, 3, 0)]
+  expect plan(voyage_of(List.filled(4, stack(20, 411)), cargo), 200_000) == :undecided(port)
 }
