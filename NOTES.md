@@ -24,7 +24,7 @@
    forty or two twenties.
 5. A crane can make the moves in the order given, they lead to the slots that the plan shows, and
    the restow count is what they add up to. Each move uses a slot that the bay has, and that's as
-   long as the container.
+   long as the container. A container is only put aboard at a port that it's due to sail from.
 6. A plan is called optimal only if no plan has fewer restows, and none has fewer than its lower
    bound.
 7. A voyage is called impossible only if it has no plan, and no stowage could leave the port that's

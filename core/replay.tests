@@ -109,6 +109,21 @@ test "a container can't be put down in a slot of the wrong length, even for a mo
   }
 }
 
+// Lifts at a container's destination aren't restows, so putting it back there would hide some.
+test "a container can't come aboard before its origin or after its discharge, even for a moment" {
+  voyage = voyage_of([stack(1)], [forty(1, 2)])
+  expect replay(voyage, [[place(0, 0), lift(0, 0)], [place(0, 0)], [lift(0, 0)]]) fails Violation {
+    port: 0,
+    fault: :not_at_this_port(0),
+  }
+
+  expect replay(voyage, [
+    [],
+    [place(0, 0)],
+    [lift(0, 0), place(0, 0), lift(0, 0)],
+  ]) fails Violation { port: 2, fault: :not_at_this_port(1) }
+}
+
 test "weight and plugs only matter when the ship leaves" {
   stacks = [stack(1, 10, [Plug { tier: 0 }]), stack(1, 0)]
   voyage = voyage_of(stacks, [reefer(forty(0, 1, 10))])
