@@ -1,6 +1,7 @@
 #!/usr/bin/env python3
 # Plans full-size bays with the built program, $PROGRAM, and replays the JSON that it prints. The
 # replay here knows only the spec and the README, so it also covers reading and writing the files.
+# The report for people then has to show the same plan.
 import json
 import os
 import random
@@ -56,7 +57,8 @@ def replay(voyage, plan):
                     assert len(column) == move["tier"] and column.pop() is container
             assert (move["action"] == "load") == (container["origin"] == call["name"])
             assert (move["action"] == "discharge") == (container["destination"] == call["name"])
-            restows += move["action"] == "lift_off"
+        assert call["restows"] == sum(move["action"] == "lift_off" for move in call["moves"])
+        restows += call["restows"]
 
         cells = set()
         for s, stack in enumerate(voyage["stacks"]):
@@ -78,13 +80,54 @@ def replay(voyage, plan):
     return restows
 
 
+def restows_in_words(count):
+    return "1 restow" if count == 1 else f"{count:,} restows"
+
+
+def drawing_of(voyage, departure):
+    stacks = range(1, len(voyage["stacks"]) + 1)
+    ids = {(e["stack"], e["tier"], e.get("end")): e["container"] for e in departure}
+    weights = {container["id"]: container["weight"] for container in voyage["containers"]}
+
+    def level(s, tier):
+        twenties = "/".join(ids.get((s, tier, end), ".") for end in ("fore", "aft"))
+        return ids.get((s, tier, None), ".") if twenties == "./." else twenties
+
+    for tier in range(max(entry["tier"] for entry in departure), 0, -1):
+        yield f"tier {tier} " + " ".join(level(s, tier) for s in stacks)
+    yield "stack " + " ".join(map(str, stacks))
+    yield "weight " + " ".join(
+        str(sum(weights[e["container"]] for e in departure if e["stack"] == s)) for s in stacks)
+
+
+def report_of(voyage, plan):
+    """Yields the report's lines, with single spaces and no blank ones."""
+    total = restows_in_words(plan["restows"])
+    if plan["optimal"]:
+        yield f"Optimal plan: {total}."
+    else:
+        yield f"Best plan found: {total}. It isn't proved optimal, and the lower bound is {plan['lower_bound']}."
+    for call in plan["ports"]:
+        yield f"{call['name']}: {restows_in_words(call['restows'])}"
+        for move in call["moves"]:
+            slot = f"stack {move['stack']} tier {move['tier']} {move.get('end', '')}".strip()
+            yield f"{move['action'].replace('_', ' ')} {move['container']} {slot}"
+        if call["departure"]:
+            yield from drawing_of(voyage, call["departure"])
+
+
+def run(voyage, effort, *options):
+    command = [os.environ["PROGRAM"], "-", "--effort", str(effort), *options]
+    return subprocess.run(command, input=json.dumps(voyage), stdout=subprocess.PIPE, text=True, check=True).stdout
+
+
 def check(voyage, effort, most_restows):
-    command = [os.environ["PROGRAM"], "-", "--json", "--effort", str(effort)]
-    printed = subprocess.run(command, input=json.dumps(voyage), stdout=subprocess.PIPE, text=True, check=True)
-    plan = json.loads(printed.stdout)
+    plan = json.loads(run(voyage, effort, "--json"))
     print(len(voyage["containers"]), "containers:", plan["restows"], "restows")
     assert plan["lower_bound"] <= plan["restows"] == replay(voyage, plan) <= most_restows
     assert plan["optimal"] == (plan["lower_bound"] == plan["restows"])
+    printed = [" ".join(line.split()) for line in run(voyage, effort).splitlines() if line]
+    assert printed == list(report_of(voyage, plan))
 
 
 # Nobody knows the best plans for the last two. Their limits are a little above what's found today.
