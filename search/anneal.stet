@@ -98,7 +98,7 @@ fn Annealer.has_reached(self, target: Size) -> Bool {
 
 // Puts the next container, or pair of twenties, in the stack where it costs least.
 fn Annealer.place_next(edit self) {
-  first = @unplaced.pop() else return
+  first = @unplaced.pop() else panic("a container is left to place")
   var group: List<Ride> = [first]
   if first.span != :both and @unplaced.last() is some(next) {
     if next.span != :both and next.has_same_ports(first) {

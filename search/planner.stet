@@ -158,5 +158,5 @@ fn stow(leg: Voyage, steps: Int) -> Verdict {
     if verdict == :refuted or kept == :all_rules { return verdict }
   }
 
-  :gave_up
+  panic("the search under all the rules gives the verdict")
 }
