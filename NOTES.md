@@ -14,6 +14,17 @@
   leaves?** The spec only sets limits "at every departure". We take it that the bay has no such slot,
   so `check` refuses the move. Weight and plugs are only looked at on departure. No best plan depends
   on this, since such a move only adds a restow.
+- **Is "undecided" good enough where weight limits and plugs only rule a voyage out together?** The
+  spec allows it, so we've left it, but a planner may see at once what the search can't. Take nine
+  stacks of height 8 that bear 200,000, and a tenth that bears 25,000 and has the only plug, at tier
+  1. The cargo is a refrigerated forty of 30,000, and 20 dry forties of 5,000, 5,500 and so on.
+  That's undecided at the default effort, though it's called impossible at once if the tenth stack
+  is listed first. A count of what the stacks with plugs can bear would settle this one. It would
+  add a case to `Shortage`, and wouldn't settle all: refrigerated forties can also take the floors
+  of some stacks, and leave the twenties too heavy for the rest.
+- **Should more effort never give a worse plan?** Each effort has its own cooling schedule, so one
+  full bay got 165 restows at an effort of 50, 217 at 100 and 97 at 1000. One schedule for all
+  efforts would rule that out, but most runs would then stop partway through their longest cooling.
 
 ## Rules that must always hold
 1. Every container is aboard at each departure from its origin until its destination, and at no

@@ -7,7 +7,8 @@ The answer is one of these:
 - **A plan,** with the crane's moves and the slots at each departure. It comes with a lower bound
   on the restows, and is called optimal only if it meets that bound.
 - **Impossible,** with a port that the ship can't leave, and why.
-- **Undecided,** if the search ran out of effort before it found either.
+- **Undecided,** if the search ran out of effort before it found either. That can happen even in a
+  small bay, if it's impossible only because of how weight limits and plugs combine.
 
 ## The command
 
@@ -43,9 +44,12 @@ Stacks and tiers count from 1, and tier 1 is the bottom. A plug with no `end` me
 `fore` and `aft` ends of its tier. Weights are whole numbers in any one unit. `plugs` and `reefer`
 may be left out.
 
-`--effort` limits the search. The default of 1000 takes about ten seconds, unless a proof ends it
-sooner. The same input and effort always give the same plan. The exit code is 0 for a plan, 1 for
-an impossible voyage, 2 for bad input, 3 if it's undecided and 4 if the output couldn't be written.
+`--effort` limits the search. The default of 1000 takes about 10 to 20 seconds, unless a proof ends
+it sooner. The same input and effort always give the same plan. More effort usually gives a better
+one, but can give a worse one.
+
+The exit code is 0 for a plan, 1 for an impossible voyage, 2 for bad input, 3 if it's undecided and
+4 if the output couldn't be written.
 
 ## The library
 
@@ -56,6 +60,9 @@ Add it to a project with `stet add PATH ship/restow`, and write `import ship/res
 - `restow.plan(voyage, effort)` returns one of the three answers.
 - `restow.check(voyage, moves)` replays moves of your own, and returns their plan and restow count,
   or fails with the first rule that they break.
+
+Building a voyage panics if a weight is negative, or a destination isn't a port after the origin, so
+check outside data first.
 
 ## How it searches
 
@@ -89,9 +96,9 @@ If a search ever proposed a broken plan, `plan` would panic and not return it.
 **Proved** of `plan`:
 - No lawful plan has fewer restows than the lower bound, or than a plan that's called optimal.
 - A voyage is called impossible only if it has no plan, and no stowage could leave the port that's
-  named.
-- In a shortage, more is needed than is available, and both numbers are what `is_true` in
-  search/shortage.stet says they are.
+  named. That may not be the first such port.
+- If the reason is a shortage, such as of levels or plugs, its two numbers are what the cargo needs
+  and what the bay can offer, and the first is larger. search/shortage.stet defines each count.
 
 That covers the counts, the easier voyages, the adding up of bounds, and the exhaustive search with
 all its short cuts and remembered dead ends.
@@ -107,5 +114,6 @@ all its short cuts and remembered dead ends.
   voyages.
 - That `plan` finds a plan when there is one, how good it is, and how high the lower bound gets. The
   proofs would allow "undecided" every time. They also don't say that a call ends, or never panics.
+- Which port an undecided answer names.
 - Reading the voyage, printing the answer and the exit codes. A separate script replays the JSON for
-  full-size bays.
+  full-size bays, and compares the printed report with it.
