@@ -6,6 +6,7 @@ import json
 import os
 import random
 import subprocess
+from concurrent.futures import ThreadPoolExecutor
 
 
 def make_voyage(seed, stack_count, height, port_count, fill):
@@ -122,11 +123,13 @@ def run(voyage, effort, *options):
 
 
 def check(voyage, effort, most_restows):
-    plan = json.loads(run(voyage, effort, "--json"))
+    with ThreadPoolExecutor() as pool:
+        report = pool.submit(run, voyage, effort)
+        plan = json.loads(run(voyage, effort, "--json"))
     print(len(voyage["containers"]), "containers:", plan["restows"], "restows")
     assert plan["lower_bound"] <= plan["restows"] == replay(voyage, plan) <= most_restows
     assert plan["optimal"] == (plan["lower_bound"] == plan["restows"])
-    printed = [" ".join(line.split()) for line in run(voyage, effort).splitlines() if line]
+    printed = [" ".join(line.split()) for line in report.result().splitlines() if line]
     assert printed == list(report_of(voyage, plan))
 
 
