@@ -49,7 +49,7 @@ it sooner. The same input and effort always give the same plan. More effort usua
 one, but can give a worse one.
 
 The exit code is 0 for a plan, 1 for an impossible voyage, 2 for bad input, 3 if it's undecided and
-4 if the output couldn't be written.
+4 if the output couldn't be written. A closed pipe ends it quietly with 141.
 
 ## The library
 
