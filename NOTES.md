@@ -1,32 +1,12 @@
 # Notes
 
 ## Open questions about the spec
-- **Is a container that's moved only to make room a restow?** The spec speaks of lifting one "to
-  reach one beneath it". Some voyages also need a container moved to free a plug, to spread weight
-  or to get twenties under a forty. We allow those moves, and count each as a restow, since it
-  costs the same lifts. Forbidding them would make some of those voyages impossible.
-- **May a level hold a single twenty?** We take it that it may, since "a forty can rest on two
-  twenties, never on just one" implies so. The fore and aft ends of a stack can then rise to
-  different heights, as long as each twenty has one beneath it.
-- **Which plug does a refrigerated forty need?** We let it use a plug at either end of its level. A
-  twenty needs one at its own end.
-- **May a crane put a container down above a stack's height, if it lifts it again before the ship
-  leaves?** The spec only sets limits "at every departure". We take it that the bay has no such slot,
-  so `check` refuses the move. Weight and plugs are only looked at on departure. No best plan depends
-  on this, since such a move only adds a restow.
-- **Is "undecided" good enough where weight limits and plugs only rule a voyage out together?** The
-  spec allows it, so we've left it, but a planner may see at once what the search can't. Take nine
-  stacks of height 8 that bear 200,000, and a tenth that bears 25,000 and has the only plug, at tier
-  1. The cargo is a refrigerated forty of 30,000, and 20 dry forties of 5,000, 5,500 and so on.
-  That's undecided at the default effort, though it's called impossible at once if the tenth stack
-  is listed first. A count of what the stacks with plugs can bear would settle this one. It would
-  add a case to `Shortage`, and wouldn't settle all: refrigerated forties can also take the floors
-  of some stacks, and leave the twenties too heavy for the rest.
-- **Should more effort never give a worse plan?** Each effort has its own cooling schedule, so one
-  full bay got 165 restows at an effort of 50, 217 at 100 and 97 at 1000. One schedule for all
-  efforts would rule that out, but most runs would then stop partway through their longest cooling.
+None.
 
 ## Rules that must always hold
+With an arrival, rules 1 to 8 are about its port and the later ones, and about plans that start from
+exactly its slots.
+
 1. Every container is aboard at each departure from its origin until its destination, and at no
    other, in a slot that it shares with nothing.
 2. No stack leaves a port higher or heavier than its limit.
@@ -42,9 +22,25 @@
    named.
 8. `check` accepts every list of moves that keeps rules 1 to 5. For any other, it names the first
    port where one is broken, and a fault that's true there.
+9. An arrival is refused exactly when its port is unknown, or its stowage breaks this rule: it lists,
+   once each, just the containers from an earlier port that are bound for this one or a later one,
+   each supported, in a slot of its own that the bay has and that's as long as it is. The refusal is
+   never a panic, and names the port or a container at fault. Weight and plugs are no reason for it.
+10. The lower bound is at least the number of containers that arrive above one with an earlier
+    destination, at any higher tier of the same stack and sharing an end.
 
 ## Other rules that a user would notice
 - The bay is empty before the first port and after the last.
+- A move that's made only to make room, such as to free a plug or spread weight, is a restow.
+- A level may hold one twenty, so a stack's two ends can rise to different heights.
+- A refrigerated forty may use a plug at either end of its level. A twenty needs one at its own end.
+- Nothing goes above a stack's height, even briefly. Weight and plugs only matter on departure.
+- "Undecided" is good enough where weight limits and plugs only rule a voyage out together.
+- More effort may give a worse plan.
+- Ports before an arrival aren't shown or counted, and can't make a voyage impossible or undecided.
+  Their containers must still be well formed.
+- Replanning a full-size bay from one of its own departures takes no longer than planning the whole
+  voyage, and gets about as few restows as the rest of the old plan had.
 - A container that's lifted off is put back at the same port, in any stack, and that's one restow.
   The quay has room for any number meanwhile.
 - A stack's weight limit covers both of its ends together, and a stack may be exactly at it. There's
