@@ -5,12 +5,17 @@ import ./voyage { Action, Slot, Span }
 
 pub type Bay { pub readonly stowage: Stowage, occupants: Map<Slot, Size> }
   claim is_stable(@stowage)
-  claim every container, entry in @stowage {
-    if entry is some(slot) { @occupants.get(slot) == container }
-  }
-  claim every slot, container in @occupants {
-    container < @stowage.size and @stowage[container] == slot
-  }
+  claim are_occupants(@occupants, @stowage)
+
+// The map gives the container in each of the stowage's slots, and has no others.
+spec fn are_occupants(occupants: Map<Slot, Size>, stowage: [Slot?]) -> Bool {
+  (every container, entry in stowage {
+    if entry is some(slot) { occupants.get(slot) == container }
+  })
+    and every slot, container in occupants {
+      container < stowage.size and stowage[container] == slot
+    }
+}
 
 pub table Refusal | message: Str {
   not_there       | "it isn't in that slot"
@@ -44,24 +49,59 @@ pub fn Bay.empty(container_count: Size) -> Bay {
   Bay { stowage: List.filled(container_count, none), occupants: Map() }
 }
 
-// Says whether any container takes up a part of this slot.
-fn Bay.is_taken(self, slot: Slot) -> Bool {
-  claim result == rules.is_taken(@stowage, slot)
+// Why a stowage can't stand, with a container that's at fault.
+pub type Unstable = slot_shared(Size) | unsupported(Size)
 
-  @occupants.has(Slot { ..slot, span: :both })
-    or (slot.span != :aft and @occupants.has(Slot { ..slot, span: :fore }))
-    or (slot.span != :fore and @occupants.has(Slot { ..slot, span: :aft }))
+pub fn Bay.of(stowage: [Slot?]) -> Bay fails Unstable {
+  claim succeeds == is_stable(stowage)
+  claim if succeeds { result.stowage == stowage }
+  claim if fails e {
+    match e {
+      :slot_shared(i) => rules.shares_its_slot(stowage, i)
+      :unsupported(i) =>
+        i < stowage.size and stowage[i] is some(slot) and not is_supported(stowage, slot)
+    }
+  }
+
+  var occupants = Map<Slot, Size>()
+  for i, entry in stowage {
+    invariant are_occupants(occupants, stowage[..i])
+    invariant every j in 0..i { not rules.shares_its_slot(stowage[..i], j) }
+
+    slot = entry else continue
+    if is_taken(occupants, slot) { fail :slot_shared(i) }
+    occupants[slot] = i
+  }
+
+  for i, entry in stowage {
+    if entry is some(slot) and not supports(occupants, slot) { fail :unsupported(i) }
+  }
+
+  Bay { stowage, occupants }
 }
 
-fn Bay.supports(self, slot: Slot) -> Bool {
-  claim result == is_supported(@stowage, slot)
+// Says whether any container takes up a part of this slot.
+fn is_taken(occupants: Map<Slot, Size>, slot: Slot) -> Bool {
+  claim every stowage: Stowage {
+    if are_occupants(occupants, stowage) { result == rules.is_taken(stowage, slot) }
+  }
+
+  occupants.has(Slot { ..slot, span: :both })
+    or (slot.span != :aft and occupants.has(Slot { ..slot, span: :fore }))
+    or (slot.span != :fore and occupants.has(Slot { ..slot, span: :aft }))
+}
+
+fn supports(occupants: Map<Slot, Size>, slot: Slot) -> Bool {
+  claim every stowage: Stowage {
+    if are_occupants(occupants, stowage) { result == is_supported(stowage, slot) }
+  }
 
   if slot.tier == 0 { return true }
   below = Slot { ..slot, tier: slot.tier - 1 }
-  @occupants.has(below)
+  occupants.has(below)
     or (slot.span == :both
-      and @occupants.has(Slot { ..below, span: :fore })
-      and @occupants.has(Slot { ..below, span: :aft }))
+      and occupants.has(Slot { ..below, span: :fore })
+      and occupants.has(Slot { ..below, span: :aft }))
 }
 
 pub fn Bay.lift(edit self, container: Size, slot: Slot) fails Refusal {
@@ -72,7 +112,10 @@ pub fn Bay.lift(edit self, container: Size, slot: Slot) fails Refusal {
     == if succeeds { (old @stowage).with_item_at(container, none) } else { old @stowage }
 
   if @stowage[container] != slot { fail :not_there }
-  if Size.of(slot.tier + 1) is some(tier) and @is_taken(Slot { ..slot, tier }) { fail :covered }
+  if Size.of(slot.tier + 1) is some(tier) and is_taken(@occupants, Slot { ..slot, tier }) {
+    fail :covered
+  }
+
   @stowage[container] = none
   _ = @occupants.swap_remove(slot)
 }
@@ -85,8 +128,8 @@ pub fn Bay.place(edit self, container: Size, slot: Slot) fails Refusal {
     == if succeeds { (old @stowage).with_item_at(container, slot) } else { old @stowage }
 
   if @stowage[container] is not none { fail :already_aboard }
-  if @is_taken(slot) { fail :slot_taken }
-  if not @supports(slot) { fail :unsupported }
+  if is_taken(@occupants, slot) { fail :slot_taken }
+  if not supports(@occupants, slot) { fail :unsupported }
   @stowage[container] = slot
   @occupants[slot] = container
 }

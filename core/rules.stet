@@ -1,6 +1,6 @@
 // States the spec's rules, for claims to use. Nothing here runs, and nothing here calls the code
 // that it judges.
-import ./voyage { Container, Move, Slot, Span, Stack, Voyage }
+import ./voyage { Arrival, Container, Move, Slot, Span, Stack, Voyage }
 
 // The slot of each of the voyage's containers, in their order, or none for one that's ashore.
 pub type Stowage = List<Slot?>
@@ -64,6 +64,12 @@ pub spec fn is_stable(stowage: [Slot?]) -> Bool {
   }
 }
 
+pub spec fn shares_its_slot(stowage: [Slot?], i: Int) -> Bool {
+  0 <= i < stowage.size
+    and stowage[i] is some(slot)
+    and any j, entry in stowage { j != i and entry is some(other) and collide(slot, other) }
+}
+
 // Every container that's aboard is in a slot that it fits.
 pub spec fn all_fit(voyage: Voyage, stowage: [Slot?]) -> Bool {
   stowage.size == voyage.containers.size and every i, entry in stowage {
@@ -109,6 +115,23 @@ pub spec fn can_place(stowage: [Slot?], container: Int, slot: Slot) -> Bool {
 // The container has to be aboard when the ship leaves this port.
 pub spec fn is_due(container: Container, port: Int) -> Bool {
   container.origin <= port < container.destination
+}
+
+// The container is aboard when the ship reaches this port.
+pub spec fn is_brought(container: Container, port: Int) -> Bool {
+  container.origin < port <= container.destination
+}
+
+// Just the right containers are aboard on reaching this port, and each stands in a slot of its own.
+// Weight and plugs don't matter.
+pub spec fn may_bring(voyage: Voyage, port: Int, stowage: [Slot?]) -> Bool {
+  all_fit(voyage, stowage) and is_stable(stowage) and every i, container in voyage.containers {
+    (stowage[i] is not none) == is_brought(container, port)
+  }
+}
+
+pub spec fn may_arrive(voyage: Voyage, start: Arrival) -> Bool {
+  start.port < voyage.ports.size and may_bring(voyage, start.port, start.stowage)
 }
 
 // A crane can only place a container that's due to sail from this port, in a slot that it fits.

@@ -32,6 +32,15 @@ pub data Container {
 pub data Voyage { ports: List<Text>, stacks: List<Stack>, containers: List<Container> }
   where every container in containers { container.destination < ports.size }
 
+// Where a plan starts: a port, and the slot of each of the voyage's containers on reaching it,
+// before any move there. One that's ashore has none.
+pub data Arrival { port: Size, stowage: List<Slot?> }
+
+// A whole voyage starts with an empty bay at its first port.
+pub fn Arrival.empty(voyage: Voyage) -> Arrival {
+  Arrival { port: 0, stowage: List.filled(voyage.containers.size, none) }
+}
+
 // A crane lifts a container from its slot to the quay, or places one from the quay in a slot.
 pub type Action = lift | place
 
