@@ -5,6 +5,7 @@
 
 pub module
 
+import ./core/arrivals
 import ./core/bay
 import ./core/faults
 import ./core/replay
@@ -21,6 +22,7 @@ pub type Length = voyage.Length
 pub type Weight = voyage.Weight
 pub type Slot = voyage.Slot
 pub type Span = voyage.Span
+pub type Arrival = voyage.Arrival
 pub type Move = voyage.Move
 pub type Action = voyage.Action
 
@@ -35,6 +37,8 @@ pub type Shortage = shortage.Shortage
 pub type Violation = faults.Violation
 pub type Fault = faults.Fault
 pub type Refusal = bay.Refusal
+pub type BadArrival = arrivals.BadArrival
+pub type Flaw = arrivals.Flaw
 
 // How long to search, in millions of steps. 100 is very roughly a second.
 pub type Effort = Int where 1 <= it <= Int.max_value() / 1_000_000
@@ -44,12 +48,14 @@ pub const default_effort: Effort = 1000
 // Returns the best plan that it finds, or why there's none. It stops early once it has proved a
 // plan optimal or the voyage impossible. The same arguments always give the same outcome.
 pub fn plan(voyage: Voyage, effort: Effort = default_effort) -> Outcome {
-  claim if result is :planned(solution) { replay.is_sound(voyage, solution.plan) }
+  claim if result is :planned(solution) {
+    replay.is_sound(voyage, Arrival.empty(voyage), solution.plan)
+  }
 
   // No plan beats the lower bound, or a plan that's called optimal.
   claim if result is :planned(solution) {
     every rival: Plan {
-      if replay.is_sound(voyage, rival) {
+      if replay.is_sound(voyage, Arrival.empty(voyage), rival) {
         solution.lower_bound <= rival.restows
           and (not solution.is_optimal() or solution.plan.restows <= rival.restows)
       }
@@ -61,7 +67,7 @@ pub fn plan(voyage: Voyage, effort: Effort = default_effort) -> Outcome {
   claim if result is :impossible(port, _) {
     port < voyage.leg_count()
       and rules.is_stuck(voyage, port)
-      and every rival: Plan { not replay.is_sound(voyage, rival) }
+      and every rival: Plan { not replay.is_sound(voyage, Arrival.empty(voyage), rival) }
   }
 
   // A shortage's numbers are true.
@@ -73,12 +79,32 @@ pub fn plan(voyage: Voyage, effort: Effort = default_effort) -> Outcome {
 // Replays a list of moves for each port, such as a plan that was edited by hand. Returns the plan
 // that they make, with its restow count, or fails with the first rule that they break.
 pub fn check(voyage: Voyage, moves: [List<Move>]) -> Plan fails Violation {
-  claim succeeds == rules.is_lawful(voyage, moves)
-  claim if fails violation { faults.is_true(voyage, moves, violation) }
-  claim if succeeds { replay.is_sound(voyage, result) }
+  claim succeeds == rules.is_lawful(voyage, Arrival.empty(voyage), moves)
+  claim if fails violation {
+    faults.is_true(voyage, Arrival.empty(voyage), moves, violation)
+  }
+
+  claim if succeeds { replay.is_sound(voyage, Arrival.empty(voyage), result) }
   claim if succeeds {
     every port, call in result.calls { call.moves == moves[port] }
   }
 
-  replay.replay(voyage, moves)
+  replay.replay(voyage, Arrival.empty(voyage), moves)
+}
+
+// Does what `check` does, from an arrival. There's a list of moves for that port and each later
+// one, and a violation's port keeps its number in the whole voyage.
+pub fn check_from(voyage: Voyage, arrival: Arrival, moves: [List<Move>]) -> Plan
+    fails BadArrival | Violation {
+  claim (fails BadArrival(_)) == not rules.may_arrive(voyage, arrival)
+  claim succeeds == (rules.may_arrive(voyage, arrival) and rules.is_lawful(voyage, arrival, moves))
+  claim if fails BadArrival(complaint) { arrivals.is_true(voyage, arrival, complaint) }
+  claim if fails Violation(violation) { faults.is_true(voyage, arrival, moves, violation) }
+  claim if succeeds { replay.is_sound(voyage, arrival, result) }
+  claim if succeeds {
+    every n, call in result.calls { call.moves == moves[n] }
+  }
+
+  arrivals.check(voyage, arrival)
+  replay.replay(voyage, arrival, moves)
 }

@@ -1,5 +1,5 @@
 import random
-import ./core/samples { forty, reefer, stack, twenty, voyage_of }
+import ./core/samples { forty, reefer, slot_at, stack, twenty, voyage_of }
 import ./search/model
 
 test "a small voyage gets the model's answer, and a proof of it" (seed: Int) {
@@ -82,4 +82,56 @@ test "a full-size bay is impossible if reefer forties take every floor that twen
   stacks = List.filled(20, stack(10, 9000, [Plug { tier: 0 }]))
   cargo = forties(20).map(reefer) + forties(170) + [twenty(0, 1), twenty(0, 1)]
   expect plan(voyage_of(stacks, cargo), 100) == :impossible(0, :no_arrangement)
+}
+
+test "an arrival is refused just when the model couldn't have built it" (seed: Int) {
+  voyage = model.small_voyage(seed)
+  var rng = random.new(seed)
+  for _ in 0..50 {
+    var arrival = model.careless_arrival(voyage, rng.below(1000))
+    slot = slot_at(rng.below(3), rng.below(3), Span.all[rng.below(3)])
+    if arrival.stowage.is_empty() or rng.chance(0.1) {
+      arrival.port += 1
+    } else {
+      arrival.stowage[rng.below(voyage.containers.size)] = if rng.chance(0.9) { slot } else { none }
+    }
+
+    if model.could_arrive(voyage, arrival) {
+      expect check_from(voyage, arrival, []) fails Violation { fault: :wrong_port_count, .. }
+    } else {
+      expect check_from(voyage, arrival, []) fails BadArrival(_)
+    }
+  }
+}
+
+test "moves are checked from an arrival, and a port keeps its number" {
+  voyage = voyage_of([stack(2), stack(2)], [forty(0, 1), forty(0, 2)])
+  arrival = Arrival { port: 1, stowage: [slot_at(0, 0), slot_at(0, 1)] }
+  lift_off = Move { action: :lift, container: 1, slot: slot_at(0, 1) }
+  discharge = Move { action: :lift, container: 0, slot: slot_at(0, 0) }
+  put_back = Move { action: :place, container: 1, slot: slot_at(0, 0) }
+  last = Move { ..put_back, action: :lift }
+
+  checked = check_from(voyage, arrival, [[lift_off, discharge, put_back], [last]])
+  expect (checked.first_port, checked.calls.size, checked.restows) == (1, 2, 1)
+  expect check_from(voyage, arrival, [[discharge], [last]]) fails Violation {
+    port: 1,
+    fault: :impossible_move(0, :covered),
+  }
+
+  expect check_from(voyage, arrival, [[lift_off, discharge, put_back], []]) fails Violation {
+    port: 2,
+    fault: :left_aboard(1),
+  }
+
+  expect check_from(voyage, arrival, [[]]) fails Violation { port: 2, fault: :wrong_port_count }
+}
+
+test "what arrives overweight or unplugged can't leave that way" {
+  arrival = Arrival { port: 1, stowage: [slot_at(0, 0)] }
+  moves: List<List<Move>> = [[], [Move { action: :lift, container: 0, slot: slot_at(0, 0) }]]
+  heavy = voyage_of([stack(1, 0)], [forty(0, 2)])
+  expect check_from(heavy, arrival, moves) fails Violation { port: 1, fault: :overweight(0) }
+  warm = voyage_of([stack(1)], [reefer(forty(0, 2))])
+  expect check_from(warm, arrival, moves) fails Violation { port: 1, fault: :no_plug(0) }
 }

@@ -1,7 +1,7 @@
 // Lists the ways in which moves can break a rule, and states what each of them means.
 import ./bay
 import ./rules
-import ./voyage { Move, Voyage, Slot }
+import ./voyage { Arrival, Move, Voyage, Slot }
 
 // The rule that was broken. `move` counts from 0 at each port.
 pub type Fault =
@@ -97,20 +97,21 @@ pub spec fn is_true_of_call(
 
 // The violation names the first port where a rule is broken, and a fault that's true there. Too
 // many or too few lists of moves come before any other fault, and name the first without a match.
-pub spec fn is_true(voyage: Voyage, moves: [List<Move>], violation: Violation) -> Bool {
+pub spec fn is_true(
+  voyage: Voyage,
+  start: Arrival,
+  moves: [List<Move>],
+  violation: Violation,
+) -> Bool {
   port = violation.port
-  if moves.size != voyage.ports.size {
-    return violation.fault == :wrong_port_count and port == min(moves.size, voyage.ports.size)
+  end = start.port + moves.size
+  if end != voyage.ports.size {
+    return violation.fault == :wrong_port_count and port == min(end, voyage.ports.size)
   }
 
-  port < moves.size
-    and (every earlier in 0..port { rules.is_lawful_at(voyage, moves, earlier) })
-    and not rules.is_lawful_at(voyage, moves, port)
-    and is_true_of_call(
-      voyage,
-      port,
-      rules.arrival(voyage, moves, port),
-      moves[port],
-      violation.fault,
-    )
+  n = port - start.port
+  0 <= n < moves.size
+    and (every earlier in 0..n { rules.is_lawful_at(voyage, start, moves, earlier) })
+    and not rules.is_lawful_at(voyage, start, moves, n)
+    and is_true_of_call(voyage, port, rules.after_calls(start, moves, n), moves[n], violation.fault)
 }

@@ -2,7 +2,7 @@
 // worded apart from the rules, so that a slip in stating one would show up here.
 import ./replay { Plan }
 import ./rules
-import ./voyage { Move, Slot, Voyage }
+import ./voyage { Arrival, Move, Slot, Voyage }
 
 // Both ends of every container have something directly beneath them.
 pub proof fn nothing_overhangs(stowage: [Slot?], i: Size, slot: Slot) {
@@ -34,8 +34,8 @@ spec fn is_just_below(lower: Slot, upper: Slot) -> Bool {
   lower.stack == upper.stack and lower.tier + 1 == upper.tier
 }
 
-pub proof fn nothing_is_left_aboard(voyage: Voyage, plan: Plan) {
-  require replay.is_sound(voyage, plan), plan.calls.size > 0
+pub proof fn nothing_is_left_aboard(voyage: Voyage, start: Arrival, plan: Plan) {
+  require replay.is_sound(voyage, start, plan), plan.calls.size > 0
   claim every entry in plan.calls[plan.calls.size - 1].departure { entry is none }
 }
 

@@ -1,15 +1,19 @@
-// Replays a crane's moves from an empty bay, and checks every rule. This is the only way to get a
+// Replays a crane's moves from an arrival, and checks every rule. This is the only way to get a
 // Plan, so no mistake in a search can lead to one that breaks a rule or miscounts its restows.
 import ./bay { Bay }
 import ./faults { Fault, Violation }
 import ./rules { Stowage }
-import ./voyage { Container, Move, Slot, Stack, Voyage }
+import ./voyage { Arrival, Container, Move, Slot, Stack, Voyage }
 
 // What happens at one port: the moves in order, and the stowage that the ship leaves with.
 pub data Call { moves: List<Move>, departure: Stowage, restows: Size }
 
-// There's a call for each port. The last one leaves the bay empty.
-pub type Plan { pub readonly calls: List<Call>, pub readonly restows: Size }
+// There's a call for each port from `first_port` on. The last one leaves the bay empty.
+pub type Plan {
+  pub readonly first_port: Size,
+  pub readonly calls: List<Call>,
+  pub readonly restows: Size,
+}
   claim @restows == @calls.sum(call => call.restows)
 
 fn check_fit(stacks: [Stack], index: Size, container: Container, slot: Slot) fails Fault {
@@ -117,15 +121,18 @@ spec fn is_sound_call(voyage: Voyage, port: Int, arrival: [Slot?], call: Call) -
     and call.restows == rules.restows_in(voyage.containers, port, call.moves)
 }
 
-spec fn arrival_at(voyage: Voyage, calls: [Call], port: Int) -> [Slot?] {
-  if 0 < port <= calls.size { calls[port - 1].departure } else { rules.all_ashore(voyage) }
+// The stowage that call n begins with.
+pub spec fn arrival_at(start: Arrival, calls: [Call], n: Int) -> [Slot?] {
+  if 0 < n <= calls.size { calls[n - 1].departure } else { start.stowage }
 }
 
-// The plan keeps every rule at every port of the voyage.
-pub spec fn is_sound(voyage: Voyage, plan: Plan) -> Bool {
-  plan.calls.size == voyage.ports.size and every port, call in plan.calls {
-    is_sound_call(voyage, port, arrival_at(voyage, plan.calls, port), call)
-  }
+// The plan begins with just this stowage, and keeps every rule at that port and each later one.
+pub spec fn is_sound(voyage: Voyage, start: Arrival, plan: Plan) -> Bool {
+  plan.first_port == start.port
+    and start.port + plan.calls.size == voyage.ports.size
+    and every n, call in plan.calls {
+      is_sound_call(voyage, start.port + n, arrival_at(start, plan.calls, n), call)
+    }
 }
 
 fn make_call(edit bay: Bay, voyage: Voyage, port: Size, moves: [Move]) -> Call fails Fault {
@@ -148,30 +155,35 @@ fn make_call(edit bay: Bay, voyage: Voyage, port: Size, moves: [Move]) -> Call f
   Call { moves, departure: bay.stowage, restows }
 }
 
-// Takes a list of moves for each port, and returns the plan that they make.
-pub fn replay(voyage: Voyage, moves: [List<Move>]) -> Plan fails Violation {
-  claim succeeds == rules.is_lawful(voyage, moves)
-  claim if fails violation { faults.is_true(voyage, moves, violation) }
-  claim if succeeds { is_sound(voyage, result) }
+// Takes a list of moves for each port from the start on, and returns the plan that they make.
+pub fn replay(voyage: Voyage, start: Arrival, moves: [List<Move>]) -> Plan fails Violation {
+  proved require rules.may_bring(voyage, start.port, start.stowage)
+  claim succeeds == rules.is_lawful(voyage, start, moves)
+  claim if fails violation { faults.is_true(voyage, start, moves, violation) }
+  claim if succeeds { is_sound(voyage, start, result) }
   claim if succeeds {
-    every port, call in result.calls { call.moves == moves[port] }
+    every n, call in result.calls { call.moves == moves[n] }
   }
 
-  if moves.size != voyage.ports.size {
-    fail Violation { port: min(moves.size, voyage.ports.size), fault: :wrong_port_count }
+  end = start.port + moves.size
+  if end != voyage.ports.size {
+    fail Violation { port: min(end, voyage.ports.size), fault: :wrong_port_count }
   }
 
-  var bay = Bay.empty(voyage.containers.size), calls = List<Call>()
-  for port, port_moves in moves {
-    invariant calls.size == port and bay.stowage == arrival_at(voyage, calls, port)
-    invariant bay.stowage == rules.arrival(voyage, moves, port)
+  var bay = Bay.of(start.stowage) catch _ { panic("the arrival has been checked") }
+  var calls = List<Call>()
+  for n, port_moves in moves {
+    invariant calls.size == n and bay.stowage == arrival_at(start, calls, n)
+    invariant bay.stowage == rules.after_calls(start, moves, n)
       and rules.all_fit(voyage, bay.stowage)
 
     // Each call so far is sound, and starts from the stowage that the one before it left.
-    invariant every p, call in calls {
-      is_sound_call(voyage, p, arrival_at(voyage, calls, p), call) and call.moves == moves[p]
+    invariant every k, call in calls {
+      is_sound_call(voyage, start.port + k, arrival_at(start, calls, k), call)
+        and call.moves == moves[k]
     }
 
+    port = start.port + n
     call = make_call(edit bay, voyage, port, port_moves) catch fault {
       fail Violation { port, fault }
     }
@@ -179,5 +191,5 @@ pub fn replay(voyage: Voyage, moves: [List<Move>]) -> Plan fails Violation {
     calls.push(call)
   }
 
-  Plan { restows: calls.sum(call => call.restows), calls }
+  Plan { first_port: start.port, restows: calls.sum(call => call.restows), calls }
 }

@@ -4,7 +4,7 @@ part proofs/routes
 
 import ./replay { Plan }
 import ./rules
-import ./voyage { Move, Slot, Voyage }
+import ./voyage { Arrival, Move, Slot, Voyage }
 
 // A stowage for each leg.
 pub spec data Route { legs: List<List<Slot?>> }
@@ -63,7 +63,7 @@ pub spec fn needs(voyage: Voyage, restows: Int) -> Bool {
 }
 
 pub proof fn no_plan_beats_a_bound(voyage: Voyage, restows: Int, plan: Plan) {
-  require needs(voyage, restows), replay.is_sound(voyage, plan)
+  require needs(voyage, restows), replay.is_sound(voyage, Arrival.empty(voyage), plan)
   claim restows <= plan.restows
 
   route = Route { legs: plan.calls[..voyage.leg_count()].map(call => call.departure) }

@@ -211,26 +211,24 @@ pub spec fn restows_in(containers: [Container], port: Int, moves: [Move]) -> Int
   })
 }
 
-pub spec fn all_ashore(voyage: Voyage) -> [Slot?] { voyage.containers.map(_ => none) }
+// The stowage once the ship has made n calls, given a list of moves for each.
+pub spec fn after_calls(start: Arrival, moves: [List<Move>], n: Int) -> [Slot?] {
+  claim result.size == start.stowage.size
 
-// The stowage that the ship reaches a port with, given a list of moves for each port.
-pub spec fn arrival(voyage: Voyage, moves: [List<Move>], port: Int) -> [Slot?] {
-  claim result.size == voyage.containers.size
-
-  if not (0 < port <= moves.size) { return all_ashore(voyage) }
-  after(arrival(voyage, moves, port - 1), moves[port - 1])
+  if not (0 < n <= moves.size) { return start.stowage }
+  after(after_calls(start, moves, n - 1), moves[n - 1])
 }
 
-// A crane can make the moves at this port, and the ship may then leave.
-pub spec fn is_lawful_at(voyage: Voyage, moves: [List<Move>], port: Int) -> Bool {
-  start = arrival(voyage, moves, port)
-  0 <= port < moves.size
-    and can_make_all(voyage, port, start, moves[port])
-    and may_depart(voyage, port, after(start, moves[port]))
+// A crane can make the moves of call n, and the ship may then leave.
+pub spec fn is_lawful_at(voyage: Voyage, start: Arrival, moves: [List<Move>], n: Int) -> Bool {
+  stowage = after_calls(start, moves, n)
+  0 <= n < moves.size
+    and can_make_all(voyage, start.port + n, stowage, moves[n])
+    and may_depart(voyage, start.port + n, after(stowage, moves[n]))
 }
 
-// There's a list of moves for each port, and they keep every rule.
-pub spec fn is_lawful(voyage: Voyage, moves: [List<Move>]) -> Bool {
-  moves.size == voyage.ports.size
-    and every port in 0..moves.size { is_lawful_at(voyage, moves, port) }
+// There's a list of moves for each port from the start on, and they keep every rule.
+pub spec fn is_lawful(voyage: Voyage, start: Arrival, moves: [List<Move>]) -> Bool {
+  start.port + moves.size == voyage.ports.size
+    and every n in 0..moves.size { is_lawful_at(voyage, start, moves, n) }
 }

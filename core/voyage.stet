@@ -38,6 +38,9 @@ pub data Arrival { port: Size, stowage: List<Slot?> }
 
 // A whole voyage starts with an empty bay at its first port.
 pub fn Arrival.empty(voyage: Voyage) -> Arrival {
+  claim result.port == 0 and result.stowage.size == voyage.containers.size
+  claim every entry in result.stowage { entry is none }
+
   Arrival { port: 0, stowage: List.filled(voyage.containers.size, none) }
 }
 

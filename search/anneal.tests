@@ -1,4 +1,5 @@
 import ../core/samples
+import ../core/voyage { Arrival }
 import ./model
 import ./planted
 
@@ -8,7 +9,7 @@ test "a draft keeps the rules, and has no more restows than the annealer counted
   annealer.run(100_000, 0)
   draft = annealer.best_draft() else return
   expect annealer.best_restows is some(counted)
-    and crane.plan_from(voyage, draft).restows <= counted
+    and crane.plan_from(voyage, Arrival.empty(voyage), draft).restows <= counted
 }
 
 test "no change loses or repeats a leg of any journey" (seed: Int) {
@@ -36,7 +37,7 @@ test "it finds the plan with no restows that's hidden in a full bay" {
   var annealer = Annealer.new(voyage)
   annealer.run(30_000_000, 0)
   draft = annealer.best_draft() else panic("there's a plan")
-  expect crane.plan_from(voyage, draft).restows == 0
+  expect crane.plan_from(voyage, Arrival.empty(voyage), draft).restows == 0
 }
 
 test "a very wide bay is filled without trying every stack for every container" {

@@ -1,4 +1,5 @@
 import ../core/samples { forty, stack, voyage_of }
+import ../core/voyage { Arrival }
 import ./model
 
 // Stows each leg with no thought for the others, which gives the bounds something to rise to.
@@ -10,7 +11,7 @@ fn careless_plan(voyage: Voyage) -> Plan? {
     draft.push(excerpt.widen(voyage, leg, stowages[0]))
   }
 
-  crane.plan_from(voyage, draft)
+  crane.plan_from(voyage, Arrival.empty(voyage), draft)
 }
 
 test "runs add up only if they share no port" {
@@ -33,7 +34,7 @@ test "the bound rises to the model's answer, and never past it" (seed: Int) {
   var bounds = Bounds.new()
   for steps in [3000, 30_000, 100_000_000] {
     if bounds.tighten(voyage, plan, steps) is some(draft) {
-      expect crane.plan_from(voyage, draft).restows == fewest
+      expect crane.plan_from(voyage, Arrival.empty(voyage), draft).restows == fewest
     }
 
     expect bounds.total(voyage) <= fewest

@@ -1,9 +1,9 @@
 // Works out the crane's moves, so that a search only has to say where things are on each leg.
 import ../core/replay { Plan }
 import ../core/rules { Stowage }
-import ../core/voyage { Move, Slot, Voyage }
+import ../core/voyage { Arrival, Move, Slot, Voyage }
 
-// A stowage for each leg, as a search proposes it.
+// A stowage for each leg from the arrival on, as a search proposes it.
 pub type Draft = List<Stowage>
 
 fn moves_for(action: voyage.Action, stowage: [Slot?]) -> List<Move> {
@@ -43,16 +43,19 @@ fn rests_on(slots: Set<Slot>, slot: Slot) -> Bool {
 }
 
 // Turns a draft into a plan. A draft that breaks a rule is a bug in the search, so this panics.
-pub fn plan_from(voyage: Voyage, draft: [Stowage]) -> Plan {
-  require draft.size == voyage.leg_count()
-  claim replay.is_sound(voyage, result)
+pub fn plan_from(voyage: Voyage, start: Arrival, draft: [Stowage]) -> Plan {
+  require start.port + draft.size == voyage.leg_count()
+  proved require rules.may_bring(voyage, start.port, start.stowage)
+  claim replay.is_sound(voyage, start, result)
 
   empty: Stowage = List.filled(voyage.containers.size, none)
-  moves = List.filled_by(voyage.ports.size, port => {
-    arrival = if port > 0 { draft[port - 1][..] } else { empty[..] }
-    departure = if port < draft.size { draft[port][..] } else { empty[..] }
+  moves = List.filled_by(voyage.ports.size - start.port, n => {
+    arrival = if n > 0 { draft[n - 1][..] } else { start.stowage[..] }
+    departure = if n < draft.size { draft[n][..] } else { empty[..] }
     moves_between(arrival, departure)
   })
 
-  replay.replay(voyage, moves) catch violation { panic("the search broke a rule: {violation}") }
+  replay.replay(voyage, start, moves) catch violation {
+    panic("the search broke a rule: {violation}")
+  }
 }

@@ -1,5 +1,5 @@
 import ../core/samples { forty, reefer, stack, twenty, voyage_of }
-import ../core/voyage { Container, Plug }
+import ../core/voyage { Arrival, Container, Plug }
 import ./excerpt
 import ./model
 import ./piles_model
@@ -11,7 +11,7 @@ fn fewest_restows(voyage: Voyage) -> Int? {
   for restows in 0..=12 {
     match search.decide(restows, edit budget) {
       :found(draft) => {
-        expect crane.plan_from(voyage, draft).restows == restows
+        expect crane.plan_from(voyage, Arrival.empty(voyage), draft).restows == restows
         return restows
       }
       :refuted => {}
@@ -59,7 +59,9 @@ test "a plan that's known to exist is never ruled out" (seed: Int, rules: excerp
   var search = Search.new(voyage), budget = Budget { steps: 300_000 }
   verdict = search.decide(0, edit budget)
   expect verdict != :refuted
-  if verdict is :found(draft) { expect crane.plan_from(voyage, draft).restows == 0 }
+  if verdict is :found(draft) {
+    expect crane.plan_from(voyage, Arrival.empty(voyage), draft).restows == 0
+  }
 }
 
 test "the search agrees with the model on a thousand voyages, with and without weights and plugs" {

@@ -2,7 +2,7 @@
 // move that a crane could make, and calls none of the library's functions.
 import random
 import ../core/samples
-import ../core/voyage { Container, Move, Plug, Slot, Span, Stack, Voyage }
+import ../core/voyage { Arrival, Container, Move, Plug, Slot, Span, Stack, Voyage }
 import ./piles_model
 
 type Slots = List<Slot?>
@@ -71,11 +71,16 @@ fn next_states(voyage: Voyage, port: Size, slots: Slots) -> List<(Slots, Int)> {
   found
 }
 
+fn start_of(voyage: Voyage, arrival: Arrival?) -> Arrival {
+  arrival else Arrival { port: 0, stowage: List.filled(voyage.containers.size, none) }
+}
+
 // Returns the fewest restows, or none if the voyage is impossible. Free moves go to the front of
 // the queue and restows to the back, so states are visited in order of cost.
-pub fn fewest_restows(voyage: Voyage) -> Int? {
+pub fn fewest_restows(voyage: Voyage, arrival: Arrival? = none) -> Int? {
+  start = start_of(voyage, arrival)
   var queue = Deque<(Size, Slots, Int)>(), seen = Set<(Size, Slots)>()
-  queue.push_back((0, List.filled(voyage.containers.size, none), 0))
+  queue.push_back((start.port, start.stowage, 0))
   while queue.pop_front() is some((port, slots, restows)) {
     if port == voyage.ports.size { return restows }
     if seen.has((port, slots)) { continue }
@@ -96,10 +101,12 @@ pub fn fewest_restows(voyage: Voyage) -> Int? {
 }
 
 // Returns the restows that these moves add up to, or none if they break a rule.
-pub fn restows_of(voyage: Voyage, moves: [List<Move>]) -> Int? {
-  if moves.size != voyage.ports.size { return none }
-  var slots: Slots = List.filled(voyage.containers.size, none), restows = 0
-  for port, port_moves in moves {
+pub fn restows_of(voyage: Voyage, moves: [List<Move>], arrival: Arrival? = none) -> Int? {
+  start = start_of(voyage, arrival)
+  if moves.size != voyage.ports.size - start.port { return none }
+  var slots: Slots = copy start.stowage, restows = 0
+  for n, port_moves in moves {
+    port = start.port + n
     for move in port_moves {
       from = try slots.get(move.container)
       if from != (if move.action == :lift { move.slot } else { none }) { return none }
@@ -112,6 +119,48 @@ pub fn restows_of(voyage: Voyage, moves: [List<Move>]) -> Int? {
   }
 
   restows
+}
+
+// Says whether a crane could have built this stowage at the port before, out of all that was due to
+// sail from there.
+pub fn could_arrive(voyage: Voyage, arrival: Arrival) -> Bool {
+  if arrival.port >= voyage.ports.size { return false }
+  var slots: Slots = List.filled(voyage.containers.size, none)
+  if arrival.port == 0 or arrival.stowage.size != slots.size { return arrival.stowage == slots }
+  for i in brought_to(voyage, arrival.port).sorted_by(i => arrival.stowage[i]?.tier else 0) {
+    options = next_states(voyage, arrival.port - 1, slots)
+    slots[i] = arrival.stowage[i]
+    if not options.any(option => option.0 == slots) { return false }
+  }
+
+  arrival.stowage == slots
+}
+
+fn brought_to(voyage: Voyage, port: Size) -> List<Int> {
+  cargo = voyage.containers
+  List
+    .filled_by(cargo.size, i => Int(i))
+    .filter(i => cargo[i].origin < port <= cargo[i].destination)
+}
+
+// Stows a port's incoming cargo at random, with no thought for weights, plugs or destinations.
+pub fn careless_arrival(voyage: Voyage, seed: Int) -> Arrival {
+  var rng = random.new(seed ^ 0x5eed)
+  loop {
+    port = rng.below(voyage.ports.size)
+    var slots: Slots = List.filled(voyage.containers.size, none), cargo = brought_to(voyage, port)
+    rng.shuffle(edit cargo)
+    for i in cargo {
+      options = next_states(voyage, port - 1, slots).filter(option => option.0[i] is not none)
+      if rng.choice(options) is some(option) { slots = option.0 }
+    }
+
+    // Most arrivals that leave little to decide are passed over.
+    is_dull = cargo.size < 2 or port == voyage.ports.size - 1
+    if cargo.all(i => slots[i] is not none) and (not is_dull or rng.chance(0.1)) {
+      return Arrival { port, stowage: slots }
+    }
+  }
 }
 
 fn can_stow(stacks: [Stack], containers: [Container], leg: Size) -> Bool {

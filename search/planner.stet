@@ -2,7 +2,7 @@
 import ../core/replay { Plan }
 import ../core/routes
 import ../core/rules { Stowage }
-import ../core/voyage { Voyage }
+import ../core/voyage { Arrival, Voyage }
 import ./anneal { Annealer }
 import ./bounds { Bounds }
 import ./crane { Draft }
@@ -31,7 +31,9 @@ pub type Outcome = planned(Solution) | impossible(port: Size, Obstacle) | undeci
 pub spec fn is_true(voyage: Voyage, outcome: Outcome) -> Bool {
   match outcome {
     :planned(solution) => every rival: Plan {
-      if replay.is_sound(voyage, rival) { solution.lower_bound <= rival.restows }
+      if replay.is_sound(voyage, Arrival.empty(voyage), rival) {
+        solution.lower_bound <= rival.restows
+      }
     }
     :impossible(port, _) => port < voyage.leg_count() and rules.is_stuck(voyage, port)
     :undecided(_) => true
@@ -41,7 +43,10 @@ pub spec fn is_true(voyage: Voyage, outcome: Outcome) -> Bool {
 // The searches take turns in rounds, so that an easy voyage is settled early whichever one suits
 // it.
 pub fn plan(voyage: Voyage, steps: Int) -> Outcome {
-  claim if result is :planned(solution) { replay.is_sound(voyage, solution.plan) }
+  claim if result is :planned(solution) {
+    replay.is_sound(voyage, Arrival.empty(voyage), solution.plan)
+  }
+
   claim is_true(voyage, result)
   claim if result is :impossible(port, :shortage(found)) { shortage.is_true(voyage, port, found) }
 
@@ -60,10 +65,10 @@ pub fn plan(voyage: Voyage, steps: Int) -> Outcome {
       return :impossible(e.leg, :no_arrangement)
     }
 
-    var plan = crane.plan_from(voyage, draft else continue)
+    var plan = crane.plan_from(voyage, Arrival.empty(voyage), draft else continue)
     if best is some(earlier) and earlier.restows <= plan.restows { plan = earlier }
     if plan.restows > lower_bound and bounds.tighten(voyage, plan, round / 4) is some(better) {
-      plan = crane.plan_from(voyage, better)
+      plan = crane.plan_from(voyage, Arrival.empty(voyage), better)
     }
 
     lower_bound = bounds.total(voyage)
@@ -72,7 +77,7 @@ pub fn plan(voyage: Voyage, steps: Int) -> Outcome {
   }
 
   prove every rival: Plan {
-    if routes.needs(voyage, lower_bound) and replay.is_sound(voyage, rival) {
+    if routes.needs(voyage, lower_bound) and replay.is_sound(voyage, Arrival.empty(voyage), rival) {
       lower_bound <= rival.restows
     }
   } by {

@@ -24,7 +24,7 @@ test "legs that the annealer hasn't stowed are stowed one by one" (seed: Int) {
     return
   }
 
-  _ = crane.plan_from(voyage, patched else panic("the steps are ample"))
+  _ = crane.plan_from(voyage, Arrival.empty(voyage), patched else panic("the steps are ample"))
 }
 
 // With these steps, the annealer's best plan for this voyage has a restow that isn't needed.

@@ -112,7 +112,8 @@ proof fn moves_cover_their_restows(voyage: Voyage, port: Int, arrival: [Slot?], 
 }
 
 proof fn calls_cover_their_route(voyage: Voyage, plan: Plan, route: Route, port: Int) {
-  require replay.is_sound(voyage, plan), 0 <= port <= route.legs.size <= plan.calls.size
+  require replay.is_sound(voyage, Arrival.empty(voyage), plan),
+    0 <= port <= route.legs.size <= plan.calls.size
   require every leg, stowage in route.legs { stowage == plan.calls[leg].departure }
   claim restows_before(route, port) <= plan.calls[..port].sum(call => call.restows)
 
