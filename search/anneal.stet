@@ -2,9 +2,11 @@
 //
 // Its state says which stack each container rides in, and a change passes some rides between two
 // stacks. The state may break rules on the way, at a price that rises for as long as it does.
+//
+// It numbers ports and legs from the leg that the ship arrives on, if there is one.
 import random
 import ../core/rules { Stowage }
-import ../core/voyage { Slot, Span, Voyage }
+import ../core/voyage { Arrival, Slot, Span, Voyage }
 import ./crane { Draft }
 import ./frame { Budget, Frame, pile_of }
 import ./lane { Lane }
@@ -25,7 +27,9 @@ const longest_chain = 3
 pub type Annealer {
   frames: List<Frame>,
   leg_count: Size,
+  legs_sailed: Size,  // 1 after an arrival, or 0 at the voyage's first port
   container_count: Size,
+  cargo_count: Size,                  // leaves out the containers that were discharged earlier
   unplaced: List<Ride>,               // from last to first
   last_placed: (Ride, Size)? = none,  // with its stack
   lanes: List<Lane>,
@@ -41,31 +45,52 @@ pub type Annealer {
   best_restows: Int? = none,
 }
 
-pub fn Annealer.new(voyage: Voyage) -> Annealer {
-  require voyage.containers.is_empty() or not voyage.stacks.is_empty()
+pub fn Annealer.new(voyage: Voyage, start: Arrival) -> Annealer {
+  require not voyage.stacks.is_empty()
+    or voyage.containers.all(container => container.destination < start.port)
 
-  var unplaced = List<Ride>()
+  legs_sailed = min(start.port, 1)
+  skipped = start.port - legs_sailed
+  leg_count = voyage.leg_count() - skipped
+  var unplaced = List<Ride>(), arrived = List.filled(voyage.stacks.size, Lane {})
   for i, container in voyage.containers {
-    unplaced.push(Ride {
+    if container.destination < start.port { continue }
+    ride = Ride {
       container: i,
-      from: container.origin,
-      to: container.destination,
+      from: max(container.origin - skipped, 0),
+      to: container.destination - skipped,
       span: if container.length == :forty { :both } else { :fore },
       weight: container.weight,
       is_reefer: container.is_reefer,
-    })
+    }
+
+    if start.stowage[i] is some(slot) {
+      arrived[slot.stack].insert(Ride { ..ride, span: slot.span, arrival_tier: slot.tier })
+    } else {
+      unplaced.push(ride)
+    }
   }
 
   unplaced.sort_by(ride => (-ride.from, ride.to, ride.span != :both, ride.is_reefer))
-  Annealer {
+  var annealer = Annealer {
     frames: frame.frames_of(voyage),
-    leg_count: voyage.leg_count(),
+    leg_count,
+    legs_sailed,
     container_count: voyage.containers.size,
+    cargo_count: unplaced.size + arrived.sum(lane => lane.rides.size),
     unplaced,
     lanes: List.filled(voyage.stacks.size, Lane {}),
-    prices: List.filled(voyage.stacks.size, List.filled(voyage.leg_count(), first_price)),
-    trial: Trial { leg_count: voyage.leg_count() },
+    prices: List.filled(voyage.stacks.size, List.filled(leg_count, first_price)),
+    trial: Trial { leg_count },
   }
+
+  for s, lane in arrived {
+    annealer.trial.begin(0, lane.rides)
+    _ = annealer.rescore(0, s)
+    annealer.keep(0, s)
+  }
+
+  annealer
 }
 
 // Heats the state and cools it again over this many steps. It stops early at `target` restows.
@@ -136,6 +161,7 @@ fn Annealer.try_change(edit self, temperature: F64) {
   if @lanes[a].rides.is_empty() { return }
   suspect = if @rng.chance(0.5) { @lanes[a].pick_suspect(edit @rng) } else { none }
   pick = suspect else @lanes[a].pick_any(edit @rng)
+  if not @lanes[a].rides[pick.index].can_move() { return }
   b = @pick_target(@lanes[a].rides[pick.index].is_reefer)
   allowance = -temperature * (1.0 - @rng.float()).ln()
 
@@ -224,23 +250,23 @@ fn Annealer.note_if_best(edit self) {
   if @faults > 0 or @has_reached(@restows) { return }
   @best = @lanes
   @best_restows = @restows
-  _ = @budget.spend(@container_count)
+  _ = @budget.spend(@cargo_count)
 }
 
 // Returns the best plan so far, if any has kept the rules.
 pub fn Annealer.best_draft(self) -> Draft? {
-  if @best_restows is none { none } else { @draft_of(@best) }
+  if @best_restows is none { none } else { @draft_of(@best)[@legs_sailed..] }
 }
 
-// Returns the present stowage for each leg on which it keeps the rules.
+// Returns the present stowage for each leg ahead on which it keeps the rules.
 pub fn Annealer.sound_legs(self) -> List<Stowage?> {
-  if not @unplaced.is_empty() { return List.filled(@leg_count, none) }
+  if not @unplaced.is_empty() { return List.filled(@leg_count - @legs_sailed, none) }
   var legs: List<Stowage?> = @draft_of(@lanes).map(stowage => some(stowage))
   for lane in @lanes {
     for fault in lane.score.faults { legs[fault.first..fault.end].fill(none) }
   }
 
-  legs
+  legs[@legs_sailed..]
 }
 
 fn Annealer.draft_of(self, lanes: [Lane]) -> Draft {

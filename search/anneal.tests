@@ -1,20 +1,60 @@
 import ../core/samples
-import ../core/voyage { Arrival }
+import ../core/voyage { Arrival, Plug }
 import ./model
 import ./planted
 
 test "a draft keeps the rules, and has no more restows than the annealer counted" (seed: Int) {
   voyage = model.small_voyage(seed)
-  var annealer = Annealer.new(voyage)
+  var annealer = Annealer.new(voyage, Arrival.empty(voyage))
   annealer.run(100_000, 0)
   draft = annealer.best_draft() else return
   expect annealer.best_restows is some(counted)
     and crane.plan_from(voyage, Arrival.empty(voyage), draft).restows <= counted
 }
 
+test "a draft from an arrival keeps the rules, and has no more restows than were counted" (
+  seed: Int,
+) {
+  voyage = model.small_voyage(seed)
+  arrival = model.careless_arrival(voyage, seed)
+  var annealer = Annealer.new(voyage, arrival)
+  annealer.run(100_000, 0)
+  draft = annealer.best_draft() else return
+  expect annealer.best_restows is some(counted)
+    and crane.plan_from(voyage, arrival, draft).restows <= counted
+}
+
+test "no change moves a container on the leg that's already sailed" (seed: Int) {
+  voyage = planted.planted_voyage(seed, 3, 3, 6)
+  roomy = Voyage { ..voyage, stacks: voyage.stacks + voyage.stacks }
+  arrival = model.careless_arrival(roomy, seed)
+  var annealer = Annealer.new(roomy, arrival)
+  while not annealer.unplaced.is_empty() { annealer.place_next() }
+  for _ in 0..400 { annealer.try_change(100.0) }
+
+  var sailed: Stowage = List.filled(voyage.containers.size, none)
+  for stack, lane in annealer.lanes {
+    for ride in lane.rides {
+      if ride.arrival_tier is some(tier) {
+        sailed[ride.container] = Slot { stack, tier, span: ride.span }
+      }
+    }
+  }
+
+  expect sailed == arrival.stowage
+}
+
+test "a twenty that arrives without a plug can move to the other end of its stack" {
+  stacks = [samples.stack(1, plugs: [Plug { tier: 0, span: :aft }])]
+  voyage = samples.voyage_of(stacks, [samples.reefer(samples.twenty(0, 2))])
+  var annealer = Annealer.new(voyage, Arrival { port: 1, stowage: [samples.slot_at(0, 0, :fore)] })
+  annealer.run(10_000, 0)
+  expect annealer.best_restows == 1
+}
+
 test "no change loses or repeats a leg of any journey" (seed: Int) {
   voyage = planted.planted_voyage(seed, 3, 3, 6)
-  var annealer = Annealer.new(voyage)
+  var annealer = Annealer.new(voyage, Arrival.empty(voyage))
   annealer.run(1000, 0)
   while not annealer.unplaced.is_empty() { annealer.place_next() }
   for _ in 0..200 { annealer.try_change(100.0) }
@@ -34,7 +74,7 @@ test "no change loses or repeats a leg of any journey" (seed: Int) {
 
 test "it finds the plan with no restows that's hidden in a full bay" {
   voyage = planted.planted_voyage(each(1..=3), 6, 5, 6)
-  var annealer = Annealer.new(voyage)
+  var annealer = Annealer.new(voyage, Arrival.empty(voyage))
   annealer.run(30_000_000, 0)
   draft = annealer.best_draft() else panic("there's a plan")
   expect crane.plan_from(voyage, Arrival.empty(voyage), draft).restows == 0
@@ -43,14 +83,14 @@ test "it finds the plan with no restows that's hidden in a full bay" {
 test "a very wide bay is filled without trying every stack for every container" {
   voyage =
     samples.voyage_of(List.filled(1000, samples.stack(2)), List.filled(2000, samples.forty(0, 1)))
-  var annealer = Annealer.new(voyage)
+  var annealer = Annealer.new(voyage, Arrival.empty(voyage))
   annealer.run(200_000, 0)
   expect annealer.best_restows == 0
 }
 
 test "a hurried copy mends the faults that the first placing left" {
   voyage = planted.planted_voyage(1, 12, 8, 8)
-  var annealer = Annealer.new(voyage)
+  var annealer = Annealer.new(voyage, Arrival.empty(voyage))
   while not annealer.unplaced.is_empty() { annealer.place_next() }
   expect annealer.faults > 0
   expect annealer.hurried(2_000_000).best_draft() is not none

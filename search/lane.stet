@@ -18,7 +18,9 @@ pub fn Lane.add(edit self, ride: Ride) {
   while @rides.find_where(other => other.meets(whole)) is some(index) {
     other = @rides.remove(index)
     whole = if other.to == whole.from {
-      Ride { ..whole, from: other.from, span: other.span }
+      Ride { ..whole, from: other.from, span: other.span, arrival_tier: other.arrival_tier }
+    } else if whole.arrival_tier is not none {
+      Ride { ..whole, to: other.to, is_cut_short: other.is_cut_short }
     } else {
       Ride { ..other, from: whole.from }
     }
@@ -40,12 +42,15 @@ pub fn Lane.add_at_emptier_end(edit self, ride: Ride) {
 }
 
 // Removes and returns the part of a ride that's between two ports, or all of it if neither is
-// on its way.
+// on its way. A leg that's already sailed stays here.
 pub fn Lane.cut_out(edit self, index: Size, from: Size, to: Size) -> Ride {
+  require @rides[index].can_move()
+
   var ride = @rides.remove(index)
-  if ride.from < from < ride.to {
-    @insert(Ride { ..ride, to: from, is_cut_short: true })
-    ride.from = from
+  start = if ride.from < from < ride.to { from } else { ride.free_from() }
+  if ride.from < start {
+    @insert(Ride { ..ride, to: start, is_cut_short: true })
+    ride = Ride { ..ride, from: start, arrival_tier: none }
   }
 
   if ride.from < to < ride.to {
@@ -99,7 +104,7 @@ pub fn Lane.pick_mate(self, ride: Ride, edit rng: Rng) -> Size? {
 pub fn Lane.pick_similar(self, ride: Ride, edit rng: Rng) -> Size? {
   var chosen: Size? = none, nearest = F64.infinity()
   for index, other in @rides {
-    if ride.legs_shared(other) == 0 { continue }
+    if ride.legs_shared(other) == 0 or not other.can_move() { continue }
     differences = (other.from - ride.from).abs()
       + (other.to - ride.to).abs()
       + Int((other.span == :both) != (ride.span == :both))

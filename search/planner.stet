@@ -54,7 +54,7 @@ pub fn plan(voyage: Voyage, steps: Int) -> Outcome {
     if shortage.find(voyage, leg) is some(found) { return :impossible(leg, :shortage(found)) }
   }
 
-  var annealer = Annealer.new(voyage), bounds = Bounds.new()
+  var annealer = Annealer.new(voyage, Arrival.empty(voyage)), bounds = Bounds.new()
   var spares: List<Stowage?> = List.filled(voyage.leg_count(), none)
   var best: Plan? = none, lower_bound: Size = 0
   for round in rounds(steps) {
@@ -151,7 +151,7 @@ fn stow(leg: Voyage, steps: Int) -> Verdict {
   require leg.leg_count() == 1
   claim if result is :refuted { rules.is_stuck(leg, 0) }
 
-  var annealer = Annealer.new(leg)
+  var annealer = Annealer.new(leg, Arrival.empty(leg))
   annealer.run(steps / 2, 0)
   if annealer.best_draft() is some(draft) { return :found(draft) }
 

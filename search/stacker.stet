@@ -5,6 +5,9 @@ import ./frame { Frame, pile_of }
 
 // A container's stay in one stack, from one port to a later one. A container that has several
 // rides is restowed between them, and `is_cut_short` marks all but its last.
+//
+// A ride with an `arrival_tier` spends leg 0, which is already sailed, in that slot. It can be cut
+// short after that leg, but its start can't change.
 pub data Ride {
   container: Size,
   from: Size,
@@ -13,10 +16,24 @@ pub data Ride {
   weight: Int,
   is_reefer: Bool,
   is_cut_short: Bool = false,
+  arrival_tier: Size? = none,
+}
+
+// The first port at which the container could go somewhere else.
+pub fn Ride.free_from(self) -> Size {
+  if @arrival_tier is none { @from } else { 1 }
+}
+
+pub fn Ride.can_move(self) -> Bool { @free_from() < @to }
+
+// Says whether all of the ride is between these ports, and could go somewhere else.
+pub fn Ride.is_free_within(self, from: Size, to: Size) -> Bool {
+  from <= @from and @to <= to and @arrival_tier is none
 }
 
 // A stack's rides are kept in this order, which is the order of loading if no plugs interfere.
 pub fn Ride.loads_before(self, other: Ride) -> Bool {
+  if @arrival_tier is some(tier) and other.arrival_tier is some(above) { return tier < above }
   @from < other.from or (@from == other.from and @to > other.to)
 }
 
@@ -75,7 +92,8 @@ pub fn Stacker.play(
   score.lifts.clear()
   score.faults.clear()
 
-  var next: Size = 0, port = rides.first()?.from else never_ends
+  var next = @arrive(frame, rides)
+  var port: Size = rides.first().map(ride => ride.free_from()) else never_ends
   while port != never_ends {
     restows_before = score.restows
     lifts_before = score.lifts.size
@@ -105,6 +123,26 @@ pub fn Stacker.play(
 
     port = next_port
   }
+}
+
+// Stacks the rides that are aboard on arrival, and returns how many there are.
+fn Stacker.arrive(edit self, frame: Frame, rides: [Ride]) -> Size {
+  for index, ride in rides {
+    tier = ride.arrival_tier else return index
+
+    // A reefer without a plug has to come off at once.
+    leaves = if ride.is_reefer and not frame.has_plug(tier, ride.span) {
+      ride.free_from()
+    } else {
+      ride.to
+    }
+
+    soonest = min(@soonest(ride.span), leaves)
+    @piles[pile_of(ride.span)].push(Entry { ride: index, soonest })
+    @weight += ride.weight
+  }
+
+  rides.size
 }
 
 // Takes the top container off a pile. It waits on the quay unless its ride ends here.

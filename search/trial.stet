@@ -25,13 +25,19 @@ pub fn Trial.change_one_stack(edit self, pick: Pick, edit rng: Rng) {
     return lane.insert(lane.cut_out(pick.index, pick.port, @leg_count))
   }
 
-  var ride = lane.rides.remove(pick.index)
+  has_arrived = lane.rides[pick.index].arrival_tier is not none
+  var ride = lane.cut_out(pick.index, 0, @leg_count)
   if ride.span != :both and roll < 0.9 {
-    if rng.chance(0.7) and lane.pick_mate(ride, edit rng) is some(mate) {
+    if rng.chance(0.7)
+        and lane.pick_mate(ride, edit rng) is some(mate)
+        and lane.rides[mate].arrival_tier is none {
       lane.rides[mate].span = ride.span
     }
 
     ride.span = if ride.span == :fore { :aft } else { :fore }
+
+    // Joining it to the leg that it arrived on would put it back at that end.
+    if has_arrived { return lane.insert(ride) }
   }
 
   lane.add(ride)
@@ -60,7 +66,8 @@ pub fn Trial.change_two_stacks(edit self, pick: Pick, edit rng: Rng) {
 pub fn Trial.make_room(edit self, side: Size, edit rng: Rng) -> Bool {
   for _ in 0..3 {
     pick = @lanes[side].pick_suspect(edit rng) else continue
-    if @moved.has(@lanes[side].rides[pick.index].container) { continue }
+    ride = @lanes[side].rides[pick.index]
+    if @moved.has(ride.container) or not ride.can_move() { continue }
     @pass_across(side, pick, edit rng)
     return true
   }
@@ -72,8 +79,8 @@ pub fn Trial.make_room(edit self, side: Size, edit rng: Rng) -> Bool {
 fn Trial.trade_all_within(edit self, from: Size, to: Size) {
   var outgoing: [List<Ride>; 2] = [[], []]
   for side in 0..2 {
-    outgoing[side] = @lanes[side].rides.filter(ride => from <= ride.from and ride.to <= to)
-    @lanes[side].rides.retain(ride => ride.from < from or to < ride.to)
+    outgoing[side] = @lanes[side].rides.filter(ride => ride.is_free_within(from, to))
+    @lanes[side].rides.retain(ride => not ride.is_free_within(from, to))
   }
 
   for side in 0..2 {
