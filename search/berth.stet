@@ -33,7 +33,7 @@ pub spec fn Berth.has_arrived(self, problem: Problem, port: Int) -> Bool {
   0 <= port <= problem.loads.size
     and @is_valid(problem)
     and @predates(port)
-    and schedule.are_sound(problem, port - 1, @bins())
+    and schedule.all_stand(problem, port - 1, @bins())
     and every count in @quay { count == 0 }
 }
 
@@ -41,7 +41,12 @@ pub spec fn Berth.has_arrived(self, problem: Problem, port: Int) -> Bool {
 pub spec fn Berth.is_lifting(self, problem: Problem, port: Int) -> Bool {
   opaque
 
-  @is_valid(problem) and @predates(port) and @state(:lifting, port).is_sound(problem)
+  @is_valid(problem) and @predates(port) and @state(:lifting, port).stands_after(problem, port)
+}
+
+// The stacks before s keep the rules for a departure.
+pub spec fn Berth.is_lawful_before(self, problem: Problem, s: Int) -> Bool {
+  every t, column in @columns { t >= s or column.is_lawful(problem) }
 }
 
 // This berth is the other, with one container moved from the quay to the top of a pile.
@@ -122,6 +127,14 @@ pub proof fn a_pop_undoes_a_push(
   claim after == before
 }
 
+// Says whether stack s could sail as it is. Only one that arrived overweight or unplugged can't.
+pub fn Berth.may_sail(self, problem: Problem, port: Size, s: Size) -> Bool {
+  proved require @is_lifting(problem, port)
+  claim s < @columns.size and result == @columns[s].is_lawful(problem)
+
+  @columns[s].spare_weight >= 0 and @columns[s].is_powered(problem)
+}
+
 // What a pop does to the state, apart from the quay.
 proof fn popping(
   problem: Problem,
@@ -167,7 +180,7 @@ pub proof fn a_pop_is_a_lift(
   claim after.state(:lifting, port) == lifting.lifted(problem, state, s, span)
 
   popping(problem, port, before, after, s, span, entry)
-  lifting.a_lift_keeps_it_sound(problem, state, port, s, span)
+  lifting.a_lift_keeps_it_standing(problem, state, port, s, span)
 }
 
 // A pile's top container blocks unless it's the first to leave of all that's at or beneath it.
@@ -199,7 +212,7 @@ pub fn Berth.call_at(edit self, problem: Problem, port: Size) {
 
   spec start = schedule.arrival(problem, port, @bins())
   @receive(problem, port)
-  prove @state(:lifting, port) == start and start.is_sound_after(problem, port - 1)
+  prove @state(:lifting, port) == start and start.stands_after(problem, port - 1)
   for s in 0..@columns.size {
     invariant @columns.size == start.bins.size and @is_discharging(problem, port, s)
     invariant start.leads_to(problem, @state(:lifting, port))
@@ -224,7 +237,7 @@ fn Berth.receive(edit self, problem: Problem, port: Size) {
 spec fn Berth.is_discharging(self, problem: Problem, port: Int, s: Int) -> Bool {
   @is_valid(problem)
     and @predates(port)
-    and @state(:lifting, port).is_sound_after(problem, port - 1)
+    and @state(:lifting, port).stands_after(problem, port - 1)
     and every t, bin in @bins() { t >= s or bin.piles.is_beyond(problem, port) }
 }
 
@@ -239,7 +252,7 @@ fn Berth.discharge(edit self, problem: Problem, port: Size, s: Size, span: Span)
   entry = @pop(problem, s, span)
   proof {
     popping(problem, port, old self, self, s, span, entry)
-    lifting.a_lift_keeps_it_sound(problem, state, port - 1, s, span)
+    lifting.a_lift_keeps_it_standing(problem, state, port - 1, s, span)
     lifting.a_discharge_is_forced(problem, state, s, span)
   }
 

@@ -1,6 +1,6 @@
 // One stack as the exact search holds it. The claims tie it to the piles that the proofs are about.
 import ../core/voyage { Span }
-import ./frame { pile_of }
+import ./frame { Frame, pile_of }
 import ./problem { Problem }
 import ./theory/keys
 import ./theory/lifting
@@ -12,8 +12,8 @@ import ./theory/tidying
 // discharged. `since` is the port where it was placed.
 pub data Entry { kind: Size, soonest: Size, since: Size }
 
-// `shape` is the index of the stack's frame.
-pub data Column { shape: Size, piles: [List<Entry>; 3], spare_weight: Int }
+// `shape` is the index of the stack's frame. `spare_weight` is negative if it arrived overweight.
+pub data Column { shape: Size, piles: [List<Entry>; 3], spare_weight: i128 }
 
 spec fn kinds_in(pile: [Entry]) -> [Int] { pile.map(entry => Int(entry.kind)) }
 
@@ -44,6 +44,12 @@ pub spec fn Column.is_valid(self, problem: Problem) -> Bool {
       @piles[2],
       min(soonest_in(problem, stack.fore), soonest_in(problem, stack.aft)),
     )
+}
+
+pub spec fn Column.is_lawful(self, problem: Problem) -> Bool {
+  opaque
+
+  @contents().is_lawful(problem, schedule.frame_of(problem, @shape))
 }
 
 // Everything in the column was placed before this port.
@@ -118,6 +124,27 @@ pub fn Column.can_take(self, span: Span) -> Bool {
 
   [fore, aft, forties] = @piles
   if span == :both { fore.size == aft.size } else { forties.is_empty() }
+}
+
+// Says whether every reefer in the stack has a plug.
+pub fn Column.is_powered(self, problem: Problem) -> Bool {
+  frame = problem.frames[@shape]
+  [fore, aft, forties] = @piles
+  has_power(problem, frame, fore, 0, :fore)
+    and has_power(problem, frame, aft, 0, :aft)
+    and has_power(problem, frame, forties, fore.size, :both)
+}
+
+fn has_power(problem: Problem, frame: Frame, pile: [Entry], floor: Size, span: Span) -> Bool {
+  claim result == every at, kind in kinds_in(pile) {
+    not problem.is_reefer(kind) or frame.is_powered(floor + at, span)
+  }
+
+  for at, entry in pile {
+    if problem.kinds[entry.kind].is_reefer and not frame.has_plug(floor + at, span) { return false }
+  }
+
+  true
 }
 
 // The number of levels in use at this end. With `both` it's the fore end's, and no forty could go

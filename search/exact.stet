@@ -103,9 +103,11 @@ fn Search.arrive(edit self, port: Size, allowed: Size, depth: Int) -> Bool fails
 }
 
 // Tries each choice of further containers to lift, from this pile on. Lifting none comes first.
+// Adding to a stack can't mend it, so one that breaks a rule has to be lifted until it doesn't.
 fn Search.lift(edit self, port: Size, s: Size, span: Span, allowed: Size, depth: Int) -> Bool
     fails OutOfSteps {
   proved require @berth.is_lifting(@problem, port), s <= @berth.columns.size
+  proved require @berth.is_lawful_before(@problem, s)
   proved require span == :both
     or (s < @berth.columns.size and @berth.columns[s].piles[2].is_empty())
   claim if succeeds and not result {
@@ -127,7 +129,8 @@ fn Search.lift(edit self, port: Size, s: Size, span: Span, allowed: Size, depth:
   is_found = match span {
     :both if not is_covered => @lift(port, s, :fore, allowed, depth + 1)
     :fore => @lift(port, s, :aft, allowed, depth + 1)
-    :both | :aft => @lift(port, s + 1, :both, allowed, depth + 1)
+    :both | :aft =>
+      @berth.may_sail(@problem, port, s) and @lift(port, s + 1, :both, allowed, depth + 1)
   }
 
   if is_found { return true }

@@ -142,3 +142,20 @@ test "a search too deep for the call stack gives up" {
   var search = Search.new(voyage), budget = Budget { steps: 1 << 40 }
   expect search.decide(0, edit budget) == :gave_up
 }
+
+// Forces container 0 into the first stack, and searches on from there.
+fn can_finish_from_the_first_stack(voyage: Voyage, restows: Size) -> Bool {
+  var search = Search.new(voyage), budget = Budget { steps: 0 }
+  expect search.decide(0, edit budget) == :gave_up  // That leaves it on the quay.
+  search.budget.steps = 100_000
+  search.berth.push(search.problem, 0, :both, Entry { kind: 0, soonest: 2, since: 0 })
+  search.arrive(1, restows, 0)
+}
+
+test "a stack that's overweight or unplugged isn't left as it is" {
+  plugs = [Plug { tier: 0 }]
+  stacks = [each(stack(1, 0, plugs), stack(1)), stack(1, plugs: plugs)]
+  voyage = voyage_of(stacks, [reefer(forty(0, 2))])
+  expect not can_finish_from_the_first_stack(voyage, 0)
+  expect can_finish_from_the_first_stack(voyage, 1)
+}

@@ -58,7 +58,8 @@ pub spec fn Round.has_reached(self, problem: Problem, berth: Berth, s: Int) -> B
 }
 
 pub fn Round.of(problem: Problem, berth: Berth, port: Size, edit budget: Budget) -> Round {
-  proved require berth.is_lifting(problem, port)
+  proved require berth.is_lifting(problem, port),
+    berth.is_lawful_before(problem, berth.columns.size)
   claim result.port == port and result.bases == berth.bins()
   claim result.has_reached(problem, berth, 0)
 

@@ -24,10 +24,10 @@ proof fn popping(problem: Problem, port: Int, bin: Bin, span: Span) {
   spec frame = schedule.frame_of(problem, bin.shape)
   spec less = bin.piles.popped(span)
 
-  require can_lift(bin.piles, span), bin.piles.is_lawful(problem, frame)
+  require can_lift(bin.piles, span), bin.piles.stands(problem, frame)
 
   claim less.can_take(span) and less.pushed(span, bin.piles.top(span)) == bin.piles
-  claim less.is_lawful(problem, frame) and problem.has_kind(bin.piles.top(span))
+  claim less.stands(problem, frame) and problem.has_kind(bin.piles.top(span))
   claim less.blockers(problem)
     == bin.piles.blockers(problem) - Int(top_blocks(problem, bin.piles, span))
   claim bin.piles.soonest(problem, span)
@@ -48,7 +48,7 @@ proof fn a_lift_is_paid_for(
 ) {
   spec stack = state.piles(s)
 
-  require state.stage == :lifting, state.is_sound_after(problem, state.port - 1)
+  require state.stage == :lifting, state.stands_after(problem, state.port - 1)
   require plan.works(problem, state, allowed), 0 <= s < state.bins.size, can_lift(stack, span)
   require plan.stay(s, state.port).kept.at(span).size < stack.at(span).size
 
@@ -70,10 +70,16 @@ proof fn a_lift_is_paid_for(
   schedule.changing_a_bin(problem, state, allowed, plan, s, less, stack.top(span), Int(stays))
 }
 
-pub proof fn a_lift_keeps_it_sound(problem: Problem, state: State, port: Int, s: Int, span: Span) {
-  require state.is_sound_after(problem, port), 0 <= s < state.bins.size
+pub proof fn a_lift_keeps_it_standing(
+  problem: Problem,
+  state: State,
+  port: Int,
+  s: Int,
+  span: Span,
+) {
+  require state.stands_after(problem, port), 0 <= s < state.bins.size
   require can_lift(state.piles(s), span)
-  claim lifted(problem, state, s, span).is_sound_after(problem, port)
+  claim lifted(problem, state, s, span).stands_after(problem, port)
   claim problem.destination(state.piles(s).top(span)) > port
 }
 
@@ -81,7 +87,7 @@ pub proof fn a_lift_keeps_it_sound(problem: Problem, state: State, port: Int, s:
 pub proof fn a_discharge_is_forced(problem: Problem, state: State, s: Int, span: Span) {
   spec stack = state.piles(s)
 
-  require state.stage == :lifting, state.is_sound_after(problem, state.port - 1)
+  require state.stage == :lifting, state.stands_after(problem, state.port - 1)
   require 0 <= s < state.bins.size, can_lift(stack, span)
   require stack.soonest(problem, span) == state.port
 
@@ -125,6 +131,11 @@ pub proof fn all_piles_are_tried(problem: Problem, state: State, allowed: Int) {
   claim state.is_dead(problem, allowed)
 }
 
+spec fn breaks_a_rule(problem: Problem, state: State, s: Int) -> Bool {
+  0 <= s < state.bins.size
+    and not state.piles(s).is_lawful(problem, schedule.frame_of(problem, state.bins[s].shape))
+}
+
 // Leaving a pile as it is leads nowhere.
 pub spec fn is_dead_after(
   problem: Problem,
@@ -136,7 +147,8 @@ pub spec fn is_dead_after(
   match span {
     :both if state.piles(s).forties.size == 0 => is_dead_from(problem, state, s, :fore, allowed)
     :fore => is_dead_from(problem, state, s, :aft, allowed)
-    :both | :aft => is_dead_from(problem, state, s + 1, :both, allowed)
+    :both | :aft =>
+      breaks_a_rule(problem, state, s) or is_dead_from(problem, state, s + 1, :both, allowed)
   }
 }
 
@@ -152,7 +164,7 @@ pub proof fn a_pile_is_kept_or_lifted(
   spec left = allowed - Int(not top_blocks(problem, stack, span))
   spec next = lifted(problem, state, s, span)
 
-  require state.stage == :lifting, state.is_sound(problem), 0 <= s < state.bins.size
+  require state.stage == :lifting, state.stands_after(problem, state.port), 0 <= s < state.bins.size
   require span == :both or stack.forties.size == 0
   require is_dead_after(problem, state, s, span, allowed)
   require stack.at(span).size == 0 or left < 0 or is_dead_from(problem, next, s, span, left)
@@ -165,10 +177,13 @@ pub proof fn a_pile_is_kept_or_lifted(
     kept = plan.stay(s, state.port).kept
     if is_done_before(plan, state, s, span) {
       if kept.at(span).size < stack.at(span).size {
-        a_lift_keeps_it_sound(problem, state, state.port, s, span)
+        a_lift_keeps_it_standing(problem, state, state.port, s, span)
         a_lift_is_paid_for(problem, state, allowed, plan, s, span)
         schedule.no_cost_is_negative(problem, next, left, plan)
         prove is_done_before(plan, next, s, span)
+      } else {
+        frame = schedule.frame_of(problem, state.bins[s].shape)
+        piles.a_base_is_lawful(problem, frame, kept, plan.stay(s, state.port).sails)
       }
     }
   }

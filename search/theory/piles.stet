@@ -70,11 +70,21 @@ pub spec fn Piles.is_base_of(self, larger: Piles) -> Bool {
     and (@forties.size == 0 or (@fore.size == larger.fore.size and @aft.size == larger.aft.size))
 }
 
+pub spec fn fits(problem: Problem, frame: Frame, kind: Int, tier: Int, span: Span) -> Bool {
+  problem.has_kind(kind) and tier < frame.height and problem.is_forty(kind) == (span == :both)
+}
+
 pub spec fn suits(problem: Problem, frame: Frame, kind: Int, tier: Int, span: Span) -> Bool {
-  problem.has_kind(kind)
-    and tier < frame.height
-    and problem.is_forty(kind) == (span == :both)
+  fits(problem, frame, kind, tier, span)
     and (not problem.is_reefer(kind) or frame.is_powered(tier, span))
+}
+
+// The stack keeps the rules for an arrival, which leave out weight and plugs.
+pub spec fn Piles.stands(self, problem: Problem, frame: Frame) -> Bool {
+  (@forties.size == 0 or @fore.size == @aft.size)
+    and (every at, kind in @fore { fits(problem, frame, kind, at, :fore) })
+    and (every at, kind in @aft { fits(problem, frame, kind, at, :aft) })
+    and every at, kind in @forties { fits(problem, frame, kind, @fore.size + at, :both) }
 }
 
 // The stack keeps every rule for a departure.
@@ -142,6 +152,13 @@ pub proof fn a_base_has_no_more(base: Piles, piles: Piles, measure: fn(Int) -> I
   claim base.total(measure) <= piles.total(measure)
 }
 
+pub proof fn a_base_is_lawful(problem: Problem, frame: Frame, base: Piles, piles: Piles) {
+  require base.is_base_of(piles), piles.is_lawful(problem, frame)
+  claim base.is_lawful(problem, frame)
+
+  a_base_has_no_more(base, piles, kind => problem.weight(kind))
+}
+
 // A pile whose top container isn't in the base, and has nothing on it.
 pub spec fn Piles.last_added(self, base: Piles) -> Span {
   if @forties.size > base.forties.size {
@@ -153,15 +170,16 @@ pub spec fn Piles.last_added(self, base: Piles) -> Span {
   }
 }
 
-// Any lawful stack can be built up from its base, one lawful stack at a time.
+// Any stack can be built up from its base a container at a time, breaking no more rules on the way.
 pub proof fn peeling(problem: Problem, frame: Frame, base: Piles, piles: Piles) {
-  require base.is_base_of(piles), base != piles, piles.is_lawful(problem, frame)
+  require base.is_base_of(piles), base != piles, piles.stands(problem, frame)
 
   spec span = piles.last_added(base)
   spec less = piles.popped(span)
   claim base.is_base_of(less) and less.is_base_of(piles) and less.size() == piles.size() - 1
   claim less.can_take(span) and less.pushed(span, piles.top(span)) == piles
-  claim less.is_lawful(problem, frame)
+  claim less.stands(problem, frame)
+  claim if piles.is_lawful(problem, frame) { less.is_lawful(problem, frame) }
 
   pushing(problem, frame, less, span, piles.top(span))
 }
@@ -174,9 +192,7 @@ pub proof fn blockers_stay_aboard(
   base: Piles,
   piles: Piles,
 ) {
-  require base.is_base_of(piles),
-    piles.is_lawful(problem, frame),
-    piles.is_beyond(problem, port - 1)
+  require base.is_base_of(piles), piles.stands(problem, frame), piles.is_beyond(problem, port - 1)
   claim 0
     <= piles.blockers(problem) - base.blockers(problem)
     <= piles.staying(problem, port) - base.staying(problem, port)

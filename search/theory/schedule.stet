@@ -153,19 +153,31 @@ pub spec fn are_sound(problem: Problem, port: Int, bins: [Bin]) -> Bool {
   }
 }
 
-// The stacks could have sailed from `port`, and all that's on the quay has yet to arrive.
-pub spec fn State.is_sound_after(self, problem: Problem, port: Int) -> Bool {
+// Every stack stands, and has nothing for this port or an earlier one. It may be overweight, or
+// have a reefer without a plug.
+pub spec fn all_stand(problem: Problem, port: Int, bins: [Bin]) -> Bool {
+  every bin in bins {
+    bin.piles.stands(problem, frame_of(problem, bin.shape)) and bin.piles.is_beyond(problem, port)
+  }
+}
+
+// The stacks could have come from `port`, and all that's on the quay has yet to arrive.
+pub spec fn State.stands_after(self, problem: Problem, port: Int) -> Bool {
   opaque
 
   0 <= @port < problem.loads.size
-    and are_sound(problem, port, @bins)
+    and all_stand(problem, port, @bins)
     and @quay.size == problem.kinds.size
     and every kind, count in @quay {
       count == 0 or (count > 0 and problem.destination(kind) > @port)
     }
 }
 
-pub spec fn State.is_sound(self, problem: Problem) -> Bool { @is_sound_after(problem, @port) }
+pub spec fn State.is_sound(self, problem: Problem) -> Bool {
+  opaque
+
+  @stands_after(problem, @port) and are_sound(problem, @port, @bins)
+}
 
 // Moving a container between a stack and the quay changes only that stack's credit.
 pub proof fn changing_a_bin(
@@ -228,7 +240,7 @@ pub proof fn pairwise<A: Exact, B: Exact>(xs: [A], ys: [B], f: fn(A) -> Int, g: 
 
 // So a search can't earn back what it has paid.
 pub proof fn no_cost_is_negative(problem: Problem, state: State, allowed: Int, schedule: Schedule) {
-  require schedule.works(problem, state, allowed), are_sound(problem, state.port, state.bins)
+  require schedule.works(problem, state, allowed), all_stand(problem, state.port, state.bins)
   claim allowed >= 0
 
   port = state.port
