@@ -80,6 +80,16 @@ pub fn Bay.of(stowage: [Slot?]) -> Bay fails Unstable {
   Bay { stowage, occupants }
 }
 
+pub fn Bay.occupant(self, slot: Slot) -> Size? {
+  claim if result is some(i) {
+    i < @stowage.size and @stowage[i] == slot
+  } else {
+    not @stowage.has(slot)
+  }
+
+  @occupants.get(slot)
+}
+
 // Says whether any container takes up a part of this slot.
 fn is_taken(occupants: Map<Slot, Size>, slot: Slot) -> Bool {
   claim every stowage: Stowage {

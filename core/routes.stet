@@ -9,9 +9,15 @@ import ./voyage { Arrival, Move, Slot, Voyage }
 // A stowage for each leg.
 pub spec data Route { legs: List<List<Slot?>> }
 
-pub spec fn is_lawful(voyage: Voyage, route: Route) -> Bool {
+// The route reaches the start with its stowage, and keeps the rules from there on. Its earlier legs
+// don't matter.
+pub spec fn is_lawful(voyage: Voyage, start: Arrival, route: Route) -> Bool {
   route.legs.size == voyage.leg_count()
-    and every leg, stowage in route.legs { rules.may_depart(voyage, leg, stowage) }
+    and start.port <= route.legs.size
+    and (start.port == 0 or route.legs[start.port - 1] == start.stowage)
+    and every leg, stowage in route.legs {
+      leg < start.port or rules.may_depart(voyage, leg, stowage)
+    }
 }
 
 pub spec fn is_at_or_beneath(lower: Slot, upper: Slot) -> Bool {
@@ -49,34 +55,46 @@ pub spec fn restows_before(route: Route, port: Int) -> Int {
 }
 
 // Every lawful route has at least this many restows at the ports from `first` up to `end`.
-pub spec fn needs_within(voyage: Voyage, first: Int, end: Int, restows: Int) -> Bool {
+pub spec fn needs_within(
+  voyage: Voyage,
+  start: Arrival,
+  first: Int,
+  end: Int,
+  restows: Int,
+) -> Bool {
   every route: Route {
-    if is_lawful(voyage, route) {
+    if is_lawful(voyage, start, route) {
       restows <= restows_before(route, end) - restows_before(route, first)
     }
   }
 }
 
-// Every lawful route has at least this many restows.
-pub spec fn needs(voyage: Voyage, restows: Int) -> Bool {
-  needs_within(voyage, 1, voyage.leg_count(), restows)
+// Every lawful route has at least this many restows from the start on.
+pub spec fn needs(voyage: Voyage, start: Arrival, restows: Int) -> Bool {
+  needs_within(voyage, start, max(start.port, 1), voyage.leg_count(), restows)
 }
 
-pub proof fn no_plan_beats_a_bound(voyage: Voyage, restows: Int, plan: Plan) {
-  require needs(voyage, restows), replay.is_sound(voyage, Arrival.empty(voyage), plan)
+pub proof fn no_plan_beats_a_bound(voyage: Voyage, start: Arrival, restows: Int, plan: Plan) {
+  require rules.may_bring(voyage, start.port, start.stowage), start.port <= voyage.leg_count()
+  require needs(voyage, start, restows), replay.is_sound(voyage, start, plan)
   claim restows <= plan.restows
 
-  route = Route { legs: plan.calls[..voyage.leg_count()].map(call => call.departure) }
-  calls_cover_their_route(voyage, plan, route, voyage.leg_count())
+  route = Route {
+    legs: range_list(0, voyage.leg_count())
+      .map(leg => replay.arrival_at(start, plan.calls, leg + 1 - start.port)),
+  }
+
+  prove is_lawful(voyage, start, route)
+  calls_cover_their_route(voyage, start, plan, route, voyage.leg_count() - start.port)
 }
 
 // One leg has no port to restow at, so if it needs a restow, that's because it can't be stowed.
-pub proof fn one_leg_needs_no_restow(voyage: Voyage) {
-  require voyage.leg_count() == 1, needs(voyage, 1)
+pub proof fn one_leg_needs_no_restow(voyage: Voyage, start: Arrival) {
+  require voyage.leg_count() == 1, start.port == 0, needs(voyage, start, 1)
   claim rules.is_stuck(voyage, 0)
 
   prove every stowage: rules.Stowage { not rules.may_depart(voyage, 0, stowage) } by {
-    prove not is_lawful(voyage, Route { legs: [stowage] })
+    prove not is_lawful(voyage, start, Route { legs: [stowage] })
   }
 }
 

@@ -1,5 +1,7 @@
 // The ship's stacks and the quay beside them, as the exact search moves containers between the two.
-import ../core/voyage { Span }
+import ../core/bay { Bay }
+import ../core/rules
+import ../core/voyage { Arrival, Span, Voyage }
 import ./column { Column, Entry }
 import ./frame { pile_of }
 import ./problem { Problem }
@@ -7,6 +9,7 @@ import ./theory/filling
 import ./theory/keys
 import ./theory/lifting
 import ./theory/schedule { Bin, Stage, State }
+import ./theory/stowages
 import ./theory/symmetry
 
 // `quay` has the number of each kind that are waiting to be placed.
@@ -69,14 +72,44 @@ pub spec fn Berth.is_one_above(
     and every kind, count in @quay { count == other.quay[kind] - Int(kind == entry.kind) }
 }
 
-// The berth at the first port, before anything is loaded.
-pub fn Berth.empty(problem: Problem) -> Berth {
-  claim result.has_arrived(problem, 0) and result.bins() == schedule.start(problem).bins
+// The berth on arrival, before any move.
+pub fn Berth.of(problem: Problem, voyage: Voyage, start: Arrival) -> Berth {
+  proved require problem.is_for(voyage), start.port <= problem.loads.size
+  proved require rules.may_bring(voyage, start.port, start.stowage)
+  claim result.has_arrived(problem, start.port)
+  claim result.bins() == stowages.bins_of(problem, voyage, start.stowage)
 
+  prove schedule.all_stand(
+    problem,
+    start.port - 1,
+    stowages.bins_of(problem, voyage, start.stowage),
+  ) by {
+    stowages.bins_stand(problem, voyage, start.port, start.stowage)
+  }
+
+  bay = Bay.of(start.stowage) catch _ { panic("the arrival has been checked") }
   Berth {
-    columns: problem.shapes.map(shape => Column.empty(problem, shape)),
+    columns: List.filled_by(
+      voyage.stacks.size,
+      s => Column.of(problem, bay, s, voyage.stacks[s].height),
+    ),
     quay: List.filled(problem.kinds.size, 0),
   }
+}
+
+// Counts the containers that are above one that leaves before them.
+pub fn Berth.blockers(self, problem: Problem) -> Int {
+  proved require @is_valid(problem)
+  claim result == @bins().sum(bin => bin.piles.blockers(problem))
+
+  var count = 0
+  for s, column in @columns {
+    invariant count == @bins()[..s].sum(bin => bin.piles.blockers(problem))
+
+    count += column.blockers(problem)
+  }
+
+  count
 }
 
 // Moves a container from the quay to the top of a pile.

@@ -5,7 +5,7 @@
 // for runs that share no port add up.
 import ../core/replay { Plan }
 import ../core/routes
-import ../core/voyage { Voyage }
+import ../core/voyage { Arrival, Voyage }
 import ./crane { Draft }
 import ./exact
 import ./excerpt { Rules }
@@ -22,7 +22,9 @@ pub type Bounds {
 
 // Every route has at least the restows that are recorded for each run.
 pub spec fn Bounds.are_true(self, voyage: Voyage) -> Bool {
-  every run, restows in @proved { routes.needs_within(voyage, run.first, run.end, restows) }
+  every run, restows in @proved {
+    routes.needs_within(voyage, Arrival.empty(voyage), run.first, run.end, restows)
+  }
 }
 
 pub fn Bounds.new() -> Bounds {
@@ -33,7 +35,7 @@ pub fn Bounds.new() -> Bounds {
 
 // No plan for the voyage has fewer restows than this.
 pub fn Bounds.total(self, voyage: Voyage) -> Size {
-  claim if @are_true(voyage) { routes.needs(voyage, result) }
+  claim if @are_true(voyage) { routes.needs(voyage, Arrival.empty(voyage), result) }
 
   if voyage.leg_count() < 2 { 0 } else { @within(Run { first: 1, end: voyage.leg_count() }) }
 }
@@ -41,7 +43,9 @@ pub fn Bounds.total(self, voyage: Voyage) -> Size {
 // Returns the largest sum of bounds that share no port and lie within this run.
 fn Bounds.within(self, run: Run) -> Size {
   claim every voyage: Voyage {
-    if @are_true(voyage) { routes.needs_within(voyage, run.first, run.end, result) }
+    if @are_true(voyage) {
+      routes.needs_within(voyage, Arrival.empty(voyage), run.first, run.end, result)
+    }
   }
 
   var parts = @proved.keys().filter(part => run.first <= part.first and part.end <= run.end)
@@ -52,7 +56,9 @@ fn Bounds.within(self, run: Run) -> Size {
   for part in parts {
     invariant every voyage: Voyage {
       if @are_true(voyage) {
-        every n, sum in before { routes.needs_within(voyage, run.first, run.first + n, sum) }
+        every n, sum in before {
+          routes.needs_within(voyage, Arrival.empty(voyage), run.first, run.first + n, sum)
+        }
       }
     }
 
@@ -110,7 +116,8 @@ fn Bounds.tighten_run(
   var bound = @within(run)
   for rules in Rules.all {
     invariant if (old self).are_true(voyage) {
-      @are_true(voyage) and routes.needs_within(voyage, run.first, run.end, bound)
+      @are_true(voyage)
+        and routes.needs_within(voyage, Arrival.empty(voyage), run.first, run.end, bound)
     }
 
     if bound == planned { break }
@@ -118,10 +125,11 @@ fn Bounds.tighten_run(
     if not budget.spend(30 * (voyage.containers.size + voyage.stacks.size)) { break }
 
     easier = excerpt.relax(excerpt.of(voyage, run.first - 1, run.end - 1), rules)
-    var search = exact.Search.new(easier)
+    var search = exact.Search.new(easier, Arrival.empty(easier))
     while bound < planned {
       invariant if (old self).are_true(voyage) {
-        @are_true(voyage) and routes.needs_within(voyage, run.first, run.end, bound)
+        @are_true(voyage)
+          and routes.needs_within(voyage, Arrival.empty(voyage), run.first, run.end, bound)
       }
 
       match search.decide(bound, edit budget) {

@@ -1,12 +1,12 @@
 import ../core/samples { forty, stack, voyage_of }
-import ../core/voyage { Arrival }
 import ./model
 
 // Stows each leg with no thought for the others, which gives the bounds something to rise to.
 fn careless_plan(voyage: Voyage) -> Plan? {
   var draft: Draft = []
   for leg in 0..voyage.leg_count() {
-    var search = exact.Search.new(excerpt.of(voyage, leg, leg)), budget = Budget { steps: 1 << 30 }
+    short = excerpt.of(voyage, leg, leg)
+    var search = exact.Search.new(short, Arrival.empty(short)), budget = Budget { steps: 1 << 30 }
     :found(stowages) = search.decide(0, edit budget) else return none
     draft.push(excerpt.widen(voyage, leg, stowages[0]))
   }

@@ -1,15 +1,17 @@
 // One stack as the exact search holds it. The claims tie it to the piles that the proofs are about.
-import ../core/voyage { Span }
+import ../core/bay { Bay }
+import ../core/voyage { Slot, Span }
 import ./frame { Frame, pile_of }
 import ./problem { Problem }
 import ./theory/keys
 import ./theory/lifting
-import ./theory/piles { Piles, soonest_in }
+import ./theory/piles { Piles, blockers_in, soonest_in }
 import ./theory/schedule { Bin }
+import ./theory/stowages
 import ./theory/tidying
 
 // A container that's aboard. `soonest` is the first port at which it, or anything beneath it, is
-// discharged. `since` is the port where it was placed.
+// discharged. `since` is the port where it was placed, or 0 if it was aboard on arrival.
 pub data Entry { kind: Size, soonest: Size, since: Size }
 
 // `shape` is the index of the stack's frame. `spare_weight` is negative if it arrived overweight.
@@ -111,11 +113,80 @@ pub proof fn a_top_is_marked(problem: Problem, column: Column, span: Span) {
     and lifting.top_blocks(problem, stack, span) == (top.soonest != problem.destination(top.kind))
 }
 
-pub fn Column.empty(problem: Problem, shape: Size) -> Column {
-  claim result.is_valid(problem) and result.predates(0)
-  claim result.bin() == Bin { shape, piles: Piles {} }
+// Stack s of the bay, which has this height.
+pub fn Column.of(problem: Problem, bay: Bay, s: Size, height: Size) -> Column {
+  claim result.is_valid(problem) and result.predates(1)
+  claim s < problem.shapes.size and result.shape == problem.shapes[s]
+  claim result.contents() == stowages.piles_below(problem, bay.stowage, s, height)
 
-  Column { shape, piles: [[], [], []], spare_weight: problem.frames[shape].max_weight }
+  shape = problem.shapes[s]
+  var column = Column { shape, piles: [[], [], []], spare_weight: problem.frames[shape].max_weight }
+  for tier in 0..height {
+    invariant column.is_valid(problem) and column.predates(1) and column.shape == shape
+    invariant column.contents() == stowages.piles_below(problem, bay.stowage, s, tier)
+
+    proof stowages.piles_have_no_gaps(problem, bay.stowage, s, tier + 1)
+    has_fore = column.add_occupant(problem, bay, Slot { stack: s, tier, span: :fore })
+    has_aft = column.add_occupant(problem, bay, Slot { stack: s, tier, span: :aft })
+    has_forty = column.add_occupant(problem, bay, Slot { stack: s, tier, span: :both })
+    if not (has_fore or has_aft or has_forty) {
+      proof stowages.nothing_is_above_a_gap(problem, bay.stowage, s, tier, height)
+      break
+    }
+  }
+
+  column
+}
+
+// Puts the slot's container on top of its pile. Returns false if the slot is empty.
+fn Column.add_occupant(edit self, problem: Problem, bay: Bay, slot: Slot) -> Bool {
+  spec holder = stowages.holder(bay.stowage, slot.stack, slot.tier, slot.span)
+
+  proved require @is_valid(problem), @predates(1)
+  proved require holder < 0 or slot.span == :both or @contents().forties.size == 0
+
+  claim result == (holder >= 0) and @is_valid(problem) and @predates(1) and @shape == old @shape
+  claim @contents()
+    == if result {
+      (old self).contents().pushed(slot.span, stowages.kind_at(problem, holder))
+    } else {
+      (old self).contents()
+    }
+
+  kind = problem.kind_of[bay.occupant(slot) else return false]
+  soonest = min(problem.kinds[kind].destination, @soonest(slot.span))
+  entry = Entry { kind, soonest, since: 0 }
+  @piles[pile_of(slot.span)].push(entry)
+  @spare_weight -= problem.kinds[kind].weight
+  proof one_more_entry(problem, old self, self, slot.span, entry)
+  true
+}
+
+pub fn Column.blockers(self, problem: Problem) -> Int {
+  proved require @is_valid(problem)
+  claim result == @contents().blockers(problem)
+
+  [fore, aft, forties] = @piles
+  count_blockers(problem, fore) + count_blockers(problem, aft) + count_blockers(problem, forties)
+}
+
+fn count_blockers(problem: Problem, pile: [Entry]) -> Size {
+  claim every beneath: Int {
+    if is_marked(problem, pile, beneath) { result == blockers_in(problem, kinds_in(pile), beneath) }
+  }
+
+  var count: Size = 0
+  for at, entry in pile {
+    invariant every beneath: Int {
+      if is_marked(problem, pile[..at], beneath) {
+        count == blockers_in(problem, kinds_in(pile[..at]), beneath)
+      }
+    }
+
+    if entry.soonest < problem.kinds[entry.kind].destination { count += 1 }
+  }
+
+  count
 }
 
 // Says whether what's in the stack would support another container on this pile.

@@ -10,7 +10,7 @@ part proofs/exact
 
 import ../core/routes
 import ../core/rules { Stowage }
-import ../core/voyage { Slot, Span, Voyage }
+import ../core/voyage { Arrival, Slot, Span, Voyage }
 import ./berth { Berth }
 import ./column { Column, Entry }
 import ./crane { Draft }
@@ -25,6 +25,7 @@ import ./theory/lifting
 import ./theory/piles { Piles }
 import ./theory/room
 import ./theory/schedule
+import ./theory/stowages
 
 pub type Verdict = found(Draft) | refuted | gave_up
 
@@ -32,41 +33,55 @@ data OutOfSteps {}
 
 pub type Search {
   pub readonly voyage: ProofOnly<Voyage>,
+  pub readonly start: Arrival,
   problem: Problem,
+  first_berth: Berth,
   budget: Budget = Budget { steps: 0 },
   berth: Berth = Berth {},
   dead_ends: DeadEnds,
   layouts: List<List<Column>> = [],  // a plan that was found, from its last leg to its first
 }
   claim @problem.is_for(@voyage)
+  claim @start.port <= @problem.loads.size and rules.may_bring(@voyage, @start.port, @start.stowage)
+  claim @first_berth.has_arrived(@problem, @start.port)
+  claim @first_berth.bins() == stowages.bins_of(@problem, @voyage, @start.stowage)
   claim @dead_ends.are_true(@problem)
 
 // The search recurses for each container that it moves. It gives up before it could overflow the
 // call stack, on voyages far larger than it could finish.
 const max_recursion = 30_000
 
-pub fn Search.new(voyage: Voyage) -> Search {
-  claim identical(result.voyage, voyage)
+pub fn Search.new(voyage: Voyage, start: Arrival) -> Search {
+  require start.port <= voyage.leg_count()
+  proved require rules.may_bring(voyage, start.port, start.stowage)
+  claim identical(result.voyage, voyage) and result.start == start
 
-  Search { voyage: proof_only(voyage), problem: Problem.of(voyage), dead_ends: DeadEnds.new() }
+  problem = Problem.of(voyage)
+  first_berth = Berth.of(problem, voyage, start)
+  Search { voyage: proof_only(voyage), start, problem, first_berth, dead_ends: DeadEnds.new() }
 }
 
 // Looks for a plan with at most this many restows. A later call reuses what this one ruled out.
 pub fn Search.decide(edit self, restows: Size, edit budget: Budget) -> Verdict {
-  claim identical(@voyage, old @voyage)
-  claim if result is :refuted { routes.needs(@voyage, restows + 1) }
+  claim identical(@voyage, old @voyage) and @start == old @start
+  claim if result is :refuted { routes.needs(@voyage, @start, restows + 1) }
 
-  @berth = Berth.empty(@problem)
+  if @start.port == @problem.loads.size { return :found([]) }
+
+  // What arrives above an earlier container is paid for already.
+  proof coverage.a_dead_start_needs_more(@problem, @voyage, @start, restows)
+  allowed = Size.of(restows - @first_berth.blockers(@problem)) else return :refuted
+
+  @berth = @first_berth
   @layouts.clear()
   @budget = budget
-  is_found = @arrive(0, restows, 0) catch OutOfSteps(_) {
+  is_found = @arrive(@start.port, allowed, 0) catch OutOfSteps(_) {
     budget = @budget
     return :gave_up
   }
 
   budget = @budget
   if is_found { return :found(@draft()) }
-  proof coverage.a_dead_start_needs_more(@problem, @voyage, restows)
   :refuted
 }
 
@@ -278,9 +293,10 @@ fn Search.add_one(
 
 // Gives each entry of the plan that was found a real container of its kind.
 fn Search.draft(self) -> Draft {
-  var draft = List<Stowage>(), stowage: Stowage = List.filled(@problem.kind_of.size, none)
+  var draft = List<Stowage>(), stowage = copy @start.stowage
   var ashore = List.filled(@problem.kinds.size, List<Size>())
-  for port, columns in @layouts.reversed() {
+  for n, columns in @layouts.reversed() {
+    port = @start.port + n
     var untouched = Set<Slot>(), placed = List<(Slot, Size)>()
     for s, column in columns {
       for span in Span.all {

@@ -1,17 +1,20 @@
-import ../core/samples { forty, reefer, stack, twenty, voyage_of }
+import ../core/samples { forty, reefer, slot_at, stack, twenty, voyage_of }
 import ../core/voyage { Arrival, Container, Plug }
 import ./excerpt
 import ./model
 import ./piles_model
 import ./planted
 
+fn search_of(voyage: Voyage) -> Search { Search.new(voyage, Arrival.empty(voyage)) }
+
 // Returns the fewest restows that the search finds a plan with, or none if 12 aren't enough.
-fn fewest_restows(voyage: Voyage) -> Int? {
-  var search = Search.new(voyage), budget = Budget { steps: 1_000_000_000 }
+fn fewest_restows(voyage: Voyage, arrival: Arrival? = none) -> Int? {
+  start = arrival else Arrival.empty(voyage)
+  var search = Search.new(voyage, start), budget = Budget { steps: 1_000_000_000 }
   for restows in 0..=12 {
     match search.decide(restows, edit budget) {
       :found(draft) => {
-        expect crane.plan_from(voyage, Arrival.empty(voyage), draft).restows == restows
+        expect crane.plan_from(voyage, start, draft).restows == restows
         return restows
       }
       :refuted => {}
@@ -41,7 +44,7 @@ test "a reefer needs something beneath it to reach a high plug" {
 }
 
 test "a search that runs out of steps decides nothing" {
-  var search = Search.new(voyage_of([stack(2)], [forty(0, 2), forty(1, 3)]))
+  var search = search_of(voyage_of([stack(2)], [forty(0, 2), forty(1, 3)]))
   var budget = Budget { steps: 10 }
   expect search.decide(0, edit budget) == :gave_up
   budget.steps = 100_000
@@ -56,7 +59,7 @@ test "the search finds what the model does" (seed: Int) {
 // These are too large for the model, and have many stacks and containers that are alike.
 test "a plan that's known to exist is never ruled out" (seed: Int, rules: excerpt.Rules) {
   voyage = excerpt.relax(planted.planted_voyage(seed, 4, 3, 4), rules)
-  var search = Search.new(voyage), budget = Budget { steps: 300_000 }
+  var search = search_of(voyage), budget = Budget { steps: 300_000 }
   verdict = search.decide(0, edit budget)
   expect verdict != :refuted
   if verdict is :found(draft) {
@@ -110,7 +113,7 @@ fn backward(voyage: Voyage) -> Voyage {
 }
 
 fn verdict_on(voyage: Voyage, restows: Size) -> Verdict {
-  var search = Search.new(voyage), budget = Budget { steps: 300_000 }
+  var search = search_of(voyage), budget = Budget { steps: 300_000 }
   search.decide(restows, edit budget)
 }
 
@@ -128,7 +131,7 @@ test "a crowded voyage needs as many restows backward, and with nothing in it al
 // Today's order of trying hides a twin on the last leg from every whole search, since the stack
 // with the heavier container is always tried first. So this starts from the other order.
 test "a dead end on the last leg doesn't depend on how the earlier stacks were filled" {
-  var search = Search.new(voyage_of([stack(1), stack(1)], [forty(0, 1, 1), forty(0, 1, 2)]))
+  var search = search_of(voyage_of([stack(1), stack(1)], [forty(0, 1, 1), forty(0, 1, 2)]))
   var budget = Budget { steps: 0 }
   expect search.decide(0, edit budget) == :gave_up  // That leaves both containers on the quay.
   search.budget.steps = 100_000
@@ -139,23 +142,26 @@ test "a dead end on the last leg doesn't depend on how the earlier stacks were f
 
 test "a search too deep for the call stack gives up" {
   voyage = voyage_of([stack(40_000)], List.filled(40_000, forty(0, 1, 0)))
-  var search = Search.new(voyage), budget = Budget { steps: 1 << 40 }
+  var search = search_of(voyage), budget = Budget { steps: 1 << 40 }
   expect search.decide(0, edit budget) == :gave_up
-}
-
-// Forces container 0 into the first stack, and searches on from there.
-fn can_finish_from_the_first_stack(voyage: Voyage, restows: Size) -> Bool {
-  var search = Search.new(voyage), budget = Budget { steps: 0 }
-  expect search.decide(0, edit budget) == :gave_up  // That leaves it on the quay.
-  search.budget.steps = 100_000
-  search.berth.push(search.problem, 0, :both, Entry { kind: 0, soonest: 2, since: 0 })
-  search.arrive(1, restows, 0)
 }
 
 test "a stack that's overweight or unplugged isn't left as it is" {
   plugs = [Plug { tier: 0 }]
   stacks = [each(stack(1, 0, plugs), stack(1)), stack(1, plugs: plugs)]
   voyage = voyage_of(stacks, [reefer(forty(0, 2))])
-  expect not can_finish_from_the_first_stack(voyage, 0)
-  expect can_finish_from_the_first_stack(voyage, 1)
+  expect fewest_restows(voyage, Arrival { port: 1, stowage: [slot_at(0, 0)] }) == 1
+}
+
+test "an overweight stack is relieved at whichever end takes fewer lifts" {
+  (heavy, light) = each((Span.fore, Span.aft), (Span.aft, Span.fore))
+  voyage = voyage_of([stack(2, 9), stack(2)], [twenty(0, 2, 9), twenty(0, 2), twenty(0, 2)])
+  stowage: Stowage = [slot_at(0, 0, heavy), slot_at(0, 0, light), slot_at(0, 1, light)]
+  expect fewest_restows(voyage, Arrival { port: 1, stowage }) == 1
+}
+
+test "the search finds what the model does from an arrival" (seed: Int, rules: excerpt.Rules) {
+  voyage = excerpt.relax(model.small_voyage(seed), rules)
+  arrival = model.careless_arrival(voyage, seed)
+  expect fewest_restows(voyage, arrival) == model.fewest_restows(voyage, arrival)
 }

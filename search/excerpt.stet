@@ -4,14 +4,20 @@ part proofs/excerpt
 import ../core/capacity
 import ../core/routes { Route }
 import ../core/rules { Stowage }
-import ../core/voyage { Container, Slot, Stack, Voyage }
+import ../core/voyage { Arrival, Container, Slot, Stack, Voyage }
 
 // What rules out the easier voyage also rules out the real one, from `first_leg` on: a first port
 // that can't be left, or a number of restows that's too few.
 pub spec fn is_easier(easier: Voyage, voyage: Voyage, first_leg: Int) -> Bool {
   (not rules.is_stuck(easier, 0) or rules.is_stuck(voyage, first_leg)) and every restows: Int {
-    if routes.needs(easier, restows) {
-      routes.needs_within(voyage, first_leg + 1, first_leg + easier.leg_count(), restows)
+    if routes.needs(easier, Arrival.empty(easier), restows) {
+      routes.needs_within(
+        voyage,
+        Arrival.empty(voyage),
+        first_leg + 1,
+        first_leg + easier.leg_count(),
+        restows,
+      )
     }
   }
 }

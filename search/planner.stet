@@ -58,7 +58,7 @@ pub fn plan(voyage: Voyage, steps: Int) -> Outcome {
   var spares: List<Stowage?> = List.filled(voyage.leg_count(), none)
   var best: Plan? = none, lower_bound: Size = 0
   for round in rounds(steps) {
-    invariant bounds.are_true(voyage) and routes.needs(voyage, lower_bound)
+    invariant bounds.are_true(voyage) and routes.needs(voyage, Arrival.empty(voyage), lower_bound)
 
     annealer.run(round - round / 4, lower_bound)
     draft = get_draft(voyage, annealer, edit spares, round / 4) catch e {
@@ -77,11 +77,12 @@ pub fn plan(voyage: Voyage, steps: Int) -> Outcome {
   }
 
   prove every rival: Plan {
-    if routes.needs(voyage, lower_bound) and replay.is_sound(voyage, Arrival.empty(voyage), rival) {
+    if routes.needs(voyage, Arrival.empty(voyage), lower_bound)
+        and replay.is_sound(voyage, Arrival.empty(voyage), rival) {
       lower_bound <= rival.restows
     }
   } by {
-    routes.no_plan_beats_a_bound(voyage, lower_bound, rival)
+    routes.no_plan_beats_a_bound(voyage, Arrival.empty(voyage), lower_bound, rival)
   }
 
   if best is some(plan) { return :planned(Solution { plan, lower_bound }) }
@@ -157,8 +158,12 @@ fn stow(leg: Voyage, steps: Int) -> Verdict {
 
   for kept in Rules.all {
     easier = excerpt.relax(leg, kept)
-    proof if routes.needs(easier, 1) { routes.one_leg_needs_no_restow(easier) }
-    var search = exact.Search.new(easier), budget = Budget { steps: steps / 6 }
+    proof if routes.needs(easier, Arrival.empty(easier), 1) {
+      routes.one_leg_needs_no_restow(easier, Arrival.empty(easier))
+    }
+
+    var search = exact.Search.new(easier, Arrival.empty(easier))
+    var budget = Budget { steps: steps / 6 }
     verdict = search.decide(0, edit budget)
     if verdict == :refuted or kept == :all_rules { return verdict }
   }

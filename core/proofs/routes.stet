@@ -111,19 +111,24 @@ proof fn moves_cover_their_restows(voyage: Voyage, port: Int, arrival: [Slot?], 
   each_lifted_container_counts(voyage, port, moves)
 }
 
-proof fn calls_cover_their_route(voyage: Voyage, plan: Plan, route: Route, port: Int) {
-  require replay.is_sound(voyage, Arrival.empty(voyage), plan),
-    0 <= port <= route.legs.size <= plan.calls.size
-  require every leg, stowage in route.legs { stowage == plan.calls[leg].departure }
-  claim restows_before(route, port) <= plan.calls[..port].sum(call => call.restows)
+// The plan's first n calls have at least the restows that its route has at those ports.
+proof fn calls_cover_their_route(voyage: Voyage, start: Arrival, plan: Plan, route: Route, n: Int) {
+  require replay.is_sound(voyage, start, plan), rules.is_stable(start.stowage)
+  require 0 <= n, start.port + n <= route.legs.size <= voyage.ports.size
+  require every leg, stowage in route.legs {
+    stowage == replay.arrival_at(start, plan.calls, leg + 1 - start.port)
+  }
 
-  if port > 1 {
-    calls_cover_their_route(voyage, plan, route, port - 1)
+  claim restows_before(route, start.port + n) - restows_before(route, start.port)
+    <= plan.calls[..n].sum(call => call.restows)
+
+  if n > 0 {
+    calls_cover_their_route(voyage, start, plan, route, n - 1)
     moves_cover_their_restows(
       voyage,
-      port - 1,
-      plan.calls[port - 2].departure,
-      plan.calls[port - 1].moves,
+      start.port + n - 1,
+      replay.arrival_at(start, plan.calls, n - 1),
+      plan.calls[n - 1].moves,
     )
   }
 }

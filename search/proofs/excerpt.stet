@@ -193,12 +193,12 @@ proof fn an_excerpt_is_easier(short: Voyage, voyage: Voyage, first_leg: Int, las
   }
 
   prove every restows: Int {
-    if routes.needs(short, restows) {
-      routes.needs_within(voyage, first_leg + 1, last_leg + 1, restows)
+    if routes.needs(short, Arrival.empty(short), restows) {
+      routes.needs_within(voyage, Arrival.empty(voyage), first_leg + 1, last_leg + 1, restows)
     }
   } by {
     prove every route: Route {
-      if routes.is_lawful(voyage, route) {
+      if routes.is_lawful(voyage, Arrival.empty(voyage), route) {
         restows
           <= routes.restows_before(route, last_leg + 1)
             - routes.restows_before(route, first_leg + 1)

@@ -3,10 +3,10 @@
 import ../../core/capacity { only_if }
 import ../../core/routes { Route }
 import ../../core/rules
-import ../../core/voyage { Slot, Voyage }
+import ../../core/voyage { Arrival, Slot, Voyage }
 import ../problem { Problem, starting }
 import ./piles { Piles }
-import ./schedule { History, Schedule, Stay }
+import ./schedule { History, Schedule, State, Stay }
 import ./stowages { is_aboard, is_part_of, kind_at, piles_of }
 
 // The containers that a crane needn't touch between two legs.
@@ -58,32 +58,58 @@ spec fn schedule_of(problem: Problem, voyage: Voyage, route: Route) -> Schedule 
   }
 }
 
-proof fn a_history_is_lawful(problem: Problem, voyage: Voyage, route: Route, s: Int) {
-  require problem.is_for(voyage),
-    routes.is_lawful(voyage, route),
-    route.legs.size > 0,
-    0 <= s < voyage.stacks.size
+// The route is lawful, from an arrival that's well formed and has a leg ahead of it.
+spec fn is_route(problem: Problem, voyage: Voyage, start: Arrival, route: Route) -> Bool {
+  problem.is_for(voyage)
+    and rules.may_bring(voyage, start.port, start.stowage)
+    and routes.is_lawful(voyage, start, route)
+    and start.port < route.legs.size
+}
+
+// The leg that's already sailed may break the rules on weight and plugs, but no others.
+proof fn a_leg_brings_its_cargo(
+  problem: Problem,
+  voyage: Voyage,
+  start: Arrival,
+  route: Route,
+  leg: Int,
+) {
+  require is_route(problem, voyage, start, route), max(start.port - 1, 0) <= leg < route.legs.size
+  claim rules.is_stable(route.legs[leg]) and rules.all_fit(voyage, route.legs[leg])
+  claim has_cargo_of(voyage, leg, route.legs[leg])
+}
+
+proof fn a_history_follows(problem: Problem, voyage: Voyage, start: Arrival, route: Route, s: Int) {
+  require is_route(problem, voyage, start, route), 0 <= s < voyage.stacks.size
 
   spec history = history_of(problem, voyage, route, s)
-  claim history.is_lawful(problem, problem.frames[s], 0)
+  claim history.follows(
+    problem,
+    :lifting,
+    start.port,
+    stowages.bins_of(problem, voyage, start.stowage)[s],
+  )
 
-  prove every port in 0..route.legs.size {
+  prove every port in start.port..route.legs.size {
     schedule.may_sail(problem, problem.frames[s], port, history.at(port).sails)
   } by {
     stowages.piles_may_sail(problem, voyage, port, route.legs[port], s)
   }
 
-  prove every port in 1..route.legs.size {
+  prove every port in max(start.port, 1)..route.legs.size {
     history.at(port).kept.is_base_of(history.at(port - 1).sails)
       and history.at(port).kept.is_base_of(history.at(port).sails)
   } by {
     kept = untouched(route.legs[port - 1], route.legs[port])
+    a_leg_brings_its_cargo(problem, voyage, start, route, port - 1)
     the_untouched_stand(voyage, route.legs[port - 1], route.legs[port])
 
     // What's untouched is a base of both the arrival and the departure.
     stowages.a_part_is_a_base(problem, kept, route.legs[port - 1], s, voyage.stacks[s].height)
     stowages.a_part_is_a_base(problem, kept, route.legs[port], s, voyage.stacks[s].height)
   }
+
+  prove history.is_lawful(problem, problem.frames[s], start.port)
 }
 
 spec fn count_aboard(problem: Problem, stowage: [Slot?], kind: Int, n: Int) -> Int {
@@ -97,7 +123,8 @@ proof fn a_leg_has_its_stowage(
   leg: Int,
   kind: Int,
 ) {
-  require routes.is_lawful(voyage, route), 0 <= leg < route.legs.size
+  require 0 <= leg < route.legs.size
+  require rules.is_stable(route.legs[leg]), rules.all_fit(voyage, route.legs[leg])
   claim schedule_of(problem, voyage, route).aboard(leg, kind)
     == count_aboard(problem, route.legs[leg], kind, voyage.containers.size)
 
@@ -137,10 +164,16 @@ proof fn cargo_is_brought_or_loaded(
   }
 }
 
-proof fn a_leg_carries_all(problem: Problem, voyage: Voyage, route: Route, leg: Int, kind: Int) {
-  require problem.is_for(voyage),
-    routes.is_lawful(voyage, route),
-    0 <= leg < route.legs.size,
+proof fn a_leg_carries_all(
+  problem: Problem,
+  voyage: Voyage,
+  start: Arrival,
+  route: Route,
+  leg: Int,
+  kind: Int,
+) {
+  require is_route(problem, voyage, start, route),
+    start.port <= leg < route.legs.size,
     problem.destination(kind) > leg
 
   spec whole = schedule_of(problem, voyage, route)
@@ -148,10 +181,13 @@ proof fn a_leg_carries_all(problem: Problem, voyage: Voyage, route: Route, leg: 
     == (if leg > 0 { whole.aboard(leg - 1, kind) } else { 0 }) + problem.loaded(leg, kind)
 
   n = voyage.containers.size
+  a_leg_brings_its_cargo(problem, voyage, start, route, leg)
   a_leg_has_its_stowage(problem, voyage, route, leg, kind)
   prove problem.loaded(leg, kind)
     == starting(voyage, leg, n).count(i => kind_at(problem, i) == kind)
   if leg > 0 {
+    a_leg_brings_its_cargo(problem, voyage, start, route, leg - 1)
+    a_leg_has_its_stowage(problem, voyage, route, leg - 1, kind)
     cargo_is_brought_or_loaded(problem, voyage, leg, route.legs[leg - 1], route.legs[leg], kind, n)
   } else {
     cargo_is_brought_or_loaded(problem, voyage, leg, [], route.legs[leg], kind, n)
@@ -216,8 +252,14 @@ proof fn the_rest_are_restowed(
   )
 }
 
-proof fn a_port_has_its_restows(problem: Problem, voyage: Voyage, route: Route, port: Int) {
-  require problem.is_for(voyage), routes.is_lawful(voyage, route), 1 <= port < route.legs.size
+proof fn a_port_has_its_restows(
+  problem: Problem,
+  voyage: Voyage,
+  start: Arrival,
+  route: Route,
+  port: Int,
+) {
+  require is_route(problem, voyage, start, route), max(start.port, 1) <= port < route.legs.size
 
   spec histories = schedule_of(problem, voyage, route).histories
   claim histories.sum(history => history.at(port - 1).sails.staying(problem, port))
@@ -226,6 +268,8 @@ proof fn a_port_has_its_restows(problem: Problem, voyage: Voyage, route: Route, 
 
   arrival = route.legs[port - 1]
   departure = route.legs[port]
+  a_leg_brings_its_cargo(problem, voyage, start, route, port - 1)
+  a_leg_brings_its_cargo(problem, voyage, start, route, port)
   the_untouched_stand(voyage, arrival, departure)
   stacks_sail_on(problem, voyage, arrival, port, histories, history => history.at(port - 1).sails)
   stacks_sail_on(
@@ -239,8 +283,14 @@ proof fn a_port_has_its_restows(problem: Problem, voyage: Voyage, route: Route, 
   the_rest_are_restowed(problem, voyage, port, arrival, departure)
 }
 
-proof fn later_ports_have_their_restows(problem: Problem, voyage: Voyage, route: Route, port: Int) {
-  require problem.is_for(voyage), routes.is_lawful(voyage, route), 0 <= port < route.legs.size
+proof fn later_ports_have_their_restows(
+  problem: Problem,
+  voyage: Voyage,
+  start: Arrival,
+  route: Route,
+  port: Int,
+) {
+  require is_route(problem, voyage, start, route), start.port <= port < route.legs.size
 
   spec histories = schedule_of(problem, voyage, route).histories
   claim histories.sum(history => history.restows_after(problem, port))
@@ -250,8 +300,8 @@ proof fn later_ports_have_their_restows(problem: Problem, voyage: Voyage, route:
 
   next = port + 1
   if next < route.legs.size {
-    later_ports_have_their_restows(problem, voyage, route, next)
-    a_port_has_its_restows(problem, voyage, route, next)
+    later_ports_have_their_restows(problem, voyage, start, route, next)
+    a_port_has_its_restows(problem, voyage, start, route, next)
     prove histories.sum(history => history.restows_after(problem, port))
       == histories.sum(history => history.at(port).sails.staying(problem, next))
         - histories.sum(history => history.at(next).kept.staying(problem, next))
@@ -259,47 +309,128 @@ proof fn later_ports_have_their_restows(problem: Problem, voyage: Voyage, route:
   }
 }
 
-proof fn a_route_gives_a_schedule(problem: Problem, voyage: Voyage, route: Route) {
-  require problem.is_for(voyage), routes.is_lawful(voyage, route), route.legs.size > 0
+spec fn first_state(problem: Problem, voyage: Voyage, start: Arrival) -> State {
+  schedule.arrival(problem, start.port, stowages.bins_of(problem, voyage, start.stowage))
+}
+
+// The search starts with the restows of these blockers paid for.
+spec fn prepaid(problem: Problem, state: State) -> Int {
+  state.bins.sum(bin => bin.piles.blockers(problem))
+}
+
+// The first state's stacks are those that the schedule sails in with.
+proof fn the_first_stacks_match(
+  problem: Problem,
+  voyage: Voyage,
+  start: Arrival,
+  route: Route,
+  measure: fn(Piles) -> Int,
+) {
+  require is_route(problem, voyage, start, route)
+
+  spec bins = first_state(problem, voyage, start).bins
+  spec histories = schedule_of(problem, voyage, route).histories
+  claim bins.sum(bin => measure(bin.piles))
+    == histories.sum(history => measure(history.at(start.port - 1).sails))
+
+  prove every s, bin in bins { bin.piles == histories[s].at(start.port - 1).sails } by {
+    stowages.bins_stand(problem, voyage, start.port, start.stowage)
+  }
+
+  schedule.pairwise(
+    bins,
+    histories,
+    bin => measure(bin.piles),
+    history => measure(history.at(start.port - 1).sails),
+  )
+  schedule.pairwise(
+    histories,
+    bins,
+    history => measure(history.at(start.port - 1).sails),
+    bin => measure(bin.piles),
+  )
+}
+
+proof fn the_cost_is_the_same(problem: Problem, voyage: Voyage, start: Arrival, route: Route) {
+  require is_route(problem, voyage, start, route)
 
   spec whole = schedule_of(problem, voyage, route)
-  spec start = schedule.start(problem)
-  claim whole.works(problem, start, routes.restows_before(route, route.legs.size))
+  spec state = first_state(problem, voyage, start)
+  claim whole.cost(problem, state) + prepaid(problem, state)
+    == routes.restows_before(route, route.legs.size) - routes.restows_before(route, start.port)
 
-  prove every s, bin in start.bins { whole.histories[s].follows(problem, :lifting, 0, bin) } by {
-    a_history_is_lawful(problem, voyage, route, s)
+  port = start.port
+  later_ports_have_their_restows(problem, voyage, start, route, port)
+  the_first_stacks_match(problem, voyage, start, route, stack => stack.staying(problem, port))
+  brought = whole.histories.sum(history => history.at(port - 1).sails.staying(problem, port))
+  kept = whole.histories.sum(history => history.at(port).kept.staying(problem, port))
+  prove state.bins.sum(bin => bin.credit(problem, :lifting, port))
+    == prepaid(problem, state) - brought
+  prove whole.histories.sum(history => history.debt(problem, :lifting, port))
+    == whole.histories.sum(history => history.restows_after(problem, port)) - kept
+  if port > 0 {
+    a_port_has_its_restows(problem, voyage, start, route, port)
+  } else {
+    prove brought == 0 and kept == 0
+  }
+}
+
+proof fn a_route_gives_a_schedule(problem: Problem, voyage: Voyage, start: Arrival, route: Route) {
+  require is_route(problem, voyage, start, route)
+
+  spec whole = schedule_of(problem, voyage, route)
+  spec state = first_state(problem, voyage, start)
+  claim whole.works(problem, state, whole.cost(problem, state))
+
+  port = start.port
+  prove every s, bin in state.bins { whole.histories[s].follows(problem, :lifting, port, bin) } by {
+    a_history_follows(problem, voyage, start, route, s)
   }
 
   prove every kind in 0..problem.kinds.size {
-    problem.destination(kind) <= 0 or whole.aboard(0, kind) == start.stock(kind)
+    problem.destination(kind) <= port or whole.aboard(port, kind) == state.stock(kind)
   } by {
-    a_leg_carries_all(problem, voyage, route, 0, kind)
+    a_leg_carries_all(problem, voyage, start, route, port, kind)
+    the_first_stacks_match(problem, voyage, start, route, stack => stack.count(kind))
   }
 
-  prove every leg in 1..problem.loads.size {
+  prove every leg in port + 1..problem.loads.size {
     every kind in 0..problem.kinds.size {
       problem.destination(kind) <= leg
         or whole.aboard(leg, kind) == whole.aboard(leg - 1, kind) + problem.loaded(leg, kind)
     }
   } by {
-    a_leg_carries_all(problem, voyage, route, leg, kind)
+    a_leg_carries_all(problem, voyage, start, route, leg, kind)
   }
-
-  later_ports_have_their_restows(problem, voyage, route, 0)
-  prove start.bins.sum(bin => bin.credit(problem, :lifting, 0)) == 0
-  prove whole.histories.sum(history => history.debt(problem, :lifting, 0))
-    == whole.histories.sum(history => history.restows_after(problem, 0))
 }
 
-pub proof fn a_dead_start_needs_more(problem: Problem, voyage: Voyage, restows: Int) {
-  require problem.is_for(voyage),
-    voyage.leg_count() > 0,
-    schedule.start(problem).is_dead(problem, restows)
-  claim routes.needs(voyage, restows + 1)
+// These restows are too few if they don't cover the blockers, or no schedule works with the rest.
+pub proof fn a_dead_start_needs_more(
+  problem: Problem,
+  voyage: Voyage,
+  start: Arrival,
+  restows: Int,
+) {
+  require problem.is_for(voyage), rules.may_bring(voyage, start.port, start.stowage)
+  require start.port < voyage.leg_count()
 
+  spec state = first_state(problem, voyage, start)
+  spec allowed = restows - prepaid(problem, state)
+  claim if allowed < 0 or state.is_dead(problem, allowed) {
+    routes.needs(voyage, start, restows + 1)
+  }
+
+  stowages.bins_stand(problem, voyage, start.port, start.stowage)
   prove every route: Route {
-    if routes.is_lawful(voyage, route) { routes.restows_before(route, route.legs.size) > restows }
+    if routes.is_lawful(voyage, start, route) and (allowed < 0 or state.is_dead(problem, allowed)) {
+      routes.restows_before(route, route.legs.size) - routes.restows_before(route, start.port)
+        > restows
+    }
   } by {
-    a_route_gives_a_schedule(problem, voyage, route)
+    whole = schedule_of(problem, voyage, route)
+    a_route_gives_a_schedule(problem, voyage, start, route)
+    the_cost_is_the_same(problem, voyage, start, route)
+    schedule.no_cost_is_negative(problem, state, whole.cost(problem, state), whole)
+    prove not whole.works(problem, state, allowed)
   }
 }

@@ -240,7 +240,7 @@ pub proof fn pairwise<A: Exact, B: Exact>(xs: [A], ys: [B], f: fn(A) -> Int, g: 
 
 // So a search can't earn back what it has paid.
 pub proof fn no_cost_is_negative(problem: Problem, state: State, allowed: Int, schedule: Schedule) {
-  require schedule.works(problem, state, allowed), all_stand(problem, state.port, state.bins)
+  require schedule.works(problem, state, allowed), all_stand(problem, state.port - 1, state.bins)
   claim allowed >= 0
 
   port = state.port
@@ -261,8 +261,4 @@ pub proof fn no_cost_is_negative(problem: Problem, state: State, allowed: Int, s
 pub spec fn arrival(problem: Problem, port: Int, bins: [Bin]) -> State {
   quay = range_list(0, problem.kinds.size).map(kind => problem.loaded(port, kind))
   State { stage: :lifting, port, bins, quay }
-}
-
-pub spec fn start(problem: Problem) -> State {
-  arrival(problem, 0, problem.shapes.map(shape => Bin { shape, piles: Piles {} }))
 }

@@ -4,7 +4,7 @@ import ../../core/rules
 import ../../core/voyage { Slot, Span, Voyage }
 import ../problem { Problem }
 import ./piles { Piles }
-import ./schedule
+import ./schedule { Bin }
 
 pub spec fn kind_at(problem: Problem, i: Int) -> Int {
   if 0 <= i < problem.kind_of.size { problem.kind_of[i] } else { -1 }
@@ -19,7 +19,7 @@ spec fn is_at(stowage: [Slot?], i: Int, s: Int, tier: Int, span: Span) -> Bool {
 }
 
 // The container that's in this slot, or -1.
-spec fn holder(stowage: [Slot?], s: Int, tier: Int, span: Span) -> Int {
+pub spec fn holder(stowage: [Slot?], s: Int, tier: Int, span: Span) -> Int {
   opaque
 
   claim if result < 0 {
@@ -61,6 +61,11 @@ pub spec fn piles_of(problem: Problem, voyage: Voyage, stowage: [Slot?], s: Int)
   )
 }
 
+pub spec fn bins_of(problem: Problem, voyage: Voyage, stowage: [Slot?]) -> [Bin] {
+  range_list(0, problem.shapes.size)
+    .map(s => Bin { shape: problem.shapes[s], piles: piles_of(problem, voyage, stowage, s) })
+}
+
 // Each item of the pile is the kind that's at its tier.
 spec fn shows(
   problem: Problem,
@@ -77,7 +82,7 @@ spec fn shows(
 }
 
 // No pile has a gap, and the forties start where both the others end.
-proof fn piles_have_no_gaps(problem: Problem, stowage: [Slot?], s: Int, height: Int) {
+pub proof fn piles_have_no_gaps(problem: Problem, stowage: [Slot?], s: Int, height: Int) {
   require rules.is_stable(stowage), height >= 0
 
   spec stack = piles_below(problem, stowage, s, height)
@@ -99,6 +104,27 @@ proof fn piles_have_no_gaps(problem: Problem, stowage: [Slot?], s: Int, height: 
   decreases height
 
   if height > 0 { piles_have_no_gaps(problem, stowage, s, height - 1) }
+}
+
+spec fn is_a_gap(stowage: [Slot?], s: Int, tier: Int) -> Bool {
+  holder(stowage, s, tier, :fore) < 0
+    and holder(stowage, s, tier, :aft) < 0
+    and holder(stowage, s, tier, :both) < 0
+}
+
+pub proof fn nothing_is_above_a_gap(
+  problem: Problem,
+  stowage: [Slot?],
+  s: Int,
+  gap: Int,
+  height: Int,
+) {
+  require rules.is_stable(stowage), 0 <= gap < height, is_a_gap(stowage, s, gap)
+  claim is_a_gap(stowage, s, height - 1)
+  claim piles_below(problem, stowage, s, height) == piles_below(problem, stowage, s, gap)
+  decreases height
+
+  if gap + 1 < height { nothing_is_above_a_gap(problem, stowage, s, gap, height - 1) }
 }
 
 proof fn piles_show_their_tiers(problem: Problem, stowage: [Slot?], s: Int, height: Int) {
@@ -288,6 +314,64 @@ pub proof fn piles_may_sail(problem: Problem, voyage: Voyage, port: Int, stowage
       and problem.destination(kind) > port
   } by {
     a_holder_suits(problem, voyage, port, stowage, s, stack.fore.size + at, :both)
+  }
+}
+
+proof fn a_pile_stands(
+  problem: Problem,
+  voyage: Voyage,
+  port: Int,
+  stowage: [Slot?],
+  s: Int,
+  span: Span,
+  floor: Int,
+  kinds: [Int],
+) {
+  require problem.is_for(voyage),
+    rules.may_bring(voyage, port, stowage),
+    0 <= s < voyage.stacks.size
+  require shows(problem, stowage, s, span, floor, kinds), floor + kinds.size <= stowage.size
+  claim every at, kind in kinds {
+    piles.fits(problem, problem.frames[s], kind, floor + at, span)
+      and problem.destination(kind) >= port
+  }
+
+  claim port > 0 or kinds.size == 0
+
+  prove kinds.size == 0 or kinds[0] == kind_at(problem, holder(stowage, s, floor, span))
+}
+
+proof fn piles_stand(problem: Problem, voyage: Voyage, port: Int, stowage: [Slot?], s: Int) {
+  require problem.is_for(voyage),
+    rules.may_bring(voyage, port, stowage),
+    0 <= s < voyage.stacks.size
+
+  spec stack = piles_of(problem, voyage, stowage, s)
+  claim stack.stands(problem, problem.frames[s]) and stack.is_beyond(problem, port - 1)
+  claim port > 0 or stack.size() == 0
+
+  piles_have_no_gaps(problem, stowage, s, voyage.stacks[s].height)
+  piles_show_their_tiers(problem, stowage, s, voyage.stacks[s].height)
+  prove stack.size() <= stowage.size by { a_stack_adds_up(problem, voyage, stowage, s, _ => 1) }
+  a_pile_stands(problem, voyage, port, stowage, s, :fore, 0, stack.fore)
+  a_pile_stands(problem, voyage, port, stowage, s, :aft, 0, stack.aft)
+  a_pile_stands(problem, voyage, port, stowage, s, :both, stack.fore.size, stack.forties)
+}
+
+// What's brought to a port stands in the stacks, and nothing is brought to the first.
+pub proof fn bins_stand(problem: Problem, voyage: Voyage, port: Int, stowage: [Slot?]) {
+  require problem.is_for(voyage), rules.may_bring(voyage, port, stowage)
+
+  spec bins = bins_of(problem, voyage, stowage)
+  claim schedule.all_stand(problem, port - 1, bins)
+  claim port > 0 or every bin in bins { bin.piles.size() == 0 }
+
+  prove every s, bin in bins {
+    bin.piles.stands(problem, schedule.frame_of(problem, bin.shape))
+      and bin.piles.is_beyond(problem, port - 1)
+      and (port > 0 or bin.piles.size() == 0)
+  } by {
+    piles_stand(problem, voyage, port, stowage, s)
   }
 }
 
