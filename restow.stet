@@ -73,7 +73,42 @@ pub fn plan(voyage: Voyage, effort: Effort = default_effort) -> Outcome {
   // A shortage's numbers are true.
   claim if result is :impossible(port, :shortage(found)) { shortage.is_true(voyage, port, found) }
 
-  planner.plan(voyage, effort * 1_000_000)
+  planner.plan(voyage, Arrival.empty(voyage), effort * 1_000_000)
+}
+
+// Does what `plan` does, from the cargo that's aboard on reaching a port. A plan has a call for
+// that port and each later one, and any port that's named keeps its number in the whole voyage.
+pub fn plan_from(voyage: Voyage, arrival: Arrival, effort: Effort = default_effort) -> Outcome
+    fails BadArrival {
+  claim succeeds == rules.may_arrive(voyage, arrival)
+  claim if fails complaint { arrivals.is_true(voyage, arrival, complaint) }
+  claim if succeeds and result is :planned(solution) {
+    replay.is_sound(voyage, arrival, solution.plan)
+  }
+
+  // No plan from this arrival beats the lower bound, or a plan that's called optimal.
+  claim if succeeds and result is :planned(solution) {
+    every rival: Plan {
+      if replay.is_sound(voyage, arrival, rival) {
+        solution.lower_bound <= rival.restows
+          and (not solution.is_optimal() or solution.plan.restows <= rival.restows)
+      }
+    }
+  }
+
+  // Only a port that's still ahead can make it impossible.
+  claim if succeeds and result is :impossible(port, _) {
+    arrival.port <= port < voyage.leg_count()
+      and rules.is_stuck(voyage, port)
+      and every rival: Plan { not replay.is_sound(voyage, arrival, rival) }
+  }
+
+  claim if succeeds and result is :impossible(port, :shortage(found)) {
+    shortage.is_true(voyage, port, found)
+  }
+
+  arrivals.check(voyage, arrival)
+  planner.plan(voyage, arrival, effort * 1_000_000)
 }
 
 // Replays a list of moves for each port, such as a plan that was edited by hand. Returns the plan

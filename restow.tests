@@ -135,3 +135,49 @@ test "what arrives overweight or unplugged can't leave that way" {
   warm = voyage_of([stack(1)], [reefer(forty(0, 2))])
   expect check_from(warm, arrival, moves) fails Violation { port: 1, fault: :no_plug(0) }
 }
+
+test "a small voyage gets the model's answer from any arrival, and a proof of it" (seed: Int) {
+  voyage = model.small_voyage(seed)
+  arrival = model.careless_arrival(voyage, seed)
+  fewest = model.fewest_restows(voyage, arrival)
+  match plan_from(voyage, arrival) {
+    :planned(solution) => {
+      moves = solution.plan.calls.map(call => call.moves)
+      expect solution.is_optimal()
+      expect solution.plan.restows == fewest
+      expect model.restows_of(voyage, moves, arrival) == fewest
+      expect check_from(voyage, arrival, moves) == solution.plan
+    }
+    :impossible(port, _) => expect fewest is none and port >= arrival.port
+    :undecided(_) => panic("the effort is ample")
+  }
+}
+
+test "check_from accepts just the edited plans that the model does" (seed: Int) {
+  voyage = model.small_voyage(seed)
+  arrival = model.careless_arrival(voyage, seed)
+  :planned(solution) = plan_from(voyage, arrival, 1) else return
+  var rng = random.new(seed)
+  for _ in 0..100 {
+    var moves = solution.plan.calls.map(call => call.moves)
+    n = rng.below(moves.size)
+    edit_by_hand(edit moves[n], voyage, edit rng)
+    restows: Int? = some(check_from(voyage, arrival, moves).restows) catch _ { none }
+    expect restows == model.restows_of(voyage, moves, arrival)
+  }
+}
+
+test "a bad stowage is a failure, and not a panic" (port: u8, stowage: Stowage) {
+  voyage = voyage_of([stack(2)], List.filled(stowage.size, forty(0, 2)))
+  arrival = Arrival { port: port % 4, stowage }
+  if model.could_arrive(voyage, arrival) {
+    _ = plan_from(voyage, arrival, 1)
+  } else {
+    expect plan_from(voyage, arrival, 1) fails BadArrival(_)
+  }
+}
+
+test "cargo that has gone doesn't matter, even to a bay with no stacks" {
+  voyage = Voyage { ports: ["A", "B", "C", "D"], stacks: [], containers: [forty(0, 1)] }
+  expect plan_from(voyage, Arrival { port: each(2, 3), stowage: [none] }) is :planned(_)
+}

@@ -5,6 +5,7 @@
 // for runs that share no port add up.
 import ../core/replay { Plan }
 import ../core/routes
+import ../core/rules
 import ../core/voyage { Arrival, Voyage }
 import ./crane { Draft }
 import ./exact
@@ -21,30 +22,36 @@ pub type Bounds {
 }
 
 // Every route has at least the restows that are recorded for each run.
-pub spec fn Bounds.are_true(self, voyage: Voyage) -> Bool {
+pub spec fn Bounds.are_true(self, voyage: Voyage, start: Arrival) -> Bool {
   every run, restows in @proved {
-    routes.needs_within(voyage, Arrival.empty(voyage), run.first, run.end, restows)
+    routes.needs_within(voyage, start, run.first, run.end, restows)
   }
 }
 
 pub fn Bounds.new() -> Bounds {
-  claim every voyage: Voyage { result.are_true(voyage) }
+  claim every voyage: Voyage, start: Arrival { result.are_true(voyage, start) }
 
   Bounds {}
 }
 
 // No plan for the voyage has fewer restows than this.
-pub fn Bounds.total(self, voyage: Voyage) -> Size {
-  claim if @are_true(voyage) { routes.needs(voyage, Arrival.empty(voyage), result) }
+pub fn Bounds.total(self, voyage: Voyage, start: Arrival) -> Size {
+  claim if @are_true(voyage, start) { routes.needs(voyage, start, result) }
 
-  if voyage.leg_count() < 2 { 0 } else { @within(Run { first: 1, end: voyage.leg_count() }) }
+  if whole_run(voyage, start) is some(run) { @within(run) } else { 0 }
+}
+
+// All the ports where a plan could have a restow, if there are any.
+fn whole_run(voyage: Voyage, start: Arrival) -> Run? {
+  first = max(start.port, 1)
+  if first < voyage.leg_count() { Run { first, end: voyage.leg_count() } } else { none }
 }
 
 // Returns the largest sum of bounds that share no port and lie within this run.
 fn Bounds.within(self, run: Run) -> Size {
-  claim every voyage: Voyage {
-    if @are_true(voyage) {
-      routes.needs_within(voyage, Arrival.empty(voyage), run.first, run.end, result)
+  claim every voyage: Voyage, start: Arrival {
+    if @are_true(voyage, start) {
+      routes.needs_within(voyage, start, run.first, run.end, result)
     }
   }
 
@@ -54,10 +61,10 @@ fn Bounds.within(self, run: Run) -> Size {
   // `before[n]` is the best sum for the first n ports of the run.
   var before: List<Size> = [0]
   for part in parts {
-    invariant every voyage: Voyage {
-      if @are_true(voyage) {
+    invariant every voyage: Voyage, start: Arrival {
+      if @are_true(voyage, start) {
         every n, sum in before {
-          routes.needs_within(voyage, Arrival.empty(voyage), run.first, run.first + n, sum)
+          routes.needs_within(voyage, start, run.first, run.first + n, sum)
         }
       }
     }
@@ -72,29 +79,30 @@ fn Bounds.within(self, run: Run) -> Size {
 
 // Tries to raise the bounds to meet this plan, from the shortest runs to the whole voyage. If it
 // comes upon an optimal plan that's better, it returns that.
-pub fn Bounds.tighten(edit self, voyage: Voyage, plan: Plan, steps: Int) -> Draft? {
-  claim if (old self).are_true(voyage) { @are_true(voyage) }
+pub fn Bounds.tighten(edit self, voyage: Voyage, start: Arrival, plan: Plan, steps: Int) -> Draft? {
+  proved require rules.may_bring(voyage, start.port, start.stowage)
+  claim if (old self).are_true(voyage, start) { @are_true(voyage, start) }
 
-  end = voyage.leg_count()
-  if end < 2 { return none }
+  whole = try whole_run(voyage, start)
+  ports = whole.end - whole.first
 
   // A third of the steps is kept for the whole voyage, and so is any that a run doesn't need.
-  var left = steps - steps / 3, runs_left = end * (end - 1) / 2 - 1
-  for width in 1..end - 1 {
-    invariant if (old self).are_true(voyage) { @are_true(voyage) }
+  var left = steps - steps / 3, runs_left = ports * (ports + 1) / 2 - 1
+  for width in 1..ports {
+    invariant if (old self).are_true(voyage, start) { @are_true(voyage, start) }
 
-    for first in 1..=end - width {
+    for first in whole.first..=whole.end - width {
       if left <= 0 { break }
       share = max(left / runs_left, min(left, smallest_share))
       var budget = Budget { steps: share }
-      _ = @tighten_run(voyage, plan, Run { first, end: first + width }, edit budget)
+      _ = @tighten_run(voyage, start, plan, Run { first, end: first + width }, edit budget)
       left -= share - budget.steps
       runs_left -= 1
     }
   }
 
   var budget = Budget { steps: left + steps / 3 }
-  @tighten_run(voyage, plan, Run { first: 1, end }, edit budget)
+  @tighten_run(voyage, start, plan, whole, edit budget)
 }
 
 // A search with fewer steps than this would seldom finish.
@@ -105,31 +113,32 @@ const smallest_share = 20_000
 fn Bounds.tighten_run(
   edit self,
   voyage: Voyage,
+  start: Arrival,
   plan: Plan,
   run: Run,
   edit budget: Budget,
 ) -> Draft? {
-  claim if (old self).are_true(voyage) { @are_true(voyage) }
+  proved require rules.may_bring(voyage, start.port, start.stowage)
+  claim if (old self).are_true(voyage, start) { @are_true(voyage, start) }
 
   _ = budget.spend(run.end - run.first + 4 * @proved.size)
-  planned = plan.calls[run.first..run.end].sum(call => call.restows)
+  planned = plan.calls[run.first - start.port..run.end - start.port].sum(call => call.restows)
   var bound = @within(run)
-  for rules in Rules.all {
-    invariant if (old self).are_true(voyage) {
-      @are_true(voyage)
-        and routes.needs_within(voyage, Arrival.empty(voyage), run.first, run.end, bound)
+  for kept in Rules.all {
+    invariant if (old self).are_true(voyage, start) {
+      @are_true(voyage, start) and routes.needs_within(voyage, start, run.first, run.end, bound)
     }
 
     if bound == planned { break }
-    if @spent.has((run, rules)) { continue }
+    if @spent.has((run, kept)) { continue }
     if not budget.spend(30 * (voyage.containers.size + voyage.stacks.size)) { break }
 
-    easier = excerpt.relax(excerpt.of(voyage, run.first - 1, run.end - 1), rules)
-    var search = exact.Search.new(easier, Arrival.empty(easier))
+    (short, short_start) = excerpt.with_start(voyage, start, run.first - 1, run.end - 1)
+    easier = excerpt.relax(short, kept)
+    var search = exact.Search.new(easier, short_start)
     while bound < planned {
-      invariant if (old self).are_true(voyage) {
-        @are_true(voyage)
-          and routes.needs_within(voyage, Arrival.empty(voyage), run.first, run.end, bound)
+      invariant if (old self).are_true(voyage, start) {
+        @are_true(voyage, start) and routes.needs_within(voyage, start, run.first, run.end, bound)
       }
 
       match search.decide(bound, edit budget) {
@@ -138,8 +147,8 @@ fn Bounds.tighten_run(
           @proved[run] = bound
         }
         :found(draft) => {
-          @spent.add((run, rules))
-          if rules == :all_rules { return draft }
+          @spent.add((run, kept))
+          if kept == :all_rules { return draft }
           break
         }
         :gave_up => return none

@@ -33,14 +33,14 @@ test "the bound rises to the model's answer, and never past it" (seed: Int) {
   fewest = model.fewest_restows(voyage) else panic("there's a plan")
   var bounds = Bounds.new()
   for steps in [3000, 30_000, 100_000_000] {
-    if bounds.tighten(voyage, plan, steps) is some(draft) {
+    if bounds.tighten(voyage, Arrival.empty(voyage), plan, steps) is some(draft) {
       expect crane.plan_from(voyage, Arrival.empty(voyage), draft).restows == fewest
     }
 
-    expect bounds.total(voyage) <= fewest
+    expect bounds.total(voyage, Arrival.empty(voyage)) <= fewest
   }
 
-  expect bounds.total(voyage) == fewest
+  expect bounds.total(voyage, Arrival.empty(voyage)) == fewest
 }
 
 test "a long voyage is bounded by its parts" {
@@ -50,8 +50,14 @@ test "a long voyage is bounded by its parts" {
   var bounds = Bounds.new()
   for first in 1..59 by 2 {
     var budget = Budget { steps: 100_000 }
-    _ = bounds.tighten_run(voyage, plan, Run { first, end: first + 2 }, edit budget)
+    _ = bounds.tighten_run(
+      voyage,
+      Arrival.empty(voyage),
+      plan,
+      Run { first, end: first + 2 },
+      edit budget,
+    )
   }
 
-  expect bounds.total(voyage) == 29
+  expect bounds.total(voyage, Arrival.empty(voyage)) == 29
 }

@@ -6,18 +6,18 @@ import ../core/routes { Route }
 import ../core/rules { Stowage }
 import ../core/voyage { Arrival, Container, Slot, Stack, Voyage }
 
-// What rules out the easier voyage also rules out the real one, from `first_leg` on: a first port
-// that can't be left, or a number of restows that's too few.
-pub spec fn is_easier(easier: Voyage, voyage: Voyage, first_leg: Int) -> Bool {
-  (not rules.is_stuck(easier, 0) or rules.is_stuck(voyage, first_leg)) and every restows: Int {
-    if routes.needs(easier, Arrival.empty(easier), restows) {
-      routes.needs_within(
-        voyage,
-        Arrival.empty(voyage),
-        first_leg + 1,
-        first_leg + easier.leg_count(),
-        restows,
-      )
+// A number of restows that's too few for the easier voyage is too few for the real one, at the same
+// ports. The easier one begins at `first_leg`.
+pub spec fn is_easier(
+  easier: Voyage,
+  easier_start: Arrival,
+  voyage: Voyage,
+  start: Arrival,
+  first_leg: Int,
+) -> Bool {
+  every restows: Int {
+    if routes.needs(easier, easier_start, restows) {
+      routes.needs_within(voyage, start, first_leg + 1, first_leg + easier.leg_count(), restows)
     }
   }
 }
@@ -25,7 +25,8 @@ pub spec fn is_easier(easier: Voyage, voyage: Voyage, first_leg: Int) -> Bool {
 // Cuts out all but these legs.
 pub fn of(voyage: Voyage, first_leg: Size, last_leg: Size) -> Voyage {
   require first_leg <= last_leg < voyage.leg_count()
-  claim result.leg_count() == last_leg - first_leg + 1 and is_easier(result, voyage, first_leg)
+  claim is_excerpt(result, voyage, first_leg, last_leg)
+  claim if rules.is_stuck(result, 0) { rules.is_stuck(voyage, first_leg) }
 
   var containers = List<Container>()
   for container in voyage.containers {
@@ -37,8 +38,50 @@ pub fn of(voyage: Voyage, first_leg: Size, last_leg: Size) -> Voyage {
   }
 
   short = Voyage { ports: voyage.ports[first_leg..last_leg + 2], stacks: voyage.stacks, containers }
-  proof an_excerpt_is_easier(short, voyage, first_leg, last_leg)
+  proof a_stuck_excerpt_stops_the_ship(short, voyage, first_leg, last_leg)
   short
+}
+
+// Cuts out all but these legs, and says how the excerpt starts. If its first leg is the one that
+// the ship arrives on, that stowage is given. Otherwise its bay starts empty.
+pub fn with_start(
+  voyage: Voyage,
+  start: Arrival,
+  first_leg: Size,
+  last_leg: Size,
+) -> (Voyage, Arrival) {
+  require start.port <= first_leg + 1
+  proved require rules.may_bring(voyage, start.port, start.stowage)
+  claim result.0.leg_count() == last_leg - first_leg + 1
+  claim rules.may_bring(result.0, result.1.port, result.1.stowage)
+  claim is_easier(result.0, result.1, voyage, start, first_leg)
+
+  short = of(voyage, first_leg, last_leg)
+  short_start = if first_leg < start.port {
+    Arrival { port: 1, stowage: entries_within(voyage, first_leg, last_leg, start.stowage) }
+  } else {
+    Arrival.empty(short)
+  }
+
+  proof an_excerpt_starts_well(short, short_start, voyage, start, first_leg, last_leg)
+  proof an_excerpt_is_easier(short, short_start, voyage, start, first_leg, last_leg)
+  (short, short_start)
+}
+
+// Keeps the entries of the containers that sail on any of these legs.
+fn entries_within(voyage: Voyage, first_leg: Size, last_leg: Size, stowage: [Slot?]) -> Stowage {
+  claim result == narrow(stowage, picks(voyage, first_leg, last_leg, voyage.containers.size))
+
+  var entries: Stowage = []
+  for i, container in voyage.containers {
+    invariant entries == narrow(stowage, picks(voyage, first_leg, last_leg, i))
+
+    if container.origin <= last_leg and first_leg < container.destination {
+      entries.push(stowage[i])
+    }
+  }
+
+  entries
 }
 
 // Takes a stowage for the excerpt of one leg, and returns it as a stowage for the whole voyage.
@@ -59,7 +102,19 @@ pub type Rules = shape_only | with_plugs | all_rules
 
 // Leaves out all but these rules.
 pub fn relax(voyage: Voyage, kept: Rules) -> Voyage {
-  claim result.leg_count() == voyage.leg_count() and is_easier(result, voyage, 0)
+  claim result.leg_count() == voyage.leg_count()
+  claim if rules.is_stuck(result, 0) { rules.is_stuck(voyage, 0) }
+  claim every start: Arrival {
+    every restows: Int {
+      if routes.needs(result, start, restows) { routes.needs(voyage, start, restows) }
+    }
+  }
+
+  claim every start: Arrival {
+    if rules.may_bring(voyage, start.port, start.stowage) {
+      rules.may_bring(result, start.port, start.stowage)
+    }
+  }
 
   if kept == :all_rules { return voyage }
   keeps_plugs = kept == :with_plugs

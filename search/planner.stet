@@ -28,65 +28,63 @@ pub type Obstacle = shortage(Shortage) | no_arrangement
 pub type Outcome = planned(Solution) | impossible(port: Size, Obstacle) | undecided(port: Size)
 
 // What the outcome says about plans that weren't found is true.
-pub spec fn is_true(voyage: Voyage, outcome: Outcome) -> Bool {
+pub spec fn is_true(voyage: Voyage, start: Arrival, outcome: Outcome) -> Bool {
   match outcome {
     :planned(solution) => every rival: Plan {
-      if replay.is_sound(voyage, Arrival.empty(voyage), rival) {
-        solution.lower_bound <= rival.restows
-      }
+      if replay.is_sound(voyage, start, rival) { solution.lower_bound <= rival.restows }
     }
-    :impossible(port, _) => port < voyage.leg_count() and rules.is_stuck(voyage, port)
+    :impossible(port, _) => start.port <= port < voyage.leg_count() and rules.is_stuck(voyage, port)
     :undecided(_) => true
   }
 }
 
 // The searches take turns in rounds, so that an easy voyage is settled early whichever one suits
 // it.
-pub fn plan(voyage: Voyage, steps: Int) -> Outcome {
-  claim if result is :planned(solution) {
-    replay.is_sound(voyage, Arrival.empty(voyage), solution.plan)
-  }
+pub fn plan(voyage: Voyage, start: Arrival, steps: Int) -> Outcome {
+  require start.port <= voyage.leg_count()
+  proved require rules.may_bring(voyage, start.port, start.stowage)
+  claim if result is :planned(solution) { replay.is_sound(voyage, start, solution.plan) }
 
-  claim is_true(voyage, result)
+  claim is_true(voyage, start, result)
   claim if result is :impossible(port, :shortage(found)) { shortage.is_true(voyage, port, found) }
 
-  for leg in 0..voyage.leg_count() {
+  for leg in start.port..voyage.leg_count() {
     if shortage.find(voyage, leg) is some(found) { return :impossible(leg, :shortage(found)) }
   }
 
-  var annealer = Annealer.new(voyage, Arrival.empty(voyage)), bounds = Bounds.new()
-  var spares: List<Stowage?> = List.filled(voyage.leg_count(), none)
+  var annealer = Annealer.new(voyage, start), bounds = Bounds.new()
+  var spares: List<Stowage?> = List.filled(voyage.leg_count() - start.port, none)
   var best: Plan? = none, lower_bound: Size = 0
   for round in rounds(steps) {
-    invariant bounds.are_true(voyage) and routes.needs(voyage, Arrival.empty(voyage), lower_bound)
+    invariant bounds.are_true(voyage, start) and routes.needs(voyage, start, lower_bound)
 
     annealer.run(round - round / 4, lower_bound)
-    draft = get_draft(voyage, annealer, edit spares, round / 4) catch e {
+    draft = get_draft(voyage, start, annealer, edit spares, round / 4) catch e {
       return :impossible(e.leg, :no_arrangement)
     }
 
-    var plan = crane.plan_from(voyage, Arrival.empty(voyage), draft else continue)
+    var plan = crane.plan_from(voyage, start, draft else continue)
     if best is some(earlier) and earlier.restows <= plan.restows { plan = earlier }
-    if plan.restows > lower_bound and bounds.tighten(voyage, plan, round / 4) is some(better) {
-      plan = crane.plan_from(voyage, Arrival.empty(voyage), better)
+    if plan.restows > lower_bound
+        and bounds.tighten(voyage, start, plan, round / 4) is some(better) {
+      plan = crane.plan_from(voyage, start, better)
     }
 
-    lower_bound = bounds.total(voyage)
+    lower_bound = bounds.total(voyage, start)
     best = plan
     if plan.restows == lower_bound { break }
   }
 
   prove every rival: Plan {
-    if routes.needs(voyage, Arrival.empty(voyage), lower_bound)
-        and replay.is_sound(voyage, Arrival.empty(voyage), rival) {
+    if routes.needs(voyage, start, lower_bound) and replay.is_sound(voyage, start, rival) {
       lower_bound <= rival.restows
     }
   } by {
-    routes.no_plan_beats_a_bound(voyage, Arrival.empty(voyage), lower_bound, rival)
+    routes.no_plan_beats_a_bound(voyage, start, lower_bound, rival)
   }
 
   if best is some(plan) { return :planned(Solution { plan, lower_bound }) }
-  :undecided(spares.find(none) else panic("some leg has no stowage"))
+  :undecided(start.port + (spares.find(none) else panic("some leg has no stowage")))
 }
 
 // Splits the steps into rounds that grow fourfold, so that the last has most of them.
@@ -106,39 +104,47 @@ data Unstowable { leg: Size }
 // Returns the annealer's best draft. If it has none yet, this settles for a worse one.
 fn get_draft(
   voyage: Voyage,
+  start: Arrival,
   annealer: Annealer,
   edit spares: List<Stowage?>,
   steps: Int,
 ) -> Draft? {
   claim spares.size == old spares.size
-  claim if fails e { e.leg < voyage.leg_count() and rules.is_stuck(voyage, e.leg) }
+  claim if fails e {
+    start.port <= e.leg < voyage.leg_count() and rules.is_stuck(voyage, e.leg)
+  }
 
   if annealer.best_draft() is some(draft) { return draft }
   hurried = annealer.hurried(steps)
-  hurried.best_draft() else patch(voyage, hurried.sound_legs(), edit spares, steps)
+  hurried.best_draft() else patch(voyage, start, hurried.sound_legs(), edit spares, steps)
 }
 
 // Makes a draft from the annealer's sound legs, and stows each other leg by itself. With enough
 // restows any stowage can follow any other, so a voyage has a plan if each of its legs has one.
-// `spares` keeps a stowage for each leg that has ever had one.
+// `spares` keeps a stowage for each leg that has ever had one. Both lists begin at the start's
+// port.
 fn patch(
   voyage: Voyage,
+  start: Arrival,
   sound_legs: [Stowage?],
   edit spares: List<Stowage?>,
   steps: Int,
 ) -> Draft? {
   claim spares.size == old spares.size
-  claim if fails e { e.leg < voyage.leg_count() and rules.is_stuck(voyage, e.leg) }
+  claim if fails e {
+    start.port <= e.leg < voyage.leg_count() and rules.is_stuck(voyage, e.leg)
+  }
 
-  for leg, stowage in sound_legs {
-    if stowage is not none { spares[leg] = stowage }
+  for n, stowage in sound_legs {
+    if stowage is not none { spares[n] = stowage }
   }
 
   missing = spares.count(spare => spare is none)
-  for leg in 0..spares.size {
-    if spares[leg] is not none { continue }
+  for n in 0..spares.size {
+    if spares[n] is not none { continue }
+    leg = start.port + n
     match stow(excerpt.of(voyage, leg, leg), steps / missing) {
-      :found(draft) => spares[leg] = excerpt.widen(voyage, leg, draft[0])
+      :found(draft) => spares[n] = excerpt.widen(voyage, leg, draft[0])
       :refuted => fail Unstowable { leg }
       :gave_up => {}
     }
@@ -152,17 +158,16 @@ fn stow(leg: Voyage, steps: Int) -> Verdict {
   require leg.leg_count() == 1
   claim if result is :refuted { rules.is_stuck(leg, 0) }
 
-  var annealer = Annealer.new(leg, Arrival.empty(leg))
+  empty = Arrival.empty(leg)
+  var annealer = Annealer.new(leg, empty)
   annealer.run(steps / 2, 0)
   if annealer.best_draft() is some(draft) { return :found(draft) }
 
   for kept in Rules.all {
     easier = excerpt.relax(leg, kept)
-    proof if routes.needs(easier, Arrival.empty(easier), 1) {
-      routes.one_leg_needs_no_restow(easier, Arrival.empty(easier))
-    }
+    proof if routes.needs(easier, empty, 1) { routes.one_leg_needs_no_restow(easier, empty) }
 
-    var search = exact.Search.new(easier, Arrival.empty(easier))
+    var search = exact.Search.new(easier, empty)
     var budget = Budget { steps: steps / 6 }
     verdict = search.decide(0, edit budget)
     if verdict == :refuted or kept == :all_rules { return verdict }

@@ -1,11 +1,11 @@
-import ../core/samples { forty, stack, voyage_of }
+import ../core/samples { forty, slot_at, stack, voyage_of }
 import ./model
 import ./piles_model
 
 test "however few steps it has, it says nothing false" (seed: Int, doublings: u8) {
   voyage = model.small_voyage(seed)
   fewest = model.fewest_restows(voyage)
-  match plan(voyage, 1 << (doublings % 18)) {
+  match plan(voyage, Arrival.empty(voyage), 1 << (doublings % 18)) {
     :planned(solution) => {
       expect fewest is some(restows) and solution.lower_bound <= restows <= solution.plan.restows
     }
@@ -19,7 +19,7 @@ test "the rounds use all the steps" (steps: Size) { expect rounds(steps).sum() =
 test "legs that the annealer hasn't stowed are stowed one by one" (seed: Int) {
   voyage = model.small_voyage(seed)
   var spares: List<Stowage?> = List.filled(voyage.leg_count(), none)
-  patched = patch(voyage, copy spares, edit spares, 1_000_000) catch _ {
+  patched = patch(voyage, Arrival.empty(voyage), copy spares, edit spares, 1_000_000) catch _ {
     expect model.fewest_restows(voyage) is none
     return
   }
@@ -30,7 +30,7 @@ test "legs that the annealer hasn't stowed are stowed one by one" (seed: Int) {
 // With these steps, the annealer's best plan for this voyage has a restow that isn't needed.
 test "a better plan that the exact search comes upon is the one that's returned" {
   voyage = piles_model.crowded_voyage(16, 5)
-  :planned(solution) = plan(voyage, 100_000) else panic("there's a plan")
+  :planned(solution) = plan(voyage, Arrival.empty(voyage), 100_000) else panic("there's a plan")
   expect solution.is_optimal()
   expect solution.plan.restows == piles_model.fewest_restows(voyage)
 }
@@ -41,5 +41,11 @@ test "an undecided voyage names the port that it found no stowage for" {
   port = each(0..3)
   weights = List.filled_by(39, i => 2 * (i + 1)) + [84]
   cargo = weights.map(weight => forty(port, port + 1, weight)) + [forty(0, 3, 0)]
-  expect plan(voyage_of(List.filled(4, stack(20, 411)), cargo), 200_000) == :undecided(port)
+  voyage = voyage_of(List.filled(4, stack(20, 411)), cargo)
+  expect plan(voyage, Arrival.empty(voyage), 200_000) == :undecided(port)
+  if port > 0 {
+    var arrival = Arrival { ..Arrival.empty(voyage), port: 1 }
+    arrival.stowage[40] = slot_at(0, 0)
+    expect plan(voyage, arrival, 200_000) == :undecided(port)
+  }
 }

@@ -1,5 +1,5 @@
 import /core/samples { forty, stack, twenty, voyage_of }
-import /core/voyage { Container }
+import /core/voyage { Arrival, Container }
 import /restow
 import /search/planner
 
@@ -29,7 +29,7 @@ test "a plan is only marked optimal once it meets its lower bound" {
   voyage = voyage_of([stack(2)], [forty(0, 2), forty(1, 3)])
   var starts = List<Text>()
   for steps in 0..20_000 by 10 {
-    outcome = planner.plan(voyage, steps)
+    outcome = planner.plan(voyage, Arrival.empty(voyage), steps)
     if outcome is :planned(_) {
       starts.push_unique(encode(voyage, outcome).cut_text(`,"ports"`).0)
     }

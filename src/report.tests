@@ -1,12 +1,14 @@
 import /core/samples { forty, reefer, stack, twenty, voyage_of }
-import /core/voyage { Container }
+import /core/voyage { Arrival, Container }
 import /search/planner
 
 test "only a proof earns the words optimal and impossible" {
   voyage = voyage_of([stack(2)], [forty(0, 2), forty(1, 3)])
   var headlines = List<Text>()
   for steps in 0..20_000 by 10 {
-    headlines.push_unique(text(voyage, planner.plan(voyage, steps)).lines()[0])
+    headlines.push_unique(
+      text(voyage, planner.plan(voyage, Arrival.empty(voyage), steps)).lines()[0]
+    )
   }
 
   expect headlines[0].starts_with("Undecided: no stowage was found for leaving P0,")

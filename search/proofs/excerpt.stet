@@ -51,7 +51,7 @@ spec fn are_clipped(
   }
 }
 
-spec fn is_excerpt(short: Voyage, voyage: Voyage, first_leg: Int, last_leg: Int) -> Bool {
+pub spec fn is_excerpt(short: Voyage, voyage: Voyage, first_leg: Int, last_leg: Int) -> Bool {
   0 <= first_leg <= last_leg < voyage.leg_count()
     and short.leg_count() == last_leg - first_leg + 1
     and identical(short.stacks, voyage.stacks)
@@ -179,11 +179,15 @@ proof fn ports_add_up(short: Route, route: Route, first_leg: Int, port: Int) {
   if port > 1 { ports_add_up(short, route, first_leg, port - 1) }
 }
 
-proof fn an_excerpt_is_easier(short: Voyage, voyage: Voyage, first_leg: Int, last_leg: Int) {
+proof fn a_stuck_excerpt_stops_the_ship(
+  short: Voyage,
+  voyage: Voyage,
+  first_leg: Int,
+  last_leg: Int,
+) {
   require is_excerpt(short, voyage, first_leg, last_leg)
-  claim is_easier(short, voyage, first_leg)
+  claim if rules.is_stuck(short, 0) { rules.is_stuck(voyage, first_leg) }
 
-  picked = picks(voyage, first_leg, last_leg, voyage.containers.size)
   prove if rules.is_stuck(short, 0) { rules.is_stuck(voyage, first_leg) } by {
     prove every stowage: Stowage { not rules.may_depart(voyage, first_leg, stowage) } by {
       if rules.may_depart(voyage, first_leg, stowage) {
@@ -191,14 +195,67 @@ proof fn an_excerpt_is_easier(short: Voyage, voyage: Voyage, first_leg: Int, las
       }
     }
   }
+}
 
+// The excerpt's first leg is either the one that the ship arrives on, or a later one.
+spec fn is_cut_from(
+  short: Voyage,
+  short_start: Arrival,
+  voyage: Voyage,
+  start: Arrival,
+  first_leg: Int,
+  last_leg: Int,
+) -> Bool {
+  picked = picks(voyage, first_leg, last_leg, voyage.containers.size)
+  is_excerpt(short, voyage, first_leg, last_leg)
+    and if first_leg < start.port {
+      start.port == first_leg + 1
+        and short_start.port == 1
+        and short_start.stowage == narrow(start.stowage, picked)
+    } else {
+      short_start.port == 0 and rules.may_bring(short, 0, short_start.stowage)
+    }
+}
+
+proof fn an_excerpt_starts_well(
+  short: Voyage,
+  short_start: Arrival,
+  voyage: Voyage,
+  start: Arrival,
+  first_leg: Int,
+  last_leg: Int,
+) {
+  require is_cut_from(short, short_start, voyage, start, first_leg, last_leg)
+  require rules.may_bring(voyage, start.port, start.stowage)
+  claim rules.may_bring(short, short_start.port, short_start.stowage)
+
+  if first_leg < start.port {
+    narrowing_keeps_it_stable(
+      start.stowage,
+      picks(voyage, first_leg, last_leg, voyage.containers.size),
+    )
+  }
+}
+
+proof fn an_excerpt_is_easier(
+  short: Voyage,
+  short_start: Arrival,
+  voyage: Voyage,
+  start: Arrival,
+  first_leg: Int,
+  last_leg: Int,
+) {
+  require is_cut_from(short, short_start, voyage, start, first_leg, last_leg)
+  claim is_easier(short, short_start, voyage, start, first_leg)
+
+  picked = picks(voyage, first_leg, last_leg, voyage.containers.size)
   prove every restows: Int {
-    if routes.needs(short, Arrival.empty(short), restows) {
-      routes.needs_within(voyage, Arrival.empty(voyage), first_leg + 1, last_leg + 1, restows)
+    if routes.needs(short, short_start, restows) {
+      routes.needs_within(voyage, start, first_leg + 1, last_leg + 1, restows)
     }
   } by {
     prove every route: Route {
-      if routes.is_lawful(voyage, Arrival.empty(voyage), route) {
+      if routes.is_lawful(voyage, start, route) {
         restows
           <= routes.restows_before(route, last_leg + 1)
             - routes.restows_before(route, first_leg + 1)
@@ -208,7 +265,9 @@ proof fn an_excerpt_is_easier(short: Voyage, voyage: Voyage, first_leg: Int, las
         legs: route.legs[first_leg..last_leg + 1].map(stowage => narrow(stowage, picked)),
       }
 
-      prove every leg, stowage in narrowed.legs { rules.may_depart(short, leg, stowage) } by {
+      prove every leg, stowage in narrowed.legs {
+        if leg >= short_start.port { rules.may_depart(short, leg, stowage) }
+      } by {
         narrowing_keeps_it_lawful(
           short,
           voyage,
@@ -232,6 +291,7 @@ proof fn an_excerpt_is_easier(short: Voyage, voyage: Voyage, first_leg: Int, las
         )
       }
 
+      prove routes.is_lawful(short, short_start, narrowed)
       ports_add_up(narrowed, route, first_leg, narrowed.legs.size)
     }
   }
@@ -257,5 +317,10 @@ spec fn is_relaxed(easier: Voyage, voyage: Voyage) -> Bool {
 
 proof fn a_relaxed_voyage_is_easier(easier: Voyage, voyage: Voyage) {
   require is_relaxed(easier, voyage)
-  claim is_easier(easier, voyage, 0)
+  claim if rules.is_stuck(easier, 0) { rules.is_stuck(voyage, 0) }
+  claim every start: Arrival {
+    every route: Route {
+      if routes.is_lawful(voyage, start, route) { routes.is_lawful(easier, start, route) }
+    }
+  }
 }
