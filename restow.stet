@@ -96,6 +96,11 @@ pub fn plan_from(voyage: Voyage, arrival: Arrival, effort: Effort = default_effo
     }
   }
 
+  // The bound covers each container that arrives above one with an earlier destination.
+  claim if succeeds and result is :planned(solution) {
+    solution.lower_bound >= rules.blocker_count(voyage, arrival.stowage)
+  }
+
   // Only a port that's still ahead can make it impossible.
   claim if succeeds and result is :impossible(port, _) {
     arrival.port <= port < voyage.leg_count()

@@ -181,3 +181,11 @@ test "cargo that has gone doesn't matter, even to a bay with no stacks" {
   voyage = Voyage { ports: ["A", "B", "C", "D"], stacks: [], containers: [forty(0, 1)] }
   expect plan_from(voyage, Arrival { port: each(2, 3), stowage: [none] }) is :planned(_)
 }
+
+test "a full-size bay is optimal once each container that arrives in the way is restowed" {
+  aboard = List.filled_by(160, i => forty(0, if i % 8 == 0 { 2 } else { 3 }, 10))
+  voyage = voyage_of(List.filled(20, stack(9, 100)), aboard + List.filled(20, forty(1, 2, 10)))
+  stowage = List.filled_by(180, i => if i < 160 { some(slot_at(i / 8, i % 8)) } else { none })
+  outcome = plan_from(voyage, Arrival { port: 1, stowage }, each(1, default_effort))
+  expect outcome is :planned(solution) and solution.is_optimal() and solution.plan.restows == 140
+}

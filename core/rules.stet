@@ -211,6 +211,27 @@ pub spec fn restows_in(containers: [Container], port: Int, moves: [Move]) -> Int
   })
 }
 
+pub spec fn is_above(upper: Slot, lower: Slot) -> Bool {
+  upper.stack == lower.stack and upper.tier > lower.tier and share_an_end(upper.span, lower.span)
+}
+
+// Container i is above one with an earlier destination.
+pub spec fn is_blocker(voyage: Voyage, stowage: [Slot?], i: Int) -> Bool {
+  cargo = voyage.containers
+  stowage.size == cargo.size
+    and 0 <= i < cargo.size
+    and stowage[i] is some(upper)
+    and any j, entry in stowage {
+      entry is some(lower)
+        and is_above(upper, lower)
+        and cargo[j].destination < cargo[i].destination
+    }
+}
+
+pub spec fn blocker_count(voyage: Voyage, stowage: [Slot?]) -> Int {
+  range_list(0, stowage.size).count(i => is_blocker(voyage, stowage, i))
+}
+
 // The stowage once the ship has made n calls, given a list of moves for each.
 pub spec fn after_calls(start: Arrival, moves: [List<Move>], n: Int) -> [Slot?] {
   claim result.size == start.stowage.size

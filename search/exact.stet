@@ -36,6 +36,7 @@ pub type Search {
   pub readonly start: Arrival,
   problem: Problem,
   first_berth: Berth,
+  blockers: Int,  // in the first berth
   budget: Budget = Budget { steps: 0 },
   berth: Berth = Berth {},
   dead_ends: DeadEnds,
@@ -45,6 +46,7 @@ pub type Search {
   claim @start.port <= @problem.loads.size and rules.may_bring(@voyage, @start.port, @start.stowage)
   claim @first_berth.has_arrived(@problem, @start.port)
   claim @first_berth.bins() == stowages.bins_of(@problem, @voyage, @start.stowage)
+  claim @blockers == @first_berth.bins().sum(bin => bin.piles.blockers(@problem))
   claim @dead_ends.are_true(@problem)
 
 // The search recurses for each container that it moves. It gives up before it could overflow the
@@ -58,7 +60,14 @@ pub fn Search.new(voyage: Voyage, start: Arrival) -> Search {
 
   problem = Problem.of(voyage)
   first_berth = Berth.of(problem, voyage, start)
-  Search { voyage: proof_only(voyage), start, problem, first_berth, dead_ends: DeadEnds.new() }
+  Search {
+    voyage: proof_only(voyage),
+    start,
+    blockers: first_berth.blockers(problem),
+    problem,
+    first_berth,
+    dead_ends: DeadEnds.new(),
+  }
 }
 
 // Looks for a plan with at most this many restows. A later call reuses what this one ruled out.
@@ -70,7 +79,7 @@ pub fn Search.decide(edit self, restows: Size, edit budget: Budget) -> Verdict {
 
   // What arrives above an earlier container is paid for already.
   proof coverage.a_dead_start_needs_more(@problem, @voyage, @start, restows)
-  allowed = Size.of(restows - @first_berth.blockers(@problem)) else return :refuted
+  allowed = Size.of(restows - @blockers) else return :refuted
 
   @berth = @first_berth
   @layouts.clear()

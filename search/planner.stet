@@ -4,6 +4,7 @@ import ../core/routes
 import ../core/rules { Stowage }
 import ../core/voyage { Arrival, Voyage }
 import ./anneal { Annealer }
+import ./blockers
 import ./bounds { Bounds }
 import ./crane { Draft }
 import ./exact { Verdict }
@@ -46,6 +47,10 @@ pub fn plan(voyage: Voyage, start: Arrival, steps: Int) -> Outcome {
   claim if result is :planned(solution) { replay.is_sound(voyage, start, solution.plan) }
 
   claim is_true(voyage, start, result)
+  claim if result is :planned(solution) {
+    solution.lower_bound >= rules.blocker_count(voyage, start.stowage)
+  }
+
   claim if result is :impossible(port, :shortage(found)) { shortage.is_true(voyage, port, found) }
 
   for leg in start.port..voyage.leg_count() {
@@ -54,9 +59,10 @@ pub fn plan(voyage: Voyage, start: Arrival, steps: Int) -> Outcome {
 
   var annealer = Annealer.new(voyage, start), bounds = Bounds.new()
   var spares: List<Stowage?> = List.filled(voyage.leg_count() - start.port, none)
-  var best: Plan? = none, lower_bound: Size = 0
+  var best: Plan? = none, lower_bound = blockers.count(voyage, start)
   for round in rounds(steps) {
     invariant bounds.are_true(voyage, start) and routes.needs(voyage, start, lower_bound)
+    invariant lower_bound >= rules.blocker_count(voyage, start.stowage)
 
     annealer.run(round - round / 4, lower_bound)
     draft = get_draft(voyage, start, annealer, edit spares, round / 4) catch e {
@@ -70,7 +76,7 @@ pub fn plan(voyage: Voyage, start: Arrival, steps: Int) -> Outcome {
       plan = crane.plan_from(voyage, start, better)
     }
 
-    lower_bound = bounds.total(voyage, start)
+    lower_bound = max(lower_bound, bounds.total(voyage, start))
     best = plan
     if plan.restows == lower_bound { break }
   }

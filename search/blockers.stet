@@ -1,0 +1,106 @@
+// Counts the containers that arrive above one with an earlier destination. Each has to be restowed
+// at some port, so this is a lower bound that needs no search.
+import ../core/capacity { is_in_stack }
+import ../core/routes { Route }
+import ../core/rules
+import ../core/voyage { Arrival, Slot, Voyage }
+
+pub fn count(voyage: Voyage, start: Arrival) -> Size {
+  proved require rules.may_bring(voyage, start.port, start.stowage)
+  claim result == rules.blocker_count(voyage, start.stowage)
+  claim routes.needs(voyage, start, result) by { each_is_restowed(voyage, start) }
+
+  stacked = by_stack(voyage.stacks.size, start.stowage)
+  var total: Size = 0
+  for i, entry in start.stowage {
+    invariant total == range_list(0, i).count(k => rules.is_blocker(voyage, start.stowage, k))
+
+    upper = entry else continue
+    destination = voyage.containers[i].destination
+    is_blocker = stacked[upper.stack].any(j => {
+      start.stowage[j] is some(lower)
+        and lower.tier < upper.tier
+        and lower.span.overlaps(upper.span)
+        and voyage.containers[j].destination < destination
+    })
+
+    prove is_blocker == rules.is_blocker(voyage, start.stowage, i)
+    if is_blocker { total += 1 }
+  }
+
+  total
+}
+
+// Lists the containers in each stack.
+fn by_stack(stack_count: Size, stowage: [Slot?]) -> List<List<Size>> {
+  claim result.size == stack_count and are_listed(result, stowage, stowage.size)
+
+  var stacked = List.filled(stack_count, List<Size>())
+  for i, entry in stowage {
+    invariant stacked.size == stack_count and are_listed(stacked, stowage, i)
+
+    if entry is some(slot) { stacked[slot.stack].push(i) }
+  }
+
+  stacked
+}
+
+// Each stack lists only its own containers, and any of the first n that's aboard is listed.
+spec fn are_listed(stacked: [List<Size>], stowage: [Slot?], n: Int) -> Bool {
+  every s, listed in stacked {
+    (every i in listed { is_in_stack(stowage, i, s) }) and every i in 0..n {
+      not is_in_stack(stowage, i, s) or any j in listed { j == i }
+    }
+  }
+}
+
+// A blocker that isn't restowed at a port is still a blocker when the ship leaves.
+proof fn only_a_restow_clears_one(voyage: Voyage, port: Int, arrival: [Slot?], departure: [Slot?]) {
+  require rules.may_bring(voyage, port, arrival), rules.may_depart(voyage, port, departure)
+  claim rules.blocker_count(voyage, arrival)
+    <= routes.restows_between(arrival, departure) + rules.blocker_count(voyage, departure)
+
+  prove every i in 0..arrival.size {
+    if rules.is_blocker(voyage, arrival, i) {
+      routes.is_restowed(arrival, departure, i) or rules.is_blocker(voyage, departure, i)
+    }
+  }
+}
+
+// Nothing blocks at the last port, so they're all restowed on the way.
+proof fn a_route_clears_them(voyage: Voyage, start: Arrival, route: Route, port: Int) {
+  require routes.is_lawful(voyage, start, route), max(start.port, 1) <= port <= route.legs.size
+  require rules.may_bring(voyage, port, route.legs[port - 1])
+  claim rules.blocker_count(voyage, route.legs[port - 1])
+    <= routes.restows_before(route, route.legs.size) - routes.restows_before(route, port)
+  decreases route.legs.size - port
+
+  arrival = route.legs[port - 1]
+  if port < route.legs.size {
+    only_a_restow_clears_one(voyage, port, arrival, route.legs[port])
+    a_route_clears_them(voyage, start, route, port + 1)
+  } else {
+    prove every i in 0..arrival.size { not rules.is_blocker(voyage, arrival, i) }
+  }
+}
+
+proof fn each_is_restowed(voyage: Voyage, start: Arrival) {
+  require rules.may_bring(voyage, start.port, start.stowage)
+
+  spec blockers = rules.blocker_count(voyage, start.stowage)
+  claim routes.needs(voyage, start, blockers)
+
+  if start.port == 0 {
+    prove every i in 0..start.stowage.size { not rules.is_blocker(voyage, start.stowage, i) }
+  } else {
+    prove every route: Route {
+      if routes.is_lawful(voyage, start, route) {
+        blockers
+          <= routes.restows_before(route, route.legs.size)
+            - routes.restows_before(route, start.port)
+      }
+    } by {
+      a_route_clears_them(voyage, start, route, start.port)
+    }
+  }
+}
