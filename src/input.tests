@@ -22,7 +22,8 @@ test "a file becomes a voyage, with ports and tiers counted from 0" {
     plugs: [Plug { tier: 0 }, Plug { tier: 1, span: :aft }],
   }
 
-  expect parse(sample) == Voyage { ports: ["A", "B"], stacks: [stack], containers: [x, y] }
+  voyage = Voyage { ports: ["A", "B"], stacks: [stack], containers: [x, y] }
+  expect parse(sample) == Request { voyage, arrival: none }
 }
 
 // Writes a voyage as the README describes it.
@@ -62,7 +63,7 @@ test "a voyage that's written out reads back the same" (seed: Int) {
     }
   }
 
-  expect parse(file_for(voyage)) == voyage
+  expect parse(file_for(voyage)) == Request { voyage, arrival: none }
 }
 
 test "a mistake is refused, and the message says where it is" {

@@ -22,8 +22,8 @@ pub fn encode(voyage: Voyage, outcome: Outcome) -> Text {
       lower_bound: solution.lower_bound,
       optimal: solution.is_optimal(),
       ports: List.filled_by(
-        voyage.ports.size,
-        port => to_port(voyage, port, solution.plan.calls[port]),
+        solution.plan.calls.size,
+        n => to_port(voyage, solution.plan.first_port + n, solution.plan.calls[n]),
       ),
     })
     :impossible(port, obstacle) =>

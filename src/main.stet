@@ -4,7 +4,7 @@ import io
 import system
 import /restow { Effort, Outcome }
 import ./json_report
-import ./input
+import ./input { Invalid, Request }
 import ./report
 
 // Plans container positions in one bay over a voyage, with as few restows as it can.
@@ -27,17 +27,25 @@ fn exit_code(outcome: Outcome) -> u8 {
   }
 }
 
+fn refuse(problem: Invalid) -> u8 {
+  io.report(bad_input, "restow: {system.unquoted_line(problem.message)}")
+}
+
 fn main() -> u8 {
   options = cli.read<Options>("restow") catch e { return cli.report(e) }
   bytes = io.reader_or_stdin(options.voyage.path()).read_all() catch e {
     return io.report(bad_input, "restow: {e}")
   }
 
-  voyage = input.parse(bytes) catch e {
-    return io.report(bad_input, "restow: {system.unquoted_line(e.message)}")
+  Request { voyage, arrival } = input.parse(bytes) catch e { return refuse(e) }
+  outcome = if arrival is some(start) {
+    restow.plan_from(voyage, start, options.effort) catch e {
+      return refuse(input.explain(voyage, e))
+    }
+  } else {
+    restow.plan(voyage, options.effort)
   }
 
-  outcome = restow.plan(voyage, options.effort)
   output = if options.json {
     json_report.encode(voyage, outcome)
   } else {

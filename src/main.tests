@@ -61,3 +61,134 @@ test "a name can't send control characters to the terminal" with scenarios {
     expect printed.starts_with("Optimal") and not printed.bytes.has(27)
   })
 }
+
+fn container(
+  id: Str,
+  journey: Str = "AC",
+  length: Int = 40,
+  weight: Int = 10,
+  is_reefer: Bool = false,
+) -> Text {
+  """
+    \{"id": "{id}", "length": {length}, "weight": {weight}, "reefer": {is_reefer},
+      "origin": "{journey[..1]}", "destination": "{journey[1..]}"}
+    """
+}
+
+fn stack(height: Int = 2, max_weight: Int = 100, plugs: Str = "") -> Text {
+  "\{\"height\": {height}, \"max_weight\": {max_weight}, \"plugs\": [{plugs}]}"
+}
+
+// Turns "X 1/2 aft" into an entry of a stowage.
+fn slot_entry(short: Str) -> Text {
+  words = short.replace("/", " ").words().list()
+  end = if words.get(3) is some(name) { ", \"end\": \"{name}\"" } else { "" }
+  "\{\"container\": \"{words[0]}\", \"stack\": {words[1]}, \"tier\": {words[2]}{end}}"
+}
+
+fn voyage_file(
+  cargo: [Text],
+  stowage: Str?,
+  port: Str = "B",
+  stacks: [Text] = [stack(), stack()],
+  ports: Str = `"A", "B", "C"`,
+) -> Text {
+  var file = "\{\"ports\": [{ports}], \"stacks\": [{stacks.join(",")}], "
+  if stowage is some(slots) {
+    entries = slots.split(',').filter(slot => not slot.is_blank()).map(slot_entry)
+    file.add("\"arrival\": \{\"port\": \"{port}\", \"stowage\": [{entries.join(",")}]}, ")
+  }
+
+  file + "\"containers\": [{cargo.join(",")}]}"
+}
+
+fn json_for(file: Str) -> Text { run_command("- --json", input: file).stdout }
+
+fn optimal(restows: Int) -> Text {
+  "\{\"status\":\"planned\",\"restows\":{restows},\"lower_bound\":{restows},\"optimal\":true,"
+}
+
+test "a plan starts from the slots that are given, in any order" with scenarios {
+  cargo = [container("X", "AB"), container("Y")]
+  with_tool(() => {
+    planned = json_for(voyage_file(cargo, "Y 1/2, X 1/1"))
+    expect planned.starts_with(optimal(1))
+    expect planned.contains(
+      `"ports":[{"name":"B","restows":1,"moves":[`
+        + `{"action":"lift_off","container":"Y","stack":1,"tier":2},`
+        + `{"action":"discharge","container":"X","stack":1,"tier":1},`
+        + `{"action":"put_back","container":"Y",`
+    )
+
+    whole = json_for(voyage_file(cargo, none))
+    expect whole.starts_with(optimal(0)) and not whole.contains("arrival")
+  })
+}
+
+test "an arrival may be at any port, and earlier ones can't make it impossible" with scenarios {
+  cargo = [container("P", "AB"), container("Q", "AB"), container("X", "BD")]
+  ports = `"A", "B", "C", "D"`
+  x = `"container":"X","stack":1,"tier":1}]`
+  last = `{"name":"D","restows":0,"moves":[{"action":"discharge",` + x + `,"departure":[]}]}`
+  with_tool(() => {
+    from_c = json_for(voyage_file(cargo, "X 1/1", "C", [stack(1)], ports))
+    expect from_c.starts_with(optimal(0))
+    expect from_c.contains(
+      `"ports":[{"name":"C","restows":0,"moves":[],"departure":[{` + x + "}," + last
+    )
+
+    from_d = json_for(voyage_file(cargo, "X 1/1", "D", [stack(1)], ports))
+    expect from_d.starts_with(optimal(0)) and from_d.contains(`"ports":[` + last)
+
+    from_a = run_command("-", input: voyage_file(cargo, "", "A", [stack(1)], ports))
+    expect from_a.exit_code == 1 and from_a.stdout.starts_with("Impossible: leaving A,")
+  })
+}
+
+fn mixed_cargo() -> List<Text> {
+  [
+    container("S", "AB", 20),
+    container("T", "AC", 20),
+    container("U", "AC", 20),
+    container("F"),
+    container("N", "BC"),
+  ]
+}
+
+const mixed_stowage = "S 1/1 fore, T 1/1 aft, U 1/2 aft, F 2/1"
+
+test "a twenty isn't in the way of one at the other end" with scenarios {
+  with_tool(() => {
+    expect json_for(voyage_file(mixed_cargo(), mixed_stowage)).starts_with(optimal(0))
+  })
+}
+
+fn expect_refusal(from: Str, to: Str, problem: Str) {
+  file = voyage_file(mixed_cargo(), mixed_stowage.replace(from, to))
+  expect run_command("-", input: file)
+    == CommandResult { exit_code: 2, stderr: "restow: on arrival, container {problem}\n" }
+}
+
+test "a bad arrival exits with 2, and says what's wrong and with which container" with scenarios {
+  wrong_end = "has the wrong end: a twenty needs fore or aft, and a forty has none"
+  with_tool(() => {
+    expect_refusal("F 2/1", "", `"F" is aboard, but isn't listed`)
+    expect_refusal("2/1", "2/1, F 2/2", `"F" is listed twice`)
+    expect_refusal("2/1", "2/1, N 2/2", `"N" is listed, but isn't aboard on reaching that port`)
+    expect_refusal("2/1", "2/1, Z 2/2", `"Z" isn't in the voyage`)
+    for slot in ["3/1", "2/3", "0/1", "2/0", "{Int.min_value()}/1", "2/{Int.max_value()}"] {
+      expect_refusal("2/1", slot, `"F" is in a slot that the bay doesn't have`)
+    }
+
+    expect_refusal("2/1", "2/2", `"F" isn't properly supported`)
+    for end in ["fore", "both", "port"] { expect_refusal("2/1", "2/1 {end}", "\"F\" {wrong_end}") }
+    expect_refusal("1/2 aft", "1/2", "\"U\" {wrong_end}")
+    expect_refusal("1/2 aft", "1/1 aft", `"U" shares its slot with another`)
+    expect_refusal("1/2 aft", "2/2 aft", `"U" isn't properly supported`)
+    expect run_command("-", input: voyage_file(mixed_cargo(), mixed_stowage, "Oslo"))
+      == CommandResult {
+        exit_code: 2,
+        stderr: "restow: the arrival names an unknown port, \"Oslo\"\n",
+      }
+  })
+}

@@ -36,7 +36,10 @@ pub fn text(voyage: Voyage, outcome: Outcome) -> Text {
   match outcome {
     :planned(solution) => {
       var out = "{summary(solution)}\n"
-      for port, call in solution.plan.calls { out.add("\n{describe_call(voyage, port, call)}") }
+      for n, call in solution.plan.calls {
+        out.add("\n{describe_call(voyage, solution.plan.first_port + n, call)}")
+      }
+
       out
     }
     :impossible(port, obstacle) =>
