@@ -1,13 +1,21 @@
 // Writes an outcome as JSON, for other programs. Stacks and tiers are counted from 1.
 import json { Json }
-import /restow { Call, Outcome, Slot, Span, Voyage }
+import /restow { Arrival, Call, Outcome, Slot, Span, Voyage }
 import ./report { Step }
 
 type Export = planned(Planned) | impossible(Impossible) | undecided(Undecided)
 
-data Planned { restows: Int, lower_bound: Int, optimal: Bool, ports: List<Port> }
+data Planned {
+  restows: Int,
+  lower_bound: Int,
+  optimal: Bool,
+  arrival: OnArrival?,
+  ports: List<Port>,
+}
+
 data Impossible { port: Text, reason: Text }
 data Undecided { port: Text }
+data OnArrival { port: Text, overweight: List<Int>, unplugged: List<Text> }
 data Port { name: Text, restows: Int, moves: List<Entry>, departure: List<Entry> }
 
 // A forty has no `end`, and an entry of a departure has no `action`.
@@ -15,12 +23,13 @@ data Entry { action: Step?, container: Text, stack: Int, tier: Int, end: Span? }
 
 Export is Json { tag = :member("status") }
 
-pub fn encode(voyage: Voyage, outcome: Outcome) -> Text {
+pub fn encode(voyage: Voyage, outcome: Outcome, arrival: Arrival? = none) -> Text {
   exported: Export = match outcome {
     :planned(solution) => :planned(Planned {
       restows: solution.plan.restows,
       lower_bound: solution.lower_bound,
       optimal: solution.is_optimal(),
+      arrival: arrival.map(start => on_arrival(voyage, start)),
       ports: List.filled_by(
         solution.plan.calls.size,
         n => to_port(voyage, solution.plan.first_port + n, solution.plan.calls[n]),
@@ -32,6 +41,14 @@ pub fn encode(voyage: Voyage, outcome: Outcome) -> Text {
   }
 
   "{json.encode(exported)}\n"
+}
+
+fn on_arrival(voyage: Voyage, arrival: Arrival) -> OnArrival {
+  OnArrival {
+    port: voyage.ports[arrival.port],
+    overweight: report.overweight_stacks(voyage, arrival).map(heavy => heavy.stack + 1),
+    unplugged: report.unplugged_ids(voyage, arrival),
+  }
 }
 
 fn to_port(voyage: Voyage, port: Size, call: Call) -> Port {

@@ -47,9 +47,9 @@ fn main() -> u8 {
   }
 
   output = if options.json {
-    json_report.encode(voyage, outcome)
+    json_report.encode(voyage, outcome, arrival)
   } else {
-    report.text(voyage, outcome)
+    report.text(voyage, outcome, arrival)
   }
 
   io.with_stdout(add => add(output)) catch e {

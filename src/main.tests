@@ -3,6 +3,7 @@ import server/scenarios { CommandResult, run_command }
 
 const feeder: Str = embed "../examples/feeder.json"
 const feeder_plan: Str = embed "../examples/feeder.txt"
+const replan: Str = embed "../examples/replan.json"
 
 fn with_tool(scene: fn()) {
   scenarios.run(main, autostart: false, files: [("feeder.json", feeder)], scene)
@@ -59,6 +60,10 @@ test "a name can't send control characters to the terminal" with scenarios {
   with_tool(() => {
     printed = run_command("-", input: feeder.replace("O", `\u001b`)).stdout
     expect printed.starts_with("Optimal") and not printed.bytes.has(27)
+
+    file = voyage_file([container("Q", "AB", is_reefer: true)], "Q 1/1")
+    arrived = run_command("-", input: file.replace("Q", `\u001b`).replace("B", `\u001b`)).stdout
+    expect arrived.contains("has no plug") and not arrived.bytes.has(27)
   })
 }
 
@@ -190,5 +195,105 @@ test "a bad arrival exits with 2, and says what's wrong and with which container
         exit_code: 2,
         stderr: "restow: the arrival names an unknown port, \"Oslo\"\n",
       }
+  })
+}
+
+test "the example is replanned from Aarhus" with scenarios {
+  with_tool(() => {
+    printed = run_command("-", input: replan).stdout
+    expect printed.lines()[..9] == [
+      "Optimal plan: 1 restow.",
+      "",
+      "On arrival at Aarhus:",
+      "  tier 2  PAPER       STEEL",
+      "  tier 1  FISH/TILES  TOYS",
+      "  stack   1           2",
+      "  weight  64000       40000",
+      "",
+      "Aarhus: 1 restow",
+    ]
+
+    expect printed.lines()[9..].filter(line => line.contains(":")) == ["Oslo: 0 restows"]
+    expect not printed.contains("load")
+  })
+}
+
+test "a stack that arrives overweight is reported, and relieved if it can be" with scenarios {
+  cargo = [container("X", weight: 20), container("Y", weight: 20)]
+  file = voyage_file(cargo, "X 1/1, Y 1/2", stacks: [stack(2, 30), stack(2, 30)])
+  weak = voyage_file(cargo, "X 1/1, Y 1/2", stacks: [stack(2, 30), stack(2, 10)])
+  with_tool(() => {
+    expect json_for(file).starts_with(
+      optimal(1)
+        + `"arrival":{"port":"B","overweight":[1],"unplugged":[]},"ports":[{"name":"B","restows":1,`
+    )
+
+    expect run_command("-", input: file).stdout.lines()[2..8] == [
+      "On arrival at B:",
+      "  stack 1 is overweight (40 against 30)",
+      "  tier 2  Y   .",
+      "  tier 1  X   .",
+      "  stack   1   2",
+      "  weight  40  0",
+    ]
+
+    stuck = run_command("-", input: weak)
+    expect stuck.exit_code == 1 and stuck.stdout.starts_with("Impossible: leaving B,")
+    expect stuck.stdout.lines().size == 1 and not json_for(weak).contains("arrival")
+  })
+}
+
+test "a reefer that arrives without a plug is reported, and moved to one" with scenarios {
+  cargo = [container("R", is_reefer: true), container("X"), container("Y")]
+  file = voyage_file(cargo, "R 1/1, X 1/2, Y 2/1", stacks: [stack(), stack(plugs: `{"tier": 1}`)])
+  with_tool(() => {
+    expect run_command("-", input: file).stdout.lines()[3] == "  R has no plug"
+    expect json_for(file).starts_with(
+      optimal(3)
+        + `"arrival":{"port":"B","overweight":[],"unplugged":["R"]},`
+        + `"ports":[{"name":"B","restows":3,`
+    )
+  })
+}
+
+test "stacks and then reefers are reported in order, even if discharging cures them"
+    with scenarios {
+  cargo = ["Z", "M", "L"].map(id => container(id, "AB", is_reefer: true))
+  file = voyage_file(cargo, "L 3/1, M 1/1, Z 2/1", stacks: [
+    stack(1, 9),
+    stack(1, 10),
+    stack(1, 8, `{"tier": 1, "end": "aft"}`),
+  ])
+  with_tool(() => {
+    expect run_command("-", input: file).stdout.lines()[..8] == [
+      "Optimal plan: 0 restows.",
+      "",
+      "On arrival at B:",
+      "  stack 1 is overweight (10 against 9)",
+      "  stack 3 is overweight (10 against 8)",
+      "  Z has no plug",
+      "  M has no plug",
+      "  tier 1  M   Z   L",
+    ]
+  })
+}
+
+test "a bay that arrives empty isn't drawn" with scenarios {
+  with_tool(() => {
+    for port in ["A", "B"] {
+      printed = run_command("-", input: voyage_file([container("X", "BC")], "", port)).stdout
+      expect printed.lines()[2..5] == ["On arrival at {port}:", "", "{port}: 0 restows"]
+    }
+  })
+}
+
+test "a stack may arrive heavier than the largest weight" with scenarios {
+  most = Int.max_value()
+  cargo = ["X", "Y", "Z"].map(id => container(id, weight: most))
+  file = voyage_file(cargo, "X 1/1, Y 1/2, Z 1/3", stacks: List.filled(3, stack(3, most)))
+  with_tool(() => {
+    lines = run_command("-", input: file).stdout.lines()
+    expect lines[0] == "Optimal plan: 2 restows."
+    expect lines[3] == "  stack 1 is overweight (27670116110564327421 against {most})"
   })
 }

@@ -1,7 +1,7 @@
 // Writes an outcome for people to read. Stacks and tiers are counted from 1, as in the input.
 import printf
 import unicode
-import /restow { Call, Move, Obstacle, Outcome, Slot, Solution, Voyage }
+import /restow { Arrival, Call, Move, Obstacle, Outcome, Slot, Solution, Voyage }
 
 pub table Step | words: Str {
   discharge    | "discharge"
@@ -32,10 +32,44 @@ pub fn reason_for(obstacle: Obstacle) -> Text {
   }
 }
 
-pub fn text(voyage: Voyage, outcome: Outcome) -> Text {
+// A stack that arrives overweight may weigh more than an Int can hold.
+fn stack_weights(voyage: Voyage, stowage: [Slot?]) -> List<i128> {
+  var weights = List.filled(voyage.stacks.size, i128(0))
+  for i, container in voyage.containers {
+    if stowage[i] is some(slot) { weights[slot.stack] += container.weight }
+  }
+
+  weights
+}
+
+pub data Overweight { stack: Size, weight: i128 }
+
+pub fn overweight_stacks(voyage: Voyage, arrival: Arrival) -> List<Overweight> {
+  var found = List<Overweight>()
+  for stack, weight in stack_weights(voyage, arrival.stowage) {
+    if weight > voyage.stacks[stack].max_weight { found.push(Overweight { stack, weight }) }
+  }
+
+  found
+}
+
+pub fn unplugged_ids(voyage: Voyage, arrival: Arrival) -> List<Text> {
+  var ids = List<Text>()
+  for i, container in voyage.containers {
+    slot = arrival.stowage[i] else continue
+    if container.is_reefer and not voyage.stacks[slot.stack].has_plug(slot.tier, slot.span) {
+      ids.push(container.id)
+    }
+  }
+
+  ids
+}
+
+pub fn text(voyage: Voyage, outcome: Outcome, arrival: Arrival? = none) -> Text {
   match outcome {
     :planned(solution) => {
       var out = "{summary(solution)}\n"
+      if arrival is some(start) { out.add("\n{describe_arrival(voyage, start)}") }
       for n, call in solution.plan.calls {
         out.add("\n{describe_call(voyage, solution.plan.first_port + n, call)}")
       }
@@ -62,6 +96,22 @@ fn summary(solution: Solution) -> Text {
   "Best plan found: {count}. It isn't proved optimal, and the lower bound is {solution.lower_bound}."
 }
 
+fn describe_arrival(voyage: Voyage, arrival: Arrival) -> Text {
+  var out = "On arrival at {port_name(voyage, arrival.port)}:\n"
+  for heavy in overweight_stacks(voyage, arrival) {
+    limit = voyage.stacks[heavy.stack].max_weight
+    out.add("  stack {heavy.stack + 1} is overweight ({heavy.weight} against {limit})\n")
+  }
+
+  for id in unplugged_ids(voyage, arrival) {
+    out.add("  {printf.replace_control_chars(id)} has no plug\n")
+  }
+
+  if is_empty(arrival.stowage) { out } else { out + draw(voyage, arrival.stowage) }
+}
+
+fn is_empty(stowage: [Slot?]) -> Bool { stowage.all(entry => entry is none) }
+
 fn describe_call(voyage: Voyage, port: Size, call: Call) -> Text {
   rows = call.moves.map(move => {
     slot = move.slot
@@ -77,17 +127,17 @@ fn describe_call(voyage: Voyage, port: Size, call: Call) -> Text {
   })
 
   out = "{port_name(voyage, port)}: {restows(call.restows)}\n{unicode.format_table(rows, [])}"
-  if call.departure.all(entry => entry is none) { return out }
+  if is_empty(call.departure) { return out }
   "{out}\n{draw(voyage, call.departure)}"
 }
 
 // Draws the bay's cross section. Two twenties are shown as fore/aft, and a dot is an empty slot.
 fn draw(voyage: Voyage, stowage: [Slot?]) -> Text {
-  var ids = Map<Slot, Str>(), weights = List.filled(voyage.stacks.size, 0), tiers = 0
+  weights = stack_weights(voyage, stowage)
+  var ids = Map<Slot, Str>(), tiers = 0
   for i, container in voyage.containers {
     slot = stowage[i] else continue
     ids[slot] = container.id
-    weights[slot.stack] += container.weight
     tiers = max(tiers, slot.tier + 1)
   }
 
