@@ -108,7 +108,7 @@ pub fn Bounds.tighten(edit self, voyage: Voyage, start: Arrival, plan: Plan, ste
 // A search with fewer steps than this would seldom finish.
 const smallest_share = 20_000
 
-// Returns a draft for the run's own excerpt, if it finds one that beats the plan under all the
+// Returns a draft for the run's own legs, if it finds one that beats the plan under all the
 // rules.
 fn Bounds.tighten_run(
   edit self,
@@ -148,8 +148,8 @@ fn Bounds.tighten_run(
         }
         :found(draft) => {
           @spent.add((run, kept))
-          if kept == :all_rules { return draft }
-          break
+          if kept != :all_rules { break }
+          return draft.map(stowage => excerpt.widen(voyage, run.first - 1, run.end - 1, stowage))
         }
         :gave_up => return none
       }

@@ -1,17 +1,17 @@
-import ../core/samples { forty, stack, voyage_of }
+import ../core/samples { forty, slot_at, stack, voyage_of }
 import ./model
 
 // Stows each leg with no thought for the others, which gives the bounds something to rise to.
-fn careless_plan(voyage: Voyage) -> Plan? {
+fn careless_plan(voyage: Voyage, start: Arrival) -> Plan? {
   var draft: Draft = []
-  for leg in 0..voyage.leg_count() {
+  for leg in start.port..voyage.leg_count() {
     short = excerpt.of(voyage, leg, leg)
     var search = exact.Search.new(short, Arrival.empty(short)), budget = Budget { steps: 1 << 30 }
     :found(stowages) = search.decide(0, edit budget) else return none
-    draft.push(excerpt.widen(voyage, leg, stowages[0]))
+    draft.push(excerpt.widen(voyage, leg, leg, stowages[0]))
   }
 
-  crane.plan_from(voyage, Arrival.empty(voyage), draft)
+  crane.plan_from(voyage, start, draft)
 }
 
 test "runs add up only if they share no port" {
@@ -29,24 +29,35 @@ test "runs add up only if they share no port" {
 
 test "the bound rises to the model's answer, and never past it" (seed: Int) {
   voyage = model.small_voyage(seed)
-  plan = careless_plan(voyage) else return
-  fewest = model.fewest_restows(voyage) else panic("there's a plan")
-  var bounds = Bounds.new()
-  for steps in [3000, 30_000, 100_000_000] {
-    if bounds.tighten(voyage, Arrival.empty(voyage), plan, steps) is some(draft) {
-      expect crane.plan_from(voyage, Arrival.empty(voyage), draft).restows == fewest
+  for start in [Arrival.empty(voyage), model.careless_arrival(voyage, seed)] {
+    plan = careless_plan(voyage, start) else continue
+    fewest = model.fewest_restows(voyage, start) else panic("there's a plan")
+    var bounds = Bounds.new()
+    for steps in [3000, 30_000, 100_000_000] {
+      if bounds.tighten(voyage, start, plan, steps) is some(draft) {
+        expect crane.plan_from(voyage, start, draft).restows == fewest
+      }
+
+      expect bounds.total(voyage, start) <= fewest
     }
 
-    expect bounds.total(voyage, Arrival.empty(voyage)) <= fewest
+    expect bounds.total(voyage, start) == fewest
   }
+}
 
-  expect bounds.total(voyage, Arrival.empty(voyage)) == fewest
+test "a better draft is for the whole voyage's containers, even those that have gone" {
+  voyage = voyage_of([stack(1), stack(1)], [forty(0, 1), forty(1, 3)])
+  arrival = Arrival { port: 2, stowage: [none, slot_at(0, 0)] }
+  plan = crane.plan_from(voyage, arrival, [[none, slot_at(1, 0)]])
+  var bounds = Bounds.new()
+  expect bounds.tighten(voyage, arrival, plan, 100_000) is some(draft)
+    and draft == [arrival.stowage]
 }
 
 test "a long voyage is bounded by its parts" {
   cargo = List.filled_by(60, port => forty(port, port + 2))
   voyage = voyage_of([stack(2)], cargo)
-  plan = careless_plan(voyage) else panic("there's a plan")
+  plan = careless_plan(voyage, Arrival.empty(voyage)) else panic("there's a plan")
   var bounds = Bounds.new()
   for first in 1..59 by 2 {
     var budget = Budget { steps: 100_000 }

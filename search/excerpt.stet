@@ -68,7 +68,12 @@ pub fn with_start(
   (short, short_start)
 }
 
-// Keeps the entries of the containers that sail on any of these legs.
+// An excerpt keeps the containers that sail on any of its legs.
+fn is_kept(container: Container, first_leg: Size, last_leg: Size) -> Bool {
+  container.origin <= last_leg and first_leg < container.destination
+}
+
+// Takes a stowage for the whole voyage, and returns it as one for the excerpt of these legs.
 fn entries_within(voyage: Voyage, first_leg: Size, last_leg: Size, stowage: [Slot?]) -> Stowage {
   claim result == narrow(stowage, picks(voyage, first_leg, last_leg, voyage.containers.size))
 
@@ -76,19 +81,17 @@ fn entries_within(voyage: Voyage, first_leg: Size, last_leg: Size, stowage: [Slo
   for i, container in voyage.containers {
     invariant entries == narrow(stowage, picks(voyage, first_leg, last_leg, i))
 
-    if container.origin <= last_leg and first_leg < container.destination {
-      entries.push(stowage[i])
-    }
+    if is_kept(container, first_leg, last_leg) { entries.push(stowage[i]) }
   }
 
   entries
 }
 
-// Takes a stowage for the excerpt of one leg, and returns it as a stowage for the whole voyage.
-pub fn widen(voyage: Voyage, leg: Size, stowage: Stowage) -> Stowage {
+// Takes a stowage for the excerpt of these legs, and returns it as a stowage for the whole voyage.
+pub fn widen(voyage: Voyage, first_leg: Size, last_leg: Size, stowage: Stowage) -> Stowage {
   var whole: Stowage = List.filled(voyage.containers.size, none), next = 0
   for i, container in voyage.containers {
-    if not container.is_aboard(leg) { continue }
+    if not is_kept(container, first_leg, last_leg) { continue }
     whole[i] = stowage[next]
     next += 1
   }

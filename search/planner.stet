@@ -150,7 +150,7 @@ fn patch(
     if spares[n] is not none { continue }
     leg = start.port + n
     match stow(excerpt.of(voyage, leg, leg), steps / missing) {
-      :found(draft) => spares[n] = excerpt.widen(voyage, leg, draft[0])
+      :found(draft) => spares[n] = excerpt.widen(voyage, leg, leg, draft[0])
       :refuted => fail Unstowable { leg }
       :gave_up => {}
     }
