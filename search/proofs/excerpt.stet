@@ -246,6 +246,7 @@ proof fn an_excerpt_is_easier(
   last_leg: Int,
 ) {
   require is_cut_from(short, short_start, voyage, start, first_leg, last_leg)
+  require start.stowage.size == voyage.containers.size
   claim is_easier(short, short_start, voyage, start, first_leg)
 
   picked = picks(voyage, first_leg, last_leg, voyage.containers.size)
