@@ -10,21 +10,26 @@ import ../core/voyage { Arrival, Slot, Span, Voyage }
 import ./crane { Draft }
 import ./frame { Budget, Frame, pile_of }
 import ./lane { Lane }
+import ./prices { Prices }
 import ./stacker { Ride, Score, Stacker }
 import ./trial { Trial }
 
-// Temperatures and prices are in restows.
-const hottest = 0.22
-const coldest = 0.08
-const first_price = 4.0
-const lowest_price = 0.5
-const price_rise = 0.3
-const hurried_price_rise = 3.0
-const price_decay = 0.001
+// Temperatures are in restows, and `focus` is how often a change goes for a fault. Cargo that's
+// already aboard leaves few good plans, and a colder and more focused search finds more of them.
+table Style    | hottest: F64 | coldest: F64 | focus: F64 | longest_chain: Int {
+  from_empty   | 0.22         | 0.08         | 0.5        | 3
+  from_arrival | 0.04         | 0.04         | 0.96       | 1
+}
+
 const changes_per_stack = 10  // between adjustments of the prices
-const longest_chain = 3
+
+// After an arrival, these are how often a container that's aboard is left alone if it's picked, and
+// how often a change looks for a stack where its ride crosses no other.
+const staying_chance = 0.975
+const aiming_chance = 0.75
 
 pub type Annealer {
+  style: Style,
   frames: List<Frame>,
   leg_count: Size,
   legs_sailed: Size,  // 1 after an arrival, or 0 at the voyage's first port
@@ -33,7 +38,7 @@ pub type Annealer {
   unplaced: List<Ride>,               // from last to first
   last_placed: (Ride, Size)? = none,  // with its stack
   lanes: List<Lane>,
-  prices: List<List<F64>>,  // of a fault, in each stack on each leg
+  prices: Prices,
   trial: Trial,
   stacker: Stacker = Stacker.new(),
   rng: random.Rng = random.new(1),
@@ -72,7 +77,10 @@ pub fn Annealer.new(voyage: Voyage, start: Arrival) -> Annealer {
   }
 
   unplaced.sort_by(ride => (-ride.from, ride.to, ride.span != :both, ride.is_reefer))
+  style: Style = if start.port == 0 { :from_empty } else { :from_arrival }
+  if style == :from_arrival { unplaced.sort_by(ride => ride.is_reefer) }
   var annealer = Annealer {
+    style,
     frames: frame.frames_of(voyage),
     leg_count,
     legs_sailed,
@@ -80,7 +88,7 @@ pub fn Annealer.new(voyage: Voyage, start: Arrival) -> Annealer {
     cargo_count: unplaced.size + arrived.sum(lane => lane.rides.size),
     unplaced,
     lanes: List.filled(voyage.stacks.size, Lane {}),
-    prices: List.filled(voyage.stacks.size, List.filled(leg_count, first_price)),
+    prices: Prices.new(voyage.stacks.size, leg_count, style == :from_arrival),
     trial: Trial { leg_count },
   }
 
@@ -103,7 +111,8 @@ pub fn Annealer.run(edit self, steps: Int, target: Size) {
 
   @note_if_best()
   while not @has_reached(target) and @budget.spend(1) {
-    temperature = coldest * (hottest / coldest).pow(F64(@budget.steps) / F64(steps))
+    left = F64(@budget.steps) / F64(steps)
+    temperature = @style.coldest * (@style.hottest / @style.coldest).pow(left)
     for _ in 0..changes_per_stack * @lanes.size { @try_change(temperature) }
     @adjust_prices()
   }
@@ -159,10 +168,13 @@ fn Annealer.try_change(edit self, temperature: F64) {
   _ = @budget.spend(20)
   a = @pick_stack()
   if @lanes[a].rides.is_empty() { return }
-  suspect = if @rng.chance(0.5) { @lanes[a].pick_suspect(edit @rng) } else { none }
+  suspect = if @rng.chance(@style.focus) { @lanes[a].pick_suspect(edit @rng) } else { none }
   pick = suspect else @lanes[a].pick_any(edit @rng)
-  if not @lanes[a].rides[pick.index].can_move() { return }
-  b = @pick_target(@lanes[a].rides[pick.index].is_reefer)
+  ride = copy @lanes[a].rides[pick.index]
+  if not ride.can_move() { return }
+  if ride.arrival_tier is not none and not @is_hurried and @rng.chance(staying_chance) { return }
+  var b = @pick_target(ride.is_reefer)
+  if @style == :from_arrival and a != b and @rng.chance(aiming_chance) { b = @aim(ride, a) }
   allowance = -temperature * (1.0 - @rng.float()).ln()
 
   @trial.begin(0, @lanes[a].rides)
@@ -175,7 +187,7 @@ fn Annealer.try_change(edit self, temperature: F64) {
 
   @trial.begin(1, @lanes[b].rides)
   @trial.change_two_stacks(pick, edit @rng)
-  for link in 1..=longest_chain {
+  for link in 1..=@style.longest_chain {
     costs = [@rescore(0, a), @rescore(1, b)]
     if costs[0] + costs[1] <= allowance {
       @keep(0, a)
@@ -183,14 +195,16 @@ fn Annealer.try_change(edit self, temperature: F64) {
       return @note_if_best()
     }
 
-    if link == longest_chain or not @trial.make_room(Int(costs[1] > costs[0]), edit @rng) { return }
+    if link == @style.longest_chain or not @trial.make_room(Int(costs[1] > costs[0]), edit @rng) {
+      return
+    }
   }
 }
 
 // Favors the stacks that have faults, and then those that have restows.
 fn Annealer.pick_stack(edit self) -> Size {
   start = @rng.below(@lanes.size)
-  if @faults > 0 and (@is_hurried or @rng.chance(0.5)) {
+  if @faults > 0 and (@is_hurried or @rng.chance(@style.focus)) {
     for offset in 0..@lanes.size {
       s = (start + offset) % @lanes.size
       if not @lanes[s].score.faults.is_empty() { return s }
@@ -210,33 +224,27 @@ fn Annealer.pick_target(edit self, wants_plugs: Bool) -> Size {
   @rng.below(@lanes.size)
 }
 
+// Favors the other stacks where the ride would cross none.
+fn Annealer.aim(edit self, ride: Ride, from: Size) -> Size {
+  for _ in 0..10 {
+    s = @pick_target(ride.is_reefer)
+    _ = @budget.spend(2 + @lanes[s].rides.size / 8)
+    if s != from and not @lanes[s].rides.any(other => other.crosses(ride)) { return s }
+  }
+
+  @pick_target(ride.is_reefer)
+}
+
 // Scores one side of the trial, and returns how much more it costs than stack s does now.
 fn Annealer.rescore(edit self, side: Size, s: Size) -> F64 {
   edit lane = @trial.lanes[side]
   @stacker.play(@frames[s], lane.rides, edit lane.score, (_, _, _) => {})
   _ = @budget.spend(10 + 3 * (lane.rides.size + lane.score.restows))
-  cost_of(lane.score, @prices[s]) - cost_of(@lanes[s].score, @prices[s])
+  @prices.cost_of(s, lane.score) - @prices.cost_of(s, @lanes[s].score)
 }
 
-fn cost_of(score: Score, prices: [F64]) -> F64 {
-  var cost = F64(score.restows)
-  for fault in score.faults {
-    for leg in fault.first..fault.end { cost += fault.amount * prices[leg] }
-  }
-
-  cost
-}
-
-// A fault that lasts grows dearer, until it's worth mending or passing on to another stack.
 fn Annealer.adjust_prices(edit self) {
-  rise = if @is_hurried { hurried_price_rise } else { price_rise }
-  for s, lane in @lanes {
-    for edit price in @prices[s] { price -= (price - lowest_price) * price_decay }
-    for fault in lane.score.faults {
-      for leg in fault.first..fault.end { @prices[s][leg] += rise }
-    }
-  }
-
+  if @is_hurried { @prices.hurry(@lanes) } else { @prices.adjust(@lanes) }
   _ = @budget.spend(@lanes.size * @leg_count / 4)
 }
 

@@ -60,7 +60,9 @@ pub fn plan(voyage: Voyage, start: Arrival, steps: Int) -> Outcome {
   var annealer = Annealer.new(voyage, start), bounds = Bounds.new()
   var spares: List<Stowage?> = List.filled(voyage.leg_count() - start.port, none)
   var best: Plan? = none, lower_bound = blockers.count(voyage, start)
-  for round in rounds(steps) {
+
+  // A step takes about as long after an arrival, so fewer keep a replan quicker than a whole plan.
+  for round in rounds(if start.port > 0 { steps - steps / 5 } else { steps }) {
     invariant bounds.are_true(voyage, start) and routes.needs(voyage, start, lower_bound)
     invariant lower_bound >= rules.blocker_count(voyage, start.stowage)
 

@@ -44,6 +44,11 @@ pub fn Ride.is_like(self, other: Ride) -> Bool {
   @has_same_ports(other) and @span == other.span and @is_reefer == other.is_reefer
 }
 
+// Says whether one ride begins during the other, and outlasts it.
+pub fn Ride.crosses(self, other: Ride) -> Bool {
+  @from < other.from < @to < other.to or other.from < @from < other.to < @to
+}
+
 pub fn Ride.legs_shared(self, other: Ride) -> Int {
   max(min(@to, other.to) - max(@from, other.from), 0)
 }

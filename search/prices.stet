@@ -1,0 +1,95 @@
+// What the annealer pays for a broken rule, in restows. A fault that lasts grows dearer, until it's
+// worth mending or passing on to another stack.
+//
+// After an arrival, dear faults would be mended by digging into the cargo that's aboard, which is
+// seldom undone. So there the prices go in cycles. Faults start almost free, which lets cargo flow
+// between full stacks, and grow dearer ever faster until there are none. Each cycle is slower than
+// the last. The numbers were tuned on generated voyages, and only affect quality.
+import ./lane { Lane }
+import ./stacker { Score }
+
+const first_price = 4.0
+const lowest_price = 0.5
+const price_rise = 0.3
+const hurried_price_rise = 3.0
+const price_decay = 0.001
+
+const cycle_first_price = 0.04
+const cycle_first_rise = 0.008
+const cycle_highest_rise = 6.0
+const cycle_plug_factor = 20.0  // Plugs are settled first, since the rest has to fit around them.
+const first_pace = 0.015
+const slowing = 0.8
+const lingering = 3.7  // A cycle ends when its rise is this many times what first left no faults.
+const restow_rise = 0.05
+const restow_decay = 0.002
+
+// `rise` grows by the fraction `pace` at each adjustment.
+data Cycle { pace: F64, rise: F64 = cycle_first_rise, last_rise: F64? = none }
+
+pub type Prices {
+  of_faults: List<List<F64>>,  // in each stack on each leg
+  of_restows: List<F64>,       // in each stack
+  cycle: Cycle?,
+}
+
+pub fn Prices.new(stack_count: Size, leg_count: Size, has_cycles: Bool) -> Prices {
+  starting(stack_count, leg_count, if has_cycles { Cycle { pace: first_pace } } else { none })
+}
+
+fn starting(stack_count: Size, leg_count: Size, cycle: Cycle?) -> Prices {
+  price = if cycle is none { first_price } else { cycle_first_price }
+  Prices {
+    of_faults: List.filled(stack_count, List.filled(leg_count, price)),
+    of_restows: List.filled(stack_count, 1.0),
+    cycle,
+  }
+}
+
+pub fn Prices.cost_of(self, s: Size, score: Score) -> F64 {
+  var cost = @of_restows[s] * F64(score.restows)
+  prices = @of_faults[s]
+  for fault in score.faults {
+    is_dearer = @cycle is not none and fault.suspect is :ride(_)
+    amount = if is_dearer { cycle_plug_factor * fault.amount } else { fault.amount }
+    for leg in fault.first..fault.end { cost += amount * prices[leg] }
+  }
+
+  cost
+}
+
+pub fn Prices.adjust(edit self, lanes: [Lane]) {
+  var cycle = @cycle else return @raise(lanes, price_rise, price_decay)
+  @raise(lanes, min(cycle.rise, cycle_highest_rise), 0.0)
+
+  // A restow that lasts grows dearer too, or each fault would end up as one.
+  for s, lane in lanes {
+    @of_restows[s] -= (@of_restows[s] - 1.0) * restow_decay
+    if lane.score.restows > 0 { @of_restows[s] += restow_rise }
+  }
+
+  if cycle.last_rise is none and lanes.all(lane => lane.score.faults.is_empty()) {
+    cycle.last_rise = cycle.rise * lingering
+  }
+
+  cycle.rise = min(cycle.rise * (1.0 + cycle.pace), cycle.last_rise else cycle_highest_rise)
+  @cycle = cycle
+  if cycle.last_rise is some(last) and cycle.rise >= last {
+    self = starting(lanes.size, @of_faults[0].size, Cycle { pace: cycle.pace * slowing })
+  }
+}
+
+// Makes faults dear quickly, whatever that costs in restows.
+pub fn Prices.hurry(edit self, lanes: [Lane]) {
+  @of_restows.fill(1.0)
+  @raise(lanes, hurried_price_rise, price_decay)
+}
+
+fn Prices.raise(edit self, lanes: [Lane], rise: F64, decay: F64) {
+  for s, lane in lanes {
+    for edit price in @of_faults[s] { price -= (price - lowest_price) * decay }
+    for fault in lane.score.faults {
+      for leg in fault.first..fault.end { @of_faults[s][leg] += rise }
+    }
+  }
+}
