@@ -43,8 +43,13 @@ def replay(voyage, plan):
     number = voyage["ports"].index
     columns = [{"fore": [], "aft": []} for _ in voyage["stacks"]]
     restows = 0
-    assert [call["name"] for call in plan["ports"]] == voyage["ports"]
-    for port, call in enumerate(plan["ports"]):
+    arrival = voyage.get("arrival", {"port": voyage["ports"][0], "stowage": []})
+    for entry in sorted(arrival["stowage"], key=lambda entry: entry["tier"]):
+        for end in ends_of(entry):
+            columns[entry["stack"] - 1][end].append(containers[entry["container"]])
+    first = number(arrival["port"])
+    assert [call["name"] for call in plan["ports"]] == voyage["ports"][first:]
+    for port, call in enumerate(plan["ports"], first):
         for move in call["moves"]:
             container = containers[move["container"]]
             assert len(ends_of(move)) == container["length"] // 20
@@ -101,6 +106,18 @@ def drawing_of(voyage, departure):
         str(sum(weights[e["container"]] for e in departure if e["stack"] == s)) for s in stacks)
 
 
+def arrival_of(voyage, found):
+    stowage = voyage["arrival"]["stowage"]
+    weights = {container["id"]: container["weight"] for container in voyage["containers"]}
+    yield f"On arrival at {found['port']}:"
+    for s in found["overweight"]:
+        weight = sum(weights[entry["container"]] for entry in stowage if entry["stack"] == s)
+        yield f"stack {s} is overweight ({weight} against {voyage['stacks'][s - 1]['max_weight']})"
+    for id in found["unplugged"]:
+        yield f"{id} has no plug"
+    yield from drawing_of(voyage, stowage)
+
+
 def report_of(voyage, plan):
     """Yields the report's lines, with single spaces and no blank ones."""
     total = restows_in_words(plan["restows"])
@@ -108,6 +125,8 @@ def report_of(voyage, plan):
         yield f"Optimal plan: {total}."
     else:
         yield f"Best plan found: {total}. It isn't proved optimal, and the lower bound is {plan['lower_bound']}."
+    if "arrival" in voyage:
+        yield from arrival_of(voyage, plan["arrival"])
     for call in plan["ports"]:
         yield f"{call['name']}: {restows_in_words(call['restows'])}"
         for move in call["moves"]:
@@ -131,9 +150,11 @@ def check(voyage, effort, most_restows):
     assert plan["optimal"] == (plan["lower_bound"] == plan["restows"])
     printed = [" ".join(line.split()) for line in report.result().splitlines() if line]
     assert printed == list(report_of(voyage, plan))
+    return plan
 
 
-# Nobody knows the best plans for the last two. Their limits are a little above what's found today.
-check(make_voyage(1, stack_count=20, height=10, port_count=10, fill=0.8), effort=500, most_restows=0)
-check(make_voyage(2, stack_count=20, height=10, port_count=10, fill=1.0), effort=500, most_restows=120)
-check(make_voyage(3, stack_count=24, height=20, port_count=20, fill=0.9), effort=500, most_restows=1800)
+if __name__ == "__main__":
+    # Nobody knows the best plans for the last two. Their limits are a little above what's found today.
+    check(make_voyage(1, stack_count=20, height=10, port_count=10, fill=0.8), effort=500, most_restows=0)
+    check(make_voyage(2, stack_count=20, height=10, port_count=10, fill=1.0), effort=500, most_restows=120)
+    check(make_voyage(3, stack_count=24, height=20, port_count=20, fill=0.9), effort=500, most_restows=1800)
