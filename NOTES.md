@@ -51,3 +51,5 @@ exactly its slots.
 - A file with an unknown field is refused, so that a misspelled `reefer` can't go unnoticed. So is
   a plug above its stack's height, which the library just never uses.
 - Effort is approximate. While the annealer has no plan, finding one may use half as much again.
+  After an arrival at any port but the first, the search uses four fifths of it.
+- In an arrival, an `end` is `fore` or `aft`. A plug's `both` is refused there, even for a forty.

@@ -44,6 +44,19 @@ Stacks and tiers count from 1, and tier 1 is the bottom. A plug with no `end` me
 `fore` and `aft` ends of its tier. Weights are whole numbers in any one unit. `plugs` and `reefer`
 may be left out.
 
+To plan from cargo that's already aboard, add an `arrival`, as
+[examples/replan.json](examples/replan.json) does:
+
+```json
+"arrival": {"port": "Oslo", "stowage": [{"container": "FISH", "stack": 1, "tier": 1, "end": "fore"}]}
+```
+
+The stowage says where each container stands on reaching that port, before any move there, so the
+port before's `departure` from `--json` can be pasted in. It lists just the containers from earlier
+ports that are bound for this one or a later one. A twenty has an `end`, and a forty has none. The
+plan covers that port and the later ones. A stack may arrive overweight, and a refrigerated container
+without a plug: the plan lists those first, and puts them right before the ship leaves.
+
 `--effort` limits the search. The default of 1000 takes about 10 to 20 seconds, unless a proof ends
 it sooner. The same input and effort always give the same plan. More effort usually gives a better
 one, but can give a worse one.
@@ -60,6 +73,10 @@ Add it to a project with `stet add PATH ship/restow`, and write `import ship/res
 - `restow.plan(voyage, effort)` returns one of the three answers.
 - `restow.check(voyage, moves)` replays moves of your own, and returns their plan and restow count,
   or fails with the first rule that they break.
+- `restow.plan_from(voyage, arrival, effort)` and `restow.check_from(voyage, arrival, moves)` do the
+  same from an `Arrival { port, stowage }`. Its stowage has a slot or none for each container, as a
+  call's `departure` does. Both fail with `BadArrival` if it's wrong. Moves and `plan.calls` begin
+  at that port, which is `plan.first_port`, and a reported port keeps its number in the whole voyage.
 
 Building a voyage panics if a weight is negative, or a destination isn't a port after the origin, so
 check outside data first.
@@ -77,10 +94,17 @@ tiers and 5 ports. A bay of 20 stacks, 10 tiers and 10 ports (600 to 800 contain
 restows when it's 85% full of random cargo, and 60 to 100 when it's completely full. At that size
 the lower bound is nearly always 0, so only a plan with no restows is called optimal.
 
+Replanning such bays from their own departures gave a tenth fewer restows in all than the rest of the
+old plans had, over 108 replans, and mostly in far less time. But the search doesn't know the old
+plan. Six of them, all from the second or third port, got 3 to 9 more restows. Eleven took longer
+than the whole plan had, since that had stopped early at 0 restows.
+
 ## What's proved, and what isn't
 
-The claims are on `plan` and `check`, in [restow.stet](restow.stet). They go by the rules as
-[core/rules.stet](core/rules.stet) states them, and cover every voyage and effort.
+The claims are in [restow.stet](restow.stet). They go by the rules as
+[core/rules.stet](core/rules.stet) states them, and cover every voyage, arrival and effort. What's
+said here of `plan` and `check` also holds of `plan_from` and `check_from`, for the ports from the
+arrival on and for plans that start from exactly its slots.
 
 **Checked on every call,** by a replay that's proved to let no broken plan through. In every plan
 that `plan` or `check` returns:
@@ -108,6 +132,14 @@ all its short cuts and remembered dead ends.
 - If it refuses, it names the first port where a rule is broken, and a fault that's true there. The
   wrong number of lists is reported before anything else.
 
+**Proved** of an arrival:
+- `plan_from` and `check_from` refuse it just when its port is unknown, the wrong containers are
+  aboard, or one of them isn't supported in a slot of its own that the bay has and that fits it.
+  The complaint is true of the container that it names.
+- The lower bound is at least the number of containers that arrive above one with an earlier
+  destination.
+- An impossible answer never names an earlier port.
+
 **Only tested:**
 - That core/rules.stet says what the spec does. core/harms.stet proves some of its consequences in
   other words, and a slow model that was written from the spec checks `plan` and `check` on small
@@ -115,5 +147,6 @@ all its short cuts and remembered dead ends.
 - That `plan` finds a plan when there is one, how good it is, and how high the lower bound gets. The
   proofs would allow "undecided" every time. They also don't say that a call ends, or never panics.
 - Which port an undecided answer names.
-- Reading the voyage, printing the answer and the exit codes. A separate script replays the JSON for
-  full-size bays, and compares the printed report with it.
+- Reading the voyage, printing the answer and the exit codes. That includes refusing an arrival's
+  unknown or repeated names, and listing what arrives overweight or unplugged. Separate scripts
+  replay the JSON for full-size bays, and compare the printed report with it.
