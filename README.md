@@ -97,7 +97,8 @@ the lower bound is nearly always 0, so only a plan with no restows is called opt
 Replanning such bays from their own departures gave a tenth fewer restows in all than the rest of the
 old plans had, over 108 replans, and mostly in far less time. But the search doesn't know the old
 plan. Six of them, all from the second or third port, got 3 to 9 more restows. Eleven took longer
-than the whole plan had, since that had stopped early at 0 restows.
+than the whole plan had, since that had stopped early at 0 restows. In a bay of 24 stacks, 20 tiers
+and 20 ports, three replans beat the old plan, and a fourth got 1,533 restows against its 1,105.
 
 ## What's proved, and what isn't
 
