@@ -84,7 +84,6 @@ pub proof fn no_plan_beats_a_bound(voyage: Voyage, start: Arrival, restows: Int,
       .map(leg => replay.arrival_at(start, plan.calls, leg + 1 - start.port)),
   }
 
-  prove is_lawful(voyage, start, route)
   calls_cover_their_route(voyage, start, plan, route, voyage.leg_count() - start.port)
 }
 

@@ -103,11 +103,7 @@ pub fn Berth.blockers(self, problem: Problem) -> Int {
   claim result == @bins().sum(bin => bin.piles.blockers(problem))
 
   var count = 0
-  for s, column in @columns {
-    invariant count == @bins()[..s].sum(bin => bin.piles.blockers(problem))
-
-    count += column.blockers(problem)
-  }
+  for column in @columns { count += column.blockers(problem) }
 
   count
 }
@@ -248,11 +244,12 @@ pub fn Berth.call_at(edit self, problem: Problem, port: Size) {
   prove @state(:lifting, port) == start and start.stands_after(problem, port - 1)
   for s in 0..@columns.size {
     invariant @columns.size == start.bins.size and @is_discharging(problem, port, s)
+
+    // Each lift here is forced, so it rules out no schedule.
     invariant start.leads_to(problem, @state(:lifting, port))
 
     while @columns[s].pile_to_discharge(port) is some(span) {
       invariant @columns.size == start.bins.size and @is_discharging(problem, port, s)
-      invariant start.leads_to(problem, @state(:lifting, port))
 
       @discharge(problem, port, s, span)
     }

@@ -24,7 +24,6 @@ pub fn count(voyage: Voyage, start: Arrival) -> Size {
         and voyage.containers[j].destination < destination
     })
 
-    prove is_blocker == rules.is_blocker(voyage, start.stowage, i)
     if is_blocker { total += 1 }
   }
 
@@ -79,8 +78,6 @@ proof fn a_route_clears_them(voyage: Voyage, start: Arrival, route: Route, port:
   if port < route.legs.size {
     only_a_restow_clears_one(voyage, port, arrival, route.legs[port])
     a_route_clears_them(voyage, start, route, port + 1)
-  } else {
-    prove every i in 0..arrival.size { not rules.is_blocker(voyage, arrival, i) }
   }
 }
 
@@ -91,6 +88,7 @@ proof fn each_is_restowed(voyage: Voyage, start: Arrival) {
   claim routes.needs(voyage, start, blockers)
 
   if start.port == 0 {
+    // The bay is empty on reaching the first port.
     prove every i in 0..start.stowage.size { not rules.is_blocker(voyage, start.stowage, i) }
   } else {
     prove every route: Route {

@@ -79,8 +79,6 @@ fn entries_within(voyage: Voyage, first_leg: Size, last_leg: Size, stowage: [Slo
 
   var entries: Stowage = []
   for i, container in voyage.containers {
-    invariant entries == narrow(stowage, picks(voyage, first_leg, last_leg, i))
-
     if is_kept(container, first_leg, last_leg) { entries.push(stowage[i]) }
   }
 

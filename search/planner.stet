@@ -64,7 +64,6 @@ pub fn plan(voyage: Voyage, start: Arrival, steps: Int) -> Outcome {
   // A step takes about as long after an arrival, so fewer keep a replan quicker than a whole plan.
   for round in rounds(if start.port > 0 { steps - steps / 5 } else { steps }) {
     invariant bounds.are_true(voyage, start) and routes.needs(voyage, start, lower_bound)
-    invariant lower_bound >= rules.blocker_count(voyage, start.stowage)
 
     annealer.run(round - round / 4, lower_bound)
     draft = get_draft(voyage, start, annealer, edit spares, round / 4) catch e {

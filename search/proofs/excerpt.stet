@@ -292,7 +292,6 @@ proof fn an_excerpt_is_easier(
         )
       }
 
-      prove routes.is_lawful(short, short_start, narrowed)
       ports_add_up(narrowed, route, first_leg, narrowed.legs.size)
     }
   }

@@ -108,8 +108,6 @@ proof fn a_history_follows(problem: Problem, voyage: Voyage, start: Arrival, rou
     stowages.a_part_is_a_base(problem, kept, route.legs[port - 1], s, voyage.stacks[s].height)
     stowages.a_part_is_a_base(problem, kept, route.legs[port], s, voyage.stacks[s].height)
   }
-
-  prove history.is_lawful(problem, problem.frames[s], start.port)
 }
 
 spec fn count_aboard(problem: Problem, stowage: [Slot?], kind: Int, n: Int) -> Int {
@@ -181,13 +179,11 @@ proof fn a_leg_carries_all(
     == (if leg > 0 { whole.aboard(leg - 1, kind) } else { 0 }) + problem.loaded(leg, kind)
 
   n = voyage.containers.size
-  a_leg_brings_its_cargo(problem, voyage, start, route, leg)
   a_leg_has_its_stowage(problem, voyage, route, leg, kind)
   prove problem.loaded(leg, kind)
     == starting(voyage, leg, n).count(i => kind_at(problem, i) == kind)
   if leg > 0 {
     a_leg_brings_its_cargo(problem, voyage, start, route, leg - 1)
-    a_leg_has_its_stowage(problem, voyage, route, leg - 1, kind)
     cargo_is_brought_or_loaded(problem, voyage, leg, route.legs[leg - 1], route.legs[leg], kind, n)
   } else {
     cargo_is_brought_or_loaded(problem, voyage, leg, [], route.legs[leg], kind, n)
@@ -268,8 +264,6 @@ proof fn a_port_has_its_restows(
 
   arrival = route.legs[port - 1]
   departure = route.legs[port]
-  a_leg_brings_its_cargo(problem, voyage, start, route, port - 1)
-  a_leg_brings_its_cargo(problem, voyage, start, route, port)
   the_untouched_stand(voyage, arrival, departure)
   stacks_sail_on(problem, voyage, arrival, port, histories, history => history.at(port - 1).sails)
   stacks_sail_on(
@@ -336,19 +330,6 @@ proof fn the_first_stacks_match(
   prove every s, bin in bins { bin.piles == histories[s].at(start.port - 1).sails } by {
     stowages.bins_stand(problem, voyage, start.port, start.stowage)
   }
-
-  schedule.pairwise(
-    bins,
-    histories,
-    bin => measure(bin.piles),
-    history => measure(history.at(start.port - 1).sails),
-  )
-  schedule.pairwise(
-    histories,
-    bins,
-    history => measure(history.at(start.port - 1).sails),
-    bin => measure(bin.piles),
-  )
 }
 
 proof fn the_cost_is_the_same(problem: Problem, voyage: Voyage, start: Arrival, route: Route) {
@@ -431,6 +412,5 @@ pub proof fn a_dead_start_needs_more(
     a_route_gives_a_schedule(problem, voyage, start, route)
     the_cost_is_the_same(problem, voyage, start, route)
     schedule.no_cost_is_negative(problem, state, whole.cost(problem, state), whole)
-    prove not whole.works(problem, state, allowed)
   }
 }

@@ -283,12 +283,6 @@ pub proof fn sailing_comes_next(problem: Problem, state: State, bases: [Bin], al
       )
     }
 
-    schedule.pairwise(
-      plan.histories,
-      state.bins,
-      history => history.debt(problem, :lifting, port + 1) - history.debt(problem, :filling, port),
-      bin => bin.credit(problem, :lifting, port + 1) - bin.credit(problem, :filling, port),
-    )
     prove plan.cost(problem, next) <= plan.cost(problem, state)
   }
 }
@@ -367,7 +361,6 @@ pub proof fn the_rest_is_dead(problem: Problem, state: State, bases: [Bin], s: I
         histories: state.bins[..s].map(bin => as_it_is(port, bin)) + tidy.histories,
       }
 
-      prove plan.histories.size == state.bins.size and plan.histories[s..] == tidy.histories
       prove is_closed_before(plan, state, s)
       prove every t, bin in state.bins { plan.histories[t].follows(problem, :filling, port, bin) }
 

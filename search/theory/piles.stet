@@ -200,7 +200,6 @@ pub proof fn blockers_stay_aboard(
 
   if base != piles {
     span = piles.last_added(base)
-    peeling(problem, frame, base, piles)
     blockers_stay_aboard(problem, frame, port, base, piles.popped(span))
   }
 }

@@ -132,7 +132,6 @@ proof fn a_container_takes_room(
 
   piles.pushing(problem, frame, stack, span, kind)
   no_room_is_negative(problem, bin, :cells, far)
-  prove frame.is_valid()
   if need == :reefers or need == :reefer_forties {
     one_tier_less(frame, stack.level(:fore), :fore)
     one_tier_less(frame, stack.level(:aft), :aft)

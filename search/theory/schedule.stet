@@ -250,12 +250,14 @@ pub proof fn no_cost_is_negative(problem: Problem, state: State, allowed: Int, s
     frame = frame_of(problem, bin.shape)
     stay = schedule.histories[s].at(port)
     blockers_are_restowed(problem, frame, port, schedule.histories[s])
-    prove may_sail(problem, frame, port, stay.sails)
     prove stay.sails.stands(problem, frame) and stay.sails.is_beyond(problem, port - 1)
     if state.stage == :lifting {
       piles.blockers_stay_aboard(problem, frame, port, stay.kept, bin.piles)
+
+      // The blockers that are kept also sail.
       piles.blockers_stay_aboard(problem, frame, port, stay.kept, stay.sails)
     } else {
+      // Filling can only add blockers.
       piles.blockers_stay_aboard(problem, frame, port, bin.piles, stay.sails)
     }
   }

@@ -337,8 +337,6 @@ proof fn a_pile_stands(
   }
 
   claim port > 0 or kinds.size == 0
-
-  prove kinds.size == 0 or kinds[0] == kind_at(problem, holder(stowage, s, floor, span))
 }
 
 proof fn piles_stand(problem: Problem, voyage: Voyage, port: Int, stowage: [Slot?], s: Int) {

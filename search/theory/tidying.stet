@@ -39,8 +39,8 @@ proof fn stacks_have_an_order(a: Piles, b: Piles, c: Piles) {
 
   // The order is that of the first pile that differs.
   comparing_is_antisymmetric(a.fore, b.fore)
-  comparing_is_antisymmetric(a.aft, b.aft)
-  comparing_is_antisymmetric(a.forties, b.forties)
+  comparing_is_antisymmetric(a.aft, b.aft)          // if the fore piles are the same
+  comparing_is_antisymmetric(a.forties, b.forties)  // if the aft piles are too
   comparing_is_transitive(a.fore, b.fore, c.fore)
   comparing_is_transitive(a.aft, b.aft, c.aft)
   comparing_is_transitive(a.forties, b.forties, c.forties)
@@ -115,7 +115,7 @@ proof fn settling_keeps_totals(
   // Each pile is only reordered.
   permutation_sum(after.fore, stack.fore, measure)
   permutation_sum(after.aft, stack.aft, measure)
-  permutation_sum(after.forties, stack.forties, measure)
+  permutation_sum(after.forties, stack.forties, measure)  // The total is of all three.
 }
 
 spec fn with_departure(history: History, port: Int, sails: Piles) -> History {
