@@ -243,8 +243,6 @@ pub fn Berth.call_at(edit self, problem: Problem, port: Size) {
   @receive(problem, port)
   prove @state(:lifting, port) == start and start.stands_after(problem, port - 1)
   for s in 0..@columns.size {
-    invariant @columns.size == start.bins.size and @is_discharging(problem, port, s)
-
     // Each lift here is forced, so it rules out no schedule.
     invariant start.leads_to(problem, @state(:lifting, port))
 

@@ -36,6 +36,7 @@ fn by_stack(stack_count: Size, stowage: [Slot?]) -> List<List<Size>> {
 
   var stacked = List.filled(stack_count, List<Size>())
   for i, entry in stowage {
+    // The containers before this one are listed.
     invariant stacked.size == stack_count and are_listed(stacked, stowage, i)
 
     if entry is some(slot) { stacked[slot.stack].push(i) }

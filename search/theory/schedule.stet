@@ -250,7 +250,6 @@ pub proof fn no_cost_is_negative(problem: Problem, state: State, allowed: Int, s
     frame = frame_of(problem, bin.shape)
     stay = schedule.histories[s].at(port)
     blockers_are_restowed(problem, frame, port, schedule.histories[s])
-    prove stay.sails.stands(problem, frame) and stay.sails.is_beyond(problem, port - 1)
     if state.stage == :lifting {
       piles.blockers_stay_aboard(problem, frame, port, stay.kept, bin.piles)
 
