@@ -16,12 +16,13 @@ import ./trial { Trial }
 
 // Temperatures are in restows, and `focus` is how often a change goes for a fault. Cargo that's
 // already aboard leaves few good plans, and a colder and more focused search finds more of them.
-table Style    | hottest: F64 | coldest: F64 | focus: F64 | longest_chain: Int {
-  from_empty   | 0.22         | 0.08         | 0.5        | 3
-  from_arrival | 0.04         | 0.04         | 0.96       | 1
+table Style    | hottest: F64 | coldest: F64 | focus: F64 {
+  from_empty   | 0.22         | 0.08         | 0.5
+  from_arrival | 0.04         | 0.04         | 0.96
 }
 
 const changes_per_stack = 10  // between adjustments of the prices
+const longest_chain = 3
 
 // After an arrival, these are how often a container that's aboard is left alone if it's picked, and
 // how often a change looks for a stack where its ride crosses no other.
@@ -187,7 +188,10 @@ fn Annealer.try_change(edit self, temperature: F64) {
 
   @trial.begin(1, @lanes[b].rides)
   @trial.change_two_stacks(pick, edit @rng)
-  for link in 1..=@style.longest_chain {
+
+  // While faults are cheap, cargo flows without a chain. A stubborn fault may need one.
+  links = if @prices.are_climbing() and not @is_hurried { 1 } else { longest_chain }
+  for link in 1..=links {
     costs = [@rescore(0, a), @rescore(1, b)]
     if costs[0] + costs[1] <= allowance {
       @keep(0, a)
@@ -195,9 +199,7 @@ fn Annealer.try_change(edit self, temperature: F64) {
       return @note_if_best()
     }
 
-    if link == @style.longest_chain or not @trial.make_room(Int(costs[1] > costs[0]), edit @rng) {
-      return
-    }
+    if link == links or not @trial.make_room(Int(costs[1] > costs[0]), edit @rng) { return }
   }
 }
 

@@ -58,6 +58,11 @@ pub fn Prices.cost_of(self, s: Size, score: Score) -> F64 {
   cost
 }
 
+// Says whether a cycle is under way, and can still make faults dearer faster.
+pub fn Prices.are_climbing(self) -> Bool {
+  @cycle is some(cycle) and cycle.rise < cycle_highest_rise
+}
+
 pub fn Prices.adjust(edit self, lanes: [Lane]) {
   var cycle = @cycle else return @raise(lanes, price_rise, price_decay)
   @raise(lanes, min(cycle.rise, cycle_highest_rise), 0.0)

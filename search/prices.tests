@@ -3,12 +3,14 @@ import ./stacker { Fault }
 test "a cycle makes a fault dearer for as long as it lasts, and starts again once it's gone" {
   score = Score { faults: [Fault { first: 0, end: 1, amount: 1.0, suspect: :cargo }] }
   var prices = Prices.new(1, 1, true)
+  expect prices.are_climbing()
   for _ in 0..1000 {
     before = prices.cost_of(0, score)
     prices.adjust([Lane { score }])
     expect prices.cost_of(0, score) > before
   }
 
+  expect not prices.are_climbing()
   for _ in 0..100 { prices.adjust([Lane {}]) }
-  expect prices.cost_of(0, score) == cycle_first_price
+  expect prices.cost_of(0, score) == cycle_first_price and prices.are_climbing()
 }

@@ -18,11 +18,11 @@ def blockers(voyage):
         for lower in stowage) for upper in stowage)
 
 
-def check_unchanged(voyage, plan, port):
-    """With less effort than the whole plan had, the replan is about as good as the rest of it."""
+def check_unchanged(voyage, plan, port, effort=300):
+    """With no more effort than the whole plan had, the replan is about as good as the rest of it."""
     rest = sum(call["restows"] for call in plan["ports"][port:])
     arrived = from_departure(voyage, plan, port)
-    assert check(arrived, effort=300, most_restows=1.1 * rest + 2)["lower_bound"] >= blockers(arrived)
+    assert check(arrived, effort, most_restows=1.1 * rest + 2)["lower_bound"] >= blockers(arrived)
 
 
 def check_damaged(voyage, plan, port):
@@ -42,10 +42,11 @@ def check_damaged(voyage, plan, port):
     }
 
 
-for seed, fill in [(1, 0.8), (2, 1.0)]:
-    voyage = make_voyage(seed, stack_count=20, height=10, port_count=10, fill=fill)
-    plan = check(voyage, effort=500, most_restows=120)
-    for port in (1, 4, 8, 9):
-        check_unchanged(voyage, plan, port)
-    if fill < 1:
-        check_damaged(voyage, plan, 3)
+if __name__ == "__main__":
+    for seed, fill in [(1, 0.8), (2, 1.0)]:
+        voyage = make_voyage(seed, stack_count=20, height=10, port_count=10, fill=fill)
+        plan = check(voyage, effort=500, most_restows=120)
+        for port in (1, 4, 8, 9):
+            check_unchanged(voyage, plan, port)
+        if fill < 1:
+            check_damaged(voyage, plan, 3)
