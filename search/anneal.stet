@@ -29,14 +29,23 @@ const longest_chain = 3
 const staying_chance = 0.975
 const aiming_chance = 0.75
 
+// An attempt is given up after this many cycles of the prices in a row that don't improve on it.
+const most_idle_cycles = 3
+
+// The search from one placing of the cargo. Its first cycles settle where most of it goes.
+data Attempt { is_first: Bool, fewest_restows: Int? = none, idle_cycles: Int = 0 }
+
 pub type Annealer {
   style: Style,
   frames: List<Frame>,
   leg_count: Size,
   legs_sailed: Size,  // 1 after an arrival, or 0 at the voyage's first port
   container_count: Size,
-  cargo_count: Size,                  // leaves out the containers that were discharged earlier
-  unplaced: List<Ride>,               // from last to first
+  cargo_count: Size,  // leaves out the containers that were discharged earlier
+  arrived: List<Lane>,
+  to_load: List<Ride>,  // from last to first
+  attempt: Attempt = Attempt { is_first: true },
+  unplaced: List<Ride> = [],
   last_placed: (Ride, Size)? = none,  // with its stack
   lanes: List<Lane>,
   prices: Prices,
@@ -58,7 +67,7 @@ pub fn Annealer.new(voyage: Voyage, start: Arrival) -> Annealer {
   legs_sailed = min(start.port, 1)
   skipped = start.port - legs_sailed
   leg_count = voyage.leg_count() - skipped
-  var unplaced = List<Ride>(), arrived = List.filled(voyage.stacks.size, Lane {})
+  var to_load = List<Ride>(), arrived = List.filled(voyage.stacks.size, Lane {})
   for i, container in voyage.containers {
     if container.destination < start.port { continue }
     ride = Ride {
@@ -73,45 +82,52 @@ pub fn Annealer.new(voyage: Voyage, start: Arrival) -> Annealer {
     if start.stowage[i] is some(slot) {
       arrived[slot.stack].insert(Ride { ..ride, span: slot.span, arrival_tier: slot.tier })
     } else {
-      unplaced.push(ride)
+      to_load.push(ride)
     }
   }
 
-  unplaced.sort_by(ride => (-ride.from, ride.to, ride.span != :both, ride.is_reefer))
+  to_load.sort_by(ride => (-ride.from, ride.to, ride.span != :both, ride.is_reefer))
   style: Style = if start.port == 0 { :from_empty } else { :from_arrival }
-  if style == :from_arrival { unplaced.sort_by(ride => ride.is_reefer) }
+  if style == :from_arrival { to_load.sort_by(ride => ride.is_reefer) }
   var annealer = Annealer {
     style,
     frames: frame.frames_of(voyage),
     leg_count,
     legs_sailed,
     container_count: voyage.containers.size,
-    cargo_count: unplaced.size + arrived.sum(lane => lane.rides.size),
-    unplaced,
+    cargo_count: to_load.size + arrived.sum(lane => lane.rides.size),
+    arrived,
+    to_load,
     lanes: List.filled(voyage.stacks.size, Lane {}),
     prices: Prices.new(voyage.stacks.size, leg_count, style == :from_arrival),
     trial: Trial { leg_count },
   }
 
-  for s, lane in arrived {
-    annealer.trial.begin(0, lane.rides)
-    _ = annealer.rescore(0, s)
-    annealer.keep(0, s)
-  }
-
+  annealer.unload()
   annealer
+}
+
+// Leaves only what arrived in the stacks, where it arrived.
+fn Annealer.unload(edit self) {
+  @unplaced = @to_load
+  for s in 0..@lanes.size {
+    @trial.begin(0, @arrived[s].rides)
+    _ = @rescore(0, s)
+    @keep(0, s)
+  }
 }
 
 // Heats the state and cools it again over this many steps. It stops early at `target` restows.
 pub fn Annealer.run(edit self, steps: Int, target: Size) {
   @budget = Budget { steps }
-  while not @unplaced.is_empty() {
-    if not @budget.spend(1) { return }
-    @place_next()
-  }
-
   @note_if_best()
   while not @has_reached(target) and @budget.spend(1) {
+    if not @unplaced.is_empty() {
+      @place_next()
+      @note_if_best()
+      continue
+    }
+
     left = F64(@budget.steps) / F64(steps)
     temperature = @style.coldest * (@style.hottest / @style.coldest).pow(left)
     for _ in 0..changes_per_stack * @lanes.size { @try_change(temperature) }
@@ -143,7 +159,15 @@ fn Annealer.place_next(edit self) {
   }
 
   // The stacks that were passed over for the last container are unlikely to suit one just like it.
-  start = if @last_placed is some((ride, s)) and ride.is_like(first) { s } else { 0 }
+  // Otherwise a later attempt looks in a new order, so that it doesn't repeat the first.
+  start = if @last_placed is some((ride, s)) and ride.is_like(first) {
+    s
+  } else if @attempt.is_first {
+    0
+  } else {
+    @rng.below(@lanes.size)
+  }
+
   var cheapest = F64.infinity(), chosen = 0
   for offset in 0..@lanes.size {
     s = (start + offset) % @lanes.size
@@ -246,8 +270,21 @@ fn Annealer.rescore(edit self, side: Size, s: Size) -> F64 {
 }
 
 fn Annealer.adjust_prices(edit self) {
-  if @is_hurried { @prices.hurry(@lanes) } else { @prices.adjust(@lanes) }
   _ = @budget.spend(@lanes.size * @leg_count / 4)
+  if @is_hurried { return @prices.hurry(@lanes) }
+  if @faults == 0 and @restows < (@attempt.fewest_restows else Int.max_value()) {
+    @attempt = Attempt { ..@attempt, fewest_restows: @restows, idle_cycles: 0 }
+  }
+
+  if @prices.adjust(@lanes) == :cycle_ended { @end_cycle() }
+}
+
+fn Annealer.end_cycle(edit self) {
+  @attempt.idle_cycles += 1
+  if @attempt.idle_cycles <= most_idle_cycles { return }
+  @attempt = Attempt { is_first: false }
+  @prices = Prices.new(@lanes.size, @leg_count, has_cycles: true)
+  @unload()
 }
 
 fn Annealer.keep(edit self, side: Size, s: Size) {
@@ -257,7 +294,7 @@ fn Annealer.keep(edit self, side: Size, s: Size) {
 }
 
 fn Annealer.note_if_best(edit self) {
-  if @faults > 0 or @has_reached(@restows) { return }
+  if @faults > 0 or not @unplaced.is_empty() or @has_reached(@restows) { return }
   @best = @lanes
   @best_restows = @restows
   _ = @budget.spend(@cargo_count)

@@ -95,3 +95,19 @@ test "a hurried copy mends the faults that the first placing left" {
   expect annealer.faults > 0
   expect annealer.hurried(2_000_000).best_draft() is not none
 }
+
+// One of the two that arrive has to be restowed, so the annealer never reaches its target.
+test "a replan that stops improving starts again, and keeps its best plan meanwhile" {
+  cargo = [samples.forty(0, 1), samples.forty(0, 2), samples.forty(1, 2)]
+  voyage = samples.voyage_of([samples.stack(2)], cargo)
+  arrival = Arrival { port: 1, stowage: [samples.slot_at(0, 0), samples.slot_at(0, 1), none] }
+  var annealer = Annealer.new(voyage, arrival)
+  for _ in 0..5000 {
+    if annealer.attempt.is_first { annealer.run(2, 0) }
+  }
+
+  expect not annealer.attempt.is_first and annealer.unplaced.size == 1
+  annealer.run(each(0, 1000), 0)
+  draft = annealer.best_draft() else panic("there's a plan")
+  expect crane.plan_from(voyage, arrival, draft).restows == 1
+}

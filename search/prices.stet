@@ -63,8 +63,14 @@ pub fn Prices.are_climbing(self) -> Bool {
   @cycle is some(cycle) and cycle.rise < cycle_highest_rise
 }
 
-pub fn Prices.adjust(edit self, lanes: [Lane]) {
-  var cycle = @cycle else return @raise(lanes, price_rise, price_decay)
+pub type Adjustment = raised | cycle_ended
+
+pub fn Prices.adjust(edit self, lanes: [Lane]) -> Adjustment {
+  var cycle = @cycle else {
+    @raise(lanes, price_rise, price_decay)
+    return :raised
+  }
+
   @raise(lanes, min(cycle.rise, cycle_highest_rise), 0.0)
 
   // A restow that lasts grows dearer too, or each fault would end up as one.
@@ -81,7 +87,10 @@ pub fn Prices.adjust(edit self, lanes: [Lane]) {
   @cycle = cycle
   if cycle.last_rise is some(last) and cycle.rise >= last {
     self = starting(lanes.size, @of_faults[0].size, Cycle { pace: cycle.pace * slowing })
+    return :cycle_ended
   }
+
+  :raised
 }
 
 // Makes faults dear quickly, whatever that costs in restows.

@@ -6,11 +6,13 @@ test "a cycle makes a fault dearer for as long as it lasts, and starts again onc
   expect prices.are_climbing()
   for _ in 0..1000 {
     before = prices.cost_of(0, score)
-    prices.adjust([Lane { score }])
+    expect prices.adjust([Lane { score }]) == :raised
     expect prices.cost_of(0, score) > before
   }
 
   expect not prices.are_climbing()
-  for _ in 0..100 { prices.adjust([Lane {}]) }
+  var adjustments = List<Adjustment>()
+  for _ in 0..100 { adjustments.push(prices.adjust([Lane {}])) }
+  expect adjustments.has(:cycle_ended)
   expect prices.cost_of(0, score) == cycle_first_price and prices.are_climbing()
 }

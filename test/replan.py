@@ -50,3 +50,7 @@ if __name__ == "__main__":
             check_unchanged(voyage, plan, port)
         if fill < 1:
             check_damaged(voyage, plan, 3)
+
+    # The old plan has no restows, and a search that never starts again is stuck at 4.
+    voyage = make_voyage(43, stack_count=20, height=10, port_count=10, fill=0.85)
+    check_unchanged(voyage, check(voyage, effort=1000, most_restows=0), 1, effort=1000)
