@@ -94,11 +94,11 @@ tiers and 5 ports. A bay of 20 stacks, 10 tiers and 10 ports (600 to 800 contain
 restows when it's 85% full of random cargo, and 60 to 100 when it's completely full. At that size
 the lower bound is nearly always 0, so only a plan with no restows is called optimal.
 
-Replanning such bays from their own departures gave a tenth fewer restows in all than the rest of the
-old plans had, over 108 replans, and mostly in far less time. But the search doesn't know the old
-plan. Six of them, all from the second or third port, got 3 to 9 more restows. Eleven took longer
-than the whole plan had, since that had stopped early at 0 restows. In a bay of 24 stacks, 20 tiers
-and 20 ports, three replans beat the old plan, and a fourth got 1,533 restows against its 1,105.
+Replanning such bays from their own departures gave 766 restows in all over 84 replans, where the
+rest of the old plans had 887. But the search doesn't know the old plan. Four of them, all from the
+second or third port, got 3 to 14 more restows, and no other got over 2 more. Six took longer than
+the whole plan had, since that had stopped early at 0 restows. In bays of 24 stacks, 20 tiers and 20
+ports, all 30 replans were quicker than the whole plan, and had fewer restows than the rest of it.
 
 ## What's proved, and what isn't
 
