@@ -1,7 +1,11 @@
 # Notes
 
 ## Open questions about the spec
-None.
+Is "undecided" the answer that you want when the best plan found is over the cap, but the lower bound
+isn't? The ticket for `--max-restows` asks for "impossible" whenever the plan is over. But a plan
+within the cap may still exist then, and SPEC.md and rule 7 allow that word only with a proof. So no
+plan is printed, and the answer is undecided, with exit 3. In a full-size bay the lower bound is
+nearly always 0, so that's the usual answer there for a plan that's over the cap.
 
 ## Rules that must always hold
 With an arrival, rules 1 to 8 are about its port and the later ones, and about plans that start from
@@ -19,7 +23,8 @@ exactly its slots.
 6. A plan is called optimal only if no plan has fewer restows, and none has fewer than its lower
    bound.
 7. A voyage is called impossible only if it has no plan, and no stowage could leave the port that's
-   named.
+   named. With a cap, it may also be said to need more restows, naming no port, but only if no plan
+   is within the cap.
 8. `check` accepts every list of moves that keeps rules 1 to 5. For any other, it names the first
    port where one is broken, and a fault that's true there.
 9. An arrival is refused exactly when its port is unknown, or its stowage breaks this rule: it lists,
@@ -28,6 +33,10 @@ exactly its slots.
    never a panic, and names the port or a container at fault. Weight and plugs are no reason for it.
 10. The lower bound is at least the number of containers that arrive above one with an earlier
     destination, at any higher tier of the same stack and sharing an end.
+11. No plan is given that has more restows than the cap. After an arrival, that's the total for its
+    port and the later ones.
+12. A cap changes nothing but a plan that's over it. Any other plan, and an impossible or undecided
+    answer, is just as it is with no cap.
 
 ## Other rules that a user would notice
 - The bay is empty before the first port and after the last.
@@ -39,8 +48,8 @@ exactly its slots.
 - More effort may give a worse plan.
 - Ports before an arrival aren't shown or counted, and can't make a voyage impossible or undecided.
   Their containers must still be well formed.
-- Replanning a full-size bay from one of its own departures takes no longer than planning the whole
-  voyage, and gets about as few restows as the rest of the old plan had.
+- In most runs, replanning a full-size bay from one of its own departures takes no longer than
+  planning the whole voyage, and gets about as few restows as the rest of the old plan had.
 - A container that's lifted off is put back at the same port, in any stack, and that's one restow.
   The quay has room for any number meanwhile.
 - A stack's weight limit covers both of its ends together, and a stack may be exactly at it. There's
@@ -53,3 +62,4 @@ exactly its slots.
 - Effort is approximate. While the annealer has no plan, finding one may use half as much again.
   After an arrival at any port but the first, the search uses four fifths of it.
 - In an arrival, an `end` is `fore` or `aft`. A plug's `both` is refused there, even for a forty.
+- The command takes a cap of any size, written in digits. An answer repeats it with no commas.
