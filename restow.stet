@@ -26,6 +26,7 @@ pub type Arrival = voyage.Arrival
 pub type Move = voyage.Move
 pub type Action = voyage.Action
 
+pub type Cap = planner.Cap
 pub type Outcome = planner.Outcome
 pub type Solution = planner.Solution
 pub type Plan = replay.Plan
@@ -47,7 +48,8 @@ pub const default_effort: Effort = 1000
 
 // Returns the best plan that it finds, or why there's none. It stops early once it has proved a
 // plan optimal or the voyage impossible. The same arguments always give the same outcome.
-pub fn plan(voyage: Voyage, effort: Effort = default_effort) -> Outcome {
+// `max_restows` doesn't change the search, but a plan with more restows isn't returned.
+pub fn plan(voyage: Voyage, effort: Effort = default_effort, max_restows: Cap? = none) -> Outcome {
   claim if result is :planned(solution) {
     replay.is_sound(voyage, Arrival.empty(voyage), solution.plan)
   }
@@ -73,13 +75,32 @@ pub fn plan(voyage: Voyage, effort: Effort = default_effort) -> Outcome {
   // A shortage's numbers are true.
   claim if result is :impossible(port, :shortage(found)) { shortage.is_true(voyage, port, found) }
 
-  planner.plan(voyage, Arrival.empty(voyage), effort * 1_000_000)
+  // No plan that's returned is over the cap.
+  claim if result is :planned(solution) and max_restows is some(cap) {
+    solution.plan.restows <= cap
+  }
+
+  // Nobody is told to turn cargo away while some plan is within the cap.
+  claim if result is :needs_more_than(cap) {
+    every rival: Plan {
+      if replay.is_sound(voyage, Arrival.empty(voyage), rival) { rival.restows > cap }
+    }
+  }
+
+  // An answer about a cap is about the one that was given.
+  claim if result is :needs_more_than(cap) | :undecided_within(cap) { max_restows == cap }
+
+  planner.hold_to(planner.plan(voyage, Arrival.empty(voyage), effort * 1_000_000), max_restows)
 }
 
 // Does what `plan` does, from the cargo that's aboard on reaching a port. A plan has a call for
 // that port and each later one, and any port that's named keeps its number in the whole voyage.
-pub fn plan_from(voyage: Voyage, arrival: Arrival, effort: Effort = default_effort) -> Outcome
-    fails BadArrival {
+pub fn plan_from(
+  voyage: Voyage,
+  arrival: Arrival,
+  effort: Effort = default_effort,
+  max_restows: Cap? = none,
+) -> Outcome fails BadArrival {
   claim succeeds == rules.may_arrive(voyage, arrival)
   claim if fails complaint { arrivals.is_true(voyage, arrival, complaint) }
   claim if succeeds and result is :planned(solution) {
@@ -112,8 +133,23 @@ pub fn plan_from(voyage: Voyage, arrival: Arrival, effort: Effort = default_effo
     shortage.is_true(voyage, port, found)
   }
 
+  // The cap covers this port and the later ones.
+  claim if succeeds and result is :planned(solution) and max_restows is some(cap) {
+    solution.plan.restows <= cap
+  }
+
+  claim if succeeds and result is :needs_more_than(cap) {
+    every rival: Plan {
+      if replay.is_sound(voyage, arrival, rival) { rival.restows > cap }
+    }
+  }
+
+  claim if succeeds and result is :needs_more_than(cap) | :undecided_within(cap) {
+    max_restows == cap
+  }
+
   arrivals.check(voyage, arrival)
-  planner.plan(voyage, arrival, effort * 1_000_000)
+  planner.hold_to(planner.plan(voyage, arrival, effort * 1_000_000), max_restows)
 }
 
 // Replays a list of moves for each port, such as a plan that was edited by hand. Returns the plan

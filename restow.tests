@@ -13,6 +13,7 @@ test "a small voyage gets the model's answer, and a proof of it" (seed: Int) {
     }
     :impossible(_, _) => expect fewest is none
     :undecided(_) => panic("the effort is ample")
+    :needs_more_than(_) | :undecided_within(_) => panic("there's no cap")
   }
 }
 
@@ -150,6 +151,7 @@ test "a small voyage gets the model's answer from any arrival, and a proof of it
     }
     :impossible(port, _) => expect fewest is none and port >= arrival.port
     :undecided(_) => panic("the effort is ample")
+    :needs_more_than(_) | :undecided_within(_) => panic("there's no cap")
   }
 }
 
@@ -188,4 +190,38 @@ test "a full-size bay is optimal once each container that arrives in the way is 
   stowage = List.filled_by(180, i => if i < 160 { some(slot_at(i / 8, i % 8)) } else { none })
   outcome = plan_from(voyage, Arrival { port: 1, stowage }, each(1, default_effort))
   expect outcome is :planned(solution) and solution.is_optimal() and solution.plan.restows == 140
+}
+
+test "a cap withholds a plan that's over it, and leaves one that's within it alone" {
+  stacks = [stack(2, 100), stack(2, 100, [Plug { tier: 0 }])]
+  voyage = voyage_of(stacks, [reefer(forty(0, 2, 10)), forty(0, 2, 10), forty(0, 2, 10)])
+  arrival = Arrival { port: 1, stowage: [slot_at(0, 0), slot_at(0, 1), slot_at(1, 0)] }
+  uncapped = plan_from(voyage, arrival)
+  expect uncapped is :planned(solution) and (solution.plan.restows, solution.lower_bound) == (3, 3)
+  expect plan_from(voyage, arrival, max_restows: each(3, Int.max_value())) == uncapped
+  expect plan_from(voyage, arrival, max_restows: 2) == :needs_more_than(2)
+  expect plan(voyage, max_restows: 0) == plan(voyage)
+}
+
+test "a cap doesn't hide why a voyage is impossible" {
+  voyage = voyage_of([stack(1, 100)], [forty(0, 1, 10), forty(0, 1, 10)])
+  expect plan(voyage, max_restows: 0) == :impossible(0, :shortage(:levels(2, 1)))
+}
+
+test "a small voyage needs more than a cap just when the model's fewest is over it" (seed: Int) {
+  voyage = model.small_voyage(seed)
+  arrival = model.careless_arrival(voyage, seed)
+  if model.fewest_restows(voyage) is some(fewest) {
+    expect plan(voyage, max_restows: fewest) == plan(voyage)
+    if fewest > 0 {
+      expect plan(voyage, max_restows: fewest - 1) == :needs_more_than(fewest - 1)
+    }
+  }
+
+  if model.fewest_restows(voyage, arrival) is some(fewest) {
+    expect plan_from(voyage, arrival, max_restows: fewest) == plan_from(voyage, arrival)
+    if fewest > 0 {
+      expect plan_from(voyage, arrival, max_restows: fewest - 1) == :needs_more_than(fewest - 1)
+    }
+  }
 }

@@ -18,7 +18,7 @@ fn main() {
     ],
   }
 
-  match restow.plan(voyage) {
+  match restow.plan(voyage, max_restows: 2) {
     :planned(solution) => {
       Console.print("restows: {solution.plan.restows}, optimal: {solution.is_optimal()}")
       for port, call in solution.plan.calls {
@@ -29,6 +29,7 @@ fn main() {
       }
     }
     :impossible(port, obstacle) => Console.print("can't leave {voyage.ports[port]}: {obstacle}")
-    :undecided(_) => Console.print("try a higher effort")
+    :needs_more_than(cap) => Console.print("it needs more than {cap} restows")
+    :undecided(_) | :undecided_within(_) => Console.print("try a higher effort")
   }
 }

@@ -25,8 +25,16 @@ pub fn Solution.is_optimal(self) -> Bool {
 // Why the cargo can't be stowed: a count that shows it, or a search of every arrangement.
 pub type Obstacle = shortage(Shortage) | no_arrangement
 
-// `port` is a port that the ship can't leave, or the first that no stowage was found for.
-pub type Outcome = planned(Solution) | impossible(port: Size, Obstacle) | undecided(port: Size)
+// The most restows that a plan may have in all.
+pub type Cap = Int where it >= 0
+
+// The last two only come with a cap, in place of a plan that's over it.
+pub type Outcome =
+  | planned(Solution)
+  | impossible(port: Size, Obstacle)  // the ship can't leave this port
+  | undecided(port: Size)             // the first port that no stowage was found for
+  | needs_more_than(Cap)              // no plan is within the cap
+  | undecided_within(Cap)             // none was found within the cap, but there may be one
 
 // What the outcome says about plans that weren't found is true.
 pub spec fn is_true(voyage: Voyage, start: Arrival, outcome: Outcome) -> Bool {
@@ -35,8 +43,22 @@ pub spec fn is_true(voyage: Voyage, start: Arrival, outcome: Outcome) -> Bool {
       if replay.is_sound(voyage, start, rival) { solution.lower_bound <= rival.restows }
     }
     :impossible(port, _) => start.port <= port < voyage.leg_count() and rules.is_stuck(voyage, port)
-    :undecided(_) => true
+    :undecided(_) | :undecided_within(_) => true
+    :needs_more_than(cap) => every rival: Plan {
+      if replay.is_sound(voyage, start, rival) { rival.restows > cap }
+    }
   }
+}
+
+// Withholds a plan that's over the cap. The search may have missed a better one, so only the lower
+// bound can show that the voyage needs more.
+pub fn hold_to(take outcome: Outcome, max_restows: Cap?) -> Outcome {
+  cap = max_restows else return outcome
+  if outcome is :planned(solution) and solution.plan.restows > cap {
+    return if solution.lower_bound > cap { :needs_more_than(cap) } else { :undecided_within(cap) }
+  }
+
+  outcome
 }
 
 // The searches take turns in rounds, so that an easy voyage is settled early whichever one suits
@@ -44,6 +66,7 @@ pub spec fn is_true(voyage: Voyage, start: Arrival, outcome: Outcome) -> Bool {
 pub fn plan(voyage: Voyage, start: Arrival, steps: Int) -> Outcome {
   require start.port <= voyage.leg_count()
   proved require rules.may_bring(voyage, start.port, start.stowage)
+  claim result is :planned(_) | :impossible(_, _) | :undecided(_)
   claim if result is :planned(solution) { replay.is_sound(voyage, start, solution.plan) }
 
   claim is_true(voyage, start, result)

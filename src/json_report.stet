@@ -13,8 +13,10 @@ data Planned {
   ports: List<Port>,
 }
 
-data Impossible { port: Text, reason: Text }
-data Undecided { port: Text }
+// An answer about the cap has no `port`.
+data Impossible { port: Text? = none, reason: Text }
+data Undecided { port: Text? = none, reason: Text? = none }
+
 data OnArrival { port: Text, overweight: List<Int>, unplugged: List<Text> }
 data Port { name: Text, restows: Int, moves: List<Entry>, departure: List<Entry> }
 
@@ -38,6 +40,8 @@ pub fn encode(voyage: Voyage, outcome: Outcome, arrival: Arrival? = none) -> Tex
     :impossible(port, obstacle) =>
       :impossible(Impossible { port: voyage.ports[port], reason: report.reason_for(obstacle) })
     :undecided(port) => :undecided(Undecided { port: voyage.ports[port] })
+    :needs_more_than(cap) => :impossible(Impossible { reason: report.needs_more_than(cap) })
+    :undecided_within(cap) => :undecided(Undecided { reason: report.undecided_within(cap) })
   }
 
   "{json.encode(exported)}\n"

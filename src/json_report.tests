@@ -25,6 +25,15 @@ test "an outcome with no plan names its port" {
     == `{"status":"impossible","port":"P1","reason":"no arrangement of the cargo keeps the rules"}`
 }
 
+test "an answer about the cap names no port" {
+  voyage = voyage_of([], [])
+  expect encode(voyage, :needs_more_than(2)).trim()
+    == `{"status":"impossible","reason":"the voyage needs more than 2 restows"}`
+  expect encode(voyage, :undecided_within(2)).trim()
+    == `{"status":"undecided",`
+      + `"reason":"no plan with at most 2 restows was found, and none was ruled out"}`
+}
+
 test "a plan is only marked optimal once it meets its lower bound" {
   voyage = voyage_of([stack(2)], [forty(0, 2), forty(1, 3)])
   var starts = List<Text>()

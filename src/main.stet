@@ -22,8 +22,8 @@ const lost_output: u8 = 4
 fn exit_code(outcome: Outcome) -> u8 {
   match outcome {
     :planned(_) => 0
-    :impossible(_, _) => 1
-    :undecided(_) => 3
+    :impossible(_, _) | :needs_more_than(_) => 1
+    :undecided(_) | :undecided_within(_) => 3
   }
 }
 

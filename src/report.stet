@@ -1,7 +1,7 @@
 // Writes an outcome for people to read. Stacks and tiers are counted from 1, as in the input.
 import printf
 import unicode
-import /restow { Arrival, Call, Move, Obstacle, Outcome, Slot, Solution, Voyage }
+import /restow { Arrival, Call, Cap, Move, Obstacle, Outcome, Slot, Solution, Voyage }
 
 pub table Step | words: Str {
   discharge    | "discharge"
@@ -30,6 +30,17 @@ pub fn reason_for(obstacle: Obstacle) -> Text {
       "there are more refrigerated containers than usable plugs ({needed} against {available})"
     :shortage(:heavy_slots(weight, needed, available)) => "more containers weigh {weight} or more than the stacks can bear ({needed} against {available})"
   }
+}
+
+pub fn needs_more_than(cap: Cap) -> Text { "the voyage needs more than {cap_in_words(cap)}" }
+
+pub fn undecided_within(cap: Cap) -> Text {
+  "no plan with at most {cap_in_words(cap)} was found, and none was ruled out"
+}
+
+// It has no commas, so that a script finds the number that it passed.
+fn cap_in_words(cap: Cap) -> Text {
+  if cap == 1 { "1 restow" } else { "{cap} restows" }
 }
 
 // A stack that arrives overweight may weigh more than an Int can hold.
@@ -81,6 +92,9 @@ pub fn text(voyage: Voyage, outcome: Outcome, arrival: Arrival? = none) -> Text 
     :undecided(port) =>
       "Undecided: no stowage was found for leaving {port_name(voyage, port)}, and none was ruled "
         + "out. A higher --effort may settle it.\n"
+    :needs_more_than(cap) => "Impossible: {needs_more_than(cap)}.\n"
+    :undecided_within(cap) =>
+      "Undecided: {undecided_within(cap)}. A higher --effort may settle it.\n"
   }
 }
 

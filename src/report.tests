@@ -49,3 +49,12 @@ test "the drawing shows each end, and tells an empty slot from one that the bay 
     "  weight  7      0  8",
   ]
 }
+
+test "an answer about the cap says whether it's ruled out, and repeats it in plain digits" {
+  voyage = voyage_of([], [])
+  expect text(voyage, :needs_more_than(1000))
+    == "Impossible: the voyage needs more than 1000 restows.\n"
+  expect text(voyage, :undecided_within(1))
+    == "Undecided: no plan with at most 1 restow was found, and none was ruled out. "
+      + "A higher --effort may settle it.\n"
+}
