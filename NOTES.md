@@ -62,4 +62,4 @@ exactly its slots.
 - Effort is approximate. While the annealer has no plan, finding one may use half as much again.
   After an arrival at any port but the first, the search uses four fifths of it.
 - In an arrival, an `end` is `fore` or `aft`. A plug's `both` is refused there, even for a forty.
-- The command takes a cap of any size, written in digits. An answer repeats it with no commas.
+- The command reads a cap as plain digits, up to 5,000 of them. An answer repeats it with no commas.

@@ -1,8 +1,9 @@
 // The command: reads a voyage, plans it with the library, and prints the outcome.
+import big
 import cli
 import io
 import system
-import /restow { Effort, Outcome }
+import /restow { Cap, Effort, Outcome }
 import ./json_report
 import ./input { Invalid, Request }
 import ./report
@@ -11,10 +12,11 @@ import ./report
 data Options {
   voyage: cli.FileOrDash,                  // a JSON file, or - for standard input
   effort: Effort = restow.default_effort,  // how long to search; 100 is roughly a second
+  max_restows: big.Nat?,                   // print no plan that has more restows than this
   json: Bool,                              // print JSON
 }
 
-Options is cli.Cli { voyage as "VOYAGE" }
+Options is cli.Cli { voyage as "VOYAGE", max_restows as "--max-restows N" }
 
 const bad_input: u8 = 2
 const lost_output: u8 = 4
@@ -27,6 +29,9 @@ fn exit_code(outcome: Outcome) -> u8 {
   }
 }
 
+// A number that's too large for a Cap is more than any plan's restows, and so holds nothing back.
+fn to_cap(number: big.Nat) -> Cap? { Cap.of(try number.to_u64()) }
+
 fn refuse(problem: Invalid) -> u8 {
   io.report(bad_input, "restow: {system.unquoted_line(problem.message)}")
 }
@@ -38,12 +43,13 @@ fn main() -> u8 {
   }
 
   Request { voyage, arrival } = input.parse(bytes) catch e { return refuse(e) }
+  cap = if options.max_restows is some(number) { to_cap(number) } else { none }
   outcome = if arrival is some(start) {
-    restow.plan_from(voyage, start, options.effort) catch e {
+    restow.plan_from(voyage, start, options.effort, cap) catch e {
       return refuse(input.explain(voyage, e))
     }
   } else {
-    restow.plan(voyage, options.effort)
+    restow.plan(voyage, options.effort, cap)
   }
 
   output = if options.json {
