@@ -152,6 +152,34 @@ pub fn plan_from(
   planner.hold_to(planner.plan(voyage, arrival, effort * 1_000_000), max_restows)
 }
 
+// A cap changes only a plan that's over it. Then the voyage needs more if the lower bound is over
+// it too, and otherwise that's undecided.
+spec fn is_held_to(cap: Cap, uncapped: Outcome, capped: Outcome) -> Bool {
+  match uncapped {
+    :planned(solution) if solution.lower_bound > cap => capped == :needs_more_than(cap)
+    :planned(solution) if solution.plan.restows > cap => capped == :undecided_within(cap)
+    else => capped == uncapped
+  }
+}
+
+pub proof fn a_cap_only_withholds_a_plan(voyage: Voyage, effort: Effort, cap: Cap) {
+  claim if plan(voyage, effort) returns uncapped and plan(voyage, effort, cap) returns capped {
+    is_held_to(cap, uncapped, capped)
+  }
+}
+
+pub proof fn a_cap_only_withholds_a_replan(
+  voyage: Voyage,
+  arrival: Arrival,
+  effort: Effort,
+  cap: Cap,
+) {
+  claim if plan_from(voyage, arrival, effort) returns uncapped
+      and plan_from(voyage, arrival, effort, cap) returns capped {
+    is_held_to(cap, uncapped, capped)
+  }
+}
+
 // Replays a list of moves for each port, such as a plan that was edited by hand. Returns the plan
 // that they make, with its restow count, or fails with the first rule that they break.
 pub fn check(voyage: Voyage, moves: [List<Move>]) -> Plan fails Violation {
