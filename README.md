@@ -10,11 +10,14 @@ The answer is one of these:
 - **Undecided,** if the search ran out of effort before it found either. That can happen even in a
   small bay, if it's impossible only because of how weight limits and plugs combine.
 
+With a cap on the restows, a plan that's over it becomes impossible or undecided, with no port.
+
 ## The command
 
     stet build -o tmp/restow
     tmp/restow examples/feeder.json
     tmp/restow examples/feeder.json --json --effort 6000
+    tmp/restow examples/feeder.json --max-restows 2
 
 The first run prints [examples/feeder.txt](examples/feeder.txt), which has this for one port:
 
@@ -61,6 +64,19 @@ without a plug: the plan lists those first, and puts them right before the ship 
 it sooner. The same input and effort always give the same plan. More effort usually gives a better
 one, but can give a worse one.
 
+`--max-restows N` caps the plan's total, which after an arrival covers that port and the later ones.
+The search is the same, and so is the answer, unless that's a plan with more than N restows. Then no
+plan is printed. If the lower bound is over N too, it's impossible:
+
+    Impossible: the voyage needs more than 2 restows.
+
+Otherwise a plan within the cap may exist, so it's undecided. That's the usual case in a full-size
+bay, where the lower bound is weak:
+
+    Undecided: no plan with at most 2 restows was found, and none was ruled out. A higher --effort may settle it.
+
+In JSON, both have a `status` and a `reason`, and no `port`.
+
 The exit code is 0 for a plan, 1 for an impossible voyage, 2 for bad input, 3 if it's undecided and
 4 if the output couldn't be written. A closed pipe ends it quietly with 141.
 
@@ -70,16 +86,18 @@ Add it to a project with `stet add PATH ship/restow`, and write `import ship/res
 [examples/demo.stet](examples/demo.stet) is a whole program to start from, and
 [restow.stet](restow.stet) is the interface. There, everything counts from 0.
 
-- `restow.plan(voyage, effort)` returns one of the three answers.
+- `restow.plan(voyage, effort)` returns `:planned`, `:impossible` or `:undecided`.
 - `restow.check(voyage, moves)` replays moves of your own, and returns their plan and restow count,
   or fails with the first rule that they break.
 - `restow.plan_from(voyage, arrival, effort)` and `restow.check_from(voyage, arrival, moves)` do the
   same from an `Arrival { port, stowage }`. Its stowage has a slot or none for each container, as a
   call's `departure` does. Both fail with `BadArrival` if it's wrong. Moves and `plan.calls` begin
   at that port, which is `plan.first_port`, and a reported port keeps its number in the whole voyage.
+- `plan` and `plan_from` take a cap, as in `restow.plan(voyage, max_restows: 2)`. In place of a plan
+  that's over it, they return `:needs_more_than(2)` if that's proved, or else `:undecided_within(2)`.
 
 Building a voyage panics if a weight is negative, or a destination isn't a port after the origin, so
-check outside data first.
+check outside data first. A negative cap panics too.
 
 ## How it searches
 
@@ -103,9 +121,9 @@ ports, all 30 replans were quicker than the whole plan, and had fewer restows th
 ## What's proved, and what isn't
 
 The claims are in [restow.stet](restow.stet). They go by the rules as
-[core/rules.stet](core/rules.stet) states them, and cover every voyage, arrival and effort. What's
-said here of `plan` and `check` also holds of `plan_from` and `check_from`, for the ports from the
-arrival on and for plans that start from exactly its slots.
+[core/rules.stet](core/rules.stet) states them, and cover every voyage, arrival, effort and cap.
+What's said here of `plan` and `check` also holds of `plan_from` and `check_from`, for the ports from
+the arrival on and for plans that start from exactly its slots.
 
 **Checked on every call,** by a replay that's proved to let no broken plan through. In every plan
 that `plan` or `check` returns:
@@ -120,13 +138,20 @@ If a search ever proposed a broken plan, `plan` would panic and not return it.
 
 **Proved** of `plan`:
 - No lawful plan has fewer restows than the lower bound, or than a plan that's called optimal.
-- A voyage is called impossible only if it has no plan, and no stowage could leave the port that's
-  named. That may not be the first such port.
+- A voyage is called impossible at a port only if it has no plan, and no stowage could leave that
+  port. It may not be the first such port.
 - If the reason is a shortage, such as of levels or plugs, its two numbers are what the cargo needs
   and what the bay can offer, and the first is larger. search/shortage.stet defines each count.
 
 That covers the counts, the easier voyages, the adding up of bounds, and the exhaustive search with
 all its short cuts and remembered dead ends.
+
+**Proved** of a cap:
+- `plan` never returns a plan with more restows than the cap.
+- It says that the voyage needs more only if no lawful plan is within the cap.
+- Its answer is the one that it gives with no cap, unless that's a plan over the cap. Then it says
+  that more are needed if the lower bound is over the cap, and otherwise that it's undecided.
+- With no cap, it gives neither of those two answers.
 
 **Proved** of `check`:
 - It accepts every lawful list of moves and no other, and returns those same moves.
@@ -148,6 +173,7 @@ all its short cuts and remembered dead ends.
 - That `plan` finds a plan when there is one, how good it is, and how high the lower bound gets. The
   proofs would allow "undecided" every time. They also don't say that a call ends, or never panics.
 - Which port an undecided answer names.
-- Reading the voyage, printing the answer and the exit codes. That includes refusing an arrival's
-  unknown or repeated names, and listing what arrives overweight or unplugged. Separate scripts
-  replay the JSON for full-size bays, and compare the printed report with it.
+- Reading the voyage and the cap, printing the answer and the exit codes. That includes handing the
+  cap to the library, refusing an arrival's unknown or repeated names, and listing what arrives
+  overweight or unplugged. Separate scripts replay the JSON for full-size bays, and compare the
+  printed report with it.
