@@ -120,15 +120,18 @@ ports, all 30 replans were quicker than the whole plan, and had fewer restows th
 
 ## What's proved, and what isn't
 
-The claims are in [restow.stet](restow.stet). They go by the rules as
-[core/rules.stet](core/rules.stet) states them, and cover every voyage, arrival, effort and cap.
-What's said here of `plan` and `check` also holds of `plan_from` and `check_from`, for the ports from
-the arrival on and for plans that start from exactly its slots.
+The proofs are about the library, for every voyage, arrival, effort and cap. The command's own work
+is only tested. The claims are in [restow.stet](restow.stet), and a plan is *lawful* if it keeps the
+rules as [core/rules.stet](core/rules.stet) states them.
+
+What's said here of `plan` and `check` also holds of `plan_from` and `check_from`, once they've
+accepted the arrival. It's then about the ports from there on, and plans that start from its slots.
 
 **Checked on every call,** by a replay that's proved to let no broken plan through. In every plan
 that `plan` or `check` returns:
 - At each departure, exactly the right containers are aboard, each in a slot of its own.
-- No stack is over its height or weight, and every refrigerated container has a plug.
+- At each departure, no stack is over its height or weight, and every refrigerated container has a
+  plug. Weight and plugs aren't checked between a port's moves.
 - Nothing hangs unsupported, no forty rests on a single twenty, and no twenty rests on a forty.
 - Each move can be made in its turn, in a slot that the bay has and that's as long as the container.
 - The moves lead to the slots that are shown, and the restow count is the number of lifts at ports
@@ -141,22 +144,19 @@ If a search ever proposed a broken plan, `plan` would panic and not return it.
 - A voyage is called impossible at a port only if it has no plan, and no stowage could leave that
   port. It may not be the first such port.
 - If the reason is a shortage, such as of levels or plugs, its two numbers are what the cargo needs
-  and what the bay can offer, and the first is larger. search/shortage.stet defines each count.
-
-That covers the counts, the easier voyages, the adding up of bounds, and the exhaustive search with
-all its short cuts and remembered dead ends.
+  and the most that the bay could offer, and the first is larger. Making up the difference may not be
+  enough. search/shortage.stet defines each count.
 
 **Proved** of a cap:
 - `plan` never returns a plan with more restows than the cap.
 - It says that the voyage needs more only if no lawful plan is within the cap.
-- Its answer is the one that it gives with no cap, unless that's a plan over the cap. Then it says
-  that more are needed if the lower bound is over the cap, and otherwise that it's undecided.
-- With no cap, it gives neither of those two answers.
+- A cap changes no answer but a plan that's over it. That becomes `:needs_more_than` if the lower
+  bound is over the cap too, and otherwise `:undecided_within`. Neither comes without a cap.
 
 **Proved** of `check`:
 - It accepts every lawful list of moves and no other, and returns those same moves.
-- If it refuses, it names the first port where a rule is broken, and a fault that's true there. The
-  wrong number of lists is reported before anything else.
+- If it refuses, it names the first port where a rule is broken, and a fault that's true there. But
+  if there isn't one list of moves for each port, it reports that instead.
 
 **Proved** of an arrival:
 - `plan_from` and `check_from` refuse it just when its port is unknown, the wrong containers are
@@ -171,7 +171,9 @@ all its short cuts and remembered dead ends.
   other words, and a slow model that was written from the spec checks `plan` and `check` on small
   voyages.
 - That `plan` finds a plan when there is one, how good it is, and how high the lower bound gets. The
-  proofs would allow "undecided" every time. They also don't say that a call ends, or never panics.
+  proofs would allow "undecided" every time, and a plan that isn't called optimal may be far from the
+  best ([REVIEWS.md](REVIEWS.md) has an example).
+- That a call ends, and doesn't panic.
 - Which port an undecided answer names.
 - Reading the voyage and the cap, printing the answer and the exit codes. That includes handing the
   cap to the library, refusing an arrival's unknown or repeated names, and listing what arrives
