@@ -1,5 +1,66 @@
 # Reviews
 
+## 2027-01-07, at bd06a1a
+
+One more bug: an easy voyage gets no plan. I found no panic, broken plan, wrong count, or false
+"optimal" or "impossible". The bug in the review below is still open.
+
+### Bug: an odd number of twenties in a nearly full bay can get no plan at all
+
+The input has one leg, 20 stacks of height 10, 181 forties and 21 twenties. That's 96% full, with no
+reefers, and no stack can reach its weight limit.
+
+    python3 - > tmp/odd.json <<'END'
+    import json
+    lengths = [40] * 181 + [20] * 21
+    print(json.dumps({
+        "ports": ["A", "B"],
+        "stacks": [{"height": 10, "max_weight": 10000000}] * 20,
+        "containers": [
+            {"id": f"C{i}", "length": length, "weight": 10000 + i, "origin": "A", "destination": "B"}
+            for i, length in enumerate(lengths)]}))
+    END
+
+- **The right answer** is an optimal plan with 0 restows. Put 19 twenties in stack 1, and two on the
+  floor of stack 2. That leaves 189 slots for the 181 forties. The program accepts that stowage as an
+  arrival, and finds such a plan itself in 0.2 seconds if all the weights are equal.
+- **What it did:** after 10 seconds it gave exit 3, and `Undecided: no stowage was found for leaving
+  A`. It's still undecided at `--effort 3000`, after 40 seconds. Efforts of 10000 and 20000 solve it,
+  in 7 and 54 seconds. Adding a 22nd twenty gets a plan at once.
+
+The same happens with 171 forties and 41 twenties, with 161 and 61, and, with random weights, in a
+12x8 bay with 85 and 17 and on a voyage of four ports. It isn't rare. Of 60 random loads for one leg
+of a 20x10 bay, 97% full with about 15% twenties and 5% reefers, 5 were undecided. Each of those had
+an odd number of twenties, and I built a lawful stowage for each.
+
+README.md allows "undecided", and NOTES.md accepts it where weight limits and plugs together rule a
+voyage out. I count this one since it's ordinary cargo, neither weight nor plugs matter, and a
+planner could stow it by hand.
+
+### Known gaps, for the owner to decide
+
+- **"Impossible" can name a later port than the first one that's stuck.** Take one stack of height 2,
+  a twenty and a forty from A to B, and three forties from B to C. It names only B. Once one of those
+  three is turned away, it says that the ship can't leave A. README.md allows this.
+- **Nothing keeps heavy cargo low or spreads it,** as NOTES.md says. Take three stacks of height 4,
+  three forties of weight 2,000 from A to C, and one of 30,000 from A to B. The optimal plan puts the
+  heavy one on top of the three light ones, and leaves two stacks empty.
+
+### What I tried
+
+- 12,000 random voyages of up to 10x9 and 12 ports, not built around a plan, with uneven heights,
+  tight weights and one-ended plugs. Three quarters had a random arrival, which could be overweight,
+  unplugged or out of order. Each was run again mirrored and shuffled, at a low effort. Every plan
+  replayed, and no bound or "impossible" contradicted the other run.
+- Full-size bays with unpaired twenties, blocks of cargo that cross, late reefers, and heavy cargo
+  after light. Full bays of up to 24x20 built around a plan with no restows got 0 to 8.
+- 16 replans of full 20x10 bays with an overweight stack or a lost plug. All were proved optimal.
+- Voyages of up to 1,000 ports or 8,582 containers. No run at the default effort took over 22 seconds.
+- The library called from two tasks at once, on bays of up to 200x20. It printed what the command does.
+- Nulls, fractions, exponents, escaped field names, a byte order mark, other encodings, deep nesting
+  and control characters in the file.
+- The weight between a port's moves, which isn't checked. In 1,125 plans, no placing went over a limit.
+
 ## 2027-01-07, at 6c182da
 
 One bug, in how good a plan is. I found no panic, broken plan, wrong count, plan over its cap, or
