@@ -79,6 +79,36 @@ test "a full-size bay is impossible if a lone twenty would have to share a stack
   expect plan(voyage, 100) == :impossible(0, :no_arrangement)
 }
 
+// Container n, counting from 1, weighs 10000 + n, and all go from the first port to the second.
+fn dry_cargo(forty_count: Size, twenty_count: Size) -> List<Container> {
+  List.filled_by(forty_count + twenty_count, i => {
+    if i < forty_count { forty(0, 1, 10_001 + i) } else { twenty(0, 1, 10_001 + i) }
+  })
+}
+
+fn strong_stacks(count: Size = 20, height: Size = 10, plugs: [Plug] = []) -> List<Stack> {
+  List.filled(count, stack(height, 10_000_000, plugs))
+}
+
+fn needs_no_restow(outcome: Outcome) -> Bool {
+  outcome is :planned(solution) and solution.is_optimal() and solution.plan.restows == 0
+}
+
+test "an odd number of twenties gets a plan in a nearly full bay" {
+  effort = each(1, default_effort)
+  for (forty_count, twenty_count) in [(181, 21), (171, 41), (190, 19)] {
+    expect needs_no_restow(
+      plan(voyage_of(strong_stacks(), dry_cargo(forty_count, twenty_count)), effort)
+    )
+  }
+
+  expect needs_no_restow(plan(voyage_of(strong_stacks(12, 8), dry_cargo(85, 17)), effort))
+}
+
+test "a lone twenty keeps every forty out of its stack" {
+  expect plan(voyage_of(strong_stacks(), dry_cargo(191, 1))) == :impossible(0, :no_arrangement)
+}
+
 test "a full-size bay is impossible if reefer forties take every floor that twenties could use" {
   stacks = List.filled(20, stack(10, 9000, [Plug { tier: 0 }]))
   cargo = forties(20).map(reefer) + forties(170) + [twenty(0, 1), twenty(0, 1)]
