@@ -1,6 +1,7 @@
 import ../core/samples { forty, slot_at, stack, voyage_of }
 import ./model
 import ./piles_model
+import ./planted
 
 test "however few steps it has, it says nothing false" (seed: Int, doublings: u8) {
   voyage = model.small_voyage(seed)
@@ -42,6 +43,19 @@ test "a plan that's over the cap doesn't make it impossible, since a better one 
   hurried = plan(voyage, Arrival.empty(voyage), 10_000)
   expect hurried is :planned(solution) and solution.plan.restows > fewest
   expect hold_to(hurried, fewest) == :undecided_within(fewest)
+}
+
+test "a dry voyage in strong stacks gets a plan if it has one, however few steps there are" (
+  seed: Int,
+  doublings: u8,
+) {
+  voyage = planted.dry_voyage(seed)
+  steps = 1 << (doublings % 18)
+  :planned(solution) = plan(voyage, Arrival.empty(voyage), steps) else panic("there's a plan")
+  for port in 1..voyage.ports.size {
+    arrival = Arrival { port, stowage: solution.plan.calls[port - 1].departure }
+    expect plan(voyage, arrival, steps) is :planned(_)
+  }
 }
 
 test "the rounds use all the steps" (steps: Size) { expect rounds(steps).sum() == steps }

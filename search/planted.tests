@@ -1,6 +1,6 @@
-// Makes voyages of any size that are known to have a plan with no restows.
+// Makes voyages of any size that are known to have a plan.
 import random
-import ../core/samples { voyage_of }
+import ../core/samples { forty, twenty, voyage_of }
 import ../core/voyage { Container, Length, Plug, Stack, Voyage }
 
 data Level { length: Length, destination: Size, weight: Int }
@@ -46,6 +46,58 @@ pub fn planted_voyage(seed: Int, stack_count: Size, height: Size, port_count: Si
     }
 
     stacks.push(Stack { height, max_weight: heaviest + heaviest / 20, plugs })
+  }
+
+  rng.shuffle(edit containers)
+  voyage_of(stacks, containers)
+}
+
+const heaviest_drawn = 1000
+
+// No load can take this stack to its weight limit.
+fn strong_stack(height: Size, plugs: [Plug] = []) -> Stack {
+  Stack { height, max_weight: 2 * height * heaviest_drawn + 1, plugs }
+}
+
+// Returns how many forties and twenties there are in some lawful stowage, which is most often full.
+// A stack whose ends are uneven has no forties.
+fn draw_load(stacks: [Stack], edit rng: random.Rng) -> (Int, Int) {
+  share_of_twenties = rng.float().powi(3)
+  var forties = 0, twenties = 0
+  for stack in stacks {
+    levels = if rng.chance(0.5 / F64(stacks.size)) { rng.between(0, stack.height) } else { stack.height }
+    if levels > 0 and rng.chance(1.0 / F64(stacks.size)) {
+      twenties += levels + if rng.chance(0.7) { levels - 1 } else { rng.below(levels) }
+      continue
+    }
+
+    for _ in 0..levels {
+      if rng.chance(share_of_twenties) { twenties += 2 } else { forties += 1 }
+    }
+  }
+
+  (forties, twenties)
+}
+
+// Makes a voyage with no reefers, in strong stacks of any heights. Each leg carries a load that was
+// drawn for it, and some of that stays aboard from the leg before.
+pub fn dry_voyage(seed: Int) -> Voyage {
+  var rng = random.new(seed), containers = List<Container>()
+  tallest = rng.between(1, 12)
+  shortest = if rng.chance(0.5) { tallest } else { rng.below(tallest) }
+  stacks = List.filled_by(rng.between(1, 20), _ => strong_stack(rng.between(shortest, tallest)))
+  for leg in 0..rng.between(1, 4) {
+    var (forties, twenties) = draw_load(stacks, edit rng)
+    for edit container in containers {
+      edit wanted = if container.length == :forty { forties } else { twenties }
+      if container.destination == leg and wanted > 0 and rng.chance(0.7) {
+        container.destination += 1
+        wanted -= 1
+      }
+    }
+
+    for _ in 0..forties { containers.push(forty(leg, leg + 1, rng.between(0, heaviest_drawn))) }
+    for _ in 0..twenties { containers.push(twenty(leg, leg + 1, rng.between(0, heaviest_drawn))) }
   }
 
   rng.shuffle(edit containers)
