@@ -37,6 +37,8 @@ exactly its slots.
     port and the later ones.
 12. A cap changes nothing but a plan that's over it. Any other plan, and an impossible or undecided
     answer, is just as it is with no cap.
+13. An easy voyage gets a plan if it has one, at any effort. It's easy if no stack can reach its
+    weight limit, and nothing is refrigerated.
 
 ## Other rules that a user would notice
 - The bay is empty before the first port and after the last.

@@ -7,6 +7,7 @@ import ./anneal { Annealer }
 import ./blockers
 import ./bounds { Bounds }
 import ./crane { Draft }
+import ./direct
 import ./exact { Verdict }
 import ./excerpt { Rules }
 import ./frame { Budget }
@@ -83,6 +84,7 @@ pub fn plan(voyage: Voyage, start: Arrival, steps: Int) -> Outcome {
   var annealer = Annealer.new(voyage, start), bounds = Bounds.new()
   var spares: List<Stowage?> = List.filled(voyage.leg_count() - start.port, none)
   var best: Plan? = none, lower_bound = blockers.count(voyage, start)
+  if direct.draft(voyage, start) is some(draft) { best = crane.plan_from(voyage, start, draft) }
 
   // A step takes about as long after an arrival, so fewer keep a replan quicker than a whole plan.
   for round in rounds(if start.port > 0 { steps - steps / 5 } else { steps }) {
@@ -187,6 +189,8 @@ fn patch(
 fn stow(leg: Voyage, steps: Int) -> Verdict {
   require leg.leg_count() == 1
   claim if result is :refuted { rules.is_stuck(leg, 0) }
+
+  if direct.stow(leg, 0) is some(stowage) { return :found([stowage]) }
 
   empty = Arrival.empty(leg)
   var annealer = Annealer.new(leg, empty)

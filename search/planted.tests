@@ -65,7 +65,12 @@ fn draw_load(stacks: [Stack], edit rng: random.Rng) -> (Int, Int) {
   share_of_twenties = rng.float().powi(3)
   var forties = 0, twenties = 0
   for stack in stacks {
-    levels = if rng.chance(0.5 / F64(stacks.size)) { rng.between(0, stack.height) } else { stack.height }
+    levels = if rng.chance(0.5 / F64(stacks.size)) {
+      rng.between(0, stack.height)
+    } else {
+      stack.height
+    }
+
     if levels > 0 and rng.chance(1.0 / F64(stacks.size)) {
       twenties += levels + if rng.chance(0.7) { levels - 1 } else { rng.below(levels) }
       continue
@@ -96,8 +101,13 @@ pub fn dry_voyage(seed: Int) -> Voyage {
       }
     }
 
-    for _ in 0..forties { containers.push(forty(leg, leg + 1, rng.between(0, heaviest_drawn))) }
-    for _ in 0..twenties { containers.push(twenty(leg, leg + 1, rng.between(0, heaviest_drawn))) }
+    for _ in 0..forties {
+      containers.push(forty(leg, leg + 1, rng.between(0, heaviest_drawn)))
+    }
+
+    for _ in 0..twenties {
+      containers.push(twenty(leg, leg + 1, rng.between(0, heaviest_drawn)))
+    }
   }
 
   rng.shuffle(edit containers)

@@ -1,9 +1,11 @@
 import /core/samples { forty, reefer, stack, twenty, voyage_of }
-import /core/voyage { Arrival, Container }
+import /core/voyage { Arrival, Container, Plug }
 import /search/planner
 
 test "only a proof earns the words optimal and impossible" {
-  voyage = voyage_of([stack(2)], [forty(0, 2), forty(1, 3)])
+  // The refrigerated twenty means that even a first plan takes some steps.
+  cargo = [reefer(twenty(0, 2)), twenty(0, 2), forty(1, 3)]
+  voyage = voyage_of([stack(2, plugs: [Plug { tier: 0 }])], cargo)
   var headlines = List<Text>()
   for steps in 0..20_000 by 10 {
     headlines.push_unique(
