@@ -2,6 +2,7 @@
 # Plans bays that are so full that the annealer's own search ends with faults, and checks that the
 # plans are still ones that a terminal would work. slow/crowded_seeds.py tries more of them.
 import json
+import random
 
 from full_size import make_voyage, replay, run
 
@@ -14,6 +15,32 @@ def plugged(voyage):
 
 def full_bay(seed):
     return plugged(make_voyage(seed, stack_count=24, height=20, port_count=20, fill=1.0))
+
+
+def heavy_bay(seed):
+    """Its cargo weighs nearly all that the stacks can bear."""
+    voyage = plugged(make_voyage(seed, stack_count=20, height=10, port_count=10, fill=1.0))
+    number = voyage["ports"].index
+    heaviest = max(
+        sum(c["weight"] for c in voyage["containers"] if number(c["origin"]) <= leg < number(c["destination"]))
+        for leg in range(9))
+    for stack in voyage["stacks"]:
+        stack["max_weight"] = int(1.02 * heaviest / 20)
+    return voyage
+
+
+def odd_bay(seed):
+    """One twenty is taken from a pair at every third port, so some legs need a stack with no forties."""
+    voyage = make_voyage(seed, stack_count=24, height=20, port_count=10, fill=1.0)
+    rng = random.Random(seed)
+    for stack in voyage["stacks"]:
+        stack["max_weight"] = 10_000_000
+    for container in voyage["containers"]:
+        container["reefer"] = False
+    for port in voyage["ports"][:-1:3]:
+        twenties = [c for c in voyage["containers"] if c["length"] == 20 and c["origin"] == port]
+        voyage["containers"].remove(rng.choice(twenties))
+    return voyage
 
 
 def check_workable(voyage, effort, most_restows):
@@ -30,3 +57,9 @@ def check_workable(voyage, effort, most_restows):
 
 if __name__ == "__main__":
     check_workable(full_bay(2), effort=1000, most_restows=3000)
+
+    # Whichever rule the faults are about, and even with far less effort than the default.
+    for make in (full_bay, heavy_bay, odd_bay):
+        for seed, effort in [(11, 50), (12, 50), (13, 100), (14, 100), (15, 250)]:
+            voyage = make(seed)
+            check_workable(voyage, effort, most_restows=1.5 * len(voyage["containers"]))
