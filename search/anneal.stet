@@ -23,6 +23,7 @@ table Style    | hottest: F64 | coldest: F64 | focus: F64 {
 
 const changes_per_stack = 10  // between adjustments of the prices
 const longest_chain = 3
+const mending_chance = 0.9  // how often a hurried change only goes for a fault, while there is one
 
 // After an arrival, these are how often a container that's aboard is left alone if it's picked, and
 // how often a change looks for a stack where its ride crosses no other.
@@ -130,7 +131,14 @@ pub fn Annealer.run(edit self, steps: Int, target: Size) {
 
     left = F64(@budget.steps) / F64(steps)
     temperature = @style.coldest * (@style.hottest / @style.coldest).pow(left)
-    for _ in 0..changes_per_stack * @lanes.size { @try_change(temperature) }
+    for _ in 0..changes_per_stack * @lanes.size {
+      if @is_hurried and @faults > 0 and @rng.chance(mending_chance) {
+        @try_mending(temperature)
+      } else {
+        @try_change(temperature)
+      }
+    }
+
     @adjust_prices()
   }
 }
@@ -138,7 +146,8 @@ pub fn Annealer.run(edit self, steps: Int, target: Size) {
 // Returns a copy that has spent these steps on mending faults, whatever that cost in restows. This
 // one is left alone, since it will find better plans if it's given time.
 pub fn Annealer.hurried(self, steps: Int) -> Annealer {
-  var hurried = Annealer { ..self, is_hurried: true }
+  prices = Prices.hurried(@lanes.size, @leg_count)
+  var hurried = Annealer { ..self, prices, is_hurried: true }
   hurried.run(steps, 0)
   hurried
 }
@@ -200,7 +209,7 @@ fn Annealer.try_change(edit self, temperature: F64) {
   if ride.arrival_tier is not none and not @is_hurried and @rng.chance(staying_chance) { return }
   var b = @pick_target(ride.is_reefer)
   if @style == :from_arrival and a != b and @rng.chance(aiming_chance) { b = @aim(ride, a) }
-  allowance = -temperature * (1.0 - @rng.float()).ln()
+  allowance = @draw_allowance(temperature)
 
   @trial.begin(0, @lanes[a].rides)
   if a == b {
@@ -214,17 +223,29 @@ fn Annealer.try_change(edit self, temperature: F64) {
   @trial.change_two_stacks(pick, edit @rng)
 
   // While faults are cheap, cargo flows without a chain. A stubborn fault may need one.
-  links = if @prices.are_climbing() and not @is_hurried { 1 } else { longest_chain }
+  links = if @prices.are_climbing() { 1 } else { longest_chain }
   for link in 1..=links {
     costs = [@rescore(0, a), @rescore(1, b)]
-    if costs[0] + costs[1] <= allowance {
-      @keep(0, a)
-      @keep(1, b)
-      return @note_if_best()
-    }
-
+    if costs[0] + costs[1] <= allowance { return @keep_both(a, b) }
     if link == links or not @trial.make_room(Int(costs[1] > costs[0]), edit @rng) { return }
   }
+}
+
+fn Annealer.try_mending(edit self, temperature: F64) {
+  _ = @budget.spend(20)
+  a = @pick_stack()
+  b = @rng.below(@lanes.size)
+  if a == b { return }
+  fault = @rng.choice(@lanes[a].score.faults) else panic("a hurried pick has a fault")
+  @trial.begin(0, @lanes[a].rides)
+  @trial.begin(1, @lanes[b].rides)
+  @trial.mend(fault, edit @rng)
+  if @rescore(0, a) + @rescore(1, b) <= @draw_allowance(temperature) { @keep_both(a, b) }
+}
+
+// How much a change may cost, and still be kept.
+fn Annealer.draw_allowance(edit self, temperature: F64) -> F64 {
+  -temperature * (1.0 - @rng.float()).ln()
 }
 
 // Favors the stacks that have faults, and then those that have restows.
@@ -271,7 +292,6 @@ fn Annealer.rescore(edit self, side: Size, s: Size) -> F64 {
 
 fn Annealer.adjust_prices(edit self) {
   _ = @budget.spend(@lanes.size * @leg_count / 4)
-  if @is_hurried { return @prices.hurry(@lanes) }
   if @faults == 0 and @restows < (@attempt.fewest_restows else Int.max_value()) {
     @attempt = Attempt { ..@attempt, fewest_restows: @restows, idle_cycles: 0 }
   }
@@ -291,6 +311,12 @@ fn Annealer.keep(edit self, side: Size, s: Size) {
   @restows += @trial.lanes[side].score.restows - @lanes[s].score.restows
   @faults += @trial.lanes[side].score.faults.size - @lanes[s].score.faults.size
   swap(edit @lanes[s], edit @trial.lanes[side])
+}
+
+fn Annealer.keep_both(edit self, a: Size, b: Size) {
+  @keep(0, a)
+  @keep(1, b)
+  @note_if_best()
 }
 
 fn Annealer.note_if_best(edit self) {

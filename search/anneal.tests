@@ -24,13 +24,22 @@ test "a draft from an arrival keeps the rules, and has no more restows than were
     and crane.plan_from(voyage, arrival, draft).restows <= counted
 }
 
+// Makes changes of every kind, at a temperature that keeps most of them.
+fn churn(edit annealer: Annealer, changes: Int) {
+  for _ in 0..changes { annealer.try_change(100.0) }
+  annealer.is_hurried = true
+  for _ in 0..changes {
+    if annealer.faults > 0 { annealer.try_mending(100.0) }
+  }
+}
+
 test "no change moves a container on the leg that's already sailed" (seed: Int) {
   voyage = planted.planted_voyage(seed, 3, 3, 6)
   roomy = Voyage { ..voyage, stacks: voyage.stacks + voyage.stacks }
   arrival = model.careless_arrival(roomy, seed)
   var annealer = Annealer.new(roomy, arrival)
   while not annealer.unplaced.is_empty() { annealer.place_next() }
-  for _ in 0..400 { annealer.try_change(100.0) }
+  churn(edit annealer, 400)
 
   var sailed: Stowage = List.filled(voyage.containers.size, none)
   for stack, lane in annealer.lanes {
@@ -57,7 +66,7 @@ test "no change loses or repeats a leg of any journey" (seed: Int) {
   var annealer = Annealer.new(voyage, Arrival.empty(voyage))
   annealer.run(1000, 0)
   while not annealer.unplaced.is_empty() { annealer.place_next() }
-  for _ in 0..200 { annealer.try_change(100.0) }
+  churn(edit annealer, 200)
 
   rides = annealer.lanes.flat_map(lane => lane.rides)
   for i, container in voyage.containers {
@@ -94,6 +103,17 @@ test "a hurried copy mends the faults that the first placing left" {
   while not annealer.unplaced.is_empty() { annealer.place_next() }
   expect annealer.faults > 0
   expect annealer.hurried(2_000_000).best_draft() is not none
+}
+
+// The bay is full, so all of the twenties have to end up in one stack.
+test "a hurried copy clears a stack of forties for an odd twenty" {
+  cargo = List.filled(40, samples.forty(0, 1)) + List.filled(15, samples.twenty(0, 1))
+  voyage = samples.voyage_of(List.filled(6, samples.stack(8)), cargo)
+  var annealer = Annealer.new(voyage, Arrival.empty(voyage))
+  annealer.rng.shuffle(edit annealer.unplaced)
+  while not annealer.unplaced.is_empty() { annealer.place_next() }
+  expect annealer.faults > 0
+  expect annealer.hurried(500_000).best_draft() is not none
 }
 
 // One of the two that arrive has to be restowed, so the annealer never reaches its target.

@@ -77,12 +77,19 @@ pub fn Lane.pick_suspect(self, edit rng: Rng) -> Pick? {
   port = if rng.chance(0.5) { fault.first } else { fault.end }
   if fault.suspect is :ride(index) and rng.chance(0.7) { return Pick { index, port } }
 
-  var seen = 0, chosen: Pick? = none
+  may_be_forty = fault.suspect != :twenties
+  index = try @pick_aboard(fault.first, edit rng, ride => may_be_forty or ride.span != :both)
+  Pick { index, port }
+}
+
+// Picks one of the wanted rides that are aboard on this leg.
+pub fn Lane.pick_aboard(self, leg: Size, edit rng: Rng, is_wanted: fn(Ride) -> Bool) -> Size? {
+  var seen = 0, chosen: Size? = none
   for index, ride in @rides {
-    if ride.from > fault.first { break }
-    if ride.to <= fault.first or (fault.suspect == :twenties and ride.span == :both) { continue }
+    if ride.from > leg { break }
+    if ride.to <= leg or not is_wanted(ride) { continue }
     seen += 1
-    if rng.below(seen) == 0 { chosen = Pick { index, port } }
+    if rng.below(seen) == 0 { chosen = index }
   }
 
   chosen

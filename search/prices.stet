@@ -11,8 +11,14 @@ import ./stacker { Score }
 const first_price = 4.0
 const lowest_price = 0.5
 const price_rise = 0.3
-const hurried_price_rise = 3.0
 const price_decay = 0.001
+
+const hurried_first_price = 30.0
+const hurried_price_rise = 3.0
+
+// An odd twenty needs a stack with no forties. In a hurry, each one that's left adds this much to
+// the fault, so that the search can tell that it's getting closer.
+const hurried_forty_amount = 0.3
 
 const cycle_first_price = 0.04
 const cycle_first_rise = 0.008
@@ -31,10 +37,18 @@ pub type Prices {
   of_faults: List<List<F64>>,  // in each stack on each leg
   of_restows: List<F64>,       // in each stack
   cycle: Cycle?,
+  is_hurried: Bool = false,
 }
 
 pub fn Prices.new(stack_count: Size, leg_count: Size, has_cycles: Bool) -> Prices {
   starting(stack_count, leg_count, if has_cycles { Cycle { pace: first_pace } } else { none })
+}
+
+// Faults are dear in every stack from the start. Otherwise one would be mended by making several
+// where they're still cheap.
+pub fn Prices.hurried(stack_count: Size, leg_count: Size) -> Prices {
+  of_faults = List.filled(stack_count, List.filled(leg_count, hurried_first_price))
+  Prices { ..starting(stack_count, leg_count, none), of_faults, is_hurried: true }
 }
 
 fn starting(stack_count: Size, leg_count: Size, cycle: Cycle?) -> Prices {
@@ -51,7 +65,8 @@ pub fn Prices.cost_of(self, s: Size, score: Score) -> F64 {
   prices = @of_faults[s]
   for fault in score.faults {
     is_dearer = @cycle is not none and fault.suspect is :ride(_)
-    amount = if is_dearer { cycle_plug_factor * fault.amount } else { fault.amount }
+    var amount = if is_dearer { cycle_plug_factor * fault.amount } else { fault.amount }
+    if @is_hurried { amount += hurried_forty_amount * F64(fault.forties) }
     for leg in fault.first..fault.end { cost += amount * prices[leg] }
   }
 
@@ -67,7 +82,7 @@ pub type Adjustment = raised | cycle_ended
 
 pub fn Prices.adjust(edit self, lanes: [Lane]) -> Adjustment {
   var cycle = @cycle else {
-    @raise(lanes, price_rise, price_decay)
+    @raise(lanes, if @is_hurried { hurried_price_rise } else { price_rise }, price_decay)
     return :raised
   }
 
@@ -91,12 +106,6 @@ pub fn Prices.adjust(edit self, lanes: [Lane]) -> Adjustment {
   }
 
   :raised
-}
-
-// Makes faults dear quickly, whatever that costs in restows.
-pub fn Prices.hurry(edit self, lanes: [Lane]) {
-  @of_restows.fill(1.0)
-  @raise(lanes, hurried_price_rise, price_decay)
 }
 
 fn Prices.raise(edit self, lanes: [Lane], rise: F64, decay: F64) {

@@ -65,7 +65,8 @@ pub data Lift { ride: Size, port: Size }
 pub type Suspect = ride(Size) | cargo | twenties
 
 // A rule that's broken from leg `first` until leg `end`, by about `amount` containers.
-pub data Fault { first: Size, end: Size, amount: F64, suspect: Suspect }
+// `forties` counts those that stand on uneven twenties, if that's the fault.
+pub data Fault { first: Size, end: Size, amount: F64, suspect: Suspect, forties: Size = 0 }
 
 // `lifts` only covers the ports that have a restow.
 pub data Score { restows: Int = 0, lifts: List<Lift> = [], faults: List<Fault> = [] }
@@ -271,7 +272,8 @@ fn Stacker.find_faults(self, frame: Frame, first: Size, end: Size, edit faults: 
   }
 
   if not forties.is_empty() and fore.size != aft.size {
-    faults.push(Fault { first, end, amount: F64((fore.size - aft.size).abs()), suspect: :twenties })
+    amount = F64((fore.size - aft.size).abs())
+    faults.push(Fault { first, end, amount, suspect: :twenties, forties: forties.size })
   }
 }
 

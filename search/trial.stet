@@ -2,7 +2,7 @@
 // container's journey. The odds here were tuned on generated voyages, and only affect quality.
 import random { Rng }
 import ./lane { Lane, Pick }
-import ./stacker { Ride }
+import ./stacker { Fault, Ride }
 
 // `moved` lists the containers that have been passed across, so that they aren't passed back.
 pub data Trial { leg_count: Size, lanes: [Lane; 2] = [Lane {}, Lane {}], moved: List<Size> = [] }
@@ -73,6 +73,50 @@ pub fn Trial.make_room(edit self, side: Size, edit rng: Rng) -> Bool {
   }
 
   false
+}
+
+// Goes for a fault of the first stack, on one of its legs. Cargo that's aboard then is traded for
+// the second stack's, or passed to it. Only the legs that all of that cargo shares change hands, so
+// in a full bay this seldom makes a new fault elsewhere.
+pub fn Trial.mend(edit self, fault: Fault, edit rng: Rng) {
+  leg = rng.between(fault.first, fault.end - 1)
+  suspect = if fault.suspect is :ride(reefer) {
+    // Twenties may be what keeps a forty above the plugs.
+    twenty = @lanes[0].pick_aboard(leg, edit rng, ride => ride.span != :both)
+    if rng.chance(0.5) { twenty else reefer } else { reefer }
+  } else {
+    @lanes[0].pick_aboard(leg, edit rng, _ => true) else panic("an empty stack has no faults")
+  }
+
+  var outgoing: [List<Ride>; 2] = [[@lanes[0].rides[suspect]], []]
+  var from = leg, to = fault.end
+  if rng.chance(0.8) and @lanes[1].pick_aboard(leg, edit rng, _ => true) is some(index) {
+    outgoing[1].push(@lanes[1].rides[index])
+    (from, to) = (0, @leg_count)
+  }
+
+  takes_levels = outgoing.any(rides => rides.any(ride => ride.span == :both)) or rng.chance(0.5)
+  for side in 0..2 {
+    span = outgoing[side].first()?.span else continue
+    if takes_levels
+        and @lanes[side].pick_aboard(leg, edit rng, ride => not ride.span.overlaps(span))
+          is some(mate) {
+      outgoing[side].push(@lanes[side].rides[mate])
+    }
+
+    for ride in outgoing[side] { (from, to) = (max(from, ride.from), min(to, ride.to)) }
+  }
+
+  for side in 0..2 {
+    for edit ride in outgoing[side] {
+      index = @lanes[side].rides.find(ride) else panic("it was picked from this stack")
+      ride = @cut_out(side, index, from, to)
+    }
+  }
+
+  for side in 0..2 {
+    for ride in outgoing[side] { @lanes[1 - side].add_at_emptier_end(ride) }
+  }
 }
 
 // The stacks trade every ride that both begins and ends within these ports.
