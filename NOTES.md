@@ -48,6 +48,8 @@ exactly its slots.
 - Nothing goes above a stack's height, even briefly. Weight and plugs only matter on departure.
 - "Undecided" is good enough where weight limits and plugs only rule a voyage out together.
 - More effort may give a worse plan.
+- At the default effort, a full bay of 24 stacks, 20 tiers and 20 ports gets at most 3,000 restows,
+  and no port lifts off more than two thirds of the containers that arrive bound for a later one.
 - Ports before an arrival aren't shown or counted, and can't make a voyage impossible or undecided.
   Their containers must still be well formed.
 - In most runs, replanning a full-size bay from one of its own departures takes no longer than

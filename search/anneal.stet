@@ -24,6 +24,7 @@ table Style    | hottest: F64 | coldest: F64 | focus: F64 {
 const changes_per_stack = 10  // between adjustments of the prices
 const longest_chain = 3
 const mending_chance = 0.9  // how often a hurried change only goes for a fault, while there is one
+const trading_chance = 0.8  // how often such a change takes cargo back in return
 
 // After an arrival, these are how often a container that's aboard is left alone if it's picked, and
 // how often a change looks for a stack where its ride crosses no other.
@@ -234,12 +235,14 @@ fn Annealer.try_change(edit self, temperature: F64) {
 fn Annealer.try_mending(edit self, temperature: F64) {
   _ = @budget.spend(20)
   a = @pick_stack()
-  b = @rng.below(@lanes.size)
-  if a == b { return }
   fault = @rng.choice(@lanes[a].score.faults) else panic("a hurried pick has a fault")
+  leg = @rng.between(fault.first, fault.end - 1)
+  is_trade = @rng.chance(trading_chance)
+  b = if is_trade { @rng.below(@lanes.size) } else { @pick_roomy(leg) }
+  if a == b { return }
   @trial.begin(0, @lanes[a].rides)
   @trial.begin(1, @lanes[b].rides)
-  @trial.mend(fault, edit @rng)
+  @trial.mend(fault, leg, is_trade, edit @rng)
   if @rescore(0, a) + @rescore(1, b) <= @draw_allowance(temperature) { @keep_both(a, b) }
 }
 
@@ -269,6 +272,20 @@ fn Annealer.pick_target(edit self, wants_plugs: Bool) -> Size {
   }
 
   @rng.below(@lanes.size)
+}
+
+// Favors the stacks that have the most room on this leg.
+fn Annealer.pick_roomy(edit self, leg: Size) -> Size {
+  start = @rng.below(@lanes.size)
+  var most = Int.min_value(), chosen = start
+  for offset in 0..@rng.between(1, @lanes.size) {
+    s = (start + offset) % @lanes.size
+    _ = @budget.spend(2 + @lanes[s].rides.size / 4)
+    room = 2 * @frames[s].height - @lanes[s].cells_used(leg)
+    if room > most { (most, chosen) = (room, s) }
+  }
+
+  chosen
 }
 
 // Favors the other stacks where the ride would cross none.

@@ -61,6 +61,11 @@ pub fn Lane.cut_out(edit self, index: Size, from: Size, to: Size) -> Ride {
   ride
 }
 
+// A cell is one end of a level.
+pub fn Lane.cells_used(self, leg: Size) -> Int {
+  @rides.sum(ride => if ride.from <= leg < ride.to { 1 + Int(ride.span == :both) } else { 0 })
+}
+
 pub fn Lane.pick_any(self, edit rng: Rng) -> Pick {
   index = rng.below(@rides.size)
   Pick { index, port: rng.between(@rides[index].from, @rides[index].to) }

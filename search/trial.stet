@@ -78,8 +78,7 @@ pub fn Trial.make_room(edit self, side: Size, edit rng: Rng) -> Bool {
 // Goes for a fault of the first stack, on one of its legs. Cargo that's aboard then is traded for
 // the second stack's, or passed to it. Only the legs that all of that cargo shares change hands, so
 // in a full bay this seldom makes a new fault elsewhere.
-pub fn Trial.mend(edit self, fault: Fault, edit rng: Rng) {
-  leg = rng.between(fault.first, fault.end - 1)
+pub fn Trial.mend(edit self, fault: Fault, leg: Size, is_trade: Bool, edit rng: Rng) {
   suspect = if fault.suspect is :ride(reefer) {
     // Twenties may be what keeps a forty above the plugs.
     twenty = @lanes[0].pick_aboard(leg, edit rng, ride => ride.span != :both)
@@ -90,7 +89,7 @@ pub fn Trial.mend(edit self, fault: Fault, edit rng: Rng) {
 
   var outgoing: [List<Ride>; 2] = [[@lanes[0].rides[suspect]], []]
   var from = leg, to = fault.end
-  if rng.chance(0.8) and @lanes[1].pick_aboard(leg, edit rng, _ => true) is some(index) {
+  if is_trade and @lanes[1].pick_aboard(leg, edit rng, _ => true) is some(index) {
     outgoing[1].push(@lanes[1].rides[index])
     (from, to) = (0, @leg_count)
   }
