@@ -109,6 +109,16 @@ test "a lone twenty keeps every forty out of its stack" {
   expect plan(voyage_of(strong_stacks(), dry_cargo(191, 1))) == :impossible(0, :no_arrangement)
 }
 
+test "dry forties raise refrigerated ones to plugs that are high up" {
+  cargo = List.filled_by(70, i => Container { ..forty(0, 2, 10_001 + i), is_reefer: i < 10 })
+  voyage = voyage_of(strong_stacks(plugs: [Plug { tier: 6 }]), cargo)
+  outcome = plan(voyage, each(1, default_effort))
+  expect needs_no_restow(outcome)
+  :planned(solution) = outcome else panic("there's a plan")
+  slots = solution.plan.calls[0].departure[..10].filter_map(entry => entry)
+  expect slots.all(slot => slot.tier == 6) and Set.of(slots.map(slot => slot.stack)).size == 10
+}
+
 test "a full-size bay is impossible if reefer forties take every floor that twenties could use" {
   stacks = List.filled(20, stack(10, 9000, [Plug { tier: 0 }]))
   cargo = forties(20).map(reefer) + forties(170) + [twenty(0, 1), twenty(0, 1)]
