@@ -45,17 +45,29 @@ test "a plan that's over the cap doesn't make it impossible, since a better one 
   expect hold_to(hurried, fewest) == :undecided_within(fewest)
 }
 
-test "a dry voyage in strong stacks gets a plan if it has one, however few steps there are" (
-  seed: Int,
-  doublings: u8,
-) {
-  voyage = planted.dry_voyage(seed)
-  steps = 1 << (doublings % 18)
+// Expects a plan for the whole voyage and from each of that plan's arrivals, and returns the first.
+fn expect_plans(voyage: Voyage, steps: Int) -> Plan {
   :planned(solution) = plan(voyage, Arrival.empty(voyage), steps) else panic("there's a plan")
   for port in 1..voyage.ports.size {
     arrival = Arrival { port, stowage: solution.plan.calls[port - 1].departure }
     expect plan(voyage, arrival, steps) is :planned(_)
   }
+
+  solution.plan
+}
+
+test "a dry voyage in strong stacks gets a plan if it has one, however few steps there are" (
+  seed: Int,
+  doublings: u8,
+) {
+  _ = expect_plans(planted.dry_voyage(seed), 1 << (doublings % 18))
+}
+
+test "forties on one journey in strong stacks that are alike get a plan with no restows, if any" (
+  seed: Int,
+  doublings: u8,
+) {
+  expect expect_plans(planted.plugged_voyage(seed), 1 << (doublings % 18)).restows == 0
 }
 
 test "the rounds use all the steps" (steps: Size) { expect rounds(steps).sum() == steps }

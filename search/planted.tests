@@ -1,7 +1,7 @@
 // Makes voyages of any size that are known to have a plan.
 import random
 import ../core/samples { forty, twenty, voyage_of }
-import ../core/voyage { Container, Length, Plug, Stack, Voyage }
+import ../core/voyage { Container, Length, Plug, Span, Stack, Voyage }
 
 data Level { length: Length, destination: Size, weight: Int }
 
@@ -112,4 +112,35 @@ pub fn dry_voyage(seed: Int) -> Voyage {
 
   rng.shuffle(edit containers)
   voyage_of(stacks, containers)
+}
+
+// Makes a voyage of forties that all make one journey, in strong stacks that are alike and have
+// plugs at any tiers. Each stack is filled to some height, and most often every plug gets a reefer.
+// Often that height is just enough to reach a plug, which leaves no dry forty to spare.
+pub fn plugged_voyage(seed: Int) -> Voyage {
+  var rng = random.new(seed), plugs = List<Plug>(), containers = List<Container>()
+  height = rng.between(1, 12)
+  share_of_plugs = rng.float() * 0.6
+  for tier in 0..=height {
+    if rng.chance(share_of_plugs) { plugs.push(Plug { tier, span: Span.all[rng.below(3)] }) }
+  }
+
+  stack_count = rng.between(1, 20)
+  origin = rng.below(2)
+  destination = origin + rng.between(1, 3)
+  is_tight = rng.chance(0.7)
+  tops = List.filled_by(rng.between(1, 3), _ => {
+    if is_tight and rng.choice(plugs) is some(plug) { plug.tier + 1 } else { rng.between(0, height) }
+  })
+
+  for _ in 0..rng.between(1, stack_count) {
+    for tier in 0..min(tops[rng.below(tops.size)], height) {
+      is_reefer = plugs.any(plug => plug.tier == tier) and (is_tight or rng.chance(0.9))
+      weight = rng.between(0, heaviest_drawn)
+      containers.push(Container { ..forty(origin, destination, weight), is_reefer })
+    }
+  }
+
+  rng.shuffle(edit containers)
+  voyage_of(List.filled(stack_count, strong_stack(height, plugs)), containers)
 }
