@@ -38,7 +38,8 @@ exactly its slots.
 12. A cap changes nothing but a plan that's over it. Any other plan, and an impossible or undecided
     answer, is just as it is with no cap.
 13. An easy voyage gets a plan if it has one, at any effort. It's easy if no stack can reach its
-    weight limit, and nothing is refrigerated.
+    weight limit, and either nothing is refrigerated, or the stacks are all alike and the cargo is
+    all forties with the same origin and destination.
 
 ## Other rules that a user would notice
 - The bay is empty before the first port and after the last.

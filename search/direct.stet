@@ -1,6 +1,7 @@
 // Stows a leg by rule, with no search and no thought for restows. It proves nothing.
 //
-// It never misses a stowage for a leg that has no reefers, if no stack can reach its weight limit.
+// If no stack can reach its weight limit, it never misses a stowage for a leg that has no reefers,
+// or for one that has only forties in stacks that are all alike.
 import ../core/rules { Stowage }
 import ../core/voyage { Arrival, Slot, Span, Voyage }
 import ./crane { Draft }
@@ -22,11 +23,22 @@ pub fn stow(voyage: Voyage, leg: Size) -> Stowage? {
 
   for i, container in reverse voyage.containers {
     if not container.is_aboard(leg) { continue }
-    if container.is_reefer { return none }
-    if container.length == :forty { loading.forties.push(i) } else { loading.twenties.push(i) }
+    match (container.length, container.is_reefer) {
+      (:twenty, false) => loading.twenties.push(i)
+      (:twenty, true) => return none
+      (:forty, false) => loading.forties.push(i)
+      (:forty, true) => loading.reefers.push(i)
+    }
   }
 
   frames = frame.frames_of(voyage)
+  if not loading.reefers.is_empty() {
+    if not loading.twenties.is_empty() { return none }
+    heights = try heights_to_reach(frames, loading.reefers.size)
+    if heights.sum() > loading.reefers.size + loading.forties.size { return none }
+    loading.plug_in(frames, heights)
+  }
+
   if loading.twenties.size % 2 == 1 { loading.set_aside_a_stack(frames) }
   loading.fill_up(frames)
   is_done = loading.twenties.is_empty() and loading.forties.is_empty()
@@ -38,7 +50,71 @@ data Loading {
   stowage: Stowage,
   levels_used: List<Size>,  // in each stack
   twenties: List<Size> = [],
-  forties: List<Size> = [],
+  forties: List<Size> = [],  // the dry ones
+  reefers: List<Size> = [],  // all forties
+}
+
+// Fills empty stacks to these heights, with a reefer at each plug and a dry forty elsewhere.
+fn Loading.plug_in(edit self, frames: [Frame], heights: [Size]) {
+  for s, frame in frames {
+    for tier in 0..heights[s] {
+      edit quay = if frame.has_plug(tier, :both) { @reefers } else { @forties }
+      i = quay.pop() else panic("the heights suit the cargo")
+      @stowage[i] = Slot { stack: s, tier, span: :both }
+    }
+  }
+
+  @levels_used = heights
+}
+
+// A way to reach some plugs in the first few stacks: the levels that it fills in all of them, and
+// how high it fills the last one, and for how many plugs.
+data Way { levels: Int, height: Size, plugs: Int }
+
+// Says how high to fill each stack, to reach just this many plugged levels with the fewest forties.
+//
+// Stacks that are alike can be taken in any order, and in some order the plugs reached so far
+// always stay within one stack's worth of an even share. So only those counts are tried.
+fn heights_to_reach(frames: [Frame], wanted: Size) -> List<Size>? {
+  choices = frames.map(heights_of_plugs)
+  leeway = try choices.map(heights => heights.size).max()
+
+  // `ways[s]` has the best way for each count of plugs in the first s stacks.
+  var ways: List<Map<Int, Way>> = [Map.of_pairs([(0, Way { levels: 0, height: 0, plugs: 0 })])]
+  for s, heights in choices {
+    even_share = wanted * (s + 1) / frames.size
+    var next = Map<Int, Way>()
+    for reached, before in ways[s] {
+      for plugs, height in heights {
+        count = reached + plugs
+        if (count - even_share).abs() > leeway { continue }
+        levels = before.levels + height
+        if next.get(count) is some(known) and known.levels <= levels { continue }
+        next[count] = Way { levels, height, plugs }
+      }
+    }
+
+    ways.push(next)
+  }
+
+  var heights = List<Size>(), left: Int = wanted
+  for best in reverse ways[1..] {
+    way = try best.get(left)
+    heights.push(way.height)
+    left -= way.plugs
+  }
+
+  heights.reversed()
+}
+
+// Item n is how high the stack has to be filled to reach n plugged levels.
+fn heights_of_plugs(frame: Frame) -> List<Size> {
+  var heights: List<Size> = [0]
+  for tier in 0..frame.plugs.size {
+    if frame.has_plug(tier, :both) { heights.push(tier + 1) }
+  }
+
+  heights
 }
 
 // An odd number of twenties leaves some stack uneven, and no forty can go in that one. The least

@@ -1,4 +1,5 @@
-import ../core/samples { forty, slot_at, stack, twenty, voyage_of }
+import ../core/samples { forty, reefer, slot_at, stack, twenty, voyage_of }
+import ../core/voyage { Plug }
 import ./model
 
 test "the odd twenty goes in the shortest stack that has any room" {
@@ -19,4 +20,30 @@ test "dry cargo in three small stacks is stowed just when the model has a plan" 
   voyage =
     voyage_of(stacks, List.filled(each(0..3), forty(0, 1)) + List.filled(each(1..4), twenty(0, 1)))
   expect (stow(voyage, 0) is none) == (model.fewest_restows(voyage) is none)
+}
+
+// Tries every height for each of these many stacks.
+fn most_plugs_reached(plugs: [Plug], height: Size, stack_count: Size, levels: Int) -> Int {
+  if stack_count == 0 { return 0 }
+  var most = 0
+  for filled in 0..=min(height, levels) {
+    rest = most_plugs_reached(plugs, height, stack_count - 1, levels - filled)
+    most = max(most, plugs.count(plug => plug.tier < filled) + rest)
+  }
+
+  most
+}
+
+test "forties in stacks that are alike are stowed just when they can reach enough plugs" {
+  pattern = each(0..32)
+  plugs = List.filled_by(5, tier => Plug { tier }).filter(plug => (pattern >> plug.tier) % 2 == 1)
+  for count in 1..=15 {
+    most = most_plugs_reached(plugs, 5, 3, count)
+    for reefers in 1..=count {
+      cargo =
+        List.filled_by(count, i => if i < reefers { reefer(forty(0, 1)) } else { forty(0, 1) })
+      expect (stow(voyage_of(List.filled(3, stack(5, plugs: plugs)), cargo), 0) is none)
+        == (reefers > most)
+    }
+  }
 }

@@ -130,7 +130,11 @@ pub fn plugged_voyage(seed: Int) -> Voyage {
   destination = origin + rng.between(1, 3)
   is_tight = rng.chance(0.7)
   tops = List.filled_by(rng.between(1, 3), _ => {
-    if is_tight and rng.choice(plugs) is some(plug) { plug.tier + 1 } else { rng.between(0, height) }
+    if is_tight and rng.choice(plugs) is some(plug) {
+      plug.tier + 1
+    } else {
+      rng.between(0, height)
+    }
   })
 
   for _ in 0..rng.between(1, stack_count) {
