@@ -72,6 +72,9 @@ pub fn plan(voyage: Voyage, effort: Effort = default_effort, max_restows: Cap? =
       and every rival: Plan { not replay.is_sound(voyage, Arrival.empty(voyage), rival) }
   }
 
+  // Nobody is sent to try a higher effort for a reefer that no plugged stack can bear.
+  claim if rules.has_unbearable_reefer(voyage, 0) { result is :impossible(_, _) }
+
   // A shortage's numbers are true.
   claim if result is :impossible(port, :shortage(found)) { shortage.is_true(voyage, port, found) }
 
@@ -127,6 +130,10 @@ pub fn plan_from(
     arrival.port <= port < voyage.leg_count()
       and rules.is_stuck(voyage, port)
       and every rival: Plan { not replay.is_sound(voyage, arrival, rival) }
+  }
+
+  claim if succeeds and rules.has_unbearable_reefer(voyage, arrival.port) {
+    result is :impossible(_, _)
   }
 
   claim if succeeds and result is :impossible(port, :shortage(found)) {

@@ -202,6 +202,16 @@ pub spec fn is_stuck(voyage: Voyage, port: Int) -> Bool {
   every stowage: Stowage { not may_depart(voyage, port, stowage) }
 }
 
+// Some reefer has still to sail from this port or a later one, and is heavier than the limit of
+// every stack that has a plug within its height.
+pub spec fn has_unbearable_reefer(voyage: Voyage, port: Int) -> Bool {
+  any container in voyage.containers {
+    container.is_reefer and port < container.destination and every stack in voyage.stacks {
+      container.weight > stack.max_weight or every plug in stack.plugs { plug.tier >= stack.height }
+    }
+  }
+}
+
 // A restow is a lift of a container at any port but its destination.
 pub spec fn restows_in(containers: [Container], port: Int, moves: [Move]) -> Int {
   moves.count(move => {

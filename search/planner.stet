@@ -75,6 +75,7 @@ pub fn plan(voyage: Voyage, start: Arrival, steps: Int) -> Outcome {
     solution.lower_bound >= rules.blocker_count(voyage, start.stowage)
   }
 
+  claim if rules.has_unbearable_reefer(voyage, start.port) { result is :impossible(_, _) }
   claim if result is :impossible(port, :shortage(found)) { shortage.is_true(voyage, port, found) }
 
   for leg in start.port..voyage.leg_count() {
