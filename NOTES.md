@@ -40,6 +40,8 @@ exactly its slots.
 13. An easy voyage gets a plan if it has one, at any effort. It's easy if no stack can reach its
     weight limit, and either nothing is refrigerated, or the stacks are all alike and the cargo is
     all forties with the same origin and destination.
+14. A voyage is impossible, at any effort, if a container that has still to sail is refrigerated and
+    heavier than the limit of every stack with a plug.
 
 ## Other rules that a user would notice
 - The bay is empty before the first port and after the last.
@@ -47,7 +49,9 @@ exactly its slots.
 - A level may hold one twenty, so a stack's two ends can rise to different heights.
 - A refrigerated forty may use a plug at either end of its level. A twenty needs one at its own end.
 - Nothing goes above a stack's height, even briefly. Weight and plugs only matter on departure.
-- "Undecided" is good enough where weight limits and plugs only rule a voyage out together.
+- Under rule 14, the reason is that no arrangement keeps the rules, at the first port that such a
+  container has to leave. But a shortage at any port is reported instead.
+- "Undecided" is good enough where weight limits and plugs rule a voyage out in any other way.
 - More effort may give a worse plan.
 - At the default effort, a full bay of 24 stacks, 20 tiers and 20 ports gets at most 3,000 restows,
   and no port lifts off more than two thirds of the containers that arrive bound for a later one.

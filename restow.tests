@@ -55,6 +55,12 @@ test "an impossible voyage names the port and the reason" {
   expect plan(voyage_of([stack(3)], [forty(0, 2), twenty(1, 2)])) == :impossible(1, :no_arrangement)
 }
 
+test "a shortage at any port is named before a reefer that no plugged stack can bear" {
+  stacks = [stack(1), stack(1, 5, [Plug { tier: 0 }])]
+  cargo = [reefer(forty(0, 1, 6))] + List.filled(3, forty(1, 2))
+  expect plan(voyage_of(stacks, cargo)) == :impossible(1, :shortage(:levels(3, 2)))
+}
+
 test "a voyage with no cargo needs no moves" {
   ports = List.filled_by(each(0..3), port => "P{port}")
   stacks = List.filled(each(0..2), stack(each(0..2)))

@@ -202,13 +202,19 @@ pub spec fn is_stuck(voyage: Voyage, port: Int) -> Bool {
   every stowage: Stowage { not may_depart(voyage, port, stowage) }
 }
 
-// Some reefer has still to sail from this port or a later one, and is heavier than the limit of
-// every stack that has a plug within its height.
+// The weight is over the limit of every stack that has a plug within its height.
+pub spec fn outweighs_the_plugs(stacks: [Stack], weight: Int) -> Bool {
+  every stack in stacks {
+    weight > stack.max_weight or every plug in stack.plugs { plug.tier >= stack.height }
+  }
+}
+
+// A reefer that no plugged stack can bear has still to sail, from this port or a later one.
 pub spec fn has_unbearable_reefer(voyage: Voyage, port: Int) -> Bool {
   any container in voyage.containers {
-    container.is_reefer and port < container.destination and every stack in voyage.stacks {
-      container.weight > stack.max_weight or every plug in stack.plugs { plug.tier >= stack.height }
-    }
+    container.is_reefer
+      and port < container.destination
+      and outweighs_the_plugs(voyage.stacks, container.weight)
   }
 }
 

@@ -11,6 +11,7 @@ import ./direct
 import ./exact { Verdict }
 import ./excerpt { Rules }
 import ./frame { Budget }
+import ./reefers
 import ./shortage { Shortage }
 
 // No plan has fewer restows than `lower_bound`.
@@ -23,7 +24,7 @@ pub fn Solution.is_optimal(self) -> Bool {
   @plan.restows == @lower_bound
 }
 
-// Why the cargo can't be stowed: a count that shows it, or a search of every arrangement.
+// Why the cargo can't be stowed: a count that shows it, or that each arrangement breaks some rule.
 pub type Obstacle = shortage(Shortage) | no_arrangement
 
 // The most restows that a plan may have in all.
@@ -80,6 +81,10 @@ pub fn plan(voyage: Voyage, start: Arrival, steps: Int) -> Outcome {
 
   for leg in start.port..voyage.leg_count() {
     if shortage.find(voyage, leg) is some(found) { return :impossible(leg, :shortage(found)) }
+  }
+
+  if reefers.first_stuck_port(voyage, start.port) is some(port) {
+    return :impossible(port, :no_arrangement)
   }
 
   var annealer = Annealer.new(voyage, start), bounds = Bounds.new()
