@@ -433,3 +433,21 @@ test "a bad cap exits with 2, and a good one doesn't hide bad input" with scenar
     }
   })
 }
+
+test "a cap or an effort that's given twice is refused, even with the same value" with scenarios {
+  with_tool(() => {
+    for (options, name) in [
+      ("--max-restows 0 --max-restows 5", "--max-restows"),
+      ("--max-restows 5 --max-restows 5", "--max-restows"),
+      ("--max-restows=0 --json --max-restows 5", "--max-restows"),
+      ("--effort 10 --effort 20", "--effort"),
+    ] {
+      refused = run_command("feeder.json {options}")
+      expect (refused.exit_code, refused.stdout) == (2, "")
+      expect refused.stderr.lines()[0].contains(name)
+    }
+
+    expect run_command("feeder.json --effort 1000 --max-restows 5")
+      == CommandResult { stdout: feeder_plan }
+  })
+}
