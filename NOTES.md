@@ -72,3 +72,4 @@ exactly its slots.
   After an arrival at any port but the first, the search uses four fifths of it.
 - In an arrival, an `end` is `fore` or `aft`. A plug's `both` is refused there, even for a forty.
 - The command reads a cap as plain digits, up to 5,000 of them. An answer repeats it with no commas.
+- `--max-restows` or `--effort` is refused if it's given twice, even with the same value.

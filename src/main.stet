@@ -37,7 +37,7 @@ fn refuse(problem: Invalid) -> u8 {
 }
 
 fn main() -> u8 {
-  options = cli.read<Options>("restow") catch e { return cli.report(e) }
+  options = cli.read<Options>("restow", reject_repeats: true) catch e { return cli.report(e) }
   bytes = io.reader_or_stdin(options.voyage.path()).read_all() catch e {
     return io.report(bad_input, "restow: {e}")
   }
