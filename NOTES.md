@@ -1,11 +1,7 @@
 # Notes
 
 ## Open questions about the spec
-Is "undecided" the answer that you want when the best plan found is over the cap, but the lower bound
-isn't? The ticket for `--max-restows` asks for "impossible" whenever the plan is over. But a plan
-within the cap may still exist then, and SPEC.md and rule 7 allow that word only with a proof. So no
-plan is printed, and the answer is undecided, with exit 3. In a full-size bay the lower bound is
-nearly always 0, so that's the usual answer there for a plan that's over the cap.
+None.
 
 ## Rules that must always hold
 With an arrival, rules 1 to 8 are about its port and the later ones, and about plans that start from
@@ -36,7 +32,8 @@ exactly its slots.
 11. No plan is given that has more restows than the cap. After an arrival, that's the total for its
     port and the later ones.
 12. A cap changes nothing but a plan that's over it. Any other plan, and an impossible or undecided
-    answer, is just as it is with no cap.
+    answer, is just as it is with no cap. In place of a plan that's over it, the answer is
+    impossible if the lower bound is over it too, and otherwise undecided.
 13. An easy voyage gets a plan if it has one, at any effort. It's easy if no stack can reach its
     weight limit, and either nothing is refrigerated, or the stacks are all alike and the cargo is
     all forties with the same origin and destination.
@@ -52,6 +49,9 @@ exactly its slots.
 - Under rule 14, the reason is that no arrangement keeps the rules, at the first port that such a
   container has to leave. But a shortage at any port is reported instead.
 - "Undecided" is good enough where weight limits and plugs rule a voyage out in any other way.
+- An impossible answer may name a later port than the first one that's stuck.
+- In a full-size bay the lower bound is nearly always 0, so a plan that's over a cap is usually
+  undecided there.
 - More effort may give a worse plan.
 - At the default effort, a full bay of 24 stacks, 20 tiers and 20 ports gets at most 3,000 restows,
   and no port lifts off more than two thirds of the containers that arrive bound for a later one.
