@@ -68,8 +68,8 @@ exactly its slots.
   of its own. A destination must come after its origin.
 - A file with an unknown field is refused, so that a misspelled `reefer` can't go unnoticed. So is
   a plug above its stack's height, which the library just never uses.
-- Effort is approximate. While the annealer has no plan, finding one may use half as much again.
-  After an arrival at any port but the first, the search uses four fifths of it.
+- Effort is approximate. While the annealer has no plan, finding one may use about half as much
+  again. After an arrival at any port but the first, the search uses four fifths of it.
 - In an arrival, an `end` is `fore` or `aft`. A plug's `both` is refused there, even for a forty.
 - The command reads a cap as plain digits, up to 5,000 of them. An answer repeats it with no commas.
 - `--max-restows` or `--effort` is refused if it's given twice, even with the same value.

@@ -348,12 +348,17 @@ pub fn Annealer.best_draft(self) -> Draft? {
   if @best_restows is none { none } else { @draft_of(@best)[@legs_sailed..] }
 }
 
-// Returns the present stowage for each leg ahead on which it keeps the rules.
-pub fn Annealer.sound_legs(self) -> List<Stowage?> {
-  if not @unplaced.is_empty() { return List.filled(@leg_count - @legs_sailed, none) }
-  var legs: List<Stowage?> = @draft_of(@lanes).map(stowage => some(stowage))
-  for lane in @lanes {
-    for fault in lane.score.faults { legs[fault.first..fault.end].fill(none) }
+// A stowage that keeps the rules in all but these stacks.
+pub data RoughLeg { stowage: Stowage, faulty_stacks: List<Size> = [] }
+
+// Returns the present state of each leg ahead, or nothing if some cargo isn't placed yet.
+pub fn Annealer.rough_legs(self) -> List<RoughLeg> {
+  if not @unplaced.is_empty() { return [] }
+  var legs = @draft_of(@lanes).map(stowage => RoughLeg { stowage })
+  for s, lane in @lanes {
+    for fault in lane.score.faults {
+      for edit leg in legs[fault.first..fault.end] { leg.faulty_stacks.push_unique(s) }
+    }
   }
 
   legs[@legs_sailed..]

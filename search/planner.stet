@@ -2,8 +2,8 @@
 import ../core/replay { Plan }
 import ../core/routes
 import ../core/rules { Stowage }
-import ../core/voyage { Arrival, Voyage }
-import ./anneal { Annealer }
+import ../core/voyage { Arrival, Container, Slot, Voyage }
+import ./anneal { Annealer, RoughLeg }
 import ./blockers
 import ./bounds { Bounds }
 import ./crane { Draft }
@@ -154,17 +154,17 @@ fn get_draft(
 
   if annealer.best_draft() is some(draft) { return draft }
   hurried = annealer.hurried(steps)
-  hurried.best_draft() else patch(voyage, start, hurried.sound_legs(), edit spares, steps)
+  hurried.best_draft() else patch(voyage, start, hurried.rough_legs(), edit spares, steps)
 }
 
-// Makes a draft from the annealer's sound legs, and stows each other leg by itself. With enough
+// Makes a draft from the annealer's legs, and stows any that it can't repair by itself. With enough
 // restows any stowage can follow any other, so a voyage has a plan if each of its legs has one.
 // `spares` keeps a stowage for each leg that has ever had one. Both lists begin at the start's
 // port.
 fn patch(
   voyage: Voyage,
   start: Arrival,
-  sound_legs: [Stowage?],
+  rough_legs: [RoughLeg],
   edit spares: List<Stowage?>,
   steps: Int,
 ) -> Draft? {
@@ -173,8 +173,9 @@ fn patch(
     start.port <= e.leg < voyage.leg_count() and rules.is_stuck(voyage, e.leg)
   }
 
-  for n, stowage in sound_legs {
-    if stowage is not none { spares[n] = stowage }
+  share = steps / 2 / max(rough_legs.count(rough => not rough.faulty_stacks.is_empty()), 1)
+  for n, rough in rough_legs {
+    if repair(voyage, rough, share) is some(stowage) { spares[n] = stowage }
   }
 
   missing = spares.count(spare => spare is none)
@@ -189,6 +190,44 @@ fn patch(
   }
 
   if spares.has(none) { none } else { spares.filter_map(spare => spare) }
+}
+
+// Stows the faulty stacks again, along with as few others as it can. All of their cargo may be
+// lifted at both ends of the leg, but the rest of the bay is left alone.
+fn repair(voyage: Voyage, rough: RoughLeg, steps: Int) -> Stowage? {
+  if rough.faulty_stacks.is_empty() { return rough.stowage }
+  stacks =
+    List.filled_by(voyage.stacks.size, s => Size(s)).sorted_by(s => not rough.faulty_stacks.has(s))
+  var count = 2 * rough.faulty_stacks.size, share = steps / 2
+  while count < stacks.size {
+    if stow_again(voyage, rough.stowage, stacks[..count], share) is some(stowage) { return stowage }
+    count *= 2
+    share /= 2
+  }
+
+  none
+}
+
+// Looks for a way to share out what's in these stacks among them, as if they were a bay.
+fn stow_again(voyage: Voyage, stowage: Stowage, stacks: [Size], steps: Int) -> Stowage? {
+  var picks = List<Size>()
+  for i, entry in stowage {
+    if entry is some(slot) and stacks.has(slot.stack) { picks.push(i) }
+  }
+
+  part = Voyage {
+    ports: voyage.ports[..2],
+    stacks: stacks.map(s => voyage.stacks[s]),
+    containers: picks.map(i => Container { ..voyage.containers[i], origin: 0, destination: 1 }),
+  }
+
+  :found(draft) = stow(part, steps) else return none
+  var whole = copy stowage
+  for at, i in picks {
+    whole[i] = draft[0][at].map(slot => Slot { ..slot, stack: stacks[slot.stack] })
+  }
+
+  whole
 }
 
 // Looks for a stowage for a voyage of one leg.

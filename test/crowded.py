@@ -58,6 +58,9 @@ def check_workable(voyage, effort, most_restows):
 if __name__ == "__main__":
     check_workable(full_bay(2), effort=1000, most_restows=3000)
 
+    # Here even a hurried annealer is left with a fault.
+    check_workable(full_bay(51), effort=300, most_restows=3000)
+
     # Whichever rule the faults are about, and even with far less effort than the default.
     for make in (full_bay, heavy_bay, odd_bay):
         for seed, effort in [(11, 50), (12, 50), (13, 100), (14, 100), (15, 250)]:
