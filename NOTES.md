@@ -53,8 +53,9 @@ exactly its slots.
 - In a full-size bay the lower bound is nearly always 0, so a plan that's over a cap is usually
   undecided there.
 - More effort may give a worse plan.
-- At the default effort, a full bay of 24 stacks, 20 tiers and 20 ports gets at most 3,000 restows,
-  and no port lifts off more than two thirds of the containers that arrive bound for a later one.
+- At the default effort, a full bay of 24 stacks, 20 tiers and 20 ports, with plugs in the lowest
+  two tiers, gets at most 3,000 restows. No port lifts off more than two thirds of the containers
+  that arrive there bound for a later one.
 - Ports before an arrival aren't shown or counted, and can't make a voyage impossible or undecided.
   Their containers must still be well formed.
 - In most runs, replanning a full-size bay from one of its own departures takes no longer than

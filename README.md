@@ -10,6 +10,10 @@ The answer is one of these:
 - **Undecided,** if the search ran out of effort before it found either. That can happen even in a
   small bay, if it's impossible only because of how weight limits and plugs combine.
 
+An *easy* voyage always gets a plan if it has one, at any effort. It's easy if no stack can reach its
+weight limit, and either nothing is refrigerated, or the stacks are all alike and the cargo is all
+forties with the same origin and destination.
+
 With a cap on the restows, a plan that's over it becomes impossible or undecided, with no port.
 
 ## The command
@@ -77,6 +81,8 @@ bay, where the lower bound is weak:
 
 In JSON, both have a `status` and a `reason`, and no `port`.
 
+`--max-restows` and `--effort` may each be given only once.
+
 The exit code is 0 for a plan, 1 for an impossible voyage, 2 for bad input, 3 if it's undecided and
 4 if the output couldn't be written. A closed pipe ends it quietly with 141.
 
@@ -101,22 +107,33 @@ check outside data first. A negative cap panics too.
 
 ## How it searches
 
-Counting rules out a leg that lacks levels, weight or plugs. Simulated annealing then finds plans.
-It takes turns with an exhaustive search, which proves lower bounds on runs of ports and on the
-whole voyage. core/ has the rules and the replay, search/ the searches, and src/ the command.
-search/theory/ has the argument that the exhaustive search misses nothing, and none of it runs. It
-starts in schedule.stet, which says what it takes to finish a voyage from a state of that search.
+Counting rules out a leg that lacks levels, weight or plugs, and so does a refrigerated container
+that no plugged stack can bear. An easy voyage is stowed by rule, which gives a first plan to beat.
+Simulated annealing then finds better ones, or the first for any other voyage. If it's left with
+broken rules, a copy of it mends them at a cost in restows. Failing that, a few of that leg's stacks
+are stowed again, and at worst all of them. It takes turns with an exhaustive search, which proves
+lower bounds on runs of ports and on the whole voyage.
+
+core/ has the rules and the replay, search/ the searches, and src/ the command. search/theory/ has
+the argument that the exhaustive search misses nothing, and none of it runs. It starts in
+schedule.stet, which says what it takes to finish a voyage from a state of that search.
 
 On generated voyages, the default effort usually proves the optimum for a full bay of 3 stacks, 3
 tiers and 5 ports. A bay of 20 stacks, 10 tiers and 10 ports (600 to 800 containers) gets about 0
 restows when it's 85% full of random cargo, and 60 to 100 when it's completely full. At that size
 the lower bound is nearly always 0, so only a plan with no restows is called optimal.
 
-Replanning such bays from their own departures gave 766 restows in all over 84 replans, where the
-rest of the old plans had 887. But the search doesn't know the old plan. Four of them, all from the
-second or third port, got 3 to 14 more restows, and no other got over 2 more. Six took longer than
-the whole plan had, since that had stopped early at 0 restows. In bays of 24 stacks, 20 tiers and 20
-ports, all 30 replans were quicker than the whole plan, and had fewer restows than the rest of it.
+A completely full bay of 24 stacks, 20 tiers and 20 ports (about 2,300 containers), with plugs in
+its lowest two tiers, gets 1,100 to 1,700 restows, and no port lifts off half of what stays aboard.
+A port may still lift off nearly everything if the reefers need nearly all of the plugs, or with a
+small fraction of the default effort.
+
+Replanning the 20x10 bays from their own departures gave 766 restows in all over 84 replans, where
+the rest of the old plans had 887. But the search doesn't know the old plan. Four of them, all from
+the second or third port, got 3 to 14 more restows, and no other got over 2 more. Six took longer
+than the whole plan had, since that had stopped early at 0 restows. In bays of 24 stacks, 20 tiers
+and 20 ports, all 30 replans were quicker than the whole plan, and had fewer restows than the rest
+of it.
 
 ## What's proved, and what isn't
 
@@ -146,6 +163,8 @@ If a search ever proposed a broken plan, `plan` would panic and not return it.
 - If the reason is a shortage, such as of levels or plugs, its two numbers are what the cargo needs
   and the most that the bay could offer, and the first is larger. Making up the difference may not be
   enough. search/shortage.stet defines each count.
+- A voyage is always called impossible if a container that has still to sail is refrigerated, and
+  heavier than the limit of every stack with a plug. Which port and reason it gets is only tested.
 
 **Proved** of a cap:
 - `plan` never returns a plan with more restows than the cap.
@@ -171,11 +190,13 @@ If a search ever proposed a broken plan, `plan` would panic and not return it.
   other words, and a slow model that was written from the spec checks `plan` and `check` on small
   voyages.
 - That `plan` finds a plan when there is one, how good it is, and how high the lower bound gets. The
-  proofs would allow "undecided" every time, and a plan that isn't called optimal may be far from the
-  best ([REVIEWS.md](REVIEWS.md) has an example).
+  proofs would allow "undecided" for any voyage that has a plan, and a plan that isn't called optimal
+  may be far from the best. Easy voyages are tested by drawing them around stowages that are known to
+  be lawful. test/crowded.py limits the restows at each port of crowded bays, and
+  slow/crowded_seeds.py, which is run by hand, tries ten at the default effort.
 - That a call ends, and doesn't panic.
 - Which port an undecided answer names.
 - Reading the voyage and the cap, printing the answer and the exit codes. That includes handing the
-  cap to the library, refusing an arrival's unknown or repeated names, and listing what arrives
-  overweight or unplugged. Separate scripts replay the JSON for full-size bays, and compare the
-  printed report with it.
+  cap to the library, refusing a repeated option or an arrival's unknown or repeated names, and
+  listing what arrives overweight or unplugged. Separate scripts replay the JSON for full-size bays,
+  and compare the printed report with it.

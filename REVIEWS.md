@@ -1,5 +1,8 @@
 # Reviews
 
+Both bugs below have since been fixed. So have the gaps about a reefer that no plugged stack can
+bear, plugs that are high up, and a repeated cap. The owner has accepted the other gaps.
+
 ## 2027-01-07, at bd06a1a
 
 One more bug: an easy voyage gets no plan. I found no panic, broken plan, wrong count, or false
