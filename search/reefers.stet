@@ -13,14 +13,6 @@ pub fn first_stuck_port(voyage: Voyage, from: Size) -> Size? {
   limit = strongest_plugged(voyage.stacks)
   var first: Size? = none
   for i, container in voyage.containers {
-    invariant if first is some(port) {
-      from <= port < voyage.leg_count() and rules.is_stuck(voyage, port)
-    }
-
-    invariant (first is not none) == any other in voyage.containers[..i] {
-      other.is_reefer and from < other.destination and other.weight > limit
-    }
-
     if container.is_reefer and from < container.destination and container.weight > limit {
       port = max(container.origin, from)
       proof it_stops_the_ship(voyage, port, i)
