@@ -107,7 +107,7 @@ check outside data first. A negative cap panics too.
 
 ## How it searches
 
-Counting rules out a leg that lacks levels, weight or plugs, and so does a refrigerated container
+Quick checks rule out a leg that lacks levels, weight or plugs, or that has a refrigerated container
 that no plugged stack can bear. An easy voyage is stowed by rule, which gives a first plan to beat.
 Simulated annealing then finds better ones, or the first for any other voyage. If it's left with
 broken rules, a copy of it mends them at a cost in restows. Failing that, a few of that leg's stacks
@@ -124,7 +124,7 @@ restows when it's 85% full of random cargo, and 60 to 100 when it's completely f
 the lower bound is nearly always 0, so only a plan with no restows is called optimal.
 
 A completely full bay of 24 stacks, 20 tiers and 20 ports (about 2,300 containers), with plugs in
-its lowest two tiers, gets 1,100 to 1,700 restows, and no port lifts off half of what stays aboard.
+its lowest two tiers, gets 900 to 1,700 restows, and no port lifts off half of what stays aboard.
 A port may still lift off nearly everything if the reefers need nearly all of the plugs, or with a
 small fraction of the default effort.
 
