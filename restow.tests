@@ -2,16 +2,44 @@ import random
 import ./core/samples { forty, reefer, slot_at, stack, twenty, voyage_of }
 import ./search/model
 
-test "a small voyage gets the model's answer, and a proof of it" (seed: Int) {
-  voyage = model.small_voyage(seed)
-  fewest = model.fewest_restows(voyage)
-  match plan(voyage) {
+// The weights all differ, so a search that kept them would never finish.
+fn forties(count: Size) -> List<Container> { List.filled_by(count, i => forty(0, 1, 10 + i)) }
+
+// Container n, counting from 1, weighs 10000 + n, and all go from the first port to the second.
+fn dry_cargo(forty_count: Size, twenty_count: Size) -> List<Container> {
+  List.filled_by(forty_count + twenty_count, i => {
+    if i < forty_count { forty(0, 1, 10_001 + i) } else { twenty(0, 1, 10_001 + i) }
+  })
+}
+
+fn strong_stacks(count: Size = 20, height: Size = 10, plugs: [Plug] = []) -> List<Stack> {
+  List.filled(count, stack(height, 10_000_000, plugs))
+}
+
+fn needs_no_restow(outcome: Outcome) -> Bool {
+  outcome is :planned(solution) and solution.is_optimal() and solution.plan.restows == 0
+}
+
+// With no arrival, these two call `plan` and `check`.
+fn outcome_of(voyage: Voyage, arrival: Arrival?, effort: Effort = default_effort) -> Outcome {
+  if arrival is some(given) { plan_from(voyage, given, effort) } else { plan(voyage, effort) }
+}
+
+fn replay_of(voyage: Voyage, arrival: Arrival?, moves: [List<Move>]) -> Plan {
+  if arrival is some(given) { check_from(voyage, given, moves) } else { check(voyage, moves) }
+}
+
+fn expect_the_models_answer(voyage: Voyage, arrival: Arrival?) {
+  fewest = model.fewest_restows(voyage, arrival)
+  match outcome_of(voyage, arrival) {
     :planned(solution) => {
+      moves = solution.plan.calls.map(call => call.moves)
       expect solution.is_optimal()
       expect solution.plan.restows == fewest
-      expect check(voyage, solution.plan.calls.map(call => call.moves)) == solution.plan
+      expect model.restows_of(voyage, moves, arrival) == fewest
+      expect replay_of(voyage, arrival, moves) == solution.plan
     }
-    :impossible(_, _) => expect fewest is none
+    :impossible(port, _) => expect fewest is none and port >= (arrival?.port else 0)
     :undecided(_) => panic("the effort is ample")
     :needs_more_than(_) | :undecided_within(_) => panic("there's no cap")
   }
@@ -36,17 +64,34 @@ fn edit_by_hand(edit moves: List<Move>, voyage: Voyage, edit rng: random.Rng) {
 }
 
 // The proofs go by core/rules.stet, so this would show a rule that's too strict or too loose there.
-test "check accepts just the edited plans that the model does" (seed: Int) {
-  voyage = model.small_voyage(seed)
-  :planned(solution) = plan(voyage, 1) else return
+fn expect_edits_are_judged_as_by_the_model(voyage: Voyage, arrival: Arrival?, seed: Int) {
+  :planned(solution) = outcome_of(voyage, arrival, 1) else return
   var rng = random.new(seed)
   for _ in 0..200 {
     var moves = solution.plan.calls.map(call => call.moves)
-    port = rng.below(moves.size)
-    edit_by_hand(edit moves[port], voyage, edit rng)
-    restows: Int? = some(check(voyage, moves).restows) catch _ { none }
-    expect restows == model.restows_of(voyage, moves)
+    n = rng.below(moves.size)
+    edit_by_hand(edit moves[n], voyage, edit rng)
+    restows: Int? = some(replay_of(voyage, arrival, moves).restows) catch _ { none }
+    expect restows == model.restows_of(voyage, moves, arrival)
   }
+}
+
+test "a small voyage gets the model's answer, and a proof of it" (seed: Int) {
+  expect_the_models_answer(model.small_voyage(seed), none)
+}
+
+test "a small voyage gets the model's answer from any arrival, and a proof of it" (seed: Int) {
+  voyage = model.small_voyage(seed)
+  expect_the_models_answer(voyage, model.careless_arrival(voyage, seed))
+}
+
+test "check accepts just the edited plans that the model does" (seed: Int) {
+  expect_edits_are_judged_as_by_the_model(model.small_voyage(seed), none, seed)
+}
+
+test "check_from accepts just the edited plans that the model does" (seed: Int) {
+  voyage = model.small_voyage(seed)
+  expect_edits_are_judged_as_by_the_model(voyage, model.careless_arrival(voyage, seed), seed)
 }
 
 test "an impossible voyage names the port and the reason" {
@@ -77,27 +122,9 @@ test "the largest weights and heights don't overflow" {
   expect plan(voyage_of([tall], [heavy, heavy])) is :impossible(0, :shortage(:weight(_, _)))
 }
 
-// The weights all differ, so a search that kept them would never finish.
-fn forties(count: Size) -> List<Container> { List.filled_by(count, i => forty(0, 1, 10 + i)) }
-
 test "a full-size bay is impossible if a lone twenty would have to share a stack with forties" {
   voyage = voyage_of(List.filled(20, stack(10, 9000)), forties(199) + [twenty(0, 1)])
   expect plan(voyage, 100) == :impossible(0, :no_arrangement)
-}
-
-// Container n, counting from 1, weighs 10000 + n, and all go from the first port to the second.
-fn dry_cargo(forty_count: Size, twenty_count: Size) -> List<Container> {
-  List.filled_by(forty_count + twenty_count, i => {
-    if i < forty_count { forty(0, 1, 10_001 + i) } else { twenty(0, 1, 10_001 + i) }
-  })
-}
-
-fn strong_stacks(count: Size = 20, height: Size = 10, plugs: [Plug] = []) -> List<Stack> {
-  List.filled(count, stack(height, 10_000_000, plugs))
-}
-
-fn needs_no_restow(outcome: Outcome) -> Bool {
-  outcome is :planned(solution) and solution.is_optimal() and solution.plan.restows == 0
 }
 
 test "an odd number of twenties gets a plan in a nearly full bay" {
@@ -181,38 +208,6 @@ test "what arrives overweight or unplugged can't leave that way" {
   expect check_from(heavy, arrival, moves) fails Violation { port: 1, fault: :overweight(0) }
   warm = voyage_of([stack(1)], [reefer(forty(0, 2))])
   expect check_from(warm, arrival, moves) fails Violation { port: 1, fault: :no_plug(0) }
-}
-
-test "a small voyage gets the model's answer from any arrival, and a proof of it" (seed: Int) {
-  voyage = model.small_voyage(seed)
-  arrival = model.careless_arrival(voyage, seed)
-  fewest = model.fewest_restows(voyage, arrival)
-  match plan_from(voyage, arrival) {
-    :planned(solution) => {
-      moves = solution.plan.calls.map(call => call.moves)
-      expect solution.is_optimal()
-      expect solution.plan.restows == fewest
-      expect model.restows_of(voyage, moves, arrival) == fewest
-      expect check_from(voyage, arrival, moves) == solution.plan
-    }
-    :impossible(port, _) => expect fewest is none and port >= arrival.port
-    :undecided(_) => panic("the effort is ample")
-    :needs_more_than(_) | :undecided_within(_) => panic("there's no cap")
-  }
-}
-
-test "check_from accepts just the edited plans that the model does" (seed: Int) {
-  voyage = model.small_voyage(seed)
-  arrival = model.careless_arrival(voyage, seed)
-  :planned(solution) = plan_from(voyage, arrival, 1) else return
-  var rng = random.new(seed)
-  for _ in 0..100 {
-    var moves = solution.plan.calls.map(call => call.moves)
-    n = rng.below(moves.size)
-    edit_by_hand(edit moves[n], voyage, edit rng)
-    restows: Int? = some(check_from(voyage, arrival, moves).restows) catch _ { none }
-    expect restows == model.restows_of(voyage, moves, arrival)
-  }
 }
 
 test "a bad stowage is a failure, and not a panic" (port: u8, stowage: Stowage) {

@@ -1,13 +1,10 @@
-import ../core/samples { forty, stack, twenty, voyage_of }
-import ../core/voyage { Span }
-
-fn at(stack: Size, tier: Size, span: Span = :both) -> Slot? { Slot { stack, tier, span } }
+import ../core/samples { forty, slot_at, stack, twenty, voyage_of }
 
 test "a container that keeps its slot is restowed if the one beneath it changes" {
   voyage = voyage_of([stack(2)], [forty(0, 1), forty(0, 2), forty(1, 2)])
   plan = plan_from(voyage, Arrival.empty(voyage), [
-    [at(0, 0), at(0, 1), none],
-    [none, at(0, 1), at(0, 0)],
+    [slot_at(0, 0), slot_at(0, 1), none],
+    [none, slot_at(0, 1), slot_at(0, 0)],
   ])
   expect plan.restows == 1
   expect plan.calls[1].moves.map(move => (move.action, move.container))
@@ -17,8 +14,8 @@ test "a container that keeps its slot is restowed if the one beneath it changes"
 test "a forty is lifted to change either twenty, and the other twenty stays" {
   voyage = voyage_of([stack(2)], [twenty(0, 1), twenty(0, 2), forty(0, 2), twenty(1, 2)])
   plan = plan_from(voyage, Arrival.empty(voyage), [
-    [at(0, 0, :fore), at(0, 0, :aft), at(0, 1), none],
-    [none, at(0, 0, :aft), at(0, 1), at(0, 0, :fore)],
+    [slot_at(0, 0, :fore), slot_at(0, 0, :aft), slot_at(0, 1), none],
+    [none, slot_at(0, 0, :aft), slot_at(0, 1), slot_at(0, 0, :fore)],
   ])
 
   expect plan.restows == 1
@@ -27,6 +24,7 @@ test "a forty is lifted to change either twenty, and the other twenty stays" {
 
 test "a move to another stack is one restow, and staying put is none" {
   voyage = voyage_of([stack(1), stack(1)], [forty(0, 3)])
-  plan = plan_from(voyage, Arrival.empty(voyage), [[at(0, 0)], [at(0, 0)], [at(1, 0)]])
+  plan =
+    plan_from(voyage, Arrival.empty(voyage), [[slot_at(0, 0)], [slot_at(0, 0)], [slot_at(1, 0)]])
   expect plan.calls.map(call => call.restows) == [0, 0, 1, 0]
 }
