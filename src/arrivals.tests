@@ -66,6 +66,17 @@ test "a twenty isn't in the way of one at the other end" with scenarios {
   })
 }
 
+test "cargo that arrives well stowed in uneven stacks is left alone, at the least effort"
+    with scenarios {
+  cargo = [container("C1"), container("C2", length: 20)]
+  file = voyage_file(cargo, "C1 3/1, C2 1/1 aft", stacks: [stack(3), stack(0), stack(1)])
+  with_tool(() => {
+    planned = run_command("- --json --effort 1", input: file).stdout
+    expect planned.starts_with(optimal(0))
+    expect planned.contains(`{"name":"B","restows":0,"moves":[],`)
+  })
+}
+
 test "a bad arrival exits with 2, and says what's wrong and with which container" with scenarios {
   wrong_end = "has the wrong end: a twenty needs fore or aft, and a forty has none"
   with_tool(() => {

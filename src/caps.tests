@@ -1,7 +1,7 @@
 // Runs the command with --max-restows.
 import server/scenarios { CommandResult, run_command }
-import ./main { expect_same_with_cap, optimal, run_capped, with_tool }
-import ./voyage_files { container, feeder, misplaced_reefer, stack, voyage_file }
+import ./main { expect_same_with_cap, impossible, optimal, run_capped, with_tool }
+import ./voyage_files { container, feeder, misplaced_reefer, raised_reefer, stack, voyage_file }
 
 fn expect_needs_more(cap: Str, file: Str, restows: Str) {
   reason = "the voyage needs more than {restows}"
@@ -40,10 +40,8 @@ test "a voyage that's impossible anyway keeps its port and reason under a cap" w
     for cap in ["0", "5"] {
       expect_same_with_cap(cap, file)
       expect run_capped(cap, file, "--json").stdout.contains(`"port":"A"`)
-      expect run_capped(cap, file) == CommandResult {
-        exit_code: 1,
-        stdout: "Impossible: leaving A, the cargo needs more levels than the bay has (2 against 1).\n",
-      }
+      expect run_capped(cap, file)
+        == impossible("A", "the cargo needs more levels than the bay has (2 against 1)")
     }
   })
 }
@@ -57,6 +55,10 @@ test "a full-size bay meets a cap of 140, and is proved to need more than 139" w
     expect run_capped("140", file, "--json").stdout.starts_with(optimal(140))
     expect_needs_more("139", file, "139 restows")
   })
+}
+
+test "a cap may have leading zeros, which the answer leaves out" with scenarios {
+  with_tool(() => expect_needs_more("000", raised_reefer(), "0 restows"))
 }
 
 test "a bad cap exits with 2, and a good one doesn't hide bad input" with scenarios {

@@ -1,7 +1,7 @@
 // These tests run the real main on a simulated machine. So do those in arrivals.tests, caps.tests
 // and reefers.tests, which share the helpers here.
 import server/scenarios { CommandResult, run_command }
-import ./voyage_files { container, feeder, stack, voyage_file }
+import ./voyage_files { container, feeder, raised_reefer, stack, voyage_file }
 
 const feeder_plan: Str = embed "../examples/feeder.txt"
 
@@ -14,6 +14,10 @@ pub fn json_for(file: Str) -> Text { run_command("- --json", input: file).stdout
 // How the JSON for an optimal plan begins.
 pub fn optimal(restows: Int) -> Text {
   "\{\"status\":\"planned\",\"restows\":{restows},\"lower_bound\":{restows},\"optimal\":true,"
+}
+
+pub fn impossible(port: Str, reason: Str) -> CommandResult {
+  CommandResult { exit_code: 1, stdout: "Impossible: leaving {port}, {reason}.\n" }
 }
 
 pub fn run_capped(cap: Str, file: Str, options: Str = "") -> CommandResult {
@@ -41,6 +45,16 @@ test "an impossible voyage exits with 1, and says why" with scenarios {
       stdout: "Impossible: leaving Hamburg, the cargo weighs more than the stacks can bear "
         + "(123000 against 120000).\n",
     }
+  })
+}
+
+test "levels are the reason before weight, and weight before plugs" with scenarios {
+  cargo = ["C1", "C2"].map(id => container(id, "AB", is_reefer: true))
+  with_tool(() => {
+    expect run_command("-", input: voyage_file(cargo, stacks: [stack(1, 5)], ports: "AB"))
+      == impossible("A", "the cargo needs more levels than the bay has (2 against 1)")
+    expect run_command("-", input: voyage_file(cargo, stacks: [stack(2, 5)], ports: "AB"))
+      == impossible("A", "the cargo weighs more than the stacks can bear (20 against 5)")
   })
 }
 
@@ -94,5 +108,14 @@ test "a cap or an effort that's given twice is refused, even with the same value
 
     expect run_command("feeder.json --effort 1000 --max-restows 5")
       == CommandResult { stdout: feeder_plan }
+  })
+}
+
+test "--json may be given twice" with scenarios {
+  with_tool(() => {
+    expect run_command("- --json --json", input: raised_reefer())
+      == CommandResult { stdout: json_for(raised_reefer()) }
+    expect run_capped("000", raised_reefer(), "--json --json")
+      == run_capped("000", raised_reefer(), "--json")
   })
 }

@@ -1,7 +1,7 @@
 // Runs the command on voyages that turn on where the plugs are.
 import server/scenarios { CommandResult, run_command }
-import ./main { json_for, optimal, with_tool }
-import ./voyage_files { container, stack, voyage_file }
+import ./main { impossible, json_for, optimal, run_capped, with_tool }
+import ./voyage_files { container, raised_reefer, stack, voyage_file }
 
 // C1 is a reefer, and the bay's only plugs are in its last stack, which bears this much.
 fn heavy_reefer(
@@ -18,10 +18,13 @@ fn heavy_reefer(
 }
 
 fn no_arrangement(port: Str) -> CommandResult {
-  CommandResult {
-    exit_code: 1,
-    stdout: "Impossible: leaving {port}, no arrangement of the cargo keeps the rules.\n",
-  }
+  impossible(port, "no arrangement of the cargo keeps the rules")
+}
+
+// The bay's only plugs are in a stack that bears nothing.
+fn weak_plugged_stack(reefer_weight: Int) -> Text {
+  cargo = [container("C1", "AB", weight: reefer_weight, is_reefer: true)]
+  voyage_file(cargo, stacks: [stack(1), stack(1, 0, `{"tier": 1}`)], ports: "AB")
 }
 
 test "a reefer that no plugged stack can bear is impossible at any effort" with scenarios {
@@ -45,5 +48,37 @@ test "such a reefer only stops a ship that it has still to sail on" with scenari
     expect run_command("-", input: staying) == no_arrangement("B")
     expect json_for(heavy_reefer(25_000, "ABC", "AB", "BC", "C1 20/1"))
       .starts_with(optimal(0) + `"arrival":{"port":"B","overweight":[20],"unplugged":[]},`)
+  })
+}
+
+test "a stack that bears nothing takes only a reefer that weighs nothing" with scenarios {
+  with_tool(() => {
+    planned = json_for(weak_plugged_stack(0))
+    expect planned.starts_with(optimal(0))
+    expect planned.contains(`"departure":[{"container":"C1","stack":2,"tier":1}]`)
+    expect run_command("-", input: weak_plugged_stack(1)) == no_arrangement("A")
+    expect run_capped("0", weak_plugged_stack(1)) == no_arrangement("A")
+  })
+}
+
+test "a plug that's listed twice counts once" with scenarios {
+  plug = `{"tier": 1, "end": "aft"}`
+  cargo = ["C1", "C2"].map(id => container(id, "AB", 20, is_reefer: true))
+  file = voyage_file(cargo, stacks: [stack(plugs: "{plug}, {plug}")], ports: "AB")
+  with_tool(() => {
+    expect run_command("-", input: file)
+      == impossible("A", "there are more refrigerated containers than usable plugs (2 against 1)")
+  })
+}
+
+test "a forty stays at a high plug on two twenties, and then on another forty" with scenarios {
+  with_tool(() => {
+    lines = run_command("-", input: raised_reefer()).stdout.lines()
+    expect lines[0] == "Optimal plan: 1 restow."
+
+    // Either twenty may take either end.
+    drawn =
+      lines.filter(line => line.starts_with("  tier")).map(line => line.replace("C3/C2", "C2/C3"))
+    expect drawn == ["  tier 2  C1", "  tier 1  C2/C3", "  tier 2  C1", "  tier 1  C4"]
   })
 }

@@ -50,3 +50,15 @@ pub fn misplaced_reefer(stowage: Str? = "R 1/1, X 1/2, Y 2/1") -> Text {
   cargo = [container("R", is_reefer: true), container("X"), container("Y")]
   voyage_file(cargo, stowage, stacks: [stack(), stack(plugs: `{"tier": 1}`)])
 }
+
+// C1 can only reach the plug by standing on other cargo, and that cargo changes at B.
+pub fn raised_reefer() -> Text {
+  cargo = [
+    container("C1", is_reefer: true),
+    container("C2", "AB", 20),
+    container("C3", "AB", 20),
+    container("C4", "BC"),
+  ]
+
+  voyage_file(cargo, stacks: [stack(plugs: `{"tier": 2, "end": "aft"}`)])
+}
