@@ -7,8 +7,9 @@
 import random
 import ../core/rules { Stowage }
 import ../core/voyage { Arrival, Slot, Span, Voyage }
+import ./budget { Budget }
 import ./crane { Draft }
-import ./frame { Budget, Frame, pile_of }
+import ./frame { Frame, pile_of }
 import ./lane { Lane }
 import ./prices { Prices }
 import ./stacker { Ride, Score, Stacker }

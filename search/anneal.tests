@@ -9,7 +9,7 @@ test "a draft keeps the rules, and has no more restows than the annealer counted
   annealer.run(100_000, 0)
   draft = annealer.best_draft() else return
   expect annealer.best_restows is some(counted)
-    and crane.plan_from(voyage, Arrival.empty(voyage), draft).restows <= counted
+    and crane.make_plan(voyage, Arrival.empty(voyage), draft).restows <= counted
 }
 
 test "a draft from an arrival keeps the rules, and has no more restows than were counted" (
@@ -21,7 +21,7 @@ test "a draft from an arrival keeps the rules, and has no more restows than were
   annealer.run(100_000, 0)
   draft = annealer.best_draft() else return
   expect annealer.best_restows is some(counted)
-    and crane.plan_from(voyage, arrival, draft).restows <= counted
+    and crane.make_plan(voyage, arrival, draft).restows <= counted
 }
 
 // Makes changes of every kind, at a temperature that keeps most of them.
@@ -86,7 +86,7 @@ test "it finds the plan with no restows that's hidden in a full bay" {
   var annealer = Annealer.new(voyage, Arrival.empty(voyage))
   annealer.run(30_000_000, 0)
   draft = annealer.best_draft() else panic("there's a plan")
-  expect crane.plan_from(voyage, Arrival.empty(voyage), draft).restows == 0
+  expect crane.make_plan(voyage, Arrival.empty(voyage), draft).restows == 0
 }
 
 test "a very wide bay is filled without trying every stack for every container" {
@@ -129,5 +129,5 @@ test "a replan that stops improving starts again, and keeps its best plan meanwh
   expect not annealer.attempt.is_first and annealer.unplaced.size == 1
   annealer.run(each(0, 1000), 0)
   draft = annealer.best_draft() else panic("there's a plan")
-  expect crane.plan_from(voyage, arrival, draft).restows == 1
+  expect crane.make_plan(voyage, arrival, draft).restows == 1
 }

@@ -7,18 +7,19 @@ import ../core/replay { Plan }
 import ../core/routes
 import ../core/rules
 import ../core/voyage { Arrival, Voyage }
+import ./budget { Budget }
 import ./crane { Draft }
 import ./exact
-import ./excerpt { Rules }
-import ./frame { Budget }
+import ./excerpt { Strictness }
 
 // The ports from `first` up to, but not including, `end`. Nothing is restowed at a voyage's first
 // or last port, so those are in no run.
 data Run { first: Size, end: Size } where 1 <= first < end
 
 pub type Bounds {
-  proved: Map<Run, Size> = Map(),    // the restows that every plan has at these ports
-  spent: Set<(Run, Rules)> = Set(),  // the searches that found a plan, and so can prove no more
+  proved: Map<Run, Size> = Map(),  // the restows that every plan has at these ports
+  // the searches that found a plan, and so can prove no more
+  spent: Set<(Run, Strictness)> = Set(),
 }
 
 // Every route has at least the restows that are recorded for each run.
@@ -124,17 +125,17 @@ fn Bounds.tighten_run(
   _ = budget.spend(run.end - run.first + 4 * @proved.size)
   planned = plan.calls[run.first - start.port..run.end - start.port].sum(call => call.restows)
   var bound = @within(run)
-  for kept in Rules.all {
+  for strictness in Strictness.all {
     invariant if (old self).are_true(voyage, start) {
       @are_true(voyage, start) and routes.needs_within(voyage, start, run.first, run.end, bound)
     }
 
     if bound == planned { break }
-    if @spent.has((run, kept)) { continue }
+    if @spent.has((run, strictness)) { continue }
     if not budget.spend(30 * (voyage.containers.size + voyage.stacks.size)) { break }
 
     (short, short_start) = excerpt.with_start(voyage, start, run.first - 1, run.end - 1)
-    easier = excerpt.relax(short, kept)
+    easier = excerpt.relax(short, strictness)
     var search = exact.Search.new(easier, short_start)
     while bound < planned {
       invariant if (old self).are_true(voyage, start) {
@@ -147,8 +148,8 @@ fn Bounds.tighten_run(
           @proved[run] = bound
         }
         :found(draft) => {
-          @spent.add((run, kept))
-          if kept != :all_rules { break }
+          @spent.add((run, strictness))
+          if strictness != :all_rules { break }
           return draft.map(stowage => excerpt.widen(voyage, run.first - 1, run.end - 1, stowage))
         }
         :gave_up => return none

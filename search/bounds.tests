@@ -6,12 +6,13 @@ fn careless_plan(voyage: Voyage, start: Arrival) -> Plan? {
   var draft: Draft = []
   for leg in start.port..voyage.leg_count() {
     short = excerpt.of(voyage, leg, leg)
-    var search = exact.Search.new(short, Arrival.empty(short)), budget = Budget { steps: 1 << 30 }
+    var search = exact.Search.new(short, Arrival.empty(short))
+    var budget = Budget { steps: 1 << 30 }
     :found(stowages) = search.decide(0, edit budget) else return none
     draft.push(excerpt.widen(voyage, leg, leg, stowages[0]))
   }
 
-  crane.plan_from(voyage, start, draft)
+  crane.make_plan(voyage, start, draft)
 }
 
 test "runs add up only if they share no port" {
@@ -35,7 +36,7 @@ test "the bound rises to the model's answer, and never past it" (seed: Int) {
     var bounds = Bounds.new()
     for steps in [3000, 30_000, 100_000_000] {
       if bounds.tighten(voyage, start, plan, steps) is some(draft) {
-        expect crane.plan_from(voyage, start, draft).restows == fewest
+        expect crane.make_plan(voyage, start, draft).restows == fewest
       }
 
       expect bounds.total(voyage, start) <= fewest
@@ -48,7 +49,7 @@ test "the bound rises to the model's answer, and never past it" (seed: Int) {
 test "a better draft is for the whole voyage's containers, even those that have gone" {
   voyage = voyage_of([stack(1), stack(1)], [forty(0, 1), forty(1, 3)])
   arrival = Arrival { port: 2, stowage: [none, slot_at(0, 0)] }
-  plan = crane.plan_from(voyage, arrival, [[none, slot_at(1, 0)]])
+  plan = crane.make_plan(voyage, arrival, [[none, slot_at(1, 0)]])
   var bounds = Bounds.new()
   expect bounds.tighten(voyage, arrival, plan, 100_000) is some(draft)
     and draft == [arrival.stowage]

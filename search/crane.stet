@@ -43,7 +43,7 @@ fn rests_on(slots: Set<Slot>, slot: Slot) -> Bool {
 }
 
 // Turns a draft into a plan. A draft that breaks a rule is a bug in the search, so this panics.
-pub fn plan_from(voyage: Voyage, start: Arrival, draft: [Stowage]) -> Plan {
+pub fn make_plan(voyage: Voyage, start: Arrival, draft: [Stowage]) -> Plan {
   require start.port + draft.size == voyage.leg_count()
   proved require rules.may_bring(voyage, start.port, start.stowage)
   claim replay.is_sound(voyage, start, result)

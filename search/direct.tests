@@ -10,7 +10,7 @@ test "the odd twenty goes in the shortest stack that has any room" {
 test "a draft keeps the rules, whatever the voyage" (seed: Int) {
   voyage = model.small_voyage(seed)
   arrival = model.careless_arrival(voyage, seed)
-  moves = crane.plan_from(voyage, arrival, draft(voyage, arrival) else return).calls
+  moves = crane.make_plan(voyage, arrival, draft(voyage, arrival) else return).calls
     .map(call => call.moves)
   expect model.restows_of(voyage, moves, arrival) is not none
 }

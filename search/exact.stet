@@ -12,11 +12,12 @@ import ../core/routes
 import ../core/rules { Stowage }
 import ../core/voyage { Arrival, Slot, Span, Voyage }
 import ./berth { Berth }
+import ./budget { Budget }
 import ./column { Column, Entry }
 import ./crane { Draft }
 import ./dead_ends { DeadEnds }
 import ./fit
-import ./frame { Budget, pile_of }
+import ./frame { pile_of }
 import ./problem { Problem }
 import ./round { Round, a_cleared_quay_ends_it, a_push_is_a_placing }
 import ./theory/coverage

@@ -14,7 +14,7 @@ fn fewest_restows(voyage: Voyage, arrival: Arrival? = none) -> Int? {
   for restows in 0..=12 {
     match search.decide(restows, edit budget) {
       :found(draft) => {
-        expect crane.plan_from(voyage, start, draft).restows == restows
+        expect crane.make_plan(voyage, start, draft).restows == restows
         return restows
       }
       :refuted => {}
@@ -57,20 +57,20 @@ test "the search finds what the model does" (seed: Int) {
 }
 
 // These are too large for the model, and have many stacks and containers that are alike.
-test "a plan that's known to exist is never ruled out" (seed: Int, rules: excerpt.Rules) {
-  voyage = excerpt.relax(planted.planted_voyage(seed, 4, 3, 4), rules)
+test "a plan that's known to exist is never ruled out" (seed: Int, strictness: excerpt.Strictness) {
+  voyage = excerpt.relax(planted.planted_voyage(seed, 4, 3, 4), strictness)
   var search = search_of(voyage), budget = Budget { steps: 300_000 }
   verdict = search.decide(0, edit budget)
   expect verdict != :refuted
   if verdict is :found(draft) {
-    expect crane.plan_from(voyage, Arrival.empty(voyage), draft).restows == 0
+    expect crane.make_plan(voyage, Arrival.empty(voyage), draft).restows == 0
   }
 }
 
 test "the search agrees with the model on a thousand voyages, with and without weights and plugs" {
   set_time_limit(120s)
   for seed in 0..1000 {
-    voyage = excerpt.relax(model.small_voyage(seed), excerpt.Rules.all[seed % 3])
+    voyage = excerpt.relax(model.small_voyage(seed), excerpt.Strictness.all[seed % 3])
     expect fewest_restows(voyage) == model.fewest_restows(voyage)
   }
 }
@@ -78,7 +78,8 @@ test "the search agrees with the model on a thousand voyages, with and without w
 test "the search agrees with the second model on crowded voyages" {
   set_time_limit(120s)
   for seed in 0..60 {
-    voyage = excerpt.relax(piles_model.crowded_voyage(seed), excerpt.Rules.all[min(seed % 5, 2)])
+    voyage =
+      excerpt.relax(piles_model.crowded_voyage(seed), excerpt.Strictness.all[min(seed % 5, 2)])
     expect fewest_restows(voyage) == piles_model.fewest_restows(voyage)
   }
 }
@@ -160,8 +161,11 @@ test "an overweight stack is relieved at whichever end takes fewer lifts" {
   expect fewest_restows(voyage, Arrival { port: 1, stowage }) == 1
 }
 
-test "the search finds what the model does from an arrival" (seed: Int, rules: excerpt.Rules) {
-  voyage = excerpt.relax(model.small_voyage(seed), rules)
+test "the search finds what the model does from an arrival" (
+  seed: Int,
+  strictness: excerpt.Strictness,
+) {
+  voyage = excerpt.relax(model.small_voyage(seed), strictness)
   arrival = model.careless_arrival(voyage, seed)
   expect fewest_restows(voyage, arrival) == model.fewest_restows(voyage, arrival)
 }

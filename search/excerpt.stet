@@ -97,12 +97,12 @@ pub fn widen(voyage: Voyage, first_leg: Size, last_leg: Size, stowage: Stowage) 
   whole
 }
 
-// From the easiest to the real thing. Without weights, many containers are alike, and without plugs
-// many stacks are too, which makes a search far smaller.
-pub type Rules = shape_only | with_plugs | all_rules
+// Which rules a search keeps to, from the fewest to the real thing. Without weights, many
+// containers are alike, and without plugs many stacks are too, which makes a search far smaller.
+pub type Strictness = shape_only | with_plugs | all_rules
 
-// Leaves out all but these rules.
-pub fn relax(voyage: Voyage, kept: Rules) -> Voyage {
+// Leaves out the rules that this strictness does without.
+pub fn relax(voyage: Voyage, strictness: Strictness) -> Voyage {
   claim result.leg_count() == voyage.leg_count()
   claim if rules.is_stuck(result, 0) { rules.is_stuck(voyage, 0) }
   claim every start: Arrival {
@@ -117,8 +117,8 @@ pub fn relax(voyage: Voyage, kept: Rules) -> Voyage {
     }
   }
 
-  if kept == :all_rules { return voyage }
-  keeps_plugs = kept == :with_plugs
+  if strictness == :all_rules { return voyage }
+  keeps_plugs = strictness == :with_plugs
   stacks = voyage.stacks.map(stack => {
     Stack { height: stack.height, max_weight: 0, plugs: if keeps_plugs { stack.plugs } else { [] } }
   })

@@ -1,4 +1,4 @@
-// What the searches share: stacks in a form that's quick to read, and a budget of steps.
+// A stack's limits and plugs, in a form that's quick for the searches to read.
 import ../core/rules
 import ../core/voyage { Plug, Span, Stack, Voyage }
 
@@ -89,13 +89,4 @@ pub fn Frame.plugs_between(self, low: Int, high: Int, span: Span) -> Int {
   for tier in low..min(high, @plugs.size) { count += Int(@plugs[tier][pile_of(span)]) }
 
   count
-}
-
-// Work is measured in steps and not in time, so that the same input always gives the same plan.
-pub data Budget { steps: Int }
-
-// Returns false once the steps have run out.
-pub fn Budget.spend(edit self, steps: Int) -> Bool {
-  @steps -= steps
-  @steps >= 0
 }

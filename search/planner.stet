@@ -6,11 +6,11 @@ import ../core/voyage { Arrival, Container, Slot, Voyage }
 import ./anneal { Annealer, RoughLeg }
 import ./blockers
 import ./bounds { Bounds }
+import ./budget { Budget }
 import ./crane { Draft }
 import ./direct
 import ./exact { Verdict }
-import ./excerpt { Rules }
-import ./frame { Budget }
+import ./excerpt { Strictness }
 import ./reefers
 import ./shortage { Shortage }
 
@@ -63,8 +63,7 @@ pub fn hold_to(take outcome: Outcome, max_restows: Cap?) -> Outcome {
   outcome
 }
 
-// The searches take turns in rounds, so that an easy voyage is settled early whichever one suits
-// it.
+// The searches take turns, so that a voyage that suits either of them is settled early.
 pub fn plan(voyage: Voyage, start: Arrival, steps: Int) -> Outcome {
   require start.port <= voyage.leg_count()
   proved require rules.may_bring(voyage, start.port, start.stowage)
@@ -90,22 +89,22 @@ pub fn plan(voyage: Voyage, start: Arrival, steps: Int) -> Outcome {
   var annealer = Annealer.new(voyage, start), bounds = Bounds.new()
   var spares: List<Stowage?> = List.filled(voyage.leg_count() - start.port, none)
   var best: Plan? = none, lower_bound = blockers.count(voyage, start)
-  if direct.draft(voyage, start) is some(draft) { best = crane.plan_from(voyage, start, draft) }
+  if direct.draft(voyage, start) is some(draft) { best = crane.make_plan(voyage, start, draft) }
 
   // A step takes about as long after an arrival, so fewer keep a replan quicker than a whole plan.
-  for round in rounds(if start.port > 0 { steps - steps / 5 } else { steps }) {
+  for turn in turn_sizes(if start.port > 0 { steps - steps / 5 } else { steps }) {
     invariant bounds.are_true(voyage, start) and routes.needs(voyage, start, lower_bound)
 
-    annealer.run(round - round / 4, lower_bound)
-    draft = get_draft(voyage, start, annealer, edit spares, round / 4) catch e {
+    annealer.run(turn - turn / 4, lower_bound)
+    draft = get_draft(voyage, start, annealer, edit spares, turn / 4) catch e {
       return :impossible(e.leg, :no_arrangement)
     }
 
-    var plan = crane.plan_from(voyage, start, draft else continue)
+    var plan = crane.make_plan(voyage, start, draft else continue)
     if best is some(earlier) and earlier.restows <= plan.restows { plan = earlier }
     if plan.restows > lower_bound
-        and bounds.tighten(voyage, start, plan, round / 4) is some(better) {
-      plan = crane.plan_from(voyage, start, better)
+        and bounds.tighten(voyage, start, plan, turn / 4) is some(better) {
+      plan = crane.make_plan(voyage, start, better)
     }
 
     lower_bound = max(lower_bound, bounds.total(voyage, start))
@@ -125,8 +124,8 @@ pub fn plan(voyage: Voyage, start: Arrival, steps: Int) -> Outcome {
   :undecided(start.port + (spares.find(none) else panic("some leg has no stowage")))
 }
 
-// Splits the steps into rounds that grow fourfold, so that the last has most of them.
-fn rounds(steps: Int) -> List<Int> {
+// Splits the steps into turns that grow fourfold, so that the last has most of them.
+fn turn_sizes(steps: Int) -> List<Int> {
   var sizes = List<Int>(), left = steps
   while left > 100_000 {
     sizes.push(left - left / 4)
@@ -242,14 +241,14 @@ fn stow(leg: Voyage, steps: Int) -> Verdict {
   annealer.run(steps / 2, 0)
   if annealer.best_draft() is some(draft) { return :found(draft) }
 
-  for kept in Rules.all {
-    easier = excerpt.relax(leg, kept)
+  for strictness in Strictness.all {
+    easier = excerpt.relax(leg, strictness)
     proof if routes.needs(easier, empty, 1) { routes.one_leg_needs_no_restow(easier, empty) }
 
     var search = exact.Search.new(easier, empty)
     var budget = Budget { steps: steps / 6 }
     verdict = search.decide(0, edit budget)
-    if verdict == :refuted or kept == :all_rules { return verdict }
+    if verdict == :refuted or strictness == :all_rules { return verdict }
   }
 
   panic("the search under all the rules gives the verdict")

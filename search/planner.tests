@@ -71,7 +71,7 @@ test "forties on one journey in strong stacks that are alike get a plan with no 
   expect expect_plans(planted.plugged_voyage(seed), 1 << (doublings % 18)).restows == 0
 }
 
-test "the rounds use all the steps" (steps: Size) { expect rounds(steps).sum() == steps }
+test "the turns use all the steps" (steps: Size) { expect turn_sizes(steps).sum() == steps }
 
 test "legs that the annealer hasn't stowed are stowed one by one" (seed: Int) {
   voyage = model.small_voyage(seed)
@@ -81,7 +81,7 @@ test "legs that the annealer hasn't stowed are stowed one by one" (seed: Int) {
     return
   }
 
-  _ = crane.plan_from(voyage, Arrival.empty(voyage), patched else panic("the steps are ample"))
+  _ = crane.make_plan(voyage, Arrival.empty(voyage), patched else panic("the steps are ample"))
 }
 
 test "a fault is repaired without touching the stacks that aren't needed" {
@@ -101,7 +101,7 @@ test "legs that are repaired make a plan that keeps the rules" (seed: Int) {
   annealer.run(20_000, 0)
   repaired = annealer.rough_legs().filter_map(rough => repair(voyage, rough, 100_000))
   if repaired.size == voyage.leg_count() {
-    expect crane.plan_from(voyage, start, repaired).calls.size == 4
+    expect crane.make_plan(voyage, start, repaired).calls.size == 4
   }
 }
 

@@ -2,8 +2,9 @@
 // takes there. theory/tidying.stet proves that they're safe together.
 import ../core/voyage { Span }
 import ./berth { Berth }
+import ./budget { Budget }
 import ./column { Entry }
-import ./frame { Budget, pile_of }
+import ./frame { pile_of }
 import ./problem { Problem }
 import ./theory/filling
 import ./theory/keys
