@@ -15,7 +15,7 @@ import ./prices { Prices }
 import ./stacker { Ride, Score, Stacker }
 import ./trial { Trial }
 
-// Temperatures are in restows, and `focus` is how often a change goes for a fault. Cargo that's
+// Temperatures are in restows, and `focus` is how often a change goes for a defect. Cargo that's
 // already aboard leaves few good plans, and a colder and more focused search finds more of them.
 table Style    | hottest: F64 | coldest: F64 | focus: F64 {
   from_empty   | 0.22         | 0.08         | 0.5
@@ -24,7 +24,7 @@ table Style    | hottest: F64 | coldest: F64 | focus: F64 {
 
 const changes_per_stack = 10  // between adjustments of the prices
 const longest_chain = 3
-const mending_chance = 0.9  // how often a hurried change only goes for a fault, while there is one
+const mending_chance = 0.9  // how often a hurried change only goes for a defect, while there is one
 const trading_chance = 0.8  // how often such a change takes cargo back in return
 
 // After an arrival, these are how often a container that's aboard is left alone if it's picked, and
@@ -58,8 +58,8 @@ pub type Annealer {
   budget: Budget = Budget { steps: 0 },
   is_hurried: Bool = false,
   restows: Int = 0,
-  faults: Int = 0,
-  best: List<Lane> = [],  // the best state so far that had no faults
+  defects: Int = 0,
+  best: List<Lane> = [],  // the best state so far that had no defects
   best_restows: Int? = none,
 }
 
@@ -134,7 +134,7 @@ pub fn Annealer.run(edit self, steps: Int, target: Size) {
     left = F64(@budget.steps) / F64(steps)
     temperature = @style.coldest * (@style.hottest / @style.coldest).pow(left)
     for _ in 0..changes_per_stack * @lanes.size {
-      if @is_hurried and @faults > 0 and @rng.chance(mending_chance) {
+      if @is_hurried and @defects > 0 and @rng.chance(mending_chance) {
         @try_mending(temperature)
       } else {
         @try_change(temperature)
@@ -145,7 +145,7 @@ pub fn Annealer.run(edit self, steps: Int, target: Size) {
   }
 }
 
-// Returns a copy that has spent these steps on mending faults, whatever that cost in restows. This
+// Returns a copy that has spent these steps on mending defects, whatever that cost in restows. This
 // one is left alone, since it will find better plans if it's given time.
 pub fn Annealer.hurried(self, steps: Int) -> Annealer {
   prices = Prices.hurried(@lanes.size, @leg_count)
@@ -224,7 +224,7 @@ fn Annealer.try_change(edit self, temperature: F64) {
   @trial.begin(1, @lanes[b].rides)
   @trial.change_two_stacks(pick, edit @rng)
 
-  // While faults are cheap, cargo flows without a chain. A stubborn fault may need one.
+  // While defects are cheap, cargo flows without a chain. A stubborn defect may need one.
   links = if @prices.are_climbing() { 1 } else { longest_chain }
   for link in 1..=links {
     costs = [@rescore(0, a), @rescore(1, b)]
@@ -236,14 +236,14 @@ fn Annealer.try_change(edit self, temperature: F64) {
 fn Annealer.try_mending(edit self, temperature: F64) {
   _ = @budget.spend(20)
   a = @pick_stack()
-  fault = @rng.choice(@lanes[a].score.faults) else panic("a hurried pick has a fault")
-  leg = @rng.between(fault.first, fault.end - 1)
+  defect = @rng.choice(@lanes[a].score.defects) else panic("a hurried pick has a defect")
+  leg = @rng.between(defect.first, defect.end - 1)
   is_trade = @rng.chance(trading_chance)
   b = if is_trade { @rng.below(@lanes.size) } else { @pick_roomy(leg) }
   if a == b { return }
   @trial.begin(0, @lanes[a].rides)
   @trial.begin(1, @lanes[b].rides)
-  @trial.mend(fault, leg, is_trade, edit @rng)
+  @trial.mend(defect, leg, is_trade, edit @rng)
   if @rescore(0, a) + @rescore(1, b) <= @draw_allowance(temperature) { @keep_both(a, b) }
 }
 
@@ -252,13 +252,13 @@ fn Annealer.draw_allowance(edit self, temperature: F64) -> F64 {
   -temperature * (1.0 - @rng.float()).ln()
 }
 
-// Favors the stacks that have faults, and then those that have restows.
+// Favors the stacks that have defects, and then those that have restows.
 fn Annealer.pick_stack(edit self) -> Size {
   start = @rng.below(@lanes.size)
-  if @faults > 0 and (@is_hurried or @rng.chance(@style.focus)) {
+  if @defects > 0 and (@is_hurried or @rng.chance(@style.focus)) {
     for offset in 0..@lanes.size {
       s = (start + offset) % @lanes.size
-      if not @lanes[s].score.faults.is_empty() { return s }
+      if not @lanes[s].score.defects.is_empty() { return s }
     }
   }
 
@@ -310,7 +310,7 @@ fn Annealer.rescore(edit self, side: Size, s: Size) -> F64 {
 
 fn Annealer.adjust_prices(edit self) {
   _ = @budget.spend(@lanes.size * @leg_count / 4)
-  if @faults == 0 and @restows < (@attempt.fewest_restows else Int.max_value()) {
+  if @defects == 0 and @restows < (@attempt.fewest_restows else Int.max_value()) {
     @attempt = Attempt { ..@attempt, fewest_restows: @restows, idle_cycles: 0 }
   }
 
@@ -327,7 +327,7 @@ fn Annealer.end_cycle(edit self) {
 
 fn Annealer.keep(edit self, side: Size, s: Size) {
   @restows += @trial.lanes[side].score.restows - @lanes[s].score.restows
-  @faults += @trial.lanes[side].score.faults.size - @lanes[s].score.faults.size
+  @defects += @trial.lanes[side].score.defects.size - @lanes[s].score.defects.size
   swap(edit @lanes[s], edit @trial.lanes[side])
 }
 
@@ -338,7 +338,7 @@ fn Annealer.keep_both(edit self, a: Size, b: Size) {
 }
 
 fn Annealer.note_if_best(edit self) {
-  if @faults > 0 or not @unplaced.is_empty() or @has_reached(@restows) { return }
+  if @defects > 0 or not @unplaced.is_empty() or @has_reached(@restows) { return }
   @best = @lanes
   @best_restows = @restows
   _ = @budget.spend(@cargo_count)
@@ -350,15 +350,15 @@ pub fn Annealer.best_draft(self) -> Draft? {
 }
 
 // A stowage that keeps the rules in all but these stacks.
-pub data RoughLeg { stowage: Stowage, faulty_stacks: List<Size> = [] }
+pub data RoughLeg { stowage: Stowage, defective_stacks: List<Size> = [] }
 
 // Returns the present state of each leg ahead, or nothing if some cargo isn't placed yet.
 pub fn Annealer.rough_legs(self) -> List<RoughLeg> {
   if not @unplaced.is_empty() { return [] }
   var legs = @draft_of(@lanes).map(stowage => RoughLeg { stowage })
   for s, lane in @lanes {
-    for fault in lane.score.faults {
-      for edit leg in legs[fault.first..fault.end] { leg.faulty_stacks.push_unique(s) }
+    for defect in lane.score.defects {
+      for edit leg in legs[defect.first..defect.end] { leg.defective_stacks.push_unique(s) }
     }
   }
 

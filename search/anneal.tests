@@ -29,7 +29,7 @@ fn churn(edit annealer: Annealer, changes: Int) {
   for _ in 0..changes { annealer.try_change(100.0) }
   annealer.is_hurried = true
   for _ in 0..changes {
-    if annealer.faults > 0 { annealer.try_mending(100.0) }
+    if annealer.defects > 0 { annealer.try_mending(100.0) }
   }
 }
 
@@ -97,11 +97,11 @@ test "a very wide bay is filled without trying every stack for every container" 
   expect annealer.best_restows == 0
 }
 
-test "a hurried copy mends the faults that the first placing left" {
+test "a hurried copy mends the defects that the first placing left" {
   voyage = planted.planted_voyage(1, 12, 8, 8)
   var annealer = Annealer.new(voyage, Arrival.empty(voyage))
   while not annealer.unplaced.is_empty() { annealer.place_next() }
-  expect annealer.faults > 0
+  expect annealer.defects > 0
   expect annealer.hurried(2_000_000).best_draft() is not none
 }
 
@@ -112,7 +112,7 @@ test "a hurried copy clears a stack of forties for an odd twenty" {
   var annealer = Annealer.new(voyage, Arrival.empty(voyage))
   annealer.rng.shuffle(edit annealer.unplaced)
   while not annealer.unplaced.is_empty() { annealer.place_next() }
-  expect annealer.faults > 0
+  expect annealer.defects > 0
   expect annealer.hurried(500_000).best_draft() is not none
 }
 

@@ -71,19 +71,19 @@ pub fn Lane.pick_any(self, edit rng: Rng) -> Pick {
   Pick { index, port: rng.between(@rides[index].from, @rides[index].to) }
 }
 
-// Picks a ride that has a part in a fault or, failing that, in a restow.
+// Picks a ride that has a part in a defect or, failing that, in a restow.
 pub fn Lane.pick_suspect(self, edit rng: Rng) -> Pick? {
-  if @score.faults.is_empty() or rng.chance(0.1) {
+  if @score.defects.is_empty() or rng.chance(0.1) {
     lift = try rng.choice(@score.lifts)
     return Pick { index: lift.ride, port: lift.port }
   }
 
-  fault = try rng.choice(@score.faults)
-  port = if rng.chance(0.5) { fault.first } else { fault.end }
-  if fault.suspect is :ride(index) and rng.chance(0.7) { return Pick { index, port } }
+  defect = try rng.choice(@score.defects)
+  port = if rng.chance(0.5) { defect.first } else { defect.end }
+  if defect.suspect is :ride(index) and rng.chance(0.7) { return Pick { index, port } }
 
-  may_be_forty = fault.suspect != :twenties
-  index = try @pick_aboard(fault.first, edit rng, ride => may_be_forty or ride.span != :both)
+  may_be_forty = defect.suspect != :twenties
+  index = try @pick_aboard(defect.first, edit rng, ride => may_be_forty or ride.span != :both)
   Pick { index, port }
 }
 

@@ -172,7 +172,7 @@ fn patch(
     start.port <= e.leg < voyage.leg_count() and rules.is_stuck(voyage, e.leg)
   }
 
-  share = steps / 2 / max(rough_legs.count(rough => not rough.faulty_stacks.is_empty()), 1)
+  share = steps / 2 / max(rough_legs.count(rough => not rough.defective_stacks.is_empty()), 1)
   for n, rough in rough_legs {
     if repair(voyage, rough, share) is some(stowage) { spares[n] = stowage }
   }
@@ -191,13 +191,14 @@ fn patch(
   if spares.has(none) { none } else { spares.filter_map(spare => spare) }
 }
 
-// Stows the faulty stacks again, along with as few others as it can. All of their cargo may be
+// Stows the defective stacks again, along with as few others as it can. All of their cargo may be
 // lifted at both ends of the leg, but the rest of the bay is left alone.
 fn repair(voyage: Voyage, rough: RoughLeg, steps: Int) -> Stowage? {
-  if rough.faulty_stacks.is_empty() { return rough.stowage }
-  stacks =
-    List.filled_by(voyage.stacks.size, s => Size(s)).sorted_by(s => not rough.faulty_stacks.has(s))
-  var count = 2 * rough.faulty_stacks.size, share = steps / 2
+  if rough.defective_stacks.is_empty() { return rough.stowage }
+  stacks = List
+    .filled_by(voyage.stacks.size, s => Size(s))
+    .sorted_by(s => not rough.defective_stacks.has(s))
+  var count = 2 * rough.defective_stacks.size, share = steps / 2
   while count < stacks.size {
     if stow_again(voyage, rough.stowage, stacks[..count], share) is some(stowage) { return stowage }
     count *= 2

@@ -84,13 +84,13 @@ test "legs that the annealer hasn't stowed are stowed one by one" (seed: Int) {
   _ = crane.make_plan(voyage, Arrival.empty(voyage), patched else panic("the steps are ample"))
 }
 
-test "a fault is repaired without touching the stacks that aren't needed" {
+test "a defect is repaired without touching the stacks that aren't needed" {
   var stacks = List.filled(8, stack(1))
   stacks[2].plugs = [Plug { tier: 0 }]
   voyage = voyage_of(stacks, List.filled(7, forty(0, 1)) + [reefer(forty(0, 1))])
   stowage: Stowage = List.filled_by(8, s => some(slot_at(s, 0)))
-  repaired =
-    repair(voyage, RoughLeg { stowage, faulty_stacks: [7] }, 1000) else panic("four stacks will do")
+  repaired = repair(voyage, RoughLeg { stowage, defective_stacks: [7] }, 1000)
+    else panic("four stacks will do")
   expect repaired[7] == slot_at(2, 0) and repaired[3..7] == stowage[3..7]
 }
 

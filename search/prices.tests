@@ -1,7 +1,7 @@
-import ./stacker { Fault }
+import ./stacker { Defect }
 
-test "a cycle makes a fault dearer for as long as it lasts, and starts again once it's gone" {
-  score = Score { faults: [Fault { first: 0, end: 1, amount: 1.0, suspect: :cargo }] }
+test "a cycle makes a defect dearer for as long as it lasts, and starts again once it's gone" {
+  score = Score { defects: [Defect { first: 0, end: 1, amount: 1.0, suspect: :cargo }] }
   var prices = Prices.new(1, 1, true)
   expect prices.are_climbing()
   for _ in 0..1000 {

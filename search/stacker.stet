@@ -61,15 +61,17 @@ pub fn Ride.meets(self, other: Ride) -> Bool {
 // A ride, by its index, that's lifted at this port or that makes another be lifted there.
 pub data Lift { ride: Size, port: Size }
 
-// What could be moved to mend a fault: one ride, by its index, or any that's aboard, or any twenty.
+// What could be moved to mend a defect: one ride, by its index, or any that's aboard, or any
+// twenty.
 pub type Suspect = ride(Size) | cargo | twenties
 
-// A rule that's broken from leg `first` until leg `end`, by about `amount` containers.
-// `forties` counts those that stand on uneven twenties, if that's the fault.
-pub data Fault { first: Size, end: Size, amount: F64, suspect: Suspect, forties: Size = 0 }
+// A rule that's broken from leg `first` until leg `end`, by about `amount` containers. The annealer
+// puts up with defects on its way to a plan, so they have a size, and aren't just refused.
+// `forties` counts those that stand on uneven twenties, if that's the defect.
+pub data Defect { first: Size, end: Size, amount: F64, suspect: Suspect, forties: Size = 0 }
 
 // `lifts` only covers the ports that have a restow.
-pub data Score { restows: Int = 0, lifts: List<Lift> = [], faults: List<Fault> = [] }
+pub data Score { restows: Int = 0, lifts: List<Lift> = [], defects: List<Defect> = [] }
 
 // `soonest` is the first port at which this ride, or any beneath it, ends.
 pub data Entry { ride: Size, soonest: Size }
@@ -96,7 +98,7 @@ pub fn Stacker.play(
 ) {
   score.restows = 0
   score.lifts.clear()
-  score.faults.clear()
+  score.defects.clear()
 
   var next = @arrive(frame, rides)
   var port: Size = rides.first().map(ride => ride.free_from()) else never_ends
@@ -123,7 +125,7 @@ pub fn Stacker.play(
 
     next_port = min(@soonest(:both), if next < rides.size { rides[next].from } else { never_ends })
     if next_port != never_ends {
-      @find_faults(frame, port, next_port, edit score.faults)
+      @find_defects(frame, port, next_port, edit score.defects)
       on_legs(port, next_port, @piles)
     }
 
@@ -218,7 +220,7 @@ fn Stacker.load(edit self, frame: Frame, rides: [Ride], span: Span, port: Size, 
       if rides[@quay[pile][at]].is_reefer {
         reefers -= 1
         if not has_plug {
-          score.faults.push(@plug_fault(frame, rides, @quay[pile][at], port))
+          score.defects.push(@plug_defect(frame, rides, @quay[pile][at], port))
         }
       }
     }
@@ -238,9 +240,9 @@ fn bring_forward(edit waiting: [Size], rides: [Ride], is_reefer: Bool) {
   for at in reverse 0..found { waiting.swap(at, at + 1) }
 }
 
-// Twenties under a forty can keep it above all the plugs. Its fault then shrinks with each twenty
+// Twenties under a forty can keep it above all the plugs. Its defect then shrinks with each twenty
 // that's taken away, so that a search can tell that it's getting closer.
-fn Stacker.plug_fault(self, frame: Frame, rides: [Ride], index: Size, port: Size) -> Fault {
+fn Stacker.plug_defect(self, frame: Frame, rides: [Ride], index: Size, port: Size) -> Defect {
   twenties = @piles[pile_of(:fore)].size + @piles[pile_of(:aft)].size
   surplus = if rides[index].span == :both {
     max(twenties - 2 * (frame.plugs.size - 1), 0)
@@ -248,7 +250,7 @@ fn Stacker.plug_fault(self, frame: Frame, rides: [Ride], index: Size, port: Size
     0
   }
 
-  Fault {
+  Defect {
     first: port,
     end: rides[index].to,
     amount: 1.0 + 0.2 * F64(surplus),
@@ -256,24 +258,24 @@ fn Stacker.plug_fault(self, frame: Frame, rides: [Ride], index: Size, port: Size
   }
 }
 
-fn Stacker.find_faults(self, frame: Frame, first: Size, end: Size, edit faults: List<Fault>) {
+fn Stacker.find_defects(self, frame: Frame, first: Size, end: Size, edit defects: List<Defect>) {
   [fore, aft, forties] = @piles
   room = frame.height - forties.size
   cells_over = max(fore.size - room, 0) + max(aft.size - room, 0)
   if cells_over > 0 {
-    faults.push(Fault { first, end, amount: 0.7 * F64(cells_over), suspect: :cargo })
+    defects.push(Defect { first, end, amount: 0.7 * F64(cells_over), suspect: :cargo })
   }
 
   if @weight > frame.max_weight {
     // The excess is measured in containers of the average weight. Even a small one has to count.
     average = F64(@weight) / F64(fore.size + aft.size + forties.size)
     amount = 0.3 + F64(@weight - frame.max_weight) / average
-    faults.push(Fault { first, end, amount, suspect: :cargo })
+    defects.push(Defect { first, end, amount, suspect: :cargo })
   }
 
   if not forties.is_empty() and fore.size != aft.size {
     amount = F64((fore.size - aft.size).abs())
-    faults.push(Fault { first, end, amount, suspect: :twenties, forties: forties.size })
+    defects.push(Defect { first, end, amount, suspect: :twenties, forties: forties.size })
   }
 }
 

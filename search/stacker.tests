@@ -5,12 +5,12 @@ fn ride(from: Size, to: Size, span: Span = :both, is_reefer: Bool = false) -> Ri
   Ride { container: 0, from, to, span, weight: 10, is_reefer }
 }
 
-// Returns the restows and the faults counted once for each leg.
+// Returns the restows and the defects counted once for each leg.
 fn score_of(stack: Stack, rides: [Ride]) -> (Int, Int) {
   frames = frame.frames_of(voyage_of([stack], List.filled(9, twenty(0, 1))))
   var stacker = Stacker.new(), score = Score {}
   stacker.play(frames[0], rides, edit score, (_, _, _) => {})
-  (score.restows, score.faults.sum(fault => fault.end - fault.first))
+  (score.restows, score.defects.sum(defect => defect.end - defect.first))
 }
 
 test "rides that nest cost nothing, and rides that cross cost a restow" {
@@ -24,7 +24,7 @@ test "a forty comes off for twenties to go in, and again for them to leave" {
   expect score_of(stack(2), [ride(0, 3), ride(1, 2, :fore), ride(1, 2, :aft)]) == (2, 0)
 }
 
-test "height, weight and support count as faults on each leg" {
+test "height, weight and support count as defects on each leg" {
   expect score_of(stack(1), [ride(0, 2), ride(0, 2)]) == (0, 2)
   expect score_of(stack(2, 19), [ride(0, 2), ride(0, 1)]) == (0, 1)
   expect score_of(stack(2), [ride(0, 3), ride(0, 3, :aft)]) == (0, 3)

@@ -2,7 +2,7 @@
 // container's journey. The odds here were tuned on generated voyages, and only affect quality.
 import random { Rng }
 import ./lane { Lane, Pick }
-import ./stacker { Fault, Ride }
+import ./stacker { Defect, Ride }
 
 // `moved` lists the containers that have been passed across, so that they aren't passed back.
 pub data Trial { leg_count: Size, lanes: [Lane; 2] = [Lane {}, Lane {}], moved: List<Size> = [] }
@@ -75,20 +75,20 @@ pub fn Trial.make_room(edit self, side: Size, edit rng: Rng) -> Bool {
   false
 }
 
-// Goes for a fault of the first stack, on one of its legs. Cargo that's aboard then is traded for
+// Goes for a defect of the first stack, on one of its legs. Cargo that's aboard then is traded for
 // the second stack's, or passed to it. Only the legs that all of that cargo shares change hands, so
-// in a full bay this seldom makes a new fault elsewhere.
-pub fn Trial.mend(edit self, fault: Fault, leg: Size, is_trade: Bool, edit rng: Rng) {
-  suspect = if fault.suspect is :ride(reefer) {
+// in a full bay this seldom makes a new defect elsewhere.
+pub fn Trial.mend(edit self, defect: Defect, leg: Size, is_trade: Bool, edit rng: Rng) {
+  suspect = if defect.suspect is :ride(reefer) {
     // Twenties may be what keeps a forty above the plugs.
     twenty = @lanes[0].pick_aboard(leg, edit rng, ride => ride.span != :both)
     if rng.chance(0.5) { twenty else reefer } else { reefer }
   } else {
-    @lanes[0].pick_aboard(leg, edit rng, _ => true) else panic("an empty stack has no faults")
+    @lanes[0].pick_aboard(leg, edit rng, _ => true) else panic("an empty stack has no defects")
   }
 
   var outgoing: [List<Ride>; 2] = [[@lanes[0].rides[suspect]], []]
-  var from = leg, to = fault.end
+  var from = leg, to = defect.end
   if is_trade and @lanes[1].pick_aboard(leg, edit rng, _ => true) is some(index) {
     outgoing[1].push(@lanes[1].rides[index])
     (from, to) = (0, @leg_count)

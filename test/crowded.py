@@ -1,5 +1,5 @@
 #!/usr/bin/env python3
-# Plans bays that are so full that the annealer's own search ends with faults, and checks that the
+# Plans bays that are so full that the annealer's own search ends with defects, and checks that the
 # plans are still ones that a terminal would work. slow/crowded_seeds.py tries more of them.
 import json
 import random
@@ -58,10 +58,10 @@ def check_workable(voyage, effort, most_restows):
 if __name__ == "__main__":
     check_workable(full_bay(2), effort=1000, most_restows=3000)
 
-    # Here even a hurried annealer is left with a fault.
+    # Here even a hurried annealer is left with a defect.
     check_workable(full_bay(51), effort=300, most_restows=3000)
 
-    # Whichever rule the faults are about, and even with far less effort than the default.
+    # Whichever rule the defects are about, and even with far less effort than the default.
     for make in (full_bay, heavy_bay, odd_bay):
         for seed, effort in [(11, 50), (12, 50), (13, 100), (14, 100), (15, 250)]:
             voyage = make(seed)
