@@ -47,13 +47,13 @@ pub spec fn is_true_of_move(
 pub spec fn is_true_of_moves(
   voyage: Voyage,
   port: Int,
-  arrival: [Slot?],
+  inbound: [Slot?],
   moves: [Move],
   fault: Fault,
 ) -> Bool {
   any at, move in moves {
-    rules.can_make_all(voyage, port, arrival, moves[..at])
-      and is_true_of_move(voyage, port, rules.after(arrival, moves[..at]), at, move, fault)
+    rules.can_make_all(voyage, port, inbound, moves[..at])
+      and is_true_of_move(voyage, port, rules.after(inbound, moves[..at]), at, move, fault)
   }
 }
 
@@ -84,14 +84,14 @@ pub spec fn is_true_of_departure(
 pub spec fn is_true_of_call(
   voyage: Voyage,
   port: Int,
-  arrival: [Slot?],
+  inbound: [Slot?],
   moves: [Move],
   fault: Fault,
 ) -> Bool {
-  if rules.can_make_all(voyage, port, arrival, moves) {
-    is_true_of_departure(voyage, port, rules.after(arrival, moves), fault)
+  if rules.can_make_all(voyage, port, inbound, moves) {
+    is_true_of_departure(voyage, port, rules.after(inbound, moves), fault)
   } else {
-    is_true_of_moves(voyage, port, arrival, moves, fault)
+    is_true_of_moves(voyage, port, inbound, moves, fault)
   }
 }
 

@@ -40,15 +40,15 @@ pub proof fn nothing_is_left_aboard(voyage: Voyage, start: Arrival, plan: Plan) 
 }
 
 // A container can't leave its slot before its destination without a restow being counted.
-pub proof fn no_move_is_free(voyage: Voyage, port: Size, arrival: [Slot?], moves: [Move], i: Size) {
-  require arrival.size == voyage.containers.size, i < arrival.size
-  require rules.can_make_all(voyage, port, arrival, moves)
-  require arrival[i] is not none, voyage.containers[i].destination != port
-  claim rules.after(arrival, moves)[i] == arrival[i]
+pub proof fn no_move_is_free(voyage: Voyage, port: Size, inbound: [Slot?], moves: [Move], i: Size) {
+  require inbound.size == voyage.containers.size, i < inbound.size
+  require rules.can_make_all(voyage, port, inbound, moves)
+  require inbound[i] is not none, voyage.containers[i].destination != port
+  claim rules.after(inbound, moves)[i] == inbound[i]
     or rules.restows_in(voyage.containers, port, moves) > 0
 
   if moves.size > 0 {
-    no_move_is_free(voyage, port, arrival, moves[..moves.size - 1], i)
+    no_move_is_free(voyage, port, inbound, moves[..moves.size - 1], i)
   }
 }
 
@@ -57,14 +57,14 @@ pub proof fn no_move_is_free(voyage: Voyage, port: Size, arrival: [Slot?], moves
 pub proof fn no_move_leaves_the_bay(
   voyage: Voyage,
   port: Size,
-  arrival: [Slot?],
+  inbound: [Slot?],
   moves: [Move],
   done: Size,
   i: Size,
 ) {
-  require rules.all_suit(voyage, arrival), rules.can_make_all(voyage, port, arrival, moves)
-  require done <= moves.size, i < arrival.size
-  claim if rules.after(arrival, moves[..done])[i] is some(slot) {
+  require rules.all_suit(voyage, inbound), rules.can_make_all(voyage, port, inbound, moves)
+  require done <= moves.size, i < inbound.size
+  claim if rules.after(inbound, moves[..done])[i] is some(slot) {
     slot.stack < voyage.stacks.size
       and slot.tier < voyage.stacks[slot.stack].height
       and (slot.span != :both) == (voyage.containers[i].length == :twenty)
@@ -72,6 +72,6 @@ pub proof fn no_move_leaves_the_bay(
 
   if moves.size > 0 {
     earlier = moves[..moves.size - 1]
-    no_move_leaves_the_bay(voyage, port, arrival, earlier, min(done, earlier.size), i)
+    no_move_leaves_the_bay(voyage, port, inbound, earlier, min(done, earlier.size), i)
   }
 }

@@ -113,16 +113,16 @@ fn make_moves(edit bay: Bay, voyage: Voyage, port: Size, moves: [Move]) -> Size 
   restows
 }
 
-// The call takes the ship from this arrival to a lawful departure, and counts its restows truly.
-spec fn is_sound_call(voyage: Voyage, port: Int, arrival: [Slot?], call: Call) -> Bool {
-  rules.can_make_all(voyage, port, arrival, call.moves)
-    and call.departure == rules.after(arrival, call.moves)
+// The call takes the ship from this stowage to a lawful departure, and counts its restows truly.
+spec fn is_sound_call(voyage: Voyage, port: Int, inbound: [Slot?], call: Call) -> Bool {
+  rules.can_make_all(voyage, port, inbound, call.moves)
+    and call.departure == rules.after(inbound, call.moves)
     and rules.may_depart(voyage, port, call.departure)
     and call.restows == rules.restows_in(voyage.containers, port, call.moves)
 }
 
 // The stowage that call n begins with.
-pub spec fn arrival_at(start: Arrival, calls: [Call], n: Int) -> [Slot?] {
+pub spec fn inbound_at(start: Arrival, calls: [Call], n: Int) -> [Slot?] {
   if 0 < n <= calls.size { calls[n - 1].departure } else { start.stowage }
 }
 
@@ -131,7 +131,7 @@ pub spec fn is_sound(voyage: Voyage, start: Arrival, plan: Plan) -> Bool {
   plan.first_port == start.port
     and start.port + plan.calls.size == voyage.ports.size
     and every n, call in plan.calls {
-      is_sound_call(voyage, start.port + n, arrival_at(start, plan.calls, n), call)
+      is_sound_call(voyage, start.port + n, inbound_at(start, plan.calls, n), call)
     }
 }
 
@@ -173,13 +173,13 @@ pub fn replay(voyage: Voyage, start: Arrival, moves: [List<Move>]) -> Plan fails
   var bay = Bay.of(start.stowage) catch _ { panic("the arrival has been checked") }
   var calls = List<Call>()
   for n, port_moves in moves {
-    invariant calls.size == n and bay.stowage == arrival_at(start, calls, n)
+    invariant calls.size == n and bay.stowage == inbound_at(start, calls, n)
     invariant bay.stowage == rules.after_calls(start, moves, n)
       and rules.all_fit(voyage, bay.stowage)
 
     // Each call so far is sound, and starts from the stowage that the one before it left.
     invariant every k, call in calls {
-      is_sound_call(voyage, start.port + k, arrival_at(start, calls, k), call)
+      is_sound_call(voyage, start.port + k, inbound_at(start, calls, k), call)
         and call.moves == moves[k]
     }
 

@@ -27,20 +27,20 @@ pub spec fn is_at_or_beneath(lower: Slot, upper: Slot) -> Bool {
 }
 
 // Container i arrives and sails on, but it or something beneath it doesn't keep its slot.
-pub spec fn is_restowed(arrival: [Slot?], departure: [Slot?], i: Int) -> Bool {
-  0 <= i < arrival.size
-    and departure.size == arrival.size
+pub spec fn is_restowed(inbound: [Slot?], departure: [Slot?], i: Int) -> Bool {
+  0 <= i < inbound.size
+    and departure.size == inbound.size
     and departure[i] is not none
-    and arrival[i] is some(slot)
-    and any j, entry in arrival {
+    and inbound[i] is some(slot)
+    and any j, entry in inbound {
       entry is some(other) and is_at_or_beneath(other, slot) and departure[j] != entry
     }
 }
 
-pub spec fn restows_between(arrival: [Slot?], departure: [Slot?]) -> Int {
+pub spec fn restows_between(inbound: [Slot?], departure: [Slot?]) -> Int {
   claim result >= 0
 
-  range_list(0, arrival.size).count(i => is_restowed(arrival, departure, i))
+  range_list(0, inbound.size).count(i => is_restowed(inbound, departure, i))
 }
 
 // The restows at all the ports before this one.
@@ -81,7 +81,7 @@ pub proof fn no_plan_beats_a_bound(voyage: Voyage, start: Arrival, restows: Int,
 
   route = Route {
     legs: range_list(0, voyage.leg_count())
-      .map(leg => replay.arrival_at(start, plan.calls, leg + 1 - start.port)),
+      .map(leg => replay.inbound_at(start, plan.calls, leg + 1 - start.port)),
   }
 
   calls_cover_their_route(voyage, start, plan, route, voyage.leg_count() - start.port)

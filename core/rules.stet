@@ -146,36 +146,37 @@ pub spec fn can_make(voyage: Voyage, port: Int, stowage: [Slot?], move: Move) ->
 }
 
 // The stowage that some moves lead to.
-pub spec fn after(start: [Slot?], moves: [Move]) -> [Slot?] {
-  claim result.size == start.size
+pub spec fn after(stowage: [Slot?], moves: [Move]) -> [Slot?] {
+  claim result.size == stowage.size
 
-  move = moves.last() else return start
-  before = after(start, moves[..moves.size - 1])
+  move = moves.last() else return stowage
+  before = after(stowage, moves[..moves.size - 1])
   if move.container >= before.size { return before }
   before.with_item_at(move.container, if move.action == :place { move.slot } else { none })
 }
 
 // A crane can make each of the moves in turn.
-pub spec fn can_make_all(voyage: Voyage, port: Int, start: [Slot?], moves: [Move]) -> Bool {
+pub spec fn can_make_all(voyage: Voyage, port: Int, stowage: [Slot?], moves: [Move]) -> Bool {
   move = moves.last() else return true
   earlier = moves[..moves.size - 1]
-  can_make_all(voyage, port, start, earlier) and can_make(voyage, port, after(start, earlier), move)
+  can_make_all(voyage, port, stowage, earlier)
+    and can_make(voyage, port, after(stowage, earlier), move)
 }
 
 pub proof fn stops_at_a_bad_move(
   voyage: Voyage,
   port: Int,
-  start: [Slot?],
+  stowage: [Slot?],
   moves: [Move],
   at: Int,
 ) {
   require 0 <= at < moves.size
-  claim if can_make_all(voyage, port, start, moves) {
-    can_make(voyage, port, after(start, moves[..at]), moves[at])
+  claim if can_make_all(voyage, port, stowage, moves) {
+    can_make(voyage, port, after(stowage, moves[..at]), moves[at])
   }
 
   if at < moves.size - 1 {
-    stops_at_a_bad_move(voyage, port, start, moves[..moves.size - 1], at)
+    stops_at_a_bad_move(voyage, port, stowage, moves[..moves.size - 1], at)
   }
 }
 

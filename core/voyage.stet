@@ -33,7 +33,7 @@ pub data Voyage { ports: List<Text>, stacks: List<Stack>, containers: List<Conta
   where every container in containers { container.destination < ports.size }
 
 // Where a plan starts: a port, and the slot of each of the voyage's containers on reaching it,
-// before any move there. One that's ashore has none.
+// before any move there. One that's ashore has none. Such slots without their port are `inbound`.
 pub data Arrival { port: Size, stowage: List<Slot?> }
 
 // A whole voyage starts with an empty bay at its first port.

@@ -237,17 +237,18 @@ pub proof fn the_top_shows_if_it_blocks(
 pub fn Berth.call_at(edit self, problem: Problem, port: Size) {
   proved require @has_arrived(problem, port)
   claim @is_lifting(problem, port)
-  claim schedule.arrival(problem, port, (old self).bins()).leads_to(problem, @state(:lifting, port))
+  claim schedule.on_reaching(problem, port, (old self).bins())
+    .leads_to(problem, @state(:lifting, port))
 
-  spec start = schedule.arrival(problem, port, @bins())
+  spec reached = schedule.on_reaching(problem, port, @bins())
   @receive(problem, port)
-  prove @state(:lifting, port) == start and start.stands_after(problem, port - 1)
+  prove @state(:lifting, port) == reached and reached.stands_after(problem, port - 1)
   for s in 0..@columns.size {
     // Each lift here is forced, so it rules out no schedule.
-    invariant start.leads_to(problem, @state(:lifting, port))
+    invariant reached.leads_to(problem, @state(:lifting, port))
 
     while @columns[s].pile_to_discharge(port) is some(span) {
-      invariant @columns.size == start.bins.size and @is_discharging(problem, port, s)
+      invariant @columns.size == reached.bins.size and @is_discharging(problem, port, s)
 
       @discharge(problem, port, s, span)
     }

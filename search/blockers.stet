@@ -55,14 +55,14 @@ spec fn are_listed(stacked: [List<Size>], stowage: [Slot?], n: Int) -> Bool {
 }
 
 // A blocker that isn't restowed at a port is still a blocker when the ship leaves.
-proof fn only_a_restow_clears_one(voyage: Voyage, port: Int, arrival: [Slot?], departure: [Slot?]) {
-  require rules.may_bring(voyage, port, arrival), rules.may_depart(voyage, port, departure)
-  claim rules.blocker_count(voyage, arrival)
-    <= routes.restows_between(arrival, departure) + rules.blocker_count(voyage, departure)
+proof fn only_a_restow_clears_one(voyage: Voyage, port: Int, inbound: [Slot?], departure: [Slot?]) {
+  require rules.may_bring(voyage, port, inbound), rules.may_depart(voyage, port, departure)
+  claim rules.blocker_count(voyage, inbound)
+    <= routes.restows_between(inbound, departure) + rules.blocker_count(voyage, departure)
 
-  prove every i in 0..arrival.size {
-    if rules.is_blocker(voyage, arrival, i) {
-      routes.is_restowed(arrival, departure, i) or rules.is_blocker(voyage, departure, i)
+  prove every i in 0..inbound.size {
+    if rules.is_blocker(voyage, inbound, i) {
+      routes.is_restowed(inbound, departure, i) or rules.is_blocker(voyage, departure, i)
     }
   }
 }
@@ -75,9 +75,9 @@ proof fn a_route_clears_them(voyage: Voyage, start: Arrival, route: Route, port:
     <= routes.restows_before(route, route.legs.size) - routes.restows_before(route, port)
   decreases route.legs.size - port
 
-  arrival = route.legs[port - 1]
+  inbound = route.legs[port - 1]
   if port < route.legs.size {
-    only_a_restow_clears_one(voyage, port, arrival, route.legs[port])
+    only_a_restow_clears_one(voyage, port, inbound, route.legs[port])
     a_route_clears_them(voyage, start, route, port + 1)
   }
 }

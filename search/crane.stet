@@ -17,8 +17,8 @@ fn moves_for(action: voyage.Action, stowage: [Slot?]) -> List<Move> {
 
 // Returns the fewest moves that turn one stowage into another. A container is left alone if it
 // keeps its slot, and so does everything beneath it.
-fn moves_between(arrival: [Slot?], departure: [Slot?]) -> List<Move> {
-  var lifts = moves_for(:lift, arrival), places = moves_for(:place, departure)
+fn moves_between(inbound: [Slot?], departure: [Slot?]) -> List<Move> {
+  var lifts = moves_for(:lift, inbound), places = moves_for(:place, departure)
   lifts.sort_by(move => (move.slot.stack, move.slot.tier))
 
   var untouched = Set<Slot>()
@@ -50,9 +50,9 @@ pub fn make_plan(voyage: Voyage, start: Arrival, draft: [Stowage]) -> Plan {
 
   empty: Stowage = List.filled(voyage.containers.size, none)
   moves = List.filled_by(voyage.ports.size - start.port, n => {
-    arrival = if n > 0 { draft[n - 1][..] } else { start.stowage[..] }
+    inbound = if n > 0 { draft[n - 1][..] } else { start.stowage[..] }
     departure = if n < draft.size { draft[n][..] } else { empty[..] }
-    moves_between(arrival, departure)
+    moves_between(inbound, departure)
   })
 
   replay.replay(voyage, start, moves) catch violation {

@@ -108,7 +108,7 @@ fn Search.arrive(edit self, port: Size, allowed: Size, depth: Int) -> Bool fails
   claim if succeeds and not result {
     port < @problem.loads.size
       and @berth.quay == old @berth.quay
-      and schedule.arrival(@problem, port, (old @berth).bins()).is_dead(@problem, allowed)
+      and schedule.on_reaching(@problem, port, (old @berth).bins()).is_dead(@problem, allowed)
   }
 
   if port == @problem.loads.size { return true }

@@ -32,9 +32,9 @@ fn reach(edit costs: Map<Piles, Int>, bay: Piles, restows: Int) -> Bool {
   true
 }
 
-// Returns all that lifting can leave of these arrivals, with the restows so far.
-fn lift(items: [Item], port: Size, arrivals: Map<Piles, Int>) -> Map<Piles, Int> {
-  var costs = copy arrivals, pending = arrivals.keys()
+// Returns all that lifting can leave of these bays, with the restows so far.
+fn lift(items: [Item], port: Size, bays: Map<Piles, Int>) -> Map<Piles, Int> {
+  var costs = copy bays, pending = bays.keys()
   while pending.pop() is some(bay) {
     for at, pile in bay {
       top = pile.last() else continue

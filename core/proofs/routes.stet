@@ -23,13 +23,13 @@ proof fn buried_is_covered(stowage: [Slot?], i: Int, upper: Slot, j: Int, lower:
   }
 }
 
-proof fn moves_keep_the_bay_stable(voyage: Voyage, port: Int, arrival: [Slot?], moves: [Move]) {
-  require rules.is_stable(arrival), rules.can_make_all(voyage, port, arrival, moves)
-  claim rules.is_stable(rules.after(arrival, moves))
+proof fn moves_keep_the_bay_stable(voyage: Voyage, port: Int, inbound: [Slot?], moves: [Move]) {
+  require rules.is_stable(inbound), rules.can_make_all(voyage, port, inbound, moves)
+  claim rules.is_stable(rules.after(inbound, moves))
 
   if moves.last() is some(move) {
     earlier = moves[..moves.size - 1]
-    moves_keep_the_bay_stable(voyage, port, arrival, earlier)
+    moves_keep_the_bay_stable(voyage, port, inbound, earlier)
   }
 }
 
@@ -41,24 +41,24 @@ spec fn lifts(moves: [Move], i: Int) -> Bool {
 proof fn stays_beneath(
   voyage: Voyage,
   port: Int,
-  arrival: [Slot?],
+  inbound: [Slot?],
   moves: [Move],
   i: Int,
   upper: Slot,
   j: Int,
   lower: Slot,
 ) {
-  require rules.is_stable(arrival), rules.can_make_all(voyage, port, arrival, moves)
-  require 0 <= i < arrival.size, 0 <= j < arrival.size, arrival[i] == upper, arrival[j] == lower
+  require rules.is_stable(inbound), rules.can_make_all(voyage, port, inbound, moves)
+  require 0 <= i < inbound.size, 0 <= j < inbound.size, inbound[i] == upper, inbound[j] == lower
   require is_at_or_beneath(lower, upper), not lifts(moves, i)
-  claim rules.after(arrival, moves)[i] == upper and rules.after(arrival, moves)[j] == lower
+  claim rules.after(inbound, moves)[i] == upper and rules.after(inbound, moves)[j] == lower
 
   if moves.size > 0 {
     earlier = moves[..moves.size - 1]
-    stays_beneath(voyage, port, arrival, earlier, i, upper, j, lower)
-    moves_keep_the_bay_stable(voyage, port, arrival, earlier)
+    stays_beneath(voyage, port, inbound, earlier, i, upper, j, lower)
+    moves_keep_the_bay_stable(voyage, port, inbound, earlier)
     if lower.tier < upper.tier {
-      buried_is_covered(rules.after(arrival, earlier), i, upper, j, lower)
+      buried_is_covered(rules.after(inbound, earlier), i, upper, j, lower)
     }
   }
 }
@@ -86,23 +86,23 @@ proof fn each_lifted_container_counts(voyage: Voyage, port: Int, moves: [Move]) 
   }
 }
 
-proof fn moves_cover_their_restows(voyage: Voyage, port: Int, arrival: [Slot?], moves: [Move]) {
-  spec departure = rules.after(arrival, moves)
+proof fn moves_cover_their_restows(voyage: Voyage, port: Int, inbound: [Slot?], moves: [Move]) {
+  spec departure = rules.after(inbound, moves)
 
-  require rules.is_stable(arrival), rules.can_make_all(voyage, port, arrival, moves)
+  require rules.is_stable(inbound), rules.can_make_all(voyage, port, inbound, moves)
   require rules.may_depart(voyage, port, departure)
 
-  claim restows_between(arrival, departure) <= rules.restows_in(voyage.containers, port, moves)
+  claim restows_between(inbound, departure) <= rules.restows_in(voyage.containers, port, moves)
 
-  prove every i in 0..arrival.size {
-    if is_restowed(arrival, departure, i) { is_lifted_early(voyage, port, moves, i) }
+  prove every i in 0..inbound.size {
+    if is_restowed(inbound, departure, i) { is_lifted_early(voyage, port, moves, i) }
   } by {
-    if arrival[i] is some(upper) and not lifts(moves, i) {
-      prove every j, entry in arrival {
+    if inbound[i] is some(upper) and not lifts(moves, i) {
+      prove every j, entry in inbound {
         if entry is some(lower) and is_at_or_beneath(lower, upper) { departure[j] == entry }
       } by {
         if entry is some(lower) {
-          stays_beneath(voyage, port, arrival, moves, i, upper, j, lower)
+          stays_beneath(voyage, port, inbound, moves, i, upper, j, lower)
         }
       }
     }
@@ -116,7 +116,7 @@ proof fn calls_cover_their_route(voyage: Voyage, start: Arrival, plan: Plan, rou
   require replay.is_sound(voyage, start, plan), rules.is_stable(start.stowage)
   require 0 <= n, start.port + n <= route.legs.size <= voyage.ports.size
   require every leg, stowage in route.legs {
-    stowage == replay.arrival_at(start, plan.calls, leg + 1 - start.port)
+    stowage == replay.inbound_at(start, plan.calls, leg + 1 - start.port)
   }
 
   claim restows_before(route, start.port + n) - restows_before(route, start.port)
@@ -127,7 +127,7 @@ proof fn calls_cover_their_route(voyage: Voyage, start: Arrival, plan: Plan, rou
     moves_cover_their_restows(
       voyage,
       start.port + n - 1,
-      replay.arrival_at(start, plan.calls, n - 1),
+      replay.inbound_at(start, plan.calls, n - 1),
       plan.calls[n - 1].moves,
     )
   }

@@ -134,18 +134,18 @@ proof fn narrowing_adds_no_restows(
   voyage: Voyage,
   first_leg: Int,
   last_leg: Int,
-  arrival: [Slot?],
+  inbound: [Slot?],
   departure: [Slot?],
 ) {
-  require arrival.size == voyage.containers.size, departure.size == arrival.size
+  require inbound.size == voyage.containers.size, departure.size == inbound.size
 
   spec picked = picks(voyage, first_leg, last_leg, voyage.containers.size)
-  claim routes.restows_between(narrow(arrival, picked), narrow(departure, picked))
-    <= routes.restows_between(arrival, departure)
+  claim routes.restows_between(narrow(inbound, picked), narrow(departure, picked))
+    <= routes.restows_between(inbound, departure)
 
   prove every k, i in picked {
-    if routes.is_restowed(narrow(arrival, picked), narrow(departure, picked), k) {
-      routes.is_restowed(arrival, departure, i)
+    if routes.is_restowed(narrow(inbound, picked), narrow(departure, picked), k) {
+      routes.is_restowed(inbound, departure, i)
     }
   }
 
@@ -153,13 +153,13 @@ proof fn narrowing_adds_no_restows(
     voyage,
     first_leg,
     last_leg,
-    arrival.size,
-    i => Int(routes.is_restowed(arrival, departure, i)),
+    inbound.size,
+    i => Int(routes.is_restowed(inbound, departure, i)),
   )
   capacity.sum_by_index(
     picked,
-    i => Int(routes.is_restowed(arrival, departure, i)),
-    k => Int(0 <= k < picked.size and routes.is_restowed(arrival, departure, picked[k])),
+    i => Int(routes.is_restowed(inbound, departure, i)),
+    k => Int(0 <= k < picked.size and routes.is_restowed(inbound, departure, picked[k])),
   )
 }
 

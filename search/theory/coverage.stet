@@ -10,23 +10,23 @@ import ./schedule { History, Schedule, State, Stay }
 import ./stowages { is_aboard, is_part_of, kind_at, piles_of }
 
 // The containers that a crane needn't touch between two legs.
-spec fn untouched(arrival: [Slot?], departure: [Slot?]) -> [Slot?] {
-  range_list(0, arrival.size).map(i => {
-    if is_aboard(arrival, i)
+spec fn untouched(inbound: [Slot?], departure: [Slot?]) -> [Slot?] {
+  range_list(0, inbound.size).map(i => {
+    if is_aboard(inbound, i)
         and is_aboard(departure, i)
-        and not routes.is_restowed(arrival, departure, i) {
-      arrival[i]
+        and not routes.is_restowed(inbound, departure, i) {
+      inbound[i]
     } else {
       none
     }
   })
 }
 
-proof fn the_untouched_stand(voyage: Voyage, arrival: [Slot?], departure: [Slot?]) {
-  require rules.is_stable(arrival), rules.all_fit(voyage, arrival), departure.size == arrival.size
+proof fn the_untouched_stand(voyage: Voyage, inbound: [Slot?], departure: [Slot?]) {
+  require rules.is_stable(inbound), rules.all_fit(voyage, inbound), departure.size == inbound.size
 
-  spec kept = untouched(arrival, departure)
-  claim is_part_of(kept, arrival) and is_part_of(kept, departure)
+  spec kept = untouched(inbound, departure)
+  claim is_part_of(kept, inbound) and is_part_of(kept, departure)
   claim rules.is_stable(kept) and rules.all_fit(voyage, kept)
 }
 
@@ -104,7 +104,7 @@ proof fn a_history_follows(problem: Problem, voyage: Voyage, start: Arrival, rou
     a_leg_brings_its_cargo(problem, voyage, start, route, port - 1)
     the_untouched_stand(voyage, route.legs[port - 1], route.legs[port])
 
-    // What's untouched is a base of both the arrival and the departure.
+    // What's untouched is a base of both the inbound stowage and the departure.
     stowages.a_part_is_a_base(problem, kept, route.legs[port - 1], s, voyage.stacks[s].height)
     stowages.a_part_is_a_base(problem, kept, route.legs[port], s, voyage.stacks[s].height)
   }
@@ -143,22 +143,22 @@ proof fn cargo_is_brought_or_loaded(
   problem: Problem,
   voyage: Voyage,
   port: Int,
-  arrival: [Slot?],
+  inbound: [Slot?],
   departure: [Slot?],
   kind: Int,
   n: Int,
 ) {
   require problem.is_for(voyage),
-    has_cargo_of(voyage, port - 1, arrival),
+    has_cargo_of(voyage, port - 1, inbound),
     has_cargo_of(voyage, port, departure)
   require problem.destination(kind) > port, 0 <= n <= voyage.containers.size
   claim count_aboard(problem, departure, kind, n)
-    == count_aboard(problem, arrival, kind, n)
+    == count_aboard(problem, inbound, kind, n)
       + starting(voyage, port, n).count(i => kind_at(problem, i) == kind)
   decreases n
 
   if n > 0 {
-    cargo_is_brought_or_loaded(problem, voyage, port, arrival, departure, kind, n - 1)
+    cargo_is_brought_or_loaded(problem, voyage, port, inbound, departure, kind, n - 1)
   }
 }
 
@@ -228,23 +228,23 @@ proof fn the_rest_are_restowed(
   problem: Problem,
   voyage: Voyage,
   port: Int,
-  arrival: [Slot?],
+  inbound: [Slot?],
   departure: [Slot?],
 ) {
   require problem.is_for(voyage),
-    has_cargo_of(voyage, port - 1, arrival),
+    has_cargo_of(voyage, port - 1, inbound),
     has_cargo_of(voyage, port, departure)
-  require arrival.size == voyage.containers.size, departure.size == arrival.size
+  require inbound.size == voyage.containers.size, departure.size == inbound.size
 
-  spec kept = untouched(arrival, departure)
-  claim count_sailing_on(problem, arrival, port)
-    == count_sailing_on(problem, kept, port) + routes.restows_between(arrival, departure)
+  spec kept = untouched(inbound, departure)
+  claim count_sailing_on(problem, inbound, port)
+    == count_sailing_on(problem, kept, port) + routes.restows_between(inbound, departure)
 
   capacity.sum_of_two(
-    range_list(0, arrival.size),
-    i => sails_on(problem, arrival, port, i),
+    range_list(0, inbound.size),
+    i => sails_on(problem, inbound, port, i),
     i => sails_on(problem, kept, port, i),
-    i => Int(routes.is_restowed(arrival, departure, i)),
+    i => Int(routes.is_restowed(inbound, departure, i)),
   )
 }
 
@@ -262,19 +262,19 @@ proof fn a_port_has_its_restows(
     == histories.sum(history => history.at(port).kept.staying(problem, port))
       + routes.restows_between(route.legs[port - 1], route.legs[port])
 
-  arrival = route.legs[port - 1]
+  inbound = route.legs[port - 1]
   departure = route.legs[port]
-  the_untouched_stand(voyage, arrival, departure)
-  stacks_sail_on(problem, voyage, arrival, port, histories, history => history.at(port - 1).sails)
+  the_untouched_stand(voyage, inbound, departure)
+  stacks_sail_on(problem, voyage, inbound, port, histories, history => history.at(port - 1).sails)
   stacks_sail_on(
     problem,
     voyage,
-    untouched(arrival, departure),
+    untouched(inbound, departure),
     port,
     histories,
     history => history.at(port).kept,
   )
-  the_rest_are_restowed(problem, voyage, port, arrival, departure)
+  the_rest_are_restowed(problem, voyage, port, inbound, departure)
 }
 
 proof fn later_ports_have_their_restows(
@@ -304,7 +304,7 @@ proof fn later_ports_have_their_restows(
 }
 
 spec fn first_state(problem: Problem, voyage: Voyage, start: Arrival) -> State {
-  schedule.arrival(problem, start.port, stowages.bins_of(problem, voyage, start.stowage))
+  schedule.on_reaching(problem, start.port, stowages.bins_of(problem, voyage, start.stowage))
 }
 
 // The search starts with the restows of these blockers paid for.

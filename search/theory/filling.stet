@@ -255,7 +255,7 @@ pub proof fn a_pile_ends_or_grows(
 // Once every stack is filled, what remains is to arrive at the next port.
 pub proof fn sailing_comes_next(problem: Problem, state: State, bases: [Bin], allowed: Int) {
   spec port = state.port
-  spec next = schedule.arrival(problem, port + 1, state.bins)
+  spec next = schedule.on_reaching(problem, port + 1, state.bins)
 
   require state.stage == :filling, port + 1 < problem.loads.size, next.is_dead(problem, allowed)
 

@@ -85,7 +85,7 @@ pub spec fn state_of(problem: Problem, words: [u32]) -> State {
   opaque
 
   key = numbers(words)
-  if key.size < 3 { return schedule.arrival(problem, 0, []) }
+  if key.size < 3 { return schedule.on_reaching(problem, 0, []) }
   (bins, pairs) = read_bins(key[3..], key[2])
   quay = range_list(0, problem.kinds.size).map(kind => read_count(pairs, kind))
   State { stage: if key[0] == 1 { :filling } else { :lifting }, port: key[1], bins, quay }

@@ -263,7 +263,7 @@ pub proof fn no_cost_is_negative(problem: Problem, state: State, allowed: Int, s
 }
 
 // The ship has reached this port, and what starts its journey there is on the quay.
-pub spec fn arrival(problem: Problem, port: Int, bins: [Bin]) -> State {
+pub spec fn on_reaching(problem: Problem, port: Int, bins: [Bin]) -> State {
   quay = range_list(0, problem.kinds.size).map(kind => problem.loaded(port, kind))
   State { stage: :lifting, port, bins, quay }
 }
