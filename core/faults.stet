@@ -99,19 +99,25 @@ pub spec fn is_true_of_call(
 // many or too few lists of moves come before any other fault, and name the first without a match.
 pub spec fn is_true(
   voyage: Voyage,
-  start: Arrival,
+  arrival: Arrival,
   moves: [List<Move>],
   violation: Violation,
 ) -> Bool {
   port = violation.port
-  end = start.port + moves.size
+  end = arrival.port + moves.size
   if end != voyage.ports.size {
     return violation.fault == :wrong_port_count and port == min(end, voyage.ports.size)
   }
 
-  n = port - start.port
+  n = port - arrival.port
   0 <= n < moves.size
-    and (every earlier in 0..n { rules.is_lawful_at(voyage, start, moves, earlier) })
-    and not rules.is_lawful_at(voyage, start, moves, n)
-    and is_true_of_call(voyage, port, rules.after_calls(start, moves, n), moves[n], violation.fault)
+    and (every earlier in 0..n { rules.is_lawful_at(voyage, arrival, moves, earlier) })
+    and not rules.is_lawful_at(voyage, arrival, moves, n)
+    and is_true_of_call(
+      voyage,
+      port,
+      rules.after_calls(arrival, moves, n),
+      moves[n],
+      violation.fault,
+    )
 }

@@ -34,8 +34,8 @@ spec fn is_just_below(lower: Slot, upper: Slot) -> Bool {
   lower.stack == upper.stack and lower.tier + 1 == upper.tier
 }
 
-pub proof fn nothing_is_left_aboard(voyage: Voyage, start: Arrival, plan: Plan) {
-  require replay.is_sound(voyage, start, plan), plan.calls.size > 0
+pub proof fn nothing_is_left_aboard(voyage: Voyage, arrival: Arrival, plan: Plan) {
+  require replay.is_sound(voyage, arrival, plan), plan.calls.size > 0
   claim every entry in plan.calls[plan.calls.size - 1].departure { entry is none }
 }
 

@@ -122,16 +122,16 @@ spec fn is_sound_call(voyage: Voyage, port: Int, inbound: [Slot?], call: Call) -
 }
 
 // The stowage that call n begins with.
-pub spec fn inbound_at(start: Arrival, calls: [Call], n: Int) -> [Slot?] {
-  if 0 < n <= calls.size { calls[n - 1].departure } else { start.stowage }
+pub spec fn inbound_at(arrival: Arrival, calls: [Call], n: Int) -> [Slot?] {
+  if 0 < n <= calls.size { calls[n - 1].departure } else { arrival.stowage }
 }
 
 // The plan begins with just this stowage, and keeps every rule at that port and each later one.
-pub spec fn is_sound(voyage: Voyage, start: Arrival, plan: Plan) -> Bool {
-  plan.first_port == start.port
-    and start.port + plan.calls.size == voyage.ports.size
+pub spec fn is_sound(voyage: Voyage, arrival: Arrival, plan: Plan) -> Bool {
+  plan.first_port == arrival.port
+    and arrival.port + plan.calls.size == voyage.ports.size
     and every n, call in plan.calls {
-      is_sound_call(voyage, start.port + n, inbound_at(start, plan.calls, n), call)
+      is_sound_call(voyage, arrival.port + n, inbound_at(arrival, plan.calls, n), call)
     }
 }
 
@@ -155,35 +155,35 @@ fn make_call(edit bay: Bay, voyage: Voyage, port: Size, moves: [Move]) -> Call f
   Call { moves, departure: bay.stowage, restows }
 }
 
-// Takes a list of moves for each port from the start on, and returns the plan that they make.
-pub fn replay(voyage: Voyage, start: Arrival, moves: [List<Move>]) -> Plan fails Violation {
-  proved require rules.may_bring(voyage, start.port, start.stowage)
-  claim succeeds == rules.is_lawful(voyage, start, moves)
-  claim if fails violation { faults.is_true(voyage, start, moves, violation) }
-  claim if succeeds { is_sound(voyage, start, result) }
+// Takes a list of moves for each port from the arrival on, and returns the plan that they make.
+pub fn replay(voyage: Voyage, arrival: Arrival, moves: [List<Move>]) -> Plan fails Violation {
+  proved require rules.may_bring(voyage, arrival.port, arrival.stowage)
+  claim succeeds == rules.is_lawful(voyage, arrival, moves)
+  claim if fails violation { faults.is_true(voyage, arrival, moves, violation) }
+  claim if succeeds { is_sound(voyage, arrival, result) }
   claim if succeeds {
     every n, call in result.calls { call.moves == moves[n] }
   }
 
-  end = start.port + moves.size
+  end = arrival.port + moves.size
   if end != voyage.ports.size {
     fail Violation { port: min(end, voyage.ports.size), fault: :wrong_port_count }
   }
 
-  var bay = Bay.of(start.stowage) catch _ { panic("the arrival has been checked") }
+  var bay = Bay.of(arrival.stowage) catch _ { panic("the arrival has been checked") }
   var calls = List<Call>()
   for n, port_moves in moves {
-    invariant calls.size == n and bay.stowage == inbound_at(start, calls, n)
-    invariant bay.stowage == rules.after_calls(start, moves, n)
+    invariant calls.size == n and bay.stowage == inbound_at(arrival, calls, n)
+    invariant bay.stowage == rules.after_calls(arrival, moves, n)
       and rules.all_fit(voyage, bay.stowage)
 
     // Each call so far is sound, and starts from the stowage that the one before it left.
     invariant every k, call in calls {
-      is_sound_call(voyage, start.port + k, inbound_at(start, calls, k), call)
+      is_sound_call(voyage, arrival.port + k, inbound_at(arrival, calls, k), call)
         and call.moves == moves[k]
     }
 
-    port = start.port + n
+    port = arrival.port + n
     call = make_call(edit bay, voyage, port, port_moves) catch fault {
       fail Violation { port, fault }
     }
@@ -191,5 +191,5 @@ pub fn replay(voyage: Voyage, start: Arrival, moves: [List<Move>]) -> Plan fails
     calls.push(call)
   }
 
-  Plan { first_port: start.port, restows: calls.sum(call => call.restows), calls }
+  Plan { first_port: arrival.port, restows: calls.sum(call => call.restows), calls }
 }

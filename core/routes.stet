@@ -9,14 +9,14 @@ import ./voyage { Arrival, Move, Slot, Voyage }
 // A stowage for each leg.
 pub spec data Route { legs: List<List<Slot?>> }
 
-// The route reaches the start with its stowage, and keeps the rules from there on. Its earlier legs
-// don't matter.
-pub spec fn is_lawful(voyage: Voyage, start: Arrival, route: Route) -> Bool {
+// The route reaches the arrival's port with its stowage, and keeps the rules from there on. Its
+// earlier legs don't matter.
+pub spec fn is_lawful(voyage: Voyage, arrival: Arrival, route: Route) -> Bool {
   route.legs.size == voyage.leg_count()
-    and start.port <= route.legs.size
-    and (start.port == 0 or route.legs[start.port - 1] == start.stowage)
+    and arrival.port <= route.legs.size
+    and (arrival.port == 0 or route.legs[arrival.port - 1] == arrival.stowage)
     and every leg, stowage in route.legs {
-      leg < start.port or rules.may_depart(voyage, leg, stowage)
+      leg < arrival.port or rules.may_depart(voyage, leg, stowage)
     }
 }
 
@@ -57,43 +57,43 @@ pub spec fn restows_before(route: Route, port: Int) -> Int {
 // Every lawful route has at least this many restows at the ports from `first` up to `end`.
 pub spec fn needs_within(
   voyage: Voyage,
-  start: Arrival,
+  arrival: Arrival,
   first: Int,
   end: Int,
   restows: Int,
 ) -> Bool {
   every route: Route {
-    if is_lawful(voyage, start, route) {
+    if is_lawful(voyage, arrival, route) {
       restows <= restows_before(route, end) - restows_before(route, first)
     }
   }
 }
 
-// Every lawful route has at least this many restows from the start on.
-pub spec fn needs(voyage: Voyage, start: Arrival, restows: Int) -> Bool {
-  needs_within(voyage, start, max(start.port, 1), voyage.leg_count(), restows)
+// Every lawful route has at least this many restows from the arrival on.
+pub spec fn needs(voyage: Voyage, arrival: Arrival, restows: Int) -> Bool {
+  needs_within(voyage, arrival, max(arrival.port, 1), voyage.leg_count(), restows)
 }
 
-pub proof fn no_plan_beats_a_bound(voyage: Voyage, start: Arrival, restows: Int, plan: Plan) {
-  require rules.may_bring(voyage, start.port, start.stowage), start.port <= voyage.leg_count()
-  require needs(voyage, start, restows), replay.is_sound(voyage, start, plan)
+pub proof fn no_plan_beats_a_bound(voyage: Voyage, arrival: Arrival, restows: Int, plan: Plan) {
+  require rules.may_bring(voyage, arrival.port, arrival.stowage), arrival.port <= voyage.leg_count()
+  require needs(voyage, arrival, restows), replay.is_sound(voyage, arrival, plan)
   claim restows <= plan.restows
 
   route = Route {
     legs: range_list(0, voyage.leg_count())
-      .map(leg => replay.inbound_at(start, plan.calls, leg + 1 - start.port)),
+      .map(leg => replay.inbound_at(arrival, plan.calls, leg + 1 - arrival.port)),
   }
 
-  calls_cover_their_route(voyage, start, plan, route, voyage.leg_count() - start.port)
+  calls_cover_their_route(voyage, arrival, plan, route, voyage.leg_count() - arrival.port)
 }
 
 // One leg has no port to restow at, so if it needs a restow, that's because it can't be stowed.
-pub proof fn one_leg_needs_no_restow(voyage: Voyage, start: Arrival) {
-  require voyage.leg_count() == 1, start.port == 0, needs(voyage, start, 1)
+pub proof fn one_leg_needs_no_restow(voyage: Voyage, arrival: Arrival) {
+  require voyage.leg_count() == 1, arrival.port == 0, needs(voyage, arrival, 1)
   claim rules.is_stuck(voyage, 0)
 
   prove every stowage: rules.Stowage { not rules.may_depart(voyage, 0, stowage) } by {
-    prove not is_lawful(voyage, start, Route { legs: [stowage] })
+    prove not is_lawful(voyage, arrival, Route { legs: [stowage] })
   }
 }
 

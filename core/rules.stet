@@ -130,8 +130,8 @@ pub spec fn may_bring(voyage: Voyage, port: Int, stowage: [Slot?]) -> Bool {
   }
 }
 
-pub spec fn may_arrive(voyage: Voyage, start: Arrival) -> Bool {
-  start.port < voyage.ports.size and may_bring(voyage, start.port, start.stowage)
+pub spec fn may_arrive(voyage: Voyage, arrival: Arrival) -> Bool {
+  arrival.port < voyage.ports.size and may_bring(voyage, arrival.port, arrival.stowage)
 }
 
 // A crane can only place a container that's due to sail from this port, in a slot that it fits.
@@ -250,23 +250,23 @@ pub spec fn blocker_count(voyage: Voyage, stowage: [Slot?]) -> Int {
 }
 
 // The stowage once the ship has made n calls, given a list of moves for each.
-pub spec fn after_calls(start: Arrival, moves: [List<Move>], n: Int) -> [Slot?] {
-  claim result.size == start.stowage.size
+pub spec fn after_calls(arrival: Arrival, moves: [List<Move>], n: Int) -> [Slot?] {
+  claim result.size == arrival.stowage.size
 
-  if not (0 < n <= moves.size) { return start.stowage }
-  after(after_calls(start, moves, n - 1), moves[n - 1])
+  if not (0 < n <= moves.size) { return arrival.stowage }
+  after(after_calls(arrival, moves, n - 1), moves[n - 1])
 }
 
 // A crane can make the moves of call n, and the ship may then leave.
-pub spec fn is_lawful_at(voyage: Voyage, start: Arrival, moves: [List<Move>], n: Int) -> Bool {
-  stowage = after_calls(start, moves, n)
+pub spec fn is_lawful_at(voyage: Voyage, arrival: Arrival, moves: [List<Move>], n: Int) -> Bool {
+  stowage = after_calls(arrival, moves, n)
   0 <= n < moves.size
-    and can_make_all(voyage, start.port + n, stowage, moves[n])
-    and may_depart(voyage, start.port + n, after(stowage, moves[n]))
+    and can_make_all(voyage, arrival.port + n, stowage, moves[n])
+    and may_depart(voyage, arrival.port + n, after(stowage, moves[n]))
 }
 
-// There's a list of moves for each port from the start on, and they keep every rule.
-pub spec fn is_lawful(voyage: Voyage, start: Arrival, moves: [List<Move>]) -> Bool {
-  start.port + moves.size == voyage.ports.size
-    and every n in 0..moves.size { is_lawful_at(voyage, start, moves, n) }
+// There's a list of moves for each port from the arrival on, and they keep every rule.
+pub spec fn is_lawful(voyage: Voyage, arrival: Arrival, moves: [List<Move>]) -> Bool {
+  arrival.port + moves.size == voyage.ports.size
+    and every n in 0..moves.size { is_lawful_at(voyage, arrival, moves, n) }
 }

@@ -63,16 +63,16 @@ pub type Annealer {
   best_restows: Int? = none,
 }
 
-pub fn Annealer.new(voyage: Voyage, start: Arrival) -> Annealer {
+pub fn Annealer.new(voyage: Voyage, arrival: Arrival) -> Annealer {
   require not voyage.stacks.is_empty()
-    or voyage.containers.all(container => container.destination < start.port)
+    or voyage.containers.all(container => container.destination < arrival.port)
 
-  legs_sailed = min(start.port, 1)
-  skipped = start.port - legs_sailed
+  legs_sailed = min(arrival.port, 1)
+  skipped = arrival.port - legs_sailed
   leg_count = voyage.leg_count() - skipped
   var to_load = List<Ride>(), arrived = List.filled(voyage.stacks.size, Lane {})
   for i, container in voyage.containers {
-    if container.destination < start.port { continue }
+    if container.destination < arrival.port { continue }
     ride = Ride {
       container: i,
       from: max(container.origin - skipped, 0),
@@ -82,7 +82,7 @@ pub fn Annealer.new(voyage: Voyage, start: Arrival) -> Annealer {
       is_reefer: container.is_reefer,
     }
 
-    if start.stowage[i] is some(slot) {
+    if arrival.stowage[i] is some(slot) {
       arrived[slot.stack].insert(Ride { ..ride, span: slot.span, arrival_tier: slot.tier })
     } else {
       to_load.push(ride)
@@ -90,7 +90,7 @@ pub fn Annealer.new(voyage: Voyage, start: Arrival) -> Annealer {
   }
 
   to_load.sort_by(ride => (-ride.from, ride.to, ride.span != :both, ride.is_reefer))
-  style: Style = if start.port == 0 { :from_empty } else { :from_arrival }
+  style: Style = if arrival.port == 0 { :from_empty } else { :from_arrival }
   if style == :from_arrival { to_load.sort_by(ride => ride.is_reefer) }
   var annealer = Annealer {
     style,

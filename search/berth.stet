@@ -73,21 +73,21 @@ pub spec fn Berth.is_one_above(
 }
 
 // The berth on arrival, before any move.
-pub fn Berth.of(problem: Problem, voyage: Voyage, start: Arrival) -> Berth {
-  proved require problem.is_for(voyage), start.port <= problem.loads.size
-  proved require rules.may_bring(voyage, start.port, start.stowage)
-  claim result.has_arrived(problem, start.port)
-  claim result.bins() == stowages.bins_of(problem, voyage, start.stowage)
+pub fn Berth.of(problem: Problem, voyage: Voyage, arrival: Arrival) -> Berth {
+  proved require problem.is_for(voyage), arrival.port <= problem.loads.size
+  proved require rules.may_bring(voyage, arrival.port, arrival.stowage)
+  claim result.has_arrived(problem, arrival.port)
+  claim result.bins() == stowages.bins_of(problem, voyage, arrival.stowage)
 
   prove schedule.all_stand(
     problem,
-    start.port - 1,
-    stowages.bins_of(problem, voyage, start.stowage),
+    arrival.port - 1,
+    stowages.bins_of(problem, voyage, arrival.stowage),
   ) by {
-    stowages.bins_stand(problem, voyage, start.port, start.stowage)
+    stowages.bins_stand(problem, voyage, arrival.port, arrival.stowage)
   }
 
-  bay = Bay.of(start.stowage) catch _ { panic("the arrival has been checked") }
+  bay = Bay.of(arrival.stowage) catch _ { panic("the arrival has been checked") }
   Berth {
     columns: List.filled_by(
       voyage.stacks.size,

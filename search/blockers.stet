@@ -5,20 +5,20 @@ import ../core/routes { Route }
 import ../core/rules
 import ../core/voyage { Arrival, Slot, Voyage }
 
-pub fn count(voyage: Voyage, start: Arrival) -> Size {
-  proved require rules.may_bring(voyage, start.port, start.stowage)
-  claim result == rules.blocker_count(voyage, start.stowage)
-  claim routes.needs(voyage, start, result) by { each_is_restowed(voyage, start) }
+pub fn count(voyage: Voyage, arrival: Arrival) -> Size {
+  proved require rules.may_bring(voyage, arrival.port, arrival.stowage)
+  claim result == rules.blocker_count(voyage, arrival.stowage)
+  claim routes.needs(voyage, arrival, result) by { each_is_restowed(voyage, arrival) }
 
-  stacked = by_stack(voyage.stacks.size, start.stowage)
+  stacked = by_stack(voyage.stacks.size, arrival.stowage)
   var total: Size = 0
-  for i, entry in start.stowage {
-    invariant total == range_list(0, i).count(k => rules.is_blocker(voyage, start.stowage, k))
+  for i, entry in arrival.stowage {
+    invariant total == range_list(0, i).count(k => rules.is_blocker(voyage, arrival.stowage, k))
 
     upper = entry else continue
     destination = voyage.containers[i].destination
     is_blocker = stacked[upper.stack].any(j => {
-      start.stowage[j] is some(lower)
+      arrival.stowage[j] is some(lower)
         and lower.tier < upper.tier
         and lower.span.overlaps(upper.span)
         and voyage.containers[j].destination < destination
@@ -68,8 +68,8 @@ proof fn only_a_restow_clears_one(voyage: Voyage, port: Int, inbound: [Slot?], d
 }
 
 // Nothing blocks at the last port, so they're all restowed on the way.
-proof fn a_route_clears_them(voyage: Voyage, start: Arrival, route: Route, port: Int) {
-  require routes.is_lawful(voyage, start, route), max(start.port, 1) <= port <= route.legs.size
+proof fn a_route_clears_them(voyage: Voyage, arrival: Arrival, route: Route, port: Int) {
+  require routes.is_lawful(voyage, arrival, route), max(arrival.port, 1) <= port <= route.legs.size
   require rules.may_bring(voyage, port, route.legs[port - 1])
   claim rules.blocker_count(voyage, route.legs[port - 1])
     <= routes.restows_before(route, route.legs.size) - routes.restows_before(route, port)
@@ -78,28 +78,28 @@ proof fn a_route_clears_them(voyage: Voyage, start: Arrival, route: Route, port:
   inbound = route.legs[port - 1]
   if port < route.legs.size {
     only_a_restow_clears_one(voyage, port, inbound, route.legs[port])
-    a_route_clears_them(voyage, start, route, port + 1)
+    a_route_clears_them(voyage, arrival, route, port + 1)
   }
 }
 
-proof fn each_is_restowed(voyage: Voyage, start: Arrival) {
-  require rules.may_bring(voyage, start.port, start.stowage)
+proof fn each_is_restowed(voyage: Voyage, arrival: Arrival) {
+  require rules.may_bring(voyage, arrival.port, arrival.stowage)
 
-  spec blockers = rules.blocker_count(voyage, start.stowage)
-  claim routes.needs(voyage, start, blockers)
+  spec blockers = rules.blocker_count(voyage, arrival.stowage)
+  claim routes.needs(voyage, arrival, blockers)
 
-  if start.port == 0 {
+  if arrival.port == 0 {
     // The bay is empty on reaching the first port.
-    prove every i in 0..start.stowage.size { not rules.is_blocker(voyage, start.stowage, i) }
+    prove every i in 0..arrival.stowage.size { not rules.is_blocker(voyage, arrival.stowage, i) }
   } else {
     prove every route: Route {
-      if routes.is_lawful(voyage, start, route) {
+      if routes.is_lawful(voyage, arrival, route) {
         blockers
           <= routes.restows_before(route, route.legs.size)
-            - routes.restows_before(route, start.port)
+            - routes.restows_before(route, arrival.port)
       }
     } by {
-      a_route_clears_them(voyage, start, route, start.port)
+      a_route_clears_them(voyage, arrival, route, arrival.port)
     }
   }
 }

@@ -2,9 +2,9 @@ import ../core/samples { forty, slot_at, stack, voyage_of }
 import ./model
 
 // Stows each leg with no thought for the others, which gives the bounds something to rise to.
-fn careless_plan(voyage: Voyage, start: Arrival) -> Plan? {
+fn careless_plan(voyage: Voyage, arrival: Arrival) -> Plan? {
   var draft: Draft = []
-  for leg in start.port..voyage.leg_count() {
+  for leg in arrival.port..voyage.leg_count() {
     short = excerpt.of(voyage, leg, leg)
     var search = exact.Search.new(short, Arrival.empty(short))
     var budget = Budget { steps: 1 << 30 }
@@ -12,7 +12,7 @@ fn careless_plan(voyage: Voyage, start: Arrival) -> Plan? {
     draft.push(excerpt.widen(voyage, leg, leg, stowages[0]))
   }
 
-  crane.make_plan(voyage, start, draft)
+  crane.make_plan(voyage, arrival, draft)
 }
 
 test "runs add up only if they share no port" {
@@ -30,19 +30,19 @@ test "runs add up only if they share no port" {
 
 test "the bound rises to the model's answer, and never past it" (seed: Int) {
   voyage = model.small_voyage(seed)
-  for start in [Arrival.empty(voyage), model.careless_arrival(voyage, seed)] {
-    plan = careless_plan(voyage, start) else continue
-    fewest = model.fewest_restows(voyage, start) else panic("there's a plan")
+  for arrival in [Arrival.empty(voyage), model.careless_arrival(voyage, seed)] {
+    plan = careless_plan(voyage, arrival) else continue
+    fewest = model.fewest_restows(voyage, arrival) else panic("there's a plan")
     var bounds = Bounds.new()
     for steps in [3000, 30_000, 100_000_000] {
-      if bounds.tighten(voyage, start, plan, steps) is some(draft) {
-        expect crane.make_plan(voyage, start, draft).restows == fewest
+      if bounds.tighten(voyage, arrival, plan, steps) is some(draft) {
+        expect crane.make_plan(voyage, arrival, draft).restows == fewest
       }
 
-      expect bounds.total(voyage, start) <= fewest
+      expect bounds.total(voyage, arrival) <= fewest
     }
 
-    expect bounds.total(voyage, start) == fewest
+    expect bounds.total(voyage, arrival) == fewest
   }
 }
 

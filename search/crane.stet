@@ -43,19 +43,19 @@ fn rests_on(slots: Set<Slot>, slot: Slot) -> Bool {
 }
 
 // Turns a draft into a plan. A draft that breaks a rule is a bug in the search, so this panics.
-pub fn make_plan(voyage: Voyage, start: Arrival, draft: [Stowage]) -> Plan {
-  require start.port + draft.size == voyage.leg_count()
-  proved require rules.may_bring(voyage, start.port, start.stowage)
-  claim replay.is_sound(voyage, start, result)
+pub fn make_plan(voyage: Voyage, arrival: Arrival, draft: [Stowage]) -> Plan {
+  require arrival.port + draft.size == voyage.leg_count()
+  proved require rules.may_bring(voyage, arrival.port, arrival.stowage)
+  claim replay.is_sound(voyage, arrival, result)
 
   empty: Stowage = List.filled(voyage.containers.size, none)
-  moves = List.filled_by(voyage.ports.size - start.port, n => {
-    inbound = if n > 0 { draft[n - 1][..] } else { start.stowage[..] }
+  moves = List.filled_by(voyage.ports.size - arrival.port, n => {
+    inbound = if n > 0 { draft[n - 1][..] } else { arrival.stowage[..] }
     departure = if n < draft.size { draft[n][..] } else { empty[..] }
     moves_between(inbound, departure)
   })
 
-  replay.replay(voyage, start, moves) catch violation {
+  replay.replay(voyage, arrival, moves) catch violation {
     panic("the search broke a rule: {violation}")
   }
 }

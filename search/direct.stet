@@ -8,9 +8,9 @@ import ./crane { Draft }
 import ./frame { Frame }
 
 // Legs that have the same cargo get the same stowage.
-pub fn draft(voyage: Voyage, start: Arrival) -> Draft? {
+pub fn draft(voyage: Voyage, arrival: Arrival) -> Draft? {
   var legs: Draft = []
-  for leg in start.port..voyage.leg_count() { legs.push(try stow(voyage, leg)) }
+  for leg in arrival.port..voyage.leg_count() { legs.push(try stow(voyage, leg)) }
 
   legs
 }

@@ -34,7 +34,7 @@ data OutOfSteps {}
 
 pub type Search {
   pub readonly voyage: ProofOnly<Voyage>,
-  pub readonly start: Arrival,
+  pub readonly arrival: Arrival,
   problem: Problem,
   first_berth: Berth,
   blockers: Int,  // in the first berth
@@ -44,9 +44,10 @@ pub type Search {
   layouts: List<List<Column>> = [],  // a plan that was found, from its last leg to its first
 }
   claim @problem.is_for(@voyage)
-  claim @start.port <= @problem.loads.size and rules.may_bring(@voyage, @start.port, @start.stowage)
-  claim @first_berth.has_arrived(@problem, @start.port)
-  claim @first_berth.bins() == stowages.bins_of(@problem, @voyage, @start.stowage)
+  claim @arrival.port <= @problem.loads.size
+    and rules.may_bring(@voyage, @arrival.port, @arrival.stowage)
+  claim @first_berth.has_arrived(@problem, @arrival.port)
+  claim @first_berth.bins() == stowages.bins_of(@problem, @voyage, @arrival.stowage)
   claim @blockers == @first_berth.bins().sum(bin => bin.piles.blockers(@problem))
   claim @dead_ends.are_true(@problem)
 
@@ -54,16 +55,16 @@ pub type Search {
 // call stack, on voyages far larger than it could finish.
 const max_recursion = 30_000
 
-pub fn Search.new(voyage: Voyage, start: Arrival) -> Search {
-  require start.port <= voyage.leg_count()
-  proved require rules.may_bring(voyage, start.port, start.stowage)
-  claim identical(result.voyage, voyage) and result.start == start
+pub fn Search.new(voyage: Voyage, arrival: Arrival) -> Search {
+  require arrival.port <= voyage.leg_count()
+  proved require rules.may_bring(voyage, arrival.port, arrival.stowage)
+  claim identical(result.voyage, voyage) and result.arrival == arrival
 
   problem = Problem.of(voyage)
-  first_berth = Berth.of(problem, voyage, start)
+  first_berth = Berth.of(problem, voyage, arrival)
   Search {
     voyage: proof_only(voyage),
-    start,
+    arrival,
     blockers: first_berth.blockers(problem),
     problem,
     first_berth,
@@ -73,19 +74,19 @@ pub fn Search.new(voyage: Voyage, start: Arrival) -> Search {
 
 // Looks for a plan with at most this many restows. A later call reuses what this one ruled out.
 pub fn Search.decide(edit self, restows: Size, edit budget: Budget) -> Verdict {
-  claim identical(@voyage, old @voyage) and @start == old @start
-  claim if result is :refuted { routes.needs(@voyage, @start, restows + 1) }
+  claim identical(@voyage, old @voyage) and @arrival == old @arrival
+  claim if result is :refuted { routes.needs(@voyage, @arrival, restows + 1) }
 
-  if @start.port == @problem.loads.size { return :found([]) }
+  if @arrival.port == @problem.loads.size { return :found([]) }
 
   // What arrives above an earlier container is paid for already.
-  proof coverage.a_dead_start_needs_more(@problem, @voyage, @start, restows)
+  proof coverage.a_dead_start_needs_more(@problem, @voyage, @arrival, restows)
   allowed = Size.of(restows - @blockers) else return :refuted
 
   @berth = @first_berth
   @layouts.clear()
   @budget = budget
-  is_found = @arrive(@start.port, allowed, 0) catch OutOfSteps(_) {
+  is_found = @arrive(@arrival.port, allowed, 0) catch OutOfSteps(_) {
     budget = @budget
     return :gave_up
   }
@@ -303,10 +304,10 @@ fn Search.add_one(
 
 // Gives each entry of the plan that was found a real container of its kind.
 fn Search.draft(self) -> Draft {
-  var draft = List<Stowage>(), stowage = copy @start.stowage
+  var draft = List<Stowage>(), stowage = copy @arrival.stowage
   var ashore = List.filled(@problem.kinds.size, List<Size>())
   for n, columns in @layouts.reversed() {
-    port = @start.port + n
+    port = @arrival.port + n
     var untouched = Set<Slot>(), placed = List<(Slot, Size)>()
     for s, column in columns {
       for span in Span.all {

@@ -8,13 +8,13 @@ import ./planted
 fn search_of(voyage: Voyage) -> Search { Search.new(voyage, Arrival.empty(voyage)) }
 
 // Returns the fewest restows that the search finds a plan with, or none if 12 aren't enough.
-fn fewest_restows(voyage: Voyage, arrival: Arrival? = none) -> Int? {
-  start = arrival else Arrival.empty(voyage)
-  var search = Search.new(voyage, start), budget = Budget { steps: 1_000_000_000 }
+fn fewest_restows(voyage: Voyage, given: Arrival? = none) -> Int? {
+  arrival = given else Arrival.empty(voyage)
+  var search = Search.new(voyage, arrival), budget = Budget { steps: 1_000_000_000 }
   for restows in 0..=12 {
     match search.decide(restows, edit budget) {
       :found(draft) => {
-        expect crane.make_plan(voyage, start, draft).restows == restows
+        expect crane.make_plan(voyage, arrival, draft).restows == restows
         return restows
       }
       :refuted => {}

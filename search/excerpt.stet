@@ -10,14 +10,14 @@ import ../core/voyage { Arrival, Container, Slot, Stack, Voyage }
 // ports. The easier one begins at `first_leg`.
 pub spec fn is_easier(
   easier: Voyage,
-  easier_start: Arrival,
+  easier_arrival: Arrival,
   voyage: Voyage,
-  start: Arrival,
+  arrival: Arrival,
   first_leg: Int,
 ) -> Bool {
   every restows: Int {
-    if routes.needs(easier, easier_start, restows) {
-      routes.needs_within(voyage, start, first_leg + 1, first_leg + easier.leg_count(), restows)
+    if routes.needs(easier, easier_arrival, restows) {
+      routes.needs_within(voyage, arrival, first_leg + 1, first_leg + easier.leg_count(), restows)
     }
   }
 }
@@ -44,28 +44,28 @@ pub fn of(voyage: Voyage, first_leg: Size, last_leg: Size) -> Voyage {
 
 // Cuts out all but these legs, and says how the excerpt starts. If its first leg is the one that
 // the ship arrives on, that stowage is given. Otherwise its bay starts empty.
-pub fn with_start(
+pub fn with_arrival(
   voyage: Voyage,
-  start: Arrival,
+  arrival: Arrival,
   first_leg: Size,
   last_leg: Size,
 ) -> (Voyage, Arrival) {
-  require start.port <= first_leg + 1
-  proved require rules.may_bring(voyage, start.port, start.stowage)
+  require arrival.port <= first_leg + 1
+  proved require rules.may_bring(voyage, arrival.port, arrival.stowage)
   claim result.0.leg_count() == last_leg - first_leg + 1
   claim rules.may_bring(result.0, result.1.port, result.1.stowage)
-  claim is_easier(result.0, result.1, voyage, start, first_leg)
+  claim is_easier(result.0, result.1, voyage, arrival, first_leg)
 
   short = of(voyage, first_leg, last_leg)
-  short_start = if first_leg < start.port {
-    Arrival { port: 1, stowage: entries_within(voyage, first_leg, last_leg, start.stowage) }
+  short_arrival = if first_leg < arrival.port {
+    Arrival { port: 1, stowage: entries_within(voyage, first_leg, last_leg, arrival.stowage) }
   } else {
     Arrival.empty(short)
   }
 
-  proof an_excerpt_starts_well(short, short_start, voyage, start, first_leg, last_leg)
-  proof an_excerpt_is_easier(short, short_start, voyage, start, first_leg, last_leg)
-  (short, short_start)
+  proof an_excerpt_starts_well(short, short_arrival, voyage, arrival, first_leg, last_leg)
+  proof an_excerpt_is_easier(short, short_arrival, voyage, arrival, first_leg, last_leg)
+  (short, short_arrival)
 }
 
 // An excerpt keeps the containers that sail on any of its legs.
@@ -105,15 +105,15 @@ pub type Strictness = shape_only | with_plugs | all_rules
 pub fn relax(voyage: Voyage, strictness: Strictness) -> Voyage {
   claim result.leg_count() == voyage.leg_count()
   claim if rules.is_stuck(result, 0) { rules.is_stuck(voyage, 0) }
-  claim every start: Arrival {
+  claim every arrival: Arrival {
     every restows: Int {
-      if routes.needs(result, start, restows) { routes.needs(voyage, start, restows) }
+      if routes.needs(result, arrival, restows) { routes.needs(voyage, arrival, restows) }
     }
   }
 
-  claim every start: Arrival {
-    if rules.may_bring(voyage, start.port, start.stowage) {
-      rules.may_bring(result, start.port, start.stowage)
+  claim every arrival: Arrival {
+    if rules.may_bring(voyage, arrival.port, arrival.stowage) {
+      rules.may_bring(result, arrival.port, arrival.stowage)
     }
   }
 

@@ -71,16 +71,16 @@ fn next_states(voyage: Voyage, port: Size, slots: Slots) -> List<(Slots, Int)> {
   found
 }
 
-fn start_of(voyage: Voyage, arrival: Arrival?) -> Arrival {
-  arrival else Arrival { port: 0, stowage: List.filled(voyage.containers.size, none) }
+fn arrival_or_empty(voyage: Voyage, given: Arrival?) -> Arrival {
+  given else Arrival { port: 0, stowage: List.filled(voyage.containers.size, none) }
 }
 
 // Returns the fewest restows, or none if the voyage is impossible. Free moves go to the front of
 // the queue and restows to the back, so states are visited in order of cost.
-pub fn fewest_restows(voyage: Voyage, arrival: Arrival? = none) -> Int? {
-  start = start_of(voyage, arrival)
+pub fn fewest_restows(voyage: Voyage, given: Arrival? = none) -> Int? {
+  arrival = arrival_or_empty(voyage, given)
   var queue = Deque<(Size, Slots, Int)>(), seen = Set<(Size, Slots)>()
-  queue.push_back((start.port, start.stowage, 0))
+  queue.push_back((arrival.port, arrival.stowage, 0))
   while queue.pop_front() is some((port, slots, restows)) {
     if port == voyage.ports.size { return restows }
     if seen.has((port, slots)) { continue }
@@ -101,12 +101,12 @@ pub fn fewest_restows(voyage: Voyage, arrival: Arrival? = none) -> Int? {
 }
 
 // Returns the restows that these moves add up to, or none if they break a rule.
-pub fn restows_of(voyage: Voyage, moves: [List<Move>], arrival: Arrival? = none) -> Int? {
-  start = start_of(voyage, arrival)
-  if moves.size != voyage.ports.size - start.port { return none }
-  var slots: Slots = copy start.stowage, restows = 0
+pub fn restows_of(voyage: Voyage, moves: [List<Move>], given: Arrival? = none) -> Int? {
+  arrival = arrival_or_empty(voyage, given)
+  if moves.size != voyage.ports.size - arrival.port { return none }
+  var slots: Slots = copy arrival.stowage, restows = 0
   for n, port_moves in moves {
-    port = start.port + n
+    port = arrival.port + n
     for move in port_moves {
       from = try slots.get(move.container)
       if from != (if move.action == :lift { move.slot } else { none }) { return none }

@@ -39,15 +39,16 @@ pub type Outcome =
   | undecided_within(Cap)             // none was found within the cap, but there may be one
 
 // What the outcome says about plans that weren't found is true.
-pub spec fn is_true(voyage: Voyage, start: Arrival, outcome: Outcome) -> Bool {
+pub spec fn is_true(voyage: Voyage, arrival: Arrival, outcome: Outcome) -> Bool {
   match outcome {
     :planned(solution) => every rival: Plan {
-      if replay.is_sound(voyage, start, rival) { solution.lower_bound <= rival.restows }
+      if replay.is_sound(voyage, arrival, rival) { solution.lower_bound <= rival.restows }
     }
-    :impossible(port, _) => start.port <= port < voyage.leg_count() and rules.is_stuck(voyage, port)
+    :impossible(port, _) =>
+      arrival.port <= port < voyage.leg_count() and rules.is_stuck(voyage, port)
     :undecided(_) | :undecided_within(_) => true
     :needs_more_than(cap) => every rival: Plan {
-      if replay.is_sound(voyage, start, rival) { rival.restows > cap }
+      if replay.is_sound(voyage, arrival, rival) { rival.restows > cap }
     }
   }
 }
@@ -64,64 +65,64 @@ pub fn hold_to(take outcome: Outcome, max_restows: Cap?) -> Outcome {
 }
 
 // The searches take turns, so that a voyage that suits either of them is settled early.
-pub fn plan(voyage: Voyage, start: Arrival, steps: Int) -> Outcome {
-  require start.port <= voyage.leg_count()
-  proved require rules.may_bring(voyage, start.port, start.stowage)
+pub fn plan(voyage: Voyage, arrival: Arrival, steps: Int) -> Outcome {
+  require arrival.port <= voyage.leg_count()
+  proved require rules.may_bring(voyage, arrival.port, arrival.stowage)
   claim result is :planned(_) | :impossible(_, _) | :undecided(_)
-  claim if result is :planned(solution) { replay.is_sound(voyage, start, solution.plan) }
+  claim if result is :planned(solution) { replay.is_sound(voyage, arrival, solution.plan) }
 
-  claim is_true(voyage, start, result)
+  claim is_true(voyage, arrival, result)
   claim if result is :planned(solution) {
-    solution.lower_bound >= rules.blocker_count(voyage, start.stowage)
+    solution.lower_bound >= rules.blocker_count(voyage, arrival.stowage)
   }
 
-  claim if rules.has_unbearable_reefer(voyage, start.port) { result is :impossible(_, _) }
+  claim if rules.has_unbearable_reefer(voyage, arrival.port) { result is :impossible(_, _) }
   claim if result is :impossible(port, :shortage(found)) { shortage.is_true(voyage, port, found) }
 
-  for leg in start.port..voyage.leg_count() {
+  for leg in arrival.port..voyage.leg_count() {
     if shortage.find(voyage, leg) is some(found) { return :impossible(leg, :shortage(found)) }
   }
 
-  if reefers.first_stuck_port(voyage, start.port) is some(port) {
+  if reefers.first_stuck_port(voyage, arrival.port) is some(port) {
     return :impossible(port, :no_arrangement)
   }
 
-  var annealer = Annealer.new(voyage, start), bounds = Bounds.new()
-  var spares: List<Stowage?> = List.filled(voyage.leg_count() - start.port, none)
-  var best: Plan? = none, lower_bound = blockers.count(voyage, start)
-  if direct.draft(voyage, start) is some(draft) { best = crane.make_plan(voyage, start, draft) }
+  var annealer = Annealer.new(voyage, arrival), bounds = Bounds.new()
+  var spares: List<Stowage?> = List.filled(voyage.leg_count() - arrival.port, none)
+  var best: Plan? = none, lower_bound = blockers.count(voyage, arrival)
+  if direct.draft(voyage, arrival) is some(draft) { best = crane.make_plan(voyage, arrival, draft) }
 
   // A step takes about as long after an arrival, so fewer keep a replan quicker than a whole plan.
-  for turn in turn_sizes(if start.port > 0 { steps - steps / 5 } else { steps }) {
-    invariant bounds.are_true(voyage, start) and routes.needs(voyage, start, lower_bound)
+  for turn in turn_sizes(if arrival.port > 0 { steps - steps / 5 } else { steps }) {
+    invariant bounds.are_true(voyage, arrival) and routes.needs(voyage, arrival, lower_bound)
 
     annealer.run(turn - turn / 4, lower_bound)
-    draft = get_draft(voyage, start, annealer, edit spares, turn / 4) catch e {
+    draft = get_draft(voyage, arrival, annealer, edit spares, turn / 4) catch e {
       return :impossible(e.leg, :no_arrangement)
     }
 
-    var plan = crane.make_plan(voyage, start, draft else continue)
+    var plan = crane.make_plan(voyage, arrival, draft else continue)
     if best is some(earlier) and earlier.restows <= plan.restows { plan = earlier }
     if plan.restows > lower_bound
-        and bounds.tighten(voyage, start, plan, turn / 4) is some(better) {
-      plan = crane.make_plan(voyage, start, better)
+        and bounds.tighten(voyage, arrival, plan, turn / 4) is some(better) {
+      plan = crane.make_plan(voyage, arrival, better)
     }
 
-    lower_bound = max(lower_bound, bounds.total(voyage, start))
+    lower_bound = max(lower_bound, bounds.total(voyage, arrival))
     best = plan
     if plan.restows == lower_bound { break }
   }
 
   prove every rival: Plan {
-    if routes.needs(voyage, start, lower_bound) and replay.is_sound(voyage, start, rival) {
+    if routes.needs(voyage, arrival, lower_bound) and replay.is_sound(voyage, arrival, rival) {
       lower_bound <= rival.restows
     }
   } by {
-    routes.no_plan_beats_a_bound(voyage, start, lower_bound, rival)
+    routes.no_plan_beats_a_bound(voyage, arrival, lower_bound, rival)
   }
 
   if best is some(plan) { return :planned(Solution { plan, lower_bound }) }
-  :undecided(start.port + (spares.find(none) else panic("some leg has no stowage")))
+  :undecided(arrival.port + (spares.find(none) else panic("some leg has no stowage")))
 }
 
 // Splits the steps into turns that grow fourfold, so that the last has most of them.
@@ -141,35 +142,35 @@ data Unstowable { leg: Size }
 // Returns the annealer's best draft. If it has none yet, this settles for a worse one.
 fn get_draft(
   voyage: Voyage,
-  start: Arrival,
+  arrival: Arrival,
   annealer: Annealer,
   edit spares: List<Stowage?>,
   steps: Int,
 ) -> Draft? {
   claim spares.size == old spares.size
   claim if fails e {
-    start.port <= e.leg < voyage.leg_count() and rules.is_stuck(voyage, e.leg)
+    arrival.port <= e.leg < voyage.leg_count() and rules.is_stuck(voyage, e.leg)
   }
 
   if annealer.best_draft() is some(draft) { return draft }
   hurried = annealer.hurried(steps)
-  hurried.best_draft() else patch(voyage, start, hurried.rough_legs(), edit spares, steps)
+  hurried.best_draft() else patch(voyage, arrival, hurried.rough_legs(), edit spares, steps)
 }
 
 // Makes a draft from the annealer's legs, and stows any that it can't repair by itself. With enough
 // restows any stowage can follow any other, so a voyage has a plan if each of its legs has one.
-// `spares` keeps a stowage for each leg that has ever had one. Both lists begin at the start's
+// `spares` keeps a stowage for each leg that has ever had one. Both lists begin at the arrival's
 // port.
 fn patch(
   voyage: Voyage,
-  start: Arrival,
+  arrival: Arrival,
   rough_legs: [RoughLeg],
   edit spares: List<Stowage?>,
   steps: Int,
 ) -> Draft? {
   claim spares.size == old spares.size
   claim if fails e {
-    start.port <= e.leg < voyage.leg_count() and rules.is_stuck(voyage, e.leg)
+    arrival.port <= e.leg < voyage.leg_count() and rules.is_stuck(voyage, e.leg)
   }
 
   share = steps / 2 / max(rough_legs.count(rough => not rough.defective_stacks.is_empty()), 1)
@@ -180,7 +181,7 @@ fn patch(
   missing = spares.count(spare => spare is none)
   for n in 0..spares.size {
     if spares[n] is not none { continue }
-    leg = start.port + n
+    leg = arrival.port + n
     match stow(excerpt.of(voyage, leg, leg), steps / missing) {
       :found(draft) => spares[n] = excerpt.widen(voyage, leg, leg, draft[0])
       :refuted => fail Unstowable { leg }

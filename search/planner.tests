@@ -96,12 +96,12 @@ test "a defect is repaired without touching the stacks that aren't needed" {
 
 test "legs that are repaired make a plan that keeps the rules" (seed: Int) {
   voyage = planted.planted_voyage(seed, 9, 3, 4)
-  start = Arrival.empty(voyage)
-  var annealer = Annealer.new(voyage, start)
+  arrival = Arrival.empty(voyage)
+  var annealer = Annealer.new(voyage, arrival)
   annealer.run(20_000, 0)
   repaired = annealer.rough_legs().filter_map(rough => repair(voyage, rough, 100_000))
   if repaired.size == voyage.leg_count() {
-    expect crane.make_plan(voyage, start, repaired).calls.size == 4
+    expect crane.make_plan(voyage, arrival, repaired).calls.size == 4
   }
 }
 

@@ -31,7 +31,7 @@ pub fn encode(voyage: Voyage, outcome: Outcome, arrival: Arrival? = none) -> Tex
       restows: solution.plan.restows,
       lower_bound: solution.lower_bound,
       optimal: solution.is_optimal(),
-      arrival: arrival.map(start => on_arrival(voyage, start)),
+      arrival: arrival.map(given => on_arrival(voyage, given)),
       ports: List.filled_by(
         solution.plan.calls.size,
         n => to_port(voyage, solution.plan.first_port + n, solution.plan.calls[n]),

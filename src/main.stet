@@ -44,8 +44,8 @@ fn main() -> u8 {
 
   Request { voyage, arrival } = input.parse(bytes) catch e { return refuse(e) }
   cap = if options.max_restows is some(number) { to_cap(number) } else { none }
-  outcome = if arrival is some(start) {
-    restow.plan_from(voyage, start, options.effort, cap) catch e {
+  outcome = if arrival is some(given) {
+    restow.plan_from(voyage, given, options.effort, cap) catch e {
       return refuse(input.explain(voyage, e))
     }
   } else {

@@ -80,7 +80,7 @@ pub fn text(voyage: Voyage, outcome: Outcome, arrival: Arrival? = none) -> Text 
   match outcome {
     :planned(solution) => {
       var out = "{summary(solution)}\n"
-      if arrival is some(start) { out.add("\n{describe_arrival(voyage, start)}") }
+      if arrival is some(given) { out.add("\n{describe_arrival(voyage, given)}") }
       for n, call in solution.plan.calls {
         out.add("\n{describe_call(voyage, solution.plan.first_port + n, call)}")
       }

@@ -112,22 +112,28 @@ proof fn moves_cover_their_restows(voyage: Voyage, port: Int, inbound: [Slot?], 
 }
 
 // The plan's first n calls have at least the restows that its route has at those ports.
-proof fn calls_cover_their_route(voyage: Voyage, start: Arrival, plan: Plan, route: Route, n: Int) {
-  require replay.is_sound(voyage, start, plan), rules.is_stable(start.stowage)
-  require 0 <= n, start.port + n <= route.legs.size <= voyage.ports.size
+proof fn calls_cover_their_route(
+  voyage: Voyage,
+  arrival: Arrival,
+  plan: Plan,
+  route: Route,
+  n: Int,
+) {
+  require replay.is_sound(voyage, arrival, plan), rules.is_stable(arrival.stowage)
+  require 0 <= n, arrival.port + n <= route.legs.size <= voyage.ports.size
   require every leg, stowage in route.legs {
-    stowage == replay.inbound_at(start, plan.calls, leg + 1 - start.port)
+    stowage == replay.inbound_at(arrival, plan.calls, leg + 1 - arrival.port)
   }
 
-  claim restows_before(route, start.port + n) - restows_before(route, start.port)
+  claim restows_before(route, arrival.port + n) - restows_before(route, arrival.port)
     <= plan.calls[..n].sum(call => call.restows)
 
   if n > 0 {
-    calls_cover_their_route(voyage, start, plan, route, n - 1)
+    calls_cover_their_route(voyage, arrival, plan, route, n - 1)
     moves_cover_their_restows(
       voyage,
-      start.port + n - 1,
-      replay.inbound_at(start, plan.calls, n - 1),
+      arrival.port + n - 1,
+      replay.inbound_at(arrival, plan.calls, n - 1),
       plan.calls[n - 1].moves,
     )
   }

@@ -200,38 +200,38 @@ proof fn a_stuck_excerpt_stops_the_ship(
 // The excerpt's first leg is either the one that the ship arrives on, or a later one.
 spec fn is_cut_from(
   short: Voyage,
-  short_start: Arrival,
+  short_arrival: Arrival,
   voyage: Voyage,
-  start: Arrival,
+  arrival: Arrival,
   first_leg: Int,
   last_leg: Int,
 ) -> Bool {
   picked = picks(voyage, first_leg, last_leg, voyage.containers.size)
   is_excerpt(short, voyage, first_leg, last_leg)
-    and if first_leg < start.port {
-      start.port == first_leg + 1
-        and short_start.port == 1
-        and short_start.stowage == narrow(start.stowage, picked)
+    and if first_leg < arrival.port {
+      arrival.port == first_leg + 1
+        and short_arrival.port == 1
+        and short_arrival.stowage == narrow(arrival.stowage, picked)
     } else {
-      short_start.port == 0 and rules.may_bring(short, 0, short_start.stowage)
+      short_arrival.port == 0 and rules.may_bring(short, 0, short_arrival.stowage)
     }
 }
 
 proof fn an_excerpt_starts_well(
   short: Voyage,
-  short_start: Arrival,
+  short_arrival: Arrival,
   voyage: Voyage,
-  start: Arrival,
+  arrival: Arrival,
   first_leg: Int,
   last_leg: Int,
 ) {
-  require is_cut_from(short, short_start, voyage, start, first_leg, last_leg)
-  require rules.may_bring(voyage, start.port, start.stowage)
-  claim rules.may_bring(short, short_start.port, short_start.stowage)
+  require is_cut_from(short, short_arrival, voyage, arrival, first_leg, last_leg)
+  require rules.may_bring(voyage, arrival.port, arrival.stowage)
+  claim rules.may_bring(short, short_arrival.port, short_arrival.stowage)
 
-  if first_leg < start.port {
+  if first_leg < arrival.port {
     narrowing_keeps_it_stable(
-      start.stowage,
+      arrival.stowage,
       picks(voyage, first_leg, last_leg, voyage.containers.size),
     )
   }
@@ -239,24 +239,24 @@ proof fn an_excerpt_starts_well(
 
 proof fn an_excerpt_is_easier(
   short: Voyage,
-  short_start: Arrival,
+  short_arrival: Arrival,
   voyage: Voyage,
-  start: Arrival,
+  arrival: Arrival,
   first_leg: Int,
   last_leg: Int,
 ) {
-  require is_cut_from(short, short_start, voyage, start, first_leg, last_leg)
-  require start.stowage.size == voyage.containers.size
-  claim is_easier(short, short_start, voyage, start, first_leg)
+  require is_cut_from(short, short_arrival, voyage, arrival, first_leg, last_leg)
+  require arrival.stowage.size == voyage.containers.size
+  claim is_easier(short, short_arrival, voyage, arrival, first_leg)
 
   picked = picks(voyage, first_leg, last_leg, voyage.containers.size)
   prove every restows: Int {
-    if routes.needs(short, short_start, restows) {
-      routes.needs_within(voyage, start, first_leg + 1, last_leg + 1, restows)
+    if routes.needs(short, short_arrival, restows) {
+      routes.needs_within(voyage, arrival, first_leg + 1, last_leg + 1, restows)
     }
   } by {
     prove every route: Route {
-      if routes.is_lawful(voyage, start, route) {
+      if routes.is_lawful(voyage, arrival, route) {
         restows
           <= routes.restows_before(route, last_leg + 1)
             - routes.restows_before(route, first_leg + 1)
@@ -267,7 +267,7 @@ proof fn an_excerpt_is_easier(
       }
 
       prove every leg, stowage in narrowed.legs {
-        if leg >= short_start.port { rules.may_depart(short, leg, stowage) }
+        if leg >= short_arrival.port { rules.may_depart(short, leg, stowage) }
       } by {
         narrowing_keeps_it_lawful(
           short,
@@ -318,9 +318,9 @@ spec fn is_relaxed(easier: Voyage, voyage: Voyage) -> Bool {
 proof fn a_relaxed_voyage_is_easier(easier: Voyage, voyage: Voyage) {
   require is_relaxed(easier, voyage)
   claim if rules.is_stuck(easier, 0) { rules.is_stuck(voyage, 0) }
-  claim every start: Arrival {
+  claim every arrival: Arrival {
     every route: Route {
-      if routes.is_lawful(voyage, start, route) { routes.is_lawful(easier, start, route) }
+      if routes.is_lawful(voyage, arrival, route) { routes.is_lawful(easier, arrival, route) }
     }
   }
 }

@@ -59,49 +59,56 @@ spec fn schedule_of(problem: Problem, voyage: Voyage, route: Route) -> Schedule 
 }
 
 // The route is lawful, from an arrival that's well formed and has a leg ahead of it.
-spec fn is_route(problem: Problem, voyage: Voyage, start: Arrival, route: Route) -> Bool {
+spec fn is_route(problem: Problem, voyage: Voyage, arrival: Arrival, route: Route) -> Bool {
   problem.is_for(voyage)
-    and rules.may_bring(voyage, start.port, start.stowage)
-    and routes.is_lawful(voyage, start, route)
-    and start.port < route.legs.size
+    and rules.may_bring(voyage, arrival.port, arrival.stowage)
+    and routes.is_lawful(voyage, arrival, route)
+    and arrival.port < route.legs.size
 }
 
 // The leg that's already sailed may break the rules on weight and plugs, but no others.
 proof fn a_leg_brings_its_cargo(
   problem: Problem,
   voyage: Voyage,
-  start: Arrival,
+  arrival: Arrival,
   route: Route,
   leg: Int,
 ) {
-  require is_route(problem, voyage, start, route), max(start.port - 1, 0) <= leg < route.legs.size
+  require is_route(problem, voyage, arrival, route),
+    max(arrival.port - 1, 0) <= leg < route.legs.size
   claim rules.is_stable(route.legs[leg]) and rules.all_fit(voyage, route.legs[leg])
   claim has_cargo_of(voyage, leg, route.legs[leg])
 }
 
-proof fn a_history_follows(problem: Problem, voyage: Voyage, start: Arrival, route: Route, s: Int) {
-  require is_route(problem, voyage, start, route), 0 <= s < voyage.stacks.size
+proof fn a_history_follows(
+  problem: Problem,
+  voyage: Voyage,
+  arrival: Arrival,
+  route: Route,
+  s: Int,
+) {
+  require is_route(problem, voyage, arrival, route), 0 <= s < voyage.stacks.size
 
   spec history = history_of(problem, voyage, route, s)
   claim history.follows(
     problem,
     :lifting,
-    start.port,
-    stowages.bins_of(problem, voyage, start.stowage)[s],
+    arrival.port,
+    stowages.bins_of(problem, voyage, arrival.stowage)[s],
   )
 
-  prove every port in start.port..route.legs.size {
+  prove every port in arrival.port..route.legs.size {
     schedule.may_sail(problem, problem.frames[s], port, history.at(port).sails)
   } by {
     stowages.piles_may_sail(problem, voyage, port, route.legs[port], s)
   }
 
-  prove every port in max(start.port, 1)..route.legs.size {
+  prove every port in max(arrival.port, 1)..route.legs.size {
     history.at(port).kept.is_base_of(history.at(port - 1).sails)
       and history.at(port).kept.is_base_of(history.at(port).sails)
   } by {
     kept = untouched(route.legs[port - 1], route.legs[port])
-    a_leg_brings_its_cargo(problem, voyage, start, route, port - 1)
+    a_leg_brings_its_cargo(problem, voyage, arrival, route, port - 1)
     the_untouched_stand(voyage, route.legs[port - 1], route.legs[port])
 
     // What's untouched is a base of both the inbound stowage and the departure.
@@ -165,13 +172,13 @@ proof fn cargo_is_brought_or_loaded(
 proof fn a_leg_carries_all(
   problem: Problem,
   voyage: Voyage,
-  start: Arrival,
+  arrival: Arrival,
   route: Route,
   leg: Int,
   kind: Int,
 ) {
-  require is_route(problem, voyage, start, route),
-    start.port <= leg < route.legs.size,
+  require is_route(problem, voyage, arrival, route),
+    arrival.port <= leg < route.legs.size,
     problem.destination(kind) > leg
 
   spec whole = schedule_of(problem, voyage, route)
@@ -183,7 +190,7 @@ proof fn a_leg_carries_all(
   prove problem.loaded(leg, kind)
     == starting(voyage, leg, n).count(i => kind_at(problem, i) == kind)
   if leg > 0 {
-    a_leg_brings_its_cargo(problem, voyage, start, route, leg - 1)
+    a_leg_brings_its_cargo(problem, voyage, arrival, route, leg - 1)
     cargo_is_brought_or_loaded(problem, voyage, leg, route.legs[leg - 1], route.legs[leg], kind, n)
   } else {
     cargo_is_brought_or_loaded(problem, voyage, leg, [], route.legs[leg], kind, n)
@@ -251,11 +258,11 @@ proof fn the_rest_are_restowed(
 proof fn a_port_has_its_restows(
   problem: Problem,
   voyage: Voyage,
-  start: Arrival,
+  arrival: Arrival,
   route: Route,
   port: Int,
 ) {
-  require is_route(problem, voyage, start, route), max(start.port, 1) <= port < route.legs.size
+  require is_route(problem, voyage, arrival, route), max(arrival.port, 1) <= port < route.legs.size
 
   spec histories = schedule_of(problem, voyage, route).histories
   claim histories.sum(history => history.at(port - 1).sails.staying(problem, port))
@@ -280,11 +287,11 @@ proof fn a_port_has_its_restows(
 proof fn later_ports_have_their_restows(
   problem: Problem,
   voyage: Voyage,
-  start: Arrival,
+  arrival: Arrival,
   route: Route,
   port: Int,
 ) {
-  require is_route(problem, voyage, start, route), start.port <= port < route.legs.size
+  require is_route(problem, voyage, arrival, route), arrival.port <= port < route.legs.size
 
   spec histories = schedule_of(problem, voyage, route).histories
   claim histories.sum(history => history.restows_after(problem, port))
@@ -294,8 +301,8 @@ proof fn later_ports_have_their_restows(
 
   next = port + 1
   if next < route.legs.size {
-    later_ports_have_their_restows(problem, voyage, start, route, next)
-    a_port_has_its_restows(problem, voyage, start, route, next)
+    later_ports_have_their_restows(problem, voyage, arrival, route, next)
+    a_port_has_its_restows(problem, voyage, arrival, route, next)
     prove histories.sum(history => history.restows_after(problem, port))
       == histories.sum(history => history.at(port).sails.staying(problem, next))
         - histories.sum(history => history.at(next).kept.staying(problem, next))
@@ -303,8 +310,8 @@ proof fn later_ports_have_their_restows(
   }
 }
 
-spec fn first_state(problem: Problem, voyage: Voyage, start: Arrival) -> State {
-  schedule.on_reaching(problem, start.port, stowages.bins_of(problem, voyage, start.stowage))
+spec fn first_state(problem: Problem, voyage: Voyage, arrival: Arrival) -> State {
+  schedule.on_reaching(problem, arrival.port, stowages.bins_of(problem, voyage, arrival.stowage))
 }
 
 // The search starts with the restows of these blockers paid for.
@@ -316,33 +323,33 @@ spec fn prepaid(problem: Problem, state: State) -> Int {
 proof fn the_first_stacks_match(
   problem: Problem,
   voyage: Voyage,
-  start: Arrival,
+  arrival: Arrival,
   route: Route,
   measure: fn(Piles) -> Int,
 ) {
-  require is_route(problem, voyage, start, route)
+  require is_route(problem, voyage, arrival, route)
 
-  spec bins = first_state(problem, voyage, start).bins
+  spec bins = first_state(problem, voyage, arrival).bins
   spec histories = schedule_of(problem, voyage, route).histories
   claim bins.sum(bin => measure(bin.piles))
-    == histories.sum(history => measure(history.at(start.port - 1).sails))
+    == histories.sum(history => measure(history.at(arrival.port - 1).sails))
 
-  prove every s, bin in bins { bin.piles == histories[s].at(start.port - 1).sails } by {
-    stowages.bins_stand(problem, voyage, start.port, start.stowage)
+  prove every s, bin in bins { bin.piles == histories[s].at(arrival.port - 1).sails } by {
+    stowages.bins_stand(problem, voyage, arrival.port, arrival.stowage)
   }
 }
 
-proof fn the_cost_is_the_same(problem: Problem, voyage: Voyage, start: Arrival, route: Route) {
-  require is_route(problem, voyage, start, route)
+proof fn the_cost_is_the_same(problem: Problem, voyage: Voyage, arrival: Arrival, route: Route) {
+  require is_route(problem, voyage, arrival, route)
 
   spec whole = schedule_of(problem, voyage, route)
-  spec state = first_state(problem, voyage, start)
+  spec state = first_state(problem, voyage, arrival)
   claim whole.cost(problem, state) + prepaid(problem, state)
-    == routes.restows_before(route, route.legs.size) - routes.restows_before(route, start.port)
+    == routes.restows_before(route, route.legs.size) - routes.restows_before(route, arrival.port)
 
-  port = start.port
-  later_ports_have_their_restows(problem, voyage, start, route, port)
-  the_first_stacks_match(problem, voyage, start, route, stack => stack.staying(problem, port))
+  port = arrival.port
+  later_ports_have_their_restows(problem, voyage, arrival, route, port)
+  the_first_stacks_match(problem, voyage, arrival, route, stack => stack.staying(problem, port))
   brought = whole.histories.sum(history => history.at(port - 1).sails.staying(problem, port))
   kept = whole.histories.sum(history => history.at(port).kept.staying(problem, port))
   prove state.bins.sum(bin => bin.credit(problem, :lifting, port))
@@ -350,29 +357,34 @@ proof fn the_cost_is_the_same(problem: Problem, voyage: Voyage, start: Arrival, 
   prove whole.histories.sum(history => history.debt(problem, :lifting, port))
     == whole.histories.sum(history => history.restows_after(problem, port)) - kept
   if port > 0 {
-    a_port_has_its_restows(problem, voyage, start, route, port)
+    a_port_has_its_restows(problem, voyage, arrival, route, port)
   } else {
     prove brought == 0 and kept == 0
   }
 }
 
-proof fn a_route_gives_a_schedule(problem: Problem, voyage: Voyage, start: Arrival, route: Route) {
-  require is_route(problem, voyage, start, route)
+proof fn a_route_gives_a_schedule(
+  problem: Problem,
+  voyage: Voyage,
+  arrival: Arrival,
+  route: Route,
+) {
+  require is_route(problem, voyage, arrival, route)
 
   spec whole = schedule_of(problem, voyage, route)
-  spec state = first_state(problem, voyage, start)
+  spec state = first_state(problem, voyage, arrival)
   claim whole.works(problem, state, whole.cost(problem, state))
 
-  port = start.port
+  port = arrival.port
   prove every s, bin in state.bins { whole.histories[s].follows(problem, :lifting, port, bin) } by {
-    a_history_follows(problem, voyage, start, route, s)
+    a_history_follows(problem, voyage, arrival, route, s)
   }
 
   prove every kind in 0..problem.kinds.size {
     problem.destination(kind) <= port or whole.aboard(port, kind) == state.stock(kind)
   } by {
-    a_leg_carries_all(problem, voyage, start, route, port, kind)
-    the_first_stacks_match(problem, voyage, start, route, stack => stack.count(kind))
+    a_leg_carries_all(problem, voyage, arrival, route, port, kind)
+    the_first_stacks_match(problem, voyage, arrival, route, stack => stack.count(kind))
   }
 
   prove every leg in port + 1..problem.loads.size {
@@ -381,7 +393,7 @@ proof fn a_route_gives_a_schedule(problem: Problem, voyage: Voyage, start: Arriv
         or whole.aboard(leg, kind) == whole.aboard(leg - 1, kind) + problem.loaded(leg, kind)
     }
   } by {
-    a_leg_carries_all(problem, voyage, start, route, leg, kind)
+    a_leg_carries_all(problem, voyage, arrival, route, leg, kind)
   }
 }
 
@@ -389,28 +401,29 @@ proof fn a_route_gives_a_schedule(problem: Problem, voyage: Voyage, start: Arriv
 pub proof fn a_dead_start_needs_more(
   problem: Problem,
   voyage: Voyage,
-  start: Arrival,
+  arrival: Arrival,
   restows: Int,
 ) {
-  require problem.is_for(voyage), rules.may_bring(voyage, start.port, start.stowage)
-  require start.port < voyage.leg_count()
+  require problem.is_for(voyage), rules.may_bring(voyage, arrival.port, arrival.stowage)
+  require arrival.port < voyage.leg_count()
 
-  spec state = first_state(problem, voyage, start)
+  spec state = first_state(problem, voyage, arrival)
   spec allowed = restows - prepaid(problem, state)
   claim if allowed < 0 or state.is_dead(problem, allowed) {
-    routes.needs(voyage, start, restows + 1)
+    routes.needs(voyage, arrival, restows + 1)
   }
 
-  stowages.bins_stand(problem, voyage, start.port, start.stowage)
+  stowages.bins_stand(problem, voyage, arrival.port, arrival.stowage)
   prove every route: Route {
-    if routes.is_lawful(voyage, start, route) and (allowed < 0 or state.is_dead(problem, allowed)) {
-      routes.restows_before(route, route.legs.size) - routes.restows_before(route, start.port)
+    if routes.is_lawful(voyage, arrival, route)
+        and (allowed < 0 or state.is_dead(problem, allowed)) {
+      routes.restows_before(route, route.legs.size) - routes.restows_before(route, arrival.port)
         > restows
     }
   } by {
     whole = schedule_of(problem, voyage, route)
-    a_route_gives_a_schedule(problem, voyage, start, route)
-    the_cost_is_the_same(problem, voyage, start, route)
+    a_route_gives_a_schedule(problem, voyage, arrival, route)
+    the_cost_is_the_same(problem, voyage, arrival, route)
     schedule.no_cost_is_negative(problem, state, whole.cost(problem, state), whole)
   }
 }
