@@ -2,6 +2,7 @@
 //
 // Its state says which stack each container rides in, and a change passes some rides between two
 // stacks. The state may break rules on the way, at a price that rises for as long as it does.
+// style.stet says how the search differs from an empty bay, from an arrival and in a hurry.
 //
 // It numbers ports and legs from the leg that the ship arrives on, if there is one.
 import random
@@ -13,26 +14,15 @@ import ./frame { Frame, pile_of }
 import ./lane { Lane }
 import ./prices { Prices }
 import ./stacker { Ride, Score, Stacker }
+import ./style { Style }
 import ./trial { Trial }
-
-// Temperatures are in restows, and `focus` is how often a change goes for a defect. Cargo that's
-// already aboard leaves few good plans, and a colder and more focused search finds more of them.
-table Style    | hottest: F64 | coldest: F64 | focus: F64 {
-  from_empty   | 0.22         | 0.08         | 0.5
-  from_arrival | 0.04         | 0.04         | 0.96
-}
 
 const changes_per_stack = 10  // between adjustments of the prices
 const longest_chain = 3
-const mending_chance = 0.9  // how often a hurried change only goes for a defect, while there is one
-const trading_chance = 0.8  // how often such a change takes cargo back in return
+const trading_chance = 0.8  // how often a change that mends a defect takes cargo back in return
 
-// After an arrival, these are how often a container that's aboard is left alone if it's picked, and
-// how often a change looks for a stack where its ride crosses no other.
-const staying_chance = 0.975
-const aiming_chance = 0.75
-
-// An attempt is given up after this many cycles of the prices in a row that don't improve on it.
+// An attempt is given up after this many cycles of the prices in a row that don't improve on it. So
+// with steady prices, the first is the only one.
 const most_idle_cycles = 3
 
 // The search from one placing of the cargo. Its first cycles settle where most of it goes.
@@ -56,7 +46,6 @@ pub type Annealer {
   stacker: Stacker = Stacker.new(),
   rng: random.Rng = random.new(1),
   budget: Budget = Budget { steps: 0 },
-  is_hurried: Bool = false,
   restows: Int = 0,
   defects: Int = 0,
   best: List<Lane> = [],  // the best state so far that had no defects
@@ -89,11 +78,11 @@ pub fn Annealer.new(voyage: Voyage, arrival: Arrival) -> Annealer {
     }
   }
 
+  chosen = if arrival.port == 0 { style.from_empty } else { style.from_arrival }
   to_load.sort_by(ride => (-ride.from, ride.to, ride.span != :both, ride.is_reefer))
-  style: Style = if arrival.port == 0 { :from_empty } else { :from_arrival }
-  if style == :from_arrival { to_load.sort_by(ride => ride.is_reefer) }
+  if chosen.places_reefers_first { to_load.sort_by(ride => ride.is_reefer) }
   var annealer = Annealer {
-    style,
+    style: chosen,
     frames: frame.frames_of(voyage),
     leg_count,
     legs_sailed,
@@ -102,7 +91,7 @@ pub fn Annealer.new(voyage: Voyage, arrival: Arrival) -> Annealer {
     arrived,
     to_load,
     lanes: List.filled(voyage.stacks.size, Lane {}),
-    prices: Prices.new(voyage.stacks.size, leg_count, style == :from_arrival),
+    prices: Prices.new(chosen.tariff, voyage.stacks.size, leg_count),
     trial: Trial { leg_count },
   }
 
@@ -134,7 +123,7 @@ pub fn Annealer.run(edit self, steps: Int, target: Size) {
     left = F64(@budget.steps) / F64(steps)
     temperature = @style.coldest * (@style.hottest / @style.coldest).pow(left)
     for _ in 0..changes_per_stack * @lanes.size {
-      if @is_hurried and @defects > 0 and @rng.chance(mending_chance) {
+      if @defects > 0 and @happens(@style.mending_chance) {
         @try_mending(temperature)
       } else {
         @try_change(temperature)
@@ -148,10 +137,18 @@ pub fn Annealer.run(edit self, steps: Int, target: Size) {
 // Returns a copy that has spent these steps on mending defects, whatever that cost in restows. This
 // one is left alone, since it will find better plans if it's given time.
 pub fn Annealer.hurried(self, steps: Int) -> Annealer {
-  prices = Prices.hurried(@lanes.size, @leg_count)
-  var hurried = Annealer { ..self, prices, is_hurried: true }
+  var hurried = Annealer { ..self, style: @style.hurried() }
+  hurried.reset_prices()
   hurried.run(steps, 0)
   hurried
+}
+
+fn Annealer.reset_prices(edit self) { @prices = Prices.new(@style.tariff, @lanes.size, @leg_count) }
+
+// Draws no random number for what's certain either way, so a step that a style leaves out has no
+// effect on its other choices.
+fn Annealer.happens(edit self, chance: F64) -> Bool {
+  chance > 0.0 and (chance >= 1.0 or @rng.chance(chance))
 }
 
 fn Annealer.has_reached(self, target: Size) -> Bool {
@@ -204,13 +201,13 @@ fn Annealer.try_change(edit self, temperature: F64) {
   _ = @budget.spend(20)
   a = @pick_stack()
   if @lanes[a].rides.is_empty() { return }
-  suspect = if @rng.chance(@style.focus) { @lanes[a].pick_suspect(edit @rng) } else { none }
+  suspect = if @happens(@style.suspect_chance) { @lanes[a].pick_suspect(edit @rng) } else { none }
   pick = suspect else @lanes[a].pick_any(edit @rng)
   ride = copy @lanes[a].rides[pick.index]
   if not ride.can_move() { return }
-  if ride.arrival_tier is not none and not @is_hurried and @rng.chance(staying_chance) { return }
+  if ride.arrival_tier is not none and @happens(@style.staying_chance) { return }
   var b = @pick_target(ride.is_reefer)
-  if @style == :from_arrival and a != b and @rng.chance(aiming_chance) { b = @aim(ride, a) }
+  if a != b and @happens(@style.aiming_chance) { b = @aim(ride, a) }
   allowance = @draw_allowance(temperature)
 
   @trial.begin(0, @lanes[a].rides)
@@ -233,10 +230,11 @@ fn Annealer.try_change(edit self, temperature: F64) {
   }
 }
 
+// Goes for one defect, and changes only the legs around it.
 fn Annealer.try_mending(edit self, temperature: F64) {
   _ = @budget.spend(20)
-  a = @pick_stack()
-  defect = @rng.choice(@lanes[a].score.defects) else panic("a hurried pick has a defect")
+  a = @next_defective_stack(@rng.below(@lanes.size))
+  defect = @rng.choice(@lanes[a].score.defects) else panic("the stack has a defect")
   leg = @rng.between(defect.first, defect.end - 1)
   is_trade = @rng.chance(trading_chance)
   b = if is_trade { @rng.below(@lanes.size) } else { @pick_roomy(leg) }
@@ -255,14 +253,21 @@ fn Annealer.draw_allowance(edit self, temperature: F64) -> F64 {
 // Favors the stacks that have defects, and then those that have restows.
 fn Annealer.pick_stack(edit self) -> Size {
   start = @rng.below(@lanes.size)
-  if @defects > 0 and (@is_hurried or @rng.chance(@style.focus)) {
-    for offset in 0..@lanes.size {
-      s = (start + offset) % @lanes.size
-      if not @lanes[s].score.defects.is_empty() { return s }
-    }
+  if @defects > 0 and @happens(@style.defective_stack_chance) {
+    return @next_defective_stack(start)
   }
 
   if @lanes[start].score.restows > 0 { start } else { @rng.below(@lanes.size) }
+}
+
+// Looks from this stack on, and then from the first.
+fn Annealer.next_defective_stack(self, start: Size) -> Size {
+  for offset in 0..@lanes.size {
+    s = (start + offset) % @lanes.size
+    if not @lanes[s].score.defects.is_empty() { return s }
+  }
+
+  panic("some stack has a defect")
 }
 
 // Favors the stacks that have plugs, if they're wanted.
@@ -321,7 +326,7 @@ fn Annealer.end_cycle(edit self) {
   @attempt.idle_cycles += 1
   if @attempt.idle_cycles <= most_idle_cycles { return }
   @attempt = Attempt { is_first: false }
-  @prices = Prices.new(@lanes.size, @leg_count, has_cycles: true)
+  @reset_prices()
   @unload()
 }
 

@@ -27,7 +27,6 @@ test "a draft from an arrival keeps the rules, and has no more restows than were
 // Makes changes of every kind, at a temperature that keeps most of them.
 fn churn(edit annealer: Annealer, changes: Int) {
   for _ in 0..changes { annealer.try_change(100.0) }
-  annealer.is_hurried = true
   for _ in 0..changes {
     if annealer.defects > 0 { annealer.try_mending(100.0) }
   }
