@@ -11,6 +11,7 @@ import ./core/faults
 import ./core/replay
 import ./core/rules
 import ./core/voyage
+import ./search/outcomes
 import ./search/planner
 import ./search/shortage
 
@@ -26,13 +27,13 @@ pub type Arrival = voyage.Arrival
 pub type Move = voyage.Move
 pub type Action = voyage.Action
 
-pub type Cap = planner.Cap
-pub type Outcome = planner.Outcome
-pub type Solution = planner.Solution
+pub type Cap = outcomes.Cap
+pub type Outcome = outcomes.Outcome
+pub type Solution = outcomes.Solution
 pub type Plan = replay.Plan
 pub type Call = replay.Call
 pub type Stowage = rules.Stowage
-pub type Obstacle = planner.Obstacle
+pub type Obstacle = outcomes.Obstacle
 pub type Shortage = shortage.Shortage
 
 pub type Violation = faults.Violation
@@ -93,7 +94,7 @@ pub fn plan(voyage: Voyage, effort: Effort = default_effort, max_restows: Cap? =
   // An answer about a cap is about the one that was given.
   claim if result is :needs_more_than(cap) | :undecided_within(cap) { max_restows == cap }
 
-  planner.hold_to(planner.plan(voyage, Arrival.empty(voyage), effort * 1_000_000), max_restows)
+  outcomes.hold_to(planner.plan(voyage, Arrival.empty(voyage), effort * 1_000_000), max_restows)
 }
 
 // Does what `plan` does, from the cargo that's aboard on reaching a port. A plan has a call for
@@ -156,7 +157,7 @@ pub fn plan_from(
   }
 
   arrivals.check(voyage, arrival)
-  planner.hold_to(planner.plan(voyage, arrival, effort * 1_000_000), max_restows)
+  outcomes.hold_to(planner.plan(voyage, arrival, effort * 1_000_000), max_restows)
 }
 
 // A cap changes only a plan that's over it. Then the voyage needs more if the lower bound is over
