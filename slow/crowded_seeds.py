@@ -5,7 +5,8 @@ import sys
 from pathlib import Path
 
 sys.path.insert(0, str(Path(__file__).parent.parent / "test"))
-from crowded import check_workable, full_bay
+from support.checks import check_workable
+from support.voyages import full_bay
 
 for seed in range(1, 11):
     check_workable(full_bay(seed), effort=1000, most_restows=1400 if seed in (1, 3) else 3000)

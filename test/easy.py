@@ -1,7 +1,6 @@
 #!/usr/bin/env python3
-# Plans easy voyages that a search alone gets stuck on, up to bays far larger than any ship's, and
-# checks each plan as full_size.py does.
-from full_size import check
+# Plans easy voyages that a search alone gets stuck on, up to bays far larger than any ship's.
+from support.checks import check_plan
 
 
 def one_journey(stack_count, height, plugged_tiers, reefers, forties, twenties):
@@ -21,4 +20,4 @@ for voyage in [
     one_journey(200, 20, [3, 7, 8, 9, 20], reefers=650, forties=850, twenties=0),
 ]:
     for effort in (1, 1000):
-        check(voyage, effort, most_restows=0)
+        check_plan(voyage, effort, most_restows=0)

@@ -1,28 +1,7 @@
 #!/usr/bin/env python3
-# Replans full-size bays from their own departures, and checks each plan as full_size.py does.
-from full_size import check, ends_of, make_voyage
-
-
-def from_departure(voyage, plan, port):
-    stowage = plan["ports"][port - 1]["departure"]
-    return {**voyage, "arrival": {"port": voyage["ports"][port], "stowage": stowage}}
-
-
-def blockers(voyage):
-    bound_for = {c["id"]: voyage["ports"].index(c["destination"]) for c in voyage["containers"]}
-    stowage = voyage["arrival"]["stowage"]
-    return sum(any(
-        lower["stack"] == upper["stack"] and lower["tier"] < upper["tier"]
-        and set(ends_of(lower)) & set(ends_of(upper))
-        and bound_for[lower["container"]] < bound_for[upper["container"]]
-        for lower in stowage) for upper in stowage)
-
-
-def check_unchanged(voyage, plan, port, effort=300):
-    """With no more effort than the whole plan had, the replan is about as good as the rest of it."""
-    rest = sum(call["restows"] for call in plan["ports"][port:])
-    arrived = from_departure(voyage, plan, port)
-    assert check(arrived, effort, most_restows=1.1 * rest + 2)["lower_bound"] >= blockers(arrived)
+# Replans full-size bays from their own departures.
+from support.checks import check_plan, check_replan
+from support.voyages import from_departure, make_voyage
 
 
 def check_damaged(voyage, plan, port):
@@ -35,22 +14,21 @@ def check_damaged(voyage, plan, port):
     stacks = arrived["stacks"] = [dict(stack) for stack in voyage["stacks"]]
     stacks[1]["max_weight"] = sum(cargo[e["container"]]["weight"] for e in stowage if e["stack"] == 2) // 2
     stacks[2]["plugs"] = stacks[failed - 1].pop("plugs")
-    assert check(arrived, effort=100, most_restows=30)["arrival"] == {
+    assert check_plan(arrived, effort=100, most_restows=30)["arrival"] == {
         "port": voyage["ports"][port],
         "overweight": [2],
         "unplugged": [entry["container"] for entry in reefers if entry["stack"] == failed],
     }
 
 
-if __name__ == "__main__":
-    for seed, fill in [(1, 0.8), (2, 1.0)]:
-        voyage = make_voyage(seed, stack_count=20, height=10, port_count=10, fill=fill)
-        plan = check(voyage, effort=500, most_restows=120)
-        for port in (1, 4, 8, 9):
-            check_unchanged(voyage, plan, port)
-        if fill < 1:
-            check_damaged(voyage, plan, 3)
+for seed, fill in [(1, 0.8), (2, 1.0)]:
+    voyage = make_voyage(seed, stack_count=20, height=10, port_count=10, fill=fill)
+    plan = check_plan(voyage, effort=500, most_restows=120)
+    for port in (1, 4, 8, 9):
+        check_replan(voyage, plan, port)
+    if fill < 1:
+        check_damaged(voyage, plan, 3)
 
-    # The old plan has no restows, and a search that never starts again is stuck at 4.
-    voyage = make_voyage(43, stack_count=20, height=10, port_count=10, fill=0.85)
-    check_unchanged(voyage, check(voyage, effort=1000, most_restows=0), 1, effort=1000)
+# The old plan has no restows, and a search that never starts again is stuck at 4.
+voyage = make_voyage(43, stack_count=20, height=10, port_count=10, fill=0.85)
+check_replan(voyage, check_plan(voyage, effort=1000, most_restows=0), 1, effort=1000)

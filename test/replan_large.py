@@ -1,8 +1,9 @@
 #!/usr/bin/env python3
-# Replans the largest bay of full_size.py, whose reefers need nearly all of its plugs.
-from full_size import check, make_voyage
-from replan import check_unchanged
+# Replans the large bay, where one unplugged reefer can stall the search. It's apart from replan.py
+# because scripts run side by side, and the two in a row would take about a minute.
+from support.checks import check_plan, check_replan
+from support.voyages import large_bay
 
-voyage = make_voyage(3, stack_count=24, height=20, port_count=20, fill=0.9)
-plan = check(voyage, effort=1000, most_restows=1800)
-check_unchanged(voyage, plan, 10, effort=1000)
+voyage = large_bay()
+plan = check_plan(voyage, effort=1000, most_restows=1800)
+check_replan(voyage, plan, 10, effort=1000)
