@@ -42,8 +42,8 @@ its slots.
 ## Other rules that a user would notice
 Stowing:
 - The bay is empty before the first port and after the last.
-- A container that's lifted off is put back at the same port, in any stack, and that's one restow,
-  even if it's only to free a plug or spread weight. The quay has room for any number meanwhile.
+- A container that's lifted off is put back at the same port, in any stack, and that's one restow.
+  The quay has room for any number meanwhile.
 - A level may hold one twenty, so a stack's two ends can rise to different heights.
 - A refrigerated forty may use a plug at either end of its level, and a twenty needs one at its own
   end. Any container may take a slot that has a plug.
