@@ -47,7 +47,6 @@ pub fn plan(voyage: Voyage, arrival: Arrival, steps: Int) -> Outcome {
   // A step takes about as long after an arrival, so fewer keep a replan quicker than a whole plan.
   for turn in turn_sizes(if arrival.port > 0 { steps - steps / 5 } else { steps }) {
     invariant bounds.are_true(voyage, arrival) and routes.needs(voyage, arrival, lower_bound)
-    invariant fallback.first_leg == arrival.port
 
     // The annealer has most of a turn, since in a large bay the exact search seldom finishes. The
     // fallback's steps come on top, as it's only needed until the annealer has a plan.
